@@ -1,0 +1,36 @@
+import ./tokens { tokenize }
+
+// Returns the text with a "_" in place of each token that doesn't have the lock.
+fn only(lock: Lock, text: Str, protected: [Str] = []) -> Text {
+  found = tokenize(text)
+  locks = find_locks(found, protected.map(words => Phrase(words)))
+  List.filled_by(found.size, i => if locks[i] == lock { found[i].text } else { "_" }).join("")
+}
+
+test "a link is locked whole" {
+  link = each(
+    "https://saude.example/vacinação?dia=sábado#rua",
+    "saúde.example",
+    "(www.saude.example/avenida).",
+    "Acesse:saude.example/é",
+    "vacinação@saude.example",
+    "192.0.2.1/ação",
+    "app://saúde",
+    "A.BR/AÇÃO",
+  )
+  expect only(:link, link) == link
+  expect only(:link, "veja {link}\njá") == "__{link}__"
+}
+
+test "ordinary punctuation doesn't make a link" {
+  text = each("Av. Brasil", "n.º 12", "R$ 1.200,50", "8h/17h", "Já...vem", "fim.", ".", "")
+  expect only(:link, text).replace("_", "") == ""
+}
+
+test "every occurrence of a protected phrase is locked, even where two overlap" {
+  expect only(:protected, "São João e São José e são joão", ["São João"])
+    == "São João_________são joão"
+  expect only(:protected, "Rua São João Batista", ["São João", "João Batista"])
+    == "__São João Batista"
+  expect only(:protected, "São João", ["", " "]) == "___"
+}

@@ -1,0 +1,64 @@
+// Cuts text into tokens, which are what a change replaces and what a protection covers.
+import unicode
+
+// A token is a word, a run of whitespace, or any other single character.
+pub type Kind = word | space | symbol
+
+// Tokens that read the same have the same `key`.
+pub data Token { text: Text, kind: Kind, key: Text }
+
+pub fn tokenize(text: Str) -> List<Token> {
+  var tokens = List<Token>(), current = "", kind = Kind.space
+  for char in text.chars {
+    if not current.is_empty() and not continues(kind, char) {
+      tokens.push(token(current, kind))
+      current = ""
+    }
+
+    if current.is_empty() { kind = kind_of(char) }
+    current.push_char(char)
+  }
+
+  if not current.is_empty() { tokens.push(token(current, kind)) }
+  tokens
+}
+
+fn kind_of(char: Char) -> Kind {
+  if char.is_space() { :space } else if unicode.is_word_char(char) { :word } else { :symbol }
+}
+
+// A mark stays with what it follows, so that the one after an emoji doesn't begin the next word.
+fn continues(kind: Kind, char: Char) -> Bool {
+  (kind != :symbol and kind_of(char) == kind) or unicode.mark_category(char) is not none
+}
+
+// A key ignores case and the style of an apostrophe. It keeps accents: "país" isn't "pais".
+fn token(text: Str, kind: Kind) -> Token {
+  key: Text = match kind {
+    :space => " "
+    :word => unicode.fold_simple(unicode.nfc(text))
+    :symbol => if text == "’" { "'" } else { text }
+  }
+
+  Token { text, kind, key }
+}
+
+// One or more words to look for.
+pub data Phrase { keys: List<Text> }
+
+pub fn Phrase.new(text: Str) -> Phrase {
+  Phrase { keys: tokenize(unicode.trim(text)).map(each => each.key) }
+}
+
+pub fn Phrase.is_at(self, tokens: [Token], at: Size) -> Bool {
+  claim result
+    == (at + @keys.size <= tokens.size
+      and every i in 0..@keys.size { tokens[at + i].key == @keys[i] })
+
+  if at + @keys.size > tokens.size { return false }
+  for i, key in @keys {
+    if tokens[at + i].key != key { return false }
+  }
+
+  true
+}
