@@ -59,9 +59,17 @@ pub fn Version.wording(self, choice: [Bool]) -> List<Text> {
     }
   }
 
-  var words = @tokens.map(token => token.text), edited_until = 0
-  for each in @edits {
-    if not choice[each.change] or each.start < edited_until { continue }
+  apply(@chosen_edits(choice), @tokens)
+}
+
+pub fn Version.chosen_edits(self, choice: [Bool]) -> List<Edit> {
+  @edits.filter(each => choice[each.change])
+}
+
+fn apply(edits: [Edit], written: [Token]) -> List<Text> {
+  var words = written.map(token => token.text), edited_until = 0
+  for each in edits {
+    if each.start < edited_until { continue }
     words[each.start..each.end].fill("")
     words[each.start] = each.text
     edited_until = each.end
@@ -75,3 +83,5 @@ pub fn Version.text(self, choice: [Bool]) -> Text { @wording(choice).join("") }
 pub fn Version.segment_count(self, choice: [Bool]) -> Size {
   segments.split(@text(choice).char_list()).parts.size
 }
+
+pub fn Version.has(self, change: Size) -> Bool { @edits.any(each => each.change == change) }

@@ -1,0 +1,64 @@
+// Decides which changes to recommend. The search only proposes a place to start, and the proved
+// code here has the last word.
+import ./campaign { Campaign }
+import ./search
+import ./version { Choice }
+
+pub fn flipped(take choice: Choice, change: Size) -> Choice {
+  choice[change] = not choice[change]
+  choice
+}
+
+// Returns how many more segments would be billed if this one change were switched the other way.
+pub fn effect(campaign: Campaign, choice: Choice, change: Size) -> Int {
+  claim result == campaign.total(flipped(choice, change)) - campaign.total(choice)
+
+  other = flipped(choice, change)
+  var difference = 0
+  for mailing in campaign.mailings {
+    if mailing.version.has(change) { difference += mailing.billed(other) - mailing.billed(choice) }
+  }
+
+  difference
+}
+
+// `plan` is the choice to move to, and `stakes` has the `effect` of each change on that.
+pub data Advice { plan: Choice, stakes: List<Int> }
+
+pub fn advise(campaign: Campaign, current: Choice) -> Advice {
+  require current.size == campaign.changes.size
+  claim result.plan.size == current.size and result.stakes.size == current.size
+
+  // Taking the advice lowers the total, if there's any advice to take.
+  claim result.plan == current or campaign.total(result.plan) < campaign.total(current)
+
+  // Each change that's recommended is needed: the total would be higher without it.
+  claim every change in 0..current.size {
+    if result.plan[change] != current[change] { result.stakes[change] > 0 }
+  }
+
+  // No single switch would lower the total any further.
+  claim every stake in result.stakes { stake >= 0 }
+  claim every change in 0..current.size {
+    result.stakes[change]
+      == campaign.total(flipped(result.plan, change)) - campaign.total(result.plan)
+  }
+
+  proposed = search.cheapest(campaign)
+  var plan = if campaign.total(proposed) < campaign.total(current) { proposed } else { current }
+
+  // Each switch lowers the total, or keeps it and asks less of the writer, so this ends.
+  loop {
+    var stakes = List<Int>(), is_settled = true
+    for change in 0..current.size {
+      stake = effect(campaign, plan, change)
+      stakes.push(stake)
+      if stake < 0 or (stake == 0 and plan[change] != current[change]) {
+        plan = flipped(plan, change)
+        is_settled = false
+      }
+    }
+
+    if is_settled { return Advice { plan, stakes } }
+  }
+}
