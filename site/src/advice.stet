@@ -1,6 +1,6 @@
 // Decides which changes to recommend. The search only proposes a place to start, and the proved
 // code here has the last word.
-import ./campaign { Campaign }
+import ./campaign { Campaign, owed }
 import ./search
 import ./version { Choice }
 
@@ -9,14 +9,26 @@ pub fn flipped(take choice: Choice, change: Size) -> Choice {
   choice
 }
 
+spec fn rise(campaign: Campaign, choice: Choice, change: Size) -> Int {
+  owed(campaign.mailings, flipped(choice, change)) - owed(campaign.mailings, choice)
+}
+
 // Returns how many more segments would be billed if this one change were switched the other way.
 pub fn effect(campaign: Campaign, choice: Choice, change: Size) -> Int {
-  claim result == campaign.total(flipped(choice, change)) - campaign.total(choice)
+  require change < choice.size
+  claim result == rise(campaign, choice, change)
 
   other = flipped(choice, change)
   var difference = 0
-  for mailing in campaign.mailings {
-    if mailing.version.has(change) { difference += mailing.billed(other) - mailing.billed(choice) }
+  for at, mailing in campaign.mailings {
+    invariant difference
+      == owed(campaign.mailings[..at], other) - owed(campaign.mailings[..at], choice)
+
+    if mailing.version.has(change) {
+      difference += mailing.billed(other) - mailing.billed(choice)
+    } else {
+      proof version.ignores_other_changes(mailing.version, choice, other)
+    }
   }
 
   difference
@@ -30,7 +42,8 @@ pub fn advise(campaign: Campaign, current: Choice) -> Advice {
   claim result.plan.size == current.size and result.stakes.size == current.size
 
   // Taking the advice lowers the total, if there's any advice to take.
-  claim result.plan == current or campaign.total(result.plan) < campaign.total(current)
+  claim result.plan == current
+    or owed(campaign.mailings, result.plan) < owed(campaign.mailings, current)
 
   // Each change that's recommended is needed: the total would be higher without it.
   claim every change in 0..current.size {
@@ -40,8 +53,7 @@ pub fn advise(campaign: Campaign, current: Choice) -> Advice {
   // No single switch would lower the total any further.
   claim every stake in result.stakes { stake >= 0 }
   claim every change in 0..current.size {
-    result.stakes[change]
-      == campaign.total(flipped(result.plan, change)) - campaign.total(result.plan)
+    result.stakes[change] == rise(campaign, result.plan, change)
   }
 
   proposed = search.cheapest(campaign)

@@ -31,7 +31,13 @@ pub fn Campaign.new(message: Str, places: [Neighborhood], policy: Policy) -> Cam
 
 // Returns the number of segments that the city pays for.
 pub fn Campaign.total(self, choice: [Bool]) -> Int {
+  claim result == owed(@mailings, choice)
+
   @mailings.sum(mailing => mailing.billed(choice))
+}
+
+pub spec fn owed(mailings: [Mailing], choice: [Bool]) -> Int {
+  mailings.sum(mailing => version.counted(mailing.version, choice) * mailing.place.audience)
 }
 
 pub fn Campaign.choice_of(self, accepted: [Change]) -> Choice {

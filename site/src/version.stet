@@ -4,11 +4,14 @@ import ./protection { Lock }
 import ./segments
 import ./tokens { Token, tokenize }
 
-// Whether each of a campaign's changes is on, by the change's number.
+// Whether each of a campaign's changes is on, by the change's number. Any past the end of the list
+// are off, so `[]` is the message as it was written.
 pub type Choice = List<Bool>
 
 // While change number `change` is on, `text` replaces the tokens from `start` up to `end`.
 pub data Edit { change: Size, start: Size, end: Size, text: Text }
+
+fn Edit.is_on(self, choice: [Bool]) -> Bool { choice.get(@change) == true }
 
 pub type Version {
   pub readonly tokens: List<Token>,
@@ -54,19 +57,20 @@ pub fn Version.wording(self, choice: [Bool]) -> List<Text> {
 
   // So is everything else, unless the writer has turned on a change that covers it.
   claim every i in 0..@tokens.size {
-    result[i] == @tokens[i].text or any each in @edits {
-      choice.get(each.change) == true and each.start <= i < each.end
-    }
+    result[i] == @tokens[i].text
+      or any each in @edits { each.is_on(choice) and each.start <= i < each.end }
   }
 
   apply(@chosen_edits(choice), @tokens)
 }
 
-pub fn Version.chosen_edits(self, choice: [Bool]) -> List<Edit> {
-  @edits.filter(each => choice[each.change])
+fn Version.chosen_edits(self, choice: [Bool]) -> List<Edit> {
+  @edits.filter(each => each.is_on(choice))
 }
 
 fn apply(edits: [Edit], written: [Token]) -> List<Text> {
+  require every each in edits { each.start < each.end <= written.size }
+
   var words = written.map(token => token.text), edited_until = 0
   for each in edits {
     if each.start < edited_until { continue }
@@ -80,8 +84,30 @@ fn apply(edits: [Edit], written: [Token]) -> List<Text> {
 
 pub fn Version.text(self, choice: [Bool]) -> Text { @wording(choice).join("") }
 
-pub fn Version.segment_count(self, choice: [Bool]) -> Size {
-  segments.split(@text(choice).char_list()).parts.size
+pub fn Version.has(self, change: Size) -> Bool { @edits.any(each => each.change == change) }
+
+pub fn Version.segment_count(self, choice: [Bool]) -> Int {
+  claim result == counted(self, choice)
+
+  count_segments(@chosen_edits(choice), @tokens)
 }
 
-pub fn Version.has(self, change: Size) -> Bool { @edits.any(each => each.change == change) }
+fn count_segments(edits: [Edit], written: [Token]) -> Int {
+  segments.split(apply(edits, written).join("").char_list()).parts.size
+}
+
+// This is `segment_count` for proofs. They can only add up a call that might run out of memory if
+// its result is optional.
+pub spec fn counted(version: Version, choice: [Bool]) -> Int {
+  known_count(version.edits.filter(each => each.is_on(choice)), version.tokens) else 0
+}
+
+fn known_count(edits: [Edit], written: [Token]) -> Int? { count_segments(edits, written) }
+
+// A version that a change doesn't occur in needn't be counted again when that's switched.
+pub proof fn ignores_other_changes(version: Version, one: [Bool], other: [Bool]) {
+  require every each in version.edits { each.is_on(one) == each.is_on(other) }
+  claim counted(version, one) == counted(version, other)
+
+  filter_same(version.edits, each => each.is_on(one), each => each.is_on(other))
+}
