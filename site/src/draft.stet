@@ -1,0 +1,17 @@
+// All that the writer has entered. It's saved as one value, and the rest is worked out from it.
+import json { Json }
+import ./changes { Change, Policy }
+import ./money { Price }
+import ./neighborhood { Neighborhood }
+
+// `accepted` has the changes that are on. One stays there while its word is missing, so that
+// retyping the word doesn't turn it off.
+pub data Draft {
+  message: Text,
+  places: List<Neighborhood>,
+  policy: Policy,
+  price: Price,
+  accepted: List<Change> = [],
+}
+
+pub Draft is Json

@@ -1,0 +1,22 @@
+// The page's state: the saved draft, and what follows from it.
+import storage
+import ./campaign { Campaign }
+import ./money { Price }
+import ./sample
+
+live saved = storage.slot("draft", sample.vaccination_day())
+
+pub live message = @saved.value.message
+pub live places = @saved.value.places
+pub live policy = @saved.value.policy
+pub live price = @saved.value.price
+
+pub live campaign = Campaign(@message, @places, @policy)
+pub live choice = @campaign.choice_of(@saved.value.accepted)
+pub live total = @campaign.total(@choice)
+
+pub fn cost_of(segments: Int) -> Text { money.show(money.cost(segments, @price)) }
+
+pub fn type_message(text: Str) { @saved.change(it => it.message = text) }
+
+pub fn set_price(chosen: Price) { @saved.change(it => it.price = chosen) }

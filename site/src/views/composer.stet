@@ -1,0 +1,41 @@
+import browser
+import icons { Icon }
+import ../neighborhood { Field }
+import ../session
+
+// Puts a placeholder in place of what's selected in the message.
+fn insert(field: Field) {
+  editor = document.get_element_by_id("message")?.as<HTMLTextAreaElement>()
+    else panic("the message is always drawn")
+  before = String.slice(editor.value, 0, editor.selection_start) + field.placeholder()
+  session.type_message(
+    before + String.slice(editor.value, editor.selection_end, editor.value.utf16_size())
+  )
+  Window.focus("message")
+  Window.place_caret("message", before)
+}
+
+pub view Composer() {
+  <section class="panel composer">
+    <header>
+      <h2><label for="message">"Message"</label></h2>
+      <div class="row">
+        for field in Field.all {
+          <button class="small" aria-label="Insert {field.name}" on.click={insert(field)}>
+            <Icon name={icons.plus}/>{field.name}
+          </button>
+        }
+      </div>
+    </header>
+    <div class="editor">
+      <textarea
+        id="message"
+        lang="pt-BR"
+        spellcheck="false"
+        placeholder="Write the announcement here."
+        value={session.message}
+        on.input={session.type_message(value)}
+      ></textarea>
+    </div>
+  </section>
+}

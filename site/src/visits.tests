@@ -1,0 +1,57 @@
+// What the page tests share.
+import json
+import test_tabs { BrowserTab, css, open_tab }
+import ./accents { Accent }
+import ./changes { Abbreviation, Policy }
+import ./draft { Draft }
+import ./fixtures { padded }
+import ./neighborhood { Neighborhood }
+
+// A town whose bill is easy to work out by hand. The message adds 11 characters to an address, so
+// the versions have 100, 164 and 80. As written they're all Unicode, and take 2, 3 and 2 segments.
+// That's 2,660 in all, or R$ 266.00.
+pub fn town() -> Draft {
+  Draft {
+    message: `Vacinação: {address}`,
+    places: [
+      Neighborhood {
+        id: 0,
+        name: "Centro",
+        clinic: "UBS 1",
+        address: padded("Rua", 89),
+        audience: 1000,
+      },
+      Neighborhood {
+        id: 1,
+        name: "Lago",
+        clinic: "UBS 2",
+        address: padded("Avenida Goiás", 153),
+        audience: 200,
+      },
+      Neighborhood {
+        id: 2,
+        name: "Porto Sul",
+        clinic: "",
+        address: padded("São João Pará", 69),
+        audience: 30,
+      },
+    ],
+    policy: Policy {
+      abbreviations: [
+        Abbreviation { long: "Avenida", short: "Av." },
+        Abbreviation { long: "Rua", short: "Rª" },
+      ],
+      accents: Accent.all,
+      protected: ["São João"],
+    },
+    price: 0.1,
+  }
+}
+
+pub fn open_with(draft: Draft) -> BrowserTab {
+  tab = open_tab("/")
+  tab.store(:local, "draft", json.encode(draft))
+  tab
+}
+
+pub fn total(tab: BrowserTab) -> Text { tab.texts(css(".total strong")).join("") }
