@@ -16,7 +16,7 @@
   scroll-padding-top: 5rem;
 }
 
-body { background: var(--paper) }
+html, body { background: var(--paper) }
 
 .masthead {
   position: sticky;

@@ -28,6 +28,10 @@ pub fn class_of(char: Char) -> Class {
 
 pub fn is_costly(char: Char) -> Bool { class_of(char) == :costly }
 
+pub fn encoding_for(chars: [Char]) -> Encoding {
+  if chars.any(is_costly) { :unicode } else { :basic }
+}
+
 // Unicode is sent as UTF-16, where an emoji takes two places.
 pub fn Encoding.width(self, char: Char) -> Width {
   is_wide = match self {

@@ -23,7 +23,7 @@ pub fn split(chars: [Char]) -> Split {
     if result.length <= whole_room { whole_room } else { part_room },
   )
 
-  encoding: Encoding = if chars.any(is_costly) { :unicode } else { :basic }
+  encoding = alphabet.encoding_for(chars)
   sizes = chars.map(char => encoding.width(char))
   length = sizes.sum()
   room = if length <= encoding.whole_room { encoding.whole_room } else { encoding.part_room }

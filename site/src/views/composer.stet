@@ -1,7 +1,21 @@
 import browser
 import icons { Icon }
-import ../neighborhood { Field }
+import ../campaign { Campaign }
+import ../marks
+import ../neighborhood { Field, Neighborhood }
 import ../session
+import ../template
+import ./marked { Legend, Marked }
+
+// While there are no neighborhoods, this one stands in so that the message is still highlighted.
+const nowhere = Neighborhood { id: 0, name: "", clinic: "", address: "", audience: 0 }
+
+live highlights = marks.in_editor(
+  template.parse(session.message),
+  session.campaign.mailings.first()
+    else Campaign(session.message, [nowhere], session.policy).mailings[0],
+  session.choice,
+)
 
 // Puts a placeholder in place of what's selected in the message.
 fn insert(field: Field) {
@@ -28,6 +42,7 @@ pub view Composer() {
       </div>
     </header>
     <div class="editor">
+      <div class="highlights" aria-hidden="true"><Marked marks={@highlights}/></div>
       <textarea
         id="message"
         lang="pt-BR"
@@ -37,5 +52,6 @@ pub view Composer() {
         on.input={session.type_message(value)}
       ></textarea>
     </div>
+    <Legend/>
   </section>
 }

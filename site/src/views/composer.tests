@@ -22,3 +22,29 @@ test "a field is inserted at the caret, and typing goes on after it" {
   tab.click("Insert address")
   expect tab.value("Message") == `Vá à {clinic},{address}!`
 }
+
+test "the editor highlights what's costly, what's filled in and what's locked" {
+  tab = open_with(town())
+  message = `Vá à {clinic}, é já 💉 São João a.example/{neighborhood}/x {bairro}`
+  tab.type("Message", message)
+  expect tab.texts(css(".highlights")) == [message]
+  expect tab.texts(css(".highlights .tone-costly")) == ["á", "á", "💉", "ã", "ã"]
+  expect tab.texts(css(".highlights .tone-field")) == [`{clinic}`, `{neighborhood}`]
+  expect tab.texts(css(".highlights .tone-unknown")) == [`{bairro}`]
+  expect tab.texts(css(".highlights .lock-link")) == ["a.example/", "/x"]
+  expect tab.texts(css(".highlights .lock-protected")).join("") == "São João"
+}
+
+test "a character is said to count twice only where it does" {
+  tab = open_with(town())
+  tab.type("Message", "[a]")
+  expect tab.texts(css(".highlights .tone-extended")) == ["[", "]"]
+  tab.type("Message", "[ã]")
+  expect tab.count(css(".highlights .tone-extended")) == 0
+}
+
+test "the highlights work with no neighborhoods" {
+  var empty = town()
+  empty.places.clear()
+  expect open_with(empty).texts(css(".highlights .tone-costly")) == ["çã"]
+}

@@ -1,0 +1,87 @@
+// Works out how each character is highlighted, in the editor and in a finished version.
+import ./alphabet { Encoding }
+import ./campaign { Mailing }
+import ./protection { Lock }
+import ./template { Piece }
+import ./version { Version }
+
+pub type Tone = ordinary | costly | extended | changed | field | unknown
+
+pub data Mark { char: Char, tone: Tone, lock: Lock = :free }
+
+// Neighboring characters that are highlighted alike.
+pub data Run { text: Text, tone: Tone, lock: Lock }
+
+// An extended character only takes extra room in the basic alphabet.
+fn tone_of(char: Char, encoding: Encoding) -> Tone {
+  match alphabet.class_of(char) {
+    :costly => :costly
+    :extended if encoding == :basic => :extended
+    else => :ordinary
+  }
+}
+
+// Marks a version as it's sent. A costly character stands out even if a change put it there.
+pub fn as_sent(version: Version, choice: [Bool]) -> List<Mark> {
+  encoding = alphabet.encoding_for(version.text(choice).char_list())
+  var marks = List<Mark>()
+  for i, word in version.wording(choice) {
+    is_changed = word != version.tokens[i].text
+    for char in word.chars {
+      own_tone = tone_of(char, encoding)
+      tone: Tone = if is_changed and own_tone == :ordinary { :changed } else { own_tone }
+      marks.push(Mark { char, tone, lock: version.locks[i] })
+    }
+  }
+
+  marks
+}
+
+// Marks a version as it's written. What a change replaces is no longer costly.
+fn as_written(version: Version, choice: [Bool]) -> List<Mark> {
+  encoding = alphabet.encoding_for(version.text(choice).char_list())
+  var marks = List<Mark>()
+  for i, word in version.wording(choice) {
+    written = version.tokens[i].text
+    for char in written.chars {
+      tone: Tone = if word != written { :changed } else { tone_of(char, encoding) }
+      marks.push(Mark { char, tone, lock: version.locks[i] })
+    }
+  }
+
+  marks
+}
+
+// Marks the writer's own text. It goes by a version of that text, since a field can complete a
+// link or a protected phrase.
+pub fn in_editor(pieces: [Piece], mailing: Mailing, choice: [Bool]) -> List<Mark> {
+  filled = as_written(mailing.version, choice)
+  var marks = List<Mark>(), at = 0
+  for piece in pieces {
+    end = at + piece.filled(mailing.place).char_count()
+    chars = piece.written().char_list()
+    match piece {
+      :words(_) => marks.extend(filled[at..end])
+      :field(_) => marks.append(chars.map(char => Mark { char, tone: :field }))
+      :unknown(_) => marks.append(chars.map(char => Mark { char, tone: :unknown }))
+    }
+
+    at = end
+  }
+
+  marks
+}
+
+pub fn runs(marks: [Mark]) -> List<Run> {
+  var found = List<Run>()
+  for i, mark in marks {
+    is_new = i == 0 or marks[i - 1].tone != mark.tone or marks[i - 1].lock != mark.lock
+    if is_new {
+      found.push(Run { text: "", tone: mark.tone, lock: mark.lock })
+    }
+
+    found[found.size - 1].text.push_char(mark.char)
+  }
+
+  found
+}
