@@ -46,12 +46,20 @@ html, body { background: var(--paper) }
 
 main {
   display: grid;
+  grid-template-columns: minmax(0, 1fr);
   gap: 1rem;
   align-items: start;
   max-width: 86.5rem;
   margin-inline: auto;
   padding: 1rem 1.25rem 3rem;
 }
+
+@media (min-width: 64rem) {
+  main { grid-template: auto auto 1fr / minmax(0, 1fr) 21rem }
+}
+
+.is-basic { --encoding: var(--basic); --encoding-wash: var(--basic-wash) }
+.is-unicode { --encoding: var(--costly); --encoding-wash: var(--costly-wash) }
 
 .panel {
   display: grid;

@@ -1,6 +1,7 @@
 import site
 import ./views/bill { Bill }
 import ./views/composer { Composer }
+import ./views/preview { Preview }
 
 const config = site.Config { base: "./", render: :in_browser }
 
@@ -18,6 +19,7 @@ view Page() {
     <main>
       <Composer/>
       <Bill/>
+      <Preview/>
     </main>
   </div>
 }

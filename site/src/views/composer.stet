@@ -12,8 +12,7 @@ const nowhere = Neighborhood { id: 0, name: "", clinic: "", address: "", audienc
 
 live highlights = marks.in_editor(
   template.parse(session.message),
-  session.campaign.mailings.first()
-    else Campaign(session.message, [nowhere], session.policy).mailings[0],
+  session.previewed else Campaign(session.message, [nowhere], session.policy).mailings[0],
   session.choice,
 )
 

@@ -1,0 +1,45 @@
+import test_tabs { css }
+import ../fixtures { padded }
+import ../visits { open_with, town }
+
+with test_tabs
+
+test "the phone shows a filled-in version, its parts and its cost" {
+  tab = open_with(town())
+  tab.type("Neighborhood to preview", "Lago")
+  expect tab.texts(css(".bubble")) == [padded("Vacinação: Avenida Goiás", 164)]
+  expect tab.texts(css(".bubble .tone-costly")) == ["çã", "á"]
+  expect tab.is_visible("3 segments") and tab.is_visible("Unicode, length 164")
+  expect tab.texts(css(".parts li")) == ["67 of 67", "67 of 67", "30 of 67"]
+  expect tab.texts(css(".reasons li")) == [
+    "It needs Unicode for ç ã á.",
+    "Each part loses 3 of its 70 to the header that joins them.",
+    "Cut 30 characters to save a segment.",
+  ]
+  expect tab.texts(css(".sum > *")) == ["3 × 200 phones", "R$ 60.00"]
+}
+
+test "the arrows go round the neighborhoods" {
+  tab = open_with(town())
+  tab.click("Previous neighborhood")
+  expect tab.texts(css(".sum > *")) == ["2 × 30 phones", "R$ 6.00"]
+  expect tab.is_visible("A link or a protected word keeps ã.")
+  tab.click("Next neighborhood")
+  expect tab.texts(css(".sum > *")) == ["2 × 1,000 phones", "R$ 200.00"]
+}
+
+test "cutting what the page says to cut saves a segment" {
+  tab = open_with(town())
+  tab.type("Message", "x".repeat(161))
+  expect tab.texts(css(".parts li")) == ["153 of 153", "8 of 153"]
+  expect tab.is_visible("Cut 1 character to save a segment.")
+  tab.type("Message", "x".repeat(160))
+  expect tab.texts(css(".parts li")) == ["160 of 160"]
+}
+
+test "an invisible costly character is named" {
+  tab = open_with(town())
+  tab.type("Message", "8h\u{a0}hoje\u{200b}")
+  expect tab.texts(css(".reasons li"))
+    == ["It needs Unicode for U+00A0 U+200B.", "There's room for 62 characters more."]
+}
