@@ -74,3 +74,25 @@ pub fn advise(campaign: Campaign, current: Choice) -> Advice {
     if is_settled { return Advice { plan, stakes } }
   }
 }
+
+// Whether the plan has a change on that could be turned off for free.
+pub fn Advice.has_idle_change(self) -> Bool {
+  for change, is_on in @plan {
+    if is_on and @stakes[change] == 0 { return true }
+  }
+
+  false
+}
+
+// Two changes may each be idle only because of the other, so they're turned off one at a time.
+pub fn without_idle_changes(campaign: Campaign, current: Choice) -> Choice {
+  claim result.size == current.size
+  claim owed(campaign.mailings, result) <= owed(campaign.mailings, current)
+
+  var kept = copy current
+  for change, is_on in current {
+    if is_on and effect(campaign, kept, change) <= 0 { kept = flipped(kept, change) }
+  }
+
+  kept
+}

@@ -15,3 +15,13 @@ pub data Draft {
 }
 
 pub Draft is Json
+
+pub fn Draft.switch(edit self, change: Change, is_on: Bool) {
+  claim @accepted.has(change) == is_on
+
+  if not is_on {
+    @accepted.retain(other => other != change)
+  } else if not @accepted.has(change) {
+    @accepted.push(change)
+  }
+}

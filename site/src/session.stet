@@ -1,8 +1,16 @@
 // The page's state: the saved draft, and what follows from it.
 import storage
+import ./advice { Advice }
 import ./campaign { Campaign, Mailing }
 import ./money { Price }
 import ./sample
+import ./version { Choice }
+
+// With more neighborhoods than this, the search for savings would slow the typing, so it waits for
+// a pause.
+const max_advised_at_each_key = 50
+
+const typing_pause = 600ms
 
 live saved = storage.slot("draft", sample.vaccination_day())
 
@@ -14,10 +22,38 @@ pub live price = @saved.value.price
 pub live campaign = Campaign(@message, @places, @policy)
 pub live choice = @campaign.choice_of(@saved.value.accepted)
 pub live total = @campaign.total(@choice)
+pub live written_total = @campaign.total([])
+
+live is_advice_put_off = @places.size > max_advised_at_each_key and typing.running
+
+pub live advised: Advice? = if @is_advice_put_off {
+  none
+} else {
+  advice.advise(@campaign, @choice)
+}
 
 pub fn cost_of(segments: Int) -> Text { money.show(money.cost(segments, @price)) }
 
-pub fn type_message(text: Str) { @saved.change(it => it.message = text) }
+// This runs until the writer pauses.
+action typing() {
+  restart if running
+
+  await sleep(typing_pause)
+}
+
+pub fn type_message(text: Str) {
+  typing()
+  @saved.change(it => it.message = text)
+}
+
+pub fn choose(wanted: Choice) {
+  changes = copy @campaign.changes
+  @saved.change(it => {
+    for number, change in changes { it.switch(change, wanted[number]) }
+  })
+}
+
+pub fn turn_off_all() { @saved.change(it => it.accepted.clear()) }
 
 pub fn set_price(chosen: Price) { @saved.change(it => it.price = chosen) }
 

@@ -1,4 +1,5 @@
 import ../session
+import ./suggestion { Suggestion }
 
 pub view Bill() {
   live audience = session.places.sum(place => place.audience)
@@ -7,7 +8,7 @@ pub view Bill() {
     <header>
       <div>
         <h2>"Campaign total"</h2>
-        <p class="total"><strong>{session.cost_of(session.total)}</strong></p>
+        <p class="total"><strong>{session.cost_of(session.total)}</strong><Comparison/></p>
       </div>
       <div class="working">
         <p>
@@ -25,5 +26,20 @@ pub view Bill() {
         </label>
       </div>
     </header>
+    <Suggestion/>
   </section>
+}
+
+view Comparison() {
+  saving = session.written_total - session.total
+
+  if saving > 0 {
+    <span class="badge success">"{session.cost_of(saving)} less than as written"</span>
+  } else if saving < 0 {
+    <span class="badge danger">"{session.cost_of(-saving)} more than as written"</span>
+  }
+
+  if session.choice.has(true) {
+    <button class="link" on.click={session.turn_off_all()}>"Turn off all changes"</button>
+  }
 }

@@ -1,0 +1,76 @@
+// The recommended combination, as one thing to accept.
+import icons { Icon }
+import ../advice { Advice }
+import ../changes { Change }
+import ../session
+
+pub view Suggestion() {
+  <div
+    class="suggestion"
+    tabindex="-1"
+    class.has-saving={session.advised is some(found) and found.plan != session.choice}
+  >
+    match session.advised {
+      none => <p>"Looking for savings…"</p>
+      some(found) if found.plan != session.choice => <Saving found={found}/>
+      some(found) => <NoSaving found={found}/>
+    }
+  </div>
+}
+
+view Saving(found: Advice) {
+  live total = session.campaign.total(found.plan)
+
+  <Icon name={icons.lightbulb}/>
+  <p>
+    <strong>"Save {session.cost_of(session.total - @total)}"</strong>
+    <span>
+      "{steps(session.campaign.changes, session.choice, found.plan)}, for a total of {session.cost_of(@total)}."
+    </span>
+  </p>
+  <button class="primary" on.click={session.choose(found.plan)}>"Apply the suggestion"</button>
+}
+
+view NoSaving(found: Advice) {
+  <Icon name={icons.circle_check}/>
+  <p>
+    <strong>"No saving to suggest"</strong>
+    <span>"To pay less, shorten the message, approve more changes or protect fewer words."</span>
+  </p>
+  if found.has_idle_change() {
+    <button
+      on.click={session.choose(advice.without_idle_changes(session.campaign, session.choice))}
+    >
+      "Turn off unneeded changes"
+    </button>
+  }
+}
+
+fn steps(all: [Change], current: [Bool], plan: [Bool]) -> Text {
+  var accents = 0, abbreviations = 0, dropped = 0
+  for number, change in all {
+    if plan[number] == current[number] { continue }
+    if current[number] {
+      dropped += 1
+    } else if change.kind == :accent {
+      accents += 1
+    } else {
+      abbreviations += 1
+    }
+  }
+
+  var parts = List<Text>()
+  if accents > 0 {
+    parts.push(accents.with_noun("accent removal", "accent removals"))
+  }
+
+  if abbreviations > 0 {
+    parts.push(abbreviations.with_noun("abbreviation", "abbreviations"))
+  }
+
+  if dropped > 0 {
+    parts.push("{dropped.with_noun("change", "changes")} turned off")
+  }
+
+  parts.join(" and ")
+}
