@@ -18,6 +18,8 @@
 
 html, body { background: var(--paper) }
 
+h2, h3, p { margin-block: 0 }
+
 .masthead {
   position: sticky;
   top: 0;

@@ -1,4 +1,5 @@
 import site
+import widgets/tooltips
 import ./views/bill { Bill }
 import ./views/composer { Composer }
 import ./views/preview { Preview }
@@ -21,5 +22,6 @@ view Page() {
       <Bill/>
       <Preview/>
     </main>
+    <tooltips.Tooltips/>
   </div>
 }

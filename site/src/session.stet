@@ -3,6 +3,7 @@ import storage
 import ./advice { Advice }
 import ./campaign { Campaign, Mailing }
 import ./money { Price }
+import ./report
 import ./sample
 import ./version { Choice }
 
@@ -21,6 +22,8 @@ pub live price = @saved.value.price
 
 pub live campaign = Campaign(@message, @places, @policy)
 pub live choice = @campaign.choice_of(@saved.value.accepted)
+pub live rows = report.rows(@campaign.mailings, @choice, @price)
+pub live audience = @places.sum(place => place.audience)
 pub live total = @campaign.total(@choice)
 pub live written_total = @campaign.total([])
 

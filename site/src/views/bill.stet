@@ -1,9 +1,8 @@
 import ../session
+import ./skyline { Skyline }
 import ./suggestion { Suggestion }
 
 pub view Bill() {
-  live audience = session.places.sum(place => place.audience)
-
   <section class="panel bill" aria-label="The bill">
     <header>
       <div>
@@ -12,7 +11,7 @@ pub view Bill() {
       </div>
       <div class="working">
         <p>
-          "{session.total.with_noun("segment", "segments")} to {@audience.with_noun("phone", "phones")}"
+          "{session.total.with_noun("segment", "segments")} to {session.audience.with_noun("phone", "phones")}"
         </p>
         <label>
           "at R$"
@@ -26,6 +25,7 @@ pub view Bill() {
         </label>
       </div>
     </header>
+    <Skyline/>
     <Suggestion/>
   </section>
 }
