@@ -1,7 +1,9 @@
 import site
+import widgets/toasts
 import widgets/tooltips
 import ./views/bill { Bill }
 import ./views/composer { Composer }
+import ./views/details { Details }
 import ./views/preview { Preview }
 
 const config = site.Config { base: "./", render: :in_browser }
@@ -21,7 +23,9 @@ view Page() {
       <Composer/>
       <Bill/>
       <Preview/>
+      <Details/>
     </main>
+    <toasts.ToastList/>
     <tooltips.Tooltips/>
   </div>
 }

@@ -2,6 +2,7 @@
 import storage
 import ./advice { Advice }
 import ./campaign { Campaign, Mailing }
+import ./changes { Change }
 import ./money { Price }
 import ./report
 import ./sample
@@ -55,6 +56,10 @@ pub fn choose(wanted: Choice) {
     for number, change in changes { it.switch(change, wanted[number]) }
   })
 }
+
+pub fn switch(change: Change, is_on: Bool) { @saved.change(it => it.switch(change, is_on)) }
+
+pub fn protect(words: Str) { @saved.change(it => it.policy.protected.push(words)) }
 
 pub fn turn_off_all() { @saved.change(it => it.accepted.clear()) }
 

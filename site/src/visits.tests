@@ -55,3 +55,12 @@ pub fn open_with(draft: Draft) -> BrowserTab {
 }
 
 pub fn total(tab: BrowserTab) -> Text { tab.texts(css(".total strong")).join("") }
+
+// Returns each row of the table that's showing, as its cells that have text.
+pub fn table_rows(tab: BrowserTab) -> List<Text> {
+  List.filled_by(tab.count(css("tbody tr")), i => {
+    tab.texts(css("tbody tr:nth-child({i + 1}) > *"))
+      .filter(cell => not cell.is_empty())
+      .join(" | ")
+  })
+}

@@ -1,0 +1,44 @@
+import test_tabs { css }
+import ../visits { open_with, table_rows, total, town }
+
+with test_tabs
+
+test "each change is listed with its advice and what it saves" {
+  expect table_rows(open_with(town())) == [
+    "Vacinação → Vacinacao | 3 | Suggested | R$ 140.00",
+    "Goiás → Goias | 1 | Suggested | R$ 40.00",
+    "Avenida → Av. | 1 | Suggested | R$ 20.00",
+    "Pará → Para | 1 | No saving | R$ 0.00",
+    "Rua → Rª | 1 | Costs more | −R$ 100.00",
+  ]
+}
+
+test "changes can be switched one at a time, and the advice follows" {
+  tab = open_with(town())
+  tab.click("Vacinação → Vacinacao")
+  expect total(tab) == "R$ 166.00" and tab.is_visible("Save R$ 40.00")
+  tab.click("Rua → Rª")
+  tab.click("Pará → Para")
+  expect total(tab) == "R$ 266.00"
+  expect tab.texts(css("td .badge"))
+    == ["In use", "Suggested", "Suggested", "Not needed", "Turn off"]
+  tab.click("Apply the suggestion")
+  expect total(tab) == "R$ 126.00" and not tab.is_checked("Rua → Rª")
+  tab.click("Avenida → Av.")
+  expect total(tab) == "R$ 146.00"
+}
+
+test "a change that raises the bill says so" {
+  tab = open_with(town())
+  tab.type("Message", `{address}`)
+  tab.click("Rua → Rª")
+  expect tab.is_visible("R$ 100.00 more than as written")
+}
+
+test "protecting a word puts it back, even if its change was on" {
+  tab = open_with(town())
+  tab.click("Apply the suggestion")
+  tab.click("Protect Vacinação")
+  expect tab.has_text(css(".bubble"), "Vacinação") and total(tab) == "R$ 266.00"
+  expect table_rows(tab).size == 4
+}
