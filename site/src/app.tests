@@ -1,9 +1,41 @@
-import test_tabs { css, open_tab }
-import ./visits { total }
+import test_tabs { css, open_tab, wait }
+import ./visits { open_with, total, town }
 
 with test_tabs
 
 test "a first visit shows the sample campaign" {
   tab = open_tab("/")
   expect total(tab) == "R$ 70,072.00"
+}
+
+test "Undo takes back a burst of typing, or a whole suggestion, as one step" {
+  tab = open_with(town())
+  expect tab.is_disabled("Undo")
+  tab.type("Message", "Olá")
+  tab.type("Message", `Olá: {address}`)
+  tab.click("Apply the suggestion")
+  tab.type("Message", "Oi")
+  wait(1s)
+  tab.type("Message", "Tchau")
+  tab.click("Undo")
+  expect tab.value("Message") == "Oi"
+  tab.click("Undo")
+  expect total(tab) == "R$ 126.00"
+  tab.click("Undo")
+  expect total(tab) == "R$ 266.00" and tab.value("Message") == `Olá: {address}`
+  tab.click("Undo")
+  expect tab.value("Message") == town().message and tab.is_disabled("Undo")
+  tab.click("Redo")
+  expect tab.value("Message") == `Olá: {address}`
+}
+
+test "two tabs share the draft, and neither can undo the other's work" {
+  first = open_with(town())
+  second = open_tab("/")
+  first.type("Message", "Oi")
+  second.type("Price of a segment", "1")
+  first.type("Message", "Olá")
+  second.press("enter")
+  expect total(first) == "R$ 1,230.00" and second.value("Message") == "Olá"
+  expect first.is_disabled("Undo")
 }

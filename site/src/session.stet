@@ -1,34 +1,29 @@
-// The page's state: the saved draft, and what follows from it.
-import storage
+// What follows from the draft, and which version is being previewed.
 import ./advice { Advice }
 import ./campaign { Campaign, Mailing }
 import ./changes { Change }
+import ./drafts
 import ./money { Price }
 import ./report
-import ./sample
 import ./version { Choice }
 
 // With more neighborhoods than this, the search for savings would slow the typing, so it waits for
 // a pause.
 const max_advised_at_each_key = 50
 
-const typing_pause = 600ms
-
-live saved = storage.slot("draft", sample.vaccination_day())
-
-pub live message = @saved.value.message
-pub live places = @saved.value.places
-pub live policy = @saved.value.policy
-pub live price = @saved.value.price
+pub live message = drafts.current.message
+pub live places = drafts.current.places
+pub live policy = drafts.current.policy
+pub live price = drafts.current.price
 
 pub live campaign = Campaign(@message, @places, @policy)
-pub live choice = @campaign.choice_of(@saved.value.accepted)
+pub live choice = @campaign.choice_of(drafts.current.accepted)
 pub live rows = report.rows(@campaign.mailings, @choice, @price)
 pub live audience = @places.sum(place => place.audience)
 pub live total = @campaign.total(@choice)
 pub live written_total = @campaign.total([])
 
-live is_advice_put_off = @places.size > max_advised_at_each_key and typing.running
+live is_advice_put_off = @places.size > max_advised_at_each_key and drafts.is_typing
 
 pub live advised: Advice? = if @is_advice_put_off {
   none
@@ -38,32 +33,20 @@ pub live advised: Advice? = if @is_advice_put_off {
 
 pub fn cost_of(segments: Int) -> Text { money.show(money.cost(segments, @price)) }
 
-// This runs until the writer pauses.
-action typing() {
-  restart if running
-
-  await sleep(typing_pause)
-}
-
-pub fn type_message(text: Str) {
-  typing()
-  @saved.change(it => it.message = text)
-}
-
 pub fn choose(wanted: Choice) {
   changes = copy @campaign.changes
-  @saved.change(it => {
+  drafts.change(it => {
     for number, change in changes { it.switch(change, wanted[number]) }
   })
 }
 
-pub fn switch(change: Change, is_on: Bool) { @saved.change(it => it.switch(change, is_on)) }
+pub fn switch(change: Change, is_on: Bool) { drafts.change(it => it.switch(change, is_on)) }
 
-pub fn protect(words: Str) { @saved.change(it => it.policy.protected.push(words)) }
+pub fn protect(words: Str) { drafts.change(it => it.policy.protected.push(words)) }
 
-pub fn turn_off_all() { @saved.change(it => it.accepted.clear()) }
+pub fn turn_off_all() { drafts.change(it => it.accepted.clear()) }
 
-pub fn set_price(chosen: Price) { @saved.change(it => it.price = chosen) }
+pub fn set_price(chosen: Price) { drafts.change(it => it.price = chosen) }
 
 var previewed_id = 0
 

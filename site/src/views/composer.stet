@@ -1,6 +1,7 @@
 import browser
 import icons { Icon }
 import ../campaign { Campaign }
+import ../drafts
 import ../marks
 import ../neighborhood { Field, Neighborhood }
 import ../session
@@ -21,7 +22,7 @@ fn insert(field: Field) {
   editor = document.get_element_by_id("message")?.as<HTMLTextAreaElement>()
     else panic("the message is always drawn")
   before = String.slice(editor.value, 0, editor.selection_start) + field.placeholder()
-  session.type_message(
+  drafts.type_message(
     before + String.slice(editor.value, editor.selection_end, editor.value.utf16_size())
   )
   Window.focus("message")
@@ -48,7 +49,7 @@ pub view Composer() {
         spellcheck="false"
         placeholder="Write the announcement here."
         value={session.message}
-        on.input={session.type_message(value)}
+        on.input={drafts.type_message(value)}
       ></textarea>
     </div>
     <Legend/>

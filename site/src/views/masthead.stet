@@ -1,0 +1,32 @@
+import icons { Icon }
+import ../drafts
+
+pub view Masthead() {
+  <header class="masthead dark">
+    <span class="logo" aria-hidden="true">"ã"</span>
+    <hgroup>
+      <h1>"Text Message Cost Editor"</h1>
+      <p class="wide-only">
+        "One ã shrinks a message from 160 characters to 70. See what that costs a city."
+      </p>
+    </hgroup>
+    <button
+      class="ghost icon"
+      aria-label="Undo"
+      data-tip="Undo"
+      disabled={not drafts.can_undo}
+      on.click={drafts.undo()}
+    >
+      <Icon name={icons.undo_2}/>
+    </button>
+    <button
+      class="ghost icon"
+      aria-label="Redo"
+      data-tip="Redo"
+      disabled={not drafts.can_redo}
+      on.click={drafts.redo()}
+    >
+      <Icon name={icons.redo_2}/>
+    </button>
+  </header>
+}
