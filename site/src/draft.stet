@@ -25,3 +25,14 @@ pub fn Draft.switch(edit self, change: Change, is_on: Bool) {
     @accepted.push(change)
   }
 }
+
+pub fn Draft.unused_id(self) -> Int { (@places.map(place => place.id).max() else -1) + 1 }
+
+// Replaces the neighborhood that has the same id, or else adds this one.
+pub fn Draft.put_place(edit self, place: Neighborhood) {
+  if @places.find_where(other => other.id == place.id) is some(at) {
+    @places[at] = place
+  } else {
+    @places.push(place)
+  }
+}

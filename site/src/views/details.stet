@@ -1,8 +1,10 @@
 import widgets/tabs
 import ./change_list { ChangeList }
+import ./places { Places }
 
 table Topic | label: Str {
   changes   | "Changes"
+  places    | "Neighborhoods"
 }
 
 pub view Details() {
@@ -21,6 +23,7 @@ pub view Details() {
     <tabs.Panel id="details" class="stack">
       match @topic {
         :changes => <ChangeList/>
+        :places => <Places/>
       }
     </tabs.Panel>
   </section>

@@ -1,0 +1,51 @@
+import widgets/dialog
+import widgets/toasts
+import ../drafts
+import ../neighborhood { Audience, Neighborhood }
+import ../session
+
+// Edits a neighborhood, or adds one if `place` is none.
+pub view PlaceForm(place: Neighborhood?, on.close) {
+  var name: Text = place?.name else ""
+  var clinic: Text = place?.clinic else ""
+  var address: Text = place?.address else ""
+  var audience: Audience? = place?.audience
+  live title = if place is none { "New neighborhood" } else { "Edit neighborhood" }
+
+  fn save() {
+    entered = Neighborhood {
+      id: place?.id else drafts.current.unused_id(),
+      name: @name.trim(),
+      clinic: @clinic.trim(),
+      address: @address.trim(),
+      audience: @audience else return,
+    }
+
+    drafts.change(it => it.put_place(entered))
+    session.preview(entered.id)
+    on.close()
+  }
+
+  fn remove(removed: Neighborhood) {
+    drafts.change(it => it.places.retain(other => other.id != removed.id))
+    toasts.show("{removed.name} was removed. Undo brings it back.")
+    on.close()
+  }
+
+  <dialog.AlertDialog aria-label={@title} on.close={on.close()}>
+    <form on.submit={save()}>
+      <h2>{@title}</h2>
+      <label>"Name" <input value={edit @name}/></label>
+      <label>"Clinic" <input value={edit @clinic}/></label>
+      <label>"Address" <input value={edit @address}/></label>
+      <label>"Phones to text" <input inputmode="numeric" required value={edit @audience}/></label>
+      <footer>
+        if place is some(existing) {
+          <button type="button" class="ghost danger" on.click={remove(existing)}>"Remove"</button>
+        }
+        <button type="button" on.click={on.close()}>"Cancel"</button>
+        <button class="primary" disabled={@name.is_blank()}>"Save"</button>
+      </footer>
+    </form>
+  </dialog.AlertDialog>
+}

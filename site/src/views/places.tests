@@ -1,0 +1,70 @@
+import test_tabs { BrowserTab, css }
+import ../fixtures { padded }
+import ../visits { open_with, table_rows, total, town }
+
+with test_tabs
+
+fn open_places() -> BrowserTab {
+  tab = open_with(town())
+  tab.click("Neighborhoods")
+  tab
+}
+
+test "every version is listed as it will be sent" {
+  tab = open_places()
+  tab.click("Apply the suggestion")
+  expect table_rows(tab) == [
+    "Centro {padded("Vacinacao: Rua", 100)} | 100 | 1 Basic | 1,000 | R$ 100.00",
+    "Lago {padded("Vacinacao: Av. Goias", 160)} | 160 | 1 Basic | 200 | R$ 20.00",
+    "Porto Sul {padded("Vacinacao: São João Pará", 80)} | 80 | 2 Unicode | 30 | R$ 6.00",
+  ]
+  tab.click("Preview Lago")
+  expect tab.is_visible("1 × 200 phones")
+}
+
+test "a neighborhood can be added, edited and removed" {
+  tab = open_places()
+  tab.click("Add a neighborhood")
+  tab.type("Name", "Serra")
+  tab.type("Phones to text", "40")
+  tab.click("Save")
+  expect total(tab) == "R$ 270.00"
+  tab.click("Edit Centro")
+  tab.type("Address", " Rua 1 ")
+  tab.click("Save")
+  expect total(tab) == "R$ 170.00" and tab.texts(css(".bubble")) == ["Vacinação: Rua 1"]
+  tab.click("Edit Lago")
+  tab.click("Remove")
+  expect total(tab) == "R$ 110.00"
+  expect tab.texts(css(".sent button")) == ["Centro", "Porto Sul", "Serra"]
+}
+
+test "a form that's wrong or abandoned changes nothing" {
+  tab = open_places()
+  tab.click("Edit Centro")
+  tab.type("Phones to text", each("", "-5", "muitos", "1.5"))
+  tab.click("Save")
+  tab.click("Cancel")
+  expect total(tab) == "R$ 266.00"
+  tab.click("Add a neighborhood")
+  expect tab.value("Name") == "" and tab.is_disabled("Save")
+}
+
+test "a Brazilian 12.000 is never taken for 12" {
+  tab = open_places()
+  tab.click("Edit Centro")
+  tab.type("Phones to text", "12.000")
+  tab.click("Save")
+  expect total(tab) == "R$ 266.00"
+}
+
+test "the page still makes sense when the last neighborhood has gone" {
+  tab = open_places()
+  for place in town().places {
+    tab.click("Edit {place.name}")
+    tab.click("Remove")
+  }
+
+  expect total(tab) == "R$ 0.00" and tab.is_visible("There are no neighborhoods yet.")
+  expect tab.is_visible("Add a neighborhood to see its message here.")
+}
