@@ -15,6 +15,22 @@ pub data Policy {
 
 pub Policy is Json
 
+// Returns why an abbreviation can't be approved, or none if it can.
+pub fn Policy.objection_to(self, proposed: Abbreviation) -> Text? {
+  if proposed.long.is_blank() or proposed.short.is_blank() { return "Fill in both forms." }
+  if proposed.short.char_count() >= proposed.long.char_count() {
+    return "The short form has to be shorter than the full one."
+  }
+
+  is_taken = @abbreviations.any(other => Phrase(other.long) == Phrase(proposed.long))
+  if is_taken { "That already has an abbreviation. Remove it first." } else { none }
+}
+
+pub fn Policy.set_approved(edit self, accent: Accent, is_approved: Bool) {
+  @accents.retain(other => other != accent)
+  if is_approved { @accents.push(accent) }
+}
+
 pub table Kind | label: Str {
   abbreviation | "Abbreviation"
   accent       | "Accent removal"

@@ -1,10 +1,12 @@
 import widgets/tabs
 import ./change_list { ChangeList }
 import ./places { Places }
+import ./rules { Rules }
 
 table Topic | label: Str {
   changes   | "Changes"
   places    | "Neighborhoods"
+  rules     | "Rules"
 }
 
 pub view Details() {
@@ -24,6 +26,7 @@ pub view Details() {
       match @topic {
         :changes => <ChangeList/>
         :places => <Places/>
+        :rules => <Rules/>
       }
     </tabs.Panel>
   </section>

@@ -1,0 +1,55 @@
+import test_tabs { BrowserTab, css }
+import ../visits { open_with, total, town }
+
+with test_tabs
+
+// Opens the rules with the suggestion applied, which makes the total R$ 126.00.
+fn open_rules() -> BrowserTab {
+  tab = open_with(town())
+  tab.click("Apply the suggestion")
+  tab.click("Rules")
+  tab
+}
+
+fn approve(tab: BrowserTab, long: Str, short: Str) {
+  tab.type("Full form", long)
+  tab.type("Short form", short)
+  tab.click("Approve")
+}
+
+test "protecting a word takes effect at once, and unprotecting one only offers a saving" {
+  tab = open_rules()
+  tab.type("Words to protect", "goiás")
+  tab.press("enter")
+  expect total(tab) == "R$ 166.00"
+  tab.click("Remove: São João")
+  expect total(tab) == "R$ 166.00" and tab.is_visible("Save R$ 3.00")
+}
+
+test "a change that loses its approval is no longer made or suggested" {
+  tab = open_rules()
+  tab.click("Remove Avenida")
+  expect total(tab) == "R$ 146.00"
+  tab.click("Cedilla")
+  expect total(tab) == "R$ 266.00" and tab.is_visible("No saving to suggest")
+}
+
+test "a newly approved abbreviation is suggested if it saves" {
+  tab = open_rules()
+  approve(tab, " vacinação ", "V.")
+  expect tab.texts(css(".abbreviations li")) == ["Avenida → Av.", "Rua → Rª", "vacinação → V."]
+  expect tab.is_visible("No saving to suggest") and tab.value("Full form") == ""
+  approve(tab, "Pará", "P")
+  expect tab.is_visible("Save R$ 3.00")
+}
+
+test "an abbreviation that makes no sense is refused, with the reason" {
+  tab = open_rules()
+  approve(tab, "Doutor", " ")
+  expect tab.is_visible("Fill in both forms.")
+  approve(tab, "Dr.", "Doutor")
+  expect tab.is_visible("The short form has to be shorter than the full one.")
+  approve(tab, "AVENIDA", "A.")
+  expect tab.is_visible("That already has an abbreviation. Remove it first.")
+  expect tab.count(css(".abbreviations li")) == 2
+}
