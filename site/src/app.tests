@@ -1,4 +1,5 @@
 import test_tabs { css, open_tab, wait }
+import ./fixtures { padded }
 import ./visits { open_with, total, town }
 
 with test_tabs
@@ -38,4 +39,14 @@ test "two tabs share the draft, and neither can undo the other's work" {
   second.press("enter")
   expect total(first) == "R$ 1,230.00" and second.value("Message") == "Olá"
   expect first.is_disabled("Undo")
+}
+
+test "the export has each message as it was counted" {
+  tab = open_with(town())
+  tab.click("Apply the suggestion")
+  tab.click("Export messages")
+  lines = tab.downloads()[0].text().lines()
+  expect lines.size == 4
+  expect lines[2].ends_with(",200,{padded("Vacinacao: Av. Goias", 160)},GSM-7,1,20.0000")
+  expect lines[3].ends_with(",30,{padded("Vacinacao: São João Pará", 80)},UCS-2,2,6.0000")
 }

@@ -23,3 +23,6 @@
   font: bold 1.7rem/2.4rem Georgia, serif;
   text-align: center;
 }
+
+.export { background: #ffffff24; color: #fff }
+.export:hover { background: #ffffff38 }

@@ -1,5 +1,13 @@
+import browser
 import icons { Icon }
 import ../drafts
+import ../session
+import ../sheets
+
+fn export_messages() {
+  sheet = sheets.write_messages(session.campaign.mailings, session.choice, session.price)
+  Files.download(File([sheet], "messages.csv"))
+}
 
 pub view Masthead() {
   <header class="masthead dark">
@@ -27,6 +35,14 @@ pub view Masthead() {
       on.click={drafts.redo()}
     >
       <Icon name={icons.redo_2}/>
+    </button>
+    <button
+      class="export"
+      aria-label="Export messages"
+      disabled={session.places.is_empty()}
+      on.click={export_messages()}
+    >
+      <Icon name={icons.download}/><span class="wide-only">"Export messages"</span>
     </button>
   </header>
 }

@@ -6,10 +6,11 @@ import ../money
 import ../neighborhood { Neighborhood }
 import ../report { Row }
 import ../session
+import ./import_form { ImportForm }
 import ./marked { Marked }
 import ./place_form { PlaceForm }
 
-type Form = closed | adding | editing(Neighborhood)
+type Form = closed | adding | editing(Neighborhood) | importing
 
 pub view Places() {
   var open_form = Form.closed
@@ -25,6 +26,7 @@ pub view Places() {
 
   <DataTable table={@table} label="Neighborhoods" empty="There are no neighborhoods yet.">
     view buttons() {
+      <button on.click={@open_form = :importing}><Icon name={icons.upload}/>"Import"</button>
       <button on.click={@open_form = :adding}><Icon name={icons.plus}/>"Add a neighborhood"</button>
     }
     view cell(row, field) {
@@ -48,6 +50,7 @@ pub view Places() {
   </DataTable>
   match @open_form {
     :closed => {}
+    :importing => <ImportForm on.close={@open_form = :closed}/>
     :adding => <PlaceForm key="new" place={none} on.close={@open_form = :closed}/>
     :editing(place) => <PlaceForm key={place.id} place={place} on.close={@open_form = :closed}/>
   }

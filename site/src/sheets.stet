@@ -1,0 +1,111 @@
+// Reads neighborhoods from a spreadsheet, and writes the finished messages to one.
+import csv
+import text_search
+import unicode
+import ./campaign { Mailing }
+import ./money { Price }
+import ./neighborhood { Audience, Neighborhood }
+import ./report
+
+pub data Unreadable { reason: Text }
+
+const name_headings: List<Text> = ["neighborhood", "bairro"]
+const clinic_headings: List<Text> = ["clinic", "clinica", "posto", "unidade", "ubs"]
+const address_headings: List<Text> = ["address", "endereco"]
+const audience_headings: List<Text> = ["phones", "audience", "telefones", "celulares", "publico"]
+
+// Takes CSV, or cells that were copied from a spreadsheet. One bad row refuses the whole list,
+// since skipping it would leave a neighborhood untold.
+pub fn read_places(text: Str, first_id: Int) -> List<Neighborhood> {
+  rows = read_rows(text)
+  if rows.size < 2 {
+    fail Unreadable { reason: "There has to be a row of headings, and a neighborhood below it." }
+  }
+
+  headings = rows[0].map(cell => text_search.fold(unicode.trim(cell)))
+  name_at = find_column(headings, name_headings) else fail missing("neighborhood")
+  audience_at = find_column(headings, audience_headings) else fail missing("phones")
+  var places = List<Neighborhood>()
+  for i, row in rows[1..] {
+    if row.size > headings.size {
+      fail in_row(
+        i + 2,
+        "has more cells than there are headings. Put quotes round a cell that has a comma",
+      )
+    }
+
+    name = cell(row, name_at)
+    if name.is_empty() { fail in_row(i + 2, "has no neighborhood") }
+    audience = read_audience(cell(row, audience_at))
+      else fail in_row(i + 2, "needs a whole number of phones for {name}")
+    clinic = cell(row, find_column(headings, clinic_headings))
+    address = cell(row, find_column(headings, address_headings))
+    places.push(Neighborhood { id: first_id + i, name, clinic, address, audience })
+  }
+
+  places
+}
+
+fn read_rows(text: Str) -> List<List<Text>> {
+  separator = csv.guess_separator(text)
+  repaired = csv.repair(text, separator, csv.Leniency { quotes: :allow_bare })
+  rows = csv.rows(repaired, separator) catch e {
+    fail Unreadable { reason: "Line {e.line} can't be read. Check its quotation marks." }
+  }
+
+  rows.filter(row => row.any(each => not each.is_blank()))
+}
+
+fn find_column(headings: [Text], wanted: [Text]) -> Size? {
+  headings.find_where(heading => wanted.has(heading))
+}
+
+fn cell(row: [Text], at: Size?) -> Text {
+  text = row.get(at else return "") else return ""
+  unicode.trim(text).lines().join(" ")
+}
+
+// Thousands may be marked in the Brazilian way or the English one, as in 12.400 and 12,400.
+fn read_audience(text: Str) -> Audience? {
+  groups = text.split(if text.has('.') { '.' } else { ',' }).list()
+  if groups.size > 1
+      and not (1 <= groups[0].size <= 3 and groups[1..].all(group => group.size == 3)) {
+    return none
+  }
+
+  Audience.of(try groups.join("").parse_digits(10))
+}
+
+fn missing(heading: Str) -> Unreadable {
+  Unreadable { reason: "The first row needs a “{heading}” heading." }
+}
+
+fn in_row(number: Int, problem: Str) -> Unreadable {
+  Unreadable { reason: "Row {number} {problem}." }
+}
+
+// This is for a sending service, so a message isn't escaped as it would be for a spreadsheet. That
+// would change both its text and its length.
+pub fn write_messages(mailings: [Mailing], choice: [Bool], price: Price) -> Text {
+  var out = csv.Writer.for_programs(',')
+  out.write_row([
+    "neighborhood", "clinic", "address", "phones", "message", "encoding", "segments", "cost",
+  ])
+  for row in report.rows(mailings, choice, price) {
+    place = mailings[row.position].place
+    encoding = if row.encoding == :basic { "GSM-7" } else { "UCS-2" }
+    out.write_row([
+      row.name,
+      place.clinic,
+      place.address,
+      "{row.audience}",
+      row.text,
+      encoding,
+      "{row.segments}",
+      "{row.cost}",
+    ])
+  }
+
+  // Without the byte order mark, Excel would garble the accents.
+  "\u{feff}{out.take_text()}"
+}

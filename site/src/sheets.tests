@@ -1,0 +1,46 @@
+import ./campaign { Campaign }
+import ./sample
+
+fn refusal(text: Str) -> Text {
+  _ = read_places(text, 0) catch e { return e.reason }
+  ""
+}
+
+test "a Brazilian spreadsheet is read, with its columns in any order" {
+  text = "Público;Bairro;Endereço;Posto\r\n12.400; São João ;\"Rua 1,\r\nfundos\";UBS\r\n;;;\r\n"
+  expect read_places(text, 7) == [
+    Neighborhood {
+      id: 7,
+      name: "São João",
+      clinic: "UBS",
+      address: "Rua 1, fundos",
+      audience: 12_400,
+    },
+  ]
+}
+
+test "an audience is a whole number" {
+  expect read_audience("1,200,000") == 1_200_000
+  expect read_audience(
+    each("", "12.4", "1.200,000", "-3", ".400", "1234.000", "100000001", "9".repeat(30))
+  ) is none
+}
+
+test "a list with a mistake is refused, with the reason" {
+  expect refusal("Centro,10\nLago,20") == "The first row needs a “neighborhood” heading."
+  expect refusal("bairro,posto\nCentro,UBS") == "The first row needs a “phones” heading."
+  expect refusal("bairro,phones\nCentro,1\n,2") == "Row 3 has no neighborhood."
+  expect refusal("bairro,phones\nCentro") == "Row 2 needs a whole number of phones for Centro."
+  expect refusal("bairro,phones\n\"Centro,1").starts_with("Line 2 can't be read.")
+}
+
+test "a house number after a bare comma isn't taken for the audience" {
+  expect refusal("bairro,address,phones\nCentro,Rua Sete,18,5000")
+    .starts_with("Row 2 has more cells")
+}
+
+test "an export can be imported again" {
+  draft = sample.vaccination_day()
+  mailings = Campaign(draft.message, draft.places, draft.policy).mailings
+  expect read_places(write_messages(mailings, [], draft.price), 0) == draft.places
+}
