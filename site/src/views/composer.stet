@@ -6,6 +6,7 @@ import ../marks
 import ../neighborhood { Field, Neighborhood }
 import ../session
 import ../template
+import ../warnings
 import ./marked { Legend, Marked }
 
 // While there are no neighborhoods, this one stands in so that the message is still highlighted.
@@ -53,5 +54,8 @@ pub view Composer() {
       ></textarea>
     </div>
     <Legend/>
+    for warning in warnings.find(session.message, session.places) {
+      <p class="alert warning">{warning}</p>
+    }
   </section>
 }

@@ -48,3 +48,14 @@ test "the highlights work with no neighborhoods" {
   empty.places.clear()
   expect open_with(empty).texts(css(".highlights .tone-costly")) == ["çã"]
 }
+
+test "the writer is warned of a misspelled field, a blank one and a broken link" {
+  tab = open_with(town())
+  expect tab.count(css(".alert")) == 0
+  tab.type("Message", `{bairro} {bairro} {clinic} {address} a.example/{neighborhood}`)
+  expect tab.texts(css(".alert")) == [
+    `{bairro} isn't a field, so it would be sent as it's written.`,
+    `{clinic} is blank for Porto Sul.`,
+    `A space in {neighborhood} breaks the link for Porto Sul.`,
+  ]
+}
