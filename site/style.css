@@ -27,7 +27,7 @@ main {
   align-items: start;
   max-width: 86.5rem;
   margin-inline: auto;
-  padding: 1rem 1.25rem 3rem;
+  padding: 1rem 1.25rem 1.5rem;
 }
 
 @media (min-width: 64rem) {
@@ -47,6 +47,9 @@ main {
   background: var(--card);
 }
 
+.panel tr { --row-background: var(--card) }
+.panel thead th { background: var(--card) }
+
 .panel > header {
   display: flex;
   flex-wrap: wrap;
@@ -59,4 +62,12 @@ main {
   color: var(--muted-foreground);
   font-size: 0.85rem;
   font-weight: 600;
+}
+
+.small-print { padding: 0 1.25rem 2.5rem; color: var(--muted-foreground); font-size: 0.85rem; text-align: center }
+.alert { overflow-wrap: anywhere }
+
+@media (max-width: 40rem) {
+  main { padding-inline: 0.6rem }
+  .panel { padding-inline: 0.85rem }
 }

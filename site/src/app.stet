@@ -1,6 +1,9 @@
 import site
+import widgets/dialog
 import widgets/toasts
 import widgets/tooltips
+import ./drafts
+import ./sample
 import ./views/bill { Bill }
 import ./views/composer { Composer }
 import ./views/details { Details }
@@ -8,6 +11,15 @@ import ./views/masthead { Masthead }
 import ./views/preview { Preview }
 
 const config = site.Config { base: "./", render: :in_browser }
+
+action start_over() {
+  skip if running
+
+  detail = "The sample will replace your message, neighborhoods and rules."
+  if await dialog.confirm("Start over?", detail, accept: "Start over", is_destructive: true) {
+    drafts.change(it => it = sample.vaccination_day())
+  }
+}
 
 view Page() {
   <div class="app">
@@ -18,6 +30,11 @@ view Page() {
       <Preview/>
       <Details/>
     </main>
+    <footer class="small-print">
+      "Your campaign is saved in this browser, and this page sends nothing. "
+      <button class="link" on.click={start_over()}>"Start over from the sample"</button>
+    </footer>
+    <dialog.ConfirmDialog/>
     <toasts.ToastList/>
     <tooltips.Tooltips/>
   </div>

@@ -50,3 +50,27 @@ test "the export has each message as it was counted" {
   expect lines[2].ends_with(",200,{padded("Vacinacao: Av. Goias", 160)},GSM-7,1,20.0000")
   expect lines[3].ends_with(",30,{padded("Vacinacao: São João Pará", 80)},UCS-2,2,6.0000")
 }
+
+test "starting over asks first" {
+  tab = open_with(town())
+  tab.click("Start over from the sample")
+  tab.click("Cancel")
+  expect total(tab) == "R$ 266.00"
+  tab.click("Start over from the sample")
+  tab.click("Start over")
+  expect total(tab) == "R$ 70,072.00"
+}
+
+test "every tab fits a phone" {
+  tab = open_tab("/")
+  tab.resize(360, 740)
+  for name in ["Changes", "Neighborhoods", "Rules"] {
+    tab.click(name)
+    expect not tab.overflows_horizontally(css("html"))
+  }
+}
+
+test "random use never breaks the page" {
+  set_time_limit(120s)
+  open_with(town()).run_random_steps(150)
+}

@@ -28,8 +28,8 @@ pub view ChangeList() {
   live table = data_table.table(@lines, line => "{line.number}", @columns, default_sort: "-saving")
 
   <p class="muted">
-    "Changes work together, so their savings overlap. Each figure is what the suggested total would "
-    "lose without that one change."
+    "Changes work together, so their savings overlap. Each figure is what that change saves "
+    "when the others are set as suggested."
   </p>
   <DataTable
     table={@table}

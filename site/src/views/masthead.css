@@ -26,3 +26,13 @@
 
 .export { background: #ffffff24; color: #fff }
 .export:hover { background: #ffffff38 }
+
+/* The total stays in sight while the changes further down are switched. */
+.running-total { color: #ffd447; font-size: 1.1rem; font-variant-numeric: tabular-nums; white-space: nowrap }
+.ghost { color: #fff }
+
+@media (max-width: 40rem) {
+  .masthead { gap: 0.25rem; padding-inline: 0.75rem }
+  .masthead h1, .running-total { font-size: 0.85rem }
+  .logo { display: none }
+}

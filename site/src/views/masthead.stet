@@ -18,6 +18,7 @@ pub view Masthead() {
         "One ã shrinks a message from 160 characters to 70. See what that costs a city."
       </p>
     </hgroup>
+    <strong class="running-total">{session.cost_of(session.total)}</strong>
     <button
       class="ghost icon"
       aria-label="Undo"
