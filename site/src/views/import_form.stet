@@ -16,13 +16,12 @@ pub view ImportForm(on.close) {
 
     bytes = await Files.read_bytes(file)
     decoded = if bytes is some(found) { decode(found) } else { none }
-    @problem = if decoded is none {
-      "That file couldn't be read. Save it as CSV, or paste its cells."
-    } else {
-      ""
+    @text = decoded else {
+      @problem = "That file couldn't be read. Save it as CSV, or paste its cells."
+      return
     }
 
-    @text = decoded else ""
+    @problem = ""
   }
 
   fn replace_places() {
@@ -47,12 +46,14 @@ pub view ImportForm(on.close) {
           "Paste cells from a spreadsheet, or choose or drop a CSV file. The headings can also be in "
           "Portuguese: bairro, posto, endereço and público."
         </p>
+        // Excel copies a picture along with its cells, which the drop zone would take for a file.
         <textarea
           aria-label="Rows to import"
           wrap="off"
           placeholder={example}
           value={edit @text}
           on.input={@problem = ""}
+          on.paste={event.stop_propagation()}
         ></textarea>
         if not @problem.is_empty() { <p class="danger" role="alert">{@problem}</p> }
         <footer>

@@ -31,9 +31,11 @@ test "a file in Excel's encoding keeps its accents" {
   expect tab.texts(css(".sent button")) == ["Japão"]
 }
 
-test "a workbook is refused" {
+test "a workbook is refused, and what was pasted stays" {
   tab = open_import()
+  tab.paste("Rows to import", "bairro;phones")
   tab.add_file("bairros.xlsx", "application/zip", [0x50, 0x4b, 3, 4, 0])
   tab.drop_files("Rows to import", ["bairros.xlsx"])
   expect tab.is_visible("That file couldn't be read. Save it as CSV, or paste its cells.")
+  expect tab.value("Rows to import") == "bairro;phones"
 }
