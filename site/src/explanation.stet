@@ -7,7 +7,9 @@ pub fn of(sent: [Mark], split: Split) -> List<Text> {
   last = split.parts.last() else return []
   var reasons = alphabet_reasons(sent)
   if split.parts.size == 1 {
-    reasons.push("There's room for {characters(split.room() - last.used)} more.")
+    reasons.push(
+      "There's room for {(split.room() - last.used).with_noun("more character", "more characters")}."
+    )
     return reasons
   }
 

@@ -41,5 +41,5 @@ test "an invisible costly character is named" {
   tab = open_with(town())
   tab.type("Message", "8h\u{a0}hoje\u{200b}")
   expect tab.texts(css(".reasons li"))
-    == ["It needs Unicode for U+00A0 U+200B.", "There's room for 62 characters more."]
+    == ["It needs Unicode for U+00A0 U+200B.", "There's room for 62 more characters."]
 }

@@ -35,7 +35,15 @@ view NoSaving(found: Advice) {
   <Icon name={icons.circle_check}/>
   <p>
     <strong>"No saving to suggest"</strong>
-    <span>"To pay less, shorten the message, approve more changes or protect fewer words."</span>
+    if session.total == 0 {
+      <span>"There's nothing to pay for yet."</span>
+    } else if session.rows.all(row => row.segments <= 1 or row.audience == 0) {
+      <span>"No phone gets more than one segment."</span>
+    } else {
+      <span>
+        "To pay less, try a shorter message, more approved changes or fewer protected words."
+      </span>
+    }
   </p>
   if found.has_idle_change() {
     <button

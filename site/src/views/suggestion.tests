@@ -43,3 +43,9 @@ test "a large city's bill follows each key, and its suggestion waits for a pause
   wait(1s)
   expect tab.is_visible("Save R$ 10,000.00")
 }
+
+test "a writer who already pays the least isn't told to shorten the message" {
+  tab = open_with(town())
+  tab.type("Message", "Vacinação hoje")
+  expect tab.texts(css(".suggestion span")) == ["No phone gets more than one segment."]
+}
