@@ -4,9 +4,13 @@ import ./campaign { Campaign, owed }
 import ./search
 import ./version { Choice }
 
-pub fn flipped(take choice: Choice, change: Size) -> Choice {
-  choice[change] = not choice[change]
-  choice
+pub fn flipped(choice: Choice, change: Size) -> Choice {
+  require change < choice.size
+  claim result == choice.with_item_at(change, not choice[change])
+
+  var other = copy choice
+  other[change] = not choice[change]
+  other
 }
 
 spec fn rise(campaign: Campaign, choice: Choice, change: Size) -> Int {
@@ -63,6 +67,13 @@ pub fn advise(campaign: Campaign, current: Choice) -> Advice {
   loop {
     var stakes = List<Int>(), is_settled = true
     for change in 0..current.size {
+      invariant stakes.size == change and plan.size == current.size
+      invariant if is_settled {
+        every seen in 0..change {
+          stakes[seen] > 0 or (stakes[seen] == 0 and plan[seen] == current[seen])
+        }
+      }
+
       stake = effect(campaign, plan, change)
       stakes.push(stake)
       if stake < 0 or (stake == 0 and plan[change] != current[change]) {
