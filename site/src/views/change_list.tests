@@ -33,6 +33,7 @@ test "a change that raises the bill says so" {
   tab.type("Message", `{address}`)
   tab.click("Rua → Rª")
   expect tab.is_visible("R$ 100.00 more than as written")
+  expect tab.texts(css(".bubble .tone-costly")) == ["ª"]
 }
 
 test "protecting a word puts it back, even if its change was on" {

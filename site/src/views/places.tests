@@ -68,3 +68,13 @@ test "the page still makes sense when the last neighborhood has gone" {
   expect total(tab) == "R$ 0.00" and tab.is_visible("There are no neighborhoods yet.")
   expect tab.is_visible("Add a neighborhood to see its message here.")
 }
+
+test "an edited clinic is filled in, and its length counts what takes two places" {
+  tab = open_places()
+  tab.type("Message", `{neighborhood}: {clinic}`)
+  tab.click("Edit Centro")
+  tab.type("Name", "Sé")
+  tab.type("Clinic", "UBS [2]")
+  tab.click("Save")
+  expect table_rows(tab)[0] == "Sé Sé: UBS [2] | 13 | 1 Basic | 1,000 | R$ 100.00"
+}

@@ -1,4 +1,4 @@
-import test_tabs { css }
+import test_tabs { BrowserTab, css }
 import ../fixtures { padded }
 import ../visits { open_with, town }
 
@@ -42,4 +42,17 @@ test "an invisible costly character is named" {
   tab.type("Message", "8h\u{a0}hoje\u{200b}")
   expect tab.texts(css(".reasons li"))
     == ["It needs Unicode for U+00A0 U+200B.", "There's room for 62 more characters."]
+}
+
+// Returns how many of a Unicode segment's 70 places a piece of the last bar covers.
+fn drawn(tab: BrowserTab, piece: Str) -> F64 {
+  whole = tab.bounding_box(css(".parts li:last-child .meter")).width
+  (tab.bounding_box(css(".parts li:last-child .{piece}")).width / whole * 70.0).round()
+}
+
+test "a part's bar is drawn to scale, with a header only if there are several parts" {
+  tab = open_with(town())
+  expect drawn(tab, "lost") == 3.0 and drawn(tab, "used") == 33.0
+  tab.type("Message", padded("Olá", 70))
+  expect drawn(tab, "used") == 70.0
 }

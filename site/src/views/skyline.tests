@@ -17,11 +17,14 @@ test "the floors show what's paid for, what could be saved and what has been" {
   expect tab.count(css(".building.is-unicode")) == 1
 }
 
-test "a building is as wide as its audience, and a click previews it" {
+test "buildings are drawn to one scale, and a click previews one" {
   tab = open_with(town())
   centro = tab.bounding_box("Centro: 2 × 1,000 = R$ 200.00")
   lago = tab.bounding_box("Lago: 3 × 200 = R$ 60.00")
   expect (centro.width / lago.width - 5.0).abs() < 0.01
+  low = tab.bounding_box(css(".building:nth-child(1) .paid"))
+  tall = tab.bounding_box(css(".building:nth-child(2) .paid"))
+  expect (low.height - tall.height).abs() < 0.1
   tab.click("Lago: 3 × 200 = R$ 60.00")
   expect tab.is_visible("3 × 200 phones")
 }
