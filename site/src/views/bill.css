@@ -1,3 +1,4 @@
+header > :first-child { flex: 1 1 15rem }
 .total { display: flex; flex-wrap: wrap; align-items: baseline; gap: 0 0.75rem }
 
 .total strong {

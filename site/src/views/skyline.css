@@ -64,7 +64,7 @@ figure { margin: 0 }
   .name { visibility: hidden }
 }
 
-figcaption { display: flex; flex-wrap: wrap; gap: 0.2rem 1rem; margin: 0; color: var(--muted-foreground); font-size: 0.8rem }
+figcaption, .key { display: flex; flex-wrap: wrap; gap: 0.2rem 1rem; margin: 0; color: var(--muted-foreground); font-size: 0.8rem }
 figcaption > :first-child { margin-inline-end: auto }
 i { display: inline-block; width: 0.8rem; height: 0.8rem; margin-inline-end: 0.3rem; border-radius: 2px; vertical-align: -0.1rem }
 

@@ -20,10 +20,12 @@ pub view Skyline() {
     </div>
     <figcaption>
       <span>"A floor is a segment, and width is audience, so the area is the bill."</span>
-      <span><i class="paid is-basic"></i>"Basic"</span>
-      <span><i class="paid is-unicode"></i>"Unicode"</span>
-      <span><i class="avoidable is-unicode"></i>"Can be saved"</span>
-      <span><i class="saved"></i>"Saved"</span>
+      <span class="key">
+        <span><i class="paid is-basic"></i>"Basic"</span>
+        <span><i class="paid is-unicode"></i>"Unicode"</span>
+        <span><i class="avoidable is-unicode"></i>"Can be saved"</span>
+        <span><i class="saved"></i>"Saved"</span>
+      </span>
     </figcaption>
   </figure>
 }
