@@ -28,12 +28,30 @@ pub fn class_of(char: Char) -> Class {
 
 pub fn is_costly(char: Char) -> Bool { class_of(char) == :costly }
 
+// The claims about counts go by these two, and share only `class_of` with the code. A test tries
+// that on every character there is.
+pub spec fn needs_unicode(chars: [Char]) -> Bool {
+  any char in chars { class_of(char) == :costly }
+}
+
+pub spec fn places(char: Char, is_unicode: Bool) -> Width {
+  if is_unicode {
+    return if Int(char) < 0x1_0000 { 1 } else { 2 }
+  }
+
+  if class_of(char) == :plain or class_of(char) == :costly { 1 } else { 2 }
+}
+
 pub fn encoding_for(chars: [Char]) -> Encoding {
+  claim (result == :unicode) == needs_unicode(chars)
+
   if chars.any(is_costly) { :unicode } else { :basic }
 }
 
 // Unicode is sent as UTF-16, where an emoji takes two places.
 pub fn Encoding.width(self, char: Char) -> Width {
+  claim result == places(char, self == :unicode)
+
   is_wide = match self {
     :basic => class_of(char) == :extended
     :unicode => char > '\u{ffff}'

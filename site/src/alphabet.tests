@@ -10,7 +10,7 @@ const one_code = [
 const two_codes = [0x0c, 0x5b, 0x5c, 0x5d, 0x5e, 0x7b, 0x7c, 0x7d, 0x7e, 0x20ac]
 
 test "the alphabet is the same as another implementation's" {
-  for code in 0..0x20000 {
+  for code in 0..0x11_0000 {
     char = Char.of(u32(code)) else continue
     expect (class_of(char) == :plain) == one_code.any(((low, high)) => low <= code <= high)
     expect (class_of(char) == :extended) == two_codes.has(code)

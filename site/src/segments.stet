@@ -1,5 +1,5 @@
 // Splits a message into the segments that are paid for.
-import ./alphabet { Encoding, Width, is_costly }
+import ./alphabet { Encoding, Width, needs_unicode, places }
 
 // One segment. It has the characters from `start` up to `end`, which take `used` places.
 pub data Part { start: Size, end: Size, used: Int }
@@ -12,22 +12,53 @@ pub fn Split.room(self) -> Int {
 }
 
 pub fn split(chars: [Char]) -> Split {
-  spec widths = chars.map(char => result.encoding.width(char))
-  spec whole_room = if chars.any(is_costly) { 70 } else { 160 }
-  spec part_room = if chars.any(is_costly) { 67 } else { 153 }
-  claim (result.encoding == :unicode) == chars.any(is_costly)
-  claim result.length == widths.sum()
-  claim is_packed(
-    result.parts,
-    widths,
-    if result.length <= whole_room { whole_room } else { part_room },
-  )
+  claim (result.encoding == :unicode) == needs_unicode(chars)
+  claim result.length == widths_of(chars).sum()
+  claim is_packed(result.parts, widths_of(chars), room_for(chars))
+  claim result.parts.size == needed(chars)
+
+  // Nobody is charged too much: no other way to send the message has fewer parts.
+  claim every other: List<Part> {
+    if is_sendable(other, widths_of(chars), room_for(chars)) { result.parts.size <= other.size }
+  } by {
+    no_split_is_shorter(result.parts, other, widths_of(chars), room_for(chars))
+  }
 
   encoding = alphabet.encoding_for(chars)
   sizes = chars.map(char => encoding.width(char))
   length = sizes.sum()
   room = if length <= encoding.whole_room { encoding.whole_room } else { encoding.part_room }
   Split { encoding, length, parts: pack(sizes, room) }
+}
+
+pub spec fn widths_of(chars: [Char]) -> [Width] {
+  chars.map(char => places(char, needs_unicode(chars)))
+}
+
+spec fn room_for(chars: [Char]) -> Int {
+  (whole, part) = if needs_unicode(chars) { (70, 67) } else { (160, 153) }
+  if widths_of(chars).sum() <= whole { whole } else { part }
+}
+
+// How many segments a message takes. The claims about bills go by this, and not by `split`.
+pub spec fn needed(chars: [Char]) -> Int {
+  opaque
+
+  claim result >= 0
+
+  tally(widths_of(chars), room_for(chars)).parts
+}
+
+spec data Tally { parts: Int, left: Int }
+
+// Each character goes in the last part if that has room left, and otherwise begins a new one.
+spec fn tally(widths: [Width], room: Int) -> Tally {
+  claim result.parts >= 0
+
+  width = widths.last() else return Tally { parts: 0, left: 0 }
+  before = tally(widths[..widths.size - 1], room)
+  if width <= before.left { return Tally { ..before, left: before.left - width } }
+  Tally { parts: before.parts + 1, left: room - width }
 }
 
 // The parts have every character once and in order, and none is empty or holds more than `room`.
@@ -59,9 +90,14 @@ spec fn is_packed(parts: [Part], widths: [Width], room: Int) -> Bool {
 fn pack(widths: [Width], room: Int) -> List<Part> {
   require room >= 2
   claim is_packed(result, widths, room)
+  claim result.size == tally(widths, room).parts
 
   var parts = List<Part>(), start = 0, used = 0
   for at, width in widths {
+    invariant if at > 0 {
+      tally(widths[..at], room) == Tally { parts: parts.size + 1, left: room - used }
+    }
+
     if used + width > room {
       parts.push(Part { start, end: at, used })
       (start, used) = (at, 0)
@@ -74,8 +110,7 @@ fn pack(widths: [Width], room: Int) -> List<Part> {
   parts
 }
 
-// Nobody is charged too much: no other way to send the message has fewer parts.
-pub proof fn no_split_is_shorter(parts: [Part], other: [Part], widths: [Width], room: Int) {
+proof fn no_split_is_shorter(parts: [Part], other: [Part], widths: [Width], room: Int) {
   require is_packed(parts, widths, room) and is_sendable(other, widths, room)
   claim parts.size <= other.size
 
