@@ -7,6 +7,14 @@ pub type Lock = free | link | protected
 pub fn find_locks(tokens: [Token], protected: [Phrase]) -> List<Lock> {
   claim result.size == tokens.size
   claim every phrase in protected { covers(result, tokens, phrase) }
+  claim every i in 0..tokens.size { (result[i] == :link) == is_in_link(tokens, i) }
+
+  // Nothing else is locked, since that would hide a saving.
+  claim every i in 0..tokens.size {
+    if result[i] == :protected {
+      any phrase in protected { is_in_phrase(tokens, i, phrase) }
+    }
+  }
 
   var locks = link_locks(tokens)
   for phrase in protected { lock_phrase(edit locks, tokens, phrase) }
@@ -23,7 +31,22 @@ pub spec fn covers(locks: [Lock], tokens: [Token], phrase: Phrase) -> Bool {
   }
 }
 
+pub spec fn is_in_phrase(tokens: [Token], i: Int, phrase: Phrase) -> Bool {
+  any at in 0..tokens.size { at <= i < at + phrase.keys.size and phrase.is_at(tokens, at) }
+}
+
 fn lock_phrase(edit locks: List<Lock>, tokens: [Token], phrase: Phrase) {
+  require locks.size == tokens.size
+  claim locks.size == tokens.size
+  claim every i in 0..tokens.size {
+    locks[i]
+      == if (old locks)[i] == :free and is_in_phrase(tokens, i, phrase) {
+        Lock.protected
+      } else {
+        (old locks)[i]
+      }
+  }
+
   for at in 0..tokens.size {
     if not phrase.is_at(tokens, at) { continue }
     for i in at..at + phrase.keys.size {
@@ -32,14 +55,71 @@ fn lock_phrase(edit locks: List<Lock>, tokens: [Token], phrase: Phrase) {
   }
 }
 
+// Whether token `i` is in a run of tokens, from one space to the next, that looks like a link.
+pub spec fn is_in_link(tokens: [Token], i: Int) -> Bool {
+  0 <= i < tokens.size
+    and tokens[i].kind != :space
+    and looks_like_link(tokens[run_start(tokens, i)..run_end(tokens, i)])
+}
+
+spec fn run_start(tokens: [Token], i: Int) -> Int {
+  require 0 <= i <= tokens.size
+  claim 0 <= result <= i
+  claim result == 0 or tokens[result - 1].kind == :space
+  claim every at in result..i { tokens[at].kind != :space }
+
+  if i == 0 or tokens[i - 1].kind == :space { i } else { run_start(tokens, i - 1) }
+}
+
+spec fn run_end(tokens: [Token], i: Int) -> Int {
+  require 0 <= i <= tokens.size
+  claim i <= result <= tokens.size
+  claim result == tokens.size or tokens[result].kind == :space
+  claim every at in i..result { tokens[at].kind != :space }
+  decreases tokens.size - i
+
+  if i == tokens.size or tokens[i].kind == :space { i } else { run_end(tokens, i + 1) }
+}
+
+// It has "://", or a dot before what could end a domain name, or an IP address's three dots.
+spec fn looks_like_link(run: [Token]) -> Bool {
+  opaque
+
+  (any at in 1..run.size - 1 {
+    run[at - 1].text == ":" and run[at].text == "/" and run[at + 1].text == "/"
+  })
+    or (any at in 1..run.size - 1 {
+      is_inner_dot(run, at)
+        and run[at + 1].text.char_count() > 1
+        and run[at + 1].text[0] is not '0'..='9'
+    })
+    or range_list(1, run.size - 1).count(at => is_inner_dot(run, at)) >= 3
+}
+
+spec fn is_inner_dot(run: [Token], at: Int) -> Bool {
+  0 < at < run.size - 1
+    and run[at].text == "."
+    and run[at - 1].kind == :word
+    and run[at + 1].kind == :word
+}
+
 // A link is locked from one space to the next. Phones disagree about which punctuation belongs to
 // a link, and this way it doesn't matter.
 pub fn link_locks(tokens: [Token]) -> List<Lock> {
   claim result.size == tokens.size
+  claim every i in 0..tokens.size {
+    result[i] == if is_in_link(tokens, i) { Lock.link } else { :free }
+  }
 
   var locks = List.filled(tokens.size, Lock.free), start = 0
   for end in 0..=tokens.size {
+    invariant start == run_start(tokens, end)
+    invariant every i in 0..tokens.size {
+      locks[i] == if i < start and is_in_link(tokens, i) { Lock.link } else { :free }
+    }
+
     if end < tokens.size and tokens[end].kind != :space { continue }
+    prove every i in start..end { run_start(tokens, i) == start and run_end(tokens, i) == end }
     if is_link(tokens[start..end]) { locks[start..end].fill(:link) }
     start = end + 1
   }
@@ -50,6 +130,8 @@ pub fn link_locks(tokens: [Token]) -> List<Lock> {
 // Whether a run with no spaces has "://", a domain name or an IP address in it. This errs toward
 // yes, since a missed saving does less harm than a broken link.
 fn is_link(run: [Token]) -> Bool {
+  claim result == looks_like_link(run)
+
   var inner_dots = 0
   for at in 1..run.size - 1 {
     (before, middle, after) = (run[at - 1], run[at], run[at + 1])

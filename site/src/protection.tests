@@ -22,6 +22,16 @@ test "a link is locked whole" {
   expect only(:link, "veja {link}\njá") == "__{link}__"
 }
 
+test "a link is locked whole, whatever is stuck to it" (before: Text, after: Text) {
+  link = each("https://ação", "saúde.example", "192.0.2.1")
+  run = "{without_spaces(before)}{link}/{without_spaces(after)}"
+  expect only(:link, "veja\u{a0}{run} já") == "__{run}__"
+}
+
+fn without_spaces(text: Str) -> Text {
+  text.char_list().filter(char => not char.is_space()).map(char => "{char}").join("")
+}
+
 test "ordinary punctuation doesn't make a link" {
   text = each("Av. Brasil", "n.º 12", "R$ 1.200,50", "8h/17h", "Já...vem", "fim.", ".", "")
   expect only(:link, text).replace("_", "") == ""

@@ -7,9 +7,15 @@ pub type Kind = word | space | symbol
 // Tokens that read the same have the same `key`.
 pub data Token { text: Text, kind: Kind, key: Text }
 
+pub spec fn spelled(tokens: [Token]) -> [u8] { tokens.flat_map(each => each.text.bytes) }
+
 pub fn tokenize(text: Str) -> List<Token> {
+  claim spelled(result) == text
+
   var tokens = List<Token>(), current = "", kind = Kind.space
   for char in text.chars {
+    invariant spelled(tokens) + current + _rest == text
+
     if not current.is_empty() and not continues(kind, char) {
       tokens.push(token(current, kind))
       current = ""
