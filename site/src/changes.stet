@@ -45,43 +45,126 @@ pub Change is Json
 // A place where a change would put `text` instead of the tokens from `start` up to `end`.
 pub data Match { change: Change, start: Size, end: Size, text: Text }
 
-// A policy whose phrases are ready to look for.
-pub type Finder {
-  pub readonly protected: List<Phrase>,
-  abbreviations: List<(Phrase, Abbreviation)>,
-  accents: List<Accent>,
+// Whether the policy allows this change, and it fits the tokens from `start` up to `end`.
+pub spec fn Policy.allows(self, change: Change, tokens: [Token], start: Size, end: Size) -> Bool {
+  start < end <= tokens.size and match change.kind {
+    :abbreviation => @abbreviations.has(Abbreviation { long: change.from, short: change.to })
+      and Phrase(change.from).is_at(tokens, start)
+      and end == start + Phrase(change.from).keys.size
+      and (start == 0 or tokens[start - 1].kind != :word)
+      and (end == tokens.size or tokens[end].kind != :word)
+    :accent => end == start + 1
+      and change.from == tokens[start].text
+      and accents.respell(change.from, @accents) == change.to
+  }
 }
 
+// Whether `text` is what the change says that it writes. An abbreviation may gain capitals, and may
+// share its period with the one that follows `end`.
+pub spec fn Change.writes(self, text: Str, tokens: [Token], end: Size) -> Bool {
+  match @kind {
+    :accent => text == @to
+    :abbreviation => is_capitalized_from(
+      text,
+      if tokens.get(end)?.text == "." { @to.trim_suffix(".") } else { @to },
+    )
+  }
+}
+
+spec fn is_capitalized_from(text: Str, short: Str) -> Bool {
+  first = short.first_chars(1)
+  text == short
+    or text == unicode.upper(short)
+    or text == unicode.upper(first) + short[first.size..]
+}
+
+// A policy whose phrases are ready to look for.
+pub type Finder {
+  pub readonly policy: Policy,
+  pub readonly protected: List<Phrase>,
+  abbreviations: List<(Phrase, Abbreviation)>,
+}
+  // It has all of the policy's phrases, and no others.
+  claim @protected.size == @policy.protected.size
+  claim every i, words in @policy.protected { @protected[i] == Phrase(words) }
+  claim every (phrase, each) in @abbreviations {
+    @policy.abbreviations.has(each) and phrase == Phrase(each.long) and phrase.keys.size > 0
+  }
+  claim every each in @policy.abbreviations {
+    Phrase(each.long).keys.is_empty() or any (_, kept) in @abbreviations { kept == each }
+  }
+
 pub fn Finder.new(policy: Policy) -> Finder {
+  claim identical(result.policy, policy)
+
   var abbreviations = policy.abbreviations.map(each => (Phrase(each.long), each))
   abbreviations.retain(((phrase, _)) => not phrase.keys.is_empty())
   abbreviations.sort_by(((phrase, _)) => -phrase.keys.size)
-  Finder {
-    protected: policy.protected.map(words => Phrase(words)),
-    abbreviations,
-    accents: policy.accents,
-  }
+  Finder { policy, protected: policy.protected.map(words => Phrase(words)), abbreviations }
 }
 
 // The matches are in order of where they start. At one place, the longest abbreviation comes first
 // and an accent removal last.
 pub fn Finder.matches(self, tokens: [Token]) -> List<Match> {
+  claim every i in 1..result.size { result[i - 1].start <= result[i].start }
+
+  // Only what's approved is found, and all of it.
+  claim every place in result {
+    @policy.allows(place.change, tokens, place.start, place.end)
+      and place.change.writes(place.text, tokens, place.end)
+  }
+
+  claim @policy.are_all_in(result, tokens, tokens.size)
+
   var found = List<Match>()
   for start, token in tokens {
-    for (phrase, abbreviation) in @abbreviations {
+    invariant @policy.are_all_in(found, tokens, start)
+
+    for tried, (phrase, abbreviation) in @abbreviations {
+      invariant @policy.are_all_in(found, tokens, start)
+      invariant every (words, each) in @abbreviations[..tried] {
+        if words.is_at(tokens, start) and not touches_word(tokens, start, start + words.keys.size) {
+          is_found(
+            found,
+            Change { kind: :abbreviation, from: each.long, to: each.short },
+            start,
+            start + words.keys.size,
+          )
+        }
+      }
+
       end = start + phrase.keys.size
       if not phrase.is_at(tokens, start) or touches_word(tokens, start, end) { continue }
       change = Change { kind: :abbreviation, from: abbreviation.long, to: abbreviation.short }
       found.push(Match { change, start, end, text: fitted(abbreviation, tokens, start, end) })
     }
 
-    if accents.respell(token.text, @accents) is some(text) {
+    if accents.respell(token.text, @policy.accents) is some(text) {
       change = Change { kind: :accent, from: token.text, to: text }
       found.push(Match { change, start, end: start + 1, text })
     }
   }
 
   found
+}
+
+// Whether `found` has every change that's allowed in a place that starts before `until`.
+pub spec fn Policy.are_all_in(self, found: [Match], tokens: [Token], until: Int) -> Bool {
+  every change: Change {
+    every start: Size {
+      every end: Size {
+        if start < until and @allows(change, tokens, start, end) {
+          is_found(found, change, start, end)
+        }
+      }
+    }
+  }
+}
+
+spec fn is_found(found: [Match], change: Change, start: Int, end: Int) -> Bool {
+  any place in found {
+    place.change == change and place.start == start and place.end == end
+  }
 }
 
 // Replacing the "c/" of "c/RG" would run two words together.
