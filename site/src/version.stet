@@ -2,7 +2,9 @@
 import ./changes { Change, Finder }
 import ./protection { Lock }
 import ./segments
-import ./tokens { Token, tokenize }
+import ./tokens { Token, spelled, tokenize }
+
+part proofs/version
 
 // Whether each of a campaign's changes is on, by the change's number. Any past the end of the list
 // are off, so `[]` is the message as it was written.
@@ -21,6 +23,13 @@ pub type Version {
   claim @locks.size == @tokens.size
   // No edit reaches into a link or a protected word.
   claim every each in @edits { is_free(@locks, each.start, each.end) }
+  claim is_in_order(@edits)
+
+spec fn is_in_order(edits: [Edit]) -> Bool {
+  every later in 0..edits.size {
+    every earlier in 0..later { edits[earlier].start <= edits[later].start }
+  }
+}
 
 fn is_free(locks: [Lock], start: Size, end: Size) -> Bool {
   claim result == (start < end <= locks.size and every i in start..end { locks[i] == :free })
@@ -35,7 +44,11 @@ pub fn Version.new(text: Str, finder: Finder, edit numbers: Map<Change, Size>) -
   found = tokenize(text)
   locks = protection.find_locks(found, finder.protected)
   var edits = List<Edit>()
-  for place in finder.matches(found) {
+  matches = finder.matches(found)
+  for at, place in matches {
+    invariant is_in_order(edits)
+    invariant every each in edits { at > 0 and each.start <= matches[at - 1].start }
+
     if not is_free(locks, place.start, place.end) { continue }
     next_number = numbers.size
     change = numbers.get_or_insert(place.change, next_number)
@@ -55,13 +68,65 @@ pub fn Version.wording(self, choice: [Bool]) -> List<Text> {
     if @locks[i] != :free { result[i] == @tokens[i].text }
   }
 
-  // So is everything else, unless the writer has turned on a change that covers it.
+  // So is everything else, unless it's replaced by the whole text of a change that's on.
   claim every i in 0..@tokens.size {
-    result[i] == @tokens[i].text
-      or any each in @edits { each.is_on(choice) and each.start <= i < each.end }
+    result[i] == @tokens[i].text or any each in @edits {
+      each.is_on(choice) and each.start <= i < each.end and is_made(each, result)
+    }
   }
 
-  apply(@chosen_edits(choice), @tokens)
+  // Each change that's on is made, or else one that overlaps it is.
+  claim every each in @edits {
+    if each.is_on(choice) {
+      any other in @edits {
+        other.is_on(choice) and other.start <= each.start < other.end and is_made(other, result)
+      }
+    }
+  }
+
+  claim result == worded(@made(choice), @tokens)
+
+  chosen = @chosen_edits(choice)
+  words = apply(chosen, @tokens)
+  proof only_overlaps_are_skipped(chosen)
+  proof edits_are_made_whole(without_overlaps(chosen), @tokens, words)
+  prove every each in without_overlaps(chosen) { @edits.has(each) and each.is_on(choice) }
+  words
+}
+
+spec fn is_made(each: Edit, words: [Text]) -> Bool {
+  words.get(each.start) == each.text and every i in each.start + 1..each.end { words.get(i) == "" }
+}
+
+// The edits that take effect.
+pub spec fn Version.made(self, choice: [Bool]) -> [Edit] {
+  without_overlaps(@edits.filter(each => each.is_on(choice)))
+}
+
+spec fn without_overlaps(edits: [Edit]) -> [Edit] {
+  require every each in edits { each.start < each.end }
+  claim every each in result { edits.has(each) }
+  claim are_apart(result)
+
+  last = edits.last() else return []
+  before = without_overlaps(edits[..edits.size - 1])
+  if last.start < (before.last()?.end else 0) { before } else { before + [last] }
+}
+
+spec fn are_apart(edits: [Edit]) -> Bool {
+  every later in 0..edits.size {
+    every earlier in 0..later { edits[earlier].end <= edits[later].start }
+  }
+}
+
+spec fn worded(made: [Edit], written: [Token]) -> [Text] {
+  range_list(0, written.size).map(i => word_at(i, made, written))
+}
+
+spec fn word_at(i: Int, made: [Edit], written: [Token]) -> Text {
+  last = made.last() else return written.get(i)?.text else ""
+  if i == last.start { return last.text }
+  if last.start < i < last.end { "" } else { word_at(i, made[..made.size - 1], written) }
 }
 
 fn Version.chosen_edits(self, choice: [Bool]) -> List<Edit> {
@@ -70,9 +135,16 @@ fn Version.chosen_edits(self, choice: [Bool]) -> List<Edit> {
 
 fn apply(edits: [Edit], written: [Token]) -> List<Text> {
   require every each in edits { each.start < each.end <= written.size }
+  claim result == worded(without_overlaps(edits), written)
 
   var words = written.map(token => token.text), edited_until = 0
-  for each in edits {
+  for at, each in edits {
+    invariant edited_until == (without_overlaps(edits[..at]).last()?.end else 0)
+    invariant words.size == written.size
+    invariant every i in 0..written.size {
+      words[i] == word_at(i, without_overlaps(edits[..at]), written)
+    }
+
     if each.start < edited_until { continue }
     words[each.start..each.end].fill("")
     words[each.start] = each.text
@@ -82,27 +154,36 @@ fn apply(edits: [Edit], written: [Token]) -> List<Text> {
   words
 }
 
-pub fn Version.text(self, choice: [Bool]) -> Text { @wording(choice).join("") }
+pub fn Version.text(self, choice: [Bool]) -> Text {
+  claim result == @sent(choice)
+  claim if not choice.has(true) { result == spelled(@tokens) }
+
+  @wording(choice).join("")
+}
+
+// The message that reaches the phones.
+pub spec fn Version.sent(self, choice: [Bool]) -> Str { worded(@made(choice), @tokens).join("") }
 
 pub fn Version.has(self, change: Size) -> Bool { @edits.any(each => each.change == change) }
 
 pub fn Version.segment_count(self, choice: [Bool]) -> Int {
   claim result == counted(self, choice)
 
-  count_segments(@chosen_edits(choice), @tokens)
+  segments.split(@text(choice).char_list()).parts.size
 }
 
-fn count_segments(edits: [Edit], written: [Token]) -> Int {
-  segments.split(apply(edits, written).join("").char_list()).parts.size
-}
-
-// This is `segment_count` for proofs. They can only add up a call that might run out of memory if
-// its result is optional.
+// The segments that the sent text needs.
 pub spec fn counted(version: Version, choice: [Bool]) -> Int {
-  known_count(version.edits.filter(each => each.is_on(choice)), version.tokens) else 0
-}
+  opaque
 
-fn known_count(edits: [Edit], written: [Token]) -> Int? { count_segments(edits, written) }
+  claim result >= 0
+
+  text = version.sent(choice)
+
+  // A proof's text has no limit, but no program can hold one that's longer than this.
+  if text.size > Size.max_items() { return 0 }
+  segments.needed(text.chars.remaining())
+}
 
 // A version that a change doesn't occur in needn't be counted again when that's switched.
 pub proof fn ignores_other_changes(version: Version, one: [Bool], other: [Bool]) {
