@@ -1,5 +1,5 @@
 // Every neighborhood's version of a message, and what they cost together.
-import ./changes { Change, Finder, Policy }
+import ./changes { Change, Finder, Numbering, Policy }
 import ./neighborhood { Neighborhood }
 import ./template
 import ./version { Choice, Version }
@@ -12,21 +12,52 @@ pub fn Mailing.billed(self, choice: [Bool]) -> Int {
 }
 
 // `changes` has those that the policy allows and that could be made in at least one version.
-pub data Campaign { mailings: List<Mailing>, changes: List<Change> }
+pub type Campaign { pub readonly mailings: List<Mailing>, pub readonly changes: List<Change> }
+  // No change has two numbers.
+  claim every later in 0..@changes.size {
+    every earlier in 0..later { @changes[earlier] != @changes[later] }
+  }
 
 pub fn Campaign.new(message: Str, places: [Neighborhood], policy: Policy) -> Campaign {
   // Nobody is left off the bill, or put on it twice.
   claim result.mailings.map(mailing => mailing.place) == places
 
+  // Each neighborhood gets the writer's message with its own values, under the city's own rules.
+  claim every mailing in result.mailings {
+    mailing.version.is_of(template.filled_in(message, mailing.place), policy, result.changes)
+  }
+
+  // With no change on, that message is sent exactly.
+  claim every mailing in result.mailings {
+    mailing.version.text([]) == template.filled_in(message, mailing.place)
+  }
+
   pieces = template.parse(message)
   finder = Finder(policy)
-  var numbers = Map<Change, Size>(), mailings = List<Mailing>()
+  var numbering = Numbering(), mailings = List<Mailing>()
   for place in places {
-    filled = Version(template.fill(pieces, place), finder, edit numbers)
+    invariant every mailing in mailings {
+      mailing.version.is_of(template.filled_in(message, mailing.place), policy, numbering.changes)
+    }
+
+    spec earlier = numbering.changes
+    filled = Version(template.fill(pieces, place), finder, edit numbering)
+    prove every mailing in mailings {
+      mailing.version.is_of(template.filled_in(message, mailing.place), policy, numbering.changes)
+    } by {
+      version.keeps_its_numbers(
+        mailing.version,
+        template.filled_in(message, mailing.place),
+        policy,
+        earlier,
+        numbering.changes,
+      )
+    }
+
     mailings.push(Mailing { place, version: filled })
   }
 
-  Campaign { mailings, changes: numbers.keys() }
+  Campaign { mailings, changes: numbering.changes }
 }
 
 // Returns the number of segments that the city pays for.

@@ -42,6 +42,28 @@ pub Kind is Json
 pub data Change { kind: Kind, from: Text, to: Text }
 pub Change is Json
 
+// The changes that a campaign's versions have, each numbered by its place in the list.
+pub type Numbering { pub readonly changes: List<Change> = [], numbers: Map<Change, Size> = Map() }
+  claim every number, change in @changes { @numbers.get(change) == number }
+  claim every change, number in @numbers { @changes.get(number) == change }
+
+pub fn Numbering.new() -> Numbering {
+  claim result.changes.is_empty()
+
+  Numbering {}
+}
+
+// A change that's new gets the next number.
+pub fn Numbering.number_for(edit self, change: Change) -> Size {
+  claim @changes.get(result) == change
+  claim (old @changes).is_prefix_of(@changes)
+
+  if @numbers.get(change) is some(number) { return number }
+  @numbers[change] = @changes.size
+  @changes.push(change)
+  @changes.size - 1
+}
+
 // A place where a change would put `text` instead of the tokens from `start` up to `end`.
 pub data Match { change: Change, start: Size, end: Size, text: Text }
 

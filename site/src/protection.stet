@@ -22,6 +22,18 @@ pub fn find_locks(tokens: [Token], protected: [Phrase]) -> List<Lock> {
   locks
 }
 
+// Whether just the links and the protected words are locked.
+pub spec fn are_locks_for(locks: [Lock], tokens: [Token], protected: [Text]) -> Bool {
+  locks.size == tokens.size
+    and (every words in protected { covers(locks, tokens, Phrase(words)) })
+    and (every i in 0..tokens.size { (locks[i] == :link) == is_in_link(tokens, i) })
+    and every i in 0..tokens.size {
+      if locks[i] == :protected {
+        any words in protected { is_in_phrase(tokens, i, Phrase(words)) }
+      }
+    }
+}
+
 // Wherever the phrase occurs, all of it is locked.
 pub spec fn covers(locks: [Lock], tokens: [Token], phrase: Phrase) -> Bool {
   every at in 0..tokens.size {

@@ -1,5 +1,5 @@
 // One neighborhood's message, and how it reads with any choice of changes.
-import ./changes { Change, Finder }
+import ./changes { Change, Finder, Numbering, Policy }
 import ./protection { Lock }
 import ./segments
 import ./tokens { Token, spelled, tokenize }
@@ -37,9 +37,51 @@ fn is_free(locks: [Lock], start: Size, end: Size) -> Bool {
   start < end <= locks.size and locks[start..end].all(lock => lock == :free)
 }
 
-// `numbers` is shared by a campaign's versions, and gains each change that's first seen here.
-pub fn Version.new(text: Str, finder: Finder, edit numbers: Map<Change, Size>) -> Version {
-  claim every phrase in finder.protected { protection.covers(result.locks, result.tokens, phrase) }
+// Whether this is the version of `text` under the city's policy. `changes` names each edit's
+// number.
+pub spec fn Version.is_of(self, text: [u8], policy: Policy, changes: [Change]) -> Bool {
+  spelled(@tokens) == text
+    and text.size <= Size.max_items()
+    and is_utf8(text)
+    and @tokens == tokenize(text)
+    and protection.are_locks_for(@locks, @tokens, policy.protected)
+    and are_approved(@edits, @tokens, policy, changes)
+    and has_every_change(self, policy, changes)
+}
+
+// Each edit is one that the policy allows in that place, and writes what its change says.
+spec fn are_approved(edits: [Edit], written: [Token], policy: Policy, changes: [Change]) -> Bool {
+  every each in edits {
+    each.change < changes.size
+      and policy.allows(changes[each.change], written, each.start, each.end)
+      and changes[each.change].writes(each.text, written, each.end)
+  }
+}
+
+// Only a lock keeps an approved change from being offered.
+spec fn has_every_change(version: Version, policy: Policy, changes: [Change]) -> Bool {
+  every change: Change {
+    every start: Size {
+      every end: Size {
+        if policy.allows(change, version.tokens, start, end)
+            and is_free(version.locks, start, end) {
+          has_edit(version.edits, changes, change, start, end)
+        }
+      }
+    }
+  }
+}
+
+spec fn has_edit(edits: [Edit], changes: [Change], change: Change, start: Size, end: Size) -> Bool {
+  any each in edits {
+    changes.get(each.change) == change and each.start == start and each.end == end
+  }
+}
+
+// `numbering` is shared by a campaign's versions, and gains each change that's first seen here.
+pub fn Version.new(text: Str, finder: Finder, edit numbering: Numbering) -> Version {
+  claim result.is_of(text, finder.policy, numbering.changes)
+  claim (old numbering.changes).is_prefix_of(numbering.changes)
 
   found = tokenize(text)
   locks = protection.find_locks(found, finder.protected)
@@ -48,14 +90,32 @@ pub fn Version.new(text: Str, finder: Finder, edit numbers: Map<Change, Size>) -
   for at, place in matches {
     invariant is_in_order(edits)
     invariant every each in edits { at > 0 and each.start <= matches[at - 1].start }
+    invariant (old numbering.changes).is_prefix_of(numbering.changes)
+    invariant are_approved(edits, found, finder.policy, numbering.changes)
+    invariant every seen in matches[..at] {
+      if is_free(locks, seen.start, seen.end) {
+        has_edit(edits, numbering.changes, seen.change, seen.start, seen.end)
+      }
+    }
 
     if not is_free(locks, place.start, place.end) { continue }
-    next_number = numbers.size
-    change = numbers.get_or_insert(place.change, next_number)
+    change = numbering.number_for(place.change)
     edits.push(Edit { change, start: place.start, end: place.end, text: place.text })
   }
 
   Version { tokens: found, locks, edits }
+}
+
+// Later versions add to the list of changes, and that leaves this one's numbers as they were.
+pub proof fn keeps_its_numbers(
+  version: Version,
+  text: [u8],
+  policy: Policy,
+  changes: [Change],
+  later: [Change],
+) {
+  require version.is_of(text, policy, changes) and changes.is_prefix_of(later)
+  claim version.is_of(text, policy, later)
 }
 
 // Returns what's sent for each token. An edit's text goes in its first token, and leaves its others
@@ -158,7 +218,23 @@ pub fn Version.text(self, choice: [Bool]) -> Text {
   claim result == @sent(choice)
   claim if not choice.has(true) { result == spelled(@tokens) }
 
-  @wording(choice).join("")
+  // A whole link or protected phrase reaches the phone in one piece, whichever changes are on.
+  claim every end in 0..=@tokens.size {
+    every start in 0..end {
+      if not @locks[start..end].has(:free) { result.contains(spelled(@tokens[start..end])) }
+    }
+  }
+
+  words = @wording(choice)
+  prove every end in 0..=@tokens.size {
+    every start in 0..end {
+      if not @locks[start..end].has(:free) { words.join("").contains(spelled(@tokens[start..end])) }
+    }
+  } by {
+    kept_words_are_sent(words, @tokens, start, end)
+  }
+
+  words.join("")
 }
 
 // The message that reaches the phones.

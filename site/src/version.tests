@@ -1,5 +1,5 @@
 import ./accents { Accent }
-import ./changes { Abbreviation, Policy }
+import ./changes { Abbreviation }
 
 const abbreviations: List<Abbreviation> = [
   Abbreviation { long: "Unidade", short: "Unid." },
@@ -11,10 +11,10 @@ const abbreviations: List<Abbreviation> = [
 
 // Returns the text with every change made, but for those from `except`.
 fn changed(text: Str, protected: List<Text> = [], except: Str = "") -> Text {
-  var numbers = Map<Change, Size>()
+  var numbering = Numbering()
   version =
-    Version(text, Finder(Policy { abbreviations, accents: Accent.all, protected }), edit numbers)
-  version.text(numbers.keys().map(change => change.from != except))
+    Version(text, Finder(Policy { abbreviations, accents: Accent.all, protected }), edit numbering)
+  version.text(numbering.changes.map(change => change.from != except))
 }
 
 test "the longest abbreviation that's on wins" {

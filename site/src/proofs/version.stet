@@ -33,3 +33,23 @@ proof fn covered_word(i: Int, made: [Edit], at: Int, written: [Token]) {
 
   if at < made.size - 1 { covered_word(i, made[..made.size - 1], at, written) }
 }
+
+proof fn kept_words_are_sent(words: [Text], written: [Token], start: Int, end: Int) {
+  require 0 <= start <= end <= words.size and words.size == written.size
+  require every i in start..end { words[i] == written[i].text }
+  claim words.join("").contains(spelled(written[start..end]))
+
+  spec before = words[..start].flat_map(word => word.bytes)
+  flat_map_same(words[start..end], word => word.bytes, written[start..end], each => each.text.bytes)
+  prove words == words[..start] + words[start..end] + words[end..]
+  joins_end_to_end(words)
+  prove words.join("")
+    == before + spelled(written[start..end]) + words[end..].flat_map(word => word.bytes)
+  prove appears_at(words.join(""), spelled(written[start..end]), before.size)
+}
+
+proof fn joins_end_to_end(words: [Text]) {
+  claim words.join("") == words.flat_map(word => word.bytes)
+
+  if words.size > 0 { joins_end_to_end(words[..words.size - 1]) }
+}
