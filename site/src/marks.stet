@@ -23,11 +23,21 @@ fn tone_of(char: Char, encoding: Encoding) -> Tone {
 
 // Marks a version as it's sent. A costly character stands out even if a change put it there.
 pub fn as_sent(version: Version, choice: [Bool]) -> List<Mark> {
+  // The phone draws and counts these characters.
+  claim shown(result) == version.sent(choice)
+
   encoding = alphabet.encoding_for(version.text(choice).char_list())
   var marks = List<Mark>()
-  for i, word in version.wording(choice) {
+  words = version.wording(choice)
+  for i, word in words {
+    invariant shown(marks) == words[..i].join("")
+
+    prove words[..i + 1][..i] == words[..i]
+    prove words[..i + 1].join("") == words[..i].join("") + word
     is_changed = word != version.tokens[i].text
     for char in word.chars {
+      invariant shown(marks) + _rest == words[..i].join("") + word
+
       own_tone = tone_of(char, encoding)
       tone: Tone = if is_changed and own_tone == :ordinary { :changed } else { own_tone }
       marks.push(Mark { char, tone, lock: version.locks[i] })
@@ -36,6 +46,8 @@ pub fn as_sent(version: Version, choice: [Bool]) -> List<Mark> {
 
   marks
 }
+
+spec fn shown(marks: [Mark]) -> [u8] { marks.flat_map(mark => "{mark.char}".bytes) }
 
 // Marks a version as it's written. What a change replaces is no longer costly.
 fn as_written(version: Version, choice: [Bool]) -> List<Mark> {

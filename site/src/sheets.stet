@@ -5,7 +5,7 @@ import unicode
 import ./campaign { Mailing }
 import ./money { Price }
 import ./neighborhood { Audience, Neighborhood }
-import ./report
+import ./report { Row }
 
 pub data Unreadable { reason: Text }
 
@@ -84,17 +84,26 @@ fn in_row(number: Int, problem: Str) -> Unreadable {
   Unreadable { reason: "Row {number} {problem}." }
 }
 
+const message_headings: List<Text> = [
+  "neighborhood", "clinic", "address", "phones", "message", "encoding", "segments", "cost",
+]
+
 // This is for a sending service, so a message isn't escaped as it would be for a spreadsheet. That
 // would change both its text and its length.
 pub fn write_messages(mailings: [Mailing], choice: [Bool], price: Price) -> Text {
-  var out = csv.Writer.for_programs(',')
-  out.write_row([
-    "neighborhood", "clinic", "address", "phones", "message", "encoding", "segments", "cost",
-  ])
+  // Read as CSV, the file has the headings and then just the report's rows, which add up to the
+  // total.
+  spec rows = report.rows(mailings, choice, price)
+  claim csv.rows(result, ',') returns read
+    and read.size == rows.size + 1
+    and read[0] == message_headings
+    and every i, row in rows { are_cells_of(read[i + 1], row, mailings[i].place) }
+
+  var table: List<List<Text>> = [message_headings]
   for row in report.rows(mailings, choice, price) {
     place = mailings[row.position].place
     encoding = if row.encoding == :basic { "GSM-7" } else { "UCS-2" }
-    out.write_row([
+    table.push([
       row.name,
       place.clinic,
       place.address,
@@ -105,6 +114,36 @@ pub fn write_messages(mailings: [Mailing], choice: [Bool], price: Price) -> Text
       "{row.cost}",
     ])
   }
+
+  write_table(table)
+}
+
+spec fn are_cells_of(cells: [Text], row: Row, place: Neighborhood) -> Bool {
+  cells.size == 8
+    and cells[0] == place.name
+    and cells[1] == place.clinic
+    and cells[2] == place.address
+    and parsed_int(cells[3]) == place.audience
+    and cells[4] == row.text
+    and cells[5] == (if row.encoding == :unicode { "UCS-2" } else { "GSM-7" })
+    and parsed_int(cells[6]) == row.segments
+    and cells[7] == "{row.cost}"
+}
+
+fn write_table(table: [List<Text>]) -> Text {
+  proved require every row in table { row.size == 8 }
+  claim csv.rows(result, ',') == table
+
+  var out = csv.Writer.for_programs(',')
+  for at, row in table {
+    invariant csv.is_written_table(out.pending_text(), table[..at], ',', false)
+
+    spec before = out.pending_text()
+    out.write_row(row)
+    proof csv.written_table_grows(out.pending_text(), before, table, at, out)
+  }
+
+  proof csv.written_table_reads_back(out.pending_text(), table, ',', false)
 
   // Without the byte order mark, Excel would garble the accents.
   "\u{feff}{out.take_text()}"
