@@ -1,5 +1,5 @@
 // Every neighborhood's version of a message, and what they cost together.
-import ./changes { Change, Finder, Numbering, Policy }
+import ./changes { Change, Finder, Numbering, Policy, are_distinct }
 import ./neighborhood { Neighborhood }
 import ./template
 import ./version { Choice, Version }
@@ -13,10 +13,7 @@ pub fn Mailing.billed(self, choice: [Bool]) -> Int {
 
 // `changes` has those that the policy allows and that could be made in at least one version.
 pub type Campaign { pub readonly mailings: List<Mailing>, pub readonly changes: List<Change> }
-  // No change has two numbers.
-  claim every later in 0..@changes.size {
-    every earlier in 0..later { @changes[earlier] != @changes[later] }
-  }
+  claim are_distinct(@changes)
 
 pub fn Campaign.new(message: Str, places: [Neighborhood], policy: Policy) -> Campaign {
   // Nobody is left off the bill, or put on it twice.
@@ -72,6 +69,8 @@ pub spec fn owed(mailings: [Mailing], choice: [Bool]) -> Int {
 }
 
 pub fn Campaign.choice_of(self, accepted: [Change]) -> Choice {
+  claim result == @changes.map(change => accepted.has(change))
+
   wanted = Set.of(accepted)
   @changes.map(change => wanted.has(change))
 }

@@ -42,6 +42,12 @@ pub Kind is Json
 pub data Change { kind: Kind, from: Text, to: Text }
 pub Change is Json
 
+pub spec fn are_distinct(changes: [Change]) -> Bool {
+  every later in 0..changes.size {
+    every earlier in 0..later { changes[earlier] != changes[later] }
+  }
+}
+
 // The changes that a campaign's versions have, each numbered by its place in the list.
 pub type Numbering { pub readonly changes: List<Change> = [], numbers: Map<Change, Size> = Map() }
   claim every number, change in @changes { @numbers.get(change) == number }

@@ -1,6 +1,6 @@
 // All that the writer has entered. It's saved as one value, and the rest is worked out from it.
 import json { Json }
-import ./changes { Change, Policy }
+import ./changes { Change, Policy, are_distinct }
 import ./money { Price }
 import ./neighborhood { Neighborhood }
 
@@ -18,6 +18,11 @@ pub Draft is Json
 
 pub fn Draft.switch(edit self, change: Change, is_on: Bool) {
   claim @accepted.has(change) == is_on
+  claim every other: Change {
+    other == change or @accepted.has(other) == (old @accepted).has(other)
+  }
+
+  claim identical(self, Draft { ..old self, accepted: @accepted })
 
   if not is_on {
     @accepted.retain(other => other != change)
@@ -26,10 +31,36 @@ pub fn Draft.switch(edit self, change: Change, is_on: Bool) {
   }
 }
 
-pub fn Draft.unused_id(self) -> Int { (@places.map(place => place.id).max() else -1) + 1 }
+// Sets each of a campaign's changes as `wanted` says.
+pub fn Draft.choose(edit self, changes: [Change], wanted: [Bool]) {
+  require wanted.size == changes.size
+  proved require are_distinct(changes)
+  claim changes.map(change => @accepted.has(change)) == wanted
+  claim every other: Change {
+    changes.has(other) or @accepted.has(other) == (old @accepted).has(other)
+  }
+
+  claim identical(self, Draft { ..old self, accepted: @accepted })
+
+  for number, change in changes { @switch(change, wanted[number]) }
+}
+
+pub fn Draft.unused_id(self) -> Int {
+  claim every place in @places { place.id != result }
+
+  (@places.map(place => place.id).max() else -1) + 1
+}
 
 // Replaces the neighborhood that has the same id, or else adds this one.
 pub fn Draft.put_place(edit self, place: Neighborhood) {
+  claim @places.has(place)
+  claim every other in old @places { other.id == place.id or @places.has(other) }
+
+  // Editing a neighborhood doesn't put it on the bill twice.
+  claim @places.size
+    == old @places.size + if (old @places).any(other => other.id == place.id) { 0 } else { 1 }
+  claim identical(self, Draft { ..old self, places: @places })
+
   if @places.find_where(other => other.id == place.id) is some(at) {
     @places[at] = place
   } else {

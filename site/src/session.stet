@@ -34,10 +34,10 @@ pub live advised: Advice? = if @is_advice_put_off {
 pub fn cost_of(segments: Int) -> Text { money.show(money.cost(segments, @price)) }
 
 pub fn choose(wanted: Choice) {
+  tested claim @choice == wanted
+
   changes = copy @campaign.changes
-  drafts.change(it => {
-    for number, change in changes { it.switch(change, wanted[number]) }
-  })
+  drafts.change(it => it.choose(changes, wanted))
 }
 
 pub fn switch(change: Change, is_on: Bool) { drafts.change(it => it.switch(change, is_on)) }

@@ -30,6 +30,15 @@ pub data Line {
 pub Line is fields.Fields
 
 pub fn lines(campaign: Campaign, current: [Bool], advised: Advice) -> List<Line> {
+  claim result.size == campaign.changes.size
+  claim every number, line in result {
+    line.change == campaign.changes[number]
+      and line.is_on == current[number]
+      and (line.verdict == :suggested) == (advised.plan[number] and not current[number])
+      and (line.verdict == :turn_off) == (current[number] and not advised.plan[number])
+      and line.saving == advised.stakes[number] * if advised.plan[number] { 1 } else { -1 }
+  }
+
   List.filled_by(campaign.changes.size, number => {
     (is_planned, stake) = (advised.plan[number], advised.stakes[number])
     Line {

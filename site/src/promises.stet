@@ -1,0 +1,39 @@
+// Follows the suggestion from a draft to the next bill, in the steps that session.stet takes. The
+// page never calls this. It's here to be proved, for every draft.
+import ./advice
+import ./campaign { Campaign }
+import ./changes { Change }
+import ./draft { Draft }
+import ./money
+import ./verdicts
+
+// Applying the suggestion gives the total that it promised, and that costs less than before.
+pub fn suggestion_is_kept(take draft: Draft) -> Bool {
+  claim result
+
+  before = Campaign(draft.message, draft.places, draft.policy)
+  current = before.choice_of(draft.accepted)
+  plan = advice.advise(before, current).plan
+  if plan == current { return true }
+
+  old_cost = money.cost(before.total(current), draft.price)
+  draft.choose(before.changes, plan)
+  after = Campaign(draft.message, draft.places, draft.policy)
+  prove identical(after, before)
+  total = after.total(after.choice_of(draft.accepted))
+  total == before.total(plan) and money.cost(total, draft.price) < old_cost
+}
+
+// The list of changes suggests one only if it saves, and says to turn one off only if it costs.
+pub fn verdicts_are_earned(campaign: Campaign, accepted: [Change]) -> Bool {
+  claim result
+
+  current = campaign.choice_of(accepted)
+  verdicts.lines(campaign, current, advice.advise(campaign, current)).all(line => {
+    match line.verdict {
+      :suggested => line.saving > 0
+      :turn_off => line.saving < 0
+      else => true
+    }
+  })
+}
