@@ -49,6 +49,9 @@ pub fn advise(campaign: Campaign, current: Choice) -> Advice {
   claim result.plan == current
     or owed(campaign.mailings, result.plan) < owed(campaign.mailings, current)
 
+  // It's never worse than turning everything on, so changes that only pay together are found.
+  claim owed(campaign.mailings, result.plan) <= owed(campaign.mailings, search.all_on(campaign))
+
   // Each change that's recommended is needed: the total would be higher without it.
   claim every change in 0..current.size {
     if result.plan[change] != current[change] { result.stakes[change] > 0 }

@@ -5,25 +5,50 @@
 // and only the rest have their combinations tried.
 import unicode
 import ./alphabet
-import ./campaign { Campaign }
+import ./campaign { Campaign, owed }
 import ./version { Choice, Edit, Version }
 
 // Each switch doubles the work. If there are more risky changes than this, the rest share the last
 // switch, and advice.stet then tries them singly.
 const max_switches = 8
 
+pub spec fn all_on(campaign: Campaign) -> Choice { campaign.changes.map(_ => true) }
+
 pub fn cheapest(campaign: Campaign) -> Choice {
   claim result.size == campaign.changes.size
+  claim owed(campaign.mailings, result) <= owed(campaign.mailings, all_on(campaign))
 
   risky = risky_changes(campaign)
   switches = min(risky.size, max_switches)
   var trial = List.filled(campaign.changes.size, true)
   var best = copy trial, lowest = Int.max_value()
   for combination in 0..(1 << switches) {
+    invariant trial.size == campaign.changes.size and best.size == trial.size
+    invariant every change in 0..trial.size { trial[change] or risky.has(change) }
+    invariant if lowest == Int.max_value() {
+      best == all_on(campaign)
+    } else {
+      lowest == owed(campaign.mailings, best)
+    }
+
+    invariant if combination == 1 << switches {
+      lowest <= owed(campaign.mailings, all_on(campaign))
+    }
+
+    // The last combination has every switch on.
+    spec is_last = combination == (1 << switches) - 1
     for at, change in risky {
+      invariant trial.size == campaign.changes.size
+      invariant every other in 0..trial.size { trial[other] or risky.has(other) }
+      invariant if is_last {
+        every other in 0..trial.size { trial[other] or risky[at..].has(other) }
+      }
+
+      prove if is_last { ((combination >> min(at, switches - 1)) & 1) == 1 } by { cases switches }
       trial[change] = ((combination >> min(at, switches - 1)) & 1) == 1
     }
 
+    prove if is_last { trial == all_on(campaign) }
     total = campaign.total(trial)
     if total < lowest { (best, lowest) = (copy trial, total) }
   }
