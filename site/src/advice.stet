@@ -63,13 +63,26 @@ pub fn advise(campaign: Campaign, current: Choice) -> Advice {
     result.stakes[change] == rise(campaign, result.plan, change)
   }
 
+  claim terminates
+
   proposed = search.cheapest(campaign)
   var plan = if campaign.total(proposed) < campaign.total(current) { proposed } else { current }
 
   // Each switch lowers the total, or keeps it and asks less of the writer, so this ends.
   loop {
+    decreases (owed(campaign.mailings, plan), asked(plan, current))
+
+    spec earlier = plan
     var stakes = List<Int>(), is_settled = true
     for change in 0..current.size {
+      invariant if is_settled {
+        plan == earlier
+      } else {
+        owed(campaign.mailings, plan) < owed(campaign.mailings, earlier)
+          or (owed(campaign.mailings, plan) == owed(campaign.mailings, earlier)
+            and asked(plan, current) < asked(earlier, current))
+      }
+
       invariant stakes.size == change and plan.size == current.size
       invariant if is_settled {
         every seen in 0..change {
@@ -87,6 +100,11 @@ pub fn advise(campaign: Campaign, current: Choice) -> Advice {
 
     if is_settled { return Advice { plan, stakes } }
   }
+}
+
+// How many switches the plan asks of the writer.
+spec fn asked(plan: Choice, current: Choice) -> Int {
+  range_list(0, current.size).count(change => plan.get(change) != current.get(change))
 }
 
 // Whether the plan has a change on that could be turned off for free.
