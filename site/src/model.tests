@@ -1,0 +1,105 @@
+// A slow, plain reading of the three rules, for tests to compare the program with. It shares only
+// types with the program, and has to stay that way.
+import unicode
+import ./accents { Accent }
+import ./changes { Change }
+import ./draft { Draft }
+import ./neighborhood { Neighborhood }
+
+// The standard's table, in the order of its codes and without the escape.
+const one_place = "@£$¥èéùìòÇ\nØø\rÅåΔ_ΦΓΛΩΠΨΣΘΞÆæßÉ !\"#¤%&'()*+,-./0123456789:;<=>?"
+  + "¡ABCDEFGHIJKLMNOPQRSTUVWXYZÄÖÑÜ§¿abcdefghijklmnopqrstuvwxyzäöñüà"
+
+const two_places = "\u{c}^\{}\\[~]|€"
+
+fn is_basic(char: Char) -> Bool { one_place.contains("{char}") or two_places.contains("{char}") }
+
+pub fn count_segments(text: Str) -> Int {
+  chars = text.char_list()
+  is_unicode = not chars.all(is_basic)
+  widths = chars.map(char => {
+    if is_unicode { "{char}".utf16_size() } else if two_places.contains("{char}") { 2 } else { 1 }
+  })
+
+  if widths.sum() <= if is_unicode { 70 } else { 160 } { return min(chars.size, 1) }
+  var count = 0, left = 0
+  for width in widths {
+    if width > left { (count, left) = (count + 1, if is_unicode { 67 } else { 153 }) }
+    left -= width
+  }
+
+  count
+}
+
+// The values mustn't have placeholders of their own.
+pub fn as_written(draft: Draft, place: Neighborhood) -> Text {
+  draft.message
+    .replace(`{neighborhood}`, place.name)
+    .replace(`{clinic}`, place.clinic)
+    .replace(`{address}`, place.address)
+}
+
+// This is for text that has a space between any two words, and links that end in ".example".
+pub fn as_sent(draft: Draft, place: Neighborhood) -> Text {
+  words = as_written(draft, place).split(' ').list()
+  var is_locked = words.map(word => word.contains(".example"))
+  for phrase in draft.policy.protected {
+    for at in 0..words.size {
+      if is_at(phrase, words, at) { is_locked[at..at + word_count(phrase)].fill(true) }
+    }
+  }
+
+  var sent = List<Text>(), at = 0
+  while at < words.size {
+    usable = draft.policy.abbreviations.filter(each => {
+      draft.accepted.has(Change { kind: :abbreviation, from: each.long, to: each.short })
+        and is_at(each.long, words, at)
+        and not is_locked[at..at + word_count(each.long)].has(true)
+    })
+
+    if usable.max_by(each => word_count(each.long)) is some(longest) {
+      sent.push(longest.short)
+      at += word_count(longest.long)
+    } else {
+      sent.push(if is_locked[at] { words[at] } else { without_accents(words[at], draft) })
+      at += 1
+    }
+  }
+
+  sent.join(" ")
+}
+
+pub fn total(draft: Draft) -> Int {
+  draft.places.sum(place => count_segments(as_sent(draft, place)) * place.audience)
+}
+
+fn word_count(phrase: Str) -> Int { phrase.split(' ').list().size }
+
+fn is_at(phrase: Str, words: [Str], at: Int) -> Bool {
+  end = at + word_count(phrase)
+  end <= words.size and unicode.lower(words[at..end].join(" ")) == unicode.lower(phrase)
+}
+
+fn without_accents(word: Str, draft: Draft) -> Text {
+  var plain = ""
+  for char in word.chars {
+    if is_basic(char) {
+      plain.push_char(char)
+      continue
+    }
+
+    [letter, mark] = unicode.nfd("{char}").char_list() else return word
+    if not draft.policy.accents.has(accent_for(mark) else return word) { return word }
+    plain.push_char(letter)
+  }
+
+  if draft.accepted.has(Change { kind: :accent, from: word, to: plain }) { plain } else { word }
+}
+
+table accent_for(mark: Char) -> Accent? {
+  '\u{301}' => :acute
+  '\u{302}' => :circumflex
+  '\u{303}' => :tilde
+  '\u{327}' => :cedilla
+  else      => none
+}

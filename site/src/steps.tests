@@ -1,0 +1,287 @@
+// Takes random steps on the page and on a plain model, and compares them after each one.
+import csv
+import json
+import random { Rng }
+import test_tabs { BrowserTab, css, wait }
+import ./accents { Accent }
+import ./changes { Abbreviation, Change, Policy }
+import ./draft { Draft }
+import ./fixtures { padded }
+import ./model
+import ./neighborhood { Neighborhood }
+import ./visits { open_with, total }
+
+with test_tabs
+
+// These are few, and they overlap, so that one step often gets in another's way.
+const phrases: List<Text> = [
+  "São João", "Posto de Saúde", "Saúde", "número", "vacinação", "saúde.example/número/São", "Pará",
+  "€",
+]
+
+const abbreviations: List<Abbreviation> = [
+  Abbreviation { long: "Posto de Saúde", short: "PS" },
+  Abbreviation { long: "Posto", short: "P." },
+  Abbreviation { long: "número", short: "nº" },
+  Abbreviation { long: "São", short: "S." },
+]
+
+const removals: List<Accent> = [:tilde, :acute, :cedilla]
+
+type Step =
+  | write
+  | add_place
+  | edit_place
+  | remove_place
+  | import_places
+  | switch_protection
+  | switch_abbreviation
+  | switch_accent
+  | switch_change
+  | apply_suggestion
+  | undo
+  | redo
+  | reload
+
+// Some steps come more often, so that changes are usually on, and Redo has something to do.
+const deck: List<Step> =
+  Step.all + [:apply_suggestion, :apply_suggestion, :switch_change, :undo, :undo, :redo]
+
+fn pick<T: Copy + Owned>(edit dice: Rng, items: [T]) -> T { items[dice.below(items.size)] }
+
+// A message and its values together come near 70, 134 or 160 characters.
+fn some_text(edit dice: Rng) -> Text {
+  padded("{pick(edit dice, phrases)} {pick(edit dice, phrases)}", 52 + dice.below(30))
+}
+
+fn some_message(edit dice: Rng) -> Text {
+  `{address} {clinic} {neighborhood} `
+    + if dice.below(4) == 0 { pick(edit dice, phrases) } else { some_text(edit dice) }
+}
+
+fn some_place(edit dice: Rng, id: Int) -> Neighborhood {
+  address = some_text(edit dice)
+  Neighborhood {
+    id,
+    name: "Bairro {id}",
+    clinic: "",
+    address,
+    audience: pick(edit dice, [0, 7, 100, 350]),
+  }
+}
+
+// At one real a segment, the page's sums of money are counts of segments.
+fn first_draft(edit dice: Rng) -> Draft {
+  Draft {
+    message: some_message(edit dice),
+    places: [some_place(edit dice, 0), some_place(edit dice, 1), some_place(edit dice, 2)],
+    policy: Policy { abbreviations, accents: removals, protected: ["São João"] },
+    price: 1,
+  }
+}
+
+// A step takes about half a second, so this has a few seeds in place of 200 generated lists.
+test "the page keeps the three rules after every step" {
+  set_time_limit(120s)
+  var dice = random.new(each(0..20))
+  var draft = first_draft(edit dice), past = List<Draft>(), future = List<Draft>()
+  tab = open_with(draft)
+  for _ in 0..20 {
+    step = pick(edit dice, deck)
+    match step {
+      :undo => if past.pop() is some(earlier) {
+        tab.click("Undo")
+        future.push(replace(edit draft, earlier))
+      }
+      :redo => if future.pop() is some(later) {
+        tab.click("Redo")
+        past.push(replace(edit draft, later))
+      }
+      :reload => {
+        tab.reload()
+        (past, future) = ([], [])
+      }
+      else => {
+        before = copy draft
+        take_step(tab, step, edit draft, edit dice)
+        if draft != before {
+          past.push(before)
+          future.clear()
+        }
+      }
+    }
+
+    expect saved(tab) == draft
+    expect tab.is_disabled("Undo") == past.is_empty()
+      and tab.is_disabled("Redo") == future.is_empty()
+    check_bill(tab, draft)
+    check_suggestion(tab, draft)
+  }
+}
+
+fn saved(tab: BrowserTab) -> Draft { json.decode<Draft>(tab.stored(:local, "draft") else "") }
+
+fn reais(segments: Int) -> Text { "R$ {segments.with_commas()}.00" }
+
+// The export has just the model's texts, so no link, protected word or unapproved word has changed.
+fn check_bill(tab: BrowserTab, draft: Draft) {
+  expect total(tab) == reais(model.total(draft))
+  if draft.places.is_empty() { return }
+
+  // A browser begins only ten downloads in 1.2 s, and the rest wait.
+  wait(200ms)
+  earlier = tab.downloads().size
+  tab.click("Export messages")
+  exported = csv.rows(tab.downloads()[earlier].text(), ',')
+  expect exported.size == draft.places.size + 1
+  for at, place in draft.places {
+    text = model.as_sent(draft, place)
+    count = model.count_segments(text)
+    cells = exported[at + 1]
+    expect [cells[0], cells[3], cells[4], cells[6], cells[7]]
+      == [place.name, "{place.audience}", text, "{count}", "{count * place.audience}.0000"]
+  }
+}
+
+// Reads the suggestion from the list of changes, and has the model work out what it would cost.
+fn check_suggestion(tab: BrowserTab, draft: Draft) {
+  advised = advised_changes(tab)
+  expect tab.is_visible("Apply the suggestion") == not advised.is_empty()
+  if advised.is_empty() { return }
+  planned = switched(draft, advised)
+  expect model.total(planned) < model.total(draft)
+  expect tab.is_visible("Save {reais(model.total(draft) - model.total(planned))}")
+  expect tab.texts(css(".suggestion span"))[0]
+    .ends_with("a total of {reais(model.total(planned))}.")
+  for change in advised {
+    expect model.total(switched(planned, [change])) > model.total(planned)
+  }
+}
+
+fn listed_changes(tab: BrowserTab) -> List<Change> {
+  tab.click("Changes")
+  tab.texts(css("tbody label")).map(label => {
+    (from, to) = label.cut_text(" → ")
+    short = to else ""
+    is_abbreviation = abbreviations.has(Abbreviation { long: from, short })
+    Change { kind: if is_abbreviation { :abbreviation } else { :accent }, from, to: short }
+  })
+}
+
+fn advised_changes(tab: BrowserTab) -> List<Change> {
+  listed = listed_changes(tab)
+  var advised = List<Change>()
+  for at, verdict in tab.texts(css("tbody .badge")) {
+    if verdict == "Suggested" or verdict == "Turn off" { advised.push(listed[at]) }
+  }
+
+  advised
+}
+
+fn switched(take draft: Draft, changes: [Change]) -> Draft {
+  for change in changes { _ = toggle(edit draft.accepted, change) }
+  draft
+}
+
+// Returns whether the item is now in the list.
+fn toggle<T: Equal + Copy + Owned>(edit items: List<T>, take item: T) -> Bool {
+  was_in = items.has(item)
+  if was_in { items.retain(other => other != item) } else { items.push(item) }
+  not was_in
+}
+
+// Takes the step on both the page and `draft`, unless there's nothing for it to act on.
+fn take_step(tab: BrowserTab, step: Step, edit draft: Draft, edit dice: Rng) {
+  next_id = (draft.places.map(each => each.id).max() else -1) + 1
+  match step {
+    :write => {
+      message = some_message(edit dice)
+      if message == draft.message { return }
+      tab.type("Message", message)
+      wait(1s)
+      draft.message = message
+    }
+    :add_place => {
+      added = some_place(edit dice, next_id)
+      tab.click("Neighborhoods")
+      tab.click("Add a neighborhood")
+      tab.type("Name", added.name)
+      tab.type("Address", added.address)
+      tab.type("Phones to text", "{added.audience}")
+      tab.click("Save")
+      draft.places.push(added)
+    }
+    :edit_place => {
+      at = open_place(tab, draft, edit dice) else return
+      draft.places[at].clinic = pick(edit dice, phrases)
+      tab.type("Clinic", draft.places[at].clinic)
+      tab.click("Save")
+    }
+    :remove_place => {
+      at = open_place(tab, draft, edit dice) else return
+      tab.click("Remove")
+      draft.places.remove(at)
+    }
+    :import_places => {
+      draft.places = [some_place(edit dice, next_id), some_place(edit dice, next_id + 1)]
+      lines = draft.places.map(each => "{each.name};{each.address};{each.audience}")
+      tab.click("Neighborhoods")
+      tab.click("Import")
+      tab.type("Rows to import", "bairro;endereço;público\n{lines.join("\n")}")
+      tab.click("Replace the list")
+    }
+    :switch_protection => {
+      words = pick(edit dice, phrases[..5])
+      tab.click("Rules")
+      if toggle(edit draft.policy.protected, words) {
+        tab.type("Words to protect", words)
+        tab.press("enter")
+      } else {
+        tab.click("Remove: {words}")
+      }
+    }
+    :switch_abbreviation => {
+      chosen = pick(edit dice, abbreviations)
+      tab.click("Rules")
+      if toggle(edit draft.policy.abbreviations, chosen) {
+        tab.type("Full form", chosen.long)
+        tab.type("Short form", chosen.short)
+        tab.click("Approve")
+      } else {
+        tab.click("Remove {chosen.long}")
+      }
+    }
+    :switch_accent => {
+      accent = pick(edit dice, removals)
+      tab.click("Rules")
+      tab.click(accent.label)
+      _ = toggle(edit draft.policy.accents, accent)
+    }
+    :switch_change => {
+      listed = listed_changes(tab)
+      if listed.is_empty() { return }
+      change = pick(edit dice, listed)
+      tab.click("{change.from} → {change.to}")
+      draft = switched(draft, [change])
+    }
+    :apply_suggestion => {
+      advised = advised_changes(tab)
+      if advised.is_empty() { return }
+      tab.click("Apply the suggestion")
+
+      // The order in which they're saved is the page's own affair.
+      accepted = saved(tab).accepted
+      expect Set.of(accepted) == Set.of(switched(draft, advised).accepted)
+      draft.accepted = accepted
+    }
+    :undo | :redo | :reload => panic("the test itself keeps the history")
+  }
+}
+
+fn open_place(tab: BrowserTab, draft: Draft, edit dice: Rng) -> Int? {
+  if draft.places.is_empty() { return none }
+  at = dice.below(draft.places.size)
+  tab.click("Neighborhoods")
+  tab.click("Edit {draft.places[at].name}")
+  at
+}
