@@ -1,6 +1,10 @@
-import test_tabs { css, open_tab, wait }
+import test_tabs { BrowserTab, css, open_tab, wait }
+import ./advice
+import ./campaign { Campaign }
 import ./fixtures { padded }
-import ./visits { open_with, total, town }
+import ./model
+import ./money { Price, Reais }
+import ./visits { open_with, saved, total, town }
 
 with test_tabs
 
@@ -70,7 +74,37 @@ test "every tab fits a phone" {
   }
 }
 
-test "random use never breaks the page" {
+test "random use never breaks the page, or the rules" {
   set_time_limit(120s)
-  open_with(town()).run_random_steps(150)
+  tab = open_with(town())
+  for _ in 0..150 {
+    tab.run_random_steps(1)
+    check_against_saved_draft(tab)
+  }
 }
+
+// Random steps type any text at all, which the plain model can't reword. So the versions come from
+// the proved code, and the model counts them.
+fn check_against_saved_draft(tab: BrowserTab) {
+  draft = saved(tab)
+  campaign = Campaign(draft.message, draft.places, draft.policy)
+  choice = campaign.choice_of(draft.accepted)
+  expect total(tab) == money.show(cost(campaign, choice, draft.price))
+
+  sent = campaign.mailings.map(mailing => without_spaces(mailing.version.text(choice)))
+  for bubble in tab.texts(css(".bubble")) { expect sent.has(without_spaces(bubble)) }
+
+  plan = advice.advise(campaign, choice).plan
+  saving = cost(campaign, choice, draft.price) - cost(campaign, plan, draft.price)
+  expect tab.texts(css(".suggestion strong"))
+    == [if saving > 0 { "Save {money.show(saving)}" } else { "No saving to suggest" }]
+}
+
+fn cost(campaign: Campaign, choice: [Bool], price: Price) -> Reais {
+  price * campaign.mailings.sum(mailing => {
+    model.count_segments(mailing.version.text(choice)) * mailing.place.audience
+  })
+}
+
+// A tab's text doesn't say how much space there is between two words.
+fn without_spaces(text: Str) -> List<Char> { text.char_list().filter(char => not char.is_space()) }

@@ -1,6 +1,5 @@
 // Takes random steps on the page and on a plain model, and compares them after each one.
 import csv
-import json
 import random { Rng }
 import test_tabs { BrowserTab, css, wait }
 import ./accents { Accent }
@@ -9,7 +8,7 @@ import ./draft { Draft }
 import ./fixtures { padded }
 import ./model
 import ./neighborhood { Neighborhood }
-import ./visits { open_with, total }
+import ./visits { open_with, saved, total }
 
 with test_tabs
 
@@ -118,8 +117,6 @@ test "the page keeps the three rules after every step" {
     check_suggestion(tab, draft)
   }
 }
-
-fn saved(tab: BrowserTab) -> Draft { json.decode<Draft>(tab.stored(:local, "draft") else "") }
 
 fn reais(segments: Int) -> Text { "R$ {segments.with_commas()}.00" }
 

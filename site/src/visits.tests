@@ -54,6 +54,8 @@ pub fn open_with(draft: Draft) -> BrowserTab {
   tab
 }
 
+pub fn saved(tab: BrowserTab) -> Draft { json.decode<Draft>(tab.stored(:local, "draft") else "") }
+
 pub fn total(tab: BrowserTab) -> Text { tab.texts(css(".total strong")).join("") }
 
 // Returns each row of the table that's showing, as its cells that have text.
