@@ -12,7 +12,9 @@ const one_place = "@£$¥èéùìòÇ\nØø\rÅåΔ_ΦΓΛΩΠΨΣΘΞÆæßÉ !
 
 const two_places = "\u{c}^\{}\\[~]|€"
 
-fn is_basic(char: Char) -> Bool { one_place.contains("{char}") or two_places.contains("{char}") }
+fn is_basic(char: Char) -> Bool {
+  one_place.contains("{char}") or two_places.contains("{char}")
+}
 
 pub fn count_segments(text: Str) -> Int {
   chars = text.char_list()
@@ -24,7 +26,10 @@ pub fn count_segments(text: Str) -> Int {
   if widths.sum() <= if is_unicode { 70 } else { 160 } { return min(chars.size, 1) }
   var count = 0, left = 0
   for width in widths {
-    if width > left { (count, left) = (count + 1, if is_unicode { 67 } else { 153 }) }
+    if width > left {
+      (count, left) = (count + 1, if is_unicode { 67 } else { 153 })
+    }
+
     left -= width
   }
 

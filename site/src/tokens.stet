@@ -52,8 +52,11 @@ fn token(text: Str, kind: Kind) -> Token {
 // One or more words to look for.
 pub data Phrase { keys: List<Text> }
 
+// The text is cut as it would be between two spaces of a message, where a stray accent at its start
+// would belong to the space. Those spaces aren't part of the phrase.
 pub fn Phrase.new(text: Str) -> Phrase {
-  Phrase { keys: tokenize(unicode.trim(text)).map(each => each.key) }
+  spaced = tokenize(" {text} ")
+  Phrase { keys: spaced[1..max(spaced.size - 1, 1)].map(each => each.key) }
 }
 
 pub fn Phrase.is_at(self, tokens: [Token], at: Size) -> Bool {

@@ -24,3 +24,12 @@ test "a phrase isn't found inside a word, or with other accents" {
   expect not is_in("rua", "peruano")
   expect not is_in("país", "os pais")
 }
+
+// A link is locked from one space token to the next, so those have to be just the whitespace.
+test "every kind of space ends a word, and nothing else is taken for one" {
+  for code in 0..0x3100 {
+    char = Char.of(u32(code)) else continue
+    expect tokenize("a{char}b").any(token => token.kind == :space)
+      == unicode.trim("{char}").is_empty()
+  }
+}

@@ -1,3 +1,4 @@
+import unicode
 import ./accents { Accent }
 import ./changes { Abbreviation }
 
@@ -41,4 +42,54 @@ test "a link and a protected name survive whatever is around them" (before: Text
     "São João",
   ])
   expect text.contains("\"São João\" sab. https://a.example/São–sábado ")
+}
+
+test "a stray accent at the edge of a phrase doesn't lose its protection, or reach a link" {
+  expect changed("em \u{301}São", protected: ["\u{301}São"]) == "em \u{301}São"
+  policy = Policy { abbreviations: [Abbreviation { long: "Rua \u{301}", short: "R." }] }
+  var numbering = Numbering()
+  expect Version("Rua (a.example)", Finder(policy), edit numbering).text([true]) == "R. (a.example)"
+}
+
+// Letters, marks, spaces and symbols that cutting into words could get wrong.
+const scraps = [
+  "São",
+  "sábado",
+  "Unidade",
+  " de Saúde",
+  "Sa\u{303}o",
+  "\u{301}",
+  "1º",
+  "ß",
+  "İ",
+  "’",
+  "–",
+  "c/",
+  ".",
+  "_",
+  " ",
+  "\u{a0}",
+  "\n",
+  "\u{200b}",
+  "\u{feff}",
+  "💉",
+]
+
+fn scrap_text(picks: [u8]) -> Text { picks.map(pick => scraps[Int(pick) % scraps.size]).join("") }
+
+// The proofs begin once text is in tokens, so this goes from the text that was typed.
+test "whatever is protected is sent as it was typed" (
+  before: [u8; 2],
+  name: [u8; 3],
+  after: [u8; 2],
+) {
+  words = scrap_text(name)
+  (opening, closing) = each((" ", " "), ("(", ")"), ("“", "”"), ("\u{a0}", ", "))
+  text =
+    changed("{scrap_text(before)}{opening}{words}{closing}{scrap_text(after)}", protected: [words])
+
+  // Spaces and stray accents before the first word aren't part of the phrase.
+  chars = words.char_list()
+  first = chars.find_where(char => not char.is_space() and char != '\u{301}') else chars.size
+  expect text.contains(unicode.trim(chars[first..].map(char => "{char}").join("")))
 }
