@@ -149,7 +149,6 @@ pub fn Finder.matches(self, tokens: [Token]) -> List<Match> {
     invariant @policy.are_all_in(found, tokens, start)
 
     for tried, (phrase, abbreviation) in @abbreviations {
-      invariant @policy.are_all_in(found, tokens, start)
       invariant every (words, each) in @abbreviations[..tried] {
         if words.is_at(tokens, start) and not touches_word(tokens, start, start + words.keys.size) {
           is_found(

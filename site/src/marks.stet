@@ -32,7 +32,6 @@ pub fn as_sent(version: Version, choice: [Bool]) -> List<Mark> {
   for i, word in words {
     invariant shown(marks) == words[..i].join("")
 
-    prove words[..i + 1][..i] == words[..i]
     prove words[..i + 1].join("") == words[..i].join("") + word
     is_changed = word != version.tokens[i].text
     for char in word.chars {

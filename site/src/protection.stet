@@ -131,7 +131,6 @@ pub fn link_locks(tokens: [Token]) -> List<Lock> {
     }
 
     if end < tokens.size and tokens[end].kind != :space { continue }
-    prove every i in start..end { run_start(tokens, i) == start and run_end(tokens, i) == end }
     if is_link(tokens[start..end]) { locks[start..end].fill(:link) }
     start = end + 1
   }

@@ -61,7 +61,6 @@ pub fn parse(message: Str) -> List<Piece> {
     }
 
     spec done = stretches[..at].flat_map(each => each.bytes)
-    prove done.is_empty() or done[done.size - 1] == '}'
     prove every place: Neighborhood {
       filled_in(done + stretch.bytes, place) == filled_in(done, place) + filled_in(stretch, place)
     } by {
@@ -80,13 +79,7 @@ fn parse_stretch(stretch: Str) -> List<Piece> {
   claim every place: Neighborhood { joined(result, place) == filled_in(stretch, place) }
 
   (before, after) = stretch.cut_last('{')
-  name = after?.strip_suffix("}") else {
-    prove every place: Neighborhood { filled_in(stretch, place) == stretch } by {
-      is_kept(stretch, place)
-    }
-
-    return [:words(stretch)]
-  }
+  name = after?.strip_suffix("}") else return [:words(stretch)]
 
   braced: Piece = if Field.from_name(name) is some(field) {
     :field(field)

@@ -88,9 +88,7 @@ pub fn Version.new(text: Str, finder: Finder, edit numbering: Numbering) -> Vers
   var edits = List<Edit>()
   matches = finder.matches(found)
   for at, place in matches {
-    invariant is_in_order(edits)
     invariant every each in edits { at > 0 and each.start <= matches[at - 1].start }
-    invariant (old numbering.changes).is_prefix_of(numbering.changes)
     invariant are_approved(edits, found, finder.policy, numbering.changes)
     invariant every seen in matches[..at] {
       if is_free(locks, seen.start, seen.end) {
@@ -104,18 +102,6 @@ pub fn Version.new(text: Str, finder: Finder, edit numbering: Numbering) -> Vers
   }
 
   Version { tokens: found, locks, edits }
-}
-
-// Later versions add to the list of changes, and that leaves this one's numbers as they were.
-pub proof fn keeps_its_numbers(
-  version: Version,
-  text: [u8],
-  policy: Policy,
-  changes: [Change],
-  later: [Change],
-) {
-  require version.is_of(text, policy, changes) and changes.is_prefix_of(later)
-  claim version.is_of(text, policy, later)
 }
 
 // Returns what's sent for each token. An edit's text goes in its first token, and leaves its others
@@ -226,6 +212,13 @@ pub fn Version.text(self, choice: [Bool]) -> Text {
   }
 
   words = @wording(choice)
+
+  // With no change on, each word is its token's.
+  prove if not choice.has(true) { words.join("") == spelled(@tokens) } by {
+    joins_end_to_end(words)
+    flat_map_same(words, word => word.bytes, @tokens, each => each.text.bytes)
+  }
+
   prove every end in 0..=@tokens.size {
     every start in 0..end {
       if not @locks[start..end].has(:free) { words.join("").contains(spelled(@tokens[start..end])) }

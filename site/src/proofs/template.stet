@@ -8,9 +8,11 @@ proof fn fills_apart(left: [u8], right: [u8], place: Neighborhood) {
   decreases left.size
 
   if left.is_empty() { return }
+
+  // The first placeholder is the same with or without what follows.
   prove (left + right).starts_with(`{neighborhood}`) == left.starts_with(`{neighborhood}`)
-  prove (left + right).starts_with(`{clinic}`) == left.starts_with(`{clinic}`)
-  prove (left + right).starts_with(`{address}`) == left.starts_with(`{address}`)
+    and (left + right).starts_with(`{clinic}`) == left.starts_with(`{clinic}`)
+    and (left + right).starts_with(`{address}`) == left.starts_with(`{address}`)
   step = if left.starts_with(`{neighborhood}`) {
     14
   } else if left.starts_with(`{clinic}`) {
@@ -21,7 +23,6 @@ proof fn fills_apart(left: [u8], right: [u8], place: Neighborhood) {
     1
   }
 
-  prove (left + right)[step..] == left[step..] + right
   fills_apart(left[step..], right, place)
 }
 

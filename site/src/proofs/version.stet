@@ -1,4 +1,4 @@
-// Lemmas about which edits are made, and what they leave in each token.
+// Lemmas about a version's edits: which are made, and what they leave in each token.
 part of version
 
 proof fn only_overlaps_are_skipped(edits: [Edit]) {
@@ -17,21 +17,6 @@ proof fn edits_are_made_whole(made: [Edit], written: [Token], words: [Text]) {
   claim every i in 0..written.size {
     words[i] == written[i].text or any each in made { each.start <= i < each.end }
   }
-
-  prove every at, each in made { is_made(each, words) } by {
-    prove every i in each.start..each.end {
-      word_at(i, made, written) == if i == each.start { each.text } else { "" }
-    } by {
-      covered_word(i, made, at, written)
-    }
-  }
-}
-
-proof fn covered_word(i: Int, made: [Edit], at: Int, written: [Token]) {
-  require are_apart(made) and 0 <= at < made.size and made[at].start <= i < made[at].end
-  claim word_at(i, made, written) == if i == made[at].start { made[at].text } else { "" }
-
-  if at < made.size - 1 { covered_word(i, made[..made.size - 1], at, written) }
 }
 
 proof fn kept_words_are_sent(words: [Text], written: [Token], start: Int, end: Int) {
@@ -45,11 +30,22 @@ proof fn kept_words_are_sent(words: [Text], written: [Token], start: Int, end: I
   joins_end_to_end(words)
   prove words.join("")
     == before + spelled(written[start..end]) + words[end..].flat_map(word => word.bytes)
-  prove appears_at(words.join(""), spelled(written[start..end]), before.size)
 }
 
 proof fn joins_end_to_end(words: [Text]) {
   claim words.join("") == words.flat_map(word => word.bytes)
 
   if words.size > 0 { joins_end_to_end(words[..words.size - 1]) }
+}
+
+// Later versions add to the list of changes, and that leaves this one's numbers as they were.
+pub proof fn keeps_its_numbers(
+  version: Version,
+  text: [u8],
+  policy: Policy,
+  changes: [Change],
+  later: [Change],
+) {
+  require version.is_of(text, policy, changes) and changes.is_prefix_of(later)
+  claim version.is_of(text, policy, later)
 }
