@@ -13,7 +13,11 @@ pub type Choice = List<Bool>
 // While change number `change` is on, `text` replaces the tokens from `start` up to `end`.
 pub data Edit { change: Size, start: Size, end: Size, text: Text }
 
-fn Edit.is_on(self, choice: [Bool]) -> Bool { choice.get(@change) == true }
+fn Edit.is_on(self, choice: [Bool]) -> Bool {
+  claim result == (@change < choice.size and choice[@change])
+
+  choice.get(@change) == true
+}
 
 pub type Version {
   pub readonly tokens: List<Token>,
