@@ -23,6 +23,7 @@ const abbreviations: List<Abbreviation> = [
   Abbreviation { long: "Posto", short: "P." },
   Abbreviation { long: "número", short: "nº" },
   Abbreviation { long: "São", short: "S." },
+  Abbreviation { long: "Bairro", short: "Bº" },
 ]
 
 const removals: List<Accent> = [:tilde, :acute, :cedilla]
@@ -76,6 +77,8 @@ fn first_draft(edit dice: Rng) -> Draft {
     places: [some_place(edit dice, 0), some_place(edit dice, 1), some_place(edit dice, 2)],
     policy: Policy { abbreviations, accents: removals, protected: ["São João"] },
     price: 1,
+    // This one is in every version, and is costly, so the advice is often to turn it off.
+    accepted: [Change { kind: :abbreviation, from: "Bairro", to: "Bº" }],
   }
 }
 
