@@ -23,27 +23,53 @@ Run `stet run --watch`, and open the address that it prints. It starts with a ma
 ## The rules that it keeps
 
 **Segment counts are exact.**
+- Proved: each neighborhood is in the campaign once, and its version is your message with its own
+  name, clinic and address filled in. With no change on, that's exactly what's sent.
 - Proved: a message is in Unicode just when it has a costly character. It goes whole if it fits in
   160 places, or 70 in Unicode, and otherwise in parts of 153 or 67. Each character is in exactly one
   part, even if it takes two places, and no other split has fewer parts.
-- Proved: the total is each version's count times its audience, with every neighborhood in it once.
-- Only tested: which characters are costly or take two places (the alphabet is compared with Perl's
-  Encode::GSM0338), filling in the fields, and that the text that's counted is the one that's exported.
+- Proved: the total is the count of each text that's sent, times its audience. The rows under
+  *Neighborhoods* have those texts and counts, and add up to the total. The export reads back, as CSV,
+  to the same rows, and the phone is given the same text.
+- Only tested: which characters are in the basic alphabet and its extension. That's compared with
+  Perl's Encode::GSM0338 for every Unicode character.
 
 **Links and protected words are never altered.**
-- Proved: once a version has been cut into words, every occurrence of a protected phrase is locked.
-  No choice of changes alters anything that's locked, or anything that a change that's on doesn't cover.
-- Only tested: finding the links to lock, cutting text into words, and matching words whatever their case.
+
+These proofs begin once a text has been cut into words, spaces and symbols.
+- Proved: the cutting loses nothing. Every link is locked from one space to the next, and so is every
+  occurrence of each phrase that you protected. Nothing else is locked.
+- Proved: whatever is locked is sent as it was written, and in one piece, whichever changes are on.
+- Proved: other words change only where an approved change that's on fits them. An abbreviation writes
+  its short form, which may gain capitals or share the period that follows. An accent removal replaces
+  only costly characters, each as an approved removal says.
+- Proved: every approved change is offered wherever it fits and nothing is locked. If it's on, it's
+  made whole, unless one that overlaps it is made instead.
+- Only tested: where text is cut, and that words match whatever their case, spacing or encoding. A
+  slip there could hide a link or a protected phrase from the proofs.
+- Only tested: that the definition of a link, below, covers real addresses, which plain letter each
+  accented one becomes, when an abbreviation gains capitals, and that the longest one wins.
 
 **A change is recommended only if it lowers the campaign's total.**
 - Proved: the suggested combination has fewer segments than the current one. Leaving out any one of
-  its changes would add some, and no single further switch would save any.
+  its changes would add some, and no single further switch would save any. It's never worse than
+  turning everything on, and the search for it always ends.
+- Proved: applying it to the draft gives the total that it promised, which costs less, and leaves your
+  message, neighborhoods and rules alone. Switching one change leaves the others as they were.
+- Proved: the list marks a change *Suggested* or *Turn off* just when the suggestion switches it.
 - Only tested: that it's the cheapest of all combinations, by trying them all on small campaigns. The
   search may miss the cheapest if more than eight abbreviations in use overlap or could add a segment.
-- Only tested: that only approved changes are offered, and how they're spelled.
 
-The proofs are about calls that return. All that the page draws is only tested, as are saving, Undo,
-import and export. To check everything, run `stet prove --thorough` and `stet test --thorough --scripts`.
+**Where the proofs stop.** They're about calls that return, and assume that the code which a claim
+calls returns too, such as the cutting into words. They end at `session` and the views: that each
+button and figure uses the right proved function is only tested. So are all that's drawn, rounding to
+centavos, the warnings, saving, Undo and import. An audience and a price are checked at run time, as
+they're entered or loaded.
+
+Two tests take random steps on the page. After each edit, import, Undo or change of the rules, one
+compares the bill, the export and the suggestion with a plain model, which shares no logic with the
+program. The other clicks and types anything, and checks the bill, the phone and the suggestion against
+the saved draft. To check everything, run `stet prove --thorough` and `stet test --thorough --scripts`.
 
 ## Choices that the brief left open
 
@@ -51,6 +77,8 @@ import and export. To check everything, run `stet prove --thorough` and `stet te
   Portuguese shift table or removes accents itself, since its counts would then differ.
 - A change is on or off for the whole campaign. An accent removal is for one word, and is offered only
   if it leaves no costly character in that word. Plain quotes, dashes and spaces count as accent removals.
+- An accent that's typed as a separate mark is costly even on é. Joining it to its letter is offered
+  as an accent removal, and needs no approval if the accent stays.
 - A change stays on if its word or its approval goes away and comes back.
 - Abbreviations and protected words match whole words in any case, but accents matter: país isn't pais.
 - A link is anything between two spaces that has `://`, a domain name or an IP address, so a doubtful
@@ -64,8 +92,9 @@ import and export. To check everything, run `stet prove --thorough` and `stet te
 ## The code
 
 The rules are in site/src, in files that have no state. Read them in this order: `alphabet`, `segments`,
-`tokens`, `protection`, `changes`, `version`, `campaign`, `search` and `advice`. `drafts` and `session`
-have the state, and site/src/views draws it.
+`tokens`, `protection`, `changes`, `version`, `campaign`, `search` and `advice`. `promises` follows the
+suggestion to the next bill, and site/src/proofs has lemmas. `drafts` and `session` have the state, and
+site/src/views draws it. The plain model is model.tests, and steps.tests compares the page with it.
 
 The tables, tabs, dialogs, toasts, tooltips, chips, file drop and Undo are Stet's own parts. These
 weren't used:
