@@ -1,3 +1,4 @@
+import unicode
 import ./tokens { tokenize }
 
 // Returns the text with a "_" in place of each token that doesn't have the lock.
@@ -25,7 +26,10 @@ test "a link is locked whole" {
 test "a link is locked whole, whatever is stuck to it" (before: Text, after: Text) {
   link = each("https://ação", "saúde.example", "192.0.2.1")
   run = "{without_spaces(before)}{link}/{without_spaces(after)}"
-  expect only(:link, "veja\u{a0}{run} já") == "__{run}__"
+
+  // A stray accent at the start belongs to the space that it follows.
+  marks = run.char_list().find_where(char => unicode.mark_category(char) is none) else 0
+  expect only(:link, "veja\u{a0}{run} já") == "__{run[run.first_chars(marks).size..]}__"
 }
 
 fn without_spaces(text: Str) -> Text {

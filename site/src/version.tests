@@ -46,6 +46,7 @@ test "a link and a protected name survive whatever is around them" (before: Text
 
 test "a stray accent at the edge of a phrase doesn't lose its protection, or reach a link" {
   expect changed("em \u{301}São", protected: ["\u{301}São"]) == "em \u{301}São"
+  expect changed("veja\u{a0}\u{301}https://ação/") == "veja\u{a0}\u{301}https://ação/"
   policy = Policy { abbreviations: [Abbreviation { long: "Rua \u{301}", short: "R." }] }
   var numbering = Numbering()
   expect Version("Rua (a.example)", Finder(policy), edit numbering).text([true]) == "R. (a.example)"
