@@ -52,6 +52,19 @@ test "a stray accent at the edge of a phrase doesn't lose its protection, or rea
   expect Version("Rua (a.example)", Finder(policy), edit numbering).text([true]) == "R. (a.example)"
 }
 
+test "an invisible character that was pasted along with a name or a link doesn't unlock it" {
+  expect changed("em São João", protected: ["São João\u{200b}"]) == "em São João"
+  expect changed("em São\u{200b} João", protected: ["São João"]) == "em São\u{200b} João"
+  expect changed("no Mara\u{ad}canã", protected: ["Maracanã"]) == "no Mara\u{ad}canã"
+  expect changed("saúde.\u{200b}example/ação") == "saúde.\u{200b}example/ação"
+}
+
+test "a protected name is kept when it has another style of dash, apostrophe or quotes" {
+  expect changed("em Embu–Guaçu", protected: ["Embu-Guaçu"]) == "em Embu–Guaçu"
+  expect changed("Olho d´Água", protected: ["Olho d'Água"]) == "Olho d´Água"
+  expect changed("na “Vacina Já”", protected: [`"Vacina Já"`]) == "na “Vacina Já”"
+}
+
 // Letters, marks, spaces and symbols that cutting into words could get wrong.
 const scraps = [
   "São",
