@@ -1,3 +1,4 @@
+import random
 import unicode
 import ./accents { Accent }
 import ./changes { Abbreviation }
@@ -106,4 +107,49 @@ test "whatever is protected is sent as it was typed" (
   chars = words.char_list()
   first = chars.find_where(char => not char.is_space() and char != '\u{301}') else chars.size
   expect text.contains(unicode.trim(chars[first..].map(char => "{char}").join("")))
+}
+
+// Each list has ways to type one thing, which a reader takes for the same.
+const lookalikes: List<List<Text>> = [
+  ["ã", "Ã", "a\u{303}"],
+  [" ", "  ", "\u{a0}", "\u{202f}", "\n"],
+  ["-", "\u{2010}", "\u{2011}", "–", "—", "\u{2212}"],
+  ["'", "’", "‘", "´", "`"],
+  ["\"", "“", "”"],
+]
+
+const invisibles: List<Text> = [
+  "\u{ad}",
+  "\u{200b}",
+  "\u{200d}",
+  "\u{200e}",
+  "\u{202a}",
+  "\u{2060}",
+  "\u{fe0f}",
+  "\u{feff}",
+]
+
+fn retyped(text: Str, seed: u16) -> Text {
+  var dice = random.new(Int(seed)), typed = ""
+  for char in text.chars {
+    ways = lookalikes.first_where(alike => alike[0] == "{char}") else ["{char}"]
+    typed.add(ways[dice.below(ways.size)])
+    if dice.below(8) == 0 { typed.add(invisibles[dice.below(invisibles.size)]) }
+  }
+
+  typed
+}
+
+test "a protected name is sent as it's written, however it and its rule were typed" (
+  in_message: u16,
+  in_rules: u16,
+) {
+  name = each("São João", "Maracanã", "Embu-Guaçu", "Olho d'Água", `"Vacina Já"`)
+  written = retyped(name, in_message)
+  expect changed("Vá: {written}, já", protected: [retyped(name, in_rules)]) == "Va: {written}, ja"
+}
+
+test "a link is sent as it's written, whatever invisible characters it has" (seed: u16) {
+  link = retyped(each("saúde.example/ação", "app://saúde", "192.0.2.1/sábado"), seed)
+  expect changed("Vá: {link} já") == "Va: {link} ja"
 }
