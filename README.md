@@ -80,7 +80,8 @@ the saved draft. To check everything, run `stet prove --thorough` and `stet test
 - An accent that's typed as a separate mark is costly even on é. Joining it to its letter is offered
   as an accent removal, and needs no approval if the accent stays.
 - A change stays on if its word or its approval goes away and comes back.
-- Abbreviations and protected words match whole words in any case, but accents matter: país isn't pais.
+- Abbreviations and protected words match whole words as they read: in any case, with any style of dash,
+  apostrophe or quotes, and whatever invisible characters they have. Accents matter: país isn't pais.
 - A link is anything between two spaces that has `://`, a domain name or an IP address, so a doubtful
   case such as `Av.Brasil` is left alone. A space from a field ends a link, and the page warns of that.
 - Import reads UTF-8 or Windows-1252, and refuses the whole list if one row is wrong.

@@ -94,7 +94,7 @@ pub spec fn Change.writes(self, text: Str, tokens: [Token], end: Size) -> Bool {
     :accent => text == @to
     :abbreviation => is_capitalized_from(
       text,
-      if tokens.get(end)?.text == "." { @to.trim_suffix(".") } else { @to },
+      if tokens.get(end)?.key == "." { @to.trim_suffix(".") } else { @to },
     )
   }
 }
@@ -203,7 +203,7 @@ fn touches_word(tokens: [Token], start: Size, end: Int) -> Bool {
 // Returns the short form with the capitals that the writer added, and with no period of its own if
 // one follows.
 fn fitted(abbreviation: Abbreviation, tokens: [Token], start: Size, end: Int) -> Text {
-  ends_sentence = end < tokens.size and tokens[end].text == "."
+  ends_sentence = end < tokens.size and tokens[end].key == "."
   short = if ends_sentence { abbreviation.short.trim_suffix(".") } else { abbreviation.short[..] }
   written = tokens[start..end].map(token => token.text).join("")
   if written == abbreviation.long { return short }

@@ -98,7 +98,7 @@ spec fn looks_like_link(run: [Token]) -> Bool {
   opaque
 
   (any at in 1..run.size - 1 {
-    run[at - 1].text == ":" and run[at].text == "/" and run[at + 1].text == "/"
+    run[at - 1].key == ":" and run[at].key == "/" and run[at + 1].key == "/"
   })
     or (any at in 1..run.size - 1 {
       is_inner_dot(run, at)
@@ -110,7 +110,7 @@ spec fn looks_like_link(run: [Token]) -> Bool {
 
 spec fn is_inner_dot(run: [Token], at: Int) -> Bool {
   0 < at < run.size - 1
-    and run[at].text == "."
+    and run[at].key == "."
     and run[at - 1].kind == :word
     and run[at + 1].kind == :word
 }
@@ -146,8 +146,8 @@ fn is_link(run: [Token]) -> Bool {
   var inner_dots = 0
   for at in 1..run.size - 1 {
     (before, middle, after) = (run[at - 1], run[at], run[at + 1])
-    if before.text == ":" and middle.text == "/" and after.text == "/" { return true }
-    if before.kind != :word or middle.text != "." or after.kind != :word { continue }
+    if before.key == ":" and middle.key == "/" and after.key == "/" { return true }
+    if before.kind != :word or middle.key != "." or after.kind != :word { continue }
     inner_dots += 1
     if inner_dots == 3 or could_end_domain(after.text) { return true }
   }

@@ -27,9 +27,11 @@ test "a link is locked whole, whatever is stuck to it" (before: Text, after: Tex
   link = each("https://ação", "saúde.example", "192.0.2.1")
   run = "{without_spaces(before)}{link}/{without_spaces(after)}"
 
-  // A stray accent at the start belongs to the space that it follows.
-  marks = run.char_list().find_where(char => unicode.mark_category(char) is none) else 0
-  expect only(:link, "veja\u{a0}{run} já") == "__{run[run.first_chars(marks).size..]}__"
+  // A stray accent or an invisible character at the start belongs to the space that it follows.
+  strays = run.char_list().find_where(
+    char => unicode.mark_category(char) is none and not unicode.is_default_ignorable(char)
+  ) else 0
+  expect only(:link, "veja\u{a0}{run} já") == "__{run[run.first_chars(strays).size..]}__"
 }
 
 fn without_spaces(text: Str) -> Text {

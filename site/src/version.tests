@@ -26,6 +26,7 @@ test "the longest abbreviation that's on wins" {
 
 test "an abbreviation fits its sentence" {
   expect changed("Sábado, SÁBADO, sábado.") == "Sab., SAB., sab."
+  expect changed("sábado.\u{200b}") == "sab.\u{200b}"
   expect changed("c/ RG, c/RG") == "c RG, c/RG"
 }
 
@@ -58,6 +59,8 @@ test "an invisible character that was pasted along with a name or a link doesn't
   expect changed("em São\u{200b} João", protected: ["São João"]) == "em São\u{200b} João"
   expect changed("no Mara\u{ad}canã", protected: ["Maracanã"]) == "no Mara\u{ad}canã"
   expect changed("saúde.\u{200b}example/ação") == "saúde.\u{200b}example/ação"
+  expect changed("veja\u{a0}\u{feff}https://ação/") == "veja\u{a0}\u{feff}https://ação/"
+  expect changed("(\u{200b}\u{a0}São)", protected: ["\u{200b}\u{a0}São"]) == "(\u{200b} São)"
 }
 
 test "a protected name is kept when it has another style of dash, apostrophe or quotes" {
@@ -103,9 +106,11 @@ test "whatever is protected is sent as it was typed" (
   text =
     changed("{scrap_text(before)}{opening}{words}{closing}{scrap_text(after)}", protected: [words])
 
-  // Spaces and stray accents before the first word aren't part of the phrase.
+  // Spaces, stray accents and invisible characters before the first word aren't part of the phrase.
   chars = words.char_list()
-  first = chars.find_where(char => not char.is_space() and char != '\u{301}') else chars.size
+  first = chars.find_where(
+    char => not char.is_space() and char is not '\u{301}' | '\u{200b}' | '\u{feff}'
+  ) else chars.size
   expect text.contains(unicode.trim(chars[first..].map(char => "{char}").join("")))
 }
 
