@@ -34,6 +34,11 @@ test "a word is changed outside a link, and left alone inside one" {
   expect changed("sábado: saúde.example/sábado") == "sab.: saúde.example/sábado"
 }
 
+test "a link that opens the phone's own apps is left alone" {
+  expect changed("Responda: sms:156?body=vacinação") == "Responda: sms:156?body=vacinação"
+  expect changed("geo:0,0?q=São+Luís") == "geo:0,0?q=São+Luís"
+}
+
 test "a protected phrase is left alone, and stops an abbreviation that overlaps it" {
   expect changed("São João, São Luís", protected: ["são joão"]) == "São João, S. Luis"
   expect changed("Unidade de Saúde", protected: ["Saúde"]) == "Unid. de Saúde"
