@@ -34,12 +34,30 @@ test "a link is locked whole, whatever is stuck to it" (before: Text, after: Tex
   expect only(:link, "veja\u{a0}{run} já") == "__{run[run.first_chars(strays).size..]}__"
 }
 
+test "a link that a phone can open is locked whole, whatever it points to" (target: Text) {
+  scheme = each("http://", "whatsapp://", "mailto:", "tel:", "sms:", "smsto:", "geo:")
+  link = "{each(scheme, unicode.upper(scheme))}{each("1", "+", "?", "ã")}{without_spaces(target)}"
+  expect only(:link, "veja ({link}) já") == "__({link})__"
+}
+
 fn without_spaces(text: Str) -> Text {
   text.char_list().filter(char => not char.is_space()).map(char => "{char}").join("")
 }
 
 test "ordinary punctuation doesn't make a link" {
-  text = each("Av. Brasil", "n.º 12", "R$ 1.200,50", "8h/17h", "Já...vem", "fim.", ".", "")
+  text = each(
+    "Av. Brasil",
+    "n.º 12",
+    "R$ 1.200,50",
+    "8h/17h",
+    "Já...vem",
+    "fim.",
+    ".",
+    "",
+    "Tel: 156",
+    "Local:Sé",
+    "8:30",
+  )
   expect only(:link, text).replace("_", "") == ""
 }
 
