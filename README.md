@@ -82,8 +82,9 @@ the saved draft. To check everything, run `stet prove --thorough` and `stet test
 - A change stays on if its word or its approval goes away and comes back.
 - Abbreviations and protected words match whole words as they read: in any case, with any style of dash,
   apostrophe or quotes, and whatever invisible characters they have. Accents matter: país isn't pais.
-- A link is anything between two spaces that has `://`, a domain name or an IP address, so a doubtful
-  case such as `Av.Brasil` is left alone. A space from a field ends a link, and the page warns of that.
+- A link is anything between two spaces that has `://`, a domain name or an IP address, or goes on
+  after `tel:`, `sms:`, `smsto:`, `mailto:` or `geo:`. So a doubtful case such as `Av.Brasil` is left
+  alone. A space from a field ends a link, and the page warns of that.
 - Import reads UTF-8 or Windows-1252, and refuses the whole list if one row is wrong.
 - The export is for a sending service, so its cells are exact. A spreadsheet would take one that starts
   with `=` for a formula.

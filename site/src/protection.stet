@@ -93,13 +93,17 @@ spec fn run_end(tokens: [Token], i: Int) -> Int {
   if i == tokens.size or tokens[i].kind == :space { i } else { run_end(tokens, i + 1) }
 }
 
-// It has "://", or a dot before what could end a domain name, or an IP address's three dots.
+// It has "://", or a scheme that needs no slashes, or a dot before what could end a domain name, or
+// an IP address's three dots.
 spec fn looks_like_link(run: [Token]) -> Bool {
   opaque
 
   (any at in 1..run.size - 1 {
     run[at - 1].key == ":" and run[at].key == "/" and run[at + 1].key == "/"
   })
+    or (any at in 1..run.size - 1 {
+      run[at].key == ":" and run[at - 1].key is "geo" | "mailto" | "sms" | "smsto" | "tel"
+    })
     or (any at in 1..run.size - 1 {
       is_inner_dot(run, at)
         and run[at + 1].text.char_count() > 1
@@ -138,7 +142,7 @@ pub fn link_locks(tokens: [Token]) -> List<Lock> {
   locks
 }
 
-// Whether a run with no spaces has "://", a domain name or an IP address in it. This errs toward
+// Whether a run with no spaces has a scheme, a domain name or an IP address in it. This errs toward
 // yes, since a missed saving does less harm than a broken link.
 fn is_link(run: [Token]) -> Bool {
   claim result == looks_like_link(run)
@@ -147,6 +151,7 @@ fn is_link(run: [Token]) -> Bool {
   for at in 1..run.size - 1 {
     (before, middle, after) = (run[at - 1], run[at], run[at + 1])
     if before.key == ":" and middle.key == "/" and after.key == "/" { return true }
+    if middle.key == ":" and opens_an_app(before.key) { return true }
     if before.kind != :word or middle.key != "." or after.kind != :word { continue }
     inner_dots += 1
     if inner_dots == 3 or could_end_domain(after.text) { return true }
@@ -154,5 +159,7 @@ fn is_link(run: [Token]) -> Bool {
 
   false
 }
+
+fn opens_an_app(scheme: Str) -> Bool { scheme is "geo" | "mailto" | "sms" | "smsto" | "tel" }
 
 fn could_end_domain(word: Str) -> Bool { word.char_count() >= 2 and not word[0].is_digit() }
