@@ -44,3 +44,9 @@ test "an export can be imported again" {
   mailings = Campaign(draft.message, draft.places, draft.policy).mailings
   expect read_places(write_messages(mailings, [], draft.price), 0) == draft.places
 }
+
+// A spreadsheet doesn't escape a quotation mark in the cells that it copies.
+test "ditto marks in pasted cells don't swallow a neighborhood" {
+  pasted = "bairro\tposto\tpúblico\nPari\tUBS\t5\nSé\t\"\t100\nLuz\t\"\t200"
+  expect refusal(pasted) == "Row 3 has a quotation mark that runs its cells together."
+}
