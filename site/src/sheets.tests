@@ -50,3 +50,22 @@ test "ditto marks in pasted cells don't swallow a neighborhood" {
   pasted = "bairro\tposto\tpúblico\nPari\tUBS\t5\nSé\t\"\t100\nLuz\t\"\t200"
   expect refusal(pasted) == "Row 3 has a quotation mark that runs its cells together."
 }
+
+const awkward_cells = ["UBS", "", "Rua 1, 20", "A; B", `Sala 5"`, `"`, `"Seu Zé`, `"Lima"`, `"A" B`]
+
+test "pasted cells give every neighborhood its own audience, or else are refused" (
+  picks: [(u8, u8); 3],
+) {
+  lines = List.filled_by(picks.size, i => {
+    (clinic, address) = (awkward_cells[picks[i].0 % 9], awkward_cells[picks[i].1 % 9])
+    "Bairro {i}\t{clinic}\t{address}\t{100 + i}\t2027"
+  })
+
+  places = read_places("bairro\tposto\tendereço\tpúblico\tano\n{lines.join("\n")}", 0) catch _ {
+    expect lines.any(line => line.contains("\t\""))
+    return
+  }
+
+  expect places.map(place => "{place.name}: {place.audience}")
+    == ["Bairro 0: 100", "Bairro 1: 101", "Bairro 2: 102"]
+}
