@@ -17,7 +17,8 @@ const audience_headings: List<Text> = ["phones", "audience", "telefones", "celul
 // Takes CSV, or cells that were copied from a spreadsheet. One bad row refuses the whole list,
 // since skipping it would leave a neighborhood untold.
 pub fn read_places(text: Str, first_id: Int) -> List<Neighborhood> {
-  rows = read_rows(text)
+  separator = csv.guess_separator(text)
+  rows = read_rows(text, separator)
   if rows.size < 2 {
     fail Unreadable { reason: "There has to be a row of headings, and a neighborhood below it." }
   }
@@ -27,6 +28,11 @@ pub fn read_places(text: Str, first_id: Int) -> List<Neighborhood> {
   audience_at = find_column(headings, audience_headings) else fail missing("phones")
   var places = List<Neighborhood>()
   for i, row in rows[1..] {
+    // Copied cells aren't escaped, so two ditto marks read as quotes round all that's between them.
+    if separator == '\t' and row.any(each => each.has('\t')) {
+      fail in_row(i + 2, "has a quotation mark that runs its cells together")
+    }
+
     if row.size > headings.size {
       fail in_row(
         i + 2,
@@ -46,8 +52,7 @@ pub fn read_places(text: Str, first_id: Int) -> List<Neighborhood> {
   places
 }
 
-fn read_rows(text: Str) -> List<List<Text>> {
-  separator = csv.guess_separator(text)
+fn read_rows(text: Str, separator: csv.Separator) -> List<List<Text>> {
   repaired = csv.repair(text, separator, csv.Leniency { quotes: :allow_bare })
   rows = csv.rows(repaired, separator) catch e {
     fail Unreadable { reason: "Line {e.line} can't be read. Check its quotation marks." }
