@@ -69,3 +69,8 @@ test "pasted cells give every neighborhood its own audience, or else are refused
   expect places.map(place => "{place.name}: {place.audience}")
     == ["Bairro 0: 100", "Bairro 1: 101", "Bairro 2: 102"]
 }
+
+test "a clinic's phone number isn't taken for the audience" {
+  expect refusal("Bairro;Telefones;Público\nSé;33334444;1200")
+    == "“Telefones” and “Público” could both be the “phones” column. Rename one of them."
+}
