@@ -74,3 +74,17 @@ test "a clinic's phone number isn't taken for the audience" {
   expect refusal("Bairro;Telefones;Público\nSé;33334444;1200")
     == "“Telefones” and “Público” could both be the “phones” column. Rename one of them."
 }
+
+// Returns none if the list is refused.
+fn imported(columns: [(Text, Text)]) -> List<Neighborhood>? {
+  (headings, cells) = (columns.map(column => column.0), columns.map(column => column.1))
+  read_places("{headings.join(";")}\n{cells.join(";")}", 0) catch _ { return none }
+}
+
+test "the order of the columns never changes what's imported" (extras: [u8; 2]) {
+  known = name_headings + clinic_headings + address_headings + audience_headings + ["notes"]
+  var columns: List<(Text, Text)> = [("bairro", "Sé"), ("phones", "10")]
+  for at, pick in extras { columns.push((known[Int(pick) % known.size], "{20 + at}")) }
+
+  expect imported(columns) == imported(columns.reversed())
+}
