@@ -85,7 +85,8 @@ the saved draft. To check everything, run `stet prove --thorough` and `stet test
 - A link is anything between two spaces that has `://`, a domain name or an IP address, or goes on
   after `tel:`, `sms:`, `smsto:`, `mailto:` or `geo:`. So a doubtful case such as `Av.Brasil` is left
   alone. A space from a field ends a link, and the page warns of that.
-- Import reads UTF-8 or Windows-1252, and refuses the whole list if one row is wrong.
+- Import reads UTF-8 or Windows-1252, and refuses the whole list if one row is wrong, or if two headings
+  could be the same column.
 - The export is for a sending service, so its cells are exact. A spreadsheet would take one that starts
   with `=` for a formula.
 - With over 50 neighborhoods, the suggestion waits for a pause in the typing. With 500, a key takes

@@ -23,9 +23,11 @@ pub fn read_places(text: Str, first_id: Int) -> List<Neighborhood> {
     fail Unreadable { reason: "There has to be a row of headings, and a neighborhood below it." }
   }
 
-  headings = rows[0].map(cell => text_search.fold(unicode.trim(cell)))
+  headings = rows[0]
   name_at = find_column(headings, name_headings) else fail missing("neighborhood")
   audience_at = find_column(headings, audience_headings) else fail missing("phones")
+  clinic_at = find_column(headings, clinic_headings)
+  address_at = find_column(headings, address_headings)
   var places = List<Neighborhood>()
   for i, row in rows[1..] {
     // Copied cells aren't escaped, so two ditto marks read as quotes round all that's between them.
@@ -44,8 +46,8 @@ pub fn read_places(text: Str, first_id: Int) -> List<Neighborhood> {
     if name.is_empty() { fail in_row(i + 2, "has no neighborhood") }
     audience = read_audience(cell(row, audience_at))
       else fail in_row(i + 2, "needs a whole number of phones for {name}")
-    clinic = cell(row, find_column(headings, clinic_headings))
-    address = cell(row, find_column(headings, address_headings))
+    clinic = cell(row, clinic_at)
+    address = cell(row, address_at)
     places.push(Neighborhood { id: first_id + i, name, clinic, address, audience })
   }
 
@@ -61,8 +63,16 @@ fn read_rows(text: Str, separator: csv.Separator) -> List<List<Text>> {
   rows.filter(row => row.any(each => not each.is_blank()))
 }
 
+// Two columns that fit are refused, since the wrong one would give a wrong bill with no sign of it.
 fn find_column(headings: [Text], wanted: [Text]) -> Size? {
-  headings.find_where(heading => wanted.has(heading))
+  fitting = headings.filter(heading => wanted.has(text_search.fold(unicode.trim(heading))))
+  if fitting is [first, second, ..] {
+    fail Unreadable {
+      reason: "“{first}” and “{second}” could both be the “{wanted[0]}” column. Rename one of them.",
+    }
+  }
+
+  headings.find(try fitting.first())
 }
 
 fn cell(row: [Text], at: Size?) -> Text {
