@@ -34,6 +34,12 @@ test "a list with a mistake is refused, with the reason" {
   expect refusal("bairro,phones\n\"Centro,1").starts_with("Line 2 can't be read.")
 }
 
+test "a refusal gives the row's number in the spreadsheet, which counts blank rows" {
+  expect refusal("bairro;phones\n\nSé;1\n;\nLuz;x")
+    == "Row 5 needs a whole number of phones for Luz."
+  expect refusal("\nbairro;posto;phones\nSé;\"A\nB\";1\n;UBS;2") == "Row 4 has no neighborhood."
+}
+
 test "a house number after a bare comma isn't taken for the audience" {
   expect refusal("bairro,address,phones\nCentro,Rua Sete,18,5000")
     .starts_with("Row 2 has more cells")
