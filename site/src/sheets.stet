@@ -23,29 +23,29 @@ pub fn read_places(text: Str, first_id: Int) -> List<Neighborhood> {
     fail Unreadable { reason: "There has to be a row of headings, and a neighborhood below it." }
   }
 
-  headings = rows[0]
+  (_, headings) = rows[0]
   name_at = find_column(headings, name_headings) else fail missing("neighborhood")
   audience_at = find_column(headings, audience_headings) else fail missing("phones")
   clinic_at = find_column(headings, clinic_headings)
   address_at = find_column(headings, address_headings)
   var places = List<Neighborhood>()
-  for i, row in rows[1..] {
+  for i, (number, row) in rows[1..] {
     // Copied cells aren't escaped, so two ditto marks read as quotes round all that's between them.
     if separator == '\t' and row.any(each => each.has('\t')) {
-      fail in_row(i + 2, "has a quotation mark that runs its cells together")
+      fail in_row(number, "has a quotation mark that runs its cells together")
     }
 
     if row.size > headings.size {
       fail in_row(
-        i + 2,
+        number,
         "has more cells than there are headings. Put quotes round a cell that has a comma",
       )
     }
 
     name = cell(row, name_at)
-    if name.is_empty() { fail in_row(i + 2, "has no neighborhood") }
+    if name.is_empty() { fail in_row(number, "has no neighborhood") }
     audience = read_audience(cell(row, audience_at))
-      else fail in_row(i + 2, "needs a whole number of phones for {name}")
+      else fail in_row(number, "needs a whole number of phones for {name}")
     clinic = cell(row, clinic_at)
     address = cell(row, address_at)
     places.push(Neighborhood { id: first_id + i, name, clinic, address, audience })
@@ -54,13 +54,18 @@ pub fn read_places(text: Str, first_id: Int) -> List<Neighborhood> {
   places
 }
 
-fn read_rows(text: Str, separator: csv.Separator) -> List<List<Text>> {
+// Returns the rows that aren't blank, each with the number that a spreadsheet shows beside it.
+fn read_rows(text: Str, separator: csv.Separator) -> List<(Int, List<Text>)> {
   repaired = csv.repair(text, separator, csv.Leniency { quotes: :allow_bare })
-  rows = csv.rows(repaired, separator) catch e {
-    fail Unreadable { reason: "Line {e.line} can't be read. Check its quotation marks." }
-  }
+  var reader = csv.reader(repaired, separator), rows = List<(Int, List<Text>)>()
+  loop {
+    has_row = reader.next() catch e {
+      fail Unreadable { reason: "Line {e.line} can't be read. Check its quotation marks." }
+    }
 
-  rows.filter(row => row.any(each => not each.is_blank()))
+    if not has_row { return rows }
+    if reader.row.any(each => not each.is_blank()) { rows.push((reader.row_number, reader.row)) }
+  }
 }
 
 // Two columns that fit are refused, since the wrong one would give a wrong bill with no sign of it.
