@@ -56,6 +56,26 @@ test "many costly abbreviations don't hide a saving" {
   expect recommended(campaign) == ["nao"]
 }
 
+test "two abbreviations that only pay together are found among many costly ones" {
+  approved: List<(Text, Text)> = [
+    ("Bairro", "Bº"),
+    ("Santa", "Stª"),
+    ("Santo", "Stº"),
+    ("Doutora", "Drª"),
+    ("Professora", "Profª"),
+    ("Engenheiro", "Engº"),
+    ("Praça", "Pça."),
+    ("Senhora", "Srª"),
+    ("sem numero", "s/nº"),
+    ("Unidade", "Unid."),
+    ("Unidade de Pronto Atendimento", "UPA"),
+    ("Nossa Senhora", "N. Sra."),
+  ]
+  others = "Bairro Santa Santo Doutora Professora Engenheiro Praça"
+  long = padded("Unidade de Pronto Atendimento Nossa Senhora, sem numero", 192)
+  expect recommended(campaign_of([(others, 10), (long, 1000)], approved)) == ["UPA", "N. Sra."]
+}
+
 const vocabulary = [
   "número",
   "Posto de Saúde",
