@@ -52,6 +52,10 @@ pub fn advise(campaign: Campaign, current: Choice) -> Advice {
   // It's never worse than turning everything on, so changes that only pay together are found.
   claim owed(campaign.mailings, result.plan) <= owed(campaign.mailings, search.all_on(campaign))
 
+  // However many changes write a costly character, they can't hide what the others save.
+  claim owed(campaign.mailings, result.plan)
+    <= owed(campaign.mailings, search.basic_ones_on(campaign))
+
   // Each change that's recommended is needed: the total would be higher without it.
   claim every change in 0..current.size {
     if result.plan[change] != current[change] { result.stakes[change] > 0 }

@@ -14,9 +14,15 @@ const max_switches = 8
 
 pub spec fn all_on(campaign: Campaign) -> Choice { campaign.changes.map(_ => true) }
 
+// Every change is on but those that write a costly character, as "nº" does.
+pub spec fn basic_ones_on(campaign: Campaign) -> Choice {
+  campaign.changes.map(change => not alphabet.needs_unicode(change.to.chars.remaining()))
+}
+
 pub fn cheapest(campaign: Campaign) -> Choice {
   claim result.size == campaign.changes.size
   claim owed(campaign.mailings, result) <= owed(campaign.mailings, all_on(campaign))
+  claim owed(campaign.mailings, result) <= owed(campaign.mailings, basic_ones_on(campaign))
 
   risky = risky_changes(campaign)
   switches = min(risky.size, max_switches)
