@@ -53,7 +53,7 @@ These proofs begin once a text has been cut into words, spaces and symbols.
 **A change is recommended only if it lowers the campaign's total.**
 - Proved: the suggested combination has fewer segments than the current one. Leaving out any one of
   its changes would add some, and no single further switch would save any. It's never worse than
-  turning everything on, and the search for it always ends.
+  turning everything on, or everything that writes no costly character. The search always ends.
 - Proved: applying it to the draft gives the total that it promised, which costs less, and leaves your
   message, neighborhoods and rules alone. Switching one change leaves the others as they were.
 - Proved: the list marks a change *Suggested* or *Turn off* just when the suggestion switches it.

@@ -6,11 +6,11 @@
 import unicode
 import ./alphabet
 import ./campaign { Campaign, owed }
+import ./changes { Change }
 import ./version { Choice, Edit, Version }
 
-// Each switch doubles the work. If there are more risky changes than this, the rest share the last
-// switch, and advice.stet then tries them singly.
-const max_switches = 8
+// Each switch doubles the work, so only this many risky changes can each have their own.
+const max_own_switches = 8
 
 pub spec fn all_on(campaign: Campaign) -> Choice { campaign.changes.map(_ => true) }
 
@@ -24,42 +24,43 @@ pub fn cheapest(campaign: Campaign) -> Choice {
   claim owed(campaign.mailings, result) <= owed(campaign.mailings, all_on(campaign))
   claim owed(campaign.mailings, result) <= owed(campaign.mailings, basic_ones_on(campaign))
 
-  risky = risky_changes(campaign)
-  switches = min(risky.size, max_switches)
+  everything = campaign.changes.map(_ => true)
+  basic = campaign.changes.map(change => not writes_costly(change))
+  var best = if campaign.total(basic) < campaign.total(everything) { basic } else { everything }
+  var lowest = campaign.total(best)
+
+  // A tie goes to the later trial, which has more of the risky changes off.
+  switches = switches_for(campaign)
   var trial = List.filled(campaign.changes.size, true)
-  var best = copy trial, lowest = Int.max_value()
-  for combination in 0..(1 << switches) {
-    invariant trial.size == campaign.changes.size and best.size == trial.size
-    invariant every change in 0..trial.size { trial[change] or risky.has(change) }
-    invariant if lowest == Int.max_value() {
-      best == all_on(campaign)
-    } else {
-      lowest == owed(campaign.mailings, best)
+  for combination in reverse 0..(1 << switches.size) {
+    for at, switch in switches {
+      for change in switch { trial[change] = ((combination >> at) & 1) == 1 }
     }
 
-    invariant if combination == 1 << switches {
-      lowest <= owed(campaign.mailings, all_on(campaign))
-    }
-
-    // The last combination has every switch on.
-    spec is_last = combination == (1 << switches) - 1
-    for at, change in risky {
-      invariant trial.size == campaign.changes.size
-      invariant every other in 0..trial.size { trial[other] or risky.has(other) }
-      invariant if is_last {
-        every other in 0..trial.size { trial[other] or risky[at..].has(other) }
-      }
-
-      prove if is_last { ((combination >> min(at, switches - 1)) & 1) == 1 } by { cases switches }
-      trial[change] = ((combination >> min(at, switches - 1)) & 1) == 1
-    }
-
-    prove if is_last { trial == all_on(campaign) }
     total = campaign.total(trial)
-    if total < lowest { (best, lowest) = (copy trial, total) }
+    if total <= lowest { (best, lowest) = (copy trial, total) }
   }
 
   best
+}
+
+fn writes_costly(change: Change) -> Bool {
+  alphabet.encoding_for(change.to.char_list()) == :unicode
+}
+
+// Returns the changes that each switch turns on. If there are too many for one each, the last ones
+// share two, and advice.stet then tries them singly. The costly ones are kept apart, since one of
+// them can cancel what all the others save.
+fn switches_for(campaign: Campaign) -> List<List<Size>> {
+  risky = risky_changes(campaign)
+  own = if risky.size <= max_own_switches { risky.size } else { max_own_switches - 1 }
+  var switches: List<List<Size>> = risky[..own].map(change => [change])
+  for is_costly in [false, true] {
+    shared = risky[own..].filter(change => writes_costly(campaign.changes[change]) == is_costly)
+    if not shared.is_empty() { switches.push(shared) }
+  }
+
+  switches
 }
 
 // Returns the abbreviations that might add a segment, or get in the way of a better one.
