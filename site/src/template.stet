@@ -3,7 +3,7 @@ import ./neighborhood { Field, Neighborhood }
 
 part proofs/template
 
-// An `unknown` piece is in braces but names no field. It's sent as it's written.
+// An `unknown` piece is in braces but names no field. It's kept, like any other words.
 pub type Piece = words(Text) | field(Field) | unknown(Text)
 
 pub fn Piece.written(self) -> Text {

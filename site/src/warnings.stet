@@ -9,7 +9,7 @@ pub fn find(message: Str, places: [Neighborhood]) -> List<Text> {
   var found = List<Text>()
   for piece in Set.of(pieces) {
     match piece {
-      :unknown(text) => found.push("{text} isn't a field, so it would be sent as it's written.")
+      :unknown(text) => found.push("{text} isn't a field, so it would be sent unfilled.")
       :field(field) => found.append(about_field(field, pieces, places))
       :words(_) => {}
     }

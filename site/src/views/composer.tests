@@ -54,7 +54,7 @@ test "the writer is warned of a misspelled field, a blank one and a broken link"
   expect tab.count(css(".alert")) == 0
   tab.type("Message", `{bairro} {bairro} {clinic} {address} a.example/{neighborhood}`)
   expect tab.texts(css(".alert")) == [
-    `{bairro} isn't a field, so it would be sent as it's written.`,
+    `{bairro} isn't a field, so it would be sent unfilled.`,
     `{clinic} is blank for Porto Sul.`,
     `A space in {neighborhood} breaks the link for Porto Sul.`,
   ]
