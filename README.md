@@ -20,17 +20,33 @@ Run `stet run --watch`, and open the address that it prints. It starts with a ma
    approve abbreviations and accent removals.
 5. **Export messages** gives a CSV file of the finished versions.
 
+## Questions for the owner
+
+1. **Should a change turn off when its word goes?** It stays on if its word or its approval goes away
+   and comes back, so that retyping loses nothing. But next month's message then has País → Pais made
+   at once, even where that saves nothing. The list marks it *Not needed*.
+2. **Should the import refuse a repeated neighborhood, or a row named Total?** Each is billed and
+   exported like any other row, since a neighborhood may have two clinics.
+3. **Should protection reach further?** Protecting São João doesn't cover Sao João, São-João or
+   #SãoJoão. Hashtags and @names aren't links, so they can lose accents unless you protect them.
+4. **Is the export opened in a spreadsheet?** Its cells are exact, for a sending service. A spreadsheet
+   would run one that starts with `=` as a formula, and escaping it would change the message.
+5. **Must the suggestion always be the cheapest?** It can miss that if more than eight abbreviations in
+   use overlap or could add a segment. In 1,500 made-up towns with about ten of those, it missed twice,
+   by 3% and 6%. Trying every combination would double the wait for each further abbreviation.
+
 ## The rules that it keeps
 
 **Segment counts are exact.**
-- Proved: each neighborhood is in the campaign once, and its version is your message with its own
-  name, clinic and address filled in. With no change on, that's exactly what's sent.
+- Proved: each row of your list is billed once, and its version is your message with its own name,
+  clinic and address filled in. With no change on, that's exactly what's sent. Nothing checks for a
+  neighborhood that's listed twice.
 - Proved: a message is in Unicode just when it has a costly character. It goes whole if it fits in
   160 places, or 70 in Unicode, and otherwise in parts of 153 or 67. Each character is in exactly one
   part, even if it takes two places, and no other split has fewer parts.
 - Proved: the total is the count of each text that's sent, times its audience. The rows under
-  *Neighborhoods* have those texts and counts, and add up to the total. The export reads back, as CSV,
-  to the same rows, and the phone is given the same text.
+  *Neighborhoods* have those texts and counts, and add up to the total before rounding. The export
+  reads back, as CSV, to the same rows, and the phone is given the same text.
 - Only tested: which characters are in the basic alphabet and its extension. That's compared with
   Perl's Encode::GSM0338 for every Unicode character.
 
@@ -42,10 +58,11 @@ These proofs begin once a text has been cut into words, spaces and symbols.
 - Proved: whatever is locked is sent as it was written, and in one piece, whichever changes are on.
 - Proved: other words change only where an approved change that's on fits them. An abbreviation writes
   its short form, which may gain capitals or share the period that follows. An accent removal replaces
-  only costly characters, each as an approved removal says.
+  only costly characters, each as an approved removal says. It also puts the word in Unicode's standard
+  form, which needs no approval: an e with a separate ´ becomes é.
 - Proved: every approved change is offered wherever it fits and nothing is locked. If it's on, it's
   made whole, unless one that overlaps it is made instead.
-- Only tested: where text is cut, and that words match whatever their case, spacing or encoding. A
+- Only tested: where text is cut, and that words match as they read, which is described below. A
   slip there could hide a link or a protected phrase from the proofs.
 - Only tested: that the definition of a link, below, covers real addresses, which plain letter each
   accented one becomes, when an abbreviation gains capitals, and that the longest one wins.
@@ -57,8 +74,8 @@ These proofs begin once a text has been cut into words, spaces and symbols.
 - Proved: applying it to the draft gives the total that it promised, which costs less, and leaves your
   message, neighborhoods and rules alone. Switching one change leaves the others as they were.
 - Proved: the list marks a change *Suggested* or *Turn off* just when the suggestion switches it.
-- Only tested: that it's the cheapest of all combinations, by trying them all on small campaigns. The
-  search may miss the cheapest if more than eight abbreviations in use overlap or could add a segment.
+- Only tested: that it's the cheapest of all combinations, by trying them all on small campaigns. With
+  many abbreviations it may not be, as question 5 says.
 
 **Where the proofs stop.** They're about calls that return, and assume that the code which a claim
 calls returns too, such as the cutting into words. They end at `session` and the views: that each
@@ -78,19 +95,17 @@ the saved draft. To check everything, run `stet prove --thorough` and `stet test
 - A change is on or off for the whole campaign. An accent removal is for one word, and is offered only
   if it leaves no costly character in that word. Plain quotes, dashes and spaces count as accent removals.
 - An accent that's typed as a separate mark is costly even on é. Joining it to its letter is offered
-  as an accent removal, and needs no approval if the accent stays.
-- A change stays on if its word or its approval goes away and comes back.
-- Abbreviations and protected words match whole words as they read: in any case, with any style of dash,
-  apostrophe or quotes, and whatever invisible characters they have. Accents matter: país isn't pais.
+  as an accent removal.
+- Abbreviations and protected words match whole words as they read: in any case, spacing or encoding,
+  with any style of dash, apostrophe or quotes, and whatever invisible characters they have. Accents
+  matter: país isn't pais.
 - A link is anything between two spaces that has `://`, a domain name or an IP address, or goes on
   after `tel:`, `sms:`, `smsto:`, `mailto:` or `geo:`. So a doubtful case such as `Av.Brasil` is left
-  alone. A space from a field ends a link, and the page warns of that.
+  alone. A space from a field ends a link, and the page warns of that if the link begins in your message.
 - Import reads UTF-8 or Windows-1252, and refuses the whole list if one row is wrong, or if two headings
   could be the same column.
-- The export is for a sending service, so its cells are exact. A spreadsheet would take one that starts
-  with `=` for a formula.
 - With over 50 neighborhoods, the suggestion waits for a pause in the typing. With 500, a key takes
-  one or two tenths of a second.
+  one or two tenths of a second, and the suggestion can take a second or two.
 
 ## The code
 
