@@ -15,25 +15,10 @@ Run `stet run --watch`, and open the address that it prints. It starts with a ma
 2. **Read the bill.** Each building is a neighborhood, as wide as its audience, with a floor for each
    segment. Click one to see its message on the phone, and why it costs what it does.
 3. **Apply the suggestion,** or switch changes one at a time under *Changes*. Your own text stays as
-   you typed it, and the changes are made to each filled-in version.
+   you typed it, and the changes are made to each filled-in version in which they save a segment.
 4. **Make it yours.** Edit or import the list under *Neighborhoods*. Under *Rules*, protect words, and
    approve abbreviations and accent removals.
 5. **Export messages** gives a CSV file of the finished versions.
-
-## Questions for the owner
-
-1. **Should a change turn off when its word goes?** It stays on if its word or its approval goes away
-   and comes back, so that retyping loses nothing. But next month's message then has País → Pais made
-   at once, even where that saves nothing. The list marks it *Not needed*.
-2. **Should the import refuse a repeated neighborhood, or a row named Total?** Each is billed and
-   exported like any other row, since a neighborhood may have two clinics.
-3. **Should protection reach further?** Protecting São João doesn't cover Sao João, São-João or
-   #SãoJoão. Hashtags and @names aren't links, so they can lose accents unless you protect them.
-4. **Is the export opened in a spreadsheet?** Its cells are exact, for a sending service. A spreadsheet
-   would run one that starts with `=` as a formula, and escaping it would change the message.
-5. **Must the suggestion always be the cheapest?** It can miss that if more than eight abbreviations in
-   use overlap or could add a segment. In 1,500 made-up towns with about ten of those, it missed twice,
-   by 3% and 6%. Trying every combination would double the wait for each further abbreviation.
 
 ## The rules that it keeps
 
@@ -75,7 +60,7 @@ These proofs begin once a text has been cut into words, spaces and symbols.
   message, neighborhoods and rules alone. Switching one change leaves the others as they were.
 - Proved: the list marks a change *Suggested* or *Turn off* just when the suggestion switches it.
 - Only tested: that it's the cheapest of all combinations, by trying them all on small campaigns. With
-  many abbreviations it may not be, as question 5 says.
+  many abbreviations it may not be, as the choices below say.
 
 **Where the proofs stop.** They're about calls that return, and assume that the code which a claim
 calls returns too, such as the cutting into words. They end at `session` and the views: that each
@@ -90,12 +75,30 @@ the saved draft. To check everything, run `stet prove --thorough` and `stet test
 
 ## Choices that the brief left open
 
+The owner has settled these:
+- **A change is never made for nothing.** A version is sent with the changes that are on only if it then
+  has fewer segments than as written. Otherwise it's sent exactly as written, and if any of them would
+  fit it, the preview says why. It gets all that are on, or none.
+- **A change stays on** if its word or its approval goes away and comes back, so retyping loses nothing.
+- **Import refuses a row of totals:** one whose neighborhood is Total, Subtotal or Total geral, in any
+  case, with or without a colon after it.
+- **A repeated row is kept and billed,** and the page warns of it by name, whether it was imported or
+  typed. That's a row with another's name, clinic and address, ignoring case.
+- **Protection covers the spelling that you give.** São João doesn't cover Sao João, São-João or
+  #SãoJoão, and hashtags and @names aren't links. Protect each one that has to stay.
+- **The export is for a sending service,** so its cells are exact. A spreadsheet would run one that
+  starts with `=` as a formula.
+- **The suggestion may miss the cheapest** if more than eight abbreviations in use overlap or could add a
+  segment. In 1,500 made-up towns with about ten of those, it missed twice, by 3% and 6%. Trying every
+  combination would double the wait for each further abbreviation.
+- **Joining a separately typed accent to its letter needs no approval.** Such an accent is costly even
+  on é, and joining it is offered as an accent removal.
+
+And these were made in building it:
 - The basic alphabet is GSM 7-bit with its extension table. Ask your provider whether it uses the
   Portuguese shift table or removes accents itself, since its counts would then differ.
 - A change is on or off for the whole campaign. An accent removal is for one word, and is offered only
   if it leaves no costly character in that word. Plain quotes, dashes and spaces count as accent removals.
-- An accent that's typed as a separate mark is costly even on é. Joining it to its letter is offered
-  as an accent removal.
 - Abbreviations and protected words match whole words as they read: in any case, spacing or encoding,
   with any style of dash, apostrophe or quotes, and whatever invisible characters they have. Accents
   matter: país isn't pais.
