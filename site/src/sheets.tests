@@ -94,3 +94,26 @@ test "the order of the columns never changes what's imported" (extras: [u8; 2]) 
 
   expect imported(columns) == imported(columns.reversed())
 }
+
+const obs_headings = "bairro,posto,endereço,público,obs"
+
+test "a house number after a bare comma isn't taken for the audience, even in a short row" {
+  expect refusal("{obs_headings}\nCentro,UBS A,Avenida Brasil, 120,48200\nLapa,UBS B,Rua 2,2000")
+    == "Row 2 has a comma and then a space. Put quotes round the cell that has the comma."
+}
+
+test "an address may have a comma if it's in quotes, or if commas don't separate the cells" {
+  centro = read_places(
+    each(
+      "{obs_headings}\nCentro,UBS A,\"Avenida Brasil, 120\",48200\nLapa,UBS B,Rua 2,2000",
+      "bairro;endereço;público\nCentro;Avenida Brasil, 120;48200",
+    ),
+    0,
+  )[0]
+  expect centro.address == "Avenida Brasil, 120" and centro.audience == 48_200
+}
+
+test "a list may have a space after every comma, if its headings do" {
+  expect read_places("bairro, posto, público\nCentro, UBS A, 100", 0)
+    == [Neighborhood { id: 0, name: "Centro", clinic: "UBS A", address: "", audience: 100 }]
+}
