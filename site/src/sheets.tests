@@ -117,3 +117,42 @@ test "a list may have a space after every comma, if its headings do" {
   expect read_places("bairro, posto, público\nCentro, UBS A, 100", 0)
     == [Neighborhood { id: 0, name: "Centro", clinic: "UBS A", address: "", audience: 100 }]
 }
+
+const written_cells: List<Text> = [
+  "UBS",
+  "Rua 1, 20",
+  "Rua 1,\u{a0}20",
+  "Sé, 2, 3",
+  " 7",
+  `Sala 5", 9`,
+  "Fim, ",
+]
+
+// Each row has a name, a clinic and an address, with or without quotes, and may leave off its
+// notes.
+test "a comma-separated list is read as it was meant, or refused at its first bare comma" (
+  picks: [[(u8, Bool); 3]; 2],
+  has_notes: Bool,
+) {
+  var text = "bairro,posto,endereço,público,\"obs, se houver\",ano,mês\r\n\r\n"
+  var meant = List<Neighborhood>(), bare_rows = List<Int>()
+  for id, row in picks {
+    cells = row.map(pick => written_cells[Int(pick.0) % written_cells.size])
+    for at, each in cells {
+      is_quoted = row[at].1
+      text.add(if is_quoted { "\"{each.replace("\"", "\"\"")}\"," } else { "{each}," })
+      has_comma_and_space = each.has(',') or (at > 0 and each.starts_with(" "))
+      if has_comma_and_space and not is_quoted { bare_rows.push(id + 3) }
+    }
+
+    text.add(if has_notes { "100,\"A,\nB, C\"\r\n" } else { "100\r\n" })
+    (name, clinic, address) = (cells[0].trim(), cells[1].trim(), cells[2].trim())
+    meant.push(Neighborhood { id, name, clinic, address, audience: 100 })
+  }
+
+  if bare_rows.first() is some(number) {
+    expect refusal(text).starts_with("Row {number} has") and refusal(text).contains("Put quotes")
+  } else {
+    expect read_places(text, 0) == meant
+  }
+}
