@@ -107,6 +107,10 @@ And these were made in building it:
   alone. A space from a field ends a link, and the page warns of that if the link begins in your message.
 - Import reads UTF-8 or Windows-1252, and refuses the whole list if one row is wrong, or if two headings
   could be the same column.
+- In a comma-separated list whose headings have no space after their commas, a row is refused if it has a
+  comma and then a space, or a no-break space, outside quotes. **A stray comma still goes unseen** if no
+  space follows it (`Avenida Brasil,120`), or if any comma of the headings has a space after it. That row
+  is taken with its cells shifted, unless it ends up with too many cells, no name or no number of phones.
 - With over 50 neighborhoods, the suggestion waits for a pause in the typing. With 500, a key takes
   one or two tenths of a second, and the suggestion can take a second or two.
 

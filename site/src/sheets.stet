@@ -23,11 +23,12 @@ pub fn read_places(text: Str, first_id: Int) -> List<Neighborhood> {
     fail Unreadable { reason: "There has to be a row of headings, and a neighborhood below it." }
   }
 
-  (_, headings) = rows[0]
+  (headings_number, headings) = rows[0]
   name_at = find_column(headings, name_headings) else fail missing("neighborhood")
   audience_at = find_column(headings, audience_headings) else fail missing("phones")
   clinic_at = find_column(headings, clinic_headings)
   address_at = find_column(headings, address_headings)
+  spaced = if separator == ',' { rows_with_spaced_commas(text, rows) } else { Set<Int>() }
   var places = List<Neighborhood>()
   for i, (number, row) in rows[1..] {
     // Copied cells aren't escaped, so two ditto marks read as quotes round all that's between them.
@@ -39,6 +40,14 @@ pub fn read_places(text: Str, first_id: Int) -> List<Neighborhood> {
       fail in_row(
         number,
         "has more cells than there are headings. Put quotes round a cell that has a comma",
+      )
+    }
+
+    // Where the headings have no space after a comma, one that has is likely part of an address.
+    if spaced.has(number) and not spaced.has(headings_number) {
+      fail in_row(
+        number,
+        "has a comma and then a space. Put quotes round the cell that has the comma",
       )
     }
 
@@ -66,6 +75,18 @@ fn read_rows(text: Str, separator: csv.Separator) -> List<(Int, List<Text>)> {
     if not has_row { return rows }
     if reader.row.any(each => not each.is_blank()) { rows.push((reader.row_number, reader.row)) }
   }
+}
+
+// Returns the numbers of the rows that have a comma and then a space outside quotes. The reader
+// doesn't say what was in quotes, so this doubles such commas, and sees which rows gain a cell.
+fn rows_with_spaced_commas(text: Str, rows: [(Int, List<Text>)]) -> Set<Int> {
+  doubled = read_rows(text.replace(", ", ",, ").replace(",\u{a0}", ",,\u{a0}"), ',')
+  var spaced = Set<Int>()
+  for i, (number, row) in rows {
+    if doubled[i].1.size > row.size { spaced.add(number) }
+  }
+
+  spaced
 }
 
 // Two columns that fit are refused, since the wrong one would give a wrong bill with no sign of it.

@@ -1,5 +1,5 @@
-import test_tabs { BrowserTab, css }
-import ../visits { open_with, table_rows, total, town }
+import test_tabs { BrowserTab, css, role }
+import ../visits { open_with, saved, table_rows, total, town }
 
 with test_tabs
 
@@ -38,4 +38,20 @@ test "a workbook is refused, and what was pasted stays" {
   tab.drop_files("Rows to import", ["bairros.xlsx"])
   expect tab.is_visible("That file couldn't be read. Save it as CSV, or paste its cells.")
   expect tab.value("Rows to import") == "bairro;phones"
+}
+
+test "a list with a bare comma in an address changes nothing, and is taken once that's in quotes" {
+  tab = open_import()
+  list = "bairro,posto,endereço,público,obs\nCentro,UBS A,Avenida Brasil, 120,48200\nLapa,UBS B,Rua 2,2000"
+  tab.type("Rows to import", list)
+  tab.click("Replace the list")
+  expect tab.texts(role(:alert))
+    == ["Row 2 has a comma and then a space. Put quotes round the cell that has the comma."]
+  expect saved(tab) == town() and total(tab) == "R$ 266.00"
+  tab.type("Rows to import", list.replace("Avenida Brasil, 120", `"Avenida Brasil, 120"`))
+  tab.click("Replace the list")
+  expect table_rows(tab) == [
+    "Centro Vacinação: Avenida Brasil, 120 | 30 | 1 Unicode | 48,200 | R$ 4,820.00",
+    "Lapa Vacinação: Rua 2 | 16 | 1 Unicode | 2,000 | R$ 200.00",
+  ]
 }
