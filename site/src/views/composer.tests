@@ -59,3 +59,13 @@ test "the writer is warned of a misspelled field, a blank one and a broken link"
     `A space in {neighborhood} breaks the link for Porto Sul.`,
   ]
 }
+
+test "a broken link is warned of when its domain comes from a field" {
+  var draft = town()
+  draft.message = `Veja {clinic}/{neighborhood}`
+  (draft.places[0].name, draft.places[0].clinic) = ("Boa Vista", "UBS Norte")
+  (draft.places[1].name, draft.places[1].clinic) = ("Centro", "vacina.example")
+  (draft.places[2].name, draft.places[2].clinic) = ("Jardim Conceição", "vacina.example")
+  expect open_with(draft).texts(css(".alert"))
+    == [`A space in {neighborhood} breaks the link for Jardim Conceição.`]
+}
