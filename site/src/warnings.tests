@@ -1,0 +1,42 @@
+// Returns the fields whose spaces are said to break a link for this neighborhood.
+fn link_breakers(message: Str, name: Str, clinic: Str, address: Str = "") -> List<Field> {
+  found = find(message, [Neighborhood { id: 0, name, clinic, address, audience: 1 }])
+  Field.all.filter(field => {
+    found.has("A space in {field.placeholder()} breaks the link for {name}.")
+  })
+}
+
+const link_starts: List<Text> = ["vacina.example/", "https://vacina/", "192.0.2.1/", "geo:0,0?q="]
+const plain_starts: List<Text> = ["UBS/", "8h/17h:", "n.º-"]
+
+// Any stretch of what's before the name comes from {clinic}, and the rest is typed.
+test "just the spaces that break a link are warned of, wherever the link comes from" (
+  cuts: [u8; 2],
+  is_name_spaced: Bool,
+  is_address_spaced: Bool,
+) {
+  starts = link_starts + plain_starts
+  start = starts[each(0..starts.size)]
+  ends = cuts.map(cut => start.first_chars(Int(cut) % (start.size + 1)).size).sorted()
+  link = start[..ends[0]] + `{clinic}` + start[ends[1]..] + `{neighborhood}/{address}`
+  name = if is_name_spaced { "Boa Vista" } else { "Centro" }
+  address = if is_address_spaced { "Av. Brasil, 120" } else { "Sé" }
+
+  var broken = List<Field>()
+  if link_starts.has(start) and is_name_spaced { broken.push(:neighborhood) }
+  if link_starts.has(start) and is_address_spaced { broken.push(:address) }
+  expect link_breakers("Veja {link} hoje", name, start[ends[0]..ends[1]], address) == broken
+}
+
+test "a field may have other words beside its domain" {
+  message = `Veja {clinic}/{neighborhood}`
+  expect link_breakers(message, "Boa Vista", "em vacina.example") == [:neighborhood]
+  expect link_breakers(message, "Centro", "em vacina.example") == []
+  expect link_breakers(message, "Boa Vista", "vacina.example ou UBS") == []
+}
+
+test "a space breaks a link that goes on after it, but not one that has ended" {
+  expect link_breakers(`{neighborhood}.{clinic}`, "Boa Vista", "vacina.example") == [:neighborhood]
+  gap = each(" ", "\n", "\u{a0}", ", ")
+  expect link_breakers(`{clinic}` + gap + `{neighborhood}`, "Boa Vista", "vacina.example") == []
+}
