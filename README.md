@@ -104,7 +104,9 @@ And these were made in building it:
   matter: país isn't pais.
 - A link is anything between two spaces that has `://`, a domain name or an IP address, or goes on
   after `tel:`, `sms:`, `smsto:`, `mailto:` or `geo:`. So a doubtful case such as `Av.Brasil` is left
-  alone. A space from a field ends a link, and the page warns of that if the link begins in your message.
+  alone. A space from a field ends a link, and the page warns of that for the neighborhoods whose link
+  breaks, whether the domain is typed or comes from another field. It can't tell if the domain and the
+  space are in the same field, since `vacina.example ou 156` may be just what's meant.
 - Import reads UTF-8 or Windows-1252, and refuses the whole list if one row is wrong, or if two headings
   could be the same column.
 - In a comma-separated list whose headings have no space after their commas, a row is refused if it has a

@@ -5,12 +5,11 @@ import ./template { Piece }
 import ./tokens { tokenize }
 
 pub fn find(message: Str, places: [Neighborhood]) -> List<Text> {
-  pieces = template.parse(message)
   var found = List<Text>()
-  for piece in Set.of(pieces) {
+  for piece in Set.of(template.parse(message)) {
     match piece {
       :unknown(text) => found.push("{text} isn't a field, so it would be sent unfilled.")
-      :field(field) => found.append(about_field(field, pieces, places))
+      :field(field) => found.append(about_field(field, message, places))
       :words(_) => {}
     }
   }
@@ -18,33 +17,57 @@ pub fn find(message: Str, places: [Neighborhood]) -> List<Text> {
   found
 }
 
-fn about_field(field: Field, pieces: [Piece], places: [Neighborhood]) -> List<Text> {
+fn about_field(field: Field, message: Str, places: [Neighborhood]) -> List<Text> {
   var found = List<Text>()
   blank = places.filter(place => place.value(field).is_blank())
   if not blank.is_empty() {
     found.push("{field.placeholder()} is blank for {name_some(blank)}.")
   }
 
-  spaced = places.filter(place => place.value(field).char_list().any(char => char.is_space()))
-  if not spaced.is_empty() and is_in_link(field, pieces) {
-    found.push("A space in {field.placeholder()} breaks the link for {name_some(spaced)}.")
+  // A link ends at a space, so the rest of the message needn't be filled in for each neighborhood.
+  var runs = List<List<Piece>>()
+  for run in message.words() {
+    if run.contains(field.placeholder()) { runs.push(template.parse(run)) }
+  }
+
+  broken = places.filter(place => {
+    has_space(place.value(field)) and runs.any(run => is_in_link(field, run, place))
+  })
+
+  if not broken.is_empty() {
+    found.push("A space in {field.placeholder()} breaks the link for {name_some(broken)}.")
   }
 
   found
 }
 
 // Fills the field with a word that no message has, to see where that lands.
-fn is_in_link(field: Field, pieces: [Piece]) -> Bool {
+fn is_in_link(field: Field, pieces: [Piece], place: Neighborhood) -> Bool {
   probe: Text = "zqfieldzq"
-  filled = tokenize(
-    pieces.map(piece => if piece == :field(field) { probe } else { piece.written() }).join("")
-  )
-  for i, lock in protection.link_locks(filled) {
-    if lock == :link and filled[i].text.contains(probe) { return true }
+  filled =
+    pieces.map(piece => if piece == :field(field) { probe } else { as_neighbor(piece, place) })
+  link_words(filled.join("")).any(word => word.contains(probe))
+}
+
+// Another field may supply the link. One that would only break it stays unfilled, so that the
+// fields after it are warned of too.
+fn as_neighbor(piece: Piece, place: Neighborhood) -> Text {
+  value = piece.filled(place)
+  if has_space(value) and link_words(value).is_empty() { piece.written() } else { value }
+}
+
+// Returns the words and symbols that are in a link.
+fn link_words(text: Str) -> List<Text> {
+  found = tokenize(text)
+  var words = List<Text>()
+  for i, lock in protection.link_locks(found) {
+    if lock == :link { words.push(found[i].text) }
   }
 
-  false
+  words
 }
+
+fn has_space(text: Str) -> Bool { text.char_list().any(char => char.is_space()) }
 
 fn name_some(places: [Neighborhood]) -> Text {
   if places.size == 1 { places[0].name } else { "{places[0].name} and {places.size - 1} more" }
