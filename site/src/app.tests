@@ -1,3 +1,4 @@
+import json
 import test_tabs { BrowserTab, css, open_tab, wait }
 import ./advice
 import ./campaign { Campaign }
@@ -11,6 +12,23 @@ with test_tabs
 test "a first visit shows the sample campaign" {
   tab = open_tab("/")
   expect total(tab) == "R$ 70,072.00"
+  expect tab.count(css(".alert")) == 0
+}
+
+const unreadable_notice = "Your saved work couldn't be read, so this is the sample."
+
+fn open_with_saved(text: Str) -> BrowserTab {
+  tab = open_tab("/")
+  tab.store(:local, "draft", text)
+  tab.reload()
+  tab
+}
+
+test "a saved draft that's cut off gives the sample, and the page says why" {
+  text = json.encode(town())
+  tab = open_with_saved(text.first_bytes(text.size / 2))
+  expect total(tab) == "R$ 70,072.00"
+  expect tab.texts(css(".alert")) == [unreadable_notice]
 }
 
 test "Undo takes back a burst of typing, or a whole suggestion, as one step" {
