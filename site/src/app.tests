@@ -31,6 +31,25 @@ test "a saved draft that's cut off gives the sample, and the page says why" {
   expect tab.texts(css(".alert")) == [unreadable_notice]
 }
 
+// Each of these is sound JSON, but no draft.
+const spoilers: List<(Text, Text)> = [
+  (`"audience":30`, `"audience":-30`),
+  (`"audience":30`, `"audience":"trinta"`),
+  (`"price":0.1`, `"price":99.1`),
+  (`"places"`, `"bairros"`),
+  (`"tilde"`, `"til"`),
+]
+
+test "however a draft is damaged, the sample never stands in for it without a word" (place: u16) {
+  sound = json.encode(town())
+  at = sound.first_bytes(Int(place) % sound.size).size
+  (good, bad) = spoilers[Int(place) % spoilers.size]
+  text = each(sound[..at], sound[at..], "{sound[..at]}#{sound[at..]}", sound.replace(good, bad))
+  tab = open_with_saved(text)
+  is_sample = tab.value("Message") == sample.vaccination_day().message
+  expect tab.is_visible(unreadable_notice) == is_sample
+}
+
 test "Undo takes back a burst of typing, or a whole suggestion, as one step" {
   tab = open_with(town())
   expect tab.is_disabled("Undo")
