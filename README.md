@@ -113,6 +113,8 @@ And these were made in building it:
   comma and then a space, or a no-break space, outside quotes. **A stray comma still goes unseen** if no
   space follows it (`Avenida Brasil,120`), or if any comma of the headings has a space after it. That row
   is taken with its cells shifted, unless it ends up with too many cells, no name or no number of phones.
+- If your saved work can't be read, the page opens the sample and says so, until you edit that. The
+  browser then keeps the damaged text under the key `draft.unread`.
 - With over 50 neighborhoods, the suggestion waits for a pause in the typing. With 500, a key takes
   one or two tenths of a second, and the suggestion can take a second or two.
 

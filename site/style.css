@@ -64,10 +64,11 @@ main {
   font-weight: 600;
 }
 
+.notice { max-width: 86.5rem; margin-inline: auto; padding: 1rem 1.25rem 0 }
 .small-print { padding: 0 1.25rem 2.5rem; color: var(--muted-foreground); font-size: 0.85rem; text-align: center }
 .alert { overflow-wrap: anywhere }
 
 @media (max-width: 40rem) {
-  main { padding-inline: 0.6rem }
+  main, .notice { padding-inline: 0.6rem }
   .panel { padding-inline: 0.85rem }
 }

@@ -24,6 +24,13 @@ action start_over() {
 view Page() {
   <div class="app">
     <Masthead/>
+    if drafts.is_unreadable {
+      <div class="notice">
+        <p class="alert danger" role="alert">
+          "Your saved work couldn't be read, so this is the sample."
+        </p>
+      </div>
+    }
     <main>
       <Composer/>
       <Bill/>

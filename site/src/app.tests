@@ -31,6 +31,16 @@ test "a saved draft that's cut off gives the sample, and the page says why" {
   expect tab.texts(css(".alert")) == [unreadable_notice]
 }
 
+test "the notice stays until the writer edits the sample, and the damaged text is kept" {
+  tab = open_with_saved(`{"message":"Vac`)
+  tab.click("Next neighborhood")
+  tab.reload()
+  expect tab.is_visible(unreadable_notice)
+  tab.type("Message", "Oi")
+  expect not tab.is_visible(unreadable_notice) and saved(tab).message == "Oi"
+  expect tab.stored(:local, "draft.unread") == `{"message":"Vac`
+}
+
 // Each of these is sound JSON, but no draft.
 const spoilers: List<(Text, Text)> = [
   (`"audience":30`, `"audience":-30`),
@@ -40,10 +50,12 @@ const spoilers: List<(Text, Text)> = [
   (`"tilde"`, `"til"`),
 ]
 
-test "however a draft is damaged, the sample never stands in for it without a word" (place: u16) {
+// Opening the page takes a second or two, so this tries five places and not 200 generated ones.
+test "however a draft is damaged, the sample never stands in for it without a word" {
   sound = json.encode(town())
-  at = sound.first_bytes(Int(place) % sound.size).size
-  (good, bad) = spoilers[Int(place) % spoilers.size]
+  trial = each(0..spoilers.size)
+  at = sound.first_bytes((sound.size - 1) * trial / (spoilers.size - 1)).size
+  (good, bad) = spoilers[trial]
   text = each(sound[..at], sound[at..], "{sound[..at]}#{sound[at..]}", sound.replace(good, bad))
   tab = open_with_saved(text)
   is_sample = tab.value("Message") == sample.vaccination_day().message

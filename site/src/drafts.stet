@@ -12,6 +12,7 @@ var history = History<Draft>.new(max_steps: 100)
 live saved = storage.slot("draft", sample.vaccination_day(), on.outside_change: forget_history())
 
 pub live current = @saved.value
+pub live is_unreadable = @saved.is_unreadable
 pub live can_undo = @history.can_undo()
 pub live can_redo = @history.can_redo()
 pub live is_typing = typing.running
