@@ -6,6 +6,7 @@ import ./campaign { Mailing }
 import ./money { Price }
 import ./neighborhood { Audience, Neighborhood }
 import ./report { Row }
+import ./tokens { Phrase }
 
 pub data Unreadable { reason: Text }
 
@@ -53,6 +54,10 @@ pub fn read_places(text: Str, first_id: Int) -> List<Neighborhood> {
 
     name = cell(row, name_at)
     if name.is_empty() { fail in_row(number, "has no neighborhood") }
+    if is_total(name) {
+      fail in_row(number, "is “{name}”, which would bill the same phones twice. Remove it")
+    }
+
     audience = read_audience(cell(row, audience_at))
       else fail in_row(number, "needs a whole number of phones for {name}")
     clinic = cell(row, clinic_at)
@@ -104,6 +109,10 @@ fn find_column(headings: [Text], wanted: [Text]) -> Size? {
 fn cell(row: [Text], at: Size?) -> Text {
   text = row.get(at else return "") else return ""
   unicode.trim(text).lines().join(" ")
+}
+
+fn is_total(name: Str) -> Bool {
+  Phrase(name.trim_suffix(":")).keys.join("") is "total" | "subtotal" | "total geral"
 }
 
 // Thousands may be marked in the Brazilian way or the English one, as in 12.400 and 12,400.

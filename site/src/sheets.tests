@@ -156,3 +156,24 @@ test "a comma-separated list is read as it was meant, or refused at its first ba
     expect read_places(text, 0) == meant
   }
 }
+
+test "a row of totals is refused, wherever it is and however it's written" (capitals: u16) {
+  letters = each("total", "subtotal", "total geral", "total\u{a0} geral").char_list()
+  name = List
+      .filled_by(letters.size, i => {
+        if ((capitals >> i) & 1) == 1 { unicode.upper("{letters[i]}") } else { "{letters[i]}" }
+      })
+      .join("")
+    + each("", ":", " :")
+
+  at = each(0..=2)
+  var lines: List<Text> = ["Centro;UBS A;1.000", "Lapa;UBS B;2.000"]
+  lines.insert(at, " {name} ;;3.000")
+  expect refusal("bairro;posto;público\n{lines.join("\n")}")
+    == "Row {at + 2} is “{name}”, which would bill the same phones twice. Remove it."
+}
+
+test "a neighborhood or a clinic that only has Total in its name is taken" {
+  name = each("Vila Total", "Total Ville", "Totalina", "Geral")
+  expect read_places("bairro;posto;público\n{name};Total;10", 0).map(place => place.name) == [name]
+}

@@ -55,3 +55,14 @@ test "a list with a bare comma in an address changes nothing, and is taken once 
     "Lapa Vacinação: Rua 2 | 16 | 1 Unicode | 2,000 | R$ 200.00",
   ]
 }
+
+const two_places = "bairro;posto;público\nCentro;UBS A;1.000\nLapa;UBS B;2.000"
+
+test "a list with a row of totals changes nothing" {
+  tab = open_import()
+  tab.type("Rows to import", "{two_places}\nTOTAL:;;3.000")
+  tab.click("Replace the list")
+  expect tab.texts(role(:alert))
+    == ["Row 4 is “TOTAL:”, which would bill the same phones twice. Remove it."]
+  expect saved(tab) == town() and total(tab) == "R$ 266.00" and tab.is_disabled("Undo")
+}
