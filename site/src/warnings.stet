@@ -1,4 +1,5 @@
 // Mistakes that would reach people's phones, whatever they cost.
+import unicode
 import ./neighborhood { Field, Neighborhood }
 import ./protection
 import ./template { Piece }
@@ -71,4 +72,23 @@ fn has_space(text: Str) -> Bool { text.char_list().any(char => char.is_space()) 
 
 fn name_some(places: [Neighborhood]) -> Text {
   if places.size == 1 { places[0].name } else { "{places[0].name} and {places.size - 1} more" }
+}
+
+// Names every neighborhood that has more than one row with the same clinic and address.
+pub fn about_repeats(places: [Neighborhood]) -> Text? {
+  var groups = Map<List<Text>, List<Text>>()
+  for place in places {
+    alike = Field.all.map(field => unicode.name_key(place.value(field)))
+    groups.get_or_insert(alike, []).push(place.name)
+  }
+
+  names = groups.values().filter(group => group.size > 1).map(group => group[0])
+  last = try names.last()
+  subject = if names.size == 1 {
+    "{last} is"
+  } else {
+    "{names[..names.size - 1].join(", ")} and {last} are"
+  }
+
+  "{subject} repeated, with the same clinic and address. Every row is billed."
 }

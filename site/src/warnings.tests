@@ -40,3 +40,35 @@ test "a space breaks a link that goes on after it, but not one that has ended" {
   gap = each(" ", "\n", "\u{a0}", ", ")
   expect link_breakers(`{clinic}` + gap + `{neighborhood}`, "Boa Vista", "vacina.example") == []
 }
+
+fn repeats_in(rows: [(Text, Text, Text)]) -> Text? {
+  about_repeats(List.filled_by(rows.size, id => {
+    (name, clinic, address) = rows[id]
+    Neighborhood { id, name, clinic, address, audience: 100 + id }
+  }))
+}
+
+test "every repeated neighborhood is named once, however its rows are capitalized" {
+  expect repeats_in([
+    ("Sé", "UBS", "Praça 1"),
+    ("Luz", "", ""),
+    ("SÉ", "ubs", "PRAÇA 1"),
+    ("Pari", "A", "B"),
+    ("Brás", "A", "B"),
+    ("Se\u{301}", "UBS", "Praça 1"),
+    ("pari", "A", "B"),
+    ("Luz", "", ""),
+  ]) == "Sé, Luz and Pari are repeated, with the same clinic and address. Every row is billed."
+}
+
+test "rows are repeats just if their name, clinic and address all match" (
+  one: [Bool; 3],
+  other: [Bool; 3],
+) {
+  upper = one.map(is_first => if is_first { "SÉ" } else { "SE" })
+  lower = other.map(is_first => if is_first { "sé" } else { "se" })
+  found = repeats_in([(upper[0], upper[1], upper[2]), (lower[0], lower[1], lower[2])])
+  expect (found is not none) == (one == other)
+}
+
+expect repeats_in([]) is none

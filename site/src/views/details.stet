@@ -1,4 +1,6 @@
 import widgets/tabs
+import ../session
+import ../warnings
 import ./change_list { ChangeList }
 import ./places { Places }
 import ./rules { Rules }
@@ -11,8 +13,11 @@ table Topic | label: Str {
 
 pub view Details() {
   var topic = Topic.changes
+  live repeats = warnings.about_repeats(session.places)
 
   <section class="panel">
+    // This is beside the list, to be in view after an import, and shows whichever tab is open.
+    if @repeats is some(warning) { <p class="alert warning">{warning}</p> }
     <tabs.Tabs
       id="details"
       aria-label="Details"

@@ -66,3 +66,17 @@ test "a list with a row of totals changes nothing" {
     == ["Row 4 is “TOTAL:”, which would bill the same phones twice. Remove it."]
   expect saved(tab) == town() and total(tab) == "R$ 266.00" and tab.is_disabled("Undo")
 }
+
+test "a repeated row is imported and billed, with a warning unless its clinic is another" {
+  tab = open_import()
+  tab.type("Rows to import", "{two_places}\ncentro;UBS A;1.000")
+  tab.click("Replace the list")
+  expect tab.is_visible("4,000 segments to 4,000 phones")
+  expect tab.texts(css(".alert"))
+    .has("Centro is repeated, with the same clinic and address. Every row is billed.")
+  tab.click("Import")
+  tab.type("Rows to import", "{two_places}\nCentro;UBS C;1.000")
+  tab.click("Replace the list")
+  expect tab.is_visible("4,000 segments to 4,000 phones")
+  expect not tab.has_text(css("main"), "repeated")
+}

@@ -78,3 +78,22 @@ test "an edited clinic is filled in, and its length counts what takes two places
   tab.click("Save")
   expect table_rows(tab)[0] == "Sé Sé: UBS [2] | 13 | 1 Basic | 1,000 | R$ 100.00"
 }
+
+test "a repeat that's typed is billed, and warned of until it's changed" {
+  tab = open_places()
+  tab.click("Add a neighborhood")
+  tab.type("Name", "LAGO")
+  tab.type("Clinic", "ubs 2")
+  tab.type("Address", town().places[1].address)
+  tab.type("Phones to text", "10")
+  tab.click("Save")
+  tab.reload()
+  expect total(tab) == "R$ 269.00"
+  expect tab.texts(css(".alert"))
+    == ["Lago is repeated, with the same clinic and address. Every row is billed."]
+  tab.click("Neighborhoods")
+  tab.click("Edit LAGO")
+  tab.type("Address", "Rua 9")
+  tab.click("Save")
+  expect tab.count(css(".alert")) == 0
+}
