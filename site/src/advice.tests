@@ -31,15 +31,21 @@ test "an abbreviation is recommended once it gets a version under the limit" {
 
 test "a change that helps one neighborhood and hurts another goes by their audiences" {
   helped = padded("João numero", 72)
-  hurt = padded("numero", 100)
+  hurt = padded("não numero", 100)
   expect recommended(campaign_of([(helped, 11), (hurt, 10)], [("numero", "nº")], ["João"]))
     == ["nº"]
-  expect recommended(campaign_of([(helped, 10), (hurt, 10)], [("numero", "nº")], ["João"])) == []
+  expect recommended(campaign_of([(helped, 10), (hurt, 10)], [("numero", "nº")], ["João"]))
+    == ["nao"]
+}
+
+test "a costly change doesn't count against a version that then goes as written" {
+  versions: List<(Text, Audience)> = [(padded("João numero", 72), 1), (padded("numero", 100), 500)]
+  expect recommended(campaign_of(versions, [("numero", "nº")], ["João"])) == ["nº"]
 }
 
 test "the advice can be to turn a change off" {
-  campaign = campaign_of([(padded("numero", 100), 10)], [("numero", "nº")])
-  expect advise(campaign, [true]) == Advice { plan: [false], stakes: [10] }
+  campaign = campaign_of([(padded("não numero", 100), 10)], [("numero", "nº")])
+  expect advise(campaign, [true, true]) == Advice { plan: [true, false], stakes: [10, 10] }
 }
 
 test "two short abbreviations are chosen over a longer one that would hide them" {

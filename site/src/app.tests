@@ -1,3 +1,4 @@
+import csv
 import json
 import test_tabs { BrowserTab, css, open_tab, wait }
 import ./advice
@@ -101,7 +102,54 @@ test "the export has each message as it was counted" {
   lines = tab.downloads()[0].text().lines()
   expect lines.size == 4
   expect lines[2].ends_with(",200,{padded("Vacinacao: Av. Goias", 160)},GSM-7,1,20.0000")
-  expect lines[3].ends_with(",30,{padded("Vacinacao: São João Pará", 80)},UCS-2,2,6.0000")
+  expect lines[3].ends_with(",30,{padded("Vacinação: São João Pará", 80)},UCS-2,2,6.0000")
+}
+
+// Returns the message, encoding and segments that are exported for each neighborhood.
+fn exported(tab: BrowserTab) -> List<List<Text>> {
+  wait(200ms)
+  earlier = tab.downloads().size
+  tab.click("Export messages")
+  csv.rows(tab.downloads()[earlier].text(), ',')[1..].map(cells => [cells[4], cells[5], cells[6]])
+}
+
+test "the sample's suggestion leaves alone the two neighborhoods where it saves nothing" {
+  tab = open_tab("/")
+  tab.click("Apply the suggestion")
+  expect total(tab) == "R$ 29,936.00"
+  (draft, rows) = (saved(tab), exported(tab))
+  expect rows.size == 16
+  expect rows[2][0]
+    == "Sábado é dia de vacinação no bairro São João! Vá à Policlínica São João, Rua do Porto, 310, "
+      + "das 8h às 17h, com o cartão do SUS. vacina.example"
+  for at, place in draft.places {
+    is_kept = place.name is "São João" | "Maracanã"
+    expect (rows[at][0] == model.as_written(draft, place)) == is_kept
+    expect rows[at][2] == if is_kept { "3" } else { "1" }
+  }
+}
+
+test "a change stays on, and is made just while it saves a segment" {
+  tab = open_tab("/")
+  padding = "x".repeat(80)
+  tab.type("Message", "O país vacina {padding}")
+  tab.click("país → pais")
+  expect exported(tab)[0] == ["O pais vacina {padding}", "GSM-7", "1"]
+  tab.type("Message", "O país vacina")
+  expect exported(tab)[0] == ["O país vacina", "UCS-2", "1"] and tab.is_checked("país → pais")
+  expect tab.texts(css(".bubble")) == ["O país vacina"]
+  expect tab.count(css(".highlights .tone-changed")) == 0
+  tab.type("Message", "O país vacina {padding}")
+  expect exported(tab)[0] == ["O pais vacina {padding}", "GSM-7", "1"]
+  expect tab.texts(css(".highlights .tone-changed")) == ["país"]
+}
+
+test "a change that's turned on by hand never adds a segment" {
+  tab = open_tab("/")
+  message = "Professora {"x".repeat(100)}"
+  tab.type("Message", message)
+  tab.click("Professora → Profª")
+  expect exported(tab)[0] == [message, "GSM-7", "1"] and total(tab) == "R$ 24,960.00"
 }
 
 test "starting over asks first" {
@@ -139,6 +187,11 @@ fn check_against_saved_draft(tab: BrowserTab) {
   campaign = Campaign(draft.message, draft.places, draft.policy)
   choice = campaign.choice_of(draft.accepted)
   expect total(tab) == money.show(cost(campaign, choice, draft.price))
+
+  for mailing in campaign.mailings {
+    (written, text) = (mailing.version.written, mailing.version.text(choice))
+    expect text == written or model.count_segments(text) < model.count_segments(written)
+  }
 
   sent = campaign.mailings.map(mailing => without_spaces(mailing.version.text(choice)))
   for bubble in tab.texts(css(".bubble")) { expect sent.has(without_spaces(bubble)) }

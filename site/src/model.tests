@@ -44,8 +44,13 @@ pub fn as_written(draft: Draft, place: Neighborhood) -> Text {
     .replace(`{address}`, place.address)
 }
 
-// This is for text that has a space between any two words, and links that end in ".example".
 pub fn as_sent(draft: Draft, place: Neighborhood) -> Text {
+  (written, changed) = (as_written(draft, place), with_changes(draft, place))
+  if count_segments(changed) < count_segments(written) { changed } else { written }
+}
+
+// This is for text that has a space between any two words, and links that end in ".example".
+fn with_changes(draft: Draft, place: Neighborhood) -> Text {
   words = as_written(draft, place).split(' ').list()
   var is_locked = words.map(word => word.contains(".example"))
   for phrase in draft.policy.protected {

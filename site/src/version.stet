@@ -1,4 +1,5 @@
-// One neighborhood's message, and how it reads with any choice of changes.
+// One neighborhood's message, and what's sent for any choice of changes. It's *reworded* by making
+// all the changes that are on, and it's *sent* that way only if it then has fewer segments.
 import ./changes { Change, Finder, Numbering, Policy }
 import ./protection { Lock }
 import ./segments
@@ -23,8 +24,11 @@ pub type Version {
   pub readonly tokens: List<Token>,
   pub readonly locks: List<Lock>,
   pub readonly edits: List<Edit>,
+  pub readonly written: Text,
+  pub readonly written_count: Int,
 }
   claim @locks.size == @tokens.size
+  claim @written == spelled(@tokens) and @written_count == segments_in(@written)
   // No edit reaches into a link or a protected word.
   claim every each in @edits { is_free(@locks, each.start, each.end) }
   claim is_in_order(@edits)
@@ -105,20 +109,20 @@ pub fn Version.new(text: Str, finder: Finder, edit numbering: Numbering) -> Vers
     edits.push(Edit { change, start: place.start, end: place.end, text: place.text })
   }
 
-  Version { tokens: found, locks, edits }
+  Version { tokens: found, locks, edits, written: text, written_count: count_segments(text) }
 }
 
-// Returns what's sent for each token. An edit's text goes in its first token, and leaves its others
-// empty. Of two edits that overlap, only the earlier is made.
-pub fn Version.wording(self, choice: [Bool]) -> List<Text> {
+// Returns what each token is reworded to. An edit's text goes in its first token, and leaves its
+// others empty. Of two edits that overlap, only the earlier is made.
+fn Version.rewording(self, choice: [Bool]) -> List<Text> {
   claim result.size == @tokens.size
 
-  // Links and protected words are sent exactly as they were written.
+  // Links and protected words stay exactly as they were written.
   claim every i in 0..@tokens.size {
     if @locks[i] != :free { result[i] == @tokens[i].text }
   }
 
-  // So is everything else, unless it's replaced by the whole text of a change that's on.
+  // So does everything else, unless it's replaced by the whole text of a change that's on.
   claim every i in 0..@tokens.size {
     result[i] == @tokens[i].text or any each in @edits {
       each.is_on(choice) and each.start <= i < each.end and is_made(each, result)
@@ -204,18 +208,20 @@ fn apply(edits: [Edit], written: [Token]) -> List<Text> {
   words
 }
 
-pub fn Version.text(self, choice: [Bool]) -> Text {
-  claim result == @sent(choice)
-  claim if not choice.has(true) { result == spelled(@tokens) }
-
-  // A whole link or protected phrase reaches the phone in one piece, whichever changes are on.
-  claim every end in 0..=@tokens.size {
+// Whether every link and protected phrase is in `text`, each in one piece.
+pub spec fn Version.keeps_locked(self, text: Str) -> Bool {
+  every end in 0..=@tokens.size {
     every start in 0..end {
-      if not @locks[start..end].has(:free) { result.contains(spelled(@tokens[start..end])) }
+      if not @locks[start..end].has(:free) { text.contains(spelled(@tokens[start..end])) }
     }
   }
+}
 
-  words = @wording(choice)
+fn Version.reworded_text(self, choice: [Bool]) -> Text {
+  claim result == @reworded(choice) and @keeps_locked(result)
+  claim if not choice.has(true) { result == @written }
+
+  words = @rewording(choice)
 
   // With no change on, each word is its token's.
   prove if not choice.has(true) { words.join("") == spelled(@tokens) } by {
@@ -234,15 +240,48 @@ pub fn Version.text(self, choice: [Bool]) -> Text {
   words.join("")
 }
 
+pub spec fn Version.reworded(self, choice: [Bool]) -> Str {
+  worded(@made(choice), @tokens).join("")
+}
+
 // The message that reaches the phones.
-pub spec fn Version.sent(self, choice: [Bool]) -> Str { worded(@made(choice), @tokens).join("") }
+pub spec fn Version.sent(self, choice: [Bool]) -> Str {
+  if segments_in(@reworded(choice)) < segments_in(@written) { @reworded(choice) } else { @written }
+}
+
+pub fn Version.text(self, choice: [Bool]) -> Text {
+  claim result == @sent(choice)
+  claim if not choice.has(true) { result == spelled(@tokens) }
+
+  // A whole link or protected phrase reaches the phone in one piece, whichever changes are on.
+  claim @keeps_locked(result)
+
+  reworded = @reworded_text(choice)
+  if count_segments(reworded) < @written_count { reworded } else { @reworded_text([]) }
+}
+
+// Returns what's sent for each token.
+pub fn Version.wording(self, choice: [Bool]) -> List<Text> {
+  claim result.size == @tokens.size and result.join("") == @sent(choice)
+
+  if @reworded_count(choice) < @written_count { @rewording(choice) } else { @rewording([]) }
+}
 
 pub fn Version.has(self, change: Size) -> Bool { @edits.any(each => each.change == change) }
+
+// Whether a change that's on fits this version, whether or not it's made.
+pub fn Version.has_any(self, choice: [Bool]) -> Bool { @edits.any(each => each.is_on(choice)) }
+
+pub fn Version.reworded_count(self, choice: [Bool]) -> Int {
+  claim result == segments_in(@reworded(choice))
+
+  if @has_any(choice) { count_segments(@reworded_text(choice)) } else { @written_count }
+}
 
 pub fn Version.segment_count(self, choice: [Bool]) -> Int {
   claim result == counted(self, choice)
 
-  segments.split(@text(choice).char_list()).parts.size
+  min(@reworded_count(choice), @written_count)
 }
 
 // The segments that the sent text needs.
@@ -251,7 +290,17 @@ pub spec fn counted(version: Version, choice: [Bool]) -> Int {
 
   claim result >= 0
 
-  text = version.sent(choice)
+  segments_in(version.sent(choice))
+}
+
+fn count_segments(text: Str) -> Int {
+  claim result == segments_in(text)
+
+  segments.split(text.char_list()).parts.size
+}
+
+pub spec fn segments_in(text: Str) -> Int {
+  claim result >= 0
 
   // A proof's text has no limit, but no program can hold one that's longer than this.
   if text.size > Size.max_items() { return 0 }

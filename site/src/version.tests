@@ -16,7 +16,7 @@ fn changed(text: Str, protected: List<Text> = [], except: Str = "") -> Text {
   var numbering = Numbering()
   version =
     Version(text, Finder(Policy { abbreviations, accents: Accent.all, protected }), edit numbering)
-  version.text(numbering.changes.map(change => change.from != except))
+  version.reworded_text(numbering.changes.map(change => change.from != except))
 }
 
 test "the longest abbreviation that's on wins" {
@@ -56,7 +56,8 @@ test "a stray accent at the edge of a phrase doesn't lose its protection, or rea
   expect changed("veja\u{a0}\u{301}https://ação/") == "veja\u{a0}\u{301}https://ação/"
   policy = Policy { abbreviations: [Abbreviation { long: "Rua \u{301}", short: "R." }] }
   var numbering = Numbering()
-  expect Version("Rua (a.example)", Finder(policy), edit numbering).text([true]) == "R. (a.example)"
+  expect Version("Rua (a.example)", Finder(policy), edit numbering).reworded_text([true])
+    == "R. (a.example)"
 }
 
 test "an invisible character that was pasted along with a name or a link doesn't unlock it" {

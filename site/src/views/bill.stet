@@ -35,8 +35,6 @@ view Comparison() {
 
   if saving > 0 {
     <span class="badge success">"{session.cost_of(saving)} less than as written"</span>
-  } else if saving < 0 {
-    <span class="badge danger">"{session.cost_of(-saving)} more than as written"</span>
   }
 
   if session.choice.has(true) {

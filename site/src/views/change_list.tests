@@ -1,4 +1,5 @@
 import test_tabs { css }
+import ../fixtures { padded }
 import ../visits { open_with, table_rows, total, town }
 
 with test_tabs
@@ -28,12 +29,19 @@ test "changes can be switched one at a time, and the advice follows" {
   expect total(tab) == "R$ 146.00"
 }
 
-test "a change that raises the bill says so" {
+test "a change that would raise the bill isn't made, and costs nothing" {
   tab = open_with(town())
   tab.type("Message", `{address}`)
   tab.click("Rua → Rª")
-  expect tab.is_visible("R$ 100.00 more than as written")
-  expect tab.texts(css(".bubble .tone-costly")) == ["ª"]
+  expect total(tab) == "R$ 163.00" and tab.texts(css(".bubble")) == [town().places[0].address]
+  expect table_rows(tab).has("Rua → Rª | 1 | Not needed | R$ 0.00")
+}
+
+test "a costly character is highlighted even if a change wrote it" {
+  tab = open_with(town())
+  tab.type("Message", padded("Rua São João", 71))
+  tab.click("Rua → Rª")
+  expect tab.texts(css(".bubble .tone-costly")) == ["ª", "ã", "ã"]
 }
 
 test "protecting a word puts it back, even if its change was on" {

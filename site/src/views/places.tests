@@ -16,7 +16,7 @@ test "every version is listed as it will be sent" {
   expect table_rows(tab) == [
     "Centro {padded("Vacinacao: Rua", 100)} | 100 | 1 Basic | 1,000 | R$ 100.00",
     "Lago {padded("Vacinacao: Av. Goias", 160)} | 160 | 1 Basic | 200 | R$ 20.00",
-    "Porto Sul {padded("Vacinacao: São João Pará", 80)} | 80 | 2 Unicode | 30 | R$ 6.00",
+    "Porto Sul {padded("Vacinação: São João Pará", 80)} | 80 | 2 Unicode | 30 | R$ 6.00",
   ]
   tab.click("Preview Lago")
   expect tab.is_visible("1 × 200 phones")

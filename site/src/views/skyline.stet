@@ -6,7 +6,7 @@ import ../money
 
 live written = floors([])
 live planned = floors(session.advised?.plan else session.choice)
-live tallest = (@written + session.rows.map(row => row.segments) + [3]).max() else 3
+live tallest = (@written + [3]).max() else 3
 
 fn floors(choice: [Bool]) -> List<Int> {
   session.campaign.mailings.map(mailing => mailing.version.segment_count(choice))
@@ -45,7 +45,7 @@ view Building(row: Row) {
     on.click={session.preview(row.id)}
   >
     <span class="floors">
-      for level in 0..max(row.segments, @written[row.position]) {
+      for level in 0..@written[row.position] {
         <span
           class="floor {floor_kind(level, row.segments, @planned[row.position])}"
           style.height="{100.0 / F64(@tallest)}%"
