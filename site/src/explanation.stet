@@ -1,7 +1,18 @@
-// Says in words why a version takes the segments that it does.
+// Says in words why a version is sent as it is, and takes the segments that it does.
 import unicode
 import ./marks { Mark }
 import ./segments { Split }
+import ./version { Version }
+
+// Returns none unless changes that are on would fit the version, and it's sent without them.
+pub fn why_as_written(version: Version, choice: [Bool]) -> Text? {
+  claim (result is not none) == (version.has_any(choice) and version.sent(choice) == version.written)
+
+  count = version.reworded_count(choice)
+  if count < version.written_count or not version.has_any(choice) { return none }
+  reason = "It's sent as written, since the changes that are on would save nothing here."
+  if count == version.written_count { reason } else { "{reason} They'd make it {count} segments." }
+}
 
 pub fn of(sent: [Mark], split: Split) -> List<Text> {
   last = split.parts.last() else return []

@@ -32,6 +32,7 @@
   white-space: pre-wrap;
 }
 
+.unchanged { margin-top: 0.6rem; color: var(--muted-foreground); font-size: 0.85rem }
 .badge { background: var(--encoding-wash); color: var(--foreground) }
 .parts, .reasons { display: grid; gap: 0.3rem; margin: 0; padding: 0; font-size: 0.85rem; list-style: none }
 li { margin: 0 }

@@ -30,6 +30,9 @@ view Phone(mailing: Mailing) {
       } else {
         <p class="bubble" lang="pt-BR"><Marked marks={@sent}/></p>
       }
+      if explanation.why_as_written(mailing.version, session.choice) is some(reason) {
+        <p class="unchanged">{reason}</p>
+      }
     </div>
   </div>
   if @count > 0 {

@@ -1,4 +1,4 @@
-import test_tabs { BrowserTab, css }
+import test_tabs { BrowserTab, css, open_tab }
 import ../fixtures { padded }
 import ../visits { open_with, town }
 
@@ -42,6 +42,36 @@ test "an invisible costly character is named" {
   tab.type("Message", "8h\u{a0}hoje\u{200b}")
   expect tab.texts(css(".reasons li"))
     == ["It needs Unicode for U+00A0 U+200B.", "There's room for 62 more characters."]
+}
+
+const saves_nothing = "It's sent as written, since the changes that are on would save nothing here."
+
+test "the phone says why it's sent as written, just where changes that are on would fit" {
+  tab = open_tab("/")
+  tab.type("Neighborhood to preview", "São João")
+  expect tab.count(css(".unchanged")) == 0
+  tab.click("Apply the suggestion")
+  for name in ["São João", "Maracanã"] {
+    tab.type("Neighborhood to preview", name)
+    expect tab.texts(css(".unchanged")) == [saves_nothing] and tab.is_visible("3 segments")
+    expect tab.texts(css(".bubble"))[0].starts_with("Sábado é dia de vacinação no bairro {name}!")
+  }
+
+  tab.type("Neighborhood to preview", "Centro")
+  expect tab.count(css(".unchanged")) == 0
+  tab.type("Message", `Hoje: {clinic}`)
+  expect tab.texts(css(".unchanged")) == [saves_nothing]
+  tab.type("Neighborhood to preview", "Vila Nova")
+  expect tab.count(css(".unchanged")) == 0
+}
+
+test "the phone says if the changes would add a segment" {
+  tab = open_tab("/")
+  tab.type("Message", padded("Professora", 111))
+  tab.click("Professora → Profª")
+  expect tab.texts(css(".bubble")) == [padded("Professora", 111)]
+  expect tab.is_visible("1 segment") and tab.is_visible("Basic, length 111")
+  expect tab.texts(css(".unchanged")) == ["{saves_nothing} They'd make it 2 segments."]
 }
 
 // Returns how many of a Unicode segment's 70 places a piece of the last bar covers.
