@@ -61,6 +61,9 @@ pub fn Campaign.new(message: Str, places: [Neighborhood], policy: Policy) -> Cam
 pub fn Campaign.total(self, choice: [Bool]) -> Int {
   claim result == owed(@mailings, choice)
 
+  // No choice of changes costs more than the message as it was written.
+  claim result <= @mailings.sum(mailing => mailing.version.written_count * mailing.place.audience)
+
   @mailings.sum(mailing => mailing.billed(choice))
 }
 

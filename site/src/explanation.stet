@@ -6,7 +6,8 @@ import ./version { Version }
 
 // Returns none unless changes that are on would fit the version, and it's sent without them.
 pub fn why_as_written(version: Version, choice: [Bool]) -> Text? {
-  claim (result is not none) == (version.has_any(choice) and version.sent(choice) == version.written)
+  claim (result is not none)
+    == (version.has_any(choice) and version.sent(choice) == version.written)
 
   count = version.reworded_count(choice)
   if count < version.written_count or not version.has_any(choice) { return none }

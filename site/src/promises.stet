@@ -1,11 +1,27 @@
-// Follows the suggestion from a draft to the next bill, in the steps that session.stet takes. The
-// page never calls this. It's here to be proved, for every draft.
+// Follows a draft to its rows and its next bill, in the steps that session.stet takes. The page
+// never calls this. It's here to be proved, for every draft.
 import ./advice
 import ./campaign { Campaign }
 import ./changes { Change }
 import ./draft { Draft }
 import ./money
+import ./report
+import ./segments
+import ./template
 import ./verdicts
+
+// No phone gets an altered text unless it has fewer segments than the writer's own. The rows are
+// what's listed, billed and exported.
+pub fn nothing_is_altered_for_nothing(draft: Draft) -> Bool {
+  claim result
+
+  campaign = Campaign(draft.message, draft.places, draft.policy)
+  rows = report.rows(campaign.mailings, campaign.choice_of(draft.accepted), draft.price)
+  rows.all(row => {
+    written = template.fill(template.parse(draft.message), draft.places[row.position])
+    row.text == written or row.segments < segments.split(written.char_list()).parts.size
+  })
+}
 
 // Applying the suggestion gives the total that it promised, and that costs less than before.
 pub fn suggestion_is_kept(take draft: Draft) -> Bool {

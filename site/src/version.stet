@@ -223,12 +223,7 @@ fn Version.reworded_text(self, choice: [Bool]) -> Text {
 
   words = @rewording(choice)
 
-  // With no change on, each word is its token's.
-  prove if not choice.has(true) { words.join("") == spelled(@tokens) } by {
-    joins_end_to_end(words)
-    flat_map_same(words, word => word.bytes, @tokens, each => each.text.bytes)
-  }
-
+  proof unedited_is_as_written(self, choice)
   prove every end in 0..=@tokens.size {
     every start in 0..end {
       if not @locks[start..end].has(:free) { words.join("").contains(spelled(@tokens[start..end])) }
@@ -264,6 +259,7 @@ pub fn Version.text(self, choice: [Bool]) -> Text {
 pub fn Version.wording(self, choice: [Bool]) -> List<Text> {
   claim result.size == @tokens.size and result.join("") == @sent(choice)
 
+  proof unedited_is_as_written(self, [])
   if @reworded_count(choice) < @written_count { @rewording(choice) } else { @rewording([]) }
 }
 
@@ -275,11 +271,12 @@ pub fn Version.has_any(self, choice: [Bool]) -> Bool { @edits.any(each => each.i
 pub fn Version.reworded_count(self, choice: [Bool]) -> Int {
   claim result == segments_in(@reworded(choice))
 
+  proof unedited_is_as_written(self, choice)
   if @has_any(choice) { count_segments(@reworded_text(choice)) } else { @written_count }
 }
 
 pub fn Version.segment_count(self, choice: [Bool]) -> Int {
-  claim result == counted(self, choice)
+  claim result == counted(self, choice) and result <= @written_count
 
   min(@reworded_count(choice), @written_count)
 }

@@ -32,6 +32,17 @@ proof fn kept_words_are_sent(words: [Text], written: [Token], start: Int, end: I
     == before + spelled(written[start..end]) + words[end..].flat_map(word => word.bytes)
 }
 
+// With none of its edits on, each word is its token's.
+proof fn unedited_is_as_written(version: Version, choice: [Bool]) {
+  claim version.has_any(choice) or version.reworded(choice) == version.written
+
+  if version.has_any(choice) { return }
+  prove version.made(choice).is_empty()
+  spec words = worded(version.made(choice), version.tokens)
+  joins_end_to_end(words)
+  flat_map_same(words, word => word.bytes, version.tokens, each => each.text.bytes)
+}
+
 proof fn joins_end_to_end(words: [Text]) {
   claim words.join("") == words.flat_map(word => word.bytes)
 
