@@ -144,7 +144,6 @@ fn Version.rewording(self, choice: [Bool]) -> List<Text> {
   words = apply(chosen, @tokens)
   proof only_overlaps_are_skipped(chosen)
   proof edits_are_made_whole(without_overlaps(chosen), @tokens, words)
-  prove every each in without_overlaps(chosen) { @edits.has(each) and each.is_on(choice) }
   words
 }
 
@@ -194,7 +193,6 @@ fn apply(edits: [Edit], written: [Token]) -> List<Text> {
   var words = written.map(token => token.text), edited_until = 0
   for at, each in edits {
     invariant edited_until == (without_overlaps(edits[..at]).last()?.end else 0)
-    invariant words.size == written.size
     invariant every i in 0..written.size {
       words[i] == word_at(i, without_overlaps(edits[..at]), written)
     }
@@ -258,6 +256,9 @@ pub fn Version.text(self, choice: [Bool]) -> Text {
 // Returns what's sent for each token.
 pub fn Version.wording(self, choice: [Bool]) -> List<Text> {
   claim result.size == @tokens.size and result.join("") == @sent(choice)
+  claim every i in 0..@tokens.size {
+    if @locks[i] != :free { result[i] == @tokens[i].text }
+  }
 
   proof unedited_is_as_written(self, [])
   if @reworded_count(choice) < @written_count { @rewording(choice) } else { @rewording([]) }

@@ -26,7 +26,6 @@ proof fn kept_words_are_sent(words: [Text], written: [Token], start: Int, end: I
 
   spec before = words[..start].flat_map(word => word.bytes)
   flat_map_same(words[start..end], word => word.bytes, written[start..end], each => each.text.bytes)
-  prove words == words[..start] + words[start..end] + words[end..]
   joins_end_to_end(words)
   prove words.join("")
     == before + spelled(written[start..end]) + words[end..].flat_map(word => word.bytes)
@@ -37,7 +36,6 @@ proof fn unedited_is_as_written(version: Version, choice: [Bool]) {
   claim version.has_any(choice) or version.reworded(choice) == version.written
 
   if version.has_any(choice) { return }
-  prove version.made(choice).is_empty()
   spec words = worded(version.made(choice), version.tokens)
   joins_end_to_end(words)
   flat_map_same(words, word => word.bytes, version.tokens, each => each.text.bytes)
