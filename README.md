@@ -24,8 +24,8 @@ Run `stet run --watch`, and open the address that it prints. It starts with a ma
 
 **Segment counts are exact.**
 - Proved: each row of your list is billed once, and its version is your message with its own name,
-  clinic and address filled in. With no change on, that's exactly what's sent. Nothing checks for a
-  neighborhood that's listed twice.
+  clinic and address filled in. With no change on, that's exactly what's sent. The warning of a row
+  that's listed twice is only tested.
 - Proved: a message is in Unicode just when it has a costly character. It goes whole if it fits in
   160 places, or 70 in Unicode, and otherwise in parts of 153 or 67. Each character is in exactly one
   part, even if it takes two places, and no other split has fewer parts.
@@ -34,6 +34,13 @@ Run `stet run --watch`, and open the address that it prints. It starts with a ma
   reads back, as CSV, to the same rows, and the phone is given the same text.
 - Only tested: which characters are in the basic alphabet and its extension. That's compared with
   Perl's Encode::GSM0338 for every Unicode character.
+
+**No phone gets an altered text unless it has fewer segments than the text as written.**
+- Proved: a version is sent with the changes that are on just when that saves it a segment, and otherwise
+  exactly as written. So no choice of changes costs more than none. The bill, the phone, the rows, the
+  export, each change's saving and the suggestion all go by that text.
+- Proved: the preview has a reason to give just when a change that's on fits and the version goes as
+  written. The reason's words are only tested.
 
 **Links and protected words are never altered.**
 
@@ -46,7 +53,7 @@ These proofs begin once a text has been cut into words, spaces and symbols.
   only costly characters, each as an approved removal says. It also puts the word in Unicode's standard
   form, which needs no approval: an e with a separate ´ becomes é.
 - Proved: every approved change is offered wherever it fits and nothing is locked. If it's on, it's
-  made whole, unless one that overlaps it is made instead.
+  made whole in each version that's sent with changes, unless one that overlaps it is made instead.
 - Only tested: where text is cut, and that words match as they read, which is described below. A
   slip there could hide a link or a protected phrase from the proofs.
 - Only tested: that the definition of a link, below, covers real addresses, which plain letter each
@@ -65,8 +72,8 @@ These proofs begin once a text has been cut into words, spaces and symbols.
 **Where the proofs stop.** They're about calls that return, and assume that the code which a claim
 calls returns too, such as the cutting into words. They end at `session` and the views: that each
 button and figure uses the right proved function is only tested. So are all that's drawn, rounding to
-centavos, the warnings, saving, Undo and import. An audience and a price are checked at run time, as
-they're entered or loaded.
+centavos, the warnings, saving, Undo and import, including that a refused import leaves your list as it
+was. An audience and a price are checked at run time, as they're entered or loaded.
 
 Two tests take random steps on the page. After each edit, import, Undo or change of the rules, one
 compares the bill, the export and the suggestion with a plain model, which shares no logic with the
@@ -89,8 +96,8 @@ The owner has settled these:
 - **The export is for a sending service,** so its cells are exact. A spreadsheet would run one that
   starts with `=` as a formula.
 - **The suggestion may miss the cheapest** if more than eight abbreviations in use overlap or could add a
-  segment. In 1,500 made-up towns with about ten of those, it missed twice, by 3% and 6%. Trying every
-  combination would double the wait for each further abbreviation.
+  segment. In 1,500 made-up towns with about ten of those, it missed 9 times, by 3% to 11%. Trying
+  every combination would double the wait for each further abbreviation.
 - **Joining a separately typed accent to its letter needs no approval.** Such an accent is costly even
   on é, and joining it is offered as an accent removal.
 
@@ -99,6 +106,8 @@ And these were made in building it:
   Portuguese shift table or removes accents itself, since its counts would then differ.
 - A change is on or off for the whole campaign. An accent removal is for one word, and is offered only
   if it leaves no costly character in that word. Plain quotes, dashes and spaces count as accent removals.
+- Beside a switch, *Versions* counts those that the change fits, whether it's off, made or held back.
+  *Saving* counts only what's really sent.
 - Abbreviations and protected words match whole words as they read: in any case, spacing or encoding,
   with any style of dash, apostrophe or quotes, and whatever invisible characters they have. Accents
   matter: país isn't pais.
@@ -113,6 +122,7 @@ And these were made in building it:
   comma and then a space, or a no-break space, outside quotes. **A stray comma still goes unseen** if no
   space follows it (`Avenida Brasil,120`), or if any comma of the headings has a space after it. That row
   is taken with its cells shifted, unless it ends up with too many cells, no name or no number of phones.
+  The rule also refuses one of this page's own exports, if a message in it begins with a space.
 - If your saved work can't be read, the page opens the sample and says so, until you edit that. The
   browser then keeps the damaged text under the key `draft.unread`.
 - With over 50 neighborhoods, the suggestion waits for a pause in the typing. With 500, a key takes
@@ -121,9 +131,10 @@ And these were made in building it:
 ## The code
 
 The rules are in site/src, in files that have no state. Read them in this order: `alphabet`, `segments`,
-`tokens`, `protection`, `changes`, `version`, `campaign`, `search` and `advice`. `promises` follows the
-suggestion to the next bill, and site/src/proofs has lemmas. `drafts` and `session` have the state, and
-site/src/views draws it. The plain model is model.tests, and steps.tests compares the page with it.
+`tokens`, `protection`, `changes`, `version`, `campaign`, `search` and `advice`. `promises` follows a
+draft to its rows and its next bill, and site/src/proofs has lemmas. `drafts` and `session` have the
+state, and site/src/views draws it. The plain model is model.tests, and steps.tests compares the page
+with it.
 
 The tables, tabs, dialogs, toasts, tooltips, chips, file drop and Undo are Stet's own parts. These
 weren't used:
