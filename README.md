@@ -20,6 +20,27 @@ Run `stet run --watch`, and open the address that it prints. It starts with a ma
    approve abbreviations and accent removals.
 5. **Export messages** gives a CSV file of the finished versions.
 
+## Fields
+
+- **You can have up to 20 fields of your own,** beside `{neighborhood}`, `{clinic}` and `{address}`.
+  `{Data}` is filled in when it's spelled exactly as the field's name. A placeholder's own letters and
+  spaces cost nothing and break no link, and a value that has a placeholder in it is plain text.
+- **A name** is trimmed, and has 1 to 40 characters, on one line, with no braces. Ignoring case and
+  accents, it isn't another field's, a heading that import knows, or one of the export's.
+- **A usual value** is filled in wherever a neighborhood's own is blank.
+- **Renaming** rewrites the message's placeholders, and is refused if it would change anyone's text.
+  Removing a field that the message uses is refused. Each edit of a field is one step of Undo.
+- **Any field can be protected.** Its values, usual ones too, are then sent exactly as written. A change
+  that would touch any part of one isn't made or counted there, though the same words elsewhere can change.
+- **Import keeps every other column as a field.** A heading that matches a field, ignoring case and
+  accents, fills it, and a field with no column stays, with blank values. Two headings for one field, or
+  more than 20 fields in all, refuse the list. A column whose heading can't be a name is left out. The
+  page then names the fields added, those that had no column, and any column left out that had values,
+  until you dismiss that or edit.
+- **The export** has its eight columns, then one for each of your fields, oldest first, with the value
+  that's filled in, before any changes.
+- **Warnings** of a blank value or a broken link go by what's filled in.
+
 ## The rules that it keeps
 
 **Segment counts are exact.**
@@ -90,14 +111,16 @@ The owner has settled these:
 - **Import refuses a row of totals:** one whose neighborhood is Total, Subtotal or Total geral, in any
   case, with or without a colon after it.
 - **A repeated row is kept and billed,** and the page warns of it by name, whether it was imported or
-  typed. That's a row with another's name, clinic and address, ignoring case.
+  typed. That's a row with another's name, clinic and address, and with the same filled in for each
+  field of yours that the message uses, ignoring case.
 - **Protection covers the spelling that you give.** São João doesn't cover Sao João, São-João or
   #SãoJoão, and hashtags and @names aren't links. Protect each one that has to stay.
 - **The export is for a sending service,** so its cells are exact. A spreadsheet would run one that
   starts with `=` as a formula.
 - **The suggestion may miss the cheapest** if more than eight abbreviations in use overlap or could add a
-  segment. In 1,500 made-up towns with about ten of those, it missed 9 times, by 3% to 11%. Trying
-  every combination would double the wait for each further abbreviation.
+  segment. That number is the limit, and no percentage is. In 1,500 made-up towns with about ten of
+  those, it missed 9 times, by 3% to 11%. Trying every combination would double the wait for each
+  further abbreviation.
 - **Joining a separately typed accent to its letter needs no approval.** Such an accent is costly even
   on é, and joining it is offered as an accent removal.
 
