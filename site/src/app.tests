@@ -129,6 +129,16 @@ test "the sample's suggestion leaves alone the two neighborhoods where it saves 
   }
 }
 
+// The page wrote this before there were fields, once the sample's suggestion had been applied.
+const before_fields: Str = embed "before_fields.json"
+
+test "work that was saved before there were fields opens with the same bill and columns" {
+  tab = open_with_saved(before_fields)
+  expect total(tab) == "R$ 29,936.00" and tab.count(css(".alert")) == 0
+  tab.click("Export messages")
+  expect csv.rows(tab.downloads()[0].text(), ',').all(cells => cells.size == 8)
+}
+
 test "a change stays on, and is made just while it saves a segment" {
   tab = open_tab("/")
   padding = "x".repeat(80)
@@ -184,7 +194,7 @@ test "random use never breaks the page, or the rules" {
 // the proved code, and the model counts them.
 fn check_against_saved_draft(tab: BrowserTab) {
   draft = saved(tab)
-  campaign = Campaign(draft.message, draft.places, draft.policy)
+  campaign = Campaign(draft.message, draft.fields, draft.places, draft.policy)
   choice = campaign.choice_of(draft.accepted)
   expect total(tab) == money.show(cost(campaign, choice, draft.price))
 

@@ -1,5 +1,6 @@
 // Every neighborhood's version of a message, and what they cost together.
 import ./changes { Change, Finder, Numbering, Policy, are_distinct }
+import ./field { Fields }
 import ./neighborhood { Neighborhood }
 import ./template
 import ./version { Choice, Version }
@@ -15,36 +16,53 @@ pub fn Mailing.billed(self, choice: [Bool]) -> Int {
 pub type Campaign { pub readonly mailings: List<Mailing>, pub readonly changes: List<Change> }
   claim are_distinct(@changes)
 
-pub fn Campaign.new(message: Str, places: [Neighborhood], policy: Policy) -> Campaign {
+pub fn Campaign.new(
+  message: Str,
+  fields: Fields,
+  places: [Neighborhood],
+  policy: Policy,
+) -> Campaign {
   // Nobody is left off the bill, or put on it twice.
-  claim result.mailings.map(mailing => mailing.place) == places
+  claim identical(result.mailings.map(mailing => mailing.place), places)
 
   // Each neighborhood gets the writer's message with its own values, under the city's own rules.
   claim every mailing in result.mailings {
-    mailing.version.is_of(template.filled_in(message, mailing.place), policy, result.changes)
+    mailing.version.is_of(
+      template.filled_in(message, fields.all, mailing.place),
+      policy,
+      result.changes,
+    )
   }
 
   // With no change on, that message is sent exactly.
   claim every mailing in result.mailings {
-    mailing.version.text([]) == template.filled_in(message, mailing.place)
+    mailing.version.text([]) == template.filled_in(message, fields.all, mailing.place)
   }
 
-  pieces = template.parse(message)
+  pieces = template.parse(message, fields.all)
   finder = Finder(policy)
   var numbering = Numbering(), mailings = List<Mailing>()
   for place in places {
     invariant every mailing in mailings {
-      mailing.version.is_of(template.filled_in(message, mailing.place), policy, numbering.changes)
+      mailing.version.is_of(
+        template.filled_in(message, fields.all, mailing.place),
+        policy,
+        numbering.changes,
+      )
     }
 
     spec earlier = numbering.changes
     filled = Version(template.fill(pieces, place), finder, edit numbering)
     prove every mailing in mailings {
-      mailing.version.is_of(template.filled_in(message, mailing.place), policy, numbering.changes)
+      mailing.version.is_of(
+        template.filled_in(message, fields.all, mailing.place),
+        policy,
+        numbering.changes,
+      )
     } by {
       version.keeps_its_numbers(
         mailing.version,
-        template.filled_in(message, mailing.place),
+        template.filled_in(message, fields.all, mailing.place),
         policy,
         earlier,
         numbering.changes,

@@ -16,8 +16,12 @@ test "a link or a protected phrase that a field completes is left alone" {
   place = Neighborhood { id: 1, name: "Japão", clinic: "João", address, audience: 1 }
   abbreviations = [Abbreviation { long: "Avenida", short: "Av." }]
   policy = Policy { abbreviations, accents: [:tilde], protected: ["São João"] }
-  campaign =
-    Campaign(`{neighborhood}: São {clinic} a.example/{neighborhood} {address}`, [place], policy)
+  campaign = Campaign(
+    `{neighborhood}: São {clinic} a.example/{neighborhood} {address}`,
+    Fields(),
+    [place],
+    policy,
+  )
   expect campaign.mailings[0].version.text(campaign.choice_of(campaign.changes))
     == "Japao: São João a.example/Japão {padded("Av.", 36)}"
 }

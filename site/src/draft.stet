@@ -1,6 +1,7 @@
 // All that the writer has entered. It's saved as one value, and the rest is worked out from it.
 import json { Json }
 import ./changes { Change, Policy, are_distinct }
+import ./field { Fields }
 import ./money { Price }
 import ./neighborhood { Neighborhood }
 
@@ -12,6 +13,7 @@ pub data Draft {
   policy: Policy,
   price: Price,
   accepted: List<Change> = [],
+  fields: Fields = Fields(),
 }
 
 pub Draft is Json

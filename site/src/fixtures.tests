@@ -1,6 +1,7 @@
 import ./accents { Accent }
 import ./campaign { Campaign }
 import ./changes { Abbreviation, Policy }
+import ./field { Fields }
 import ./neighborhood { Audience, Neighborhood }
 
 // Returns `words`, padded to `length` characters with letters that no change applies to.
@@ -25,5 +26,9 @@ pub fn campaign_of(
   })
 
   approved = abbreviations.map(((long, short)) => Abbreviation { long, short })
-  Campaign(`{clinic}`, places, Policy { abbreviations: approved, accents: Accent.all, protected })
+  Campaign(`{clinic}`, Fields(), places, Policy {
+    abbreviations: approved,
+    accents: Accent.all,
+    protected,
+  })
 }

@@ -15,10 +15,11 @@ import ./verdicts
 pub fn nothing_is_altered_for_nothing(draft: Draft) -> Bool {
   claim result
 
-  campaign = Campaign(draft.message, draft.places, draft.policy)
+  campaign = Campaign(draft.message, draft.fields, draft.places, draft.policy)
   rows = report.rows(campaign.mailings, campaign.choice_of(draft.accepted), draft.price)
   rows.all(row => {
-    written = template.fill(template.parse(draft.message), draft.places[row.position])
+    written =
+      template.fill(template.parse(draft.message, draft.fields.all), draft.places[row.position])
     row.text == written or row.segments < segments.split(written.char_list()).parts.size
   })
 }
@@ -27,14 +28,14 @@ pub fn nothing_is_altered_for_nothing(draft: Draft) -> Bool {
 pub fn suggestion_is_kept(take draft: Draft) -> Bool {
   claim result
 
-  before = Campaign(draft.message, draft.places, draft.policy)
+  before = Campaign(draft.message, draft.fields, draft.places, draft.policy)
   current = before.choice_of(draft.accepted)
   plan = advice.advise(before, current).plan
   if plan == current { return true }
 
   old_cost = money.cost(before.total(current), draft.price)
   draft.choose(before.changes, plan)
-  after = Campaign(draft.message, draft.places, draft.policy)
+  after = Campaign(draft.message, draft.fields, draft.places, draft.policy)
   prove identical(after, before)
   total = after.total(after.choice_of(draft.accepted))
   total == before.total(plan) and money.cost(total, draft.price) < old_cost

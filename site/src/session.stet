@@ -5,6 +5,7 @@ import ./changes { Change }
 import ./drafts
 import ./money { Price }
 import ./report
+import ./template
 import ./version { Choice }
 
 // With more neighborhoods than this, the search for savings would slow the typing, so it waits for
@@ -12,11 +13,13 @@ import ./version { Choice }
 const max_advised_at_each_key = 50
 
 pub live message = drafts.current.message
+pub live fields = drafts.current.fields
 pub live places = drafts.current.places
 pub live policy = drafts.current.policy
 pub live price = drafts.current.price
 
-pub live campaign = Campaign(@message, @places, @policy)
+pub live pieces = template.parse(@message, @fields.all)
+pub live campaign = Campaign(@message, @fields, @places, @policy)
 pub live choice = @campaign.choice_of(drafts.current.accepted)
 pub live rows = report.rows(@campaign.mailings, @choice, @price)
 pub live audience = @places.sum(place => place.audience)

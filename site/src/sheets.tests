@@ -47,7 +47,7 @@ test "a house number after a bare comma isn't taken for the audience" {
 
 test "an export can be imported again" {
   draft = sample.vaccination_day()
-  mailings = Campaign(draft.message, draft.places, draft.policy).mailings
+  mailings = Campaign(draft.message, draft.fields, draft.places, draft.policy).mailings
   expect read_places(write_messages(mailings, [], draft.price), 0) == draft.places
 }
 

@@ -1,5 +1,6 @@
 // A message as the writer types it, with placeholders such as {clinic}.
-import ./neighborhood { Field, Neighborhood }
+import ./field { Field }
+import ./neighborhood { Neighborhood }
 
 part proofs/template
 
@@ -14,25 +15,36 @@ pub fn Piece.written(self) -> Text {
 }
 
 pub fn Piece.filled(self, place: Neighborhood) -> Text {
-  if self is :field(field) { place.value(field) } else { @written() }
+  if self is :field(field) { field.value(place) } else { @written() }
 }
 
 // The message for one neighborhood, read from left to right: a placeholder gives way to its value,
 // and all else is kept.
-pub spec fn filled_in(message: [u8], place: Neighborhood) -> [u8] {
+pub spec fn filled_in(message: [u8], fields: [Field], place: Neighborhood) -> [u8] {
   decreases message.size
 
   if message.is_empty() { return [] }
-  if message.starts_with(`{neighborhood}`) {
-    return place.name.bytes + filled_in(message[14..], place)
+  if opening_field(message, fields) is some(field) {
+    return value_for(field, place) + filled_in(message[field.name.size + 2..], fields, place)
   }
 
-  if message.starts_with(`{clinic}`) { return place.clinic.bytes + filled_in(message[8..], place) }
-  if message.starts_with(`{address}`) {
-    return place.address.bytes + filled_in(message[9..], place)
-  }
+  [message[0]] + filled_in(message[1..], fields, place)
+}
 
-  [message[0]] + filled_in(message[1..], place)
+// The field whose placeholder the message starts with.
+spec fn opening_field(message: [u8], fields: [Field]) -> Field? {
+  fields.first_where(field => message.starts_with(`{` + field.name.bytes + `}`))
+}
+
+// The neighborhood's own value, or else the usual one.
+pub spec fn value_for(field: Field, place: Neighborhood) -> [u8] {
+  match field.source {
+    :neighborhood => place.name.bytes
+    :clinic => place.clinic.bytes
+    :address => place.address.bytes
+    :own(id) if place.values.has(id) and not place.values[id].is_blank() => place.values[id].bytes
+    :own(_) => field.usual.bytes
+  }
 }
 
 pub spec fn joined(pieces: [Piece], place: Neighborhood) -> [u8] {
@@ -42,14 +54,12 @@ pub spec fn joined(pieces: [Piece], place: Neighborhood) -> [u8] {
 spec fn value_of(piece: Piece, place: Neighborhood) -> [u8] {
   match piece {
     :words(text) | :unknown(text) => text.bytes
-    :field(:neighborhood) => place.name.bytes
-    :field(:clinic) => place.clinic.bytes
-    :field(:address) => place.address.bytes
+    :field(field) => value_for(field, place)
   }
 }
 
-pub fn parse(message: Str) -> List<Piece> {
-  claim every place: Neighborhood { joined(result, place) == filled_in(message, place) }
+pub fn parse(message: Str, fields: [Field]) -> List<Piece> {
+  claim every place: Neighborhood { joined(result, place) == filled_in(message, fields, place) }
 
   stretches = message.split_inclusive('}')
   prove stretches.flat_map(stretch => stretch.bytes) == message
@@ -57,31 +67,33 @@ pub fn parse(message: Str) -> List<Piece> {
   var pieces = List<Piece>()
   for at, stretch in stretches {
     invariant every place: Neighborhood {
-      joined(pieces, place) == filled_in(stretches[..at].flat_map(each => each.bytes), place)
+      joined(pieces, place)
+        == filled_in(stretches[..at].flat_map(each => each.bytes), fields, place)
     }
 
     spec done = stretches[..at].flat_map(each => each.bytes)
     prove every place: Neighborhood {
-      filled_in(done + stretch.bytes, place) == filled_in(done, place) + filled_in(stretch, place)
+      filled_in(done + stretch.bytes, fields, place)
+        == filled_in(done, fields, place) + filled_in(stretch, fields, place)
     } by {
-      fills_apart(done, stretch, place)
+      fills_apart(done, stretch, fields, place)
     }
 
-    pieces.append(parse_stretch(stretch))
+    pieces.append(parse_stretch(stretch, fields))
   }
 
   pieces
 }
 
 // A stretch has at most one closing brace, which ends it.
-fn parse_stretch(stretch: Str) -> List<Piece> {
+fn parse_stretch(stretch: Str, fields: [Field]) -> List<Piece> {
   proved require every i in 0..stretch.size - 1 { stretch[i] != '}' }
-  claim every place: Neighborhood { joined(result, place) == filled_in(stretch, place) }
+  claim every place: Neighborhood { joined(result, place) == filled_in(stretch, fields, place) }
 
   (before, after) = stretch.cut_last('{')
   name = after?.strip_suffix("}") else return [:words(stretch)]
 
-  braced: Piece = if Field.from_name(name) is some(field) {
+  braced: Piece = if fields.first_where(field => field.name == name) is some(field) {
     :field(field)
   } else {
     :unknown("\{{name}}")
@@ -90,11 +102,11 @@ fn parse_stretch(stretch: Str) -> List<Piece> {
   spec tail = "\{{name}}"
   prove stretch == before + tail
   prove every place: Neighborhood {
-    filled_in(stretch, place) == before + value_of(braced, place)
+    filled_in(stretch, fields, place) == before + value_of(braced, place)
   } by {
-    fills_apart(before, tail, place)
-    is_kept(before, place)
-    fills_braces(name, tail, place)
+    fills_apart(before, tail, fields, place)
+    is_kept(before, fields, place)
+    fills_braces(name, tail, fields, place)
   }
 
   if before.is_empty() { [braced] } else { [:words(before), braced] }

@@ -1,16 +1,17 @@
 // Mistakes that would reach people's phones, whatever they cost.
 import unicode
-import ./neighborhood { Field, Neighborhood }
+import ./field { Field }
+import ./neighborhood { Neighborhood }
 import ./protection
 import ./template { Piece }
 import ./tokens { tokenize }
 
-pub fn find(message: Str, places: [Neighborhood]) -> List<Text> {
+pub fn find(pieces: [Piece], places: [Neighborhood]) -> List<Text> {
   var found = List<Text>()
-  for piece in Set.of(template.parse(message)) {
+  for piece in Set.of(pieces) {
     match piece {
       :unknown(text) => found.push("{text} isn't a field, so it would be sent unfilled.")
-      :field(field) => found.append(about_field(field, message, places))
+      :field(field) => found.append(about_field(field, pieces, places))
       :words(_) => {}
     }
   }
@@ -18,21 +19,17 @@ pub fn find(message: Str, places: [Neighborhood]) -> List<Text> {
   found
 }
 
-fn about_field(field: Field, message: Str, places: [Neighborhood]) -> List<Text> {
+fn about_field(field: Field, pieces: [Piece], places: [Neighborhood]) -> List<Text> {
   var found = List<Text>()
-  blank = places.filter(place => place.value(field).is_blank())
+  blank = places.filter(place => field.value(place).is_blank())
   if not blank.is_empty() {
     found.push("{field.placeholder()} is blank for {name_some(blank)}.")
   }
 
   // A link ends at a space, so the rest of the message needn't be filled in for each neighborhood.
-  var runs = List<List<Piece>>()
-  for run in message.words() {
-    if run.contains(field.placeholder()) { runs.push(template.parse(run)) }
-  }
-
+  runs = between_spaces(pieces).filter(run => run.has(:field(field)))
   broken = places.filter(place => {
-    has_space(place.value(field)) and runs.any(run => is_in_link(field, run, place))
+    has_space(field.value(place)) and runs.any(run => is_in_link(field, run, place))
   })
 
   if not broken.is_empty() {
@@ -40,6 +37,27 @@ fn about_field(field: Field, message: Str, places: [Neighborhood]) -> List<Text>
   }
 
   found
+}
+
+const spaces = ascii_set(" \t\n\r\u{c}")
+
+// Cuts the message at each space that's typed. One in a field's name isn't sent, so it doesn't
+// count.
+fn between_spaces(pieces: [Piece]) -> List<List<Piece>> {
+  var runs: List<List<Piece>> = [[]]
+  for piece in pieces {
+    if piece is :field(_) {
+      runs[runs.size - 1].push(piece)
+      continue
+    }
+
+    for at, word in piece.written().split_in(spaces) {
+      if at > 0 { runs.push([]) }
+      runs[runs.size - 1].push(:words(word))
+    }
+  }
+
+  runs
 }
 
 // Fills the field with a word that no message has, to see where that lands.
@@ -51,10 +69,14 @@ fn is_in_link(field: Field, pieces: [Piece], place: Neighborhood) -> Bool {
 }
 
 // Another field may supply the link. One that would only break it stays unfilled, so that the
-// fields after it are warned of too.
+// fields after it are warned of too, and loses its name, which could have a space or a dot.
 fn as_neighbor(piece: Piece, place: Neighborhood) -> Text {
   value = piece.filled(place)
-  if has_space(value) and link_words(value).is_empty() { piece.written() } else { value }
+  if piece is :field(_) and has_space(value) and link_words(value).is_empty() {
+    `{}`
+  } else {
+    value
+  }
 }
 
 // Returns the words and symbols that are in a link.
@@ -78,7 +100,7 @@ fn name_some(places: [Neighborhood]) -> Text {
 pub fn about_repeats(places: [Neighborhood]) -> Text? {
   var groups = Map<List<Text>, List<Text>>()
   for place in places {
-    alike = Field.all.map(field => unicode.name_key(place.value(field)))
+    alike = [place.name, place.clinic, place.address][..].map(value => unicode.name_key(value))
     groups.get_or_insert(alike, []).push(place.name)
   }
 

@@ -1,9 +1,14 @@
+import ./field { Fields }
+
 // Returns the fields whose spaces are said to break a link for this neighborhood.
-fn link_breakers(message: Str, name: Str, clinic: Str, address: Str = "") -> List<Field> {
-  found = find(message, [Neighborhood { id: 0, name, clinic, address, audience: 1 }])
-  Field.all.filter(field => {
-    found.has("A space in {field.placeholder()} breaks the link for {name}.")
-  })
+fn link_breakers(message: Str, name: Str, clinic: Str, address: Str = "") -> List<Text> {
+  fields = Fields().all
+  found = find(template.parse(message, fields), [
+    Neighborhood { id: 0, name, clinic, address, audience: 1 },
+  ])
+  fields
+    .filter(field => found.has("A space in {field.placeholder()} breaks the link for {name}."))
+    .map(field => field.name)
 }
 
 const link_starts: List<Text> = ["vacina.example/", "https://vacina/", "192.0.2.1/", "geo:0,0?q="]
@@ -22,21 +27,21 @@ test "just the spaces that break a link are warned of, wherever the link comes f
   name = if is_name_spaced { "Boa Vista" } else { "Centro" }
   address = if is_address_spaced { "Av. Brasil, 120" } else { "Sé" }
 
-  var broken = List<Field>()
-  if link_starts.has(start) and is_name_spaced { broken.push(:neighborhood) }
-  if link_starts.has(start) and is_address_spaced { broken.push(:address) }
+  var broken = List<Text>()
+  if link_starts.has(start) and is_name_spaced { broken.push("neighborhood") }
+  if link_starts.has(start) and is_address_spaced { broken.push("address") }
   expect link_breakers("Veja {link} hoje", name, start[ends[0]..ends[1]], address) == broken
 }
 
 test "a field may have other words beside its domain" {
   message = `Veja {clinic}/{neighborhood}`
-  expect link_breakers(message, "Boa Vista", "em vacina.example") == [:neighborhood]
+  expect link_breakers(message, "Boa Vista", "em vacina.example") == ["neighborhood"]
   expect link_breakers(message, "Centro", "em vacina.example") == []
   expect link_breakers(message, "Boa Vista", "vacina.example ou UBS") == []
 }
 
 test "a space breaks a link that goes on after it, but not one that has ended" {
-  expect link_breakers(`{neighborhood}.{clinic}`, "Boa Vista", "vacina.example") == [:neighborhood]
+  expect link_breakers(`{neighborhood}.{clinic}`, "Boa Vista", "vacina.example") == ["neighborhood"]
   gap = each(" ", "\n", "\u{a0}", ", ")
   expect link_breakers(`{clinic}` + gap + `{neighborhood}`, "Boa Vista", "vacina.example") == []
 }
@@ -72,3 +77,32 @@ test "rows are repeats just if their name, clinic and address all match" (
 }
 
 expect repeats_in([]) is none
+
+const code = Field { source: :own(0), name: "Código da UBS", usual: "sem código" }
+const room = Field { source: :own(1), name: "Sala 1.º andar" }
+
+fn about_own(message: Str, values: [(Int, Text)]) -> List<Text> {
+  place = Neighborhood {
+    id: 0,
+    name: "Sé",
+    clinic: "",
+    address: "",
+    audience: 1,
+    values: Map.of_pairs(values),
+  }
+
+  find(template.parse(message, [code, room]), [place])
+}
+
+test "warnings go by what's filled in, and never by a field's name" {
+  link = `a.example/{Código da UBS}/{Sala 1.º andar}`
+  (code_breaks, room_breaks) = (
+    `A space in {Código da UBS} breaks the link for Sé.`,
+    `A space in {Sala 1.º andar} breaks the link for Sé.`,
+  )
+  expect about_own(link, [(0, "c1"), (1, "2")]) == []
+  expect about_own(link, [(0, "c1"), (1, "2 B")]) == [room_breaks]
+  expect about_own(link, [(1, "2 B")]) == [code_breaks, room_breaks]
+  expect about_own(link, []) == [code_breaks, `{Sala 1.º andar} is blank for Sé.`]
+  expect about_own(`{Sala 1.º andar}/{Código da UBS}`, [(1, "2 B")]) == []
+}

@@ -3,9 +3,9 @@ import icons { Icon }
 import ../campaign { Campaign }
 import ../drafts
 import ../marks
-import ../neighborhood { Field, Neighborhood }
+import ../field { Field }
+import ../neighborhood { Neighborhood }
 import ../session
-import ../template
 import ../warnings
 import ./marked { Legend, Marked }
 
@@ -13,8 +13,9 @@ import ./marked { Legend, Marked }
 const nowhere = Neighborhood { id: 0, name: "", clinic: "", address: "", audience: 0 }
 
 live highlights = marks.in_editor(
-  template.parse(session.message),
-  session.previewed else Campaign(session.message, [nowhere], session.policy).mailings[0],
+  session.pieces,
+  session.previewed
+    else Campaign(session.message, session.fields, [nowhere], session.policy).mailings[0],
   session.choice,
 )
 
@@ -35,7 +36,7 @@ pub view Composer() {
     <header>
       <h2><label for="message">"Message"</label></h2>
       <div class="row">
-        for field in Field.all {
+        for field in session.fields.all key field.name {
           <button class="small" aria-label="Insert {field.name}" on.click={insert(field)}>
             <Icon name={icons.plus}/>{field.name}
           </button>
@@ -54,7 +55,7 @@ pub view Composer() {
       ></textarea>
     </div>
     <Legend/>
-    for warning in warnings.find(session.message, session.places) {
+    for warning in warnings.find(session.pieces, session.places) {
       <p class="alert warning">{warning}</p>
     }
   </section>

@@ -19,6 +19,7 @@ pub view PlaceForm(place: Neighborhood?, on.close) {
       clinic: @clinic.trim(),
       address: @address.trim(),
       audience: @audience else return,
+      values: place?.values else Map(),
     }
 
     drafts.change(it => it.put_place(entered))
