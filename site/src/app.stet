@@ -15,7 +15,7 @@ const config = site.Config { base: "./", render: :in_browser }
 action start_over() {
   skip if running
 
-  detail = "The sample will replace your message, neighborhoods and rules."
+  detail = "The sample will replace your message, neighborhoods, fields and rules."
   if await dialog.confirm("Start over?", detail, accept: "Start over", is_destructive: true) {
     drafts.change(it => it = sample.vaccination_day())
   }

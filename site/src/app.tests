@@ -175,7 +175,7 @@ test "starting over asks first" {
 test "every tab fits a phone" {
   tab = open_tab("/")
   tab.resize(360, 740)
-  for name in ["Changes", "Neighborhoods", "Rules"] {
+  for name in ["Changes", "Neighborhoods", "Fields", "Rules"] {
     tab.click(name)
     expect not tab.overflows_horizontally(css("html"))
   }

@@ -29,7 +29,8 @@ fn forget_history() {
   @history.clear()
 }
 
-pub fn change(make_change: pure fn(edit Draft)) {
+// A change that fails saves nothing.
+pub fn change<E>(make_change: pure fn(edit Draft) fails E) fails E {
   typing.stop()
   before = copy @saved.value
   @saved.change(it => make_change(edit it))

@@ -1,8 +1,11 @@
 // What a message can have filled in: the three standard fields, and then the writer's own.
 import json { Json }
+import unicode
+import ./headings { key_of, known_headings, message_headings }
 import ./neighborhood { Neighborhood }
 
 pub const max_own_fields = 20
+const max_name_length = 40
 
 // Where a field's values are. One of the writer's own has an id, which outlasts a renaming.
 pub type Source = neighborhood | clinic | address | own(Int)
@@ -56,3 +59,57 @@ pub fn Fields.new() -> Fields { Fields { all: standard, next_id: 0 } }
 
 // The writer's own fields, oldest first.
 pub fn Fields.own(self) -> [Field] { @all[standard.size..] }
+
+// The field that has this name, ignoring case and accents.
+pub fn Fields.named(self, name: Str) -> Field? {
+  @all.first_where(each => key_of(each.name) == key_of(name))
+}
+
+pub data Refusal { reason: Text }
+
+// Returns the name without the spaces round it, unless no field could have it.
+pub fn read_name(typed: Str) -> Name {
+  text = unicode.trim(typed)
+  if text.is_blank() { fail Refusal { reason: "Give the field a name." } }
+  if text.char_count() > max_name_length {
+    fail Refusal { reason: "A name can have up to {max_name_length} characters." }
+  }
+
+  if text.char_list().any(ends_line) { fail Refusal { reason: "A name has to be on one line." } }
+  if known_headings.has(key_of(text)) {
+    fail Refusal { reason: "“{text}” is a heading that import already knows." }
+  }
+
+  if message_headings.has(key_of(text)) {
+    fail Refusal { reason: "“{text}” is one of the export's headings." }
+  }
+
+  Name.of(text) else fail Refusal { reason: "A name can't have braces." }
+}
+
+fn ends_line(char: Char) -> Bool { char is '\n'..='\r' | '\u{85}' | '\u{2028}' | '\u{2029}' }
+
+pub fn Fields.add(edit self, typed_name: Str, usual: Str = "") -> Field {
+  claim if fails { identical(self, old self) } else { @all == old @all + [result] }
+
+  if @own().size == max_own_fields {
+    fail Refusal { reason: "You can have up to {max_own_fields} fields. Remove one first." }
+  }
+
+  name = read_name(typed_name)
+  if @named(name) is some(other) { fail taken_by(other) }
+  added = Field { source: :own(@next_id), name, usual }
+  @next_id += 1
+  @all.push(added)
+  added
+}
+
+fn taken_by(other: Field) -> Refusal {
+  Refusal { reason: "There's already a field called “{other.name}”." }
+}
+
+pub fn Fields.set_usual(edit self, source: Source, usual: Str) {
+  for edit each in @all {
+    if each.source == source { each.usual = usual }
+  }
+}

@@ -1,19 +1,16 @@
 // Reads neighborhoods from a spreadsheet, and writes the finished messages to one.
 import csv
-import text_search
 import unicode
 import ./campaign { Mailing }
+import ./headings {
+  address_headings, audience_headings, clinic_headings, key_of, message_headings, name_headings,
+}
 import ./money { Price }
 import ./neighborhood { Audience, Neighborhood }
 import ./report { Row }
 import ./tokens { Phrase }
 
 pub data Unreadable { reason: Text }
-
-const name_headings: List<Text> = ["neighborhood", "bairro"]
-const clinic_headings: List<Text> = ["clinic", "clinica", "posto", "unidade", "ubs"]
-const address_headings: List<Text> = ["address", "endereco"]
-const audience_headings: List<Text> = ["phones", "audience", "telefones", "celulares", "publico"]
 
 // Takes CSV, or cells that were copied from a spreadsheet. One bad row refuses the whole list,
 // since skipping it would leave a neighborhood untold.
@@ -96,7 +93,7 @@ fn rows_with_spaced_commas(text: Str, rows: [(Int, List<Text>)]) -> Set<Int> {
 
 // Two columns that fit are refused, since the wrong one would give a wrong bill with no sign of it.
 fn find_column(headings: [Text], wanted: [Text]) -> Size? {
-  fitting = headings.filter(heading => wanted.has(text_search.fold(unicode.trim(heading))))
+  fitting = headings.filter(heading => wanted.has(key_of(heading)))
   if fitting is [first, second, ..] {
     fail Unreadable {
       reason: "“{first}” and “{second}” could both be the “{wanted[0]}” column. Rename one of them.",
@@ -133,10 +130,6 @@ fn missing(heading: Str) -> Unreadable {
 fn in_row(number: Int, problem: Str) -> Unreadable {
   Unreadable { reason: "Row {number} {problem}." }
 }
-
-const message_headings: List<Text> = [
-  "neighborhood", "clinic", "address", "phones", "message", "encoding", "segments", "cost",
-]
 
 // This is for a sending service, so a message isn't escaped as it would be for a spreadsheet. That
 // would change both its text and its length.

@@ -66,3 +66,11 @@ pub fn table_rows(tab: BrowserTab) -> List<Text> {
       .join(" | ")
   })
 }
+
+pub fn add_field(tab: BrowserTab, name: Str, usual: Str = "") {
+  tab.click("Fields")
+  tab.click("Add a field")
+  tab.type("Name", name)
+  tab.type("Usual value", usual)
+  tab.click("Save")
+}

@@ -2,12 +2,14 @@ import widgets/tabs
 import ../session
 import ../warnings
 import ./change_list { ChangeList }
+import ./field_list { FieldList }
 import ./places { Places }
 import ./rules { Rules }
 
 table Topic | label: Str {
   changes   | "Changes"
   places    | "Neighborhoods"
+  fields    | "Fields"
   rules     | "Rules"
 }
 
@@ -31,6 +33,7 @@ pub view Details() {
       match @topic {
         :changes => <ChangeList/>
         :places => <Places/>
+        :fields => <FieldList/>
         :rules => <Rules/>
       }
     </tabs.Panel>

@@ -10,16 +10,22 @@ pub view PlaceForm(place: Neighborhood?, on.close) {
   var clinic: Text = place?.clinic else ""
   var address: Text = place?.address else ""
   var audience: Audience? = place?.audience
+  var own_values: Map<Int, Text> = place?.values else Map()
   live title = if place is none { "New neighborhood" } else { "Edit neighborhood" }
 
   fn save() {
+    var values = Map<Int, Text>()
+    for id, text in @own_values {
+      if not text.is_blank() { values[id] = text.trim() }
+    }
+
     entered = Neighborhood {
       id: place?.id else drafts.current.unused_id(),
       name: @name.trim(),
       clinic: @clinic.trim(),
       address: @address.trim(),
       audience: @audience else return,
-      values: place?.values else Map(),
+      values,
     }
 
     drafts.change(it => it.put_place(entered))
@@ -40,6 +46,22 @@ pub view PlaceForm(place: Neighborhood?, on.close) {
       <label>"Clinic" <input value={edit @clinic}/></label>
       <label>"Address" <input value={edit @address}/></label>
       <label>"Phones to text" <input inputmode="numeric" required value={edit @audience}/></label>
+      if not session.fields.own().is_empty() {
+        <fieldset>
+          <legend>"My fields"</legend>
+          for field in session.fields.own() key field.name {
+            :own(id) = field.source else continue
+            <label>
+              {field.name}
+              <input
+                placeholder={field.usual}
+                value={@own_values.get(id) else ""}
+                on.input={@own_values[id] = value}
+              />
+            </label>
+          }
+        </fieldset>
+      }
       <footer>
         if place is some(existing) {
           <button type="button" class="ghost danger" on.click={remove(existing)}>"Remove"</button>

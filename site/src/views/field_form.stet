@@ -1,0 +1,44 @@
+import widgets/dialog
+import ../drafts
+import ../field { Field }
+
+// Edits one of the writer's own fields, or adds one if `field` is none.
+pub view FieldForm(field: Field?, on.close) {
+  var name: Text = field?.name else ""
+  var usual: Text = field?.usual else ""
+  var problem = ""
+  live title = if field is none { "New field" } else { "Edit field" }
+
+  fn save() {
+    (source, typed_name, typed_usual) = (field?.source, copy @name, Text(@usual.trim()))
+    drafts.change(it => {
+      if source is some(edited) {
+        it.fields.set_usual(edited, typed_usual)
+      } else {
+        _ = it.fields.add(typed_name, usual: typed_usual)
+      }
+    }) catch e {
+      @problem = e.reason
+      return
+    }
+
+    on.close()
+  }
+
+  <dialog.AlertDialog aria-label={@title} on.close={on.close()}>
+    <form on.submit={save()} on.input={@problem = ""}>
+      <h2>{@title}</h2>
+      <label>"Name" <input lang="pt-BR" readonly={field is not none} value={edit @name}/></label>
+      <label>
+        "Usual value"
+        <input aria-label="Usual value" lang="pt-BR" value={edit @usual}/>
+        <small>"If you give one, it's filled in wherever a neighborhood's own is blank."</small>
+      </label>
+      if not @problem.is_empty() { <p class="danger" role="alert">{@problem}</p> }
+      <footer>
+        <button type="button" on.click={on.close()}>"Cancel"</button>
+        <button class="primary">"Save"</button>
+      </footer>
+    </form>
+  </dialog.AlertDialog>
+}

@@ -1,0 +1,2 @@
+header { display: flex; flex-wrap: wrap; align-items: center; justify-content: space-between; gap: 0.5rem 1rem }
+span { overflow-wrap: anywhere }

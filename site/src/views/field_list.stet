@@ -1,0 +1,58 @@
+// Every field that a message can have filled in.
+import fields
+import icons { Icon }
+import extra/data_table { column }
+import ../field { Field }
+import ../session
+import ./field_form { FieldForm }
+
+type Form = closed | adding | editing(Field)
+
+// `position` is the field's place in the draft's list.
+data Line { position: Size, name: Text, usual: Text }
+Line is fields.Fields
+
+pub view FieldList() {
+  var open_form = Form.closed
+  live lines = List.filled_by(session.fields.all.size, position => {
+    field = session.fields.all[position]
+    Line { position, name: field.name, usual: field.usual }
+  })
+
+  live columns = [
+    column("name", "Field", cell_class: "wrap"),
+    column("usual", "Usual value", cell_class: "wrap"),
+    data_table.actions_column("Edit"),
+  ]
+  live table = data_table.table(@lines, line => line.name, @columns)
+
+  <header>
+    <p class="muted">
+      "Enter a field's values in each neighborhood's form, or import them as a column."
+    </p>
+    <button on.click={@open_form = :adding}><Icon name={icons.plus}/>"Add a field"</button>
+  </header>
+  <data_table.Table table={@table} label="Fields">
+    view cell(line, shown) {
+      field = session.fields.all.get(line.position) else return
+      match shown {
+        "name" => <span lang="pt-BR">{field.placeholder()}</span>
+        "usual" => <span lang="pt-BR">{field.usual}</span>
+        else => if field.source is :own(_) {
+          <button
+            class="ghost icon small"
+            aria-label="Edit {field.placeholder()}"
+            on.click={@open_form = :editing(field)}
+          >
+            <Icon name={icons.pencil}/>
+          </button>
+        }
+      }
+    }
+  </data_table.Table>
+  match @open_form {
+    :closed => {}
+    :adding => <FieldForm key="new" field={none} on.close={@open_form = :closed}/>
+    :editing(field) => <FieldForm key={field.name} field={field} on.close={@open_form = :closed}/>
+  }
+}
