@@ -1,9 +1,10 @@
 // All that the writer has entered. It's saved as one value, and the rest is worked out from it.
 import json { Json }
 import ./changes { Change, Policy, are_distinct }
-import ./field { Fields }
+import ./field { Fields, Refusal, Source }
 import ./money { Price }
 import ./neighborhood { Neighborhood }
+import ./template { filled_in }
 
 // `accepted` has the changes that are on. One stays there while its word is missing, so that
 // retyping the word doesn't turn it off.
@@ -68,4 +69,40 @@ pub fn Draft.put_place(edit self, place: Neighborhood) {
   } else {
     @places.push(place)
   }
+}
+
+// Rewrites the field's placeholders too.
+pub fn Draft.rename_field(edit self, source: Source, typed_name: Str) {
+  claim if fails { identical(self, old self) }
+  claim identical(self, Draft { ..old self, message: @message, fields: @fields })
+
+  // Nobody's text changes, whatever their values are.
+  claim every place: Neighborhood {
+    filled_in(@message, @fields.all, place) == filled_in(old @message, old @fields.all, place)
+  }
+
+  var fields = copy @fields
+  name = fields.rename(source, typed_name)
+  pieces = template.renamed(template.parse(@message, @fields.all), source, name)
+  message = pieces.map(piece => piece.written()).join("")
+  if template.parse(message, fields.all) != pieces {
+    fail Refusal {
+      reason: "The message already has \{{name}}, and filling that in would change what's sent. Take it out first.",
+    }
+  }
+
+  (@message, @fields) = (message, fields)
+}
+
+// Its values go with it.
+pub fn Draft.remove_field(edit self, source: Source) {
+  claim if fails { identical(self, old self) }
+  claim identical(self, Draft { ..old self, places: @places, fields: @fields })
+
+  if template.uses(template.parse(@message, @fields.all), source) {
+    fail Refusal { reason: "The message uses this field. Take it out of the message first." }
+  }
+
+  @fields.remove(source)
+  for edit place in @places { place.values.retain((id, _) => source != :own(id)) }
 }

@@ -104,6 +104,48 @@ pub fn Fields.add(edit self, typed_name: Str, usual: Str = "") -> Field {
   added
 }
 
+// Returns the name as it's kept. The field may take its own in another spelling.
+pub fn Fields.rename(edit self, source: Source, typed_name: Str) -> Name {
+  claim if fails {
+    identical(self, old self)
+  } else {
+    @all == (old @all).map(each => if each.source == source {
+      Field { ..each, name: result }
+    } else {
+      each
+    })
+  }
+
+  at = @position_of_own(source)
+  name = read_name(typed_name)
+  if @all.first_where(each => each.source != source and key_of(each.name) == key_of(name))
+      is some(other) {
+    fail taken_by(other)
+  }
+
+  @all[at].name = name
+  name
+}
+
+pub fn Fields.remove(edit self, source: Source) {
+  claim if fails {
+    identical(self, old self)
+  } else {
+    every each: Field {
+      @all.has(each) == ((old @all).has(each) and each.source != source)
+    }
+  }
+
+  @all.remove(@position_of_own(source))
+}
+
+// Another tab may have removed the field while its form was open.
+fn Fields.position_of_own(self, source: Source) -> Size {
+  at = @own().find_where(each => each.source == source)
+    else fail Refusal { reason: "That field has been removed." }
+  standard.size + at
+}
+
 fn taken_by(other: Field) -> Refusal {
   Refusal { reason: "There's already a field called “{other.name}”." }
 }

@@ -1,5 +1,5 @@
 // A message as the writer types it, with placeholders such as {clinic}.
-import ./field { Field }
+import ./field { Field, Name, Source }
 import ./neighborhood { Neighborhood }
 
 part proofs/template
@@ -116,4 +116,18 @@ pub fn fill(pieces: [Piece], place: Neighborhood) -> Text {
   claim result == joined(pieces, place)
 
   pieces.map(piece => piece.filled(place)).join("")
+}
+
+pub fn uses(pieces: [Piece], source: Source) -> Bool {
+  pieces.any(piece => piece is :field(field) and field.source == source)
+}
+
+// Gives one field's placeholders another name.
+pub fn renamed(pieces: [Piece], source: Source, name: Name) -> List<Piece> {
+  claim every place: Neighborhood { joined(result, place) == joined(pieces, place) }
+
+  pieces.map(piece => match piece {
+    :field(field) if field.source == source => Piece.field(Field { ..field, name })
+    else => piece
+  })
 }

@@ -74,3 +74,8 @@ pub fn add_field(tab: BrowserTab, name: Str, usual: Str = "") {
   tab.type("Usual value", usual)
   tab.click("Save")
 }
+
+pub fn sent_texts(tab: BrowserTab) -> List<Text> {
+  tab.click("Neighborhoods")
+  tab.texts(css(".sent p"))
+}

@@ -1,4 +1,5 @@
 import widgets/dialog
+import widgets/toasts
 import ../drafts
 import ../field { Field }
 
@@ -13,6 +14,7 @@ pub view FieldForm(field: Field?, on.close) {
     (source, typed_name, typed_usual) = (field?.source, copy @name, Text(@usual.trim()))
     drafts.change(it => {
       if source is some(edited) {
+        it.rename_field(edited, typed_name)
         it.fields.set_usual(edited, typed_usual)
       } else {
         _ = it.fields.add(typed_name, usual: typed_usual)
@@ -25,10 +27,20 @@ pub view FieldForm(field: Field?, on.close) {
     on.close()
   }
 
+  fn remove(removed: Field) {
+    drafts.change(it => it.remove_field(removed.source)) catch e {
+      @problem = e.reason
+      return
+    }
+
+    toasts.show("{removed.name} was removed. Undo brings it back.")
+    on.close()
+  }
+
   <dialog.AlertDialog aria-label={@title} on.close={on.close()}>
     <form on.submit={save()} on.input={@problem = ""}>
       <h2>{@title}</h2>
-      <label>"Name" <input lang="pt-BR" readonly={field is not none} value={edit @name}/></label>
+      <label>"Name" <input lang="pt-BR" value={edit @name}/></label>
       <label>
         "Usual value"
         <input aria-label="Usual value" lang="pt-BR" value={edit @usual}/>
@@ -36,6 +48,9 @@ pub view FieldForm(field: Field?, on.close) {
       </label>
       if not @problem.is_empty() { <p class="danger" role="alert">{@problem}</p> }
       <footer>
+        if field is some(existing) {
+          <button type="button" class="ghost danger" on.click={remove(existing)}>"Remove"</button>
+        }
         <button type="button" on.click={on.close()}>"Cancel"</button>
         <button class="primary">"Save"</button>
       </footer>

@@ -1,12 +1,8 @@
-import test_tabs { BrowserTab, css, role }
-import ../visits { add_field, open_with, saved, table_rows, total, town }
+import test_tabs { BrowserTab, css, open_tab, role }
+import ../fixtures { dated, dated_texts }
+import ../visits { add_field, open_with, saved, sent_texts, table_rows, total, town }
 
 with test_tabs
-
-fn texts(tab: BrowserTab) -> List<Text> {
-  tab.click("Neighborhoods")
-  tab.texts(css(".sent p"))
-}
 
 test "a new field has a button, and is filled in from each neighborhood's form or its usual value" {
   tab = open_with(town())
@@ -22,13 +18,13 @@ test "a new field has a button, and is filled in from each neighborhood's form o
   tab.type("Dia útil", " {"x".repeat(156)} ")
   tab.click("Save")
   tab.reload()
-  expect texts(tab) == ["Dia: sexta", "Dia: {"x".repeat(156)}", "Dia: sexta"]
+  expect sent_texts(tab) == ["Dia: sexta", "Dia: {"x".repeat(156)}", "Dia: sexta"]
   expect total(tab) == "R$ 143.00"
   tab.click("Edit Lago")
   expect tab.value("Dia útil") == "x".repeat(156)
   tab.type("Dia útil", " ")
   tab.click("Save")
-  expect texts(tab) == ["Dia: sexta", "Dia: sexta", "Dia: sexta"]
+  expect sent_texts(tab) == ["Dia: sexta", "Dia: sexta", "Dia: sexta"]
 }
 
 test "a blank field is warned of until it has a usual value, and each edit is one step of Undo" {
@@ -51,4 +47,79 @@ test "a new field's name is refused with the reason, and nothing changes" {
   add_field(tab, "Posto", "UBS")
   expect tab.texts(role(:alert)) == ["“Posto” is a heading that import already knows."]
   expect saved(tab) == town() and tab.is_disabled("Undo")
+}
+
+fn open_field(tab: BrowserTab, name: Str) {
+  tab.click("Fields")
+  tab.click("Edit \{{name}}")
+}
+
+test "renaming rewrites the message, changes no text, and is one step of Undo" {
+  tab = open_with(dated())
+  open_field(tab, "Data")
+  tab.type("Name", "Dia da vacina")
+  tab.type("Usual value", "hoje")
+  tab.click("Save")
+  expect tab.value("Message")
+    == `Vacina em {neighborhood}: {Dia da vacina}, das {Horário}. Leve documento com foto.`
+  expect sent_texts(tab) == dated_texts and total(tab) == "R$ 320.00"
+  tab.click("Undo")
+  expect saved(tab) == dated() and tab.is_disabled("Undo")
+}
+
+test "a refused renaming or removal says why, and changes nothing" {
+  var draft = dated()
+  draft.message += ` {Dia}`
+  tab = open_with(draft)
+  open_field(tab, "Data")
+  tab.type("Usual value", "hoje")
+  refusals = [
+    ("horario", "There's already a field called “Horário”."),
+    ("Cost", "“Cost” is one of the export's headings."),
+    ("endereço", "“endereço” is a heading that import already knows."),
+    (`a{b`, "A name can't have braces."),
+    (
+      "Dia",
+      `The message already has {Dia}, and filling that in would change what's sent. Take it out first.`,
+    ),
+  ]
+  for (name, reason) in refusals {
+    tab.type("Name", name)
+    tab.click("Save")
+    expect tab.texts(role(:alert)) == [reason]
+  }
+
+  tab.click("Remove")
+  expect tab.texts(role(:alert))
+    == ["The message uses this field. Take it out of the message first."]
+  expect saved(tab) == draft and tab.is_disabled("Undo")
+}
+
+test "a field that's not in the message is removed with its values, and Undo brings both back" {
+  tab = open_with(dated())
+  tab.type("Message", `das {Horário}`)
+  before = saved(tab)
+  open_field(tab, "Data")
+  tab.click("Remove")
+  expect not tab.is_visible("Insert Data") and tab.is_visible("Insert Horário")
+  expect sent_texts(tab) == ["das 8h às 17h", "das 9h às 13h"]
+  expect saved(tab).places.map(place => place.values.values()) == [[], ["9h às 13h"]]
+  tab.click("Undo")
+  expect saved(tab) == before
+}
+
+test "forms that are open while another tab replaces a field don't reach the new one" {
+  first = open_with(dated())
+  first.type("Message", `({Sala})`)
+  (second, third) = (open_tab("/"), open_tab("/"))
+  open_field(second, "Horário")
+  third.click("Neighborhoods")
+  third.click("Edit Lapa")
+  open_field(first, "Horário")
+  first.click("Remove")
+  add_field(first, "Sala")
+  second.click("Save")
+  third.click("Save")
+  expect second.texts(role(:alert)) == ["That field has been removed."]
+  expect sent_texts(first) == ["()", "()"]
 }

@@ -1,0 +1,44 @@
+import ./campaign { Campaign }
+import ./fixtures { dated }
+
+fn texts(draft: Draft) -> List<Text> {
+  Campaign(draft.message, draft.fields, draft.places, draft.policy).mailings
+    .map(mailing => mailing.version.written)
+}
+
+const scraps: List<Text> = [`{Data}`, `{Horário}`, `{Dia}`, `{data}`, `{`, `}`, "Data", "Dia", " "]
+
+fn with_message(picks: [u8]) -> Draft {
+  Draft { ..dated(), message: picks.map(pick => scraps[Int(pick) % scraps.size]).join("") }
+}
+
+test "renaming changes no text, and is refused only if the message has the new placeholder" (
+  picks: List<u8>,
+) {
+  before = with_message(picks)
+  name = each("Dia", "data", "Data")
+  clashes = name != "Data" and before.message.contains("\{{name}}")
+  var draft = copy before
+  draft.rename_field(:own(0), name) catch _ {
+    expect clashes and draft == before
+    return
+  }
+
+  expect not clashes and texts(draft) == texts(before)
+  expect draft.message == before.message.replace(`{Data}`, "\{{name}}")
+  expect draft.fields.own().map(field => field.name) == [name, "Horário"]
+}
+
+test "removing changes no text, and is refused only if the message has the placeholder" (
+  picks: List<u8>,
+) {
+  before = with_message(picks)
+  var draft = copy before
+  draft.remove_field(:own(0)) catch _ {
+    expect before.message.contains(`{Data}`) and draft == before
+    return
+  }
+
+  expect not before.message.contains(`{Data}`) and texts(draft) == texts(before)
+  expect draft.fields.own() == before.fields.own()[1..]
+}
