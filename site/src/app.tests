@@ -6,7 +6,7 @@ import ./campaign { Campaign }
 import ./fixtures { padded }
 import ./model
 import ./money { Price, Reais }
-import ./visits { open_with, saved, total, town }
+import ./visits { export_file, open_with, saved, total, town }
 
 with test_tabs
 
@@ -107,10 +107,7 @@ test "the export has each message as it was counted" {
 
 // Returns the message, encoding and segments that are exported for each neighborhood.
 fn exported(tab: BrowserTab) -> List<List<Text>> {
-  wait(200ms)
-  earlier = tab.downloads().size
-  tab.click("Export messages")
-  csv.rows(tab.downloads()[earlier].text(), ',')[1..].map(cells => [cells[4], cells[5], cells[6]])
+  csv.rows(export_file(tab), ',')[1..].map(cells => [cells[4], cells[5], cells[6]])
 }
 
 test "the sample's suggestion leaves alone the two neighborhoods where it saves nothing" {

@@ -52,7 +52,12 @@ pub fn Campaign.new(
     }
 
     spec earlier = numbering.changes
-    filled = Version(template.fill(pieces, place), finder, edit numbering)
+    filled = Version(
+      template.fill(pieces, place),
+      template.protected_bytes(pieces, place),
+      finder,
+      edit numbering,
+    )
     prove every mailing in mailings {
       mailing.version.is_of(
         template.filled_in(message, fields.all, mailing.place),

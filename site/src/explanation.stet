@@ -37,13 +37,15 @@ pub fn of(sent: [Mark], split: Split) -> List<Text> {
 
 fn alphabet_reasons(sent: [Mark]) -> List<Text> {
   costly = sent.filter(mark => mark.tone == :costly)
-  locked = costly.filter(mark => mark.lock != :free)
+  locked = costly.filter(mark => mark.lock is :link | :protected)
+  in_field = costly.filter(mark => mark.is_in_field)
   var reasons = List<Text>()
   if not costly.is_empty() { reasons.push("It needs Unicode for {names(costly)}.") }
   if not locked.is_empty() {
     reasons.push("A link or a protected word keeps {names(locked)}.")
   }
 
+  if not in_field.is_empty() { reasons.push("A protected field keeps {names(in_field)}.") }
   reasons
 }
 

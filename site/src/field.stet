@@ -14,7 +14,7 @@ pub Source is Json
 // With no braces in a name, no two placeholders can overlap.
 pub type Name = Text where not it.has('{') and not it.has('}')
 
-pub data Field { source: Source, name: Name, usual: Text = "" }
+pub data Field { source: Source, name: Name, usual: Text = "", is_protected: Bool = false }
 pub Field is Json
 
 pub fn Field.placeholder(self) -> Text { "\{{@name}}" }
@@ -153,5 +153,17 @@ fn taken_by(other: Field) -> Refusal {
 pub fn Fields.set_usual(edit self, source: Source, usual: Str) {
   for edit each in @all {
     if each.source == source { each.usual = usual }
+  }
+}
+
+pub fn Fields.set_protected(edit self, source: Source, is_protected: Bool) {
+  claim @all == (old @all).map(each => if each.source == source {
+    Field { ..each, is_protected }
+  } else {
+    each
+  })
+
+  for edit each in @all {
+    if each.source == source { each.is_protected = is_protected }
   }
 }

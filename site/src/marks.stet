@@ -7,7 +7,8 @@ import ./version { Version }
 
 pub type Tone = ordinary | costly | extended | changed | field | unknown
 
-pub data Mark { char: Char, tone: Tone, lock: Lock = :free }
+// A character may be in a protected field as well as in a link or a protected word.
+pub data Mark { char: Char, tone: Tone, lock: Lock = :free, is_in_field: Bool = false }
 
 // Neighboring characters that are highlighted alike.
 pub data Run { text: Text, tone: Tone, lock: Lock }
@@ -39,7 +40,7 @@ pub fn as_sent(version: Version, choice: [Bool]) -> List<Mark> {
 
       own_tone = tone_of(char, encoding)
       tone: Tone = if is_changed and own_tone == :ordinary { :changed } else { own_tone }
-      marks.push(Mark { char, tone, lock: version.locks[i] })
+      marks.push(Mark { char, tone, lock: version.locks[i], is_in_field: version.in_field[i] })
     }
   }
 
@@ -73,7 +74,10 @@ pub fn in_editor(pieces: [Piece], mailing: Mailing, choice: [Bool]) -> List<Mark
     chars = piece.written().char_list()
     match piece {
       :words(_) => marks.extend(filled[at..end])
-      :field(_) => marks.append(chars.map(char => Mark { char, tone: :field }))
+      :field(field) => {
+        lock: Lock = if field.is_protected { :field } else { :free }
+        marks.append(chars.map(char => Mark { char, tone: :field, lock }))
+      }
       :unknown(_) => marks.append(chars.map(char => Mark { char, tone: :unknown }))
     }
 

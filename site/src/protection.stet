@@ -1,15 +1,18 @@
-// Finds the tokens that no change may touch: those of links and of protected words.
-import ./tokens { Phrase, Token }
+// Finds the tokens that no change may touch: those of links, protected words and protected fields.
+import ./tokens { Phrase, Token, spelled }
 
-pub type Lock = free | link | protected
+// A token has the first lock that fits it.
+pub type Lock = free | link | protected | field
 
-// Returns a lock for each token.
-pub fn find_locks(tokens: [Token], protected: [Phrase]) -> List<Lock> {
+// Returns a lock for each token. `in_field` says which are part of a protected field's value.
+pub fn find_locks(tokens: [Token], protected: [Phrase], in_field: [Bool]) -> List<Lock> {
+  require in_field.size == tokens.size
   claim result.size == tokens.size
   claim every phrase in protected { covers(result, tokens, phrase) }
   claim every i in 0..tokens.size { (result[i] == :link) == is_in_link(tokens, i) }
 
   // Nothing else is locked, since that would hide a saving.
+  claim are_fields_locked(result, in_field)
   claim every i in 0..tokens.size {
     if result[i] == :protected {
       any phrase in protected { is_in_phrase(tokens, i, phrase) }
@@ -18,11 +21,41 @@ pub fn find_locks(tokens: [Token], protected: [Phrase]) -> List<Lock> {
 
   var locks = link_locks(tokens)
   for phrase in protected { lock_phrase(edit locks, tokens, phrase) }
+  for i, is_in_field in in_field {
+    if is_in_field and locks[i] == :free { locks[i] = :field }
+  }
 
   locks
 }
 
-// Whether just the links and the protected words are locked.
+pub spec fn are_fields_locked(locks: [Lock], in_field: [Bool]) -> Bool {
+  locks.size == in_field.size and every i in 0..locks.size {
+    if in_field[i] { locks[i] != :free } else { locks[i] != :field }
+  }
+}
+
+// Returns whether each token has any of the bytes that are flagged. A change replaces whole tokens,
+// so a word that's only partly from a protected field has to stay too.
+pub fn touching(tokens: [Token], flags: [Bool]) -> List<Bool> {
+  claim result.size == tokens.size
+  claim every i in 0..tokens.size { result[i] == touches(tokens, i, flags) }
+
+  var found = List<Bool>(), start = 0
+  for token in tokens {
+    end = start + token.text.size
+    found.push(flags[start..end].has(true))
+    start = end
+  }
+
+  found
+}
+
+pub spec fn touches(tokens: [Token], i: Int, flags: [Bool]) -> Bool {
+  0 <= i < tokens.size
+    and any at in spelled(tokens[..i]).size..spelled(tokens[..i + 1]).size { flags.get(at) == true }
+}
+
+// Whether just the links and the protected words are locked as such.
 pub spec fn are_locks_for(locks: [Lock], tokens: [Token], protected: [Text]) -> Bool {
   locks.size == tokens.size
     and (every words in protected { covers(locks, tokens, Phrase(words)) })

@@ -3,6 +3,7 @@ import ./advice { Advice }
 import ./campaign { Campaign, Mailing }
 import ./changes { Change }
 import ./drafts
+import ./field { Source }
 import ./money { Price }
 import ./report
 import ./template
@@ -46,6 +47,10 @@ pub fn choose(wanted: Choice) {
 pub fn switch(change: Change, is_on: Bool) { drafts.change(it => it.switch(change, is_on)) }
 
 pub fn protect(words: Str) { drafts.change(it => it.policy.protected.push(words)) }
+
+pub fn protect_field(source: Source, is_protected: Bool) {
+  drafts.change(it => it.fields.set_protected(source, is_protected))
+}
 
 pub fn turn_off_all() { drafts.change(it => it.accepted.clear()) }
 

@@ -31,6 +31,19 @@ pub spec fn filled_in(message: [u8], fields: [Field], place: Neighborhood) -> [u
   [message[0]] + filled_in(message[1..], fields, place)
 }
 
+// Whether each byte of the filled-in message is part of a protected field's value.
+pub spec fn protected_in(message: [u8], fields: [Field], place: Neighborhood) -> [Bool] {
+  decreases message.size
+
+  if message.is_empty() { return [] }
+  if opening_field(message, fields) is some(field) {
+    return value_for(field, place).map(_ => field.is_protected)
+      + protected_in(message[field.name.size + 2..], fields, place)
+  }
+
+  [false] + protected_in(message[1..], fields, place)
+}
+
 // The field whose placeholder the message starts with.
 spec fn opening_field(message: [u8], fields: [Field]) -> Field? {
   fields.first_where(field => message.starts_with(`{` + field.name.bytes + `}`))
@@ -116,6 +129,16 @@ pub fn fill(pieces: [Piece], place: Neighborhood) -> Text {
   claim result == joined(pieces, place)
 
   pieces.map(piece => piece.filled(place)).join("")
+}
+
+// Returns whether each byte of what `fill` gives is part of a protected field's value.
+pub fn protected_bytes(pieces: [Piece], place: Neighborhood) -> List<Bool> {
+  var flags = List<Bool>()
+  for piece in pieces {
+    flags.grow_by(piece.filled(place).size, piece is :field(field) and field.is_protected)
+  }
+
+  flags
 }
 
 pub fn uses(pieces: [Piece], source: Source) -> Bool {

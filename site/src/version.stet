@@ -23,13 +23,14 @@ fn Edit.is_on(self, choice: [Bool]) -> Bool {
 pub type Version {
   pub readonly tokens: List<Token>,
   pub readonly locks: List<Lock>,
+  pub readonly in_field: List<Bool>,  // Whether each token has part of a protected field's value.
   pub readonly edits: List<Edit>,
   pub readonly written: Text,
   pub readonly written_count: Int,
 }
-  claim @locks.size == @tokens.size
+  claim @locks.size == @tokens.size and protection.are_fields_locked(@locks, @in_field)
   claim @written == spelled(@tokens) and @written_count == segments_in(@written)
-  // No edit reaches into a link or a protected word.
+  // No edit reaches into a link, a protected word or a protected field.
   claim every each in @edits { is_free(@locks, each.start, each.end) }
   claim is_in_order(@edits)
 
@@ -55,6 +56,11 @@ pub spec fn Version.is_of(self, text: [u8], policy: Policy, changes: [Change]) -
     and protection.are_locks_for(@locks, @tokens, policy.protected)
     and are_approved(@edits, @tokens, policy, changes)
     and has_every_change(self, policy, changes)
+}
+
+// Whether the tokens that count as a protected field's are just those that have a flagged byte.
+pub spec fn Version.protects(self, flags: [Bool]) -> Bool {
+  every i in 0..@tokens.size { @in_field[i] == protection.touches(@tokens, i, flags) }
 }
 
 // Each edit is one that the policy allows in that place, and writes what its change says.
@@ -86,13 +92,20 @@ spec fn has_edit(edits: [Edit], changes: [Change], change: Change, start: Size, 
   }
 }
 
+// `protected_bytes` says whether each byte of the text is part of a protected field's value.
 // `numbering` is shared by a campaign's versions, and gains each change that's first seen here.
-pub fn Version.new(text: Str, finder: Finder, edit numbering: Numbering) -> Version {
-  claim result.is_of(text, finder.policy, numbering.changes)
+pub fn Version.new(
+  text: Str,
+  protected_bytes: [Bool],
+  finder: Finder,
+  edit numbering: Numbering,
+) -> Version {
+  claim result.is_of(text, finder.policy, numbering.changes) and result.protects(protected_bytes)
   claim (old numbering.changes).is_prefix_of(numbering.changes)
 
   found = tokenize(text)
-  locks = protection.find_locks(found, finder.protected)
+  in_field = protection.touching(found, protected_bytes)
+  locks = protection.find_locks(found, finder.protected, in_field)
   var edits = List<Edit>()
   matches = finder.matches(found)
   for at, place in matches {
@@ -109,7 +122,14 @@ pub fn Version.new(text: Str, finder: Finder, edit numbering: Numbering) -> Vers
     edits.push(Edit { change, start: place.start, end: place.end, text: place.text })
   }
 
-  Version { tokens: found, locks, edits, written: text, written_count: count_segments(text) }
+  Version {
+    tokens: found,
+    locks,
+    in_field,
+    edits,
+    written: text,
+    written_count: count_segments(text),
+  }
 }
 
 // Returns what each token is reworded to. An edit's text goes in its first token, and leaves its
@@ -117,7 +137,7 @@ pub fn Version.new(text: Str, finder: Finder, edit numbering: Numbering) -> Vers
 fn Version.rewording(self, choice: [Bool]) -> List<Text> {
   claim result.size == @tokens.size
 
-  // Links and protected words stay exactly as they were written.
+  // Links, protected words and protected fields stay exactly as they were written.
   claim every i in 0..@tokens.size {
     if @locks[i] != :free { result[i] == @tokens[i].text }
   }

@@ -11,11 +11,17 @@ const abbreviations: List<Abbreviation> = [
   Abbreviation { long: "c/", short: "c" },
 ]
 
+fn no_fields(text: Str) -> List<Bool> { List.filled(text.size, false) }
+
 // Returns the text with every change made, but for those from `except`.
 fn changed(text: Str, protected: List<Text> = [], except: Str = "") -> Text {
   var numbering = Numbering()
-  version =
-    Version(text, Finder(Policy { abbreviations, accents: Accent.all, protected }), edit numbering)
+  version = Version(
+    text,
+    no_fields(text),
+    Finder(Policy { abbreviations, accents: Accent.all, protected }),
+    edit numbering,
+  )
   version.reworded_text(numbering.changes.map(change => change.from != except))
 }
 
@@ -56,7 +62,8 @@ test "a stray accent at the edge of a phrase doesn't lose its protection, or rea
   expect changed("veja\u{a0}\u{301}https://ação/") == "veja\u{a0}\u{301}https://ação/"
   policy = Policy { abbreviations: [Abbreviation { long: "Rua \u{301}", short: "R." }] }
   var numbering = Numbering()
-  expect Version("Rua (a.example)", Finder(policy), edit numbering).reworded_text([true])
+  text = "Rua (a.example)"
+  expect Version(text, no_fields(text), Finder(policy), edit numbering).reworded_text([true])
     == "R. (a.example)"
 }
 
@@ -163,4 +170,26 @@ test "a protected name is sent as it's written, however it and its rule were typ
 test "a link is sent as it's written, whatever invisible characters it has" (seed: u16) {
   link = retyped(each("saúde.example/ação", "app://saúde", "192.0.2.1/sábado"), seed)
   expect changed("Vá: {link} já") == "Va: {link} ja"
+}
+
+test "a protected field's value is sent in its place as it was typed, whatever touches it" (
+  before: [u8; 2],
+  value: [u8; 2],
+  after: [u8; 2],
+) {
+  (opening, kept, closing) = (scrap_text(before), scrap_text(value), scrap_text(after))
+  flags = no_fields(opening) + List.filled(kept.size, true) + no_fields(closing)
+  var numbering = Numbering()
+  finder = Finder(Policy { abbreviations, accents: Accent.all })
+  version = Version(opening + kept + closing, flags, finder, edit numbering)
+  words = version.rewording(numbering.changes.map(_ => true))
+  var at = 0
+  for i, token in version.tokens {
+    is_touched = at < opening.size + kept.size and opening.size < at + token.text.size
+    expect version.in_field[i] == is_touched
+    if is_touched { expect words[i] == token.text }
+    at += token.text.size
+  }
+
+  expect words.join("").contains(kept)
 }

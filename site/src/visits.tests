@@ -1,6 +1,6 @@
 // What the page tests share.
 import json
-import test_tabs { BrowserTab, css, open_tab }
+import test_tabs { BrowserTab, css, open_tab, wait }
 import ./accents { Accent }
 import ./changes { Abbreviation, Policy }
 import ./draft { Draft }
@@ -78,4 +78,11 @@ pub fn add_field(tab: BrowserTab, name: Str, usual: Str = "") {
 pub fn sent_texts(tab: BrowserTab) -> List<Text> {
   tab.click("Neighborhoods")
   tab.texts(css(".sent p"))
+}
+
+pub fn export_file(tab: BrowserTab) -> Text {
+  wait(200ms)
+  earlier = tab.downloads().size
+  tab.click("Export messages")
+  tab.downloads()[earlier].text()
 }

@@ -9,26 +9,28 @@ import ./field_form { FieldForm }
 type Form = closed | adding | editing(Field)
 
 // `position` is the field's place in the draft's list.
-data Line { position: Size, name: Text, usual: Text }
+data Line { position: Size, name: Text, usual: Text, is_protected: Bool }
 Line is fields.Fields
 
 pub view FieldList() {
   var open_form = Form.closed
   live lines = List.filled_by(session.fields.all.size, position => {
     field = session.fields.all[position]
-    Line { position, name: field.name, usual: field.usual }
+    Line { position, name: field.name, usual: field.usual, is_protected: field.is_protected }
   })
 
   live columns = [
     column("name", "Field", cell_class: "wrap"),
     column("usual", "Usual value", cell_class: "wrap"),
+    column("is_protected", "Protected"),
     data_table.actions_column("Edit"),
   ]
   live table = data_table.table(@lines, line => line.name, @columns)
 
   <header>
     <p class="muted">
-      "Enter a field's values in each neighborhood's form, or import them as a column."
+      "Enter a field's values in each neighborhood's form, or import them as a column. "
+      "A protected field's values are never changed."
     </p>
     <button on.click={@open_form = :adding}><Icon name={icons.plus}/>"Add a field"</button>
   </header>
@@ -38,6 +40,13 @@ pub view FieldList() {
       match shown {
         "name" => <span lang="pt-BR">{field.placeholder()}</span>
         "usual" => <span lang="pt-BR">{field.usual}</span>
+        "is_protected" => <input
+          type="checkbox"
+          role="switch"
+          aria-label="Protect {field.placeholder()}"
+          checked={field.is_protected}
+          on.change={session.protect_field(field.source, checked)}
+        />
         else => if field.source is :own(_) {
           <button
             class="ghost icon small"

@@ -12,6 +12,8 @@ pub view Legend() {
     <li><span class="tone-costly">"ã"</span>" forces Unicode"</li>
     <li><span class="tone-extended">"€"</span>" counts twice"</li>
     <li><span class="tone-changed">"Av."</span>" changed when sent"</li>
-    <li><span class="lock-protected">"SUS"</span>" link or protected word, never changed"</li>
+    <li>
+      <span class="lock-protected">"SUS"</span>" link, or protected word or field, never changed"
+    </li>
   </ul>
 }
