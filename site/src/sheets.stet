@@ -2,12 +2,14 @@
 import csv
 import unicode
 import ./campaign { Mailing }
+import ./field { Field, Fields, max_own_fields }
 import ./headings {
   address_headings, audience_headings, clinic_headings, key_of, message_headings, name_headings,
 }
 import ./money { Price }
 import ./neighborhood { Audience, Neighborhood }
 import ./report { Row }
+import ./template
 import ./tokens { Phrase }
 
 pub data Unreadable { reason: Text }
@@ -133,20 +135,22 @@ fn in_row(number: Int, problem: Str) -> Unreadable {
 
 // This is for a sending service, so a message isn't escaped as it would be for a spreadsheet. That
 // would change both its text and its length.
-pub fn write_messages(mailings: [Mailing], choice: [Bool], price: Price) -> Text {
+pub fn write_messages(mailings: [Mailing], fields: Fields, choice: [Bool], price: Price) -> Text {
   // Read as CSV, the file has the headings and then just the report's rows, which add up to the
   // total.
   spec rows = report.rows(mailings, choice, price)
   claim csv.rows(result, ',') returns read
     and read.size == rows.size + 1
-    and read[0] == message_headings
-    and every i, row in rows { are_cells_of(read[i + 1], row, mailings[i].place) }
+    and read[0] == message_headings + fields.own().map(field => field.name)
+    and every i, row in rows {
+      are_cells_of(read[i + 1], row, mailings[i].place, fields.own())
+    }
 
-  var table: List<List<Text>> = [message_headings]
+  var table: List<List<Text>> = [message_headings + fields.own().map(field => field.name)]
   for row in report.rows(mailings, choice, price) {
     place = mailings[row.position].place
     encoding = if row.encoding == :basic { "GSM-7" } else { "UCS-2" }
-    table.push([
+    cells: List<Text> = [
       row.name,
       place.clinic,
       place.address,
@@ -155,14 +159,15 @@ pub fn write_messages(mailings: [Mailing], choice: [Bool], price: Price) -> Text
       encoding,
       "{row.segments}",
       "{row.cost}",
-    ])
+    ]
+    table.push(cells + fields.own().map(field => field.value(place)))
   }
 
   write_table(table)
 }
 
-spec fn are_cells_of(cells: [Text], row: Row, place: Neighborhood) -> Bool {
-  cells.size == 8
+spec fn are_cells_of(cells: [Text], row: Row, place: Neighborhood, own: [Field]) -> Bool {
+  cells.size == 8 + own.size
     and cells[0] == place.name
     and cells[1] == place.clinic
     and cells[2] == place.address
@@ -171,10 +176,11 @@ spec fn are_cells_of(cells: [Text], row: Row, place: Neighborhood) -> Bool {
     and cells[5] == (if row.encoding == :unicode { "UCS-2" } else { "GSM-7" })
     and parsed_int(cells[6]) == row.segments
     and cells[7] == "{row.cost}"
+    and every at, field in own { cells[8 + at] == template.value_for(field, place) }
 }
 
 fn write_table(table: [List<Text>]) -> Text {
-  proved require every row in table { row.size == 8 }
+  proved require every row in table { 8 <= row.size <= 8 + max_own_fields }
   claim csv.rows(result, ',') == table
 
   var out = csv.Writer.for_programs(',')

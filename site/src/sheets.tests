@@ -48,7 +48,7 @@ test "a house number after a bare comma isn't taken for the audience" {
 test "an export can be imported again" {
   draft = sample.vaccination_day()
   mailings = Campaign(draft.message, draft.fields, draft.places, draft.policy).mailings
-  expect read_places(write_messages(mailings, [], draft.price), 0) == draft.places
+  expect read_places(write_messages(mailings, draft.fields, [], draft.price), 0) == draft.places
 }
 
 // A spreadsheet doesn't escape a quotation mark in the cells that it copies.

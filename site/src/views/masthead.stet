@@ -5,7 +5,8 @@ import ../session
 import ../sheets
 
 fn export_messages() {
-  sheet = sheets.write_messages(session.campaign.mailings, session.choice, session.price)
+  sheet =
+    sheets.write_messages(session.campaign.mailings, session.fields, session.choice, session.price)
   Files.download(File([sheet], "messages.csv"))
 }
 
