@@ -4,6 +4,7 @@ import ./changes { Change, Policy, are_distinct }
 import ./field { Fields, Refusal, Source }
 import ./money { Price }
 import ./neighborhood { Neighborhood }
+import ./sheets { Imported }
 import ./template { filled_in }
 
 // `accepted` has the changes that are on. One stays there while its word is missing, so that
@@ -105,4 +106,17 @@ pub fn Draft.remove_field(edit self, source: Source) {
 
   @fields.remove(source)
   for edit place in @places { place.values.retain((id, _) => source != :own(id)) }
+}
+
+// Replaces the neighborhoods, and adds a field for each new column.
+pub fn Draft.import_list(edit self, text: Str) -> Imported {
+  claim if fails {
+    identical(self, old self)
+  } else {
+    identical(self, Draft { ..old self, places: result.places, fields: result.fields })
+  }
+
+  imported = sheets.read_list(text, @unused_id(), @fields)
+  (@places, @fields) = (imported.places, imported.fields)
+  imported
 }

@@ -30,11 +30,12 @@ fn forget_history() {
 }
 
 // A change that fails saves nothing.
-pub fn change<E>(make_change: pure fn(edit Draft) fails E) fails E {
+pub fn change<R: Owned, E>(make_change: pure fn(edit Draft) -> R fails E) -> R fails E {
   typing.stop()
   before = copy @saved.value
-  @saved.change(it => make_change(edit it))
+  answer = @saved.change(it => make_change(edit it))
   if @saved.value != before { @history.record(before) }
+  answer
 }
 
 // A burst of typing is one step of the history.

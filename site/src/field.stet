@@ -70,7 +70,7 @@ pub data Refusal { reason: Text }
 // Returns the name without the spaces round it, unless no field could have it.
 pub fn read_name(typed: Str) -> Name {
   text = unicode.trim(typed)
-  if text.is_blank() { fail Refusal { reason: "Give the field a name." } }
+  if key_of(text).is_blank() { fail Refusal { reason: "Give the field a name." } }
   if text.char_count() > max_name_length {
     fail Refusal { reason: "A name can have up to {max_name_length} characters." }
   }

@@ -18,7 +18,7 @@ fn refusal(name: Str) -> Text {
 test "a name is trimmed, and has 1 to 40 characters on one line, with no braces" {
   expect with_names([" Dia da vacina\u{a0}\n", "ã".repeat(40), "1"]).own().map(field => field.name)
     == ["Dia da vacina", "ã".repeat(40), "1"]
-  expect refusal(each("", " \u{a0}", "\u{200b}")) == "Give the field a name."
+  expect refusal(each("", " \u{a0}", "\u{200b}", "\u{301}")) == "Give the field a name."
   expect refusal("a".repeat(41)) == "A name can have up to 40 characters."
   expect refusal(each("a\nb", "a\rb", "a\u{2028}b")) == "A name has to be on one line."
   expect refusal(each(`a{b`, `a}`, `{a}`)) == "A name can't have braces."

@@ -2,9 +2,10 @@
 import csv
 import unicode
 import ./campaign { Mailing }
-import ./field { Field, Fields, max_own_fields }
+import ./field { Field, Fields, max_own_fields, read_name }
 import ./headings {
-  address_headings, audience_headings, clinic_headings, key_of, message_headings, name_headings,
+  address_headings, audience_headings, clinic_headings, key_of, known_headings, message_headings,
+  name_headings,
 }
 import ./money { Price }
 import ./neighborhood { Audience, Neighborhood }
@@ -14,9 +15,20 @@ import ./tokens { Phrase }
 
 pub data Unreadable { reason: Text }
 
+// `fields` has those that there were, and then the new ones. `absent` names the writer's fields
+// that had no column, and `left_out` has the number and heading of each column whose values were
+// dropped.
+pub data Imported {
+  places: List<Neighborhood>,
+  fields: Fields,
+  added: List<Text>,
+  absent: List<Text>,
+  left_out: List<(Int, Text)>,
+}
+
 // Takes CSV, or cells that were copied from a spreadsheet. One bad row refuses the whole list,
 // since skipping it would leave a neighborhood untold.
-pub fn read_places(text: Str, first_id: Int) -> List<Neighborhood> {
+pub fn read_list(text: Str, first_id: Int, had: Fields) -> Imported {
   separator = csv.guess_separator(text)
   rows = read_rows(text, separator)
   if rows.size < 2 {
@@ -28,6 +40,8 @@ pub fn read_places(text: Str, first_id: Int) -> List<Neighborhood> {
   audience_at = find_column(headings, audience_headings) else fail missing("phones")
   clinic_at = find_column(headings, clinic_headings)
   address_at = find_column(headings, address_headings)
+  var fields = copy had
+  own_at = find_own_columns(headings, edit fields)
   spaced = if separator == ',' { rows_with_spaced_commas(text, rows) } else { Set<Int>() }
   var places = List<Neighborhood>()
   for i, (number, row) in rows[1..] {
@@ -61,10 +75,50 @@ pub fn read_places(text: Str, first_id: Int) -> List<Neighborhood> {
       else fail in_row(number, "needs a whole number of phones for {name}")
     clinic = cell(row, clinic_at)
     address = cell(row, address_at)
-    places.push(Neighborhood { id: first_id + i, name, clinic, address, audience })
+    var values = Map<Int, Text>()
+    for id, at in own_at {
+      value = cell(row, at)
+      if not value.is_blank() { values[id] = value }
+    }
+
+    places.push(Neighborhood { id: first_id + i, name, clinic, address, audience, values })
   }
 
-  places
+  var left_out = List<(Int, Text)>()
+  for at, heading in headings {
+    is_kept = known_headings.has(key_of(heading)) or own_at.any((_, other) => other == at)
+    if not is_kept and rows[1..].any(((_, row)) => not cell(row, at).is_blank()) {
+      left_out.push((at + 1, cell(headings, at)))
+    }
+  }
+
+  added = fields.own()[had.own().size..].map(field => field.name)
+  absent = had.own()
+    .filter(field => field.source is :own(id) and not own_at.has(id))
+    .map(field => field.name)
+  Imported { places, fields, added, absent, left_out }
+}
+
+// Returns the column for each of the writer's fields that has one, by the field's id. A heading
+// that matches none becomes a field, if it can be a name.
+fn find_own_columns(headings: [Text], edit fields: Fields) -> Map<Int, Size> {
+  var columns = Map<Int, Size>()
+  for at, heading in headings {
+    field = fields.named(heading) else {
+      name = read_name(heading) catch _ { continue }
+      fields.add(name) catch _ {
+        fail Unreadable {
+          reason: "With “{name}”, you'd have more than {max_own_fields} fields. Remove a column, or a field.",
+        }
+      }
+    }
+
+    :own(id) = field.source else continue
+    if columns.get(id) is some(first) { fail both(headings[first], heading, field.name) }
+    columns[id] = at
+  }
+
+  columns
 }
 
 // Returns the rows that aren't blank, each with the number that a spreadsheet shows beside it.
@@ -96,12 +150,7 @@ fn rows_with_spaced_commas(text: Str, rows: [(Int, List<Text>)]) -> Set<Int> {
 // Two columns that fit are refused, since the wrong one would give a wrong bill with no sign of it.
 fn find_column(headings: [Text], wanted: [Text]) -> Size? {
   fitting = headings.filter(heading => wanted.has(key_of(heading)))
-  if fitting is [first, second, ..] {
-    fail Unreadable {
-      reason: "“{first}” and “{second}” could both be the “{wanted[0]}” column. Rename one of them.",
-    }
-  }
-
+  if fitting is [first, second, ..] { fail both(first, second, wanted[0]) }
   headings.find(try fitting.first())
 }
 
@@ -127,6 +176,12 @@ fn read_audience(text: Str) -> Audience? {
 
 fn missing(heading: Str) -> Unreadable {
   Unreadable { reason: "The first row needs a “{heading}” heading." }
+}
+
+fn both(first: Str, second: Str, column: Str) -> Unreadable {
+  Unreadable {
+    reason: "“{first}” and “{second}” could both be the “{column}” column. Rename one of them.",
+  }
 }
 
 fn in_row(number: Int, problem: Str) -> Unreadable {

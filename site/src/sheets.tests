@@ -1,5 +1,10 @@
 import ./campaign { Campaign }
+import ./fixtures { dated }
 import ./sample
+
+fn read_places(text: Str, first_id: Int) -> List<Neighborhood> {
+  read_list(text, first_id, Fields()).places
+}
 
 fn refusal(text: Str) -> Text {
   _ = read_places(text, 0) catch e { return e.reason }
@@ -147,7 +152,8 @@ test "a comma-separated list is read as it was meant, or refused at its first ba
 
     text.add(if has_notes { "100,\"A,\nB, C\"\r\n" } else { "100\r\n" })
     (name, clinic, address) = (cells[0].trim(), cells[1].trim(), cells[2].trim())
-    meant.push(Neighborhood { id, name, clinic, address, audience: 100 })
+    values = if has_notes { Map.of_pairs([(0, Text("A, B, C"))]) } else { Map<Int, Text>() }
+    meant.push(Neighborhood { id, name, clinic, address, audience: 100, values })
   }
 
   if bare_rows.first() is some(number) {
@@ -176,4 +182,65 @@ test "a row of totals is refused, wherever it is and however it's written" (capi
 test "a neighborhood or a clinic that only has Total in its name is taken" {
   name = each("Vila Total", "Total Ville", "Totalina", "Geral")
   expect read_places("bairro;posto;público\n{name};Total;10", 0).map(place => place.name) == [name]
+}
+
+// Returns what's filled in for the writer's fields, a line for each neighborhood.
+fn own_values(imported: Imported) -> List<Text> {
+  imported.places.map(place => {
+    imported.fields.own().map(field => "{field.name}={field.value(place)}").join("|")
+  })
+}
+
+test "a heading fills the field that it matches, which keeps its name and settings" {
+  var had = dated().fields
+  had.set_protected(:own(1), true)
+  imported =
+    read_list(" Sala ;HORARIO;bairro;público;Obs\n 1 ;9h;Sé;10;\"A\nB\"\n2; ;Luz;20", 0, had)
+  expect imported.fields.all[..5] == had.all
+  expect own_values(imported)
+    == ["Data=|Horário=9h|Sala=1|Obs=A B", "Data=|Horário=8h às 17h|Sala=2|Obs="]
+  expect imported.added == ["Sala", "Obs"]
+    and imported.absent == ["Data"]
+    and imported.left_out == []
+}
+
+test "a column whose heading can't be a name is left out, and is named if it had values" {
+  long = "x".repeat(41)
+  imported = read_list(
+    "bairro;público;;Cost;cost;\{a};\"a\nb\";{long};\nSé;1;a;b; ;c;d\nLuz;2;;;;;;e;",
+    0,
+    Fields(),
+  )
+  expect imported.fields == Fields()
+  expect imported.left_out == [(3, ""), (4, "Cost"), (6, `{a}`), (7, "a b"), (8, long)]
+}
+
+test "two headings for one field refuse the list, whether or not the field is new" {
+  expect read_list(
+    "bairro;Data;data;público\nSé;;;1",
+    0,
+    each(Fields(), dated().fields),
+  ) fails Unreadable {
+    reason: "“Data” and “data” could both be the “Data” column. Rename one of them.",
+  }
+}
+
+test "more than 20 fields refuse the list, counting those that have no column" {
+  headings = "bairro;público;cost;{List.filled_by(18, i => "C{i}").join(";")}"
+  expect read_list("{headings};data\nSé;1", 0, dated().fields).fields.own().size == 20
+  expect read_list("{headings};Sala\nSé;1", 0, dated().fields) fails Unreadable {
+    reason: "With “Sala”, you'd have more than 20 fields. Remove a column, or a field.",
+  }
+}
+
+test "an export's fields are imported again, whatever their names and values" (picks: [u8; 4]) {
+  texts = picks.map(pick => awkward_cells[Int(pick) % awkward_cells.size])
+  var draft = dated()
+  _ = draft.fields.add("{texts[0]}|1", usual: texts[1])
+  _ = draft.fields.add("2\t{texts[2]}")
+  draft.places[0].values[3] = texts[3]
+  mailings = Campaign(draft.message, draft.fields, draft.places, draft.policy).mailings
+  imported = read_list(write_messages(mailings, draft.fields, [], draft.price), 0, Fields())
+  expect own_values(imported)
+    == own_values(Imported { ..imported, places: draft.places, fields: draft.fields })
 }

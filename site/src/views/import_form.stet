@@ -3,7 +3,6 @@ import uploads
 import widgets/dialog
 import widgets/toasts
 import ../drafts
-import ../sheets
 
 const example = "neighborhood;clinic;address;phones\nCentro;UBS Central;Avenida Brasil, 120;48.200"
 
@@ -25,14 +24,14 @@ pub view ImportForm(on.close) {
   }
 
   fn replace_places() {
-    places = sheets.read_places(@text, drafts.current.unused_id()) catch e {
+    list = copy @text
+    imported = drafts.change(it => it.import_list(list)) catch e {
       @problem = e.reason
       return
     }
 
-    drafts.change(it => it.places = copy places)
     toasts.show(
-      "Imported {places.size.with_noun("neighborhood", "neighborhoods")}.",
+      "Imported {imported.places.size.with_noun("neighborhood", "neighborhoods")}.",
       kind: :success,
     )
     on.close()
@@ -44,7 +43,7 @@ pub view ImportForm(on.close) {
         <h2>"Import neighborhoods"</h2>
         <p class="muted">
           "Paste cells from a spreadsheet, or choose or drop a CSV file. The headings can also be in "
-          "Portuguese: bairro, posto, endereço and público."
+          "Portuguese: bairro, posto, endereço and público. Each other column is kept as a field."
         </p>
         // Excel copies a picture along with its cells, which the drop zone would take for a file.
         <textarea

@@ -1,5 +1,6 @@
-import test_tabs { BrowserTab, css, role }
-import ../visits { open_with, saved, table_rows, total, town }
+import test_tabs { BrowserTab, css, open_tab, role }
+import ../fixtures { dated, dated_texts }
+import ../visits { open_with, saved, sent_texts, table_rows, total, town }
 
 with test_tabs
 
@@ -79,4 +80,40 @@ test "a repeated row is imported and billed, with a warning unless its clinic is
   tab.click("Replace the list")
   expect tab.is_visible("4,000 segments to 4,000 phones")
   expect not tab.has_text(css("main"), "repeated")
+}
+
+fn import_list(tab: BrowserTab, list: Str) {
+  tab.click("Neighborhoods")
+  tab.click("Import")
+  tab.type("Rows to import", list)
+  tab.click("Replace the list")
+}
+
+const dated_list = "Bairro;Posto;Data;Horário;Público\nCentro;UBS Central;sábado, 16/01;;1.000\n"
+  + "Lapa;UBS Lapa;domingo, 17/01;9h às 13h;2.000"
+
+test "other columns become fields, which are filled in and billed" {
+  tab = open_tab("/")
+  tab.type("Message", dated().message)
+  import_list(tab, dated_list)
+  expect tab.texts(css(".alert.warning")) == [`{Horário} is blank for Centro.`]
+  tab.click("Fields")
+  tab.click(`Edit {Horário}`)
+  tab.type("Usual value", "8h às 17h")
+  tab.click("Save")
+  expect tab.count(css(".alert")) == 0 and saved(tab) == dated()
+  expect sent_texts(tab) == dated_texts and total(tab) == "R$ 320.00"
+  expect tab.texts(css("tbody .badge")) == ["2 Unicode", "1 Basic"]
+  expect tab.count(css(".highlights .tone-costly")) == 0
+}
+
+test "a refused list leaves the fields alone too, and Undo takes back a list with its fields" {
+  tab = open_with(dated())
+  import_list(tab, each("bairro;Data;data;público\nSé;1;2;3", "bairro;Sala;público\nSé;1;mil"))
+  expect tab.count(role(:alert)) == 1 and saved(tab) == dated() and tab.is_disabled("Undo")
+  tab.type("Rows to import", "bairro;Sala;público\nSé;1;1000")
+  tab.click("Replace the list")
+  expect tab.is_visible("Insert Sala")
+  tab.click("Undo")
+  expect saved(tab) == dated()
 }
