@@ -1,16 +1,25 @@
 // Keeps the draft in the browser, with its history. Every edit goes through here.
+import json { Json }
 import storage
 import extra/undo { History }
 import ./draft { Draft }
 import ./sample
+import ./warnings
 
 const typing_pause = 600ms
+
+data Notice { lines: List<Text> = [] }
+Notice is Json
 
 var history = History<Draft>.new(max_steps: 100)
 
 // Undo would erase another tab's work, so that ends the history.
 live saved = storage.slot("draft", sample.vaccination_day(), on.outside_change: forget_history())
 
+// What the last import did, until that's dismissed or the draft is edited.
+live notice = storage.slot("import_notice", Notice {})
+
+pub live import_notice = @notice.value.lines
 pub live current = @saved.value
 pub live is_unreadable = @saved.is_unreadable
 pub live can_undo = @history.can_undo()
@@ -34,8 +43,23 @@ pub fn change<R: Owned, E>(make_change: pure fn(edit Draft) -> R fails E) -> R f
   typing.stop()
   before = copy @saved.value
   answer = @saved.change(it => make_change(edit it))
-  if @saved.value != before { @history.record(before) }
+  if @saved.value != before {
+    @history.record(before)
+    dismiss_notice()
+  }
+
   answer
+}
+
+// Returns how many neighborhoods there now are.
+pub fn import_list(text: Str) -> Int {
+  imported = change(it => it.import_list(text))
+  @notice.set(Notice { lines: warnings.about_import(imported) })
+  imported.places.size
+}
+
+pub fn dismiss_notice() {
+  if not @import_notice.is_empty() { @notice.set(Notice {}) }
 }
 
 // A burst of typing is one step of the history.
@@ -43,16 +67,19 @@ pub fn type_message(text: Str) {
   if not typing.running { @history.record(@saved.value) }
   typing()
   @saved.change(it => it.message = text)
+  dismiss_notice()
 }
 
 pub fn undo() {
   typing.stop()
   var restored = copy @saved.value
   if @history.undo(edit restored) { @saved.set(restored) }
+  dismiss_notice()
 }
 
 pub fn redo() {
   typing.stop()
   var restored = copy @saved.value
   if @history.redo(edit restored) { @saved.set(restored) }
+  dismiss_notice()
 }

@@ -3,6 +3,7 @@ import unicode
 import ./field { Field }
 import ./neighborhood { Neighborhood }
 import ./protection
+import ./sheets { Imported }
 import ./template { Piece }
 import ./tokens { tokenize }
 
@@ -105,12 +106,35 @@ pub fn about_repeats(places: [Neighborhood]) -> Text? {
   }
 
   names = groups.values().filter(group => group.size > 1).map(group => group[0])
-  last = try names.last()
-  subject = if names.size == 1 {
-    "{last} is"
-  } else {
-    "{names[..names.size - 1].join(", ")} and {last} are"
+  subject = "{try listed(names)} {if names.size == 1 { "is" } else { "are" }}"
+  "{subject} repeated, with the same clinic and address. Every row is billed."
+}
+
+// Says what an import did to the fields, and which values it dropped.
+pub fn about_import(imported: Imported) -> List<Text> {
+  var found = List<Text>()
+  if listed(imported.added.map(quoted)) is some(names) {
+    found.push("Added {names} to your fields.")
   }
 
-  "{subject} repeated, with the same clinic and address. Every row is billed."
+  if listed(imported.absent.map(quoted)) is some(names) { found.push("{names} had no column.") }
+  columns = imported.left_out.map(((number, heading)) => if heading.is_blank() {
+    "column {number}"
+  } else {
+    quoted(heading)
+  })
+
+  if listed(columns) is some(names) {
+    found.push("Left out {names}, since a field can't be named that way.")
+  }
+
+  found
+}
+
+fn quoted(name: Text) -> Text { "“{name}”" }
+
+// As in "a, b and c".
+fn listed(names: [Text]) -> Text? {
+  last = try names.last()
+  if names.size == 1 { last } else { "{names[..names.size - 1].join(", ")} and {last}" }
 }

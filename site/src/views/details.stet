@@ -1,4 +1,6 @@
+import icons { Icon }
 import widgets/tabs
+import ../drafts
 import ../session
 import ../warnings
 import ./change_list { ChangeList }
@@ -18,7 +20,8 @@ pub view Details() {
   live repeats = warnings.about_repeats(session.places)
 
   <section class="panel">
-    // This is beside the list, to be in view after an import, and shows whichever tab is open.
+    // These are beside the list, to be in view after an import, and show whichever tab is open.
+    <ImportNotice/>
     if @repeats is some(warning) { <p class="alert warning">{warning}</p> }
     <tabs.Tabs
       id="details"
@@ -38,4 +41,20 @@ pub view Details() {
       }
     </tabs.Panel>
   </section>
+}
+
+view ImportNotice() {
+  if drafts.import_notice.is_empty() { return }
+  <div class="alert imported" role="status">
+    <div>
+      for i, line in drafts.import_notice key i { <p>{line}</p> }
+    </div>
+    <button
+      class="ghost icon small"
+      aria-label="Dismiss the notice"
+      on.click={drafts.dismiss_notice()}
+    >
+      <Icon name={icons.x}/>
+    </button>
+  </div>
 }

@@ -24,16 +24,12 @@ pub view ImportForm(on.close) {
   }
 
   fn replace_places() {
-    list = copy @text
-    imported = drafts.change(it => it.import_list(list)) catch e {
+    count = drafts.import_list(@text) catch e {
       @problem = e.reason
       return
     }
 
-    toasts.show(
-      "Imported {imported.places.size.with_noun("neighborhood", "neighborhoods")}.",
-      kind: :success,
-    )
+    toasts.show("Imported {count.with_noun("neighborhood", "neighborhoods")}.", kind: :success)
     on.close()
   }
 

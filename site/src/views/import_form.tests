@@ -1,6 +1,6 @@
 import test_tabs { BrowserTab, css, open_tab, role }
 import ../fixtures { dated, dated_texts }
-import ../visits { open_with, saved, sent_texts, table_rows, total, town }
+import ../visits { export_file, open_with, saved, sent_texts, table_rows, total, town }
 
 with test_tabs
 
@@ -89,6 +89,8 @@ fn import_list(tab: BrowserTab, list: Str) {
   tab.click("Replace the list")
 }
 
+fn notice(tab: BrowserTab) -> List<Text> { tab.texts(css(".imported p")) }
+
 const dated_list = "Bairro;Posto;Data;Horário;Público\nCentro;UBS Central;sábado, 16/01;;1.000\n"
   + "Lapa;UBS Lapa;domingo, 17/01;9h às 13h;2.000"
 
@@ -96,6 +98,7 @@ test "other columns become fields, which are filled in and billed" {
   tab = open_tab("/")
   tab.type("Message", dated().message)
   import_list(tab, dated_list)
+  expect notice(tab) == ["Added “Data” and “Horário” to your fields."]
   expect tab.texts(css(".alert.warning")) == [`{Horário} is blank for Centro.`]
   tab.click("Fields")
   tab.click(`Edit {Horário}`)
@@ -116,4 +119,40 @@ test "a refused list leaves the fields alone too, and Undo takes back a list wit
   expect tab.is_visible("Insert Sala")
   tab.click("Undo")
   expect saved(tab) == dated()
+}
+
+test "an export is imported with the same texts and bill, without its last four columns" {
+  tab = open_with(dated())
+  import_list(tab, export_file(tab))
+  expect notice(tab) == [
+    "Left out “message”, “encoding”, “segments” and “cost”, since a field can't be named that way.",
+  ]
+  expect saved(tab).fields == dated().fields
+  expect sent_texts(tab) == dated_texts and total(tab) == "R$ 320.00"
+}
+
+test "the notice stays until it's dismissed, or the draft is edited in any tab" {
+  tab = open_with(dated())
+  import_list(tab, "bairro;Data;Sala;;público\nSé;16/01;2;?;10")
+  tab.click("Fields")
+  tab.click("Next neighborhood")
+  tab.click(`Edit {Data}`)
+  tab.click("Remove")
+  tab.click("Cancel")
+  other = open_tab("/")
+  expect notice(other) == notice(tab)
+    and notice(tab) == [
+      "Added “Sala” to your fields.",
+      "“Horário” had no column.",
+      "Left out column 4, since a field can't be named that way.",
+    ]
+  match each(0..5) {
+    0 => tab.click("Dismiss the notice")
+    1 => tab.type("Message", "Oi")
+    2 => tab.click(`Protect {Sala}`)
+    3 => tab.click("Undo")
+    else => other.type("Message", "Oi")
+  }
+
+  expect notice(tab) == [] and notice(other) == []
 }
