@@ -97,11 +97,13 @@ fn name_some(places: [Neighborhood]) -> Text {
   if places.size == 1 { places[0].name } else { "{places[0].name} and {places.size - 1} more" }
 }
 
-// Names every neighborhood that has more than one row with the same clinic and address.
-pub fn about_repeats(places: [Neighborhood]) -> Text? {
+// Names every neighborhood that has more than one row with the same clinic and address, and the
+// same filled in for each of the `used` fields.
+pub fn about_repeats(places: [Neighborhood], used: [Field]) -> Text? {
   var groups = Map<List<Text>, List<Text>>()
   for place in places {
-    alike = [place.name, place.clinic, place.address][..].map(value => unicode.name_key(value))
+    values = [place.name, place.clinic, place.address] + used.map(field => field.value(place))
+    alike = values.map(value => unicode.name_key(value))
     groups.get_or_insert(alike, []).push(place.name)
   }
 

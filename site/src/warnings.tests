@@ -47,10 +47,13 @@ test "a space breaks a link that goes on after it, but not one that has ended" {
 }
 
 fn repeats_in(rows: [(Text, Text, Text)]) -> Text? {
-  about_repeats(List.filled_by(rows.size, id => {
-    (name, clinic, address) = rows[id]
-    Neighborhood { id, name, clinic, address, audience: 100 + id }
-  }))
+  about_repeats(
+    List.filled_by(rows.size, id => {
+      (name, clinic, address) = rows[id]
+      Neighborhood { id, name, clinic, address, audience: 100 + id }
+    }),
+    [],
+  )
 }
 
 test "every repeated neighborhood is named once, however its rows are capitalized" {
@@ -105,4 +108,27 @@ test "warnings go by what's filled in, and never by a field's name" {
   expect about_own(link, [(1, "2 B")]) == [code_breaks, room_breaks]
   expect about_own(link, []) == [code_breaks, `{Sala 1.º andar} is blank for Sé.`]
   expect about_own(`{Sala 1.º andar}/{Código da UBS}`, [(1, "2 B")]) == []
+}
+
+test "rows are repeats unless what's filled in for a field that's used differs, ignoring case" {
+  (one, other, are_alike) = each(
+    ("É 1", "é 1", true),
+    ("", "SEM CÓDIGO", true),
+    ("", "", true),
+    ("é", "e", false),
+    ("", "c1", false),
+  )
+  places = [one, other].map(value => {
+    Neighborhood {
+      id: 0,
+      name: "Sé",
+      clinic: "",
+      address: "",
+      audience: 1,
+      values: Map.of_pairs([(0, Text(value))]),
+    }
+  })
+
+  expect (about_repeats(places, [room, code]) is not none) == are_alike
+  expect about_repeats(places, [room]) is not none
 }

@@ -2,6 +2,7 @@ import icons { Icon }
 import widgets/tabs
 import ../drafts
 import ../session
+import ../template
 import ../warnings
 import ./change_list { ChangeList }
 import ./field_list { FieldList }
@@ -17,7 +18,8 @@ table Topic | label: Str {
 
 pub view Details() {
   var topic = Topic.changes
-  live repeats = warnings.about_repeats(session.places)
+  live used = session.fields.own().filter(field => template.uses(session.pieces, field.source))
+  live repeats = warnings.about_repeats(session.places, @used)
 
   <section class="panel">
     // These are beside the list, to be in view after an import, and show whichever tab is open.

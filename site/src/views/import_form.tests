@@ -156,3 +156,28 @@ test "the notice stays until it's dismissed, or the draft is edited in any tab" 
 
   expect notice(tab) == [] and notice(other) == []
 }
+
+test "a neighborhood with two dates isn't a repeat while the message has the date" {
+  tab = open_with(dated())
+  import_list(tab, "bairro;DATA;público\nCentro;16/01;1.000\nCentro;23/01;1.000")
+  expect saved(tab).fields == dated().fields and notice(tab) == ["“Horário” had no column."]
+  expect sent_texts(tab) == [
+    "Vacina em Centro: 16/01, das 8h às 17h. Leve documento com foto.",
+    "Vacina em Centro: 23/01, das 8h às 17h. Leve documento com foto.",
+  ]
+  expect tab.count(css(".alert.warning")) == 0
+  tab.type("Message", dated().message.replace(`{Data}`, ""))
+  expect tab.texts(css(".alert"))
+    == ["Centro is repeated, with the same clinic and address. Every row is billed."]
+}
+
+test "a field in a link is warned of just where its value has a space" {
+  tab = open_with(town())
+  import_list(tab, "bairro;Código da UBS;Obs;público\nCentro;c1;\{clinic};10\nLapa;l 2;ok;10")
+  tab.type("Message", `Veja vacina.example/{Código da UBS} {Obs}`)
+  expect sent_texts(tab) == [`Veja vacina.example/c1 {clinic}`, "Veja vacina.example/l 2 ok"]
+  broken = `A space in {Código da UBS} breaks the link for Lapa.`
+  expect tab.texts(css(".alert")) == [broken]
+  tab.type("Message", `Veja vacina.example/{Código da UBS} {obs}`)
+  expect tab.texts(css(".alert")) == [broken, `{obs} isn't a field, so it would be sent unfilled.`]
+}
