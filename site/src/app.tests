@@ -192,6 +192,23 @@ test "every tab fits a phone" {
   }
 }
 
+test "20 fields with long names fit a phone, and leave the message and Save in view" {
+  var draft = town()
+  for i in 0..20 {
+    _ = draft.fields.add("{"W".repeat(38)}{i}", usual: "W".repeat(80))
+  }
+
+  tab = open_with(draft)
+  tab.resize(360, 740)
+  expect tab.bounding_box("Message").y < 300.0
+  tab.click("Fields")
+  expect tab.count(css("tbody tr")) == 23 and not tab.overflows_horizontally(css("html"))
+  expect tab.bounding_box("Edit \{{"W".repeat(38)}19}").x < 330.0
+  tab.click("Neighborhoods")
+  tab.click("Edit Centro")
+  expect not tab.overflows_horizontally(css("dialog")) and tab.bounding_box("Save").y < 700.0
+}
+
 test "random use never breaks the page, or the rules" {
   set_time_limit(120s)
   tab = open_with(town())

@@ -29,3 +29,12 @@
   field-sizing: fixed;
   resize: none;
 }
+
+.inserts { min-width: 0 }
+.inserts button { max-width: 100% }
+.inserts span { overflow: hidden; text-overflow: ellipsis }
+
+/* Many buttons scroll, so that the message stays near the top. Half a row shows that there are more. */
+@media (max-width: 40rem) {
+  .inserts { max-height: 7.6rem; margin: -0.25rem; padding: 0.25rem; overflow-y: auto }
+}

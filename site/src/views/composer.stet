@@ -35,10 +35,10 @@ pub view Composer() {
   <section class="panel composer">
     <header>
       <h2><label for="message">"Message"</label></h2>
-      <div class="row">
+      <div class="row inserts">
         for field in session.fields.all key field.name {
           <button class="small" aria-label="Insert {field.name}" on.click={insert(field)}>
-            <Icon name={icons.plus}/>{field.name}
+            <Icon name={icons.plus}/><span>{field.name}</span>
           </button>
         }
       </div>

@@ -7,7 +7,8 @@ with test_tabs
 test "a new field has a button, and is filled in from each neighborhood's form or its usual value" {
   tab = open_with(town())
   add_field(tab, " Dia útil ", " sexta ")
-  expect table_rows(tab) == [`{neighborhood}`, `{clinic}`, `{address}`, `{Dia útil} | sexta`]
+  expect table_rows(tab)
+    == [`{neighborhood}`, `{clinic}`, `{address}`, `{Dia útil} Usual value: sexta`]
   tab.type("Message", "Dia: ")
   tab.click("Insert Dia útil")
   expect tab.value("Message") == `Dia: {Dia útil}`

@@ -1,2 +1,3 @@
 header { display: flex; flex-wrap: wrap; align-items: center; justify-content: space-between; gap: 0.5rem 1rem }
-span { overflow-wrap: anywhere }
+.name { padding-block: 0.3rem; overflow-wrap: anywhere }
+.name .muted { font-size: 0.82rem; font-weight: 400 }

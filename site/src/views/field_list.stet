@@ -20,12 +20,11 @@ pub view FieldList() {
   })
 
   live columns = [
-    column("name", "Field", cell_class: "wrap"),
-    column("usual", "Usual value", cell_class: "wrap"),
+    column("name", "Field", cell_class: "wrap", also_shows: ["usual"]),
     column("is_protected", "Protected"),
     data_table.actions_column("Edit"),
   ]
-  live table = data_table.table(@lines, line => line.name, @columns)
+  live table = data_table.table(@lines, line => "{line.position}", @columns)
 
   <header>
     <p class="muted">
@@ -34,12 +33,14 @@ pub view FieldList() {
     </p>
     <button on.click={@open_form = :adding}><Icon name={icons.plus}/>"Add a field"</button>
   </header>
-  <data_table.Table table={@table} label="Fields">
+  <data_table.Table table={@table} label="Fields" cards={false}>
     view cell(line, shown) {
       field = session.fields.all.get(line.position) else return
       match shown {
-        "name" => <span lang="pt-BR">{field.placeholder()}</span>
-        "usual" => <span lang="pt-BR">{field.usual}</span>
+        "name" => <div class="name">
+          <p>{field.placeholder()}</p>
+          if not field.usual.is_blank() { <p class="muted">"Usual value: {field.usual}"</p> }
+        </div>
         "is_protected" => <input
           type="checkbox"
           role="switch"

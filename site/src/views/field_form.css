@@ -1,0 +1,1 @@
+.danger { overflow-wrap: anywhere }
