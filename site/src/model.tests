@@ -4,6 +4,7 @@ import unicode
 import ./accents { Accent }
 import ./changes { Change }
 import ./draft { Draft }
+import ./field { Field }
 import ./neighborhood { Neighborhood }
 
 // The standard's table, in the order of its codes and without the escape.
@@ -36,12 +37,35 @@ pub fn count_segments(text: Str) -> Int {
   count
 }
 
+pub fn value(field: Field, place: Neighborhood) -> Text {
+  if field.source is :own(id) {
+    own = place.values.get(id) else ""
+    return if own.trim() == "" { field.usual } else { own }
+  }
+
+  match field.name {
+    "neighborhood" => place.name
+    "clinic" => place.clinic
+    else => place.address
+  }
+}
+
+// This goes before each word that's from a protected field.
+const flag = "\u{1}"
+
 // The values mustn't have placeholders of their own.
+fn flagged(draft: Draft, place: Neighborhood) -> Text {
+  var text = copy draft.message
+  for field in draft.fields.all {
+    prefix = if field.is_protected { flag } else { "" }
+    text = text.replace("\{{field.name}}", prefix + value(field, place).replace(" ", " {prefix}"))
+  }
+
+  text
+}
+
 pub fn as_written(draft: Draft, place: Neighborhood) -> Text {
-  draft.message
-    .replace(`{neighborhood}`, place.name)
-    .replace(`{clinic}`, place.clinic)
-    .replace(`{address}`, place.address)
+  flagged(draft, place).replace(flag, "")
 }
 
 pub fn as_sent(draft: Draft, place: Neighborhood) -> Text {
@@ -52,7 +76,10 @@ pub fn as_sent(draft: Draft, place: Neighborhood) -> Text {
 // This is for text that has a space between any two words, and links that end in ".example".
 fn with_changes(draft: Draft, place: Neighborhood) -> Text {
   words = as_written(draft, place).split(' ').list()
-  var is_locked = words.map(word => word.contains(".example"))
+  var is_locked = flagged(draft, place)
+    .split(' ')
+    .list()
+    .map(word => word.contains(".example") or word.contains(flag))
   for phrase in draft.policy.protected {
     for at in 0..words.size {
       if is_at(phrase, words, at) { is_locked[at..at + word_count(phrase)].fill(true) }

@@ -5,10 +5,11 @@ import test_tabs { BrowserTab, css, wait }
 import ./accents { Accent }
 import ./changes { Abbreviation, Change, Policy }
 import ./draft { Draft }
+import ./field { Field, Fields }
 import ./fixtures { padded }
 import ./model
 import ./neighborhood { Neighborhood }
-import ./visits { open_with, saved, total }
+import ./visits { add_field, open_with, saved, total }
 
 with test_tabs
 
@@ -28,12 +29,19 @@ const abbreviations: List<Abbreviation> = [
 
 const removals: List<Accent> = [:tilde, :acute, :cedilla]
 
+// The first two can't both be names.
+const field_names: List<Text> = ["Dia útil", "DIA UTIL", "Sala"]
+
 type Step =
   | write
   | add_place
   | edit_place
   | remove_place
   | import_places
+  | add_field
+  | edit_field
+  | remove_field
+  | switch_field
   | switch_protection
   | switch_abbreviation
   | switch_accent
@@ -44,8 +52,8 @@ type Step =
   | reload
 
 // Some steps come more often, so that changes are usually on, and Redo has something to do.
-const deck: List<Step> =
-  Step.all + [:apply_suggestion, :apply_suggestion, :switch_change, :undo, :undo, :redo]
+const deck: List<Step> = Step.all
+  + [:apply_suggestion, :apply_suggestion, :switch_change, :switch_field, :undo, :undo, :redo]
 
 fn pick<T: Copy + Owned>(edit dice: Rng, items: [T]) -> T { items[dice.below(items.size)] }
 
@@ -56,6 +64,7 @@ fn some_text(edit dice: Rng) -> Text {
 
 fn some_message(edit dice: Rng) -> Text {
   `{address} {clinic} {neighborhood} `
+    + pick(edit dice, [`{Dia útil} `, `{Dia útil} {Sala} `, ""])
     + if dice.below(4) == 0 { pick(edit dice, phrases) } else { some_text(edit dice) }
 }
 
@@ -72,6 +81,8 @@ fn some_place(edit dice: Rng, id: Int) -> Neighborhood {
 
 // At one real a segment, the page's sums of money are counts of segments.
 fn first_draft(edit dice: Rng) -> Draft {
+  var fields = Fields()
+  _ = fields.add("Dia útil", usual: pick(edit dice, phrases))
   Draft {
     message: some_message(edit dice),
     places: [some_place(edit dice, 0), some_place(edit dice, 1), some_place(edit dice, 2)],
@@ -79,6 +90,7 @@ fn first_draft(edit dice: Rng) -> Draft {
     price: 1,
     // This one is in every version, and is costly, so the advice is often to turn it off.
     accepted: [Change { kind: :abbreviation, from: "Bairro", to: "Bº" }],
+    fields,
   }
 }
 
@@ -88,7 +100,7 @@ test "the page keeps the three rules after every step" {
   var dice = random.new(each(0..20))
   var draft = first_draft(edit dice), past = List<Draft>(), future = List<Draft>()
   tab = open_with(draft)
-  for _ in 0..20 {
+  for _ in 0..25 {
     step = pick(edit dice, deck)
     match step {
       :undo => if past.pop() is some(earlier) {
@@ -140,6 +152,7 @@ fn check_bill(tab: BrowserTab, draft: Draft) {
     cells = exported[at + 1]
     expect [cells[0], cells[3], cells[4], cells[6], cells[7]]
       == [place.name, "{place.audience}", text, "{count}", "{count * place.audience}.0000"]
+    expect cells[8..] == draft.fields.all[3..].map(field => model.value(field, place))
   }
 }
 
@@ -215,6 +228,11 @@ fn take_step(tab: BrowserTab, step: Step, edit draft: Draft, edit dice: Rng) {
       at = open_place(tab, draft, edit dice) else return
       draft.places[at].clinic = pick(edit dice, phrases)
       tab.type("Clinic", draft.places[at].clinic)
+      if some_own_field(draft, edit dice) is some(field) and field.source is :own(id) {
+        draft.places[at].values[id] = pick(edit dice, phrases)
+        tab.type(field.name, draft.places[at].values[id])
+      }
+
       tab.click("Save")
     }
     :remove_place => {
@@ -224,11 +242,52 @@ fn take_step(tab: BrowserTab, step: Step, edit draft: Draft, edit dice: Rng) {
     }
     :import_places => {
       draft.places = [some_place(edit dice, next_id), some_place(edit dice, next_id + 1)]
-      lines = draft.places.map(each => "{each.name};{each.address};{each.audience}")
+      heading = pick(edit dice, field_names)
+      filled = namesake(draft, heading) else draft.fields.add(heading)
+      :own(id) = filled.source else panic("no standard field has such a name")
+      draft.places[0].values[id] = pick(edit dice, phrases)
+      lines = draft.places.map(
+        each => "{each.name};{each.address};{each.audience};{each.values.get(id) else ""}"
+      )
       tab.click("Neighborhoods")
       tab.click("Import")
-      tab.type("Rows to import", "bairro;endereço;público\n{lines.join("\n")}")
+      tab.type("Rows to import", "bairro;endereço;público;{heading}\n{lines.join("\n")}")
       tab.click("Replace the list")
+    }
+    :add_field => {
+      (name, usual) = (pick(edit dice, field_names), pick(edit dice, phrases))
+      add_field(tab, name, usual)
+      if namesake(draft, name) is not none { return tab.click("Cancel") }
+      _ = draft.fields.add(name, usual: usual)
+    }
+    :edit_field => {
+      field = open_field(tab, draft, edit dice) else return
+      (name, usual) = (pick(edit dice, field_names), pick(edit dice, phrases + [""]))
+      tab.type("Name", name)
+      tab.type("Usual value", usual)
+      tab.click("Save")
+      is_taken = namesake(draft, name) is some(other) and other != field
+      if is_taken or (name != field.name and draft.message.contains("\{{name}}")) {
+        return tab.click("Cancel")
+      }
+
+      draft.message = draft.message.replace("\{{field.name}}", "\{{name}}")
+      _ = draft.fields.rename(field.source, name)
+      draft.fields.set_usual(field.source, usual)
+    }
+    :remove_field => {
+      field = open_field(tab, draft, edit dice) else return
+      tab.click("Remove")
+      if draft.message.contains("\{{field.name}}") { return tab.click("Cancel") }
+      draft.fields.remove(field.source)
+      :own(id) = field.source else panic("only the writer's own fields have a form")
+      for edit place in draft.places { place.values.swap_remove(id) }
+    }
+    :switch_field => {
+      field = pick(edit dice, draft.fields.all)
+      tab.click("Fields")
+      tab.click("Protect \{{field.name}}")
+      draft.fields.set_protected(field.source, not field.is_protected)
     }
     :switch_protection => {
       words = pick(edit dice, phrases[..5])
@@ -284,4 +343,19 @@ fn open_place(tab: BrowserTab, draft: Draft, edit dice: Rng) -> Int? {
   tab.click("Neighborhoods")
   tab.click("Edit {draft.places[at].name}")
   at
+}
+
+fn namesake(draft: Draft, name: Str) -> Field? {
+  draft.fields.all[3..].first_where(field => (field.name == "Sala") == (name == "Sala"))
+}
+
+fn some_own_field(draft: Draft, edit dice: Rng) -> Field? {
+  if draft.fields.all.size == 3 { none } else { pick(edit dice, draft.fields.all[3..]) }
+}
+
+fn open_field(tab: BrowserTab, draft: Draft, edit dice: Rng) -> Field? {
+  field = try some_own_field(draft, edit dice)
+  tab.click("Fields")
+  tab.click("Edit \{{field.name}}")
+  field
 }
