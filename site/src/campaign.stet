@@ -34,6 +34,11 @@ pub fn Campaign.new(
     )
   }
 
+  // In each, the protected fields' values are locked, and nothing else is on their account.
+  claim every mailing in result.mailings {
+    mailing.version.protects(template.protected_in(message, fields.all, mailing.place))
+  }
+
   // With no change on, that message is sent exactly.
   claim every mailing in result.mailings {
     mailing.version.text([]) == template.filled_in(message, fields.all, mailing.place)
@@ -49,6 +54,10 @@ pub fn Campaign.new(
         policy,
         numbering.changes,
       )
+    }
+
+    invariant every mailing in mailings {
+      mailing.version.protects(template.protected_in(message, fields.all, mailing.place))
     }
 
     spec earlier = numbering.changes

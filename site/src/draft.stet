@@ -1,11 +1,11 @@
 // All that the writer has entered. It's saved as one value, and the rest is worked out from it.
 import json { Json }
 import ./changes { Change, Policy, are_distinct }
-import ./field { Fields, Refusal, Source }
+import ./field { Field, Fields, Refusal, Source }
 import ./money { Price }
 import ./neighborhood { Neighborhood }
 import ./sheets { Imported }
-import ./template { filled_in }
+import ./template { filled_in, protected_in }
 
 // `accepted` has the changes that are on. One stays there while its word is missing, so that
 // retyping the word doesn't turn it off.
@@ -76,10 +76,14 @@ pub fn Draft.put_place(edit self, place: Neighborhood) {
 pub fn Draft.rename_field(edit self, source: Source, typed_name: Str) {
   claim if fails { identical(self, old self) }
   claim identical(self, Draft { ..old self, message: @message, fields: @fields })
+  claim @fields.all.size == old @fields.all.size
+    and every at, each in @fields.all { each == Field { ..(old @fields.all)[at], name: each.name } }
 
-  // Nobody's text changes, whatever their values are.
+  // Nobody's text changes, whatever their values are, and nor does what's protected in it.
   claim every place: Neighborhood {
     filled_in(@message, @fields.all, place) == filled_in(old @message, old @fields.all, place)
+      and protected_in(@message, @fields.all, place)
+        == protected_in(old @message, old @fields.all, place)
   }
 
   var fields = copy @fields

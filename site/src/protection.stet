@@ -41,7 +41,10 @@ pub fn touching(tokens: [Token], flags: [Bool]) -> List<Bool> {
   claim every i in 0..tokens.size { result[i] == touches(tokens, i, flags) }
 
   var found = List<Bool>(), start = 0
-  for token in tokens {
+  for i, token in tokens {
+    invariant start == spelled(tokens[..i]).size and found.size == i
+    invariant every seen in 0..i { found[seen] == touches(tokens, seen, flags) }
+
     end = start + token.text.size
     found.push(flags[start..end].has(true))
     start = end

@@ -203,22 +203,27 @@ pub fn write_messages(mailings: [Mailing], fields: Fields, choice: [Bool], price
 
   var table: List<List<Text>> = [message_headings + fields.own().map(field => field.name)]
   for row in report.rows(mailings, choice, price) {
-    place = mailings[row.position].place
-    encoding = if row.encoding == :basic { "GSM-7" } else { "UCS-2" }
-    cells: List<Text> = [
-      row.name,
-      place.clinic,
-      place.address,
-      "{row.audience}",
-      row.text,
-      encoding,
-      "{row.segments}",
-      "{row.cost}",
-    ]
-    table.push(cells + fields.own().map(field => field.value(place)))
+    table.push(cells_of(row, mailings[row.position].place, fields.own()))
   }
 
   write_table(table)
+}
+
+fn cells_of(row: Row, place: Neighborhood, own: [Field]) -> List<Text> {
+  claim are_cells_of(result, row, place, own)
+
+  encoding = if row.encoding == :basic { "GSM-7" } else { "UCS-2" }
+  cells: List<Text> = [
+    place.name,
+    place.clinic,
+    place.address,
+    "{place.audience}",
+    row.text,
+    encoding,
+    "{row.segments}",
+    "{row.cost}",
+  ]
+  cells + own.map(field => field.value(place))
 }
 
 spec fn are_cells_of(cells: [Text], row: Row, place: Neighborhood, own: [Field]) -> Bool {

@@ -1,5 +1,5 @@
 // A message as the writer types it, with placeholders such as {clinic}.
-import ./field { Field, Name, Source }
+import ./field { Field, Fields, Name, Source }
 import ./neighborhood { Neighborhood }
 
 part proofs/template
@@ -33,11 +33,12 @@ pub spec fn filled_in(message: [u8], fields: [Field], place: Neighborhood) -> [u
 
 // Whether each byte of the filled-in message is part of a protected field's value.
 pub spec fn protected_in(message: [u8], fields: [Field], place: Neighborhood) -> [Bool] {
+  claim result.size == filled_in(message, fields, place).size
   decreases message.size
 
   if message.is_empty() { return [] }
   if opening_field(message, fields) is some(field) {
-    return value_for(field, place).map(_ => field.is_protected)
+    return repeated(field.is_protected, value_for(field, place).size)
       + protected_in(message[field.name.size + 2..], fields, place)
   }
 
@@ -71,8 +72,34 @@ spec fn value_of(piece: Piece, place: Neighborhood) -> [u8] {
   }
 }
 
+pub spec fn flags_of(pieces: [Piece], place: Neighborhood) -> [Bool] {
+  pieces.flat_map(piece => flags_for(piece, place))
+}
+
+spec fn flags_for(piece: Piece, place: Neighborhood) -> [Bool] {
+  repeated(piece is :field(field) and field.is_protected, value_of(piece, place).size)
+}
+
+pub spec fn repeated(flag: Bool, count: Int) -> [Bool] {
+  require count >= 0
+  claim result.size == count and every each in result { each == flag }
+
+  range_list(0, count).map(_ => flag)
+}
+
+// Whether the pieces give the same text as the message, with the same parts of it protected.
+pub spec fn stand_for(
+  pieces: [Piece],
+  message: [u8],
+  fields: [Field],
+  place: Neighborhood,
+) -> Bool {
+  joined(pieces, place) == filled_in(message, fields, place)
+    and flags_of(pieces, place) == protected_in(message, fields, place)
+}
+
 pub fn parse(message: Str, fields: [Field]) -> List<Piece> {
-  claim every place: Neighborhood { joined(result, place) == filled_in(message, fields, place) }
+  claim every place: Neighborhood { stand_for(result, message, fields, place) }
 
   stretches = message.split_inclusive('}')
   prove stretches.flat_map(stretch => stretch.bytes) == message
@@ -80,19 +107,18 @@ pub fn parse(message: Str, fields: [Field]) -> List<Piece> {
   var pieces = List<Piece>()
   for at, stretch in stretches {
     invariant every place: Neighborhood {
-      joined(pieces, place)
-        == filled_in(stretches[..at].flat_map(each => each.bytes), fields, place)
+      stand_for(pieces, stretches[..at].flat_map(each => each.bytes), fields, place)
     }
 
     spec done = stretches[..at].flat_map(each => each.bytes)
+    more = parse_stretch(stretch, fields)
     prove every place: Neighborhood {
-      filled_in(done + stretch.bytes, fields, place)
-        == filled_in(done, fields, place) + filled_in(stretch, fields, place)
+      stand_for(pieces + more, done + stretch.bytes, fields, place)
     } by {
       fills_apart(done, stretch, fields, place)
     }
 
-    pieces.append(parse_stretch(stretch, fields))
+    pieces.append(more)
   }
 
   pieces
@@ -101,10 +127,16 @@ pub fn parse(message: Str, fields: [Field]) -> List<Piece> {
 // A stretch has at most one closing brace, which ends it.
 fn parse_stretch(stretch: Str, fields: [Field]) -> List<Piece> {
   proved require every i in 0..stretch.size - 1 { stretch[i] != '}' }
-  claim every place: Neighborhood { joined(result, place) == filled_in(stretch, fields, place) }
+  claim every place: Neighborhood { stand_for(result, stretch, fields, place) }
 
   (before, after) = stretch.cut_last('{')
-  name = after?.strip_suffix("}") else return [:words(stretch)]
+  name = after?.strip_suffix("}") else {
+    prove every place: Neighborhood { stand_for([:words(stretch)], stretch, fields, place) } by {
+      is_kept(stretch, fields, place)
+    }
+
+    return [:words(stretch)]
+  }
 
   braced: Piece = if fields.first_where(field => field.name == name) is some(field) {
     :field(field)
@@ -116,6 +148,8 @@ fn parse_stretch(stretch: Str, fields: [Field]) -> List<Piece> {
   prove stretch == before + tail
   prove every place: Neighborhood {
     filled_in(stretch, fields, place) == before + value_of(braced, place)
+      and protected_in(stretch, fields, place)
+        == repeated(false, before.size) + flags_for(braced, place)
   } by {
     fills_apart(before, tail, fields, place)
     is_kept(before, fields, place)
@@ -133,8 +167,12 @@ pub fn fill(pieces: [Piece], place: Neighborhood) -> Text {
 
 // Returns whether each byte of what `fill` gives is part of a protected field's value.
 pub fn protected_bytes(pieces: [Piece], place: Neighborhood) -> List<Bool> {
+  claim result == flags_of(pieces, place)
+
   var flags = List<Bool>()
-  for piece in pieces {
+  for at, piece in pieces {
+    invariant flags == flags_of(pieces[..at], place)
+
     flags.grow_by(piece.filled(place).size, piece is :field(field) and field.is_protected)
   }
 
@@ -148,6 +186,7 @@ pub fn uses(pieces: [Piece], source: Source) -> Bool {
 // Gives one field's placeholders another name.
 pub fn renamed(pieces: [Piece], source: Source, name: Name) -> List<Piece> {
   claim every place: Neighborhood { joined(result, place) == joined(pieces, place) }
+  claim every place: Neighborhood { flags_of(result, place) == flags_of(pieces, place) }
 
   pieces.map(piece => match piece {
     :field(field) if field.source == source => Piece.field(Field { ..field, name })

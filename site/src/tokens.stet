@@ -11,7 +11,7 @@ pub data Token { text: Text, kind: Kind, key: Text }
 pub spec fn spelled(tokens: [Token]) -> [u8] { tokens.flat_map(each => each.text.bytes) }
 
 pub fn tokenize(text: Str) -> List<Token> {
-  claim spelled(result) == text
+  claim spelled(result) == text and every each in result { each.text.size > 0 }
 
   var tokens = List<Token>(), current = "", kind = Kind.space
   for char in text.chars {

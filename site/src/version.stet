@@ -29,6 +29,7 @@ pub type Version {
   pub readonly written_count: Int,
 }
   claim @locks.size == @tokens.size and protection.are_fields_locked(@locks, @in_field)
+  claim every token in @tokens { token.text.size > 0 }
   claim @written == spelled(@tokens) and @written_count == segments_in(@written)
   // No edit reaches into a link, a protected word or a protected field.
   claim every each in @edits { is_free(@locks, each.start, each.end) }

@@ -58,3 +58,66 @@ pub proof fn keeps_its_numbers(
   require version.is_of(text, policy, changes) and changes.is_prefix_of(later)
   claim version.is_of(text, policy, later)
 }
+
+// A stretch of a protected field's bytes lies in tokens that are all locked, so it's sent whole.
+pub proof fn flagged_bytes_are_kept(
+  version: Version,
+  flags: [Bool],
+  from: Int,
+  to: Int,
+  sent: Str,
+) {
+  require version.protects(flags) and version.keeps_locked(sent)
+  require 0 <= from <= to <= version.written.size and every at in from..to { flags.get(at) == true }
+  claim sent.contains(version.written.bytes[from..to])
+
+  if from == to { return }
+  spec written = version.tokens
+  spec first = token_at(written, from)
+  spec last = token_at(written, to - 1)
+  offsets_rise(written, last + 1, first)
+  prove first <= last
+  prove every i in first..=last { version.locks[i] != :free } by {
+    offsets_rise(written, first + 1, i + 1)
+    offsets_rise(written, i, last)
+    spec at = max(from, offset(written, i))
+    prove offset(written, i) <= at < offset(written, i + 1) and flags.get(at) == true
+    prove protection.touches(written, i, flags)
+  }
+
+  spec run = spelled(written[first..last + 1])
+  prove sent.contains(run)
+  prove version.written == spelled(written[..first]) + run + spelled(written[last + 1..])
+  spec skipped = offset(written, first)
+  prove version.written.bytes[from..to] == run[from - skipped..to - skipped]
+  contains_parts(sent, run, from - skipped, to - skipped)
+}
+
+spec fn offset(written: [Token], i: Int) -> Int {
+  require 0 <= i <= written.size
+
+  spelled(written[..i]).size
+}
+
+proof fn offsets_rise(written: [Token], one: Int, other: Int) {
+  require 0 <= one <= written.size and 0 <= other <= written.size
+  claim if one <= other { offset(written, one) <= offset(written, other) }
+
+  if one <= other {
+    prove spelled(written[..other]) == spelled(written[..one]) + spelled(written[one..other])
+  }
+}
+
+// The token that has this byte.
+spec fn token_at(written: [Token], at: Int) -> Int {
+  require 0 <= at < spelled(written).size
+  claim 0 <= result < written.size and offset(written, result) <= at < offset(written, result + 1)
+
+  earlier = written[..written.size - 1]
+  if at < spelled(earlier).size { token_at(earlier, at) } else { written.size - 1 }
+}
+
+proof fn contains_parts(text: [u8], run: [u8], from: Int, to: Int) {
+  require text.contains(run) and 0 <= from <= to <= run.size
+  claim text.contains(run[from..to])
+}
