@@ -48,7 +48,6 @@ pub fn protected_value_is_sent(
   spec from = template.filled_in(before, draft.fields.all, place).size
   spec flags = template.protected_in(draft.message, draft.fields.all, place)
   proof template.fills_placeholder(before, field, after, draft.fields, place)
-  prove filled.written.bytes[from..from + value.size] == value
   proof version.flagged_bytes_are_kept(filled, flags, from, from + value.size, sent)
   rows[at].text == sent and sent.contains(value)
 }

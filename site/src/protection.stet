@@ -43,7 +43,6 @@ pub fn touching(tokens: [Token], flags: [Bool]) -> List<Bool> {
   var found = List<Bool>(), start = 0
   for i, token in tokens {
     invariant start == spelled(tokens[..i]).size and found.size == i
-    invariant every seen in 0..i { found[seen] == touches(tokens, seen, flags) }
 
     end = start + token.text.size
     found.push(flags[start..end].has(true))

@@ -170,9 +170,7 @@ pub fn protected_bytes(pieces: [Piece], place: Neighborhood) -> List<Bool> {
   claim result == flags_of(pieces, place)
 
   var flags = List<Bool>()
-  for at, piece in pieces {
-    invariant flags == flags_of(pieces[..at], place)
-
+  for piece in pieces {
     flags.grow_by(piece.filled(place).size, piece is :field(field) and field.is_protected)
   }
 

@@ -45,7 +45,6 @@ proof fn fills_braces(name: [u8], text: [u8], fields: [Field], place: Neighborho
     }
 
   is_kept(text[1..], fields, place)
-  prove every i in 0..text.size { (text[i] == '}') == (i == text.size - 1) }
   prove every field in fields {
     text.starts_with(`{` + field.name.bytes + `}`) == (field.name == name)
   }

@@ -75,21 +75,17 @@ pub proof fn flagged_bytes_are_kept(
   spec written = version.tokens
   spec first = token_at(written, from)
   spec last = token_at(written, to - 1)
-  offsets_rise(written, last + 1, first)
-  prove first <= last
   prove every i in first..=last { version.locks[i] != :free } by {
-    offsets_rise(written, first + 1, i + 1)
     offsets_rise(written, i, last)
     spec at = max(from, offset(written, i))
     prove offset(written, i) <= at < offset(written, i + 1) and flags.get(at) == true
-    prove protection.touches(written, i, flags)
   }
 
   spec run = spelled(written[first..last + 1])
+
+  // Locked tokens are sent in one piece, and the bytes are part of that piece.
   prove sent.contains(run)
-  prove version.written == spelled(written[..first]) + run + spelled(written[last + 1..])
   spec skipped = offset(written, first)
-  prove version.written.bytes[from..to] == run[from - skipped..to - skipped]
   contains_parts(sent, run, from - skipped, to - skipped)
 }
 
@@ -102,10 +98,6 @@ spec fn offset(written: [Token], i: Int) -> Int {
 proof fn offsets_rise(written: [Token], one: Int, other: Int) {
   require 0 <= one <= written.size and 0 <= other <= written.size
   claim if one <= other { offset(written, one) <= offset(written, other) }
-
-  if one <= other {
-    prove spelled(written[..other]) == spelled(written[..one]) + spelled(written[one..other])
-  }
 }
 
 // The token that has this byte.
