@@ -35,7 +35,7 @@ const standard: List<Field> = [
   Field { source: :address, name: "address" },
 ]
 
-// An id is never used twice, so no field can come by a removed one's values.
+// A removed field's id isn't used again, so no other field can come by its values.
 pub type Fields { pub readonly all: List<Field>, next_id: Size }
   claim standard.size <= @all.size <= standard.size + max_own_fields
   claim every at, each in @all {

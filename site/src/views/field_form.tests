@@ -124,3 +124,17 @@ test "forms that are open while another tab replaces a field don't reach the new
   expect second.texts(role(:alert)) == ["That field has been removed."]
   expect sent_texts(first) == ["()", "()"]
 }
+
+test "a value typed for a field that another tab undoes isn't kept for the next field" {
+  first = open_with(town())
+  add_field(first, "Sala")
+  second = open_tab("/")
+  second.click("Neighborhoods")
+  second.click("Edit Lago")
+  second.type("Sala", "12")
+  first.click("Undo")
+  second.click("Save")
+  add_field(first, "Data")
+  first.type("Message", `({Data})`)
+  expect sent_texts(first) == ["()", "()", "()"]
+}

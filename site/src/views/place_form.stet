@@ -14,8 +14,11 @@ pub view PlaceForm(place: Neighborhood?, on.close) {
   live title = if place is none { "New neighborhood" } else { "Edit neighborhood" }
 
   fn save() {
+    // Another tab may have taken a field away since its value was typed.
     var values = Map<Int, Text>()
-    for id, text in @own_values {
+    for field in session.fields.own() {
+      :own(id) = field.source else continue
+      text = @own_values.get(id) else ""
       if not text.is_blank() { values[id] = text.trim() }
     }
 
