@@ -16,8 +16,8 @@ Run `stet run --watch`, and open the address that it prints. It starts with a ma
    segment. Click one to see its message on the phone, and why it costs what it does.
 3. **Apply the suggestion,** or switch changes one at a time under *Changes*. Your own text stays as
    you typed it, and the changes are made to each filled-in version in which they save a segment.
-4. **Make it yours.** Edit or import the list under *Neighborhoods*. Under *Rules*, protect words, and
-   approve abbreviations and accent removals.
+4. **Make it yours.** Edit or import the list under *Neighborhoods*. Under *Fields*, add your own and
+   protect any. Under *Rules*, protect words, and approve abbreviations and accent removals.
 5. **Export messages** gives a CSV file of the finished versions.
 
 ## Fields
@@ -44,15 +44,15 @@ Run `stet run --watch`, and open the address that it prints. It starts with a ma
 ## The rules that it keeps
 
 **Segment counts are exact.**
-- Proved: each row of your list is billed once, and its version is your message with its own name,
-  clinic and address filled in. With no change on, that's exactly what's sent. The warning of a row
-  that's listed twice is only tested.
+- Proved: each row of your list is billed once, and its version is your message with each placeholder
+  filled in with that field's value for that neighborhood, or else the usual value. With no change on,
+  that's exactly what's sent. The warning of a row that's listed twice is only tested.
 - Proved: a message is in Unicode just when it has a costly character. It goes whole if it fits in
   160 places, or 70 in Unicode, and otherwise in parts of 153 or 67. Each character is in exactly one
   part, even if it takes two places, and no other split has fewer parts.
 - Proved: the total is the count of each text that's sent, times its audience. The rows under
   *Neighborhoods* have those texts and counts, and add up to the total before rounding. The export
-  reads back, as CSV, to the same rows, and the phone is given the same text.
+  reads back, as CSV, to the same rows and the values of your fields, and the phone is given the same text.
 - Only tested: which characters are in the basic alphabet and its extension. That's compared with
   Perl's Encode::GSM0338 for every Unicode character.
 
@@ -63,12 +63,15 @@ Run `stet run --watch`, and open the address that it prints. It starts with a ma
 - Proved: the preview has a reason to give just when a change that's on fits and the version goes as
   written. The reason's words are only tested.
 
-**Links and protected words are never altered.**
+**Links, protected words and protected fields are never altered.**
 
 These proofs begin once a text has been cut into words, spaces and symbols.
 - Proved: the cutting loses nothing. Every link is locked from one space to the next, and so is every
-  occurrence of each phrase that you protected. Nothing else is locked.
+  occurrence of each phrase that you protected, and every word, space or symbol that has any part of a
+  protected field's value. Nothing else is locked.
 - Proved: whatever is locked is sent as it was written, and in one piece, whichever changes are on.
+- Proved: if the message has a protected field, each row's text has that neighborhood's value exactly as
+  written, whichever changes are on. That holds wherever the text is cut.
 - Proved: other words change only where an approved change that's on fits them. An abbreviation writes
   its short form, which may gain capitals or share the period that follows. An accent removal replaces
   only costly characters, each as an approved removal says. It also puts the word in Unicode's standard
@@ -90,16 +93,26 @@ These proofs begin once a text has been cut into words, spaces and symbols.
 - Only tested: that it's the cheapest of all combinations, by trying them all on small campaigns. With
   many abbreviations it may not be, as the choices below say.
 
-**Where the proofs stop.** They're about calls that return, and assume that the code which a claim
-calls returns too, such as the cutting into words. They end at `session` and the views: that each
-button and figure uses the right proved function is only tested. So are all that's drawn, rounding to
-centavos, the warnings, saving, Undo and import, including that a refused import leaves your list as it
-was. An audience and a price are checked at run time, as they're entered or loaded.
+**Renaming a field changes no one's text, and a refusal changes nothing.**
+- Checked on every call: the rewritten message is read again, and the renaming is refused unless it has
+  the same words and fields. It's proved from that check that each filled-in text stays the same, with the
+  same parts protected, and that the values and settings stay.
+- Proved: a refused new field, renaming, removal or import leaves the draft as it was. No two fields have
+  exactly the same name, and there are never more than 20 of yours.
+- Only tested: the other rules for names, which edits and lists are refused, and that removing a field
+  changes no text.
 
-Two tests take random steps on the page. After each edit, import, Undo or change of the rules, one
-compares the bill, the export and the suggestion with a plain model, which shares no logic with the
-program. The other clicks and types anything, and checks the bill, the phone and the suggestion against
-the saved draft. To check everything, run `stet prove --thorough` and `stet test --thorough --scripts`.
+**Where the proofs stop.** They're about calls that return, and assume that the code which a claim calls
+returns too, such as the cutting into words. They end at `session` and the views: that each button and
+figure uses the right proved function is only tested. So are all that's drawn, rounding to centavos, the
+warnings, saving, Undo, how import reads a list, and its notice. An audience and a price are checked at
+run time, as they're entered or loaded.
+
+Two tests take random steps on the page. After each edit, import, Undo or change of the rules or fields,
+one compares the bill, the export and the suggestion with a plain model, which fills in, changes and
+counts texts by its own logic. The other clicks and types anything, and checks the bill, the phone and
+the suggestion against the saved draft. To check everything, run `stet prove --thorough` and `stet test
+--thorough --scripts`.
 
 ## Choices that the brief left open
 
@@ -146,18 +159,26 @@ And these were made in building it:
   space follows it (`Avenida Brasil,120`), or if any comma of the headings has a space after it. That row
   is taken with its cells shifted, unless it ends up with too many cells, no name or no number of phones.
   The rule also refuses one of this page's own exports, if a message in it begins with a space.
+- The 20 fields don't count the three standard ones, which can't be renamed or removed, and have no usual
+  value. A field may be renamed to another spelling of its own name, such as DATA.
+- Renaming is refused whenever the message already has the new placeholder, even with no neighborhoods.
+  Adding or importing a field isn't, and fills that placeholder in.
+- A word that's only partly from a protected field, as in `{Sala}ção`, is kept and underlined whole.
+- The notice of an import outlasts a reload, and Undo counts as an edit. It names only your own fields as
+  having no column, and a column with no heading by its number.
 - If your saved work can't be read, the page opens the sample and says so, until you edit that. The
   browser then keeps the damaged text under the key `draft.unread`.
 - With over 50 neighborhoods, the suggestion waits for a pause in the typing. With 500, a key takes
-  one or two tenths of a second, and the suggestion can take a second or two.
+  one or two tenths of a second, or four with 20 fields in the message, and the suggestion can take a
+  second or two.
 
 ## The code
 
 The rules are in site/src, in files that have no state. Read them in this order: `alphabet`, `segments`,
-`tokens`, `protection`, `changes`, `version`, `campaign`, `search` and `advice`. `promises` follows a
-draft to its rows and its next bill, and site/src/proofs has lemmas. `drafts` and `session` have the
-state, and site/src/views draws it. The plain model is model.tests, and steps.tests compares the page
-with it.
+`field`, `template`, `tokens`, `protection`, `changes`, `version`, `campaign`, `search` and `advice`.
+`promises` follows a draft to its rows and its next bill, and site/src/proofs has lemmas. `drafts` and
+`session` have the state, and site/src/views draws it. The plain model is model.tests, and steps.tests
+compares the page with it.
 
 The tables, tabs, dialogs, toasts, tooltips, chips, file drop and Undo are Stet's own parts. These
 weren't used:
