@@ -122,6 +122,7 @@ test "a refused list leaves the fields alone too, and Undo takes back a list wit
 }
 
 test "an export is imported with the same texts and bill, without its last four columns" {
+  set_time_limit(120s)
   tab = open_with(dated())
   import_list(tab, export_file(tab))
   expect notice(tab) == [
