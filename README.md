@@ -16,8 +16,9 @@ Run `stet run --watch`, and open the address that it prints. It starts with a ma
    segment. Click one to see its message on the phone, and why it costs what it does.
 3. **Apply the suggestion,** or switch changes one at a time under *Changes*. Your own text stays as
    you typed it, and the changes are made to each filled-in version in which they save a segment.
-4. **Make it yours.** Edit or import the list under *Neighborhoods*. Under *Fields*, add your own and
-   protect any. Under *Rules*, protect words, and approve abbreviations and accent removals.
+4. **Make it yours.** Edit or import the list under *Neighborhoods*. Under *Fields*, add your own, and
+   protect any or make it optional. Under *Rules*, protect words, and approve abbreviations and accent
+   removals.
 5. **Export messages** gives a CSV file of the finished versions.
 
 ## Fields
@@ -32,6 +33,15 @@ Run `stet run --watch`, and open the address that it prints. It starts with a ma
   Removing a field that the message uses is refused. Each edit of a field is one step of Undo.
 - **Any field can be protected.** Its values, usual ones too, are then sent exactly as written. A change
   that would touch any part of one isn't made or counted there, though the same words elsewhere can change.
+- **Any field can be optional.** None is at first, and the switch outlasts a renaming or an import. An
+  optional field isn't warned of as blank. Where it's blank and has no usual value, its gap is closed up:
+  - The spaces, commas and dashes (`-`, `–` and `—`) that you typed straight before it are dropped.
+  - If nothing is then left before it on its line, so are those that you typed straight after it.
+  - Nothing is dropped if the filled-in text has a letter or a digit straight after the blank.
+
+  Several blanks are closed up from left to right. Line breaks, brackets, other punctuation and the
+  fields' values stay, and so does your message in the editor. This is part of filling in, whether or not
+  it saves a segment, so the closed-up text is what the rest of this page calls *as written*.
 - **Import keeps every other column as a field.** A heading that matches a field, ignoring case and
   accents, fills it, and a field with no column stays, with blank values. Two headings for one field, or
   more than 20 fields in all, refuse the list. A column whose heading can't be a name is left out. The
@@ -136,6 +146,20 @@ The owner has settled these:
   further abbreviation.
 - **Joining a separately typed accent to its letter needs no approval.** Such an accent is costly even
   on é, and joining it is offered as an accent removal.
+- In a comma-separated list whose headings have no space after their commas, a row is refused if it has a
+  comma and then a space, or a no-break space, outside quotes. **A stray comma still goes unseen** if no
+  space follows it (`Avenida Brasil,120`), or if any comma of the headings has a space after it. That row
+  is taken with its cells shifted, unless it ends up with too many cells, no name or no number of phones.
+  The rule also refuses one of this page's own exports, if a message in it begins with a space.
+- The 20 fields don't count the three standard ones, which can't be renamed or removed, and have no usual
+  value. A field may be renamed to another spelling of its own name, such as DATA.
+- Renaming is refused whenever the message already has the new placeholder, even with no neighborhoods.
+  Adding or importing a field isn't, and fills that placeholder in.
+- A word that's only partly from a protected field, as in `{Sala}ção`, is kept and underlined whole.
+- The notice of an import outlasts a reload, and Undo counts as an edit. It names only your own fields as
+  having no column, and a column with no heading by its number.
+- The warning of a broken link can't tell if the domain and the space are in the same field, since
+  `vacina.example ou 156` may be just what's meant.
 
 And these were made in building it:
 - The basic alphabet is GSM 7-bit with its extension table. Ask your provider whether it uses the
@@ -150,22 +174,9 @@ And these were made in building it:
 - A link is anything between two spaces that has `://`, a domain name or an IP address, or goes on
   after `tel:`, `sms:`, `smsto:`, `mailto:` or `geo:`. So a doubtful case such as `Av.Brasil` is left
   alone. A space from a field ends a link, and the page warns of that for the neighborhoods whose link
-  breaks, whether the domain is typed or comes from another field. It can't tell if the domain and the
-  space are in the same field, since `vacina.example ou 156` may be just what's meant.
+  breaks, whether the domain is typed or comes from another field.
 - Import reads UTF-8 or Windows-1252, and refuses the whole list if one row is wrong, or if two headings
   could be the same column.
-- In a comma-separated list whose headings have no space after their commas, a row is refused if it has a
-  comma and then a space, or a no-break space, outside quotes. **A stray comma still goes unseen** if no
-  space follows it (`Avenida Brasil,120`), or if any comma of the headings has a space after it. That row
-  is taken with its cells shifted, unless it ends up with too many cells, no name or no number of phones.
-  The rule also refuses one of this page's own exports, if a message in it begins with a space.
-- The 20 fields don't count the three standard ones, which can't be renamed or removed, and have no usual
-  value. A field may be renamed to another spelling of its own name, such as DATA.
-- Renaming is refused whenever the message already has the new placeholder, even with no neighborhoods.
-  Adding or importing a field isn't, and fills that placeholder in.
-- A word that's only partly from a protected field, as in `{Sala}ção`, is kept and underlined whole.
-- The notice of an import outlasts a reload, and Undo counts as an edit. It names only your own fields as
-  having no column, and a column with no heading by its number.
 - If your saved work can't be read, the page opens the sample and says so, until you edit that. The
   browser then keeps the damaged text under the key `draft.unread`.
 - With over 50 neighborhoods, the suggestion waits for a pause in the typing. With 500, a key takes
