@@ -71,4 +71,8 @@ main {
 @media (max-width: 40rem) {
   main, .notice { padding-inline: 0.6rem }
   .panel { padding-inline: 0.85rem }
+
+  /* A field's name, its two switches and its button share one row. */
+  .field-table :is(th, td) { min-width: 0; padding-inline: 0.2rem }
+  .field-table thead button { font-size: 0.75rem }
 }

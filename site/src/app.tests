@@ -150,6 +150,23 @@ test "work that was saved before there were fields opens with the same bill and 
   expect csv.rows(tab.downloads()[0].text(), ',').all(cells => cells.size == 8)
 }
 
+// The page wrote this before a field could be optional. Its {Obs} is blank for everyone.
+const before_optional: Str = embed "before_optional.json"
+
+test "work that was saved before optional fields opens with none, and the same texts and bill" {
+  tab = open_with_saved(before_optional)
+  expect total(tab) == "R$ 320.00"
+  expect exported(tab) == [
+    ["Vacina em Centro: sábado, 16/01, das 8h às 17h, . Leve documento com foto.", "UCS-2", "2"],
+    ["Vacina em Lapa: domingo, 17/01, das 9h às 13h, . Leve documento com foto.", "GSM-7", "1"],
+  ]
+  expect tab.texts(css(".alert")) == [`{Obs} is blank for Centro and 1 more.`]
+  tab.click("Fields")
+  for name in ["neighborhood", "clinic", "address", "Data", "Horário", "Obs"] {
+    expect not tab.is_checked("Make \{{name}} optional")
+  }
+}
+
 test "a change stays on, and is made just while it saves a segment" {
   tab = open_tab("/")
   padding = "x".repeat(80)

@@ -14,7 +14,7 @@ pub Source is Json
 // With no braces in a name, no two placeholders can overlap.
 pub type Name = Text where not it.has('{') and not it.has('}')
 
-pub data Field { source: Source, name: Name, usual: Text = "", is_protected: Bool = false }
+pub data Field { source: Source, name: Name, usual: Text = "", is_protected: Bool = false, is_optional: Bool = false }
 pub Field is Json
 
 pub fn Field.placeholder(self) -> Text { "\{{@name}}" }
@@ -165,5 +165,17 @@ pub fn Fields.set_protected(edit self, source: Source, is_protected: Bool) {
 
   for edit each in @all {
     if each.source == source { each.is_protected = is_protected }
+  }
+}
+
+pub fn Fields.set_optional(edit self, source: Source, is_optional: Bool) {
+  claim @all == (old @all).map(each => if each.source == source {
+    Field { ..each, is_optional }
+  } else {
+    each
+  })
+
+  for edit each in @all {
+    if each.source == source { each.is_optional = is_optional }
   }
 }

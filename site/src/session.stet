@@ -52,6 +52,10 @@ pub fn protect_field(source: Source, is_protected: Bool) {
   drafts.change(it => it.fields.set_protected(source, is_protected))
 }
 
+pub fn make_optional(source: Source, is_optional: Bool) {
+  drafts.change(it => it.fields.set_optional(source, is_optional))
+}
+
 pub fn turn_off_all() { drafts.change(it => it.accepted.clear()) }
 
 pub fn set_price(chosen: Price) { drafts.change(it => it.price = chosen) }

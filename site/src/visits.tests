@@ -75,6 +75,11 @@ pub fn add_field(tab: BrowserTab, name: Str, usual: Str = "") {
   tab.click("Save")
 }
 
+pub fn switch_optional(tab: BrowserTab, name: Str) {
+  tab.click("Fields")
+  tab.click("Make \{{name}} optional")
+}
+
 pub fn sent_texts(tab: BrowserTab) -> List<Text> {
   tab.click("Neighborhoods")
   tab.texts(css(".sent p"))

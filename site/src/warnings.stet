@@ -23,7 +23,7 @@ pub fn find(pieces: [Piece], places: [Neighborhood]) -> List<Text> {
 fn about_field(field: Field, pieces: [Piece], places: [Neighborhood]) -> List<Text> {
   var found = List<Text>()
   blank = places.filter(place => field.value(place).is_blank())
-  if not blank.is_empty() {
+  if not blank.is_empty() and not field.is_optional {
     found.push("{field.placeholder()} is blank for {name_some(blank)}.")
   }
 

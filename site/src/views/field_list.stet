@@ -9,19 +9,26 @@ import ./field_form { FieldForm }
 type Form = closed | adding | editing(Field)
 
 // `position` is the field's place in the draft's list.
-data Line { position: Size, name: Text, usual: Text, is_protected: Bool }
+data Line { position: Size, name: Text, usual: Text, is_protected: Bool, is_optional: Bool }
 Line is fields.Fields
 
 pub view FieldList() {
   var open_form = Form.closed
   live lines = List.filled_by(session.fields.all.size, position => {
     field = session.fields.all[position]
-    Line { position, name: field.name, usual: field.usual, is_protected: field.is_protected }
+    Line {
+      position,
+      name: field.name,
+      usual: field.usual,
+      is_protected: field.is_protected,
+      is_optional: field.is_optional,
+    }
   })
 
   live columns = [
     column("name", "Field", cell_class: "wrap", also_shows: ["usual"]),
     column("is_protected", "Protected"),
+    column("is_optional", "Optional"),
     data_table.actions_column("Edit"),
   ]
   live table = data_table.table(@lines, line => "{line.position}", @columns)
@@ -33,7 +40,7 @@ pub view FieldList() {
     </p>
     <button on.click={@open_form = :adding}><Icon name={icons.plus}/>"Add a field"</button>
   </header>
-  <data_table.Table table={@table} label="Fields" cards={false}>
+  <data_table.Table table={@table} label="Fields" class="field-table" cards={false}>
     view cell(line, shown) {
       field = session.fields.all.get(line.position) else return
       match shown {
@@ -47,6 +54,13 @@ pub view FieldList() {
           aria-label="Protect {field.placeholder()}"
           checked={field.is_protected}
           on.change={session.protect_field(field.source, checked)}
+        />
+        "is_optional" => <input
+          type="checkbox"
+          role="switch"
+          aria-label="Make {field.placeholder()} optional"
+          checked={field.is_optional}
+          on.change={session.make_optional(field.source, checked)}
         />
         else => if field.source is :own(_) {
           <button

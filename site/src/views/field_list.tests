@@ -1,6 +1,6 @@
 import test_tabs { BrowserTab, css, open_tab }
 import ../fixtures { dated, dated_texts }
-import ../visits { open_with, saved, sent_texts, total }
+import ../visits { open_with, saved, sent_texts, switch_optional, total }
 
 with test_tabs
 
@@ -78,4 +78,23 @@ test "a usual value is protected too, and stays so when its field is renamed" {
   tab.click("Save")
   expect tab.is_checked(`Protect {Dia}`) and saved(tab).fields.own()[0].usual == "sábado, 16/01"
   expect sent_texts(tab) == dated_texts
+}
+
+test "an optional field isn't warned of as blank, and switching it is one step of Undo" {
+  var draft = dated()
+  draft.message = `{address} {Data}`
+  draft.places[1].values.clear()
+  (no_address, no_date) = (`{address} is blank for Centro and 1 more.`, `{Data} is blank for Lapa.`)
+  tab = open_with(draft)
+  expect tab.texts(css(".alert")) == [no_address, no_date]
+  switch_optional(tab, "Data")
+  expect tab.texts(css(".alert")) == [no_address] and not tab.is_checked(`Protect {Data}`)
+  switch_optional(tab, "address")
+  expect tab.count(css(".alert")) == 0
+  tab.click("Undo")
+  expect tab.texts(css(".alert")) == [no_address] and not tab.is_checked(`Make {address} optional`)
+  tab.reload()
+  expect tab.texts(css(".alert")) == [no_address]
+  switch_optional(tab, "Data")
+  expect saved(tab) == draft
 }
