@@ -1,6 +1,7 @@
 // Every neighborhood's version of a message, and what they cost together.
 import ./changes { Change, Finder, Numbering, Policy, are_distinct }
 import ./field { Fields }
+import ./gaps
 import ./neighborhood { Neighborhood }
 import ./template
 import ./version { Choice, Version }
@@ -61,9 +62,10 @@ pub fn Campaign.new(
     }
 
     spec earlier = numbering.changes
+    closed = gaps.close_up(pieces, place)
     filled = Version(
-      template.fill(pieces, place),
-      template.protected_bytes(pieces, place),
+      template.fill(closed, place),
+      template.protected_bytes(closed, place),
       finder,
       edit numbering,
     )

@@ -21,12 +21,15 @@ pub fn Field.placeholder(self) -> Text { "\{{@name}}" }
 
 // What's filled in for this neighborhood.
 pub fn Field.value(self, place: Neighborhood) -> Text {
-  match @source {
+  value = match @source {
     :neighborhood => place.name
     :clinic => place.clinic
     :address => place.address
     :own(id) => if place.values.get(id) is some(own) and not own.is_blank() { own } else { @usual }
   }
+
+  // A blank may be a no-break space, which would be left in the gap.
+  if @is_optional and value.is_blank() { "" } else { value }
 }
 
 const standard: List<Field> = [
@@ -87,7 +90,7 @@ pub fn read_name(typed: Str) -> Name {
   Name.of(text) else fail Refusal { reason: "A name can't have braces." }
 }
 
-fn ends_line(char: Char) -> Bool { char is '\n'..='\r' | '\u{85}' | '\u{2028}' | '\u{2029}' }
+pub fn ends_line(char: Char) -> Bool { char is '\n'..='\r' | '\u{85}' | '\u{2028}' | '\u{2029}' }
 
 pub fn Fields.add(edit self, typed_name: Str, usual: Str = "") -> Field {
   claim if fails { identical(self, old self) } else { @all == old @all + [result] }

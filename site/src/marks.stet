@@ -1,6 +1,7 @@
 // Works out how each character is highlighted, in the editor and in a finished version.
 import ./alphabet { Encoding }
 import ./campaign { Mailing }
+import ./gaps
 import ./protection { Lock }
 import ./template { Piece }
 import ./version { Version }
@@ -69,11 +70,17 @@ fn as_written(version: Version, choice: [Bool]) -> List<Mark> {
 pub fn in_editor(pieces: [Piece], mailing: Mailing, choice: [Bool]) -> List<Mark> {
   filled = as_written(mailing.version, choice)
   var marks = List<Mark>(), at = 0
-  for piece in pieces {
-    end = at + piece.filled(mailing.place).char_count()
+  closed = gaps.close_up(pieces, mailing.place)
+  for i, piece in pieces {
+    kept = closed[i].filled(mailing.place)
+    end = at + kept.char_count()
     chars = piece.written().char_list()
     match piece {
-      :words(_) => marks.extend(filled[at..end])
+      :words(text) => {
+        // Only separators are dropped, and all at the start or none, so this finds the right place.
+        before = text.cut_text(kept).0.char_count()
+        marks.append(dropped(chars[..before]) + filled[at..end] + dropped(chars[before + end - at..]))
+      }
       :field(field) => {
         lock: Lock = if field.is_protected { :field } else { :free }
         marks.append(chars.map(char => Mark { char, tone: :field, lock }))
@@ -86,6 +93,9 @@ pub fn in_editor(pieces: [Piece], mailing: Mailing, choice: [Bool]) -> List<Mark
 
   marks
 }
+
+// What a gap drops from a version costs it nothing.
+fn dropped(chars: [Char]) -> List<Mark> { chars.map(char => Mark { char, tone: :ordinary }) }
 
 pub fn runs(marks: [Mark]) -> List<Run> {
   var found = List<Run>()

@@ -80,6 +80,13 @@ pub fn switch_optional(tab: BrowserTab, name: Str) {
   tab.click("Make \{{name}} optional")
 }
 
+pub fn import_list(tab: BrowserTab, text: Str) {
+  tab.click("Neighborhoods")
+  tab.click("Import")
+  tab.type("Rows to import", text)
+  tab.click("Replace the list")
+}
+
 pub fn sent_texts(tab: BrowserTab) -> List<Text> {
   tab.click("Neighborhoods")
   tab.texts(css(".sent p"))

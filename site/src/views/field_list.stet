@@ -36,7 +36,7 @@ pub view FieldList() {
   <header>
     <p class="muted">
       "Enter a field's values in each neighborhood's form, or import them as a column. "
-      "A protected field's values are never changed."
+      "A protected field's values are never changed. An optional one leaves no gap where it's blank."
     </p>
     <button on.click={@open_form = :adding}><Icon name={icons.plus}/>"Add a field"</button>
   </header>

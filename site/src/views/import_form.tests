@@ -1,6 +1,6 @@
 import test_tabs { BrowserTab, css, open_tab, role }
 import ../fixtures { dated, dated_texts }
-import ../visits { export_file, open_with, saved, sent_texts, table_rows, total, town }
+import ../visits { export_file, import_list, open_with, saved, sent_texts, table_rows, total, town }
 
 with test_tabs
 
@@ -80,13 +80,6 @@ test "a repeated row is imported and billed, with a warning unless its clinic is
   tab.click("Replace the list")
   expect tab.is_visible("4,000 segments to 4,000 phones")
   expect not tab.has_text(css("main"), "repeated")
-}
-
-fn import_list(tab: BrowserTab, list: Str) {
-  tab.click("Neighborhoods")
-  tab.click("Import")
-  tab.type("Rows to import", list)
-  tab.click("Replace the list")
 }
 
 fn notice(tab: BrowserTab) -> List<Text> { tab.texts(css(".imported p")) }

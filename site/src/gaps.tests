@@ -1,0 +1,55 @@
+import ./field { Field }
+
+const fields: List<Field> = [
+  Field { source: :clinic, name: "clinic", is_optional: true },
+  Field { source: :own(0), name: "A", is_optional: true },
+  Field { source: :own(1), name: "B", is_optional: true },
+  Field { source: :own(2), name: "Needed" },
+  Field { source: :own(3), name: "Usual", usual: "hoje", is_optional: true },
+]
+
+fn closed(message: Str, a: Str = "", b: Str = "", clinic: Str = "") -> Text {
+  values = Map.of_pairs([(0, Text(a)), (1, Text(b))])
+  place = Neighborhood { id: 0, name: "Sé", clinic, address: "", audience: 1, values }
+  template.fill(close_up(template.parse(message, fields), place), place)
+}
+
+test "the separators before a blank are dropped" {
+  message = `Vacina hoje, {A}, {B}.`
+  expect closed(message) == "Vacina hoje."
+  expect closed(message, a: "gripe") == "Vacina hoje, gripe."
+  expect closed(message, b: "covid") == "Vacina hoje, covid."
+  expect closed("Vacina -–—,\u{a0}\t \{A}, hoje") == "Vacina, hoje"
+}
+
+test "those after it are dropped too if nothing is left before it on its line" {
+  end = each("\n", "\r\n", "\u{2028}")
+  message = `{A} - Vacina hoje` + end + `{A}, {B}, sem fila`
+  expect closed(message) == "Vacina hoje{end}sem fila"
+  expect closed(message, b: "covid") == "Vacina hoje{end}covid, sem fila"
+  expect closed("Vacina, {end} - \{A} - {end} - hoje") == "Vacina, {end}{end} - hoje"
+  expect closed(`{Needed}, {A}, hoje`) == "hoje" and closed(`{A}, {B}`) == ""
+}
+
+test "nothing is dropped before a letter or a digit, whether that's typed or filled in" {
+  expect closed(`Leve {A}RG ({B}). Sem fila, , hoje {A}`) == "Leve RG (). Sem fila, , hoje"
+  expect closed(`Sala {A}2, {A}é, {A}{B}{Needed}x`) == "Sala 2, é, x"
+  expect closed(`Leve, {A}{B}`, b: "RG") == "Leve, RG"
+  expect closed(`Leve, {A}{B}`, b: "(RG)") == "Leve(RG)"
+  expect closed(`Leve {A} {B}RG`) == "Leve RG" and closed(`- {A}RG`) == "- RG"
+}
+
+test "values, other punctuation and what's beside another field stay" {
+  expect closed(`{A}{B}.`, a: "Rua 5, -") == "Rua 5, -."
+  expect closed(`{A}{B}`, b: "- covid") == "- covid"
+  expect closed(`{A} {B}, hoje`, a: "-") == "-, hoje"
+  expect closed(`Vacina; {A}: {C} {B}/`) == `Vacina;: {C}/`
+  expect closed(`Vacina, {Needed}{A}.`) == "Vacina, ."
+  expect closed(`{A}{Needed}, hoje`) == ", hoje"
+  expect closed(`Vacina, {Usual}.`) == "Vacina, hoje."
+}
+
+test "a value that can't be seen is a blank too" {
+  unseen = each("\u{a0}", "\u{200b}")
+  expect closed(`Vacina, {clinic}, {A}.`, a: unseen, clinic: unseen) == "Vacina."
+}
