@@ -1,6 +1,7 @@
 // Mistakes that would reach people's phones, whatever they cost.
 import unicode
 import ./field { Field }
+import ./gaps
 import ./neighborhood { Neighborhood }
 import ./protection
 import ./sheets { Imported }
@@ -8,11 +9,18 @@ import ./template { Piece }
 import ./tokens { tokenize }
 
 pub fn find(pieces: [Piece], places: [Neighborhood]) -> List<Text> {
+  // Closing a gap can drop a space, and so join a field to a link.
+  closed_runs = places.map(place => if pieces.any(piece => gaps.is_gap(piece, place)) {
+    some(between_spaces(gaps.close_up(pieces, place)))
+  } else {
+    none
+  })
+
   var found = List<Text>()
   for piece in Set.of(pieces) {
     match piece {
       :unknown(text) => found.push("{text} isn't a field, so it would be sent unfilled.")
-      :field(field) => found.append(about_field(field, pieces, places))
+      :field(field) => found.append(about_field(field, pieces, places, closed_runs))
       :words(_) => {}
     }
   }
@@ -20,7 +28,13 @@ pub fn find(pieces: [Piece], places: [Neighborhood]) -> List<Text> {
   found
 }
 
-fn about_field(field: Field, pieces: [Piece], places: [Neighborhood]) -> List<Text> {
+// `closed_runs` has the runs between spaces for each neighborhood that has a gap.
+fn about_field(
+  field: Field,
+  pieces: [Piece],
+  places: [Neighborhood],
+  closed_runs: [List<List<Piece>>?],
+) -> List<Text> {
   var found = List<Text>()
   blank = places.filter(place => field.value(place).is_blank())
   if not blank.is_empty() and not field.is_optional {
@@ -28,10 +42,15 @@ fn about_field(field: Field, pieces: [Piece], places: [Neighborhood]) -> List<Te
   }
 
   // A link ends at a space, so the rest of the message needn't be filled in for each neighborhood.
-  runs = between_spaces(pieces).filter(run => run.has(:field(field)))
-  broken = places.filter(place => {
-    has_space(field.value(place)) and runs.any(run => is_in_link(field, run, place))
-  })
+  typed_runs = between_spaces(pieces).filter(run => run.has(:field(field)))
+  var broken = List<Neighborhood>()
+  for at, place in places {
+    if not has_space(field.value(place)) { continue }
+    runs = closed_runs[at] else typed_runs
+    if runs.any(run => run.has(:field(field)) and is_in_link(field, run, place)) {
+      broken.push(place)
+    }
+  }
 
   if not broken.is_empty() {
     found.push("A space in {field.placeholder()} breaks the link for {name_some(broken)}.")

@@ -132,3 +132,15 @@ test "rows are repeats unless what's filled in for a field that's used differs, 
   expect (about_repeats(places, [room, code]) is not none) == are_alike
   expect about_repeats(places, [room]) is not none
 }
+
+test "a link is looked for in each neighborhood's closed-up text" {
+  fields = [Field { ..room, name: "Sala", is_optional: true }, Field { ..code, name: "Código" }]
+  without_room = Neighborhood { id: 0, name: "Sé", clinic: "", address: "", audience: 1 }
+  with_room = Neighborhood { ..without_room, id: 1, name: "Luz", values: Map.of_pairs([(1, "2")]) }
+  places = [with_room, without_room]
+  expect find(template.parse(`a.example {Sala}/{Código}`, fields), places)
+    == [`A space in {Código} breaks the link for Sé.`]
+  expect find(template.parse(`a.example/{Sala}/{Código}`, fields), places)
+    == [`A space in {Código} breaks the link for Luz and 1 more.`]
+  expect find(template.parse(`a.example {Sala} {Código}`, fields), places) == []
+}
