@@ -9,7 +9,13 @@ fn texts(draft: Draft) -> List<Text> {
 const scraps: List<Text> = [`{Data}`, `{Horário}`, `{Dia}`, `{data}`, `{`, `}`, "Data", "Dia", " "]
 
 fn with_message(picks: [u8]) -> Draft {
-  Draft { ..dated(), message: picks.map(pick => scraps[Int(pick) % scraps.size]).join("") }
+  var draft = dated()
+  draft.message = picks.map(pick => scraps[Int(pick) % scraps.size]).join("")
+
+  // One neighborhood has a gap.
+  draft.fields.set_optional(:own(0), true)
+  draft.places.push(Neighborhood { ..draft.places[0], id: 18, values: Map() })
+  draft
 }
 
 test "renaming changes no text, and is refused only if the message has the new placeholder" (

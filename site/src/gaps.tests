@@ -1,4 +1,10 @@
+import random { Rng }
+import ./campaign { Campaign }
+import ./draft { Draft }
 import ./field { Field }
+import ./marks
+import ./model
+import ./sample
 
 const fields: List<Field> = [
   Field { source: :clinic, name: "clinic", is_optional: true },
@@ -52,4 +58,60 @@ test "values, other punctuation and what's beside another field stay" {
 test "a value that can't be seen is a blank too" {
   unseen = each("\u{a0}", "\u{200b}")
   expect closed(`Vacina, {clinic}, {A}.`, a: unseen, clinic: unseen) == "Vacina."
+}
+
+const scraps: List<Text> = [
+  `{A}`,
+  `{B}`,
+  `{A}`,
+  `{clinic}`,
+  `{C}`,
+  `}`,
+  " ",
+  ", ",
+  "-",
+  " – ",
+  "—",
+  "\n",
+  ".",
+  "(",
+  "é",
+  "5",
+]
+
+const some_values: List<Text> = ["", "", "", "RG", "- ã, ", "(2)"]
+
+fn some_draft(edit dice: Rng) -> Draft {
+  var draft = sample.vaccination_day()
+  draft.message = List.filled_by(dice.below(12), _ => scraps[dice.below(scraps.size)]).join("")
+  draft.places.truncate(1)
+  draft.places[0].clinic = some_values[dice.below(some_values.size)]
+  for id, name in ["A", "B"] {
+    _ = draft.fields.add(name)
+    draft.places[0].values[id] = some_values[dice.below(some_values.size)]
+  }
+
+  for field in copy draft.fields.all {
+    draft.fields.set_optional(field.source, dice.below(5) > 0)
+    draft.fields.set_protected(field.source, dice.below(2) > 0)
+  }
+
+  draft
+}
+
+test "any message closes up as the plain model says, and the editor marks the right characters" (
+  seed: Int,
+) {
+  var dice = random.new(seed)
+  for _ in 0..20 {
+    draft = some_draft(edit dice)
+    mailing = Campaign(draft.message, draft.fields, draft.places, draft.policy).mailings[0]
+    expect mailing.version.written == model.as_written(draft, mailing.place)
+
+    // No value has a long dash, so those that are left were typed.
+    marked = marks.in_editor(template.parse(draft.message, draft.fields.all), mailing, [])
+    expect marked.map(mark => mark.char) == draft.message.char_list()
+    expect marked.filter(mark => mark.tone == :costly).map(mark => mark.char)
+      == mailing.version.written.char_list().filter(char => char is '–' | '—')
+  }
 }

@@ -53,16 +53,45 @@ pub fn value(field: Field, place: Neighborhood) -> Text {
 // This goes before each word that's from a protected field.
 const flag = "\u{1}"
 
+// These stand for a blank optional field, and for each end of any other value.
+const gap = "\u{2}"
+const edge = "\u{3}"
+
 // The values mustn't have placeholders of their own.
 fn flagged(draft: Draft, place: Neighborhood) -> Text {
   var text = copy draft.message
   for field in draft.fields.all {
     prefix = if field.is_protected { flag } else { "" }
-    text = text.replace("\{{field.name}}", prefix + value(field, place).replace(" ", " {prefix}"))
+    filled = edge + prefix + value(field, place).replace(" ", " {prefix}") + edge
+    is_gap = field.is_optional and value(field, place).trim() == ""
+    text = text.replace("\{{field.name}}", if is_gap { gap } else { filled })
   }
 
-  text
+  closed_up(text).replace(edge, "")
 }
+
+const separators: List<Text> = [" ", ",", "-", "–", "—"]
+
+fn closed_up(text: Str) -> Text {
+  (left, some(right)) = text.cut_text(gap) else return text
+  var before = left, after = right
+  next = unmarked(after).first_chars(1).char_list()
+  if not next.any(char => unicode.is_letter(char) or unicode.is_digit(char)) {
+    while separators.first_where(each => before.ends_with(each)) is some(last) {
+      before = before.trim_suffix(last)
+    }
+
+    if "\n{unmarked(before)}".ends_with("\n") {
+      while separators.first_where(each => after.starts_with(each)) is some(first) {
+        after = after.trim_prefix(first)
+      }
+    }
+  }
+
+  closed_up(before + edge + after)
+}
+
+fn unmarked(text: Str) -> Text { text.replace(flag, "").replace(gap, "").replace(edge, "") }
 
 pub fn as_written(draft: Draft, place: Neighborhood) -> Text {
   flagged(draft, place).replace(flag, "")

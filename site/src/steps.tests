@@ -9,7 +9,7 @@ import ./field { Field, Fields }
 import ./fixtures { padded }
 import ./model
 import ./neighborhood { Neighborhood }
-import ./visits { add_field, open_with, saved, total }
+import ./visits { add_field, open_with, saved, switch_optional, total }
 
 with test_tabs
 
@@ -42,6 +42,7 @@ type Step =
   | edit_field
   | remove_field
   | switch_field
+  | switch_optional
   | switch_protection
   | switch_abbreviation
   | switch_accent
@@ -64,7 +65,7 @@ fn some_text(edit dice: Rng) -> Text {
 
 fn some_message(edit dice: Rng) -> Text {
   `{address} {clinic} {neighborhood} `
-    + pick(edit dice, [`{Dia útil} `, `{Dia útil} {Sala} `, ""])
+    + pick(edit dice, [`{Dia útil} `, `{Dia útil} {Sala} `, `– {Dia útil} - {Sala} `, ""])
     + if dice.below(4) == 0 { pick(edit dice, phrases) } else { some_text(edit dice) }
 }
 
@@ -83,6 +84,7 @@ fn some_place(edit dice: Rng, id: Int) -> Neighborhood {
 fn first_draft(edit dice: Rng) -> Draft {
   var fields = Fields()
   _ = fields.add("Dia útil", usual: pick(edit dice, phrases))
+  fields.set_optional(:clinic, dice.below(2) == 0)
   Draft {
     message: some_message(edit dice),
     places: [some_place(edit dice, 0), some_place(edit dice, 1), some_place(edit dice, 2)],
@@ -288,6 +290,11 @@ fn take_step(tab: BrowserTab, step: Step, edit draft: Draft, edit dice: Rng) {
       tab.click("Fields")
       tab.click("Protect \{{field.name}}")
       draft.fields.set_protected(field.source, not field.is_protected)
+    }
+    :switch_optional => {
+      field = pick(edit dice, draft.fields.all)
+      switch_optional(tab, field.name)
+      draft.fields.set_optional(field.source, not field.is_optional)
     }
     :switch_protection => {
       words = pick(edit dice, phrases[..5])
