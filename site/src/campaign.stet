@@ -26,23 +26,21 @@ pub fn Campaign.new(
   // Nobody is left off the bill, or put on it twice.
   claim identical(result.mailings.map(mailing => mailing.place), places)
 
-  // Each neighborhood gets the writer's message with its own values, under the city's own rules.
+  // Each neighborhood gets the writer's message with its own values and its gaps closed up, under
+  // the city's own rules.
+  spec typed = template.parse(message, fields.all)
   claim every mailing in result.mailings {
-    mailing.version.is_of(
-      template.filled_in(message, fields.all, mailing.place),
-      policy,
-      result.changes,
-    )
+    mailing.version.is_of(gaps.closed_text(typed, mailing.place), policy, result.changes)
   }
 
   // In each, the protected fields' values are locked, and nothing else is on their account.
   claim every mailing in result.mailings {
-    mailing.version.protects(template.protected_in(message, fields.all, mailing.place))
+    mailing.version.protects(gaps.closed_flags(typed, mailing.place))
   }
 
   // With no change on, that message is sent exactly.
   claim every mailing in result.mailings {
-    mailing.version.text([]) == template.filled_in(message, fields.all, mailing.place)
+    mailing.version.text([]) == gaps.closed_text(typed, mailing.place)
   }
 
   pieces = template.parse(message, fields.all)
@@ -50,15 +48,11 @@ pub fn Campaign.new(
   var numbering = Numbering(), mailings = List<Mailing>()
   for place in places {
     invariant every mailing in mailings {
-      mailing.version.is_of(
-        template.filled_in(message, fields.all, mailing.place),
-        policy,
-        numbering.changes,
-      )
+      mailing.version.is_of(gaps.closed_text(pieces, mailing.place), policy, numbering.changes)
     }
 
     invariant every mailing in mailings {
-      mailing.version.protects(template.protected_in(message, fields.all, mailing.place))
+      mailing.version.protects(gaps.closed_flags(pieces, mailing.place))
     }
 
     spec earlier = numbering.changes
@@ -70,15 +64,11 @@ pub fn Campaign.new(
       edit numbering,
     )
     prove every mailing in mailings {
-      mailing.version.is_of(
-        template.filled_in(message, fields.all, mailing.place),
-        policy,
-        numbering.changes,
-      )
+      mailing.version.is_of(gaps.closed_text(pieces, mailing.place), policy, numbering.changes)
     } by {
       version.keeps_its_numbers(
         mailing.version,
-        template.filled_in(message, fields.all, mailing.place),
+        gaps.closed_text(pieces, mailing.place),
         policy,
         earlier,
         numbering.changes,

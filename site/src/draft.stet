@@ -2,6 +2,7 @@
 import json { Json }
 import ./changes { Change, Policy, are_distinct }
 import ./field { Field, Fields, Refusal, Source }
+import ./gaps
 import ./money { Price }
 import ./neighborhood { Neighborhood }
 import ./sheets { Imported }
@@ -86,6 +87,15 @@ pub fn Draft.rename_field(edit self, source: Source, typed_name: Str) {
         == protected_in(old @message, old @fields.all, place)
   }
 
+  // That holds once the gaps are closed up too.
+  claim every place: Neighborhood {
+    gaps.are_written_alike(
+      template.parse(@message, @fields.all),
+      template.parse(old @message, old @fields.all),
+      place,
+    )
+  }
+
   var fields = copy @fields
   name = fields.rename(source, typed_name)
   pieces = template.renamed(template.parse(@message, @fields.all), source, name)
@@ -94,6 +104,11 @@ pub fn Draft.rename_field(edit self, source: Source, typed_name: Str) {
     fail Refusal {
       reason: "The message already has \{{name}}, and filling that in would change what's sent. Take it out first.",
     }
+  }
+
+  spec before = template.parse(@message, @fields.all)
+  prove every place: Neighborhood { gaps.are_written_alike(pieces, before, place) } by {
+    gaps.alike_are_written_alike(pieces, before, place)
   }
 
   (@message, @fields) = (message, fields)

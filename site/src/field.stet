@@ -14,7 +14,14 @@ pub Source is Json
 // With no braces in a name, no two placeholders can overlap.
 pub type Name = Text where not it.has('{') and not it.has('}')
 
-pub data Field { source: Source, name: Name, usual: Text = "", is_protected: Bool = false, is_optional: Bool = false }
+pub data Field {
+  source: Source,
+  name: Name,
+  usual: Text = "",
+  is_protected: Bool = false,
+  is_optional: Bool = false,
+}
+
 pub Field is Json
 
 pub fn Field.placeholder(self) -> Text { "\{{@name}}" }

@@ -79,7 +79,9 @@ pub fn in_editor(pieces: [Piece], mailing: Mailing, choice: [Bool]) -> List<Mark
       :words(text) => {
         // Only separators are dropped, and all at the start or none, so this finds the right place.
         before = text.cut_text(kept).0.char_count()
-        marks.append(dropped(chars[..before]) + filled[at..end] + dropped(chars[before + end - at..]))
+        marks.append(
+          dropped(chars[..before]) + filled[at..end] + dropped(chars[before + end - at..])
+        )
       }
       :field(field) => {
         lock: Lock = if field.is_protected { :field } else { :free }

@@ -5,6 +5,7 @@ import ./campaign { Campaign }
 import ./changes { Change }
 import ./draft { Draft }
 import ./field { Field }
+import ./gaps
 import ./money
 import ./report
 import ./segments
@@ -20,8 +21,9 @@ pub fn nothing_is_altered_for_nothing(draft: Draft) -> Bool {
   campaign = Campaign(draft.message, draft.fields, draft.places, draft.policy)
   rows = report.rows(campaign.mailings, campaign.choice_of(draft.accepted), draft.price)
   rows.all(row => {
+    place = draft.places[row.position]
     written =
-      template.fill(template.parse(draft.message, draft.fields.all), draft.places[row.position])
+      template.fill(gaps.close_up(template.parse(draft.message, draft.fields.all), place), place)
     row.text == written or row.segments < segments.split(written.char_list()).parts.size
   })
 }
@@ -45,11 +47,86 @@ pub fn protected_value_is_sent(
   (place, filled) = (draft.places[at], campaign.mailings[at].version)
   (value, sent) = (field.value(place), filled.text(choice))
 
-  spec from = template.filled_in(before, draft.fields.all, place).size
-  spec flags = template.protected_in(draft.message, draft.fields.all, place)
+  pieces = template.parse(draft.message, draft.fields.all)
+  closed = gaps.close_up(pieces, place)
   proof template.fills_placeholder(before, field, after, draft.fields, place)
+  proof template.has_its_fields(pieces, draft.message, draft.fields.all, field, place)
+  spec position = pieces.find(:field(field)) else 0
+  spec from = template.joined(closed[..position], place).size
+  spec flags = template.flags_of(closed, place)
+  proof gaps.only_separators_are_dropped(closed, pieces, place, position)
+  proof template.fills_piece(closed, position, field, place)
   proof version.flagged_bytes_are_kept(filled, flags, from, from + value.size, sent)
   rows[at].text == sent and sent.contains(value)
+}
+
+// Switching whether a field is optional changes nothing for a neighborhood that has a value for it,
+// whichever other fields are blank there.
+pub fn optional_matters_only_where_blank(
+  take draft: Draft,
+  field: Field,
+  is_optional: Bool,
+  at: Size,
+) -> ProofOnly<Bool> {
+  require draft.fields.all.has(field) and at < draft.places.size
+  require not field.value(draft.places[at]).is_blank()
+  claim result
+
+  (fields, place) = (copy draft.fields.all, copy draft.places[at])
+  before = Campaign(draft.message, draft.fields, draft.places, draft.policy).mailings[at]
+  draft.fields.set_optional(field.source, is_optional)
+  after = Campaign(draft.message, draft.fields, draft.places, draft.policy).mailings[at]
+
+  one = template.parse(draft.message, fields)
+  other = template.parse(draft.message, draft.fields.all)
+  (closed, other_closed) = (gaps.close_up(one, place), gaps.close_up(other, place))
+  proof template.parses_alike(draft.message, fields, draft.fields.all, place)
+  proof gaps.alike_are_written_alike(one, other, place)
+  prove identical(before.place, place) and identical(after.place, place)
+  prove template.joined(closed, place) == template.joined(other_closed, place)
+  prove template.flags_of(closed, place) == template.flags_of(other_closed, place)
+  prove before.version.written == template.joined(closed, place)
+    and before.version.protects(template.flags_of(closed, place))
+  prove after.version.written == template.joined(closed, place)
+    and after.version.protects(template.flags_of(closed, place))
+  prove after.version.tokens == before.version.tokens
+  proof_only(
+    after.version.written == before.version.written
+      and after.version.in_field == before.version.in_field
+  )
+}
+
+// A neighborhood that has no optional blank gets the message just as it's filled in.
+pub fn only_gaps_are_closed(draft: Draft, at: Size) -> ProofOnly<Bool> {
+  require at < draft.places.size
+  require draft.fields.all.all(
+    field => not (field.is_optional and field.value(draft.places[at]).is_blank())
+  )
+  claim result
+
+  mailing = Campaign(draft.message, draft.fields, draft.places, draft.policy).mailings[at]
+  place = draft.places[at]
+  pieces = template.parse(draft.message, draft.fields.all)
+  closed = gaps.close_up(pieces, place)
+  prove identical(mailing.place, place)
+  prove every field in draft.fields.all { not template.is_blank_and_optional(:field(field), place) }
+  prove every piece in pieces { not template.is_blank_and_optional(piece, place) } by {
+    if piece is :field(field) {
+      template.has_its_fields(pieces, draft.message, draft.fields.all, field, place)
+    }
+  }
+
+  prove closed == pieces
+  prove gaps.closed_text(pieces, place)
+    == template.filled_in(draft.message, draft.fields.all, place)
+  prove gaps.closed_flags(pieces, place)
+    == template.protected_in(draft.message, draft.fields.all, place)
+  proof_only(
+    mailing.version.written == template.filled_in(draft.message, draft.fields.all, mailing.place)
+      and mailing.version.protects(
+        template.protected_in(draft.message, draft.fields.all, mailing.place)
+      )
+  )
 }
 
 // Applying the suggestion gives the total that it promised, and that costs less than before.

@@ -45,20 +45,57 @@ pub spec fn protected_in(message: [u8], fields: [Field], place: Neighborhood) ->
   [false] + protected_in(message[1..], fields, place)
 }
 
+// The field of each placeholder, in order.
+pub spec fn fields_in(message: [u8], fields: [Field]) -> [Field] {
+  claim every field in result { fields.has(field) }
+  decreases message.size
+
+  if message.is_empty() { return [] }
+  field = opening_field(message, fields) else return fields_in(message[1..], fields)
+  [field] + fields_in(message[field.name.size + 2..], fields)
+}
+
 // The field whose placeholder the message starts with.
 spec fn opening_field(message: [u8], fields: [Field]) -> Field? {
   fields.first_where(field => message.starts_with(`{` + field.name.bytes + `}`))
 }
 
-// The neighborhood's own value, or else the usual one.
+// An optional field's blank is filled in as nothing at all.
 pub spec fn value_for(field: Field, place: Neighborhood) -> [u8] {
-  match field.source {
-    :neighborhood => place.name.bytes
-    :clinic => place.clinic.bytes
-    :address => place.address.bytes
-    :own(id) if place.values.has(id) and not place.values[id].is_blank() => place.values[id].bytes
-    :own(_) => field.usual.bytes
+  if field.is_optional and entered(field, place).is_blank() {
+    []
+  } else {
+    entered(field, place).bytes
   }
+}
+
+// The neighborhood's own value, or else the usual one.
+pub spec fn entered(field: Field, place: Neighborhood) -> Text {
+  match field.source {
+    :neighborhood => place.name
+    :clinic => place.clinic
+    :address => place.address
+    :own(id) if place.values.has(id) and not place.values[id].is_blank() => place.values[id]
+    :own(_) => field.usual
+  }
+}
+
+pub spec fn is_blank_and_optional(piece: Piece, place: Neighborhood) -> Bool {
+  piece is :field(field) and field.is_optional and entered(field, place).is_blank()
+}
+
+// Whether two messages differ only in what this neighborhood can't tell, such as a field's name.
+pub spec fn are_alike(one: [Piece], other: [Piece], place: Neighborhood) -> Bool {
+  one.size == other.size and every at in 0..one.size { is_like(one[at], other[at], place) }
+}
+
+pub spec fn is_like(one: Piece, other: Piece, place: Neighborhood) -> Bool {
+  one == other
+    or (one is :field(field)
+      and other is :field(twin)
+      and entered(field, place) == entered(twin, place)
+      and field.is_protected == twin.is_protected
+      and is_blank_and_optional(one, place) == is_blank_and_optional(other, place))
 }
 
 pub spec fn joined(pieces: [Piece], place: Neighborhood) -> [u8] {
@@ -76,8 +113,12 @@ pub spec fn flags_of(pieces: [Piece], place: Neighborhood) -> [Bool] {
   pieces.flat_map(piece => flags_for(piece, place))
 }
 
-spec fn flags_for(piece: Piece, place: Neighborhood) -> [Bool] {
+pub spec fn flags_for(piece: Piece, place: Neighborhood) -> [Bool] {
   repeated(piece is :field(field) and field.is_protected, value_of(piece, place).size)
+}
+
+spec fn fields_of(pieces: [Piece]) -> [Field] {
+  pieces.flat_map(piece => if piece is :field(field) { [field] } else { [] })
 }
 
 pub spec fn repeated(flag: Bool, count: Int) -> [Bool] {
@@ -87,7 +128,7 @@ pub spec fn repeated(flag: Bool, count: Int) -> [Bool] {
   range_list(0, count).map(_ => flag)
 }
 
-// Whether the pieces give the same text as the message, with the same parts of it protected.
+// Whether the pieces have the message's fields and give its text, with the same parts protected.
 pub spec fn stand_for(
   pieces: [Piece],
   message: [u8],
@@ -96,10 +137,12 @@ pub spec fn stand_for(
 ) -> Bool {
   joined(pieces, place) == filled_in(message, fields, place)
     and flags_of(pieces, place) == protected_in(message, fields, place)
+    and fields_of(pieces) == fields_in(message, fields)
 }
 
 pub fn parse(message: Str, fields: [Field]) -> List<Piece> {
   claim every place: Neighborhood { stand_for(result, message, fields, place) }
+  claim are_parsed(result, message.split_inclusive('}'), fields)
 
   stretches = message.split_inclusive('}')
   prove stretches.flat_map(stretch => stretch.bytes) == message
@@ -109,6 +152,8 @@ pub fn parse(message: Str, fields: [Field]) -> List<Piece> {
     invariant every place: Neighborhood {
       stand_for(pieces, stretches[..at].flat_map(each => each.bytes), fields, place)
     }
+
+    invariant are_parsed(pieces, stretches[..at], fields)
 
     spec done = stretches[..at].flat_map(each => each.bytes)
     more = parse_stretch(stretch, fields)
@@ -122,6 +167,13 @@ pub fn parse(message: Str, fields: [Field]) -> List<Piece> {
   }
 
   pieces
+}
+
+spec fn are_parsed(pieces: [Piece], stretches: [Str], fields: [Field]) -> Bool {
+  (every stretch in stretches {
+    (every i in 0..stretch.size - 1 { stretch[i] != '}' })
+      and parse_stretch(stretch, fields) returns _
+  }) and pieces == stretches.flat_map(stretch => parse_stretch(stretch, fields))
 }
 
 // A stretch has at most one closing brace, which ends it.
@@ -150,6 +202,7 @@ fn parse_stretch(stretch: Str, fields: [Field]) -> List<Piece> {
     filled_in(stretch, fields, place) == before + value_of(braced, place)
       and protected_in(stretch, fields, place)
         == repeated(false, before.size) + flags_for(braced, place)
+      and fields_in(stretch, fields) == fields_of([braced])
   } by {
     fills_apart(before, tail, fields, place)
     is_kept(before, fields, place)
@@ -183,6 +236,7 @@ pub fn uses(pieces: [Piece], source: Source) -> Bool {
 
 // Gives one field's placeholders another name.
 pub fn renamed(pieces: [Piece], source: Source, name: Name) -> List<Piece> {
+  claim every place: Neighborhood { are_alike(result, pieces, place) }
   claim every place: Neighborhood { joined(result, place) == joined(pieces, place) }
   claim every place: Neighborhood { flags_of(result, place) == flags_of(pieces, place) }
 

@@ -8,6 +8,7 @@ proof fn fills_apart(left: [u8], right: [u8], fields: [Field], place: Neighborho
     == filled_in(left, fields, place) + filled_in(right, fields, place)
   claim protected_in(left + right, fields, place)
     == protected_in(left, fields, place) + protected_in(right, fields, place)
+  claim fields_in(left + right, fields) == fields_in(left, fields) + fields_in(right, fields)
   decreases left.size
 
   if left.is_empty() { return }
@@ -23,6 +24,7 @@ proof fn is_kept(text: [u8], fields: [Field], place: Neighborhood) {
   require not text.has('{') or not text.has('}')
   claim filled_in(text, fields, place) == text
   claim protected_in(text, fields, place) == repeated(false, text.size)
+  claim fields_in(text, fields).is_empty()
   decreases text.size
 
   if text.size > 0 { is_kept(text[1..], fields, place) }
@@ -43,6 +45,9 @@ proof fn fills_braces(name: [u8], text: [u8], fields: [Field], place: Neighborho
     } else {
       repeated(false, text.size)
     }
+
+  claim fields_in(text, fields)
+    == if fields.first_where(field => field.name == name) is some(field) { [field] } else { [] }
 
   is_kept(text[1..], fields, place)
   prove every field in fields {
@@ -69,8 +74,112 @@ pub proof fn fills_placeholder(
     == protected_in(before, fields.all, place)
       + repeated(field.is_protected, value.size)
       + protected_in(after, fields.all, place)
+  claim fields_in(before + placeholder + after, fields.all).has(field)
 
   fills_apart(before, placeholder, fields.all, place)
   fills_apart(before + placeholder, after, fields.all, place)
   fills_braces(field.name, placeholder, fields.all, place)
+}
+
+pub proof fn has_its_fields(
+  pieces: [Piece],
+  message: [u8],
+  fields: [Field],
+  field: Field,
+  place: Neighborhood,
+) {
+  require stand_for(pieces, message, fields, place)
+  claim pieces.has(:field(field)) == fields_in(message, fields).has(field)
+}
+
+// The same for a field among the pieces, whatever has become of the words round it.
+pub proof fn fills_piece(pieces: [Piece], at: Int, field: Field, place: Neighborhood) {
+  require 0 <= at < pieces.size and pieces[at] == :field(field)
+
+  spec from = joined(pieces[..at], place).size
+  spec value = value_for(field, place)
+  claim from + value.size <= joined(pieces, place).size
+    and joined(pieces, place)[from..from + value.size] == value
+  claim every i in from..from + value.size { flags_of(pieces, place).get(i) == field.is_protected }
+
+  prove pieces == pieces[..at] + [pieces[at]] + pieces[at + 1..]
+  prove joined(pieces, place)
+    == joined(pieces[..at], place) + value + joined(pieces[at + 1..], place)
+  prove flags_of(pieces, place)
+    == flags_of(pieces[..at], place)
+      + repeated(field.is_protected, value.size)
+      + flags_of(pieces[at + 1..], place)
+  has_a_flag_for_each_byte(pieces[..at], place)
+}
+
+proof fn has_a_flag_for_each_byte(pieces: [Piece], place: Neighborhood) {
+  claim flags_of(pieces, place).size == joined(pieces, place).size
+
+  if pieces.size > 0 { has_a_flag_for_each_byte(pieces[..pieces.size - 1], place) }
+}
+
+// Which placeholders are fields goes by the names alone.
+pub proof fn parses_alike(message: Str, fields: [Field], others: [Field], place: Neighborhood) {
+  require are_namesakes(fields, others, place)
+  claim are_alike(parse(message, fields), parse(message, others), place)
+
+  stretches_parse_alike(
+    message.split_inclusive('}'),
+    parse(message, fields),
+    parse(message, others),
+    fields,
+    others,
+    place,
+  )
+}
+
+pub spec fn are_namesakes(fields: [Field], others: [Field], place: Neighborhood) -> Bool {
+  fields.size == others.size and every at, field in fields {
+    field.name == others[at].name and is_like(:field(field), :field(others[at]), place)
+  }
+}
+
+proof fn stretches_parse_alike(
+  stretches: [Str],
+  one: [Piece],
+  other: [Piece],
+  fields: [Field],
+  others: [Field],
+  place: Neighborhood,
+) {
+  require are_namesakes(fields, others, place)
+  require are_parsed(one, stretches, fields) and are_parsed(other, stretches, others)
+  claim are_alike(one, other, place)
+  decreases stretches.size
+
+  last = stretches.last() else return
+  spec earlier = stretches[..stretches.size - 1]
+  spec one_before = earlier.flat_map(stretch => parse_stretch(stretch, fields))
+  spec other_before = earlier.flat_map(stretch => parse_stretch(stretch, others))
+  stretches_parse_alike(earlier, one_before, other_before, fields, others, place)
+  stretch_parses_alike(last, fields, others, place)
+  prove one == one_before + parse_stretch(last, fields)
+    and other == other_before + parse_stretch(last, others)
+}
+
+proof fn stretch_parses_alike(stretch: Str, fields: [Field], others: [Field], place: Neighborhood) {
+  require are_namesakes(fields, others, place)
+  require every i in 0..stretch.size - 1 { stretch[i] != '}' }
+  claim are_alike(parse_stretch(stretch, fields), parse_stretch(stretch, others), place)
+
+  name = stretch.cut_last('{').1?.strip_suffix("}") else return
+  prove fields.find_where(field => field.name == name)
+    == others.find_where(field => field.name == name)
+  at = fields.find_where(field => field.name == name) else {
+    prove parse_stretch(stretch, fields) == parse_stretch(stretch, others)
+    return
+  }
+
+  prove fields.first_where(field => field.name == name) == fields[at]
+  prove others.first_where(field => field.name == name) == others[at]
+  spec one = parse_stretch(stretch, fields)
+  spec other = parse_stretch(stretch, others)
+  prove one.size == other.size and 1 <= one.size <= 2
+  prove one[one.size - 1] == :field(fields[at]) and other[one.size - 1] == :field(others[at])
+  prove one.size == 1 or one[0] == other[0]
 }
