@@ -51,6 +51,7 @@ pub fn Campaign.new(
       mailing.version.is_of(gaps.closed_text(pieces, mailing.place), policy, numbering.changes)
     }
 
+    // Adding a version leaves what the earlier ones protect.
     invariant every mailing in mailings {
       mailing.version.protects(gaps.closed_flags(pieces, mailing.place))
     }

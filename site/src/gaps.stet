@@ -65,9 +65,6 @@ fn text_of(chars: [Char]) -> Text {
   text = Text.from_chars(chars)
   spec read = text.char_list()
   prove read.map(c => Int(u32(c))) == chars.map(c => Int(u32(c)))
-  prove every i in 0..chars.size {
-    read.map(c => Int(u32(c)))[i] == chars.map(c => Int(u32(c)))[i] and read[i] == chars[i]
-  }
 
   text
 }

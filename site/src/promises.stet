@@ -108,7 +108,6 @@ pub fn only_gaps_are_closed(draft: Draft, at: Size) -> ProofOnly<Bool> {
   place = draft.places[at]
   pieces = template.parse(draft.message, draft.fields.all)
   closed = gaps.close_up(pieces, place)
-  prove identical(mailing.place, place)
   prove every field in draft.fields.all { not template.is_blank_and_optional(:field(field), place) }
   prove every piece in pieces { not template.is_blank_and_optional(piece, place) } by {
     if piece is :field(field) {
@@ -117,10 +116,6 @@ pub fn only_gaps_are_closed(draft: Draft, at: Size) -> ProofOnly<Bool> {
   }
 
   prove closed == pieces
-  prove gaps.closed_text(pieces, place)
-    == template.filled_in(draft.message, draft.fields.all, place)
-  prove gaps.closed_flags(pieces, place)
-    == template.protected_in(draft.message, draft.fields.all, place)
   proof_only(
     mailing.version.written == template.filled_in(draft.message, draft.fields.all, mailing.place)
       and mailing.version.protects(

@@ -22,16 +22,6 @@ pub proof fn only_separators_are_dropped(
   }
 
   prove is_closed_at(closed, pieces, at, place)
-  spec start = if pieces[at] is :words(_)
-      and closes_at(pieces, at - 1, place)
-      and starts_line(closed, at, place) {
-    typed.size - after_separators(typed).size
-  } else {
-    0
-  }
-
-  prove 0 <= start <= typed.size - kept.size and kept == typed[start..start + kept.size]
-  prove every i, char in typed { start <= i < start + kept.size or is_separator(char) }
 }
 
 // Two words never run together. Wherever a letter or a digit follows something else on its line,
@@ -52,13 +42,7 @@ proof fn word_was_there(closed: [Piece], pieces: [Piece], place: Neighborhood, a
   claim first_char(closed[at..], place) == first_char(pieces[at..], place)
   decreases pieces.size - at
 
-  prove is_closed_at(closed, pieces, at, place)
-
-  if chars_in(closed[at], place).is_empty() {
-    prove last_char(closed[..at + 1], place) == last_char(closed[..at], place)
-    prove first_char(closed[at + 1..], place) == first_char(closed[at..], place)
-    word_was_there(closed, pieces, place, at + 1)
-  }
+  if chars_in(closed[at], place).is_empty() { word_was_there(closed, pieces, place, at + 1) }
 }
 
 proof fn neighbor_was_there(closed: [Piece], pieces: [Piece], place: Neighborhood, at: Int) {
@@ -67,11 +51,7 @@ proof fn neighbor_was_there(closed: [Piece], pieces: [Piece], place: Neighborhoo
   claim last_char(closed[..at], place) == last_char(pieces[..at], place)
   decreases at
 
-  prove is_closed_at(closed, pieces, at - 1, place)
-
   if chars_in(closed[at - 1], place).is_empty() {
-    prove last_char(closed[..at - 1], place) == last_char(closed[..at], place)
-    prove first_char(pieces[at - 1..], place) == first_char(pieces[at..], place)
     neighbor_was_there(closed, pieces, place, at - 1)
   }
 }
@@ -106,14 +86,9 @@ proof fn stay_alike(
   end_alike(closed[..at], other_closed[..at], place)
   start_alike(one[at + 1..], other[at + 1..], place)
   if at > 0 { start_alike(one[at - 1..], other[at - 1..], place) }
-  prove closes_at(one, at - 1, place) == closes_at(other, at - 1, place)
-  prove closes_at(one, at + 1, place) == closes_at(other, at + 1, place)
-  prove is_closed_at(closed, one, at, place) and is_closed_at(other_closed, other, at, place)
   if closed[at] is :words(text) and other_closed[at] is :words(twin) {
     same_chars_are_same_text(text, twin)
   }
-
-  prove is_like(closed[at], other_closed[at], place)
 }
 
 proof fn start_alike(one: [Piece], other: [Piece], place: Neighborhood) {

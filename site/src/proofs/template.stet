@@ -103,12 +103,6 @@ pub proof fn fills_piece(pieces: [Piece], at: Int, field: Field, place: Neighbor
   claim every i in from..from + value.size { flags_of(pieces, place).get(i) == field.is_protected }
 
   prove pieces == pieces[..at] + [pieces[at]] + pieces[at + 1..]
-  prove joined(pieces, place)
-    == joined(pieces[..at], place) + value + joined(pieces[at + 1..], place)
-  prove flags_of(pieces, place)
-    == flags_of(pieces[..at], place)
-      + repeated(field.is_protected, value.size)
-      + flags_of(pieces[at + 1..], place)
   has_a_flag_for_each_byte(pieces[..at], place)
 }
 
@@ -158,8 +152,6 @@ proof fn stretches_parse_alike(
   spec other_before = earlier.flat_map(stretch => parse_stretch(stretch, others))
   stretches_parse_alike(earlier, one_before, other_before, fields, others, place)
   stretch_parses_alike(last, fields, others, place)
-  prove one == one_before + parse_stretch(last, fields)
-    and other == other_before + parse_stretch(last, others)
 }
 
 proof fn stretch_parses_alike(stretch: Str, fields: [Field], others: [Field], place: Neighborhood) {
