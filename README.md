@@ -55,8 +55,9 @@ Run `stet run --watch`, and open the address that it prints. It starts with a ma
 
 **Segment counts are exact.**
 - Proved: each row of your list is billed once, and its version is your message with each placeholder
-  filled in with that field's value for that neighborhood, or else the usual value. With no change on,
-  that's exactly what's sent. The warning of a row that's listed twice is only tested.
+  filled in with that field's value for that neighborhood, or else the usual value, and its gaps closed
+  up. With no change on, that's exactly what's sent. The warning of a row that's listed twice is only
+  tested.
 - Proved: a message is in Unicode just when it has a costly character. It goes whole if it fits in
   160 places, or 70 in Unicode, and otherwise in parts of 153 or 67. Each character is in exactly one
   part, even if it takes two places, and no other split has fewer parts.
@@ -65,6 +66,17 @@ Run `stet run --watch`, and open the address that it prints. It starts with a ma
   reads back, as CSV, to the same rows and the values of your fields, and the phone is given the same text.
 - Only tested: which characters are in the basic alphabet and its extension. That's compared with
   Perl's Encode::GSM0338 for every Unicode character.
+
+**An optional field leaves no gap, and changes nothing else.**
+- Proved: the typed words beside each gap lose just what the three rules under *Fields* say, and the phone,
+  the rows, the export and the bill all start from that text.
+- Proved: only spaces, commas and dashes are ever dropped, and only from the ends of typed words. Values
+  and line breaks stay, and two words never run together.
+- Proved: switching whether a field is optional changes neither the text as written nor the protected
+  values in it, for a neighborhood that has a value for that field. One that has no optional blank gets
+  the message just as it's filled in.
+- Only tested: that each of the listed spaces and dashes counts as one, that the message is never cut in
+  the middle of a run of them, and where the editor's marks go.
 
 **No phone gets an altered text unless it has fewer segments than the text as written.**
 - Proved: a version is sent with the changes that are on just when that saves it a segment, and otherwise
@@ -105,8 +117,8 @@ These proofs begin once a text has been cut into words, spaces and symbols.
 
 **Renaming a field changes no one's text, and a refusal changes nothing.**
 - Checked on every call: the rewritten message is read again, and the renaming is refused unless it has
-  the same words and fields. It's proved from that check that each filled-in text stays the same, with the
-  same parts protected, and that the values and settings stay.
+  the same words and fields. It's proved from that check that each text stays the same, before and after
+  its gaps are closed up, with the same parts protected, and that the values and settings stay.
 - Proved: a refused new field, renaming, removal or import leaves the draft as it was. No two fields have
   exactly the same name, and there are never more than 20 of yours.
 - Only tested: the other rules for names, which edits and lists are refused, and that removing a field
@@ -177,6 +189,15 @@ And these were made in building it:
   breaks, whether the domain is typed or comes from another field.
 - Import reads UTF-8 or Windows-1252, and refuses the whole list if one row is wrong, or if two headings
   could be the same column.
+- In closing a gap, a tab or a no-break space counts as a space, and a letter or digit may be of any
+  script. A separately typed accent counts as a letter. A value that's only spaces, of any width, is a
+  blank, so an optional field fills in nothing for it.
+- A blank field that isn't optional closes nothing, and another's gap doesn't reach past its placeholder.
+- Links and protected words are found in the closed-up text. So `a.example/posto-{Sala}` is sent as
+  `a.example/posto` where Sala is optional and blank.
+- The editor's marks go by the previewed version, so a dash that's dropped there isn't marked as costly.
+- A message that has only optional blanks and what sets them apart closes up to nothing. It takes no
+  segments, and isn't warned of.
 - If your saved work can't be read, the page opens the sample and says so, until you edit that. The
   browser then keeps the damaged text under the key `draft.unread`.
 - With over 50 neighborhoods, the suggestion waits for a pause in the typing. With 500, a key takes
@@ -186,10 +207,10 @@ And these were made in building it:
 ## The code
 
 The rules are in site/src, in files that have no state. Read them in this order: `alphabet`, `segments`,
-`field`, `template`, `tokens`, `protection`, `changes`, `version`, `campaign`, `search` and `advice`.
-`promises` follows a draft to its rows and its next bill, and site/src/proofs has lemmas. `drafts` and
-`session` have the state, and site/src/views draws it. The plain model is model.tests, and steps.tests
-compares the page with it.
+`field`, `template`, `gaps`, `tokens`, `protection`, `changes`, `version`, `campaign`, `search` and
+`advice`. `promises` follows a draft to its rows and its next bill, and site/src/proofs has lemmas.
+`drafts` and `session` have the state, and site/src/views draws it. The plain model is model.tests, and
+steps.tests compares the page with it.
 
 The tables, tabs, dialogs, toasts, tooltips, chips, file drop and Undo are Stet's own parts. These
 weren't used:
