@@ -113,7 +113,7 @@ pub spec fn flags_of(pieces: [Piece], place: Neighborhood) -> [Bool] {
   pieces.flat_map(piece => flags_for(piece, place))
 }
 
-pub spec fn flags_for(piece: Piece, place: Neighborhood) -> [Bool] {
+spec fn flags_for(piece: Piece, place: Neighborhood) -> [Bool] {
   repeated(piece is :field(field) and field.is_protected, value_of(piece, place).size)
 }
 
