@@ -54,46 +54,49 @@ Run `stet run --watch`, and open the address that it prints. It starts with a ma
 ## The rules that it keeps
 
 **Segment counts are exact.**
-- Proved: each row of your list is billed once, and its version is your message with each placeholder
-  filled in with that field's value for that neighborhood, or else the usual value, and its gaps closed
-  up. With no change on, that's exactly what's sent. The warning of a row that's listed twice is only
-  tested.
+- Proved: each row under *Neighborhoods* is billed once. Its text as written is your message, filled in
+  with that neighborhood's values or else the usual ones, and with its gaps closed up. With no change on,
+  that's exactly what's sent.
 - Proved: a message is in Unicode just when it has a costly character. It goes whole if it fits in
   160 places, or 70 in Unicode, and otherwise in parts of 153 or 67. Each character is in exactly one
   part, even if it takes two places, and no other split has fewer parts.
-- Proved: the total is the count of each text that's sent, times its audience. The rows under
-  *Neighborhoods* have those texts and counts, and add up to the total before rounding. The export
-  reads back, as CSV, to the same rows and the values of your fields, and the phone is given the same text.
+- Proved: each neighborhood is billed for the segments of the text that it's sent, times its audience,
+  and the rows add up to the total before rounding. The phone is given the same text. The export has the
+  same rows, and the values of your fields.
 - Only tested: which characters are in the basic alphabet and its extension. That's compared with
   Perl's Encode::GSM0338 for every Unicode character.
 
 **An optional field leaves no gap, and changes nothing else.**
-- Proved: the typed words beside each gap lose just what the three rules under *Fields* say, and the phone,
-  the rows, the export and the bill all start from that text.
-- Proved: only spaces, commas and dashes are ever dropped, and only from the ends of typed words. Values
-  and line breaks stay, and two words never run together.
-- Proved: switching whether a field is optional changes neither the text as written nor the protected
-  values in it, for a neighborhood that has a value for that field. One that has no optional blank gets
-  the message just as it's filled in.
-- Only tested: that each of the listed spaces and dashes counts as one, that the message is never cut in
-  the middle of a run of them, and where the editor's marks go.
+- Proved: each gap is closed up by the three rules under *Fields*, and the phone, the rows, the export
+  and the bill all start from that text.
+- Proved: only spaces, commas and dashes that you typed are ever dropped. Values and line breaks stay.
+- Proved: a letter or a digit never loses the space before it, unless it then begins its line. Anything
+  else can: with Ref blank, `Ligue {Ref}+55` is sent as `Ligue+55`.
+- Proved: if a neighborhood has a value for a field, making that field optional changes neither its text
+  as written nor its protected values. If it has no optional blank, nothing is dropped from its text.
+- Only tested: that every kind of space and dash is dropped, however many come in a row, and where the
+  editor's marks go.
 
 **No phone gets an altered text unless it has fewer segments than the text as written.**
 - Proved: a version is sent with the changes that are on just when that saves it a segment, and otherwise
-  exactly as written. So no choice of changes costs more than none. The bill, the phone, the rows, the
-  export, each change's saving and the suggestion all go by that text.
-- Proved: the preview has a reason to give just when a change that's on fits and the version goes as
-  written. The reason's words are only tested.
+  exactly as written. So having changes on never costs more than having them all off. The bill, the
+  phone, the rows, the export, each change's saving and the suggestion all go by the text that's sent.
+- Proved: the preview gives a reason just when a version is sent as written though a change that's on
+  fits it. The reason's words are only tested.
 
 **Links, protected words and protected fields are never altered.**
 
-These proofs begin once a text has been cut into words, spaces and symbols.
+This is proved of abbreviations and accent removals, but not of closing a gap. Gaps are closed first, and
+that can alter a link or a protected phrase with no warning. With Ref optional and blank,
+`a.example/x- {Ref}` loses the link's last dash, and `a.example/x {Ref}(RG)` becomes `a.example/x(RG)`.
+
+The closed-up text is then cut into words, spaces and symbols, and those that must stay are *locked*.
 - Proved: the cutting loses nothing. Every link is locked from one space to the next, and so is every
   occurrence of each phrase that you protected, and every word, space or symbol that has any part of a
   protected field's value. Nothing else is locked.
 - Proved: whatever is locked is sent as it was written, and in one piece, whichever changes are on.
 - Proved: if the message has a protected field, each row's text has that neighborhood's value exactly as
-  written, whichever changes are on. That holds wherever the text is cut.
+  written, whichever changes are on. This doesn't depend on how the text is cut into words.
 - Proved: other words change only where an approved change that's on fits them. An abbreviation writes
   its short form, which may gain capitals or share the period that follows. An accent removal replaces
   only costly characters, each as an approved removal says. It also puts the word in Unicode's standard
@@ -106,29 +109,34 @@ These proofs begin once a text has been cut into words, spaces and symbols.
   accented one becomes, when an abbreviation gains capitals, and that the longest one wins.
 
 **A change is recommended only if it lowers the campaign's total.**
-- Proved: the suggested combination has fewer segments than the current one. Leaving out any one of
-  its changes would add some, and no single further switch would save any. It's never worse than
-  turning everything on, or everything that writes no costly character. The search always ends.
+- Proved: the suggestion has fewer segments than you have now. Each switch that it asks for is needed,
+  and no single further switch would save any. A change that's already on may stay on though it saves
+  nothing.
+- Proved: it's never worse than turning on every change, or every one that writes no costly character.
+  The search always ends.
 - Proved: applying it to the draft gives the total that it promised, which costs less, and leaves your
   message, neighborhoods and rules alone. Switching one change leaves the others as they were.
-- Proved: the list marks a change *Suggested* or *Turn off* just when the suggestion switches it.
+- Proved: a change is marked *Suggested* or *Turn off* just when the suggestion switches it.
 - Only tested: that it's the cheapest of all combinations, by trying them all on small campaigns. With
   many abbreviations it may not be, as the choices below say.
 
 **Renaming a field changes no one's text, and a refusal changes nothing.**
-- Checked on every call: the rewritten message is read again, and the renaming is refused unless it has
-  the same words and fields. It's proved from that check that each text stays the same, before and after
-  its gaps are closed up, with the same parts protected, and that the values and settings stay.
+- Checked on every call: a renaming is refused unless the rewritten message has the same words and
+  fields. It's proved that one which passes leaves every text as written, value and setting as it was,
+  and the same values protected.
 - Proved: a refused new field, renaming, removal or import leaves the draft as it was. No two fields have
   exactly the same name, and there are never more than 20 of yours.
 - Only tested: the other rules for names, which edits and lists are refused, and that removing a field
   changes no text.
 
-**Where the proofs stop.** They're about calls that return, and assume that the code which a claim calls
-returns too, such as the cutting into words. They end at `session` and the views: that each button and
-figure uses the right proved function is only tested. So are all that's drawn, rounding to centavos, the
-warnings, saving, Undo, how import reads a list, and its notice. An audience and a price are checked at
-run time, as they're entered or loaded.
+**Where the proofs stop.**
+- They start from the list as the page holds it. That it has every neighborhood that you imported or
+  entered is only tested, and REVIEWS.md gives two ways to lose one.
+- They cover the sums and the texts, and not the screen. That each button and figure uses the right proved
+  function is only tested. So are all that's drawn, rounding to centavos, the warnings, the notice of an
+  import, saving, working in two tabs, and Undo.
+- They say what an answer is, and don't rule out a crash or a hang on the way to it.
+- An audience and a price are checked as they're entered or loaded.
 
 Two tests take random steps on the page. After each edit, import, Undo or change of the rules or fields,
 one compares the bill, the export and the suggestion with a plain model, which fills in, changes and
