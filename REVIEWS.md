@@ -71,3 +71,63 @@ is optional and blank.
    under `Bairro,Público,Referência`, `Centro,48,200` is billed as 48 phones.
 6. **Should other kinds of link be locked?** `whatsapp:send?text=Olá` and `intranet:80/vacinação` are
    outside README.md's definition, and the suggestion takes their accents off.
+
+## 2027-01-08, a second look at the same code
+
+I looked where the review above didn't, and didn't try its two bugs again. All of this was in the built
+page in Chromium, with real keys, clicks, pastes and downloads:
+- The editor's own keys: 66 mixes of typing, cutting, pasting, inserting a field, Undo and Ctrl+Z.
+- Protected words typed, pasted as a column, left without Enter, and alike but for accents. Abbreviations
+  in capitals, as ordinary words, and with a link or a time in them.
+- Files cut short, doubled, in other encodings, and chosen again after a change. Prices and audiences in an
+  English and a Brazilian browser. Going Back to a tab after another had edited.
+- Sorting and searching the tables, and then editing, removing or switching a row, which always hit the
+  right one. The highlights kept the editor's text and height, for 100 random messages at four widths.
+- The search with five more abbreviations that write a costly character. At 1,000 neighborhoods the
+  suggestion took 2 s. The highest price and audience, for 400 neighborhoods, gave the right bill.
+
+### Bugs
+
+**1. Ctrl+Z in the editor can send the message twice over.** Open the sample. In the message, press Ctrl+A
+and then Backspace. Press the page's *Undo*, which brings the message back. Click in it, and press Ctrl+Z.
+
+- *Right:* the message stays, or goes back to something that it has been. It's only ever been the sample
+  or empty, so the total is R$ 70,072.00 or nothing.
+- *Seen:* the message is there twice, joined at its link: `… vacina.exampleSábado é dia de …`. That's
+  saved and billed, at R$ 120,680.00. The page's *Undo* takes it back.
+
+It also happens with no use of *Undo*. Clear the sample in the same way, press the button that inserts
+`{neighborhood}`, and press Ctrl+Z to take that back. The field stays, and the deleted message is added
+after it. After a reload, the export sends Centro `CentroSábado é dia de vacinação no bairro Centro! …`.
+Ctrl+X does the same as Backspace. Where nothing was deleted first, Ctrl+Z just fails to take the field out.
+
+**2. An approved short form is put in capitals even where that breaks its link.** In the sample, approve
+`site da prefeitura` → `v.example/aB3x`. Write this on one line, and apply the suggestion:
+
+    VACINA NESTE SABADO, DAS 8H AS 17H, PARA IDOSOS, GESTANTES E PROFESSORES, EM TODOS OS POSTOS DA
+    CIDADE. LEVE O SEU DOCUMENTO COM FOTO. AGENDE NO SITE DA PREFEITURA
+
+- *Right:* it ends in `v.example/aB3x`, or the change isn't made. README.md lets a short form gain
+  capitals, but SPEC.md says that links are never altered, and case matters in a link's path.
+- *Seen:* the export ends in `V.EXAMPLE/AB3X`, with no warning, while *Changes* still lists
+  `v.example/aB3x`. It takes a link as a short form, which will be rare.
+
+A short form can also gain capitals that nobody typed. With `08:00 – 17:00` → `8h-17h` approved, a message
+in lower case that has `08:00 - 17:00`, with a plain dash, is sent with `8H-17H`.
+
+### For the owner to decide
+
+1. **Should an abbreviation with a capital fit a word in lower case?** README.md says that it does. So the
+   sample's `Rua` → `R.` makes `pessoas em situação de rua,` into `pessoas em situacao de R.,`, and the
+   suggestion asked for that in a message of 161 characters. It said only "1 abbreviation".
+2. **Should `°`, `…` and a `´` used as an apostrophe have removals?** A Brazilian keyboard has both `°` and
+   `º`, which look alike. A message of 90 characters with `nº 18` is brought down to one segment. With
+   `n° 18` it stays at two, with "No saving to suggest", though the preview does name the `°`. Approving
+   `°` → `o` or `…` → `...` is refused, since the short form isn't shorter.
+3. **Should import warn of accents that look garbled?** One bad byte has a whole UTF-8 file read as
+   Windows-1252, as when it's cut in the middle of a letter, or has a row added in that encoding. If its
+   headings have no accents it's taken, and every `São João` becomes `SÃ£o JoÃ£o`. Mac Roman and MS-DOS
+   files are taken too, as `S‹o Jo‹o` and `SÆo JoÆo`. The garbled text can be seen, but nothing points to it.
+4. **Should the price take a decimal comma in any browser?** In one set to English, type `0,10` and click
+   *Export messages*. The price goes back to 0.0800 with no message, and the export uses that. In one set
+   to Brazilian Portuguese, `0,10` is taken.
