@@ -60,6 +60,50 @@ test "a value that can't be seen is a blank too" {
   expect closed(`Vacina, {clinic}, {A}.`, a: unseen, clinic: unseen) == "Vacina."
 }
 
+// Returns Centro's text as written. {A} and {B} are optional and blank, and {Site} has a domain.
+fn written(message: Str, protected: List<Text> = []) -> Text {
+  var draft = sample.vaccination_day()
+  for name in ["A", "B"] {
+    draft.fields.set_optional(draft.fields.add(name).source, true)
+  }
+
+  _ = draft.fields.add("Site", usual: "vacina.example")
+  draft.policy.protected.append(protected)
+  Campaign(message, draft.fields, draft.places[..1], draft.policy).mailings[0].version.written
+}
+
+test "closing a gap leaves a link as it is, but for a comma at its end" {
+  (message, sent) = each(
+    (`Veja https://v.example/x7Kq- {A}`, "Veja https://v.example/x7Kq-"),
+    (`Veja vacina.example/posto-{A}/mapa`, "Veja vacina.example/posto-/mapa"),
+    (`Veja {Site}/posto-{A}/mapa`, "Veja vacina.example/posto-/mapa"),
+    (`Veja vacina.example/agenda {A}(leve RG)`, "Veja vacina.example/agenda (leve RG)"),
+    (`Veja {A}.vacina.example`, "Veja .vacina.example"),
+    (`Veja vacina.example/agenda, {A}.`, "Veja vacina.example/agenda."),
+    (`Veja vacina.example/agenda,{A},{B} hoje`, "Veja vacina.example/agenda hoje"),
+    (`Veja vacina.example/1,{A}/2`, "Veja vacina.example/1,/2"),
+  )
+  expect written(message) == sent
+}
+
+test "closing a gap leaves a protected word as it is" {
+  (message, sent) = each(
+    (`Doe sangue O-, {A}.`, "Doe sangue O-."),
+    (`{A} -18 anos: traga RG`, "-18 anos: traga RG"),
+    (`Veja a.example/sim, {A}.`, "Veja a.example/sim,."),
+    (`Em São {A} João`, "Em São  João"),
+  )
+  expect written(message, protected: ["O-", "-18", "sim,"]) == sent
+}
+
+test "a space is dropped only if just closing punctuation follows the blank" {
+  expect written(`Ligue {A}+55 11 3333-4444`) == "Ligue +55 11 3333-4444"
+  expect written(`Posto {A}“Dona Maria”`) == "Posto “Dona Maria”"
+  expect written(`Vacina (hoje, {A}), sala 1-{B}-2, {B}.`) == "Vacina (hoje), sala 1-2."
+  expect written(`Vacina, {A}{B}"'“”‘’«».,;:!?…)] (hoje)`) == `Vacina"'“”‘’«».,;:!?…)] (hoje)`
+  expect written(`{A}, {B}(hoje)`) == "(hoje)" and written(`- {A}- hoje`) == "- - hoje"
+}
+
 const scraps: List<Text> = [
   `{A}`,
   `{B}`,
