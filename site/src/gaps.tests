@@ -159,3 +159,28 @@ test "any message closes up as the plain model says, and the editor marks the ri
       == mailing.version.written.char_list().filter(char => char is '–' | '—')
   }
 }
+
+const neighbors: List<Text> = [`{A}`, `{B}`, `{A}`, " ", " ", ", ", "-", ".", "(", "/", "+", "RG"]
+
+fn some_neighbors(edit dice: Rng) -> Text {
+  List.filled_by(dice.below(5), _ => neighbors[dice.below(neighbors.size)]).join("")
+}
+
+// Puts blanks in at random, which leaves the filled-in text as it is.
+fn with_blanks(text: Str, edit dice: Rng) -> Text {
+  text.char_list().map(char => if dice.below(3) == 0 { "{char}\{A}" } else { "{char}" }).join("")
+}
+
+test "wherever the blanks are, a link or a protected word stays, and gains only punctuation" (
+  seed: Int,
+) {
+  var dice = random.new(seed)
+  protected: List<Text> = ["O-", "-18", "Norte, — Sul"]
+  for kept in protected + ["https://v.example/x7-", "-a.example/1,-/2", "tel:156–"] {
+    (before, after) = (some_neighbors(edit dice), some_neighbors(edit dice))
+    text = written("{before} \{B}{with_blanks(kept, edit dice)} {after}", protected: protected)
+    (left, some(right)) = text.cut_text(kept) else panic("“{kept}” isn't in “{text}”")
+    expect left.is_empty() or left.ends_with(" ")
+    expect right.cut(' ').0.trim_chars(ascii_set(".,")).is_empty()
+  }
+}

@@ -7,9 +7,11 @@ import ./draft { Draft }
 import ./field { Field }
 import ./gaps
 import ./money
+import ./protection
 import ./report
 import ./segments
 import ./template
+import ./tokens { spelled, tokenize }
 import ./verdicts
 import ./version
 
@@ -26,6 +28,28 @@ pub fn nothing_is_altered_for_nothing(draft: Draft) -> Bool {
       template.fill(gaps.close_up(template.parse(draft.message, draft.fields.all), place), place)
     row.text == written or row.segments < segments.split(written.char_list()).parts.size
   })
+}
+
+// Each link and protected word of the filled-in message reaches the phone in one piece, whichever
+// gaps are closed and whichever changes are on.
+pub fn links_and_protected_words_are_sent(
+  draft: Draft,
+  at: Size,
+  start: Size,
+  end: Size,
+) -> ProofOnly<Bool> {
+  require at < draft.places.size and start < end
+  claim result
+
+  campaign = Campaign(draft.message, draft.fields, draft.places, draft.policy)
+  rows = report.rows(campaign.mailings, campaign.choice_of(draft.accepted), draft.price)
+  found = tokenize(template.fill(template.parse(draft.message, draft.fields.all), draft.places[at]))
+  proof_only(
+    if end <= found.size
+        and every i in start..end { protection.is_spared(found, i, draft.policy.protected) } {
+      rows[at].text.contains(spelled(found[start..end]))
+    }
+  )
 }
 
 // If the message has a protected field's placeholder, each phone gets its own neighborhood's value

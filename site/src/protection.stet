@@ -82,6 +82,12 @@ pub spec fn is_in_phrase(tokens: [Token], i: Int, phrase: Phrase) -> Bool {
   any at in 0..tokens.size { at <= i < at + phrase.keys.size and phrase.is_at(tokens, at) }
 }
 
+// Whether token `i` is part of a protected word, or of a link less any commas at its end.
+pub spec fn is_spared(tokens: [Token], i: Int, protected: [Text]) -> Bool {
+  (is_in_link(tokens, i) and any at in i..run_end(tokens, i) { tokens[at].text != "," })
+    or any words in protected { is_in_phrase(tokens, i, Phrase(words)) }
+}
+
 fn lock_phrase(edit locks: List<Lock>, tokens: [Token], phrase: Phrase) {
   require locks.size == tokens.size
   claim locks.size == tokens.size
