@@ -1,13 +1,13 @@
 // Every neighborhood's version of a message, and what they cost together.
 import ./changes { Change, Finder, Numbering, Policy, are_distinct }
 import ./field { Fields }
-import ./gaps
+import ./gaps { ClosedUp }
 import ./neighborhood { Neighborhood }
 import ./template
 import ./version { Choice, Version }
 
-// One version, and who gets it.
-pub data Mailing { place: Neighborhood, version: Version }
+// One version, who gets it, and the closed-up pieces that it's made from.
+pub data Mailing { place: Neighborhood, closed: ClosedUp, version: Version }
 
 pub fn Mailing.billed(self, choice: [Bool]) -> Int {
   @version.segment_count(choice) * @place.audience
@@ -29,18 +29,25 @@ pub fn Campaign.new(
   // Each neighborhood gets the writer's message with its own values and its gaps closed up, under
   // the city's own rules.
   spec typed = template.parse(message, fields.all)
+  spec phrases = Finder(policy).protected
   claim every mailing in result.mailings {
-    mailing.version.is_of(gaps.closed_text(typed, mailing.place), policy, result.changes)
+    mailing.version.is_of(gaps.closed_text(typed, mailing.place, phrases), policy, result.changes)
   }
 
   // In each, the protected fields' values are locked, and nothing else is on their account.
   claim every mailing in result.mailings {
-    mailing.version.protects(gaps.closed_flags(typed, mailing.place))
+    mailing.version.protects(gaps.closed_flags(typed, mailing.place, phrases))
+  }
+
+  // What was a link or a protected word before a gap was closed stays locked.
+  claim every mailing in result.mailings {
+    mailing.closed == gaps.close_up(typed, mailing.place, phrases)
+      and mailing.version.spares(mailing.closed.spared)
   }
 
   // With no change on, that message is sent exactly.
   claim every mailing in result.mailings {
-    mailing.version.text([]) == gaps.closed_text(typed, mailing.place)
+    mailing.version.text([]) == gaps.closed_text(typed, mailing.place, phrases)
   }
 
   pieces = template.parse(message, fields.all)
@@ -48,35 +55,44 @@ pub fn Campaign.new(
   var numbering = Numbering(), mailings = List<Mailing>()
   for place in places {
     invariant every mailing in mailings {
-      mailing.version.is_of(gaps.closed_text(pieces, mailing.place), policy, numbering.changes)
+      mailing.version.is_of(
+        gaps.closed_text(pieces, mailing.place, finder.protected),
+        policy,
+        numbering.changes,
+      )
     }
 
     // Adding a version leaves what the earlier ones protect.
     invariant every mailing in mailings {
-      mailing.version.protects(gaps.closed_flags(pieces, mailing.place))
+      mailing.version.protects(gaps.closed_flags(pieces, mailing.place, finder.protected))
     }
 
     spec earlier = numbering.changes
-    closed = gaps.close_up(pieces, place)
+    closed = gaps.close_up(pieces, place, finder.protected)
     filled = Version(
-      template.fill(closed, place),
-      template.protected_bytes(closed, place),
+      template.fill(closed.pieces, place),
+      template.protected_bytes(closed.pieces, place),
+      closed.spared,
       finder,
       edit numbering,
     )
     prove every mailing in mailings {
-      mailing.version.is_of(gaps.closed_text(pieces, mailing.place), policy, numbering.changes)
+      mailing.version.is_of(
+        gaps.closed_text(pieces, mailing.place, finder.protected),
+        policy,
+        numbering.changes,
+      )
     } by {
       version.keeps_its_numbers(
         mailing.version,
-        gaps.closed_text(pieces, mailing.place),
+        gaps.closed_text(pieces, mailing.place, finder.protected),
         policy,
         earlier,
         numbering.changes,
       )
     }
 
-    mailings.push(Mailing { place, version: filled })
+    mailings.push(Mailing { place, closed, version: filled })
   }
 
   Campaign { mailings, changes: numbering.changes }

@@ -1,6 +1,6 @@
 // All that the writer has entered. It's saved as one value, and the rest is worked out from it.
 import json { Json }
-import ./changes { Change, Policy, are_distinct }
+import ./changes { Change, Finder, Policy, are_distinct }
 import ./field { Field, Fields, Refusal, Source }
 import ./gaps
 import ./money { Price }
@@ -88,11 +88,13 @@ pub fn Draft.rename_field(edit self, source: Source, typed_name: Str) {
   }
 
   // That holds once the gaps are closed up too.
+  spec phrases = Finder(old @policy).protected
   claim every place: Neighborhood {
     gaps.are_written_alike(
       template.parse(@message, @fields.all),
       template.parse(old @message, old @fields.all),
       place,
+      phrases,
     )
   }
 
@@ -107,8 +109,8 @@ pub fn Draft.rename_field(edit self, source: Source, typed_name: Str) {
   }
 
   spec before = template.parse(@message, @fields.all)
-  prove every place: Neighborhood { gaps.are_written_alike(pieces, before, place) } by {
-    gaps.alike_are_written_alike(pieces, before, place)
+  prove every place: Neighborhood { gaps.are_written_alike(pieces, before, place, phrases) } by {
+    gaps.alike_are_written_alike(pieces, before, place, phrases)
   }
 
   (@message, @fields) = (message, fields)

@@ -37,7 +37,7 @@ pub fn of(sent: [Mark], split: Split) -> List<Text> {
 
 fn alphabet_reasons(sent: [Mark]) -> List<Text> {
   costly = sent.filter(mark => mark.tone == :costly)
-  locked = costly.filter(mark => mark.lock is :link | :protected)
+  locked = costly.filter(mark => mark.lock is :link | :protected | :spared)
   in_field = costly.filter(mark => mark.is_in_field)
   var reasons = List<Text>()
   if not costly.is_empty() { reasons.push("It needs Unicode for {names(costly)}.") }

@@ -2,7 +2,9 @@
 import unicode
 import ./field { ends_line }
 import ./neighborhood { Neighborhood }
-import ./template { Piece, are_alike, is_blank_and_optional, is_like }
+import ./protection
+import ./template { Piece, are_alike, is_blank_and_optional, is_like, joined }
+import ./tokens { Phrase, Token, spelled, tokenize }
 
 part proofs/gaps
 
@@ -11,53 +13,154 @@ fn is_separator(char: Char) -> Bool {
   char is ',' | '-' | '–' | '—' or (char.is_space() and not ends_line(char))
 }
 
-pub fn is_gap(piece: Piece, place: Neighborhood) -> Bool {
+// What may follow a word with no space between: these marks, and any quotation mark.
+fn is_closer(char: Char) -> Bool {
+  char is '.' | ',' | ';' | ':' | '!' | '?' | '…' | ')' | ']'
+    or char is '"' | '\'' | '‘'..='„' | '«' | '»' | '‹' | '›'
+}
+
+fn is_gap(piece: Piece, place: Neighborhood) -> Bool {
   claim result == is_blank_and_optional(piece, place)
 
   piece is :field(field) and field.is_optional and field.value(place).is_empty()
 }
 
-// Returns the same pieces, less the separators that this neighborhood's gaps drop from the words.
-pub fn close_up(pieces: [Piece], place: Neighborhood) -> List<Piece> {
-  claim is_closed_up(result, pieces, place)
-  claim if not pieces.any(piece => is_blank_and_optional(piece, place)) { result == pieces }
+pub fn has_gap(pieces: [Piece], place: Neighborhood) -> Bool {
+  claim result == pieces.any(piece => is_blank_and_optional(piece, place))
 
-  var closed = List<Piece>()
+  pieces.any(piece => is_gap(piece, place))
+}
+
+// A message's pieces, less the separators that one neighborhood's gaps drop from the words.
+pub data ClosedUp {
+  pieces: List<Piece> = [],
+  skipped: List<Size> = [],  // How many bytes each piece lost from its start.
+  spared: List<Bool> = [],   // Whether each byte that's left was one that no gap could drop.
+}
+
+pub fn close_up(pieces: [Piece], place: Neighborhood, protected: [Phrase]) -> ClosedUp {
+  claim if has_gap(pieces, place) {
+    is_closed_up(result.pieces, pieces, place, spared_in(pieces, place, protected))
+      and carries_over(result, pieces, place, spared_in(pieces, place, protected))
+  } else {
+    result.pieces == pieces
+  }
+
+  filled = template.fill(pieces, place)
+  if not has_gap(pieces, place) {
+    return ClosedUp {
+      pieces,
+      skipped: List.filled(pieces.size, 0),
+      spared: List.filled(filled.size, false),
+    }
+  }
+
+  close_sparing(pieces, place, protection.spared_bytes(filled, protected))
+}
+
+// `spared` has a flag for each byte of the filled-in text.
+fn close_sparing(pieces: [Piece], place: Neighborhood, spared: [Bool]) -> ClosedUp {
+  proved require spared.size == joined(pieces, place).size
+  claim is_closed_up(result.pieces, pieces, place, spared)
+  claim carries_over(result, pieces, place, spared)
+
+  var closed = ClosedUp {}, offset = 0
   for at, piece in pieces {
-    invariant closed.size == at and every i in 0..at { is_closed_at(closed, pieces, i, place) }
-
-    :words(text) = piece else {
-      closed.push(piece)
-      continue
+    invariant offset == joined(pieces[..at], place).size
+    invariant closed.spared.size == joined(closed.pieces, place).size
+    invariant closed.pieces.size == at and every i in 0..at {
+      is_closed_at(closed.pieces, pieces, i, place, own_flags(pieces, i, place, spared))
     }
 
-    var kept = copy text
-    if at > 0 and opens_with_gap(pieces[at - 1..], place) and is_line_empty(closed, place) {
-      kept = trim_start(kept)
+    invariant keeps_flagged(
+      joined(pieces, place),
+      spared,
+      joined(closed.pieces, place) + joined(pieces[at..], place),
+      closed.spared + spared[offset..],
+    )
+
+    text = piece.filled(place)
+    own = spared[offset..offset + text.size]
+    (start, end) = if piece is :words(_) {
+      kept_range(text, own, closed.pieces, pieces, at, place)
+    } else {
+      (0, text.size)
     }
 
-    if opens_with_gap(pieces[at + 1..], place) { kept = trim_end(kept) }
-    closed.push(:words(kept))
+    proof cuts_keep_flagged(
+      joined(pieces, place),
+      spared,
+      joined(closed.pieces, place),
+      closed.spared,
+      text,
+      own,
+      joined(pieces[at + 1..], place),
+      spared[offset + text.size..],
+      start,
+      end,
+    )
+    closed.pieces.push(if piece is :words(_) { :words(text[start..end]) } else { piece })
+    closed.skipped.push(start)
+    closed.spared.extend(own[start..end])
+    offset += text.size
   }
 
   closed
 }
 
-fn trim_start(text: Str) -> Text {
-  claim result.chars.remaining() == after_separators(text.chars.remaining())
+// Returns which bytes of the words at `at` stay. `earlier` has the pieces before them, closed up.
+fn kept_range(
+  text: Str,
+  spared: [Bool],
+  earlier: [Piece],
+  pieces: [Piece],
+  at: Size,
+  place: Neighborhood,
+) -> (Size, Size) {
+  require spared.size == text.size and earlier.size == at and at < pieces.size
+  claim result.0 <= result.1 <= text.size
+    and text.is_boundary(result.0)
+    and text.is_boundary(result.1)
+  claim not spared[..result.0].has(true) and not spared[result.1..].has(true)
+  claim text[result.0..result.1].chars.remaining()
+    == kept_chars(text, spared, earlier, pieces, at, place)
 
-  chars = text.char_list()
-  first = chars.find_where(char => not is_separator(char)) else return ""
-  text_of(chars[first..])
+  opens_line = at > 0 and opens_with_gap(pieces[at - 1..], place) and is_line_empty(earlier, place)
+  head = if opens_line { leading_separators(text, spared) } else { "" }
+  after = pieces[at + 1..]
+  var tail = if opens_with_gap(after, place) { trailing_separators(text, spared) } else { "" }
+  if has_space(tail) and not opens_with_closers(after, place) { tail = "" }
+  proof middle_has_its_chars(text, head, tail)
+  (head.size, max(head.size, text.size - tail.size))
 }
 
-fn trim_end(text: Str) -> Text {
-  claim result.chars.remaining() == before_separators(text.chars.remaining())
+fn leading_separators(text: Str, spared: [Bool]) -> Text {
+  require spared.size == text.size
+  claim result.chars.remaining() == droppable_start(text, spared)
+  claim text.starts_with(result) and not spared[..result.size].has(true)
 
-  chars = text.char_list()
-  last = chars.find_last_where(char => not is_separator(char)) else return ""
-  text_of(chars[..last + 1])
+  free = text.first_bytes(spared.find(true) else text.size)
+  chars = free.char_list()
+  end = chars.find_where(char => not is_separator(char)) else chars.size
+  separators = text_of(chars[..end])
+  proof cut_chars_are_cut_text(free, separators, end)
+  separators
 }
+
+fn trailing_separators(text: Str, spared: [Bool]) -> Text {
+  require spared.size == text.size
+  claim result.chars.remaining() == droppable_end(text, spared)
+  claim text.ends_with(result) and not spared[text.size - result.size..].has(true)
+
+  free = text.last_bytes(text.size - 1 - (spared.find_last(true) else -1))
+  chars = free.char_list()
+  start = (chars.find_last_where(char => not is_separator(char)) else -1) + 1
+  separators = text_of(chars[start..])
+  proof cut_chars_are_cut_text(free, separators, start)
+  separators
+}
+
+pub fn has_space(text: Str) -> Bool { text.char_list().any(char => char.is_space()) }
 
 fn text_of(chars: [Char]) -> Text {
   claim result.chars.remaining() == chars
@@ -89,6 +192,21 @@ fn opens_with_word(pieces: [Piece], place: Neighborhood) -> Bool {
   false
 }
 
+// Whether nothing but closers comes before the first space, or the end of the line.
+fn opens_with_closers(pieces: [Piece], place: Neighborhood) -> Bool {
+  claim result == only_closers(pieces, place)
+
+  for at, piece in pieces {
+    invariant only_closers(pieces[at..], place) == only_closers(pieces, place)
+
+    if piece.filled(place).char_list().first_where(char => not is_closer(char)) is some(char) {
+      return char.is_space()
+    }
+  }
+
+  true
+}
+
 // Whether these pieces leave nothing on the line that they end on.
 fn is_line_empty(pieces: [Piece], place: Neighborhood) -> Bool {
   claim result == starts_line(pieces, pieces.size, place)
@@ -103,40 +221,116 @@ fn is_line_empty(pieces: [Piece], place: Neighborhood) -> Bool {
 }
 
 // A neighborhood's text as written.
-pub spec fn closed_text(pieces: [Piece], place: Neighborhood) -> [u8] {
-  template.joined(close_up(pieces, place), place)
+pub spec fn closed_text(pieces: [Piece], place: Neighborhood, protected: [Phrase]) -> [u8] {
+  joined(close_up(pieces, place, protected).pieces, place)
 }
 
 // Whether each byte of that text is part of a protected field's value.
-pub spec fn closed_flags(pieces: [Piece], place: Neighborhood) -> [Bool] {
-  template.flags_of(close_up(pieces, place), place)
+pub spec fn closed_flags(pieces: [Piece], place: Neighborhood, protected: [Phrase]) -> [Bool] {
+  template.flags_of(close_up(pieces, place, protected).pieces, place)
 }
 
-pub spec fn are_written_alike(one: [Piece], other: [Piece], place: Neighborhood) -> Bool {
-  closed_text(one, place) == closed_text(other, place)
-    and closed_flags(one, place) == closed_flags(other, place)
+pub spec fn are_written_alike(
+  one: [Piece],
+  other: [Piece],
+  place: Neighborhood,
+  protected: [Phrase],
+) -> Bool {
+  if close_up(one, place, protected) returns closed
+      and close_up(other, place, protected) returns twin {
+    joined(closed.pieces, place) == joined(twin.pieces, place)
+      and template.flags_of(closed.pieces, place) == template.flags_of(twin.pieces, place)
+  }
 }
 
-pub spec fn is_closed_up(closed: [Piece], pieces: [Piece], place: Neighborhood) -> Bool {
+// Whether each byte of the filled-in text is part of a link or a protected word.
+pub spec fn spared_in(pieces: [Piece], place: Neighborhood, protected: [Phrase]) -> [Bool] {
+  text = joined(pieces, place)
+
+  // A proof's text has no limit, but no program can hold one that's longer than this.
+  if text.size > Size.max_items() or not is_utf8(text) { return [] }
+  protection.spared_flags(tokenize(text), protected)
+}
+
+// Whether each stretch of spared bytes is still there in one piece, and still flagged.
+pub spec fn carries_over(
+  closed: ClosedUp,
+  pieces: [Piece],
+  place: Neighborhood,
+  spared: [Bool],
+) -> Bool {
+  keeps_flagged(joined(pieces, place), spared, joined(closed.pieces, place), closed.spared)
+}
+
+pub spec fn keeps_flagged(text: [u8], flags: [Bool], kept: [u8], kept_flags: [Bool]) -> Bool {
+  every part: List<u8> {
+    if has_flagged(text, flags, part) { has_flagged(kept, kept_flags, part) }
+  }
+}
+
+pub spec fn has_flagged(text: [u8], flags: [Bool], part: [u8]) -> Bool {
+  any at in 0..=text.size { is_flagged_at(text, flags, part, at) }
+}
+
+pub spec fn is_flagged_at(text: [u8], flags: [Bool], part: [u8], at: Int) -> Bool {
+  0 <= at <= text.size - part.size
+    and text[at..at + part.size] == part
+    and every i in at..at + part.size { flags.get(i) == true }
+}
+
+pub spec fn is_closed_up(
+  closed: [Piece],
+  pieces: [Piece],
+  place: Neighborhood,
+  spared: [Bool],
+) -> Bool {
   closed.size == pieces.size
-    and every at in 0..pieces.size { is_closed_at(closed, pieces, at, place) }
+    and spared.size == joined(pieces, place).size
+    and every at in 0..pieces.size {
+      is_closed_at(closed, pieces, at, place, own_flags(pieces, at, place, spared))
+    }
 }
 
-// Only typed words lose anything: their end to a gap that follows, and their start to a gap that
-// has nothing left before it on its line.
-spec fn is_closed_at(closed: [Piece], pieces: [Piece], at: Int, place: Neighborhood) -> Bool {
+spec fn own_flags(pieces: [Piece], at: Int, place: Neighborhood, spared: [Bool]) -> [Bool] {
+  require 0 <= at < pieces.size and spared.size == joined(pieces, place).size
+
+  spared[joined(pieces[..at], place).size..joined(pieces[..at + 1], place).size]
+}
+
+// Only typed words lose anything.
+spec fn is_closed_at(
+  closed: [Piece],
+  pieces: [Piece],
+  at: Int,
+  place: Neighborhood,
+  spared: [Bool],
+) -> Bool {
   require 0 <= at < closed.size and at < pieces.size
 
-  drops_start = closes_at(pieces, at - 1, place) and starts_line(closed, at, place)
-  drops_end = closes_at(pieces, at + 1, place)
-  if pieces[at] is not :words(_) or not (drops_start or drops_end) {
-    return closed[at] == pieces[at]
-  }
-
-  typed = chars_in(pieces[at], place)
-  rest = if drops_start { after_separators(typed) } else { typed }
+  :words(text) = pieces[at] else return closed[at] == pieces[at]
   closed[at] is :words(_)
-    and chars_in(closed[at], place) == if drops_end { before_separators(rest) } else { rest }
+    and chars_in(closed[at], place) == kept_chars(text, spared, closed[..at], pieces, at, place)
+}
+
+// Words lose their start to a gap that has nothing left before it on its line, and their end to a
+// gap that follows. If that end has a space, only closers may follow the gap.
+spec fn kept_chars(
+  text: Str,
+  spared: [Bool],
+  earlier: [Piece],
+  pieces: [Piece],
+  at: Int,
+  place: Neighborhood,
+) -> [Char] {
+  require 0 <= at < pieces.size
+
+  (typed, tail) = (text.chars.remaining(), droppable_end(text, spared))
+  drops_start = closes_at(pieces, at - 1, place) and starts_line(earlier, at, place)
+  drops_end = closes_at(pieces, at + 1, place)
+    and (not tail.any(char => char.is_space()) or only_closers(pieces[at + 1..], place))
+  start = if drops_start { droppable_start(text, spared).size } else { 0 }
+  end = if drops_end { max(start, typed.size - tail.size) } else { typed.size }
+  typed[start..end]
 }
 
 // The characters that a piece is filled in with.
@@ -166,6 +360,12 @@ spec fn is_word_at(pieces: [Piece], at: Int, place: Neighborhood) -> Bool {
     and unicode.is_word_char(char)
 }
 
+spec fn only_closers(pieces: [Piece], place: Neighborhood) -> Bool {
+  first = pieces.first() else return true
+  other = chars_in(first, place).first_where(char => not is_closer(char))
+  if other is some(char) { char.is_space() } else { only_closers(pieces[1..], place) }
+}
+
 // Whether nothing comes before piece `at` on its line.
 spec fn starts_line(pieces: [Piece], at: Int, place: Neighborhood) -> Bool {
   0 <= at <= pieces.size and ends_line(last_char(pieces[..at], place) else '\n')
@@ -178,10 +378,44 @@ spec fn closes_at(pieces: [Piece], at: Int, place: Neighborhood) -> Bool {
     and not is_word_at(pieces, at, place)
 }
 
-spec fn after_separators(chars: [Char]) -> [Char] {
-  chars[(chars.find_where(char => not is_separator(char)) else chars.size)..]
+// The separators that the text starts with, up to its first spared byte.
+spec fn droppable_start(text: Str, spared: [Bool]) -> [Char] {
+  claim result.is_prefix_of(text.chars.remaining()) and result.all(is_separator)
+
+  end = min(spared.find(true) else text.size, text.size)
+  chars = chars_before(text, end)
+  chars[..(chars.find_where(char => not is_separator(char)) else chars.size)]
 }
 
-spec fn before_separators(chars: [Char]) -> [Char] {
-  chars[..(chars.find_last_where(char => not is_separator(char)) else -1) + 1]
+// The separators that the text ends with, after its last spared byte.
+spec fn droppable_end(text: Str, spared: [Bool]) -> [Char] {
+  claim ends_with(text.chars.remaining(), result) and result.all(is_separator)
+
+  start = min((spared.find_last(true) else -1) + 1, text.size)
+  chars = chars_after(text, start)
+  chars[(chars.find_last_where(char => not is_separator(char)) else -1) + 1..]
+}
+
+spec fn chars_before(text: Str, end: Int) -> [Char] {
+  require 0 <= end <= text.size
+  claim result.is_prefix_of(text.chars.remaining())
+
+  if text.size > Size.max_items() { return [] }
+  part = text.first_bytes(end)
+  proof cut_has_its_chars(text, part.size)
+  part.chars.remaining()
+}
+
+spec fn chars_after(text: Str, start: Int) -> [Char] {
+  require 0 <= start <= text.size
+  claim ends_with(text.chars.remaining(), result)
+
+  if text.size > Size.max_items() { return [] }
+  part = text.last_bytes(text.size - start)
+  proof cut_has_its_chars(text, text.size - part.size)
+  part.chars.remaining()
+}
+
+spec fn ends_with(chars: [Char], last: [Char]) -> Bool {
+  last.size <= chars.size and last == chars[chars.size - last.size..]
 }

@@ -17,7 +17,7 @@ const fields: List<Field> = [
 fn closed(message: Str, a: Str = "", b: Str = "", clinic: Str = "") -> Text {
   values = Map.of_pairs([(0, Text(a)), (1, Text(b))])
   place = Neighborhood { id: 0, name: "Sé", clinic, address: "", audience: 1, values }
-  template.fill(close_up(template.parse(message, fields), place), place)
+  template.fill(close_up(template.parse(message, fields), place, []).pieces, place)
 }
 
 test "the separators before a blank are dropped" {
@@ -41,7 +41,8 @@ test "nothing is dropped before a letter or a digit, whether that's typed or fil
   expect closed(`Leve {A}RG ({B}). Sem fila, , hoje {A}`) == "Leve RG (). Sem fila, , hoje"
   expect closed(`Sala {A}2, {A}é, {A}{B}{Needed}x`) == "Sala 2, é, x"
   expect closed(`Leve, {A}{B}`, b: "RG") == "Leve, RG"
-  expect closed(`Leve, {A}{B}`, b: "(RG)") == "Leve(RG)"
+  expect closed(`Leve, {A}{B}`, b: "(RG)") == "Leve, (RG)"
+  expect closed(`Leve,{A}{B}`, b: "(RG)") == "Leve(RG)"
   expect closed(`Leve {A} {B}RG`) == "Leve RG" and closed(`- {A}RG`) == "- RG"
 }
 
@@ -49,7 +50,7 @@ test "values, other punctuation and what's beside another field stay" {
   expect closed(`{A}{B}.`, a: "Rua 5, -") == "Rua 5, -."
   expect closed(`{A}{B}`, b: "- covid") == "- covid"
   expect closed(`{A} {B}, hoje`, a: "-") == "-, hoje"
-  expect closed(`Vacina; {A}: {C} {B}/`) == `Vacina;: {C}/`
+  expect closed(`Vacina; {A}: {C} {B}/`) == `Vacina;: {C} /`
   expect closed(`Vacina, {Needed}{A}.`) == "Vacina, ."
   expect closed(`{A}{Needed}, hoje`) == ", hoje"
   expect closed(`Vacina, {Usual}.`) == "Vacina, hoje."
@@ -104,6 +105,14 @@ test "a space is dropped only if just closing punctuation follows the blank" {
   expect written(`{A}, {B}(hoje)`) == "(hoje)" and written(`- {A}- hoje`) == "- - hoje"
 }
 
+test "a protected word stays locked even if closing a gap joins it to another" {
+  var draft = sample.vaccination_day()
+  draft.fields.set_optional(draft.fields.add("A").source, true)
+  message = "Vá a-\{A}\u{200b}São João {"x".repeat(70)}"
+  campaign = Campaign(message, draft.fields, draft.places[..1], draft.policy)
+  expect campaign.changes.map(change => change.from) == ["Vá"]
+}
+
 const scraps: List<Text> = [
   `{A}`,
   `{B}`,
@@ -121,6 +130,10 @@ const scraps: List<Text> = [
   "(",
   "é",
   "5",
+  "a.example",
+  "O",
+  ")",
+  "”",
 ]
 
 const some_values: List<Text> = ["", "", "", "RG", "- ã, ", "(2)"]
@@ -129,6 +142,7 @@ fn some_draft(edit dice: Rng) -> Draft {
   var draft = sample.vaccination_day()
   draft.message = List.filled_by(dice.below(12), _ => scraps[dice.below(scraps.size)]).join("")
   draft.places.truncate(1)
+  draft.policy.protected = ["O-", "-5", "é O", "RG,"]
   draft.places[0].clinic = some_values[dice.below(some_values.size)]
   for id, name in ["A", "B"] {
     _ = draft.fields.add(name)
@@ -152,11 +166,11 @@ test "any message closes up as the plain model says, and the editor marks the ri
     mailing = Campaign(draft.message, draft.fields, draft.places, draft.policy).mailings[0]
     expect mailing.version.written == model.as_written(draft, mailing.place)
 
-    // No value has a long dash, so those that are left were typed.
+    // No value has a long dash or a quotation mark, so those that are left were typed.
     marked = marks.in_editor(template.parse(draft.message, draft.fields.all), mailing, [])
     expect marked.map(mark => mark.char) == draft.message.char_list()
     expect marked.filter(mark => mark.tone == :costly).map(mark => mark.char)
-      == mailing.version.written.char_list().filter(char => char is '–' | '—')
+      == mailing.version.written.char_list().filter(char => char is '–' | '—' | '”')
   }
 }
 

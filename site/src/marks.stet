@@ -1,7 +1,6 @@
 // Works out how each character is highlighted, in the editor and in a finished version.
 import ./alphabet { Encoding }
 import ./campaign { Mailing }
-import ./gaps
 import ./protection { Lock }
 import ./template { Piece }
 import ./version { Version }
@@ -70,15 +69,13 @@ fn as_written(version: Version, choice: [Bool]) -> List<Mark> {
 pub fn in_editor(pieces: [Piece], mailing: Mailing, choice: [Bool]) -> List<Mark> {
   filled = as_written(mailing.version, choice)
   var marks = List<Mark>(), at = 0
-  closed = gaps.close_up(pieces, mailing.place)
   for i, piece in pieces {
-    kept = closed[i].filled(mailing.place)
+    kept = mailing.closed.pieces[i].filled(mailing.place)
     end = at + kept.char_count()
     chars = piece.written().char_list()
     match piece {
       :words(text) => {
-        // Only separators are dropped, and all at the start or none, so this finds the right place.
-        before = text.cut_text(kept).0.char_count()
+        before = text[..mailing.closed.skipped[i]].char_count()
         marks.append(
           dropped(chars[..before]) + filled[at..end] + dropped(chars[before + end - at..])
         )

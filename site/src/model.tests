@@ -67,28 +67,87 @@ fn flagged(draft: Draft, place: Neighborhood) -> Text {
     text = text.replace("\{{field.name}}", if is_gap { gap } else { filled })
   }
 
-  closed_up(text).replace(edge, "")
+  closed_up(with_spared(text, draft.policy.protected)).replace(edge, "")
 }
 
 const separators: List<Text> = [" ", ",", "-", "–", "—"]
 
+const closers = `.,;:!?…)]"'“”‘’«»`
+
 fn closed_up(text: Str) -> Text {
   (left, some(right)) = text.cut_text(gap) else return text
   var before = left, after = right
-  next = unmarked(after).first_chars(1).char_list()
-  if not next.any(char => unicode.is_letter(char) or unicode.is_digit(char)) {
-    while separators.first_where(each => before.ends_with(each)) is some(last) {
-      before = before.trim_suffix(last)
-    }
+  while separators.first_where(each => before.ends_with(each)) is some(last) {
+    before = before.trim_suffix(last)
+  }
 
-    if "\n{unmarked(before)}".ends_with("\n") {
-      while separators.first_where(each => after.starts_with(each)) is some(first) {
-        after = after.trim_prefix(first)
-      }
+  following = unmarked(after).replace("\n", " ").cut(' ').0.char_list()
+  stays_open = (following.first() is some(next) and is_wordy(next))
+    or (left[before.size..].has(' ') and not following.all(char => closers.contains("{char}")))
+  if stays_open { return closed_up(left + edge + right) }
+  if "\n{unmarked(before)}".ends_with("\n") {
+    while separators.first_where(each => after.starts_with(each)) is some(first) {
+      after = after.trim_prefix(first)
     }
   }
 
   closed_up(before + edge + after)
+}
+
+fn is_wordy(char: Char) -> Bool { unicode.is_letter(char) or unicode.is_digit(char) }
+
+// Puts an edge on each side of every character of a link or a protected word, so that it stays.
+fn with_spared(text: Str, protected: [Text]) -> Text {
+  plain = unmarked(text)
+  var is_spared = List<Bool>()
+  for run in plain.replace("\n", " ").split(' ') {
+    link = if is_link(run.char_list()) { run.trim_end_chars(ascii_set(",")) } else { "" }
+    is_spared.append(List.filled_by(run.char_count() + 1, at => at < link.char_count()))
+  }
+
+  chars = unicode.lower(plain).replace("–", "-").replace("—", "-").replace("\n", " ").char_list()
+  for phrase in protected {
+    for start in 0..chars.size {
+      end = phrase_end(unicode.lower(phrase).char_list(), chars, start) else continue
+      is_spared[start..end].fill(true)
+    }
+  }
+
+  var marked = "", at = 0
+  for char in text.chars {
+    is_plain = unmarked("{char}") != ""
+    marked.add(if is_plain and is_spared[at] { "{edge}{char}{edge}" } else { "{char}" })
+    if is_plain { at += 1 }
+  }
+
+  marked
+}
+
+// This knows domain names and IP addresses, and no schemes.
+fn is_link(run: [Char]) -> Bool {
+  var dots = 0
+  for at in 1..run.size - 1 {
+    if run[at] != '.' or not is_wordy(run[at - 1]) or not is_wordy(run[at + 1]) { continue }
+    if unicode.is_letter(run[at + 1]) and is_wordy(run.get(at + 2) else ' ') { return true }
+    dots += 1
+  }
+
+  dots >= 3
+}
+
+// A phrase matches whole words, and each of its spaces stands for any number.
+fn phrase_end(phrase: [Char], chars: [Char], start: Int) -> Int? {
+  var at = start
+  for char in phrase {
+    if chars.get(at) != char { return none }
+    at += 1
+    while char == ' ' and chars.get(at) == ' ' { at += 1 }
+  }
+
+  cuts_word = [start, at].any(
+    cut => 0 < cut < chars.size and is_wordy(chars[cut - 1]) and is_wordy(chars[cut])
+  )
+  if cuts_word { none } else { at }
 }
 
 fn unmarked(text: Str) -> Text { text.replace(flag, "").replace(gap, "").replace(edge, "") }

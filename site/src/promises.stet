@@ -2,7 +2,7 @@
 // never calls this. It's here to be proved, for every draft.
 import ./advice
 import ./campaign { Campaign }
-import ./changes { Change }
+import ./changes { Change, Finder }
 import ./draft { Draft }
 import ./field { Field }
 import ./gaps
@@ -22,10 +22,11 @@ pub fn nothing_is_altered_for_nothing(draft: Draft) -> Bool {
 
   campaign = Campaign(draft.message, draft.fields, draft.places, draft.policy)
   rows = report.rows(campaign.mailings, campaign.choice_of(draft.accepted), draft.price)
+  protected = Finder(draft.policy).protected
   rows.all(row => {
     place = draft.places[row.position]
-    written =
-      template.fill(gaps.close_up(template.parse(draft.message, draft.fields.all), place), place)
+    closed = gaps.close_up(template.parse(draft.message, draft.fields.all), place, protected)
+    written = template.fill(closed.pieces, place)
     row.text == written or row.segments < segments.split(written.char_list()).parts.size
   })
 }
@@ -42,14 +43,37 @@ pub fn links_and_protected_words_are_sent(
   claim result
 
   campaign = Campaign(draft.message, draft.fields, draft.places, draft.policy)
-  rows = report.rows(campaign.mailings, campaign.choice_of(draft.accepted), draft.price)
-  found = tokenize(template.fill(template.parse(draft.message, draft.fields.all), draft.places[at]))
-  proof_only(
-    if end <= found.size
-        and every i in start..end { protection.is_spared(found, i, draft.policy.protected) } {
-      rows[at].text.contains(spelled(found[start..end]))
-    }
-  )
+  choice = campaign.choice_of(draft.accepted)
+  rows = report.rows(campaign.mailings, choice, draft.price)
+  (place, mailing) = (draft.places[at], campaign.mailings[at])
+  pieces = template.parse(draft.message, draft.fields.all)
+  (found, finder) = (tokenize(template.fill(pieces, place)), Finder(draft.policy))
+  protected = finder.protected
+  (closed, sent) = (gaps.close_up(pieces, place, protected), mailing.version.text(choice))
+
+  spec is_spared = end <= found.size
+    and every i in start..end { protection.is_spared(found, i, protected) }
+  prove identical(mailing.place, place) and rows[at].text == sent
+  prove mailing.closed == closed
+    and mailing.version.written == template.joined(closed.pieces, place)
+  prove mailing.version.spares(closed.spared)
+  prove if is_spared and gaps.has_gap(pieces, place) {
+    sent.contains(spelled(found[start..end]))
+  } by {
+    prove gaps.spared_in(pieces, place, protected) == protection.spared_flags(found, protected)
+    gaps.spared_are_carried(closed, pieces, place, protected, found, start, end)
+    version.flagged_part_is_kept(mailing.version, closed.spared, spelled(found[start..end]), sent)
+  }
+
+  prove if is_spared and not gaps.has_gap(pieces, place) {
+    sent.contains(spelled(found[start..end]))
+  } by {
+    prove mailing.version.tokens == found
+    protection.spared_are_locked(mailing.version.locks, found, draft.policy.protected, protected)
+    prove every i in start..end { mailing.version.locks[i] != :free }
+  }
+
+  proof_only(if is_spared { rows[at].text.contains(spelled(found[start..end])) })
 }
 
 // If the message has a protected field's placeholder, each phone gets its own neighborhood's value
@@ -72,13 +96,14 @@ pub fn protected_value_is_sent(
   (value, sent) = (field.value(place), filled.text(choice))
 
   pieces = template.parse(draft.message, draft.fields.all)
-  closed = gaps.close_up(pieces, place)
+  protected = Finder(draft.policy).protected
+  closed = gaps.close_up(pieces, place, protected).pieces
   proof template.fills_placeholder(before, field, after, draft.fields, place)
   proof template.has_its_fields(pieces, draft.message, draft.fields.all, field, place)
   spec position = pieces.find(:field(field)) else 0
   spec from = template.joined(closed[..position], place).size
   spec flags = template.flags_of(closed, place)
-  proof gaps.only_separators_are_dropped(closed, pieces, place, position)
+  prove closed[position] == :field(field)
   proof template.fills_piece(closed, position, field, place)
   proof version.flagged_bytes_are_kept(filled, flags, from, from + value.size, sent)
   rows[at].text == sent and sent.contains(value)
@@ -103,9 +128,11 @@ pub fn optional_matters_only_where_blank(
 
   one = template.parse(draft.message, fields)
   other = template.parse(draft.message, draft.fields.all)
-  (closed, other_closed) = (gaps.close_up(one, place), gaps.close_up(other, place))
+  protected = Finder(draft.policy).protected
+  closed = gaps.close_up(one, place, protected).pieces
+  other_closed = gaps.close_up(other, place, protected).pieces
   proof template.parses_alike(draft.message, fields, draft.fields.all, place)
-  proof gaps.alike_are_written_alike(one, other, place)
+  proof gaps.alike_are_written_alike(one, other, place, protected)
   prove identical(before.place, place) and identical(after.place, place)
   prove template.joined(closed, place) == template.joined(other_closed, place)
   prove template.flags_of(closed, place) == template.flags_of(other_closed, place)
@@ -131,7 +158,7 @@ pub fn only_gaps_are_closed(draft: Draft, at: Size) -> ProofOnly<Bool> {
   mailing = Campaign(draft.message, draft.fields, draft.places, draft.policy).mailings[at]
   place = draft.places[at]
   pieces = template.parse(draft.message, draft.fields.all)
-  closed = gaps.close_up(pieces, place)
+  closed = gaps.close_up(pieces, place, Finder(draft.policy).protected).pieces
   prove every field in draft.fields.all { not template.is_blank_and_optional(:field(field), place) }
   prove every piece in pieces { not template.is_blank_and_optional(piece, place) } by {
     if piece is :field(field) {

@@ -1,18 +1,27 @@
 // Finds the tokens that no change may touch: those of links, protected words and protected fields.
-import ./tokens { Phrase, Token, spelled }
+import ./template { repeated }
+import ./tokens { Phrase, Token, spelled, tokenize }
 
-// A token has the first lock that fits it.
-pub type Lock = free | link | protected | field
+part proofs/protection
+
+// A token has the first lock that fits it. One that's `spared` was part of a link or a protected
+// word until a gap was closed.
+pub type Lock = free | link | protected | field | spared
 
 // Returns a lock for each token. `in_field` says which are part of a protected field's value.
-pub fn find_locks(tokens: [Token], protected: [Phrase], in_field: [Bool]) -> List<Lock> {
-  require in_field.size == tokens.size
+pub fn find_locks(
+  tokens: [Token],
+  protected: [Phrase],
+  in_field: [Bool],
+  spared: [Bool],
+) -> List<Lock> {
+  require in_field.size == tokens.size and spared.size == tokens.size
   claim result.size == tokens.size
   claim every phrase in protected { covers(result, tokens, phrase) }
   claim every i in 0..tokens.size { (result[i] == :link) == is_in_link(tokens, i) }
 
   // Nothing else is locked, since that would hide a saving.
-  claim are_fields_locked(result, in_field)
+  claim are_locked_as(:field, result, in_field) and are_locked_as(:spared, result, spared)
   claim every i in 0..tokens.size {
     if result[i] == :protected {
       any phrase in protected { is_in_phrase(tokens, i, phrase) }
@@ -21,16 +30,18 @@ pub fn find_locks(tokens: [Token], protected: [Phrase], in_field: [Bool]) -> Lis
 
   var locks = link_locks(tokens)
   for phrase in protected { lock_phrase(edit locks, tokens, phrase) }
-  for i, is_in_field in in_field {
-    if is_in_field and locks[i] == :free { locks[i] = :field }
+  for i in 0..tokens.size {
+    if in_field[i] and locks[i] == :free { locks[i] = :field }
+    if spared[i] and locks[i] == :free { locks[i] = :spared }
   }
 
   locks
 }
 
-pub spec fn are_fields_locked(locks: [Lock], in_field: [Bool]) -> Bool {
-  locks.size == in_field.size and every i in 0..locks.size {
-    if in_field[i] { locks[i] != :free } else { locks[i] != :field }
+// Whether each flagged token is locked, and no other has this lock.
+pub spec fn are_locked_as(lock: Lock, locks: [Lock], flags: [Bool]) -> Bool {
+  locks.size == flags.size and every i in 0..locks.size {
+    if flags[i] { locks[i] != :free } else { locks[i] != lock }
   }
 }
 
@@ -83,9 +94,75 @@ pub spec fn is_in_phrase(tokens: [Token], i: Int, phrase: Phrase) -> Bool {
 }
 
 // Whether token `i` is part of a protected word, or of a link less any commas at its end.
-pub spec fn is_spared(tokens: [Token], i: Int, protected: [Text]) -> Bool {
-  (is_in_link(tokens, i) and any at in i..run_end(tokens, i) { tokens[at].text != "," })
-    or any words in protected { is_in_phrase(tokens, i, Phrase(words)) }
+pub spec fn is_spared(tokens: [Token], i: Int, protected: [Phrase]) -> Bool {
+  (is_in_link(tokens, i) and goes_on(tokens, i))
+    or any phrase in protected { is_in_phrase(tokens, i, phrase) }
+}
+
+// Whether there's more than commas from token `i` to the next space.
+spec fn goes_on(tokens: [Token], i: Int) -> Bool {
+  0 <= i <= tokens.size and any at in i..run_end(tokens, i) { tokens[at].text != "," }
+}
+
+// The same, for each byte.
+pub spec fn spared_flags(tokens: [Token], protected: [Phrase]) -> [Bool] {
+  flags_until(tokens, tokens.size, protected)
+}
+
+spec fn flags_until(tokens: [Token], end: Int, protected: [Phrase]) -> [Bool] {
+  require 0 <= end <= tokens.size
+  claim result.size == spelled(tokens[..end]).size
+
+  if end == 0 { return [] }
+  flags_until(tokens, end - 1, protected)
+    + repeated(is_spared(tokens, end - 1, protected), tokens[end - 1].text.size)
+}
+
+// Returns whether closing a gap has to spare each byte of a filled-in text.
+pub fn spared_bytes(text: Str, protected: [Phrase]) -> List<Bool> {
+  claim result == spared_flags(tokenize(text), protected) and result.size == text.size
+
+  found = tokenize(text)
+  locks = spared_locks(found, protected)
+  var flags = List<Bool>()
+  for i, token in found {
+    invariant flags == flags_until(found, i, protected)
+
+    flags.grow_by(token.text.size, locks[i] != :free)
+  }
+
+  flags
+}
+
+fn spared_locks(tokens: [Token], protected: [Phrase]) -> List<Lock> {
+  claim result.size == tokens.size
+  claim every i in 0..tokens.size { (result[i] != :free) == is_spared(tokens, i, protected) }
+
+  var locks = link_locks(tokens)
+  for i, token in reverse tokens {
+    invariant locks.size == tokens.size and every at in 0..tokens.size {
+      locks[at]
+        == if is_in_link(tokens, at) and (at < i or goes_on(tokens, at)) {
+          Lock.link
+        } else {
+          :free
+        }
+    }
+
+    proof goes_on_unless_comma(tokens, i)
+    if token.text == "," and locks.get(i + 1) != some(Lock.link) { locks[i] = :free }
+  }
+
+  for done, phrase in protected {
+    invariant locks.size == tokens.size
+    invariant every i in 0..tokens.size {
+      (locks[i] != :free) == is_spared(tokens, i, protected[..done])
+    }
+
+    lock_phrase(edit locks, tokens, phrase)
+  }
+
+  locks
 }
 
 fn lock_phrase(edit locks: List<Lock>, tokens: [Token], phrase: Phrase) {

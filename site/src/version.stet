@@ -1,6 +1,7 @@
 // One neighborhood's message, and what's sent for any choice of changes. It's *reworded* by making
 // all the changes that are on, and it's *sent* that way only if it then has fewer segments.
 import ./changes { Change, Finder, Numbering, Policy }
+import ./gaps
 import ./protection { Lock }
 import ./segments
 import ./tokens { Token, spelled, tokenize }
@@ -28,7 +29,7 @@ pub type Version {
   pub readonly written: Text,
   pub readonly written_count: Int,
 }
-  claim @locks.size == @tokens.size and protection.are_fields_locked(@locks, @in_field)
+  claim @locks.size == @tokens.size and protection.are_locked_as(:field, @locks, @in_field)
   claim every token in @tokens { token.text.size > 0 }
   claim @written == spelled(@tokens) and @written_count == segments_in(@written)
   // No edit reaches into a link, a protected word or a protected field.
@@ -64,6 +65,13 @@ pub spec fn Version.protects(self, flags: [Bool]) -> Bool {
   every i in 0..@tokens.size { @in_field[i] == protection.touches(@tokens, i, flags) }
 }
 
+// Whether each token that has a flagged byte is locked, and no other counts as spared.
+pub spec fn Version.spares(self, flags: [Bool]) -> Bool {
+  every i in 0..@tokens.size {
+    if protection.touches(@tokens, i, flags) { @locks[i] != :free } else { @locks[i] != :spared }
+  }
+}
+
 // Each edit is one that the policy allows in that place, and writes what its change says.
 spec fn are_approved(edits: [Edit], written: [Token], policy: Policy, changes: [Change]) -> Bool {
   every each in edits {
@@ -93,20 +101,24 @@ spec fn has_edit(edits: [Edit], changes: [Change], change: Change, start: Size, 
   }
 }
 
-// `protected_bytes` says whether each byte of the text is part of a protected field's value.
+// `protected_bytes` says whether each byte of the text is part of a protected field's value, and
+// `spared_bytes` whether it was part of a link or a protected word before a gap was closed.
 // `numbering` is shared by a campaign's versions, and gains each change that's first seen here.
 pub fn Version.new(
   text: Str,
   protected_bytes: [Bool],
+  spared_bytes: [Bool],
   finder: Finder,
   edit numbering: Numbering,
 ) -> Version {
   claim result.is_of(text, finder.policy, numbering.changes) and result.protects(protected_bytes)
+  claim result.spares(spared_bytes)
   claim (old numbering.changes).is_prefix_of(numbering.changes)
 
   found = tokenize(text)
   in_field = protection.touching(found, protected_bytes)
-  locks = protection.find_locks(found, finder.protected, in_field)
+  spared = protection.touching(found, spared_bytes)
+  locks = protection.find_locks(found, finder.protected, in_field, spared)
   var edits = List<Edit>()
   matches = finder.matches(found)
   for at, place in matches {

@@ -19,6 +19,7 @@ fn changed(text: Str, protected: List<Text> = [], except: Str = "") -> Text {
   version = Version(
     text,
     no_fields(text),
+    no_fields(text),
     Finder(Policy { abbreviations, accents: Accent.all, protected }),
     edit numbering,
   )
@@ -63,7 +64,8 @@ test "a stray accent at the edge of a phrase doesn't lose its protection, or rea
   policy = Policy { abbreviations: [Abbreviation { long: "Rua \u{301}", short: "R." }] }
   var numbering = Numbering()
   text = "Rua (a.example)"
-  expect Version(text, no_fields(text), Finder(policy), edit numbering).reworded_text([true])
+  expect Version(text, no_fields(text), no_fields(text), Finder(policy), edit numbering)
+      .reworded_text([true])
     == "R. (a.example)"
 }
 
@@ -181,7 +183,7 @@ test "a protected field's value is sent in its place as it was typed, whatever t
   flags = no_fields(opening) + List.filled(kept.size, true) + no_fields(closing)
   var numbering = Numbering()
   finder = Finder(Policy { abbreviations, accents: Accent.all })
-  version = Version(opening + kept + closing, flags, finder, edit numbering)
+  version = Version(opening + kept + closing, flags, flags.map(_ => false), finder, edit numbering)
   words = version.rewording(numbering.changes.map(_ => true))
   var at = 0
   for i, token in version.tokens {

@@ -1,21 +1,23 @@
 // Mistakes that would reach people's phones, whatever they cost.
 import unicode
+import ./campaign { Mailing }
 import ./field { Field }
-import ./gaps
+import ./gaps { has_gap, has_space }
 import ./neighborhood { Neighborhood }
 import ./protection
 import ./sheets { Imported }
 import ./template { Piece }
 import ./tokens { tokenize }
 
-pub fn find(pieces: [Piece], places: [Neighborhood]) -> List<Text> {
-  // Closing a gap can drop a space, and so join a field to a link.
-  closed_runs = places.map(place => if pieces.any(piece => gaps.is_gap(piece, place)) {
-    some(between_spaces(gaps.close_up(pieces, place)))
+pub fn find(pieces: [Piece], mailings: [Mailing]) -> List<Text> {
+  // Closing a gap can join a field to a link.
+  closed_runs = mailings.map(mailing => if has_gap(pieces, mailing.place) {
+    some(between_spaces(mailing.closed.pieces))
   } else {
     none
   })
 
+  places = mailings.map(mailing => mailing.place)
   var found = List<Text>()
   for piece in Set.of(pieces) {
     match piece {
@@ -109,8 +111,6 @@ fn link_words(text: Str) -> List<Text> {
 
   words
 }
-
-fn has_space(text: Str) -> Bool { text.char_list().any(char => char.is_space()) }
 
 fn name_some(places: [Neighborhood]) -> Text {
   if places.size == 1 { places[0].name } else { "{places[0].name} and {places.size - 1} more" }

@@ -1,11 +1,21 @@
+import ./campaign { Campaign }
+import ./changes { Policy }
 import ./field { Fields }
+
+// `own` has the writer's fields, in the order of their ids.
+fn warned_of(message: Str, own: [Field], places: [Neighborhood]) -> List<Text> {
+  var fields = Fields()
+  for field in own {
+    fields.set_optional(fields.add(field.name, usual: field.usual).source, field.is_optional)
+  }
+
+  find(template.parse(message, fields.all), Campaign(message, fields, places, Policy {}).mailings)
+}
 
 // Returns the fields whose spaces are said to break a link for this neighborhood.
 fn link_breakers(message: Str, name: Str, clinic: Str, address: Str = "") -> List<Text> {
   fields = Fields().all
-  found = find(template.parse(message, fields), [
-    Neighborhood { id: 0, name, clinic, address, audience: 1 },
-  ])
+  found = warned_of(message, [], [Neighborhood { id: 0, name, clinic, address, audience: 1 }])
   fields
     .filter(field => found.has("A space in {field.placeholder()} breaks the link for {name}."))
     .map(field => field.name)
@@ -94,7 +104,7 @@ fn about_own(message: Str, values: [(Int, Text)]) -> List<Text> {
     values: Map.of_pairs(values),
   }
 
-  find(template.parse(message, [code, room]), [place])
+  warned_of(message, [code, room], [place])
 }
 
 test "warnings go by what's filled in, and never by a field's name" {
@@ -134,13 +144,14 @@ test "rows are repeats unless what's filled in for a field that's used differs, 
 }
 
 test "a link is looked for in each neighborhood's closed-up text" {
-  fields = [Field { ..room, name: "Sala", is_optional: true }, Field { ..code, name: "Código" }]
+  fields = [Field { ..code, name: "Código" }, Field { ..room, name: "Sala", is_optional: true }]
   without_room = Neighborhood { id: 0, name: "Sé", clinic: "", address: "", audience: 1 }
   with_room = Neighborhood { ..without_room, id: 1, name: "Luz", values: Map.of_pairs([(1, "2")]) }
   places = [with_room, without_room]
-  expect find(template.parse(`a.example {Sala}/{Código}`, fields), places)
+  expect warned_of(`a.example {Sala}/{Código}`, fields, places) == []
+  expect warned_of(`a-{Sala}.example/{Código}`, fields, [without_room])
     == [`A space in {Código} breaks the link for Sé.`]
-  expect find(template.parse(`a.example/{Sala}/{Código}`, fields), places)
+  expect warned_of(`a.example/{Sala}/{Código}`, fields, places)
     == [`A space in {Código} breaks the link for Luz and 1 more.`]
-  expect find(template.parse(`a.example {Sala} {Código}`, fields), places) == []
+  expect warned_of(`a.example {Sala} {Código}`, fields, places) == []
 }

@@ -7,9 +7,10 @@ pub proof fn only_separators_are_dropped(
   closed: [Piece],
   pieces: [Piece],
   place: Neighborhood,
+  spared: [Bool],
   at: Int,
 ) {
-  require is_closed_up(closed, pieces, place) and 0 <= at < pieces.size
+  require is_closed_up(closed, pieces, place, spared) and 0 <= at < pieces.size
 
   spec typed = chars_in(pieces[at], place)
   spec kept = chars_in(closed[at], place)
@@ -21,50 +22,105 @@ pub proof fn only_separators_are_dropped(
     }
   }
 
-  prove is_closed_at(closed, pieces, at, place)
+  prove is_closed_at(closed, pieces, at, place, own_flags(pieces, at, place, spared))
 }
 
 // Two words never run together. Wherever a letter or a digit follows something else on its line,
 // the same character came straight before it when the gaps were open.
-pub proof fn words_stay_apart(closed: [Piece], pieces: [Piece], place: Neighborhood, at: Int) {
-  require is_closed_up(closed, pieces, place)
+pub proof fn words_stay_apart(
+  closed: [Piece],
+  pieces: [Piece],
+  place: Neighborhood,
+  spared: [Bool],
+  at: Int,
+) {
+  require is_closed_up(closed, pieces, place, spared)
   require is_word_at(closed, at, place) and not starts_line(closed, at, place)
   claim first_char(closed[at..], place) == first_char(pieces[at..], place)
   claim last_char(closed[..at], place) == last_char(pieces[..at], place)
 
-  word_was_there(closed, pieces, place, at)
-  neighbor_was_there(closed, pieces, place, at)
+  word_was_there(closed, pieces, place, spared, at)
+  neighbor_was_there(closed, pieces, place, spared, at)
 }
 
-proof fn word_was_there(closed: [Piece], pieces: [Piece], place: Neighborhood, at: Int) {
-  require is_closed_up(closed, pieces, place)
+proof fn word_was_there(
+  closed: [Piece],
+  pieces: [Piece],
+  place: Neighborhood,
+  spared: [Bool],
+  at: Int,
+) {
+  require is_closed_up(closed, pieces, place, spared)
   require is_word_at(closed, at, place) and not starts_line(closed, at, place)
   claim first_char(closed[at..], place) == first_char(pieces[at..], place)
   decreases pieces.size - at
 
-  if chars_in(closed[at], place).is_empty() { word_was_there(closed, pieces, place, at + 1) }
+  if chars_in(closed[at], place).is_empty() {
+    word_was_there(closed, pieces, place, spared, at + 1)
+  }
 }
 
-proof fn neighbor_was_there(closed: [Piece], pieces: [Piece], place: Neighborhood, at: Int) {
-  require is_closed_up(closed, pieces, place)
+proof fn neighbor_was_there(
+  closed: [Piece],
+  pieces: [Piece],
+  place: Neighborhood,
+  spared: [Bool],
+  at: Int,
+) {
+  require is_closed_up(closed, pieces, place, spared)
   require is_word_at(pieces, at, place) and not starts_line(closed, at, place)
   claim last_char(closed[..at], place) == last_char(pieces[..at], place)
   decreases at
 
   if chars_in(closed[at - 1], place).is_empty() {
-    neighbor_was_there(closed, pieces, place, at - 1)
+    neighbor_was_there(closed, pieces, place, spared, at - 1)
+  }
+}
+
+// Nothing but closers is joined to a link or a word. A space is dropped only if just closers follow
+// in the filled-in text, and that's still all that follows once the later gaps are closed too.
+pub proof fn only_closers_are_joined(
+  closed: [Piece],
+  pieces: [Piece],
+  place: Neighborhood,
+  spared: [Bool],
+  at: Int,
+) {
+  require is_closed_up(closed, pieces, place, spared) and 0 <= at <= pieces.size
+  require only_closers(pieces[at..], place) and not starts_line(closed, at, place)
+  claim only_closers(closed[at..], place)
+  decreases pieces.size - at
+
+  if at == pieces.size { return }
+  prove is_closed_at(closed, pieces, at, place, own_flags(pieces, at, place, spared))
+  spec typed = chars_in(pieces[at], place)
+  spec kept = chars_in(closed[at], place)
+  prove kept.is_prefix_of(typed)
+  if kept.all(is_closer) {
+    prove only_closers(pieces[at + 1..], place)
+    only_closers_are_joined(closed, pieces, place, spared, at + 1)
   }
 }
 
 // Messages that are alike close up to the same text, with the same parts of it protected.
-pub proof fn alike_are_written_alike(one: [Piece], other: [Piece], place: Neighborhood) {
+pub proof fn alike_are_written_alike(
+  one: [Piece],
+  other: [Piece],
+  place: Neighborhood,
+  protected: [Phrase],
+) {
   require are_alike(one, other, place)
-  claim are_written_alike(one, other, place)
+  claim are_written_alike(one, other, place, protected)
 
-  spec closed = close_up(one, place)
-  spec other_closed = close_up(other, place)
-  stay_alike(one, other, closed, other_closed, place, one.size)
-  fill_alike(closed, other_closed, place)
+  fill_alike(one, other, place)
+  prove has_gap(one, place) == has_gap(other, place)
+  if has_gap(one, place)
+      and close_up(one, place, protected) returns closed
+      and close_up(other, place, protected) returns twin {
+    spec spared = spared_in(one, place, protected)
+    stay_alike(one, other, closed.pieces, twin.pieces, place, spared, one.size)
+    fill_alike(closed.pieces, twin.pieces, place)
+  }
 }
 
 proof fn stay_alike(
@@ -73,18 +129,22 @@ proof fn stay_alike(
   closed: [Piece],
   other_closed: [Piece],
   place: Neighborhood,
+  spared: [Bool],
   count: Int,
 ) {
   require are_alike(one, other, place) and 0 <= count <= one.size
-  require is_closed_up(closed, one, place) and is_closed_up(other_closed, other, place)
+  require is_closed_up(closed, one, place, spared)
+    and is_closed_up(other_closed, other, place, spared)
   claim are_alike(closed[..count], other_closed[..count], place)
   decreases count
 
   if count == 0 { return }
   spec at = count - 1
-  stay_alike(one, other, closed, other_closed, place, at)
+  stay_alike(one, other, closed, other_closed, place, spared, at)
   end_alike(closed[..at], other_closed[..at], place)
   start_alike(one[at + 1..], other[at + 1..], place)
+  fill_alike(one[..at], other[..at], place)
+  fill_alike(one[..count], other[..count], place)
   if at > 0 { start_alike(one[at - 1..], other[at - 1..], place) }
   if closed[at] is :words(text) and other_closed[at] is :words(twin) {
     same_chars_are_same_text(text, twin)
@@ -94,6 +154,7 @@ proof fn stay_alike(
 proof fn start_alike(one: [Piece], other: [Piece], place: Neighborhood) {
   require are_alike(one, other, place)
   claim first_char(one, place) == first_char(other, place)
+  claim only_closers(one, place) == only_closers(other, place)
 
   if one.size > 0 { start_alike(one[1..], other[1..], place) }
 }
@@ -123,4 +184,164 @@ proof fn same_chars_are_same_text(one: Str, other: Str) {
 
   unicode.utf8_round_trips_text(one)
   unicode.utf8_round_trips_text(other)
+}
+
+// Cutting unflagged bytes from both ends of one piece leaves every flagged stretch whole.
+proof fn cuts_keep_flagged(
+  text: [u8],
+  flags: [Bool],
+  before: [u8],
+  before_flags: [Bool],
+  piece: [u8],
+  own: [Bool],
+  after: [u8],
+  after_flags: [Bool],
+  start: Int,
+  end: Int,
+) {
+  require before.size == before_flags.size and piece.size == own.size
+  require 0 <= start <= end <= own.size and not own[..start].has(true) and not own[end..].has(true)
+  require keeps_flagged(text, flags, before + piece + after, before_flags + own + after_flags)
+  claim keeps_flagged(
+    text,
+    flags,
+    before + piece[start..end] + after,
+    before_flags + own[start..end] + after_flags,
+  )
+
+  cut_keeps_flagged(
+    text,
+    flags,
+    before + piece[..end],
+    before_flags + own[..end],
+    piece[end..],
+    own[end..],
+    after,
+    after_flags,
+  )
+  cut_keeps_flagged(
+    text,
+    flags,
+    before,
+    before_flags,
+    piece[..start],
+    own[..start],
+    piece[start..end] + after,
+    own[start..end] + after_flags,
+  )
+}
+
+proof fn cut_keeps_flagged(
+  text: [u8],
+  flags: [Bool],
+  before: [u8],
+  before_flags: [Bool],
+  cut: [u8],
+  cut_flags: [Bool],
+  after: [u8],
+  after_flags: [Bool],
+) {
+  require before.size == before_flags.size
+    and cut.size == cut_flags.size
+    and not cut_flags.has(true)
+  require keeps_flagged(text, flags, before + cut + after, before_flags + cut_flags + after_flags)
+  claim keeps_flagged(text, flags, before + after, before_flags + after_flags)
+
+  spec whole = before + cut + after
+  spec whole_flags = before_flags + cut_flags + after_flags
+  prove every part: List<u8> {
+    every at in 0..=whole.size {
+      if is_flagged_at(whole, whole_flags, part, at) {
+        has_flagged(before + after, before_flags + after_flags, part)
+      }
+    }
+  } by {
+    spec moved = if part.is_empty() { 0 } else if at < before.size { at } else { at - cut.size }
+    prove cut.is_empty()
+      or whole_flags.get(max(at, before.size)) != true
+      or at >= before.size + cut.size
+    prove is_flagged_at(before + after, before_flags + after_flags, part, moved)
+  }
+}
+
+// A text that has the first or the last characters of another is its start or its end.
+proof fn cut_chars_are_cut_text(text: Str, part: Str, at: Int) {
+  spec chars = text.chars.remaining()
+
+  require 0 <= at <= chars.size
+
+  claim if part.chars.remaining() == chars[..at] { text.starts_with(part) }
+  claim if part.chars.remaining() == chars[at..] { text.ends_with(part) }
+
+  spec cut = boundary_after(text, at)
+  cut_has_its_chars(text, cut)
+  if part.chars.remaining() == chars[..at] { same_chars_are_same_text(part, text[..cut]) }
+  if part.chars.remaining() == chars[at..] { same_chars_are_same_text(part, text[cut..]) }
+}
+
+spec fn boundary_after(text: Str, count: Int) -> Int {
+  require 0 <= count <= text.chars.remaining().size
+  claim 0 <= result <= text.size and text.is_boundary(result)
+  claim text[..result].chars.remaining().size == count
+
+  text.first_chars(count).size
+}
+
+proof fn middle_has_its_chars(text: Str, head: Str, tail: Str) {
+  require text.starts_with(head) and text.ends_with(tail)
+
+  spec end = max(head.size, text.size - tail.size)
+  spec chars = text.chars.remaining()
+  spec first = head.chars.remaining().size
+  claim text.is_boundary(head.size) and text.is_boundary(end)
+  claim first <= chars.size
+    and text[head.size..end].chars.remaining()
+      == chars[first..max(first, chars.size - tail.chars.remaining().size)]
+
+  cut_has_its_chars(text, head.size)
+  cut_has_its_chars(text, text.size - tail.size)
+  if head.size <= text.size - tail.size {
+    cut_has_its_chars(text[..end], head.size)
+  } else {
+    cut_has_its_chars(head, text.size - tail.size)
+  }
+}
+
+proof fn cut_has_its_chars(text: Str, at: Int) {
+  require 0 <= at <= text.size and text.is_boundary(at)
+  claim text.chars.remaining() == text[..at].chars.remaining() + text[at..].chars.remaining()
+
+  utf8_chars_cut(text, at)
+  spec chars = text.char_list()
+  spec before = text[..at].char_list()
+  spec after = text[at..].char_list()
+  prove chars.map(c => Int(u32(c))) == before.map(c => Int(u32(c))) + after.map(c => Int(u32(c)))
+  prove chars.size == before.size + after.size
+  prove every i in 0..before.size { Int(chars[i]) == Int(before[i]) }
+  prove every i in 0..after.size { Int(chars[before.size + i]) == Int(after[i]) }
+}
+
+// Links and protected words are still in one piece, and flagged, once the gaps are closed up.
+pub proof fn spared_are_carried(
+  closed: ClosedUp,
+  pieces: [Piece],
+  place: Neighborhood,
+  protected: [Phrase],
+  found: [Token],
+  start: Int,
+  end: Int,
+) {
+  require spelled(found) == joined(pieces, place)
+  require carries_over(closed, pieces, place, protection.spared_flags(found, protected))
+  require 0 <= start <= end <= found.size and spelled(found).size <= Size.max_items()
+  require every i in start..end { protection.is_spared(found, i, protected) }
+  claim has_flagged(joined(closed.pieces, place), closed.spared, spelled(found[start..end]))
+
+  protection.spared_are_flagged(found, start, end, protected)
+  prove is_flagged_at(
+    spelled(found),
+    protection.spared_flags(found, protected),
+    spelled(found[start..end]),
+    spelled(found[..start]).size,
+  )
 }

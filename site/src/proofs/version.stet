@@ -59,7 +59,7 @@ pub proof fn keeps_its_numbers(
   claim version.is_of(text, policy, later)
 }
 
-// A stretch of a protected field's bytes lies in tokens that are all locked, so it's sent whole.
+// A stretch of flagged bytes lies in tokens that are all locked, so it's sent whole.
 pub proof fn flagged_bytes_are_kept(
   version: Version,
   flags: [Bool],
@@ -67,7 +67,7 @@ pub proof fn flagged_bytes_are_kept(
   to: Int,
   sent: Str,
 ) {
-  require version.protects(flags) and version.keeps_locked(sent)
+  require (version.protects(flags) or version.spares(flags)) and version.keeps_locked(sent)
   require 0 <= from <= to <= version.written.size and every at in from..to { flags.get(at) == true }
   claim sent.contains(version.written.bytes[from..to])
 
@@ -87,6 +87,18 @@ pub proof fn flagged_bytes_are_kept(
   prove sent.contains(run)
   spec skipped = offset(written, first)
   contains_parts(sent, run, from - skipped, to - skipped)
+}
+
+pub proof fn flagged_part_is_kept(version: Version, flags: [Bool], part: [u8], sent: Str) {
+  require version.spares(flags) and version.keeps_locked(sent)
+  require gaps.has_flagged(version.written, flags, part)
+  claim sent.contains(part)
+
+  prove every at in 0..=version.written.size {
+    if gaps.is_flagged_at(version.written, flags, part, at) { sent.contains(part) }
+  } by {
+    flagged_bytes_are_kept(version, flags, at, at + part.size, sent)
+  }
 }
 
 spec fn offset(written: [Token], i: Int) -> Int {

@@ -55,7 +55,7 @@ pub view Composer() {
       ></textarea>
     </div>
     <Legend/>
-    for warning in warnings.find(session.pieces, session.places) {
+    for warning in warnings.find(session.pieces, session.campaign.mailings) {
       <p class="alert warning">{warning}</p>
     }
   </section>

@@ -8,7 +8,7 @@ span { border-radius: 3px }
 .tone-field { background: var(--field-wash) }
 .tone-unknown { text-decoration: underline wavy var(--costly) }
 
-.lock-link, .lock-protected, .lock-field {
+.lock-link, .lock-protected, .lock-field, .lock-spared {
   text-decoration: underline 2px var(--locked);
   text-underline-offset: 0.22em;
 }
