@@ -1,8 +1,9 @@
 // Follows an optional field's gap to the phone, the rows, the export, the bill and the editor.
 import csv
 import test_tabs { BrowserTab, css, open_tab }
+import ./sample
 import ./visits {
-  add_field, export_file, import_list, sent_texts, switch_optional, table_rows, total,
+  add_field, export_file, import_list, open_with, sent_texts, switch_optional, table_rows, total,
 }
 
 with test_tabs
@@ -137,4 +138,17 @@ test "a message that closes up to nothing is still shown in the editor, and cost
   tab.type("Neighborhood to preview", "Lapa")
   tab.type("Message", `- {Referência} -`)
   expect tab.texts(css(".highlights")) == [`- {Referência} -`] and total(tab) == "R$ 80.00"
+}
+
+test "the neighborhoods whose text closes up to nothing are warned of by name" {
+  var draft = sample.vaccination_day()
+  for name in ["A", "B"] {
+    draft.fields.set_optional(draft.fields.add(name).source, true)
+  }
+
+  draft.places[0].values[0] = "gripe"
+  draft.message = `{A}, {B}`
+  tab = open_with(draft)
+  expect sent_texts(tab)[0] == "gripe" and total(tab) == "R$ 3,856.00"
+  expect tab.texts(css(".alert")) == ["Jardim América and 14 more would get no text."]
 }
