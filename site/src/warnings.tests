@@ -3,13 +3,21 @@ import ./changes { Policy }
 import ./field { Fields }
 
 // `own` has the writer's fields, in the order of their ids.
-fn warned_of(message: Str, own: [Field], places: [Neighborhood]) -> List<Text> {
+fn fields_with(own: [Field]) -> Fields {
   var fields = Fields()
   for field in own {
     fields.set_optional(fields.add(field.name, usual: field.usual).source, field.is_optional)
   }
 
-  find(template.parse(message, fields.all), Campaign(message, fields, places, Policy {}).mailings)
+  fields
+}
+
+fn mailings_for(message: Str, own: [Field], places: [Neighborhood]) -> List<Mailing> {
+  Campaign(message, fields_with(own), places, Policy {}).mailings
+}
+
+fn warned_of(message: Str, own: [Field], places: [Neighborhood]) -> List<Text> {
+  find(template.parse(message, fields_with(own).all), mailings_for(message, own, places))
 }
 
 // Returns the fields whose spaces are said to break a link for this neighborhood.
@@ -154,4 +162,20 @@ test "a link is looked for in each neighborhood's closed-up text" {
   expect warned_of(`a.example/{Sala}/{Código}`, fields, places)
     == [`A space in {Código} breaks the link for Luz and 1 more.`]
   expect warned_of(`a.example {Sala} {Código}`, fields, places) == []
+}
+
+const parts: List<Text> = [`{A}`, `{B}`, `{A}`, ", ", " - ", "\n", "."]
+
+test "a neighborhood is warned of just if it has a gap, and is left with nothing to read" (
+  picks: [u8; 4],
+) {
+  message = picks[..each(0..=4)].map(pick => parts[Int(pick) % parts.size]).join("")
+  a = Field { source: :own(0), name: "A", is_optional: true }
+  fields = [a, Field { ..a, source: :own(1), name: "B", usual: each("", "hoje") }]
+  place = Neighborhood { id: 0, name: "Sé", clinic: "", address: "", audience: 1 }
+  mailings = mailings_for(message, fields, [place])
+  has_blank = fields.any(field => field.usual == "" and message.contains(field.placeholder()))
+  is_empty = has_blank and mailings[0].version.text([]).trim() == ""
+  expect warned_of(message, fields, [place]).join("")
+    == if is_empty { "Sé would get no text." } else { "" }
 }
