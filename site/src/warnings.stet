@@ -27,6 +27,10 @@ pub fn find(pieces: [Piece], mailings: [Mailing]) -> List<Text> {
     }
   }
 
+  untold = mailings
+    .filter(mailing => mailing.version.written.is_blank() and has_gap(pieces, mailing.place))
+    .map(mailing => mailing.place)
+  if not untold.is_empty() { found.push("{name_some(untold)} would get no text.") }
   found
 }
 
