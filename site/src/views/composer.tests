@@ -1,5 +1,6 @@
-import test_tabs { css }
-import ../visits { open_with, total, town }
+import test_tabs { BrowserTab, css, open_tab }
+import ../sample
+import ../visits { open_with, saved, total, town }
 
 with test_tabs
 
@@ -68,4 +69,33 @@ test "a broken link is warned of when its domain comes from a field" {
   (draft.places[2].name, draft.places[2].clinic) = ("Jardim Conceição", "vacina.example")
   expect open_with(draft).texts(css(".alert"))
     == [`A space in {neighborhood} breaks the link for Jardim Conceição.`]
+}
+
+fn clear_message(tab: BrowserTab) {
+  tab.press_in("Message", "ctrl+a")
+  tab.press("backspace")
+  expect tab.value("Message") == ""
+}
+
+fn expect_message(tab: BrowserTab, message: Str) {
+  expect tab.value("Message") == message and saved(tab).message == message
+}
+
+test "Ctrl+Z after the page's Undo doesn't double the message" {
+  tab = open_tab("/")
+  clear_message(tab)
+  tab.click("Undo")
+  tab.press_in("Message", "ctrl+z")
+  expect_message(tab, sample.vaccination_day().message)
+  expect total(tab) == "R$ 70,072.00"
+}
+
+test "Ctrl+Z takes out a field that was inserted, and then takes back the typing" {
+  tab = open_tab("/")
+  clear_message(tab)
+  tab.click("Insert neighborhood")
+  tab.press("ctrl+z")
+  expect_message(tab, "")
+  tab.press("ctrl+z")
+  expect_message(tab, sample.vaccination_day().message)
 }

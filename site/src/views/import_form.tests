@@ -175,3 +175,14 @@ test "a field in a link is warned of just where its value has a space" {
   tab.type("Message", `Veja vacina.example/{Código da UBS} {obs}`)
   expect tab.texts(css(".alert")) == [broken, `{obs} isn't a field, so it would be sent unfilled.`]
 }
+
+test "Ctrl+Z doesn't add rows that were deleted to those of a file" {
+  tab = open_import()
+  tab.type("Rows to import", "Luz;20")
+  tab.press("ctrl+a")
+  tab.press("backspace")
+  tab.add_file("bairros.csv", "text/csv", "bairro;phones\nSé;10\n".bytes)
+  tab.drop_files("Rows to import", ["bairros.csv"])
+  tab.press_in("Rows to import", "ctrl+z")
+  expect tab.value("Rows to import") == "bairro;phones\nSé;10\n"
+}
