@@ -1,4 +1,6 @@
-import test_tabs { BrowserTab, css, open_tab }
+import random
+import test_tabs { BrowserTab, css, open_tab, wait }
+import ../draft { Draft }
 import ../sample
 import ../visits { open_with, saved, total, town }
 
@@ -98,4 +100,55 @@ test "Ctrl+Z takes out a field that was inserted, and then takes back the typing
   expect_message(tab, "")
   tab.press("ctrl+z")
   expect_message(tab, sample.vaccination_day().message)
+}
+
+type Step = key | backspace | clear | insert | pause | page_undo | page_redo | switch | go_back
+
+// The browser's own Undo reaches the message from another field too.
+const history_keys = [
+  ("Message", "ctrl+z"),
+  ("Message", "ctrl+z"),
+  ("Message", "ctrl+shift+z"),
+  ("Message", "ctrl+y"),
+  ("Price of a segment", "ctrl+z"),
+  ("Price of a segment", "ctrl+shift+z"),
+]
+
+// These run in Chromium, so there are a few seeds in place of 200 generated lists.
+test "undoing and redoing give only a text that the message has been, and change nothing else" {
+  set_time_limit(120s)
+  var dice = random.new(each(0..4))
+  var seen: List<Text> = [town().message]
+  tab = open_with(town())
+  tab.click("Fields")
+  deck: List<Step> = Step.all + [:go_back, :go_back, :go_back]
+  for _ in 0..40 {
+    before = saved(tab)
+    match deck[dice.below(deck.size)] {
+      :key => tab.press_in("Message", ["a", "b", "home", "left"][dice.below(4)])
+      :backspace => tab.press_in("Message", "backspace")
+      :clear => clear_message(tab)
+      :insert => {
+        tab.click("Insert clinic")
+        inserted = tab.value("Message")
+        tab.press("ctrl+z")
+        expect_message(tab, before.message)
+        tab.press("ctrl+shift+z")
+        expect_message(tab, inserted)
+      }
+      :pause => wait(1s)
+      :page_undo => if tab.is_enabled("Undo") { tab.click("Undo") }
+      :page_redo => if tab.is_enabled("Redo") { tab.click("Redo") }
+      :switch => tab.click(`Protect {clinic}`)
+      :go_back => {
+        (target, keys) = history_keys[dice.below(history_keys.size)]
+        tab.press_in(target, keys)
+        expect seen.has(tab.value("Message"))
+        expect Draft { ..saved(tab), message: before.message } == before
+      }
+    }
+
+    expect saved(tab).message == tab.value("Message")
+    seen.push(tab.value("Message"))
+  }
 }
