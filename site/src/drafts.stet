@@ -13,6 +13,10 @@ Notice is Json
 
 var history = History<Draft>.new(max_steps: 100)
 
+// Ctrl+Z in the editor has a history of its own, so that it takes back nothing but the message.
+var message_history = History<Text>.new(max_steps: 100)
+var message_as_edited = ""
+
 // Undo would erase another tab's work, so that ends the history.
 live saved = storage.slot("draft", sample.vaccination_day(), on.outside_change: forget_history())
 
@@ -62,12 +66,45 @@ pub fn dismiss_notice() {
   if not @import_notice.is_empty() { @notice.set(Notice {}) }
 }
 
-// A burst of typing is one step of the history.
+// A burst of typing is one step of each history.
 pub fn type_message(text: Str) {
-  if not typing.running { @history.record(@saved.value) }
+  forget_outdated_edits()
+  if not typing.running {
+    @history.record(@saved.value)
+    @message_history.record(@saved.value.message)
+  }
+
   typing()
   @saved.change(it => it.message = text)
+  @message_as_edited = text
   dismiss_notice()
+}
+
+// This is a step by itself, even in the middle of a burst.
+pub fn edit_message(text: Str) {
+  typing.stop()
+  type_message(text)
+  typing.stop()
+}
+
+pub type Direction = back | forward
+
+pub fn retrace_message(direction: Direction) {
+  forget_outdated_edits()
+  var message = copy @saved.value.message
+  has_moved = match direction {
+    :back => @message_history.undo(edit message)
+    :forward => @message_history.redo(edit message)
+  }
+
+  if not has_moved { return }
+  change(it => it.message = message)
+  @message_as_edited = message
+}
+
+// Going back past a renaming, or past another tab's message, would undo that too.
+fn forget_outdated_edits() {
+  if @saved.value.message != @message_as_edited { @message_history.clear() }
 }
 
 pub fn undo() {

@@ -1,7 +1,8 @@
 import browser
 import icons { Icon }
+import widgets/shortcuts
 import ../campaign { Campaign }
-import ../drafts
+import ../drafts { Direction }
 import ../marks
 import ../field { Field }
 import ../neighborhood { Neighborhood }
@@ -24,11 +25,42 @@ fn insert(field: Field) {
   editor = document.get_element_by_id("message")?.as<HTMLTextAreaElement>()
     else panic("the message is always drawn")
   before = String.slice(editor.value, 0, editor.selection_start) + field.placeholder()
-  drafts.type_message(
+  drafts.edit_message(
     before + String.slice(editor.value, editor.selection_end, editor.value.utf16_size())
   )
   Window.focus("message")
   Window.place_caret("message", before)
+}
+
+// The browser's own Undo knows nothing of a text that the page has set, and would garble it. So its
+// keys are taken over, and if it runs anyway, as from a menu, the text that it gives is ignored.
+fn press(key: KeyEvent) {
+  match shortcuts.keys_of(key) else "" {
+    "mod+z" => retrace(:back)
+    "mod+shift+z" | "mod+y" => retrace(:forward)
+    else => return
+  }
+
+  key.prevent_default()
+}
+
+fn enter(text: Str, input_type: Str) {
+  match input_type {
+    "historyUndo" => retrace(:back)
+    "historyRedo" => retrace(:forward)
+    else => drafts.type_message(text)
+  }
+}
+
+// Leaves the caret at the end of what changed.
+fn retrace(direction: Direction) {
+  before = copy session.message
+  drafts.retrace_message(direction)
+  after = session.message
+  if after == before { return }
+  same = after.common_prefix(before).size
+  unchanged_end = after[same..].common_suffix(before[same..])
+  Window.place_caret("message", after[..after.size - unchanged_end.size])
 }
 
 pub view Composer() {
@@ -51,7 +83,8 @@ pub view Composer() {
         spellcheck="false"
         placeholder="Write the announcement here."
         value={session.message}
-        on.input={drafts.type_message(value)}
+        on.keydown={press(event)}
+        on.input={enter(value, event.input_type)}
       ></textarea>
     </div>
     <Legend/>

@@ -152,3 +152,30 @@ test "undoing and redoing give only a text that the message has been, and change
     seen.push(tab.value("Message"))
   }
 }
+
+test "Ctrl+Z takes back a burst of typing and no other edit, and typing goes on from there" {
+  tab = open_with(town())
+  tab.press_in("Message", "home")
+  for key in ["O", "i", "space"] { tab.press(key) }
+  tab.click("Apply the suggestion")
+  accepted = saved(tab).accepted
+  tab.press_in("Message", "ctrl+z")
+  expect saved(tab) == Draft { ..town(), accepted } and not accepted.is_empty()
+  tab.press("ctrl+y")
+  tab.press("!")
+  expect_message(tab, `Oi !Vacinação: {address}`)
+}
+
+test "Ctrl+Z doesn't take back another tab's message, but outlasts its other edits" {
+  first = open_with(town())
+  second = open_tab("/")
+  first.type("Message", "Oi")
+  second.click("Fields")
+  second.click(`Protect {clinic}`)
+  first.press("ctrl+z")
+  expect_message(first, town().message)
+  first.press("ctrl+shift+z")
+  second.type("Message", "Olá")
+  first.press("ctrl+z")
+  expect_message(first, "Olá")
+}

@@ -10,6 +10,9 @@ pub view ImportForm(on.close) {
   var text = ""
   var problem = ""
 
+  // Each file gets a new box, or the browser's Undo would mix the old one's edits into its rows.
+  var files_read = 0
+
   action open(file: File) {
     restart if running
 
@@ -21,6 +24,7 @@ pub view ImportForm(on.close) {
     }
 
     @problem = ""
+    @files_read += 1
   }
 
   fn replace_places() {
@@ -43,6 +47,7 @@ pub view ImportForm(on.close) {
         </p>
         // Excel copies a picture along with its cells, which the drop zone would take for a file.
         <textarea
+          key={@files_read}
           aria-label="Rows to import"
           wrap="off"
           placeholder={example}
