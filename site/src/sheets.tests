@@ -62,6 +62,22 @@ test "ditto marks in pasted cells don't swallow a neighborhood" {
   expect refusal(pasted) == "Row 3 has a quotation mark that runs its cells together."
 }
 
+test "ditto marks refuse the list, whatever the separator and whichever column they're in" {
+  text = each(
+    "Bairro;Referência;Público\nCentro;escola;1000\nLapa;\";2000\nSé;\";3000\nLuz;praça;4000",
+    "Bairro;Público;Referência\nCentro;1000;escola\nLapa;2000;\"\nSé;3000;\"\nLuz;4000;praça",
+  )
+  expect refusal(text.replace(";", each(";", ",", "|", "\t")))
+    == "Row 3 has a quotation mark that runs its cells together."
+}
+
+test "an export can be imported again when its message has two lines and commas" {
+  draft = sample.vaccination_day()
+  message = "Vacina em \{neighborhood},\n\{address}, \"hoje\",\n"
+  mailings = Campaign(message, draft.fields, draft.places, draft.policy).mailings
+  expect read_places(write_messages(mailings, draft.fields, [], draft.price), 0) == draft.places
+}
+
 const awkward_cells = ["UBS", "", "Rua 1, 20", "A; B", `Sala 5"`, `"`, `"Seu Zé`, `"Lima"`, `"A" B`]
 
 test "pasted cells give every neighborhood its own audience, or else are refused" (

@@ -186,3 +186,36 @@ test "Ctrl+Z doesn't add rows that were deleted to those of a file" {
   tab.press_in("Rows to import", "ctrl+z")
   expect tab.value("Rows to import") == "bairro;phones\nSé;10\n"
 }
+
+const landmarks =
+  "Bairro;Referência;Público\nCentro;escola;1000\nLapa;\";2000\nSé;\";3000\nLuz;praça;4000"
+
+fn open_for_landmarks() -> BrowserTab {
+  tab = open_tab("/")
+  tab.type("Message", `Vacina em {neighborhood}: {Referência}.`)
+  tab
+}
+
+test "a list with ditto marks changes nothing" {
+  tab = open_for_landmarks()
+  before = saved(tab)
+  import_list(tab, landmarks)
+  expect tab.texts(css("dialog [role=alert]"))
+    == ["Row 3 has a quotation mark that runs its cells together."]
+  expect saved(tab) == before
+}
+
+test "quoted cells may have the separator, a quotation mark or a line break" {
+  tab = open_for_landmarks()
+  import_list(
+    tab,
+    "Bairro;Referência;Público\nCentro;\"escola; portão 2\";1000\nLapa;\"\"\"\";2000\n"
+      + "Sé;\"ao lado\nda praça\";3000",
+  )
+  expect sent_texts(tab) == [
+    "Vacina em Centro: escola; portão 2.",
+    `Vacina em Lapa: ".`,
+    "Vacina em Sé: ao lado da praça.",
+  ]
+  expect total(tab) == "R$ 480.00"
+}
