@@ -260,3 +260,48 @@ test "an export's fields are imported again, whatever their names and values" (p
   expect own_values(imported)
     == own_values(Imported { ..imported, places: draft.places, fields: draft.fields })
 }
+
+const ditto_marks: List<Text> = [`"`, `" `, ` "`, "\"\u{a0}"]
+
+// Each of these is a cell as it's written, and what it means. A # stands for the separator.
+const sound_cells: List<(Text, Text)> = [
+  ("escola", "escola"),
+  ("", ""),
+  (`""`, ""),
+  (`""""`, `"`),
+  (`Sala 5"`, `Sala 5"`),
+  (`"a#"`, "a#"),
+  (`" a#""#b"`, `a#"#b`),
+  ("\"a\n\"\"\nb\"", `a " b`),
+]
+
+test "a list gives each neighborhood its own cells, or is refused at its first ditto mark" (
+  picks: [[u8; 2]; 3],
+  has_last_break: Bool,
+) {
+  (separator, ending) = (each(";", ",", "|", "\t"), each("\n", "\r\n", "\r"))
+  var text = "\u{feff}perto#bairro#público#obs{ending}", meant = List<Text>(), dittos = List<Int>()
+  for i, row in picks {
+    cells = row.map(pick => if pick % 8 == 7 {
+      dittos.push(i + 3)
+      (ditto_marks[Int(pick / 8) % ditto_marks.size], Text(""))
+    } else {
+      // Pasted cells can't have a tab.
+      sound_cells[Int(pick / 8) % if separator == "\t" { 5 } else { sound_cells.size }]
+    })
+
+    text.add("{ending}{cells[0].0}#Bairro {i}#{100 + i}#{cells[1].0}")
+    meant.push("perto={cells[0].1}|obs={cells[1].1}".replace("#", separator))
+  }
+
+  list = text.replace("#", separator) + if has_last_break { ending } else { "" }
+  if dittos.first() is some(number) {
+    expect refusal(list) == "Row {number} has a quotation mark that runs its cells together."
+    return
+  }
+
+  imported = read_list(list, 0, Fields())
+  expect imported.places.map(place => "{place.name}: {place.audience}")
+    == ["Bairro 0: 100", "Bairro 1: 101", "Bairro 2: 102"]
+  expect own_values(imported) == meant
+}
