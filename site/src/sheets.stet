@@ -26,17 +26,25 @@ pub data Imported {
   left_out: List<(Int, Text)>,
 }
 
+const runs_together = "has a quotation mark that runs its cells together"
+
 // Takes CSV, or cells that were copied from a spreadsheet. One bad row refuses the whole list,
 // since skipping it would leave a neighborhood untold.
 pub fn read_list(text: Str, first_id: Int, had: Fields) -> Imported {
   separator = csv.guess_separator(text)
+  refuse_ditto_marks(text, separator)
   rows = read_rows(text, separator)
   if rows.size < 2 {
     fail Unreadable { reason: "There has to be a row of headings, and a neighborhood below it." }
   }
 
   (headings_number, headings) = rows[0]
-  name_at = find_column(headings, name_headings) else fail missing("neighborhood")
+  name_at = find_column(headings, name_headings) else {
+    // A ditto mark can spoil the guess, and then it isn't the heading that's at fault.
+    refuse_ditto_marks(text, csv.guess_separator(text.replace(`"`, "")))
+    fail missing("neighborhood")
+  }
+
   audience_at = find_column(headings, audience_headings) else fail missing("phones")
   clinic_at = find_column(headings, clinic_headings)
   address_at = find_column(headings, address_headings)
@@ -45,10 +53,8 @@ pub fn read_list(text: Str, first_id: Int, had: Fields) -> Imported {
   spaced = if separator == ',' { rows_with_spaced_commas(text, rows) } else { Set<Int>() }
   var places = List<Neighborhood>()
   for i, (number, row) in rows[1..] {
-    // Copied cells aren't escaped, so two ditto marks read as quotes round all that's between them.
-    if separator == '\t' and row.any(each => each.has('\t')) {
-      fail in_row(number, "has a quotation mark that runs its cells together")
-    }
+    // Copied cells aren't escaped, so two stray marks read as quotes round all that's between them.
+    if separator == '\t' and row.any(each => each.has('\t')) { fail in_row(number, runs_together) }
 
     if row.size > headings.size {
       fail in_row(
@@ -133,6 +139,28 @@ fn read_rows(text: Str, separator: csv.Separator) -> List<(Int, List<Text>)> {
     if not has_row { return rows }
     if reader.row.any(each => not each.is_blank()) { rows.push((reader.row_number, reader.row)) }
   }
+}
+
+// Fails at the first cell that's just a quotation mark. The reader would take two of those for
+// quotes round all that's between them, and it doesn't say what was in quotes.
+fn refuse_ditto_marks(text: Str, separator: csv.Separator) {
+  lines = text.replace("\r\r\n", "\n").replace("\r\n", "\n").replace("\r", "\n") + "\n"
+  var rest = lines.trim_prefix("\u{feff}"), number = 1
+  loop {
+    if unicode.trim(rest[..cell_end(rest, separator) else return]) == `"` {
+      fail in_row(number, runs_together)
+    }
+
+    // A doubled mark closes the quotes and opens them again.
+    while rest.strip_prefix(`"`) is some(quoted) { rest = quoted.cut('"').1 else return }
+    next = cell_end(rest, separator) else return
+    if rest[next] == '\n' { number += 1 }
+    rest = rest[next + 1..]
+  }
+}
+
+fn cell_end(text: Str, separator: csv.Separator) -> Size? {
+  text.bytes.find_where(byte => byte == separator or byte == '\n')
 }
 
 // Returns the numbers of the rows that have a comma and then a space outside quotes. The reader

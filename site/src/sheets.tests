@@ -71,6 +71,12 @@ test "ditto marks refuse the list, whatever the separator and whichever column t
     == "Row 3 has a quotation mark that runs its cells together."
 }
 
+test "a ditto mark is named even where it hides which separator the list has" {
+  expect refusal(
+    "bairro;perto;público\nLapa;\";20\nSé;Rua 1, 2;30\nLuz;Rua 3, 4;40\nPari;Rua 5, 6;50"
+  ) == "Row 2 has a quotation mark that runs its cells together."
+}
+
 test "an export can be imported again when its message has two lines and commas" {
   draft = sample.vaccination_day()
   message = "Vacina em \{neighborhood},\n\{address}, \"hoje\",\n"
