@@ -138,3 +138,20 @@ test "a value typed for a field that another tab undoes isn't kept for the next 
   first.type("Message", `({Data})`)
   expect sent_texts(first) == ["()", "()", "()"]
 }
+
+test "a field's open form doesn't undo what another tab has done to that field" {
+  first = open_with(dated())
+  first.type("Message", "Oi")
+  second = open_tab("/")
+  open_field(first, "Horário")
+  open_field(second, "Horário")
+  second.type(each("Name", "Usual value"), "Hora")
+  second.click("Save")
+  before = saved(second)
+  for button in ["Save", "Remove"] {
+    first.click(button)
+    expect saved(first) == before
+    expect first.texts(css("dialog [role=alert]"))
+      == ["This field was changed in another tab. Cancel, and open it again."]
+  }
+}

@@ -1,6 +1,6 @@
-import test_tabs { BrowserTab, css }
+import test_tabs { BrowserTab, css, open_tab }
 import ../fixtures { padded }
-import ../visits { open_with, table_rows, total, town }
+import ../visits { import_list, open_with, saved, table_rows, total, town }
 
 with test_tabs
 
@@ -96,4 +96,56 @@ test "a repeat that's typed is billed, and warned of until it's changed" {
   tab.type("Address", "Rua 9")
   tab.click("Save")
   expect tab.count(css(".alert")) == 0
+}
+
+const reason = "This neighborhood has been changed, removed or replaced in another tab. "
+  + "Cancel to see the list as it is now."
+
+fn open_form(tab: BrowserTab, name: Str) {
+  tab.click("Neighborhoods")
+  tab.click("Edit {name}")
+}
+
+fn expect_refused(tab: BrowserTab) {
+  before = saved(tab)
+  for button in ["Save", "Remove"] {
+    tab.click(button)
+    expect tab.texts(css("dialog [role=alert]")) == [reason] and saved(tab) == before
+  }
+}
+
+test "the form of a neighborhood that another tab removed doesn't reach the one that it added" {
+  (first, second) = (open_tab("/"), open_tab("/"))
+  open_form(first, "Beira-Rio")
+  open_form(second, "Beira-Rio")
+  second.click("Remove")
+  second.click("Add a neighborhood")
+  second.type("Name", "Vila Sul")
+  second.type("Phones to text", "9000")
+  second.click("Save")
+  expect_refused(first)
+  expect saved(first).places.last()?.name == "Vila Sul" and total(first) == "R$ 70,664.00"
+}
+
+test "an open form doesn't bring back an old address, or a row from before an import" {
+  (first, second) = (open_tab("/"), open_tab("/"))
+  open_form(first, "Centro")
+  open_form(second, "Centro")
+  second.type("Address", "Rua Nova, 1")
+  second.click("Save")
+  expect_refused(first)
+  import_list(second, "bairro;público\nCentro;10")
+  expect_refused(first)
+}
+
+test "a form is saved if another tab has only edited another neighborhood" {
+  (first, second) = (open_tab("/"), open_tab("/"))
+  open_form(first, "Centro")
+  open_form(second, "Cruzeiro")
+  second.type("Address", "Rua Nova, 1")
+  second.click("Save")
+  first.type("Phones to text", "7")
+  first.click("Save")
+  places = saved(second).places
+  expect places[0].audience == 7 and places[14].address == "Rua Nova, 1" and places.size == 16
 }
