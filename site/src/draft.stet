@@ -50,27 +50,45 @@ pub fn Draft.choose(edit self, changes: [Change], wanted: [Bool]) {
   for number, change in changes { @switch(change, wanted[number]) }
 }
 
-pub fn Draft.unused_id(self) -> Int {
+fn Draft.unused_id(self) -> Int {
   claim every place in @places { place.id != result }
 
   (@places.map(place => place.id).max() else -1) + 1
 }
 
-// Replaces the neighborhood that has the same id, or else adds this one.
-pub fn Draft.put_place(edit self, place: Neighborhood) {
-  claim @places.has(place)
-  claim every other in old @places { other.id == place.id or @places.has(other) }
-
-  // Editing a neighborhood doesn't put it on the bill twice.
-  claim @places.size
-    == old @places.size + if (old @places).any(other => other.id == place.id) { 0 } else { 1 }
+// Returns the id that the neighborhood is given.
+pub fn Draft.add_place(edit self, place: Neighborhood) -> Int {
+  claim @places == old @places + [Neighborhood { ..place, id: result }]
+  claim every other in old @places { other.id != result }
   claim identical(self, Draft { ..old self, places: @places })
 
-  if @places.find_where(other => other.id == place.id) is some(at) {
-    @places[at] = place
+  id = @unused_id()
+  @places.push(Neighborhood { ..place, id })
+  id
+}
+
+// `opened` is the neighborhood as the writer last saw it. Nothing else is ever overwritten.
+pub fn Draft.replace_place(edit self, opened: Neighborhood, edited: Neighborhood) {
+  claim fails == not (old @places).has(opened)
+  claim if fails { identical(self, old self) } else { @places.has(edited) }
+  claim @places.size == old @places.size
+    and every at, other in old @places { other == opened or @places[at] == other }
+  claim identical(self, Draft { ..old self, places: @places })
+
+  if @places.find_where(other => other.id == opened.id) is some(at) {
+    @places[at] = edited
   } else {
-    @places.push(place)
+    @places.push(edited)
   }
+}
+
+pub fn Draft.remove_place(edit self, opened: Neighborhood) {
+  claim fails == not (old @places).has(opened)
+  claim if fails { identical(self, old self) } else { @places.size == old @places.size - 1 }
+  claim every other in old @places { other == opened or @places.has(other) }
+  claim identical(self, Draft { ..old self, places: @places })
+
+  @places.retain(other => other.id != opened.id)
 }
 
 // Rewrites the field's placeholders too.

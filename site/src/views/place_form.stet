@@ -23,7 +23,7 @@ pub view PlaceForm(place: Neighborhood?, on.close) {
     }
 
     entered = Neighborhood {
-      id: place?.id else drafts.current.unused_id(),
+      id: place?.id else 0,
       name: @name.trim(),
       clinic: @clinic.trim(),
       address: @address.trim(),
@@ -31,13 +31,18 @@ pub view PlaceForm(place: Neighborhood?, on.close) {
       values,
     }
 
-    drafts.change(it => it.put_place(entered))
-    session.preview(entered.id)
+    opened = place else {
+      session.preview(drafts.change(it => it.add_place(entered)))
+      return on.close()
+    }
+
+    drafts.change(it => it.replace_place(opened, entered))
+    session.preview(opened.id)
     on.close()
   }
 
   fn remove(removed: Neighborhood) {
-    drafts.change(it => it.places.retain(other => other.id != removed.id))
+    drafts.change(it => it.remove_place(removed))
     toasts.show("{removed.name} was removed. Undo brings it back.")
     on.close()
   }
