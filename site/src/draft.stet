@@ -75,11 +75,8 @@ pub fn Draft.replace_place(edit self, opened: Neighborhood, edited: Neighborhood
     and every at, other in old @places { other == opened or @places[at] == other }
   claim identical(self, Draft { ..old self, places: @places })
 
-  if @places.find_where(other => other.id == opened.id) is some(at) {
-    @places[at] = edited
-  } else {
-    @places.push(edited)
-  }
+  at = @position_of(opened)
+  @places[at] = edited
 }
 
 pub fn Draft.remove_place(edit self, opened: Neighborhood) {
@@ -88,7 +85,14 @@ pub fn Draft.remove_place(edit self, opened: Neighborhood) {
   claim every other in old @places { other == opened or @places.has(other) }
   claim identical(self, Draft { ..old self, places: @places })
 
-  @places.retain(other => other.id != opened.id)
+  @places.remove(@position_of(opened))
+}
+
+// An id can't tell if it's still the same neighborhood, since a removed one's may be used again.
+fn Draft.position_of(self, opened: Neighborhood) -> Size {
+  @places.find(opened) else fail Refusal {
+    reason: "This neighborhood has been changed, removed or replaced in another tab. Cancel to see the list as it is now.",
+  }
 }
 
 // Rewrites the field's placeholders too.

@@ -156,6 +156,14 @@ fn Fields.position_of_own(self, source: Source) -> Size {
   standard.size + at
 }
 
+// Fails unless the field still has the name and the usual value that its form was opened with.
+pub fn Fields.check_unchanged(self, opened: Field) {
+  now = @all[@position_of_own(opened.source)]
+  if now.name != opened.name or now.usual != opened.usual {
+    fail Refusal { reason: "This field was changed in another tab. Cancel, and open it again." }
+  }
+}
+
 fn taken_by(other: Field) -> Refusal {
   Refusal { reason: "There's already a field called “{other.name}”." }
 }

@@ -11,11 +11,12 @@ pub view FieldForm(field: Field?, on.close) {
   live title = if field is none { "New field" } else { "Edit field" }
 
   fn save() {
-    (source, typed_name, typed_usual) = (field?.source, copy @name, Text(@usual.trim()))
+    (edited, typed_name, typed_usual) = (copy field, copy @name, Text(@usual.trim()))
     drafts.change(it => {
-      if source is some(edited) {
-        it.rename_field(edited, typed_name)
-        it.fields.set_usual(edited, typed_usual)
+      if edited is some(opened) {
+        it.fields.check_unchanged(opened)
+        it.rename_field(opened.source, typed_name)
+        it.fields.set_usual(opened.source, typed_usual)
       } else {
         _ = it.fields.add(typed_name, usual: typed_usual)
       }
@@ -28,7 +29,10 @@ pub view FieldForm(field: Field?, on.close) {
   }
 
   fn remove(removed: Field) {
-    drafts.change(it => it.remove_field(removed.source)) catch e {
+    drafts.change(it => {
+      it.fields.check_unchanged(removed)
+      it.remove_field(removed.source)
+    }) catch e {
       @problem = e.reason
       return
     }

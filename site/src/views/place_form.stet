@@ -11,6 +11,7 @@ pub view PlaceForm(place: Neighborhood?, on.close) {
   var address: Text = place?.address else ""
   var audience: Audience? = place?.audience
   var own_values: Map<Int, Text> = place?.values else Map()
+  var problem = ""
   live title = if place is none { "New neighborhood" } else { "Edit neighborhood" }
 
   fn save() {
@@ -36,13 +37,21 @@ pub view PlaceForm(place: Neighborhood?, on.close) {
       return on.close()
     }
 
-    drafts.change(it => it.replace_place(opened, entered))
+    drafts.change(it => it.replace_place(opened, entered)) catch e {
+      @problem = e.reason
+      return
+    }
+
     session.preview(opened.id)
     on.close()
   }
 
   fn remove(removed: Neighborhood) {
-    drafts.change(it => it.remove_place(removed))
+    drafts.change(it => it.remove_place(removed)) catch e {
+      @problem = e.reason
+      return
+    }
+
     toasts.show("{removed.name} was removed. Undo brings it back.")
     on.close()
   }
@@ -70,6 +79,7 @@ pub view PlaceForm(place: Neighborhood?, on.close) {
           }
         </fieldset>
       }
+      if not @problem.is_empty() { <p class="danger" role="alert">{@problem}</p> }
       <footer>
         if place is some(existing) {
           <button type="button" class="ghost danger" on.click={remove(existing)}>"Remove"</button>

@@ -1,5 +1,7 @@
+import json
 import test_tabs { BrowserTab, css, open_tab }
 import ../fixtures { padded }
+import ../neighborhood { Neighborhood }
 import ../visits { import_list, open_with, saved, table_rows, total, town }
 
 with test_tabs
@@ -148,4 +150,21 @@ test "a form is saved if another tab has only edited another neighborhood" {
   first.click("Save")
   places = saved(second).places
   expect places[0].audience == 7 and places[14].address == "Rua Nova, 1" and places.size == 16
+}
+
+// Another tab edits Centro and adds Serra, a moment before this one acts.
+test "a form loses nothing that another tab has saved, even before this one has heard of it" {
+  tab = open_places()
+  is_adding = each(true, false)
+  tab.click(if is_adding { "Add a neighborhood" } else { "Edit Centro" })
+  tab.type("Name", "Sé")
+  tab.type("Phones to text", "7")
+  var other = town()
+  other.places[0].audience = 5
+  other.places.push(Neighborhood { ..other.places[1], id: 3, name: "Serra" })
+  tab.store(:local, "draft", json.encode(other), is_heard: false)
+  tab.click("Save")
+  expect saved(tab).places[..4] == other.places
+  expect saved(tab).places[4..].map(place => place.name).join("")
+    == if is_adding { "Sé" } else { "" }
 }
