@@ -95,6 +95,22 @@ test "two tabs share the draft, and neither can undo the other's work" {
   expect first.is_disabled("Undo")
 }
 
+test "Undo and Redo keep a neighborhood that another tab has saved and this one hasn't heard of" {
+  tab = open_with(town())
+  for message in [`Oi {address}`, `Olá {address}`] {
+    tab.type("Message", message)
+    wait(1s)
+  }
+
+  tab.click("Undo")
+  var other = saved(tab)
+  _ = other.add_place(town().places[0])
+  tab.store(:local, "draft", json.encode(other), is_heard: false)
+  tab.click(each("Undo", "Redo", "Insert clinic", "Rua → Rª"))
+  if tab.is_enabled("Undo") { tab.click("Undo") }
+  expect saved(tab).places == other.places
+}
+
 test "the export has each message as it was counted" {
   tab = open_with(town())
   tab.click("Apply the suggestion")
