@@ -17,7 +17,8 @@ var history = History<Draft>.new(max_steps: 100)
 var message_history = History<Text>.new(max_steps: 100)
 var message_as_edited = ""
 
-// Undo would erase another tab's work, so that ends the history.
+// Undo would erase another tab's work, so that ends the history. The news of it can come late,
+// so each edit reads the draft again first.
 live saved = storage.slot("draft", sample.vaccination_day(), on.outside_change: forget_history())
 
 // What the last import did, until that's dismissed or the draft is edited.
@@ -44,6 +45,7 @@ fn forget_history() {
 
 // A change that fails saves nothing.
 pub fn change<R: Owned, E>(make_change: pure fn(edit Draft) -> R fails E) -> R fails E {
+  @saved.read_again()
   typing.stop()
   before = copy @saved.value
   answer = @saved.change(it => make_change(edit it))
@@ -104,10 +106,12 @@ pub fn retrace_message(direction: Direction) {
 
 // Going back past a renaming, or past another tab's message, would undo that too.
 fn forget_outdated_edits() {
+  @saved.read_again()
   if @saved.value.message != @message_as_edited { @message_history.clear() }
 }
 
 pub fn undo() {
+  @saved.read_again()
   typing.stop()
   var restored = copy @saved.value
   if @history.undo(edit restored) { @saved.set(restored) }
@@ -115,6 +119,7 @@ pub fn undo() {
 }
 
 pub fn redo() {
+  @saved.read_again()
   typing.stop()
   var restored = copy @saved.value
   if @history.redo(edit restored) { @saved.set(restored) }
