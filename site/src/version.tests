@@ -9,6 +9,10 @@ const abbreviations: List<Abbreviation> = [
   Abbreviation { long: "sábado", short: "sab." },
   Abbreviation { long: "São", short: "S." },
   Abbreviation { long: "c/", short: "c" },
+  Abbreviation { long: "Avenida", short: "Av." },
+  Abbreviation { long: "08:00 – 17:00", short: "8h-17h" },
+  Abbreviation { long: "site da prefeitura", short: "v.example/aB3x" },
+  Abbreviation { long: "aplicativo de saúde", short: "app eSUS" },
 ]
 
 fn no_fields(text: Str) -> List<Bool> { List.filled(text.size, false) }
@@ -35,6 +39,14 @@ test "an abbreviation fits its sentence" {
   expect changed("Sábado, SÁBADO, sábado.") == "Sab., SAB., sab."
   expect changed("sábado.\u{200b}") == "sab.\u{200b}"
   expect changed("c/ RG, c/RG") == "c RG, c/RG"
+}
+
+test "a short form gains no capitals if it has a link or a protected word, or if none were typed" {
+  expect changed("AVENIDA, 08:00 - 17:00") == "AV., 8h-17h"
+  expect changed("Site da prefeitura, SITE DA PREFEITURA") == "v.example/aB3x, v.example/aB3x"
+  apps = "Aplicativo de saúde, APLICATIVO DE SAÚDE"
+  expect changed(apps, protected: ["esus"]) == "app eSUS, app eSUS"
+  expect changed(apps) == "App eSUS, APP ESUS"
 }
 
 test "a word is changed outside a link, and left alone inside one" {

@@ -1,5 +1,5 @@
-import test_tabs { BrowserTab, css }
-import ../visits { open_with, total, town }
+import test_tabs { BrowserTab, css, open_tab }
+import ../visits { open_with, sent_texts, total, town }
 
 with test_tabs
 
@@ -52,4 +52,16 @@ test "an abbreviation that makes no sense is refused, with the reason" {
   approve(tab, "AVENIDA", "A.")
   expect tab.is_visible("That already has an abbreviation. Remove it first.")
   expect tab.count(css(".abbreviations li")) == 2
+}
+
+test "a link as a short form is sent as it was approved, in a message in capitals" {
+  tab = open_tab("/")
+  tab.click("Rules")
+  approve(tab, "site da prefeitura", "v.example/aB3x")
+  opening = "VACINA NESTE SABADO, DAS 8H AS 17H, PARA IDOSOS, GESTANTES E PROFESSORES, EM TODOS OS "
+    + "POSTOS DA CIDADE. LEVE O SEU DOCUMENTO COM FOTO. AGENDE NO"
+  tab.type("Message", "{opening} SITE DA PREFEITURA")
+  expect total(tab) == "R$ 49,920.00"
+  tab.click("Apply the suggestion")
+  expect sent_texts(tab)[0] == "{opening} v.example/aB3x" and total(tab) == "R$ 24,960.00"
 }
