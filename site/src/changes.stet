@@ -2,7 +2,8 @@
 import json { Json }
 import unicode
 import ./accents { Accent }
-import ./tokens { Phrase, Token }
+import ./protection
+import ./tokens { Phrase, Token, tokenize }
 
 pub data Abbreviation { long: Text, short: Text }
 pub Abbreviation is Json
@@ -87,23 +88,30 @@ pub spec fn Policy.allows(self, change: Change, tokens: [Token], start: Size, en
   }
 }
 
-// Whether `text` is what the change says that it writes. An abbreviation may gain capitals, and may
-// share its period with the one that follows `end`.
-pub spec fn Change.writes(self, text: Str, tokens: [Token], end: Size) -> Bool {
-  match @kind {
-    :accent => text == @to
-    :abbreviation => is_capitalized_from(
-      text,
-      if tokens.get(end)?.key == "." { @to.trim_suffix(".") } else { @to },
-    )
+// Whether `text` is what the change says that it writes in place of the tokens from `start` up to
+// `end`. An abbreviation may share its period with the one that follows. It may gain capitals, but
+// only if those tokens have some, and it has no link or protected word.
+pub spec fn Policy.writes(
+  self,
+  change: Change,
+  text: Str,
+  tokens: [Token],
+  start: Size,
+  end: Size,
+) -> Bool {
+  short = if tokens.get(end)?.key == "." { change.to.trim_suffix(".") } else { change.to }
+  match change.kind {
+    :accent => text == change.to
+    :abbreviation => text == short
+      or (is_capitalized_from(text, short)
+        and (any at, token in tokens { start <= at < end and has_capital(token.text) })
+        and protection.has_no_locks(tokenize(change.to), @protected))
   }
 }
 
 spec fn is_capitalized_from(text: Str, short: Str) -> Bool {
   first = short.first_chars(1)
-  text == short
-    or text == unicode.upper(short)
-    or text == unicode.upper(first) + short[first.size..]
+  text == unicode.upper(short) or text == unicode.upper(first) + short[first.size..]
 }
 
 // A policy whose phrases are ready to look for.
@@ -139,7 +147,7 @@ pub fn Finder.matches(self, tokens: [Token]) -> List<Match> {
   // Only what's approved is found, and all of it.
   claim every place in result {
     @policy.allows(place.change, tokens, place.start, place.end)
-      and place.change.writes(place.text, tokens, place.end)
+      and @policy.writes(place.change, place.text, tokens, place.start, place.end)
   }
 
   claim @policy.are_all_in(result, tokens, tokens.size)
@@ -214,3 +222,5 @@ fn fitted(abbreviation: Abbreviation, tokens: [Token], start: Size, end: Int) ->
 }
 
 fn starts_with_capital(text: Str) -> Bool { text.first_chars(1).char_list().any(unicode.is_upper) }
+
+fn has_capital(text: Str) -> Bool { text.char_list().any(unicode.is_upper) }

@@ -80,6 +80,14 @@ pub spec fn are_locks_for(locks: [Lock], tokens: [Token], protected: [Text]) -> 
     }
 }
 
+// Whether the tokens have no link and no protected word.
+pub spec fn has_no_locks(tokens: [Token], protected: [Text]) -> Bool {
+  every i in 0..tokens.size {
+    not is_in_link(tokens, i)
+      and every words in protected { not is_in_phrase(tokens, i, Phrase(words)) }
+  }
+}
+
 // Wherever the phrase occurs, all of it is locked.
 pub spec fn covers(locks: [Lock], tokens: [Token], phrase: Phrase) -> Bool {
   every at in 0..tokens.size {

@@ -77,7 +77,7 @@ spec fn are_approved(edits: [Edit], written: [Token], policy: Policy, changes: [
   every each in edits {
     each.change < changes.size
       and policy.allows(changes[each.change], written, each.start, each.end)
-      and changes[each.change].writes(each.text, written, each.end)
+      and policy.writes(changes[each.change], each.text, written, each.start, each.end)
   }
 }
 
