@@ -171,7 +171,7 @@ pub fn Finder.matches(self, tokens: [Token]) -> List<Match> {
       end = start + phrase.keys.size
       if not phrase.is_at(tokens, start) or touches_word(tokens, start, end) { continue }
       change = Change { kind: :abbreviation, from: abbreviation.long, to: abbreviation.short }
-      found.push(Match { change, start, end, text: fitted(abbreviation, tokens, start, end) })
+      found.push(Match { change, start, end, text: @fitted(abbreviation, tokens, start, end) })
     }
 
     if accents.respell(token.text, @policy.accents) is some(text) {
@@ -209,12 +209,17 @@ fn touches_word(tokens: [Token], start: Size, end: Int) -> Bool {
 }
 
 // Returns the short form with the capitals that the writer added, and with no period of its own if
-// one follows.
-fn fitted(abbreviation: Abbreviation, tokens: [Token], start: Size, end: Int) -> Text {
+// one follows. Capitals could break a link or a protected word, so a form with one gains none.
+fn Finder.fitted(self, abbreviation: Abbreviation, tokens: [Token], start: Size, end: Int) -> Text {
   ends_sentence = end < tokens.size and tokens[end].key == "."
   short = if ends_sentence { abbreviation.short.trim_suffix(".") } else { abbreviation.short[..] }
   written = tokens[start..end].map(token => token.text).join("")
-  if written == abbreviation.long { return short }
+  if written == abbreviation.long
+      or not tokens[start..end].any(token => has_capital(token.text))
+      or protection.has_locks(tokenize(abbreviation.short), @protected) {
+    return short
+  }
+
   if written == unicode.upper(written) { return unicode.upper(short) }
   if starts_with_capital(abbreviation.long) or not starts_with_capital(written) { return short }
   first = short.first_chars(1)

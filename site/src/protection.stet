@@ -80,6 +80,15 @@ pub spec fn are_locks_for(locks: [Lock], tokens: [Token], protected: [Text]) -> 
     }
 }
 
+pub fn has_locks(tokens: [Token], protected: [Phrase]) -> Bool {
+  claim result == any i in 0..tokens.size {
+    is_in_link(tokens, i) or any phrase in protected { is_in_phrase(tokens, i, phrase) }
+  }
+
+  unflagged = List.filled(tokens.size, false)
+  find_locks(tokens, protected, unflagged, unflagged).any(lock => lock != :free)
+}
+
 // Whether the tokens have no link and no protected word.
 pub spec fn has_no_locks(tokens: [Token], protected: [Text]) -> Bool {
   every i in 0..tokens.size {
