@@ -53,14 +53,9 @@ pub fn links_and_protected_words_are_sent(
 
   spec is_spared = end <= found.size
     and every i in start..end { protection.is_spared(found, i, protected) }
-  prove identical(mailing.place, place) and rows[at].text == sent
-  prove mailing.closed == closed
-    and mailing.version.written == template.joined(closed.pieces, place)
-  prove mailing.version.spares(closed.spared)
   prove if is_spared and gaps.has_gap(pieces, place) {
     sent.contains(spelled(found[start..end]))
   } by {
-    prove gaps.spared_in(pieces, place, protected) == protection.spared_flags(found, protected)
     gaps.spared_are_carried(closed, pieces, place, protected, found, start, end)
     version.flagged_part_is_kept(mailing.version, closed.spared, spelled(found[start..end]), sent)
   }

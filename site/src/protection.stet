@@ -142,11 +142,7 @@ pub fn spared_bytes(text: Str, protected: [Phrase]) -> List<Bool> {
   found = tokenize(text)
   locks = spared_locks(found, protected)
   var flags = List<Bool>()
-  for i, token in found {
-    invariant flags == flags_until(found, i, protected)
-
-    flags.grow_by(token.text.size, locks[i] != :free)
-  }
+  for i, token in found { flags.grow_by(token.text.size, locks[i] != :free) }
 
   flags
 }
@@ -166,12 +162,10 @@ fn spared_locks(tokens: [Token], protected: [Phrase]) -> List<Lock> {
         }
     }
 
-    proof goes_on_unless_comma(tokens, i)
     if token.text == "," and locks.get(i + 1) != some(Lock.link) { locks[i] = :free }
   }
 
   for done, phrase in protected {
-    invariant locks.size == tokens.size
     invariant every i in 0..tokens.size {
       (locks[i] != :free) == is_spared(tokens, i, protected[..done])
     }

@@ -93,11 +93,8 @@ pub proof fn only_closers_are_joined(
 
   if at == pieces.size { return }
   prove is_closed_at(closed, pieces, at, place, own_flags(pieces, at, place, spared))
-  spec typed = chars_in(pieces[at], place)
   spec kept = chars_in(closed[at], place)
-  prove kept.is_prefix_of(typed)
   if kept.all(is_closer) {
-    prove only_closers(pieces[at + 1..], place)
     only_closers_are_joined(closed, pieces, place, spared, at + 1)
   }
 }
@@ -113,7 +110,6 @@ pub proof fn alike_are_written_alike(
   claim are_written_alike(one, other, place, protected)
 
   fill_alike(one, other, place)
-  prove has_gap(one, place) == has_gap(other, place)
   if has_gap(one, place)
       and close_up(one, place, protected) returns closed
       and close_up(other, place, protected) returns twin {
@@ -257,9 +253,6 @@ proof fn cut_keeps_flagged(
     }
   } by {
     spec moved = if part.is_empty() { 0 } else if at < before.size { at } else { at - cut.size }
-    prove cut.is_empty()
-      or whole_flags.get(max(at, before.size)) != true
-      or at >= before.size + cut.size
     prove is_flagged_at(before + after, before_flags + after_flags, part, moved)
   }
 }
@@ -298,7 +291,6 @@ proof fn middle_has_its_chars(text: Str, head: Str, tail: Str) {
     and text[head.size..end].chars.remaining()
       == chars[first..max(first, chars.size - tail.chars.remaining().size)]
 
-  cut_has_its_chars(text, head.size)
   cut_has_its_chars(text, text.size - tail.size)
   if head.size <= text.size - tail.size {
     cut_has_its_chars(text[..end], head.size)

@@ -33,11 +33,3 @@ proof fn flagged_until(tokens: [Token], start: Int, end: Int, count: Int, protec
     flagged_until(tokens, start, min(end, count - 1), count - 1, protected)
   }
 }
-
-proof fn goes_on_unless_comma(tokens: [Token], i: Int) {
-  require 0 <= i < tokens.size
-  claim if is_in_link(tokens, i) {
-    goes_on(tokens, i)
-      == (tokens[i].text != "," or (is_in_link(tokens, i + 1) and goes_on(tokens, i + 1)))
-  }
-}
