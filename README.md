@@ -21,6 +21,9 @@ Run `stet run --watch`, and open the address that it prints. It starts with a ma
    removals.
 5. **Export messages** gives a CSV file of the finished versions.
 
+*Undo* takes back any edit. Ctrl+Z in the message takes back only typing and inserted fields, and
+Ctrl+Shift+Z or Ctrl+Y redoes them.
+
 ## Fields
 
 - **You can have up to 20 fields of your own,** beside `{neighborhood}`, `{clinic}` and `{address}`.
@@ -38,6 +41,10 @@ Run `stet run --watch`, and open the address that it prints. It starts with a ma
   - The spaces, commas and dashes (`-`, `–` and `—`) that you typed straight before it are dropped.
   - If nothing is then left before it on its line, so are those that you typed straight after it.
   - Nothing is dropped if the filled-in text has a letter or a digit straight after the blank.
+  - Dropping stops at any character of a link or a protected word, as found in the filled-in text before
+    any gap is closed. A comma at a link's end isn't part of it here.
+  - Where there's a space to drop before the blank, the gap is closed only if nothing but quotation marks
+    and `.,;:!?…)]` follows the blank, up to the next space or the line's end.
 
   Several blanks are closed up from left to right. Line breaks, brackets, other punctuation and the
   fields' values stay, and so does your message in the editor. This is part of filling in, whether or not
@@ -49,7 +56,8 @@ Run `stet run --watch`, and open the address that it prints. It starts with a ma
   until you dismiss that or edit.
 - **The export** has its eight columns, then one for each of your fields, oldest first, with the value
   that's filled in, before any changes.
-- **Warnings** of a blank value or a broken link go by what's filled in.
+- **Warnings** of a blank value or a broken link go by what's filled in. The page also warns, by name,
+  of a version that closes up to nothing.
 
 ## The rules that it keeps
 
@@ -67,15 +75,15 @@ Run `stet run --watch`, and open the address that it prints. It starts with a ma
   Perl's Encode::GSM0338 for every Unicode character.
 
 **An optional field leaves no gap, and changes nothing else.**
-- Proved: each gap is closed up by the three rules under *Fields*, and the phone, the rows, the export
+- Proved: each gap is closed up by the five rules under *Fields*, and the phone, the rows, the export
   and the bill all start from that text.
 - Proved: only spaces, commas and dashes that you typed are ever dropped. Values and line breaks stay.
-- Proved: a letter or a digit never loses the space before it, unless it then begins its line. Anything
-  else can: with Ref blank, `Ligue {Ref}+55` is sent as `Ligue+55`.
+- Proved: a letter or a digit never loses the space before it, unless it then begins its line. Where a
+  space is dropped after something on its line, only closing punctuation is left before the next one.
 - Proved: if a neighborhood has a value for a field, making that field optional changes neither its text
   as written nor its protected values. If it has no optional blank, nothing is dropped from its text.
-- Only tested: that every kind of space and dash is dropped, however many come in a row, and where the
-  editor's marks go.
+- Only tested: which characters count as spaces, dashes and closing punctuation, and where the editor's
+  marks go.
 
 **No phone gets an altered text unless it has fewer segments than the text as written.**
 - Proved: a version is sent with the changes that are on just when that saves it a segment, and otherwise
@@ -85,28 +93,30 @@ Run `stet run --watch`, and open the address that it prints. It starts with a ma
   fits it. The reason's words are only tested.
 
 **Links, protected words and protected fields are never altered.**
+- Proved: each link and protected word of the filled-in text is in the text that's sent, exactly and in
+  one piece, whichever gaps are closed and whichever changes are on. Only commas at a link's end may go.
 
-This is proved of abbreviations and accent removals, but not of closing a gap. Gaps are closed first, and
-that can alter a link or a protected phrase with no warning. With Ref optional and blank,
-`a.example/x- {Ref}` loses the link's last dash, and `a.example/x {Ref}(RG)` becomes `a.example/x(RG)`.
-
-The closed-up text is then cut into words, spaces and symbols, and those that must stay are *locked*.
+Once its gaps are closed, a text is cut into words, spaces and symbols, and those that must stay are
+*locked*.
 - Proved: the cutting loses nothing. Every link is locked from one space to the next, and so is every
   occurrence of each phrase that you protected, and every word, space or symbol that has any part of a
-  protected field's value. Nothing else is locked.
+  protected field's value, or of what was a link or a protected word before a gap was closed. Nothing
+  else is locked.
 - Proved: whatever is locked is sent as it was written, and in one piece, whichever changes are on.
 - Proved: if the message has a protected field, each row's text has that neighborhood's value exactly as
   written, whichever changes are on. This doesn't depend on how the text is cut into words.
 - Proved: other words change only where an approved change that's on fits them. An abbreviation writes
-  its short form, which may gain capitals or share the period that follows. An accent removal replaces
-  only costly characters, each as an approved removal says. It also puts the word in Unicode's standard
-  form, which needs no approval: an e with a separate ´ becomes é.
+  its short form, which may share the period that follows. An accent removal replaces only costly
+  characters, each as an approved removal says. It also puts the word in Unicode's standard form, which
+  needs no approval: an e with a separate ´ becomes é.
+- Proved: a short form gains capitals only if the words that it replaces have some, and never if it has a
+  link or a protected word.
 - Proved: every approved change is offered wherever it fits and nothing is locked. If it's on, it's
   made whole in each version that's sent with changes, unless one that overlaps it is made instead.
 - Only tested: where text is cut, and that words match as they read, which is described below. A
   slip there could hide a link or a protected phrase from the proofs.
 - Only tested: that the definition of a link, below, covers real addresses, which plain letter each
-  accented one becomes, when an abbreviation gains capitals, and that the longest one wins.
+  accented one becomes, which capitals a short form gains, and that the longest one wins.
 
 **A change is recommended only if it lowers the campaign's total.**
 - Proved: the suggestion has fewer segments than you have now. Each switch that it asks for is needed,
@@ -129,12 +139,18 @@ The closed-up text is then cut into words, spaces and symbols, and those that mu
 - Only tested: the other rules for names, which edits and lists are refused, and that removing a field
   changes no text.
 
+**No neighborhood is lost or overwritten unless you removed it, edited it or replaced the list.**
+- Proved: a form's Save and Remove are refused just when the list no longer has the neighborhood exactly
+  as the form opened it. A refusal changes nothing, and otherwise every other neighborhood is kept. Adding
+  one keeps them all.
+- Only tested: that an imported list gives every neighborhood in it, that Undo leaves another tab's work
+  alone, and that a field's form is refused once another tab has changed its name or usual value.
+
 **Where the proofs stop.**
-- They start from the list as the page holds it. That it has every neighborhood that you imported or
-  entered is only tested, and REVIEWS.md gives two ways to lose one.
+- They start from the list as the page holds it.
 - They cover the sums and the texts, and not the screen. That each button and figure uses the right proved
   function is only tested. So are all that's drawn, rounding to centavos, the warnings, the notice of an
-  import, saving, working in two tabs, and Undo.
+  import, saving, working in two tabs, Undo and Ctrl+Z.
 - They say what an answer is, and don't rule out a crash or a hang on the way to it.
 - An audience and a price are checked as they're entered or loaded.
 
@@ -180,6 +196,18 @@ The owner has settled these:
   having no column, and a column with no heading by its number.
 - The warning of a broken link can't tell if the domain and the space are in the same field, since
   `vacina.example ou 156` may be just what's meant.
+- `Rua` → `R.` also fits `situação de rua`, so read the preview.
+- `°`, `…` and `´` have no removals.
+- Import doesn't notice garbled accents or stray semicolons, nor name a missing clinic or address column.
+- The definition of a link, below, stays as it is. The price follows the browser's notation.
+- **Import refuses a ditto mark:** a cell that opens with `"` and has the separator or the line's end
+  next, ignoring spaces. That also refuses one of this page's own exports, if a message or a value in it
+  begins with a comma or a line break.
+- **Some stray quotation marks still go unseen.** One that opens a cell and has text next, as in
+  `"Seu Zé`, is closed by a later one that ends a cell, as in `Sala 5"` or a ditto mark. All that's between
+  them becomes one cell, so the neighborhoods there are lost, unless the list has tabs or the joined row
+  is wrong in another way. A `""` is read as a blank, and `"Lima"` loses its marks. A curly ditto mark, or a
+  mark in the middle of a cell, is sent as it is.
 
 And these were made in building it:
 - The basic alphabet is GSM 7-bit with its extension table. Ask your provider whether it uses the
@@ -201,11 +229,16 @@ And these were made in building it:
   script. A separately typed accent counts as a letter. A value that's only spaces, of any width, is a
   blank, so an optional field fills in nothing for it.
 - A blank field that isn't optional closes nothing, and another's gap doesn't reach past its placeholder.
-- Links and protected words are found in the closed-up text. So `a.example/posto-{Sala}` is sent as
-  `a.example/posto` where Sala is optional and blank.
+- A link runs from one space to the next, so `a.example/posto-{Sala}` keeps its dash where Sala is
+  optional and blank. All the commas at its end can be dropped, unless they're part of a protected word.
+  With São João protected, `São {Sala} João` keeps both spaces.
 - The editor's marks go by the previewed version, so a dash that's dropped there isn't marked as costly.
-- A message that has only optional blanks and what sets them apart closes up to nothing. It takes no
-  segments, and isn't warned of.
+- A version that closes up to nothing takes no segments, and keeps its row in the export. One that's
+  left with only line breaks or spaces is warned of too.
+- Ctrl+Z in the message takes back a burst of typing, or an inserted field, at a time. It doesn't go back
+  past a message that came from elsewhere: Undo, a renaming, starting over or another tab.
+- A form isn't refused if its neighborhood is exactly as it was again, as after an Undo in the other tab.
+  It is if the other tab removed a field that the neighborhood had a value for.
 - If your saved work can't be read, the page opens the sample and says so, until you edit that. The
   browser then keeps the damaged text under the key `draft.unread`.
 - With over 50 neighborhoods, the suggestion waits for a pause in the typing. With 500, a key takes
@@ -215,12 +248,12 @@ And these were made in building it:
 ## The code
 
 The rules are in site/src, in files that have no state. Read them in this order: `alphabet`, `segments`,
-`field`, `template`, `gaps`, `tokens`, `protection`, `changes`, `version`, `campaign`, `search` and
+`field`, `template`, `tokens`, `protection`, `gaps`, `changes`, `version`, `campaign`, `search` and
 `advice`. `promises` follows a draft to its rows and its next bill, and site/src/proofs has lemmas.
 `drafts` and `session` have the state, and site/src/views draws it. The plain model is model.tests, and
 steps.tests compares the page with it.
 
-The tables, tabs, dialogs, toasts, tooltips, chips, file drop and Undo are Stet's own parts. These
+The tables, tabs, dialogs, toasts, tooltips, chips, file drop, shortcuts and Undo are Stet's own parts. These
 weren't used:
 - extra/code_view's `CodeField` doesn't wrap lines and has one kind of mark, and the editor needs several.
 - extra/diff_view shows two texts, where the phone has to show just what's sent, with its costly characters.

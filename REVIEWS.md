@@ -1,5 +1,8 @@
 # Reviews
 
+The ticket "Five ways to send the wrong text or lose a neighborhood" dealt with the bugs and questions of
+both reviews below. README.md says what holds today.
+
 ## 2027-01-08, after "Optional fields leave no gap"
 
 I read the rules, the state and the views, and tried the built page in Chromium:
