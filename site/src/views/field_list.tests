@@ -85,16 +85,18 @@ test "an optional field isn't warned of as blank, and switching it is one step o
   draft.message = `{address} {Data}`
   draft.places[1].values.clear()
   (no_address, no_date) = (`{address} is blank for Centro and 1 more.`, `{Data} is blank for Lapa.`)
+  no_text = "Lapa would get no text."
   tab = open_with(draft)
   expect tab.texts(css(".alert")) == [no_address, no_date]
   switch_optional(tab, "Data")
-  expect tab.texts(css(".alert")) == [no_address] and not tab.is_checked(`Protect {Data}`)
+  expect tab.texts(css(".alert")) == [no_address, no_text] and not tab.is_checked(`Protect {Data}`)
   switch_optional(tab, "address")
-  expect tab.count(css(".alert")) == 0
+  expect tab.texts(css(".alert")) == [no_text]
   tab.click("Undo")
-  expect tab.texts(css(".alert")) == [no_address] and not tab.is_checked(`Make {address} optional`)
+  expect tab.texts(css(".alert")) == [no_address, no_text]
+    and not tab.is_checked(`Make {address} optional`)
   tab.reload()
-  expect tab.texts(css(".alert")) == [no_address]
+  expect tab.texts(css(".alert")) == [no_address, no_text]
   switch_optional(tab, "Data")
   expect saved(tab) == draft
 }
