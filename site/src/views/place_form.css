@@ -4,4 +4,4 @@ legend { color: var(--muted-foreground); font-weight: 600 }
 
 /* Save stays in reach while a long form scrolls. */
 footer { position: sticky; bottom: -1.5rem; margin-block: -0.75rem; padding-block: 0.75rem; background: var(--card) }
-input { scroll-margin-bottom: 4rem }
+input, p { scroll-margin-bottom: 4rem }

@@ -14,6 +14,12 @@ pub view PlaceForm(place: Neighborhood?, on.close) {
   var problem = ""
   live title = if place is none { "New neighborhood" } else { "Edit neighborhood" }
 
+  // In a long form, the reason would be out of sight.
+  fn refuse(reason: Str) {
+    @problem = reason
+    Window.scroll_into_view("place-problem")
+  }
+
   fn save() {
     // Another tab may have taken a field away since its value was typed.
     var values = Map<Int, Text>()
@@ -37,20 +43,14 @@ pub view PlaceForm(place: Neighborhood?, on.close) {
       return on.close()
     }
 
-    drafts.change(it => it.replace_place(opened, entered)) catch e {
-      @problem = e.reason
-      return
-    }
+    drafts.change(it => it.replace_place(opened, entered)) catch e { return refuse(e.reason) }
 
     session.preview(opened.id)
     on.close()
   }
 
   fn remove(removed: Neighborhood) {
-    drafts.change(it => it.remove_place(removed)) catch e {
-      @problem = e.reason
-      return
-    }
+    drafts.change(it => it.remove_place(removed)) catch e { return refuse(e.reason) }
 
     toasts.show("{removed.name} was removed. Undo brings it back.")
     on.close()
@@ -79,7 +79,9 @@ pub view PlaceForm(place: Neighborhood?, on.close) {
           }
         </fieldset>
       }
-      if not @problem.is_empty() { <p class="danger" role="alert">{@problem}</p> }
+      if not @problem.is_empty() {
+        <p id="place-problem" class="danger" role="alert">{@problem}</p>
+      }
       <footer>
         if place is some(existing) {
           <button type="button" class="ghost danger" on.click={remove(existing)}>"Remove"</button>

@@ -168,3 +168,16 @@ test "a form loses nothing that another tab has saved, even before this one has 
   expect saved(tab).places[4..].map(place => place.name).join("")
     == if is_adding { "Sé" } else { "" }
 }
+
+test "the reason for a refusal is in view, even in a form with 20 fields on a phone" {
+  var draft = town()
+  for i in 0..20 { _ = draft.fields.add("Campo {i}") }
+  tab = open_with(draft)
+  tab.resize(360, 740)
+  open_form(tab, "Centro")
+  draft.places.remove(0)
+  tab.store(:local, "draft", json.encode(draft))
+  tab.click("Save")
+  shown = tab.bounding_box(css("dialog [role=alert]"))
+  expect 0.0 < shown.y and shown.y + shown.height <= tab.bounding_box("Save").y
+}
