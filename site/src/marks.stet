@@ -42,6 +42,9 @@ pub fn as_sent(version: Version, choice: [Bool]) -> List<Mark> {
       tone: Tone = if is_changed and own_tone == :ordinary { :changed } else { own_tone }
       marks.push(Mark { char, tone, lock: version.locks[i], is_in_field: version.in_field[i] })
     }
+
+    // This keeps the search short.
+    prove shown(marks) == words[..i].join("") + word
   }
 
   marks
