@@ -84,6 +84,19 @@ test "Undo takes back a burst of typing, or a whole suggestion, as one step" {
   expect tab.value("Message") == `Olá: {address}`
 }
 
+test "Undo takes back the last 100 edits" {
+  set_time_limit(120s)
+  tab = open_tab("/")
+  tab.click("Fields")
+  for _ in 0..101 { tab.click(`Protect {clinic}`) }
+  for _ in 0..100 {
+    expect tab.is_enabled("Undo")
+    tab.click("Undo")
+  }
+
+  expect tab.is_disabled("Undo") and tab.is_checked(`Protect {clinic}`)
+}
+
 test "two tabs share the draft, and neither can undo the other's work" {
   first = open_with(town())
   second = open_tab("/")

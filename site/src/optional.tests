@@ -119,6 +119,19 @@ test "a protected value that follows a gap is still the part that's kept" {
   expect tab.is_visible("No saving to suggest")
 }
 
+test "a protected word that closing a gap joins to another is still underlined, and still explained" {
+  tab = open_tab("/")
+  add_field(tab, "A")
+  switch_optional(tab, "A")
+  padding = "x".repeat(70)
+  tab.type("Message", "Vá a-\{A}\u{200b}São João {padding}")
+  row: List<Text> = ["Vá a\u{200b}São João {padding}", "UCS-2", "2"]
+  expect exported(tab) == List.filled(16, row)
+  expect tab.is_visible("No saving to suggest")
+  expect tab.texts(css(".bubble .lock-spared")).join("").replace(" ", "") == "a\u{200b}SãoJoão"
+  expect tab.is_visible("A link or a protected word keeps U+200B ã.")
+}
+
 test "the editor's marks stay on their characters, whatever the previewed version drops" {
   tab = open_with_optional_landmarks()
   message = `{Referência} — Vá ao SUS – {Referência}, a.example/x – – {Referência} – já`

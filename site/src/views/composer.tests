@@ -2,7 +2,7 @@ import random
 import test_tabs { BrowserTab, css, open_tab, wait }
 import ../draft { Draft }
 import ../sample
-import ../visits { open_with, saved, total, town }
+import ../visits { add_field, open_with, saved, total, town }
 
 with test_tabs
 
@@ -60,6 +60,18 @@ test "the writer is warned of a misspelled field, a blank one and a broken link"
     `{bairro} isn't a field, so it would be sent unfilled.`,
     `{clinic} is blank for Porto Sul.`,
     `A space in {neighborhood} breaks the link for Porto Sul.`,
+  ]
+}
+
+test "each warning is given once, in the order that its placeholder first comes" {
+  var draft = sample.vaccination_day()
+  draft.places.truncate(1)
+  (draft.places[0].clinic, draft.places[0].address) = ("", "Rua 1")
+  draft.message = `v.example/{address} {Dia} {clinic} {Dia} {address}`
+  expect open_with(draft).texts(css(".alert")) == [
+    `A space in {address} breaks the link for Centro.`,
+    `{Dia} isn't a field, so it would be sent unfilled.`,
+    `{clinic} is blank for Centro.`,
   ]
 }
 
@@ -178,4 +190,19 @@ test "Ctrl+Z doesn't take back another tab's message, but outlasts its other edi
   second.type("Message", "Olá")
   first.press("ctrl+z")
   expect_message(first, "Olá")
+}
+
+test "Ctrl+Z doesn't go back past a renaming, but the page's Undo does" {
+  tab = open_tab("/")
+  add_field(tab, "Data", usual: "hoje")
+  tab.type("Message", `Vacina {Data}`)
+  tab.click(`Edit {Data}`)
+  tab.type("Name", "Dia")
+  tab.click("Save")
+  tab.press_in("Message", "ctrl+z")
+  expect_message(tab, `Vacina {Dia}`)
+  expect total(tab) == "R$ 24,960.00"
+  tab.click("Undo")
+  expect_message(tab, `Vacina {Data}`)
+  expect total(tab) == "R$ 24,960.00"
 }

@@ -1,3 +1,4 @@
+import csv
 import test_tabs { BrowserTab, css, open_tab, role }
 import ../fixtures { dated, dated_texts }
 import ../visits { export_file, import_list, open_with, saved, sent_texts, table_rows, total, town }
@@ -203,6 +204,34 @@ test "a list with ditto marks changes nothing" {
   expect tab.texts(css("dialog [role=alert]"))
     == ["Row 3 has a quotation mark that runs its cells together."]
   expect saved(tab) == before
+}
+
+test "a list with several mistakes is refused for one at a time" {
+  tab = open_tab("/")
+  var list = "Bairro;Obs;Público\n;a;mil\nTotal;b;mil\nLuz;\";30"
+  import_list(tab, list)
+  expect tab.texts(role(:alert)) == ["Row 4 has a quotation mark that runs its cells together."]
+  expect total(tab) == "R$ 70,072.00"
+  mendings = [
+    (`"`, "c", "Row 2 has no neighborhood."),
+    (";a;", "Sé;a;", "Row 2 needs a whole number of phones for Sé."),
+    ("a;mil", "a;10", "Row 3 is “Total”, which would bill the same phones twice. Remove it."),
+  ]
+  for (wrong, right, reason) in mendings {
+    list = list.replace(wrong, right)
+    tab.type("Rows to import", list)
+    tab.click("Replace the list")
+    expect tab.texts(role(:alert)) == [reason] and total(tab) == "R$ 70,072.00"
+  }
+}
+
+test "a cell loses the quotes round it, and a curly ditto mark is sent as it is" {
+  tab = open_tab("/")
+  tab.type("Message", `Perto: {Obs}`)
+  import_list(tab, "Bairro;Obs;Público\nSé;\"Lima\";1\nLuz;”;1")
+  expect csv.rows(export_file(tab), ',')[1..].map(cells => [cells[4], cells[5]])
+    == [["Perto: Lima", "GSM-7"], ["Perto: ”", "UCS-2"]]
+  expect total(tab) == "R$ 0.16"
 }
 
 test "quoted cells may have the separator, a quotation mark or a line break" {

@@ -152,6 +152,19 @@ test "a form is saved if another tab has only edited another neighborhood" {
   expect places[0].audience == 7 and places[14].address == "Rua Nova, 1" and places.size == 16
 }
 
+test "a form is saved if another tab has changed its neighborhood and undone that" {
+  (first, second) = (open_tab("/"), open_tab("/"))
+  open_form(first, "Centro")
+  open_form(second, "Centro")
+  second.type("Address", "Rua Nova, 1")
+  second.click("Save")
+  second.click("Undo")
+  first.type("Phones to text", "200")
+  first.click("Save")
+  expect first.count(css("dialog")) == 0 and total(first) == "R$ 58,552.00"
+  expect saved(first).places[0].address == "Avenida Brasil, 120"
+}
+
 // Another tab edits Centro and adds Serra, a moment before this one acts.
 test "a form loses nothing that another tab has saved, even before this one has heard of it" {
   tab = open_places()
