@@ -2,6 +2,7 @@
 import ./changes { Change, Finder, Numbering, Policy, are_distinct }
 import ./field { Fields }
 import ./gaps { ClosedUp }
+import ./masks { Masks }
 import ./neighborhood { Neighborhood }
 import ./template
 import ./version { Choice, Version }
@@ -29,20 +30,20 @@ pub fn Campaign.new(
   // Each neighborhood gets the writer's message with its own values and its gaps closed up, under
   // the city's own rules.
   spec typed = template.parse(message, fields.all)
-  spec phrases = Finder(policy).protected
+  spec phrases = Finder(policy).phrases
   claim every mailing in result.mailings {
     mailing.version.is_of(gaps.closed_text(typed, mailing.place, phrases), policy, result.changes)
   }
 
   // In each, the protected fields' values are locked, and nothing else is on their account.
   claim every mailing in result.mailings {
-    mailing.version.protects(gaps.closed_flags(typed, mailing.place, phrases))
+    mailing.version.locks_fields(gaps.closed_field_mask(typed, mailing.place, phrases))
   }
 
   // What was a link or a protected word before a gap was closed stays locked.
   claim every mailing in result.mailings {
     mailing.closed == gaps.close_up(typed, mailing.place, phrases)
-      and mailing.version.spares(mailing.closed.spared)
+      and mailing.version.locks_spared(mailing.closed.spared)
   }
 
   // With no change on, that message is sent exactly.
@@ -56,7 +57,7 @@ pub fn Campaign.new(
   for place in places {
     invariant every mailing in mailings {
       mailing.version.is_of(
-        gaps.closed_text(pieces, mailing.place, finder.protected),
+        gaps.closed_text(pieces, mailing.place, finder.phrases),
         policy,
         numbering.changes,
       )
@@ -64,28 +65,27 @@ pub fn Campaign.new(
 
     // Adding a version leaves what the earlier ones protect.
     invariant every mailing in mailings {
-      mailing.version.protects(gaps.closed_flags(pieces, mailing.place, finder.protected))
+      mailing.version.locks_fields(gaps.closed_field_mask(pieces, mailing.place, finder.phrases))
     }
 
     spec earlier = numbering.changes
-    closed = gaps.close_up(pieces, place, finder.protected)
+    closed = gaps.close_up(pieces, place, finder.phrases)
     filled = Version(
       template.fill(closed.pieces, place),
-      template.protected_bytes(closed.pieces, place),
-      closed.spared,
+      Masks { in_field: template.field_mask(closed.pieces, place), spared: closed.spared },
       finder,
       edit numbering,
     )
     prove every mailing in mailings {
       mailing.version.is_of(
-        gaps.closed_text(pieces, mailing.place, finder.protected),
+        gaps.closed_text(pieces, mailing.place, finder.phrases),
         policy,
         numbering.changes,
       )
     } by {
       version.keeps_its_numbers(
         mailing.version,
-        gaps.closed_text(pieces, mailing.place, finder.protected),
+        gaps.closed_text(pieces, mailing.place, finder.phrases),
         policy,
         earlier,
         numbering.changes,

@@ -11,7 +11,7 @@ pub Abbreviation is Json
 pub data Policy {
   abbreviations: List<Abbreviation> = [],
   accents: List<Accent> = [],
-  protected: List<Text> = [],
+  protected: List<Text> = [],  // The protected words, as the writer typed them.
 }
 
 pub Policy is Json
@@ -117,12 +117,12 @@ spec fn is_capitalized_from(text: Str, short: Str) -> Bool {
 // A policy whose phrases are ready to look for.
 pub type Finder {
   pub readonly policy: Policy,
-  pub readonly protected: List<Phrase>,
+  pub readonly phrases: List<Phrase>,  // One for each of the policy's protected words.
   abbreviations: List<(Phrase, Abbreviation)>,
 }
   // It has all of the policy's phrases, and no others.
-  claim @protected.size == @policy.protected.size
-  claim every i, words in @policy.protected { @protected[i] == Phrase(words) }
+  claim @phrases.size == @policy.protected.size
+  claim every i, words in @policy.protected { @phrases[i] == Phrase(words) }
   claim every (phrase, each) in @abbreviations {
     @policy.abbreviations.has(each) and phrase == Phrase(each.long) and phrase.keys.size > 0
   }
@@ -136,7 +136,7 @@ pub fn Finder.new(policy: Policy) -> Finder {
   var abbreviations = policy.abbreviations.map(each => (Phrase(each.long), each))
   abbreviations.retain(((phrase, _)) => not phrase.keys.is_empty())
   abbreviations.sort_by(((phrase, _)) => -phrase.keys.size)
-  Finder { policy, protected: policy.protected.map(words => Phrase(words)), abbreviations }
+  Finder { policy, phrases: policy.protected.map(words => Phrase(words)), abbreviations }
 }
 
 // The matches are in order of where they start. At one place, the longest abbreviation comes first
@@ -216,7 +216,7 @@ fn Finder.fitted(self, abbreviation: Abbreviation, tokens: [Token], start: Size,
   written = tokens[start..end].map(token => token.text).join("")
   if written == abbreviation.long
       or not tokens[start..end].any(token => has_capital(token.text))
-      or protection.has_locks(tokenize(abbreviation.short), @protected) {
+      or protection.has_locks(tokenize(abbreviation.short), @phrases) {
     return short
   }
 

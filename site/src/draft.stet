@@ -6,7 +6,7 @@ import ./gaps
 import ./money { Price }
 import ./neighborhood { Neighborhood }
 import ./sheets { Imported }
-import ./template { filled_in, protected_in }
+import ./template { filled_in, field_mask_in }
 
 // `accepted` has the changes that are on. One stays there while its word is missing, so that
 // retyping the word doesn't turn it off.
@@ -105,12 +105,12 @@ pub fn Draft.rename_field(edit self, source: Source, typed_name: Str) {
   // Nobody's text changes, whatever their values are, and nor does what's protected in it.
   claim every place: Neighborhood {
     filled_in(@message, @fields.all, place) == filled_in(old @message, old @fields.all, place)
-      and protected_in(@message, @fields.all, place)
-        == protected_in(old @message, old @fields.all, place)
+      and field_mask_in(@message, @fields.all, place)
+        == field_mask_in(old @message, old @fields.all, place)
   }
 
   // That holds once the gaps are closed up too.
-  spec phrases = Finder(old @policy).protected
+  spec phrases = Finder(old @policy).phrases
   claim every place: Neighborhood {
     gaps.are_written_alike(
       template.parse(@message, @fields.all),

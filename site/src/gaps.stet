@@ -1,6 +1,7 @@
 // Closes up the gap that an optional field leaves in a message where it's blank.
 import unicode
 import ./field { ends_line }
+import ./masks { has_masked, is_masked_at, keeps_masked }
 import ./neighborhood { Neighborhood }
 import ./protection
 import ./template { Piece, are_alike, is_blank_and_optional, is_like, joined }
@@ -38,10 +39,10 @@ pub data ClosedUp {
   spared: List<Bool> = [],   // Whether each byte that's left was one that no gap could drop.
 }
 
-pub fn close_up(pieces: [Piece], place: Neighborhood, protected: [Phrase]) -> ClosedUp {
+pub fn close_up(pieces: [Piece], place: Neighborhood, phrases: [Phrase]) -> ClosedUp {
   claim if has_gap(pieces, place) {
-    is_closed_up(result.pieces, pieces, place, spared_in(pieces, place, protected))
-      and carries_over(result, pieces, place, spared_in(pieces, place, protected))
+    is_closed_up(result.pieces, pieces, place, spared_mask_in(pieces, place, phrases))
+      and carries_over(result, pieces, place, spared_mask_in(pieces, place, phrases))
   } else {
     result.pieces == pieces
   }
@@ -55,10 +56,10 @@ pub fn close_up(pieces: [Piece], place: Neighborhood, protected: [Phrase]) -> Cl
     }
   }
 
-  close_sparing(pieces, place, protection.spared_bytes(filled, protected))
+  close_sparing(pieces, place, protection.spared_mask(filled, phrases))
 }
 
-// `spared` has a flag for each byte of the filled-in text.
+// `spared` is a mask of the filled-in text.
 fn close_sparing(pieces: [Piece], place: Neighborhood, spared: [Bool]) -> ClosedUp {
   proved require spared.size == joined(pieces, place).size
   claim is_closed_up(result.pieces, pieces, place, spared)
@@ -69,10 +70,10 @@ fn close_sparing(pieces: [Piece], place: Neighborhood, spared: [Bool]) -> Closed
     invariant offset == joined(pieces[..at], place).size
     invariant closed.spared.size == joined(closed.pieces, place).size
     invariant closed.pieces.size == at and every i in 0..at {
-      is_closed_at(closed.pieces, pieces, i, place, own_flags(pieces, i, place, spared))
+      is_closed_at(closed.pieces, pieces, i, place, mask_of_piece(pieces, i, place, spared))
     }
 
-    invariant keeps_flagged(
+    invariant keeps_masked(
       joined(pieces, place),
       spared,
       joined(closed.pieces, place) + joined(pieces[at..], place),
@@ -87,7 +88,7 @@ fn close_sparing(pieces: [Piece], place: Neighborhood, spared: [Bool]) -> Closed
       (0, text.size)
     }
 
-    proof cuts_keep_flagged(
+    proof masks.cuts_keep_masked(
       joined(pieces, place),
       spared,
       joined(closed.pieces, place),
@@ -221,61 +222,44 @@ fn is_line_empty(pieces: [Piece], place: Neighborhood) -> Bool {
 }
 
 // A neighborhood's text as written.
-pub spec fn closed_text(pieces: [Piece], place: Neighborhood, protected: [Phrase]) -> [u8] {
-  joined(close_up(pieces, place, protected).pieces, place)
+pub spec fn closed_text(pieces: [Piece], place: Neighborhood, phrases: [Phrase]) -> [u8] {
+  joined(close_up(pieces, place, phrases).pieces, place)
 }
 
 // Whether each byte of that text is part of a protected field's value.
-pub spec fn closed_flags(pieces: [Piece], place: Neighborhood, protected: [Phrase]) -> [Bool] {
-  template.flags_of(close_up(pieces, place, protected).pieces, place)
+pub spec fn closed_field_mask(pieces: [Piece], place: Neighborhood, phrases: [Phrase]) -> [Bool] {
+  template.field_mask_of(close_up(pieces, place, phrases).pieces, place)
 }
 
 pub spec fn are_written_alike(
   one: [Piece],
   other: [Piece],
   place: Neighborhood,
-  protected: [Phrase],
+  phrases: [Phrase],
 ) -> Bool {
-  if close_up(one, place, protected) returns closed
-      and close_up(other, place, protected) returns twin {
+  if close_up(one, place, phrases) returns closed and close_up(other, place, phrases) returns twin {
     joined(closed.pieces, place) == joined(twin.pieces, place)
-      and template.flags_of(closed.pieces, place) == template.flags_of(twin.pieces, place)
+      and template.field_mask_of(closed.pieces, place) == template.field_mask_of(twin.pieces, place)
   }
 }
 
 // Whether each byte of the filled-in text is part of a link or a protected word.
-pub spec fn spared_in(pieces: [Piece], place: Neighborhood, protected: [Phrase]) -> [Bool] {
+pub spec fn spared_mask_in(pieces: [Piece], place: Neighborhood, phrases: [Phrase]) -> [Bool] {
   text = joined(pieces, place)
 
   // A proof's text has no limit, but no program can hold one that's longer than this.
   if text.size > Size.max_items() or not is_utf8(text) { return [] }
-  protection.spared_flags(tokenize(text), protected)
+  protection.spared_mask_of(tokenize(text), phrases)
 }
 
-// Whether each stretch of spared bytes is still there in one piece, and still flagged.
+// Whether each stretch of spared bytes is still there in one piece, and still masked.
 pub spec fn carries_over(
   closed: ClosedUp,
   pieces: [Piece],
   place: Neighborhood,
   spared: [Bool],
 ) -> Bool {
-  keeps_flagged(joined(pieces, place), spared, joined(closed.pieces, place), closed.spared)
-}
-
-pub spec fn keeps_flagged(text: [u8], flags: [Bool], kept: [u8], kept_flags: [Bool]) -> Bool {
-  every part: List<u8> {
-    if has_flagged(text, flags, part) { has_flagged(kept, kept_flags, part) }
-  }
-}
-
-pub spec fn has_flagged(text: [u8], flags: [Bool], part: [u8]) -> Bool {
-  any at in 0..=text.size { is_flagged_at(text, flags, part, at) }
-}
-
-pub spec fn is_flagged_at(text: [u8], flags: [Bool], part: [u8], at: Int) -> Bool {
-  0 <= at <= text.size - part.size
-    and text[at..at + part.size] == part
-    and every i in at..at + part.size { flags.get(i) == true }
+  keeps_masked(joined(pieces, place), spared, joined(closed.pieces, place), closed.spared)
 }
 
 pub spec fn is_closed_up(
@@ -287,11 +271,11 @@ pub spec fn is_closed_up(
   closed.size == pieces.size
     and spared.size == joined(pieces, place).size
     and every at in 0..pieces.size {
-      is_closed_at(closed, pieces, at, place, own_flags(pieces, at, place, spared))
+      is_closed_at(closed, pieces, at, place, mask_of_piece(pieces, at, place, spared))
     }
 }
 
-spec fn own_flags(pieces: [Piece], at: Int, place: Neighborhood, spared: [Bool]) -> [Bool] {
+spec fn mask_of_piece(pieces: [Piece], at: Int, place: Neighborhood, spared: [Bool]) -> [Bool] {
   require 0 <= at < pieces.size and spared.size == joined(pieces, place).size
 
   spared[joined(pieces[..at], place).size..joined(pieces[..at + 1], place).size]

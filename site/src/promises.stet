@@ -22,10 +22,10 @@ pub fn nothing_is_altered_for_nothing(draft: Draft) -> Bool {
 
   campaign = Campaign(draft.message, draft.fields, draft.places, draft.policy)
   rows = report.rows(campaign.mailings, campaign.choice_of(draft.accepted), draft.price)
-  protected = Finder(draft.policy).protected
+  phrases = Finder(draft.policy).phrases
   rows.all(row => {
     place = draft.places[row.position]
-    closed = gaps.close_up(template.parse(draft.message, draft.fields.all), place, protected)
+    closed = gaps.close_up(template.parse(draft.message, draft.fields.all), place, phrases)
     written = template.fill(closed.pieces, place)
     row.text == written or row.segments < segments.split(written.char_list()).parts.size
   })
@@ -48,23 +48,23 @@ pub fn links_and_protected_words_are_sent(
   (place, mailing) = (draft.places[at], campaign.mailings[at])
   pieces = template.parse(draft.message, draft.fields.all)
   (found, finder) = (tokenize(template.fill(pieces, place)), Finder(draft.policy))
-  protected = finder.protected
-  (closed, sent) = (gaps.close_up(pieces, place, protected), mailing.version.text(choice))
+  phrases = finder.phrases
+  (closed, sent) = (gaps.close_up(pieces, place, phrases), mailing.version.text(choice))
 
   spec is_spared = end <= found.size
-    and every i in start..end { protection.is_spared(found, i, protected) }
+    and every i in start..end { protection.is_spared(found, i, phrases) }
   prove if is_spared and gaps.has_gap(pieces, place) {
     sent.contains(spelled(found[start..end]))
   } by {
-    gaps.spared_are_carried(closed, pieces, place, protected, found, start, end)
-    version.flagged_part_is_kept(mailing.version, closed.spared, spelled(found[start..end]), sent)
+    gaps.spared_are_carried(closed, pieces, place, phrases, found, start, end)
+    version.masked_part_is_kept(mailing.version, closed.spared, spelled(found[start..end]), sent)
   }
 
   prove if is_spared and not gaps.has_gap(pieces, place) {
     sent.contains(spelled(found[start..end]))
   } by {
     prove mailing.version.tokens == found
-    protection.spared_are_locked(mailing.version.locks, found, draft.policy.protected, protected)
+    protection.spared_are_locked(mailing.version.locks, found, draft.policy.protected, phrases)
     prove every i in start..end { mailing.version.locks[i] != :free }
   }
 
@@ -91,16 +91,16 @@ pub fn protected_value_is_sent(
   (value, sent) = (field.value(place), filled.text(choice))
 
   pieces = template.parse(draft.message, draft.fields.all)
-  protected = Finder(draft.policy).protected
-  closed = gaps.close_up(pieces, place, protected).pieces
+  phrases = Finder(draft.policy).phrases
+  closed = gaps.close_up(pieces, place, phrases).pieces
   proof template.fills_placeholder(before, field, after, draft.fields, place)
   proof template.has_its_fields(pieces, draft.message, draft.fields.all, field, place)
   spec position = pieces.find(:field(field)) else 0
   spec from = template.joined(closed[..position], place).size
-  spec flags = template.flags_of(closed, place)
+  spec mask = template.field_mask_of(closed, place)
   prove closed[position] == :field(field)
   proof template.fills_piece(closed, position, field, place)
-  proof version.flagged_bytes_are_kept(filled, flags, from, from + value.size, sent)
+  proof version.masked_bytes_are_kept(filled, mask, from, from + value.size, sent)
   rows[at].text == sent and sent.contains(value)
 }
 
@@ -123,18 +123,18 @@ pub fn optional_matters_only_where_blank(
 
   one = template.parse(draft.message, fields)
   other = template.parse(draft.message, draft.fields.all)
-  protected = Finder(draft.policy).protected
-  closed = gaps.close_up(one, place, protected).pieces
-  other_closed = gaps.close_up(other, place, protected).pieces
+  phrases = Finder(draft.policy).phrases
+  closed = gaps.close_up(one, place, phrases).pieces
+  other_closed = gaps.close_up(other, place, phrases).pieces
   proof template.parses_alike(draft.message, fields, draft.fields.all, place)
-  proof gaps.alike_are_written_alike(one, other, place, protected)
+  proof gaps.alike_are_written_alike(one, other, place, phrases)
   prove identical(before.place, place) and identical(after.place, place)
   prove template.joined(closed, place) == template.joined(other_closed, place)
-  prove template.flags_of(closed, place) == template.flags_of(other_closed, place)
+  prove template.field_mask_of(closed, place) == template.field_mask_of(other_closed, place)
   prove before.version.written == template.joined(closed, place)
-    and before.version.protects(template.flags_of(closed, place))
+    and before.version.locks_fields(template.field_mask_of(closed, place))
   prove after.version.written == template.joined(closed, place)
-    and after.version.protects(template.flags_of(closed, place))
+    and after.version.locks_fields(template.field_mask_of(closed, place))
   prove after.version.tokens == before.version.tokens
   proof_only(
     after.version.written == before.version.written
@@ -153,7 +153,7 @@ pub fn only_gaps_are_closed(draft: Draft, at: Size) -> ProofOnly<Bool> {
   mailing = Campaign(draft.message, draft.fields, draft.places, draft.policy).mailings[at]
   place = draft.places[at]
   pieces = template.parse(draft.message, draft.fields.all)
-  closed = gaps.close_up(pieces, place, Finder(draft.policy).protected).pieces
+  closed = gaps.close_up(pieces, place, Finder(draft.policy).phrases).pieces
   prove every field in draft.fields.all { not template.is_blank_and_optional(:field(field), place) }
   prove every piece in pieces { not template.is_blank_and_optional(piece, place) } by {
     if piece is :field(field) {
@@ -164,8 +164,8 @@ pub fn only_gaps_are_closed(draft: Draft, at: Size) -> ProofOnly<Bool> {
   prove closed == pieces
   proof_only(
     mailing.version.written == template.filled_in(draft.message, draft.fields.all, mailing.place)
-      and mailing.version.protects(
-        template.protected_in(draft.message, draft.fields.all, mailing.place)
+      and mailing.version.locks_fields(
+        template.field_mask_in(draft.message, draft.fields.all, mailing.place)
       )
   )
 }

@@ -4,8 +4,7 @@ import ./tokens { tokenize }
 // Returns the text with a "_" in place of each token that doesn't have the lock.
 fn only(lock: Lock, text: Str, protected: [Str] = []) -> Text {
   found = tokenize(text)
-  unflagged = found.map(_ => false)
-  locks = find_locks(found, protected.map(words => Phrase(words)), unflagged, unflagged)
+  locks = find_locks(found, protected.map(words => Phrase(words)))
   List.filled_by(found.size, i => if locks[i] == lock { found[i].text } else { "_" }).join("")
 }
 

@@ -1,5 +1,6 @@
 // A message as the writer types it, with placeholders such as {clinic}.
 import ./field { Field, Fields, Name, Source }
+import ./masks { repeated }
 import ./neighborhood { Neighborhood }
 
 part proofs/template
@@ -32,17 +33,17 @@ pub spec fn filled_in(message: [u8], fields: [Field], place: Neighborhood) -> [u
 }
 
 // Whether each byte of the filled-in message is part of a protected field's value.
-pub spec fn protected_in(message: [u8], fields: [Field], place: Neighborhood) -> [Bool] {
+pub spec fn field_mask_in(message: [u8], fields: [Field], place: Neighborhood) -> [Bool] {
   claim result.size == filled_in(message, fields, place).size
   decreases message.size
 
   if message.is_empty() { return [] }
   if opening_field(message, fields) is some(field) {
     return repeated(field.is_protected, value_for(field, place).size)
-      + protected_in(message[field.name.size + 2..], fields, place)
+      + field_mask_in(message[field.name.size + 2..], fields, place)
   }
 
-  [false] + protected_in(message[1..], fields, place)
+  [false] + field_mask_in(message[1..], fields, place)
 }
 
 // The field of each placeholder, in order.
@@ -109,23 +110,16 @@ spec fn value_of(piece: Piece, place: Neighborhood) -> [u8] {
   }
 }
 
-pub spec fn flags_of(pieces: [Piece], place: Neighborhood) -> [Bool] {
-  pieces.flat_map(piece => flags_for(piece, place))
+pub spec fn field_mask_of(pieces: [Piece], place: Neighborhood) -> [Bool] {
+  pieces.flat_map(piece => field_mask_for(piece, place))
 }
 
-spec fn flags_for(piece: Piece, place: Neighborhood) -> [Bool] {
+spec fn field_mask_for(piece: Piece, place: Neighborhood) -> [Bool] {
   repeated(piece is :field(field) and field.is_protected, value_of(piece, place).size)
 }
 
 spec fn fields_of(pieces: [Piece]) -> [Field] {
   pieces.flat_map(piece => if piece is :field(field) { [field] } else { [] })
-}
-
-pub spec fn repeated(flag: Bool, count: Int) -> [Bool] {
-  require count >= 0
-  claim result.size == count and every each in result { each == flag }
-
-  range_list(0, count).map(_ => flag)
 }
 
 // Whether the pieces have the message's fields and give its text, with the same parts protected.
@@ -136,7 +130,7 @@ pub spec fn stand_for(
   place: Neighborhood,
 ) -> Bool {
   joined(pieces, place) == filled_in(message, fields, place)
-    and flags_of(pieces, place) == protected_in(message, fields, place)
+    and field_mask_of(pieces, place) == field_mask_in(message, fields, place)
     and fields_of(pieces) == fields_in(message, fields)
 }
 
@@ -200,8 +194,8 @@ fn parse_stretch(stretch: Str, fields: [Field]) -> List<Piece> {
   prove stretch == before + tail
   prove every place: Neighborhood {
     filled_in(stretch, fields, place) == before + value_of(braced, place)
-      and protected_in(stretch, fields, place)
-        == repeated(false, before.size) + flags_for(braced, place)
+      and field_mask_in(stretch, fields, place)
+        == repeated(false, before.size) + field_mask_for(braced, place)
       and fields_in(stretch, fields) == fields_of([braced])
   } by {
     fills_apart(before, tail, fields, place)
@@ -219,15 +213,15 @@ pub fn fill(pieces: [Piece], place: Neighborhood) -> Text {
 }
 
 // Returns whether each byte of what `fill` gives is part of a protected field's value.
-pub fn protected_bytes(pieces: [Piece], place: Neighborhood) -> List<Bool> {
-  claim result == flags_of(pieces, place)
+pub fn field_mask(pieces: [Piece], place: Neighborhood) -> List<Bool> {
+  claim result == field_mask_of(pieces, place)
 
-  var flags = List<Bool>()
+  var mask = List<Bool>()
   for piece in pieces {
-    flags.grow_by(piece.filled(place).size, piece is :field(field) and field.is_protected)
+    mask.grow_by(piece.filled(place).size, piece is :field(field) and field.is_protected)
   }
 
-  flags
+  mask
 }
 
 pub fn uses(pieces: [Piece], source: Source) -> Bool {
@@ -238,7 +232,7 @@ pub fn uses(pieces: [Piece], source: Source) -> Bool {
 pub fn renamed(pieces: [Piece], source: Source, name: Name) -> List<Piece> {
   claim every place: Neighborhood { are_alike(result, pieces, place) }
   claim every place: Neighborhood { joined(result, place) == joined(pieces, place) }
-  claim every place: Neighborhood { flags_of(result, place) == flags_of(pieces, place) }
+  claim every place: Neighborhood { field_mask_of(result, place) == field_mask_of(pieces, place) }
 
   pieces.map(piece => match piece {
     :field(field) if field.source == source => Piece.field(Field { ..field, name })

@@ -1,7 +1,7 @@
 // One neighborhood's message, and what's sent for any choice of changes. It's *reworded* by making
 // all the changes that are on, and it's *sent* that way only if it then has fewer segments.
 import ./changes { Change, Finder, Numbering, Policy }
-import ./gaps
+import ./masks { Masks, has_masked, is_masked_at }
 import ./protection { Lock }
 import ./segments
 import ./tokens { Token, spelled, tokenize }
@@ -60,15 +60,15 @@ pub spec fn Version.is_of(self, text: [u8], policy: Policy, changes: [Change]) -
     and has_every_change(self, policy, changes)
 }
 
-// Whether the tokens that count as a protected field's are just those that have a flagged byte.
-pub spec fn Version.protects(self, flags: [Bool]) -> Bool {
-  every i in 0..@tokens.size { @in_field[i] == protection.touches(@tokens, i, flags) }
+// Whether the tokens that count as a protected field's are just those that have a masked byte.
+pub spec fn Version.locks_fields(self, mask: [Bool]) -> Bool {
+  every i in 0..@tokens.size { @in_field[i] == protection.touches(@tokens, i, mask) }
 }
 
-// Whether each token that has a flagged byte is locked, and no other counts as spared.
-pub spec fn Version.spares(self, flags: [Bool]) -> Bool {
+// Whether each token that has a masked byte is locked, and no other counts as spared.
+pub spec fn Version.locks_spared(self, mask: [Bool]) -> Bool {
   every i in 0..@tokens.size {
-    if protection.touches(@tokens, i, flags) { @locks[i] != :free } else { @locks[i] != :spared }
+    if protection.touches(@tokens, i, mask) { @locks[i] != :free } else { @locks[i] != :spared }
   }
 }
 
@@ -101,24 +101,18 @@ spec fn has_edit(edits: [Edit], changes: [Change], change: Change, start: Size, 
   }
 }
 
-// `protected_bytes` says whether each byte of the text is part of a protected field's value, and
-// `spared_bytes` whether it was part of a link or a protected word before a gap was closed.
 // `numbering` is shared by a campaign's versions, and gains each change that's first seen here.
-pub fn Version.new(
-  text: Str,
-  protected_bytes: [Bool],
-  spared_bytes: [Bool],
-  finder: Finder,
-  edit numbering: Numbering,
-) -> Version {
-  claim result.is_of(text, finder.policy, numbering.changes) and result.protects(protected_bytes)
-  claim result.spares(spared_bytes)
+pub fn Version.new(text: Str, masks: Masks, finder: Finder, edit numbering: Numbering) -> Version {
+  claim result.is_of(text, finder.policy, numbering.changes)
+  claim result.locks_fields(masks.in_field) and result.locks_spared(masks.spared)
   claim (old numbering.changes).is_prefix_of(numbering.changes)
 
   found = tokenize(text)
-  in_field = protection.touching(found, protected_bytes)
-  spared = protection.touching(found, spared_bytes)
-  locks = protection.find_locks(found, finder.protected, in_field, spared)
+  in_field = protection.touching(found, masks.in_field)
+  var locks = protection.find_locks(found, finder.phrases)
+  protection.add_lock(edit locks, :field, in_field)
+  protection.add_lock(edit locks, :spared, protection.touching(found, masks.spared))
+
   var edits = List<Edit>()
   matches = finder.matches(found)
   for at, place in matches {

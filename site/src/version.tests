@@ -15,19 +15,20 @@ const abbreviations: List<Abbreviation> = [
   Abbreviation { long: "aplicativo de saúde", short: "app eSUS" },
 ]
 
-fn no_fields(text: Str) -> List<Bool> { List.filled(text.size, false) }
+// Returns the version of a text that had no gap, and the changes that fit it. The bytes from
+// `field.0` up to `field.1` are a protected field's value.
+fn version_of(text: Str, policy: Policy, field: (Int, Int) = (0, 0)) -> (Version, List<Change>) {
+  in_field = List.filled_by(text.size, at => field.0 <= at < field.1)
+  spared = List.filled(text.size, false)
+  var numbering = Numbering()
+  version = Version(text, Masks { in_field, spared }, Finder(policy), edit numbering)
+  (version, numbering.changes)
+}
 
 // Returns the text with every change made, but for those from `except`.
 fn changed(text: Str, protected: List<Text> = [], except: Str = "") -> Text {
-  var numbering = Numbering()
-  version = Version(
-    text,
-    no_fields(text),
-    no_fields(text),
-    Finder(Policy { abbreviations, accents: Accent.all, protected }),
-    edit numbering,
-  )
-  version.reworded_text(numbering.changes.map(change => change.from != except))
+  (version, changes) = version_of(text, Policy { abbreviations, accents: Accent.all, protected })
+  version.reworded_text(changes.map(change => change.from != except))
 }
 
 test "the longest abbreviation that's on wins" {
@@ -74,11 +75,7 @@ test "a stray accent at the edge of a phrase doesn't lose its protection, or rea
   expect changed("em \u{301}São", protected: ["\u{301}São"]) == "em \u{301}São"
   expect changed("veja\u{a0}\u{301}https://ação/") == "veja\u{a0}\u{301}https://ação/"
   policy = Policy { abbreviations: [Abbreviation { long: "Rua \u{301}", short: "R." }] }
-  var numbering = Numbering()
-  text = "Rua (a.example)"
-  expect Version(text, no_fields(text), no_fields(text), Finder(policy), edit numbering)
-      .reworded_text([true])
-    == "R. (a.example)"
+  expect version_of("Rua (a.example)", policy).0.reworded_text([true]) == "R. (a.example)"
 }
 
 test "an invisible character that was pasted along with a name or a link doesn't unlock it" {
@@ -192,11 +189,12 @@ test "a protected field's value is sent in its place as it was typed, whatever t
   after: [u8; 2],
 ) {
   (opening, kept, closing) = (scrap_text(before), scrap_text(value), scrap_text(after))
-  flags = no_fields(opening) + List.filled(kept.size, true) + no_fields(closing)
-  var numbering = Numbering()
-  finder = Finder(Policy { abbreviations, accents: Accent.all })
-  version = Version(opening + kept + closing, flags, flags.map(_ => false), finder, edit numbering)
-  words = version.rewording(numbering.changes.map(_ => true))
+  (version, changes) = version_of(
+    opening + kept + closing,
+    Policy { abbreviations, accents: Accent.all },
+    field: (opening.size, opening.size + kept.size),
+  )
+  words = version.rewording(changes.map(_ => true))
   var at = 0
   for i, token in version.tokens {
     is_touched = at < opening.size + kept.size and opening.size < at + token.text.size

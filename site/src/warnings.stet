@@ -109,8 +109,8 @@ fn as_neighbor(piece: Piece, place: Neighborhood) -> Text {
 fn link_words(text: Str) -> List<Text> {
   found = tokenize(text)
   var words = List<Text>()
-  for i, lock in protection.link_locks(found) {
-    if lock == :link { words.push(found[i].text) }
+  for i, is_linked in protection.in_links(found) {
+    if is_linked { words.push(found[i].text) }
   }
 
   words

@@ -22,7 +22,7 @@ pub proof fn only_separators_are_dropped(
     }
   }
 
-  prove is_closed_at(closed, pieces, at, place, own_flags(pieces, at, place, spared))
+  prove is_closed_at(closed, pieces, at, place, mask_of_piece(pieces, at, place, spared))
 }
 
 // Two words never run together. Wherever a letter or a digit follows something else on its line,
@@ -92,7 +92,7 @@ pub proof fn only_closers_are_joined(
   decreases pieces.size - at
 
   if at == pieces.size { return }
-  prove is_closed_at(closed, pieces, at, place, own_flags(pieces, at, place, spared))
+  prove is_closed_at(closed, pieces, at, place, mask_of_piece(pieces, at, place, spared))
   spec kept = chars_in(closed[at], place)
   if kept.all(is_closer) {
     only_closers_are_joined(closed, pieces, place, spared, at + 1)
@@ -104,16 +104,16 @@ pub proof fn alike_are_written_alike(
   one: [Piece],
   other: [Piece],
   place: Neighborhood,
-  protected: [Phrase],
+  phrases: [Phrase],
 ) {
   require are_alike(one, other, place)
-  claim are_written_alike(one, other, place, protected)
+  claim are_written_alike(one, other, place, phrases)
 
   fill_alike(one, other, place)
   if has_gap(one, place)
-      and close_up(one, place, protected) returns closed
-      and close_up(other, place, protected) returns twin {
-    spec spared = spared_in(one, place, protected)
+      and close_up(one, place, phrases) returns closed
+      and close_up(other, place, phrases) returns twin {
+    spec spared = spared_mask_in(one, place, phrases)
     stay_alike(one, other, closed.pieces, twin.pieces, place, spared, one.size)
     fill_alike(closed.pieces, twin.pieces, place)
   }
@@ -165,7 +165,7 @@ proof fn end_alike(one: [Piece], other: [Piece], place: Neighborhood) {
 proof fn fill_alike(one: [Piece], other: [Piece], place: Neighborhood) {
   require are_alike(one, other, place)
   claim template.joined(one, place) == template.joined(other, place)
-  claim template.flags_of(one, place) == template.flags_of(other, place)
+  claim template.field_mask_of(one, place) == template.field_mask_of(other, place)
 
   if one.size > 0 {
     fill_alike(one[..one.size - 1], other[..one.size - 1], place)
@@ -180,81 +180,6 @@ proof fn same_chars_are_same_text(one: Str, other: Str) {
 
   unicode.utf8_round_trips_text(one)
   unicode.utf8_round_trips_text(other)
-}
-
-// Cutting unflagged bytes from both ends of one piece leaves every flagged stretch whole.
-proof fn cuts_keep_flagged(
-  text: [u8],
-  flags: [Bool],
-  before: [u8],
-  before_flags: [Bool],
-  piece: [u8],
-  own: [Bool],
-  after: [u8],
-  after_flags: [Bool],
-  start: Int,
-  end: Int,
-) {
-  require before.size == before_flags.size and piece.size == own.size
-  require 0 <= start <= end <= own.size and not own[..start].has(true) and not own[end..].has(true)
-  require keeps_flagged(text, flags, before + piece + after, before_flags + own + after_flags)
-  claim keeps_flagged(
-    text,
-    flags,
-    before + piece[start..end] + after,
-    before_flags + own[start..end] + after_flags,
-  )
-
-  cut_keeps_flagged(
-    text,
-    flags,
-    before + piece[..end],
-    before_flags + own[..end],
-    piece[end..],
-    own[end..],
-    after,
-    after_flags,
-  )
-  cut_keeps_flagged(
-    text,
-    flags,
-    before,
-    before_flags,
-    piece[..start],
-    own[..start],
-    piece[start..end] + after,
-    own[start..end] + after_flags,
-  )
-}
-
-proof fn cut_keeps_flagged(
-  text: [u8],
-  flags: [Bool],
-  before: [u8],
-  before_flags: [Bool],
-  cut: [u8],
-  cut_flags: [Bool],
-  after: [u8],
-  after_flags: [Bool],
-) {
-  require before.size == before_flags.size
-    and cut.size == cut_flags.size
-    and not cut_flags.has(true)
-  require keeps_flagged(text, flags, before + cut + after, before_flags + cut_flags + after_flags)
-  claim keeps_flagged(text, flags, before + after, before_flags + after_flags)
-
-  spec whole = before + cut + after
-  spec whole_flags = before_flags + cut_flags + after_flags
-  prove every part: List<u8> {
-    every at in 0..=whole.size {
-      if is_flagged_at(whole, whole_flags, part, at) {
-        has_flagged(before + after, before_flags + after_flags, part)
-      }
-    }
-  } by {
-    spec moved = if part.is_empty() { 0 } else if at < before.size { at } else { at - cut.size }
-    prove is_flagged_at(before + after, before_flags + after_flags, part, moved)
-  }
 }
 
 // A text that has the first or the last characters of another is its start or its end.
@@ -313,26 +238,26 @@ proof fn cut_has_its_chars(text: Str, at: Int) {
   prove every i in 0..after.size { Int(chars[before.size + i]) == Int(after[i]) }
 }
 
-// Links and protected words are still in one piece, and flagged, once the gaps are closed up.
+// Links and protected words are still in one piece, and masked, once the gaps are closed up.
 pub proof fn spared_are_carried(
   closed: ClosedUp,
   pieces: [Piece],
   place: Neighborhood,
-  protected: [Phrase],
+  phrases: [Phrase],
   found: [Token],
   start: Int,
   end: Int,
 ) {
   require spelled(found) == joined(pieces, place)
-  require carries_over(closed, pieces, place, protection.spared_flags(found, protected))
+  require carries_over(closed, pieces, place, protection.spared_mask_of(found, phrases))
   require 0 <= start <= end <= found.size and spelled(found).size <= Size.max_items()
-  require every i in start..end { protection.is_spared(found, i, protected) }
-  claim has_flagged(joined(closed.pieces, place), closed.spared, spelled(found[start..end]))
+  require every i in start..end { protection.is_spared(found, i, phrases) }
+  claim has_masked(joined(closed.pieces, place), closed.spared, spelled(found[start..end]))
 
-  protection.spared_are_flagged(found, start, end, protected)
-  prove is_flagged_at(
+  protection.spared_are_masked(found, start, end, phrases)
+  prove is_masked_at(
     spelled(found),
-    protection.spared_flags(found, protected),
+    protection.spared_mask_of(found, phrases),
     spelled(found[start..end]),
     spelled(found[..start]).size,
   )

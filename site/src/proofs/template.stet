@@ -6,8 +6,8 @@ proof fn fills_apart(left: [u8], right: [u8], fields: [Field], place: Neighborho
   require left.is_empty() or left[left.size - 1] == '}' or right.starts_with(`{`)
   claim filled_in(left + right, fields, place)
     == filled_in(left, fields, place) + filled_in(right, fields, place)
-  claim protected_in(left + right, fields, place)
-    == protected_in(left, fields, place) + protected_in(right, fields, place)
+  claim field_mask_in(left + right, fields, place)
+    == field_mask_in(left, fields, place) + field_mask_in(right, fields, place)
   claim fields_in(left + right, fields) == fields_in(left, fields) + fields_in(right, fields)
   decreases left.size
 
@@ -23,7 +23,7 @@ proof fn fills_apart(left: [u8], right: [u8], fields: [Field], place: Neighborho
 proof fn is_kept(text: [u8], fields: [Field], place: Neighborhood) {
   require not text.has('{') or not text.has('}')
   claim filled_in(text, fields, place) == text
-  claim protected_in(text, fields, place) == repeated(false, text.size)
+  claim field_mask_in(text, fields, place) == repeated(false, text.size)
   claim fields_in(text, fields).is_empty()
   decreases text.size
 
@@ -39,7 +39,7 @@ proof fn fills_braces(name: [u8], text: [u8], fields: [Field], place: Neighborho
       text
     }
 
-  claim protected_in(text, fields, place)
+  claim field_mask_in(text, fields, place)
     == if fields.first_where(field => field.name == name) is some(field) {
       repeated(field.is_protected, value_for(field, place).size)
     } else {
@@ -70,10 +70,10 @@ pub proof fn fills_placeholder(
   spec value = value_for(field, place)
   claim filled_in(before + placeholder + after, fields.all, place)
     == filled_in(before, fields.all, place) + value + filled_in(after, fields.all, place)
-  claim protected_in(before + placeholder + after, fields.all, place)
-    == protected_in(before, fields.all, place)
+  claim field_mask_in(before + placeholder + after, fields.all, place)
+    == field_mask_in(before, fields.all, place)
       + repeated(field.is_protected, value.size)
-      + protected_in(after, fields.all, place)
+      + field_mask_in(after, fields.all, place)
   claim fields_in(before + placeholder + after, fields.all).has(field)
 
   fills_apart(before, placeholder, fields.all, place)
@@ -100,16 +100,18 @@ pub proof fn fills_piece(pieces: [Piece], at: Int, field: Field, place: Neighbor
   spec value = value_for(field, place)
   claim from + value.size <= joined(pieces, place).size
     and joined(pieces, place)[from..from + value.size] == value
-  claim every i in from..from + value.size { flags_of(pieces, place).get(i) == field.is_protected }
+  claim every i in from..from + value.size {
+    field_mask_of(pieces, place).get(i) == field.is_protected
+  }
 
   prove pieces == pieces[..at] + [pieces[at]] + pieces[at + 1..]
-  has_a_flag_for_each_byte(pieces[..at], place)
+  mask_fits_text(pieces[..at], place)
 }
 
-proof fn has_a_flag_for_each_byte(pieces: [Piece], place: Neighborhood) {
-  claim flags_of(pieces, place).size == joined(pieces, place).size
+proof fn mask_fits_text(pieces: [Piece], place: Neighborhood) {
+  claim field_mask_of(pieces, place).size == joined(pieces, place).size
 
-  if pieces.size > 0 { has_a_flag_for_each_byte(pieces[..pieces.size - 1], place) }
+  if pieces.size > 0 { mask_fits_text(pieces[..pieces.size - 1], place) }
 }
 
 // Which placeholders are fields goes by the names alone.

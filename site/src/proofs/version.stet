@@ -59,16 +59,10 @@ pub proof fn keeps_its_numbers(
   claim version.is_of(text, policy, later)
 }
 
-// A stretch of flagged bytes lies in tokens that are all locked, so it's sent whole.
-pub proof fn flagged_bytes_are_kept(
-  version: Version,
-  flags: [Bool],
-  from: Int,
-  to: Int,
-  sent: Str,
-) {
-  require (version.protects(flags) or version.spares(flags)) and version.keeps_locked(sent)
-  require 0 <= from <= to <= version.written.size and every at in from..to { flags.get(at) == true }
+// A stretch of masked bytes lies in tokens that are all locked, so it's sent whole.
+pub proof fn masked_bytes_are_kept(version: Version, mask: [Bool], from: Int, to: Int, sent: Str) {
+  require (version.locks_fields(mask) or version.locks_spared(mask)) and version.keeps_locked(sent)
+  require 0 <= from <= to <= version.written.size and every at in from..to { mask.get(at) == true }
   claim sent.contains(version.written.bytes[from..to])
 
   if from == to { return }
@@ -78,7 +72,7 @@ pub proof fn flagged_bytes_are_kept(
   prove every i in first..=last { version.locks[i] != :free } by {
     offsets_rise(written, i, last)
     spec at = max(from, offset(written, i))
-    prove offset(written, i) <= at < offset(written, i + 1) and flags.get(at) == true
+    prove offset(written, i) <= at < offset(written, i + 1) and mask.get(at) == true
   }
 
   spec run = spelled(written[first..last + 1])
@@ -89,15 +83,15 @@ pub proof fn flagged_bytes_are_kept(
   contains_parts(sent, run, from - skipped, to - skipped)
 }
 
-pub proof fn flagged_part_is_kept(version: Version, flags: [Bool], part: [u8], sent: Str) {
-  require version.spares(flags) and version.keeps_locked(sent)
-  require gaps.has_flagged(version.written, flags, part)
+pub proof fn masked_part_is_kept(version: Version, mask: [Bool], part: [u8], sent: Str) {
+  require version.locks_spared(mask) and version.keeps_locked(sent)
+  require has_masked(version.written, mask, part)
   claim sent.contains(part)
 
   prove every at in 0..=version.written.size {
-    if gaps.is_flagged_at(version.written, flags, part, at) { sent.contains(part) }
+    if is_masked_at(version.written, mask, part, at) { sent.contains(part) }
   } by {
-    flagged_bytes_are_kept(version, flags, at, at + part.size, sent)
+    masked_bytes_are_kept(version, mask, at, at + part.size, sent)
   }
 }
 
