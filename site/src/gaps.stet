@@ -237,10 +237,8 @@ pub spec fn are_written_alike(
   place: Neighborhood,
   phrases: [Phrase],
 ) -> Bool {
-  if close_up(one, place, phrases) returns closed and close_up(other, place, phrases) returns twin {
-    joined(closed.pieces, place) == joined(twin.pieces, place)
-      and template.field_mask_of(closed.pieces, place) == template.field_mask_of(twin.pieces, place)
-  }
+  closed_text(one, place, phrases) == closed_text(other, place, phrases)
+    and closed_field_mask(one, place, phrases) == closed_field_mask(other, place, phrases)
 }
 
 // Whether each byte of the filled-in text is part of a link or a protected word.

@@ -110,9 +110,8 @@ pub proof fn alike_are_written_alike(
   claim are_written_alike(one, other, place, phrases)
 
   fill_alike(one, other, place)
-  if has_gap(one, place)
-      and close_up(one, place, phrases) returns closed
-      and close_up(other, place, phrases) returns twin {
+  (closed, twin) = (close_up(one, place, phrases), close_up(other, place, phrases))
+  if has_gap(one, place) {
     spec spared = spared_mask_in(one, place, phrases)
     stay_alike(one, other, closed.pieces, twin.pieces, place, spared, one.size)
     fill_alike(closed.pieces, twin.pieces, place)
