@@ -1,6 +1,7 @@
 // Every neighborhood's version of a message, and what they cost together.
 import ./changes { Change, Finder, Numbering, Policy, are_distinct }
 import ./field { Fields }
+import ./gap_rule
 import ./gaps { ClosedUp }
 import ./masks { Masks }
 import ./neighborhood { Neighborhood }
@@ -32,12 +33,16 @@ pub fn Campaign.new(
   spec typed = template.parse(message, fields.all)
   spec phrases = Finder(policy).phrases
   claim every mailing in result.mailings {
-    mailing.version.is_of(gaps.closed_text(typed, mailing.place, phrases), policy, result.changes)
+    mailing.version.is_of(
+      gap_rule.closed_text(typed, mailing.place, phrases),
+      policy,
+      result.changes,
+    )
   }
 
   // In each, the protected fields' values are locked, and nothing else is on their account.
   claim every mailing in result.mailings {
-    mailing.version.locks_fields(gaps.closed_field_mask(typed, mailing.place, phrases))
+    mailing.version.locks_fields(gap_rule.closed_field_mask(typed, mailing.place, phrases))
   }
 
   // What was a link or a protected word before a gap was closed stays locked.
@@ -48,7 +53,7 @@ pub fn Campaign.new(
 
   // With no change on, that message is sent exactly.
   claim every mailing in result.mailings {
-    mailing.version.text([]) == gaps.closed_text(typed, mailing.place, phrases)
+    mailing.version.text([]) == gap_rule.closed_text(typed, mailing.place, phrases)
   }
 
   pieces = template.parse(message, fields.all)
@@ -57,7 +62,7 @@ pub fn Campaign.new(
   for place in places {
     invariant every mailing in mailings {
       mailing.version.is_of(
-        gaps.closed_text(pieces, mailing.place, finder.phrases),
+        gap_rule.closed_text(pieces, mailing.place, finder.phrases),
         policy,
         numbering.changes,
       )
@@ -65,7 +70,9 @@ pub fn Campaign.new(
 
     // Adding a version leaves what the earlier ones protect.
     invariant every mailing in mailings {
-      mailing.version.locks_fields(gaps.closed_field_mask(pieces, mailing.place, finder.phrases))
+      mailing.version.locks_fields(
+        gap_rule.closed_field_mask(pieces, mailing.place, finder.phrases)
+      )
     }
 
     spec earlier = numbering.changes
@@ -78,14 +85,14 @@ pub fn Campaign.new(
     )
     prove every mailing in mailings {
       mailing.version.is_of(
-        gaps.closed_text(pieces, mailing.place, finder.phrases),
+        gap_rule.closed_text(pieces, mailing.place, finder.phrases),
         policy,
         numbering.changes,
       )
     } by {
       version.keeps_its_numbers(
         mailing.version,
-        gaps.closed_text(pieces, mailing.place, finder.phrases),
+        gap_rule.closed_text(pieces, mailing.place, finder.phrases),
         policy,
         earlier,
         numbering.changes,

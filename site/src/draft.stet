@@ -2,7 +2,7 @@
 import json { Json }
 import ./changes { Change, Finder, Policy, are_distinct }
 import ./field { Field, Fields, Refusal, Source }
-import ./gaps
+import ./gap_rule
 import ./money { Price }
 import ./neighborhood { Neighborhood }
 import ./sheets { Imported }
@@ -112,7 +112,7 @@ pub fn Draft.rename_field(edit self, source: Source, typed_name: Str) {
   // That holds once the gaps are closed up too.
   spec phrases = Finder(old @policy).phrases
   claim every place: Neighborhood {
-    gaps.are_written_alike(
+    gap_rule.are_written_alike(
       template.parse(@message, @fields.all),
       template.parse(old @message, old @fields.all),
       place,
@@ -131,8 +131,10 @@ pub fn Draft.rename_field(edit self, source: Source, typed_name: Str) {
   }
 
   spec before = template.parse(@message, @fields.all)
-  prove every place: Neighborhood { gaps.are_written_alike(pieces, before, place, phrases) } by {
-    gaps.alike_are_written_alike(pieces, before, place, phrases)
+  prove every place: Neighborhood {
+    gap_rule.are_written_alike(pieces, before, place, phrases)
+  } by {
+    gap_rule.alike_are_written_alike(pieces, before, place, phrases)
   }
 
   (@message, @fields) = (message, fields)

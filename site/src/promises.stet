@@ -5,6 +5,7 @@ import ./campaign { Campaign }
 import ./changes { Change, Finder }
 import ./draft { Draft }
 import ./field { Field }
+import ./gap_rule
 import ./gaps
 import ./money
 import ./protection
@@ -56,7 +57,7 @@ pub fn links_and_protected_words_are_sent(
   prove if is_spared and gaps.has_gap(pieces, place) {
     sent.contains(spelled(found[start..end]))
   } by {
-    gaps.spared_are_carried(closed, pieces, place, phrases, found, start, end)
+    gap_rule.spared_are_carried(closed, pieces, place, phrases, found, start, end)
     version.masked_part_is_kept(mailing.version, closed.spared, spelled(found[start..end]), sent)
   }
 
@@ -127,7 +128,7 @@ pub fn optional_matters_only_where_blank(
   closed = gaps.close_up(one, place, phrases).pieces
   other_closed = gaps.close_up(other, place, phrases).pieces
   proof template.parses_alike(draft.message, fields, draft.fields.all, place)
-  proof gaps.alike_are_written_alike(one, other, place, phrases)
+  proof gap_rule.alike_are_written_alike(one, other, place, phrases)
   prove identical(before.place, place) and identical(after.place, place)
   prove template.joined(closed, place) == template.joined(other_closed, place)
   prove template.field_mask_of(closed, place) == template.field_mask_of(other_closed, place)

@@ -81,18 +81,8 @@ pub proof fn fills_placeholder(
   fills_braces(field.name, placeholder, fields.all, place)
 }
 
-pub proof fn has_its_fields(
-  pieces: [Piece],
-  message: [u8],
-  fields: [Field],
-  field: Field,
-  place: Neighborhood,
-) {
-  require stand_for(pieces, message, fields, place)
-  claim pieces.has(:field(field)) == fields_in(message, fields).has(field)
-}
-
-// The same for a field among the pieces, whatever has become of the words round it.
+// A field among the pieces gets its value for this neighborhood, and all of that is protected just
+// if the field is, whatever has become of the words round it.
 pub proof fn fills_piece(pieces: [Piece], at: Int, field: Field, place: Neighborhood) {
   require 0 <= at < pieces.size and pieces[at] == :field(field)
 
@@ -112,6 +102,17 @@ proof fn mask_fits_text(pieces: [Piece], place: Neighborhood) {
   claim field_mask_of(pieces, place).size == joined(pieces, place).size
 
   if pieces.size > 0 { mask_fits_text(pieces[..pieces.size - 1], place) }
+}
+
+pub proof fn has_its_fields(
+  pieces: [Piece],
+  message: [u8],
+  fields: [Field],
+  field: Field,
+  place: Neighborhood,
+) {
+  require stand_for(pieces, message, fields, place)
+  claim pieces.has(:field(field)) == fields_in(message, fields).has(field)
 }
 
 // Which placeholders are fields goes by the names alone.

@@ -1,5 +1,5 @@
-// What follows from the rule for closing up.
-part of gaps
+// What the rule for closing a gap promises. Each promise is followed by the lemmas that it needs.
+part of gap_rule
 
 // Nothing that carries meaning is lost. A field or a stray placeholder stays whole, and typed words
 // lose only spaces, commas and dashes from their ends, and never a line break.
@@ -99,6 +99,65 @@ pub proof fn only_closers_are_joined(
   }
 }
 
+// Links and protected words are still in one piece, and masked, once the gaps are closed up.
+pub proof fn spared_are_carried(
+  closed: ClosedUp,
+  pieces: [Piece],
+  place: Neighborhood,
+  phrases: [Phrase],
+  found: [Token],
+  start: Int,
+  end: Int,
+) {
+  require spelled(found) == joined(pieces, place)
+  require carries_over(closed, pieces, place, protection.spared_mask_of(found, phrases))
+  require 0 <= start <= end <= found.size and spelled(found).size <= Size.max_items()
+  require every i in start..end { protection.is_spared(found, i, phrases) }
+  claim has_masked(joined(closed.pieces, place), closed.spared, spelled(found[start..end]))
+
+  protection.spared_are_masked(found, start, end, phrases)
+  prove is_masked_at(
+    spelled(found),
+    protection.spared_mask_of(found, phrases),
+    spelled(found[start..end]),
+    spelled(found[..start]).size,
+  )
+}
+
+// Cutting piece `at` down to the bytes from `start` up to `end` loses nothing that's spared.
+pub proof fn cut_carries_over(
+  at: Int,
+  closed: ClosedUp,
+  pieces: [Piece],
+  place: Neighborhood,
+  spared: [Bool],
+  start: Int,
+  end: Int,
+) {
+  require 0 <= at < pieces.size and spared.size == joined(pieces, place).size
+  require carries_until(at, closed, pieces, place, spared)
+
+  spec whole = joined(pieces, place)
+  spec before = joined(closed.pieces, place)
+  spec text = joined(pieces[at..at + 1], place)
+  spec own = mask_of_piece(pieces, at, place, spared)
+  spec after = joined(pieces[at + 1..], place)
+  spec after_mask = spared[joined(pieces[..at + 1], place).size..]
+
+  require 0 <= start <= end <= own.size and not own[..start].has(true) and not own[end..].has(true)
+
+  claim keeps_masked(
+    whole,
+    spared,
+    before + text[start..end] + after,
+    closed.spared + own[start..end] + after_mask,
+  )
+
+  masks.cuts_keep_masked(
+    whole, spared, before, closed.spared, text, own, after, after_mask, start, end,
+  )
+}
+
 // Messages that are alike close up to the same text, with the same parts of it protected.
 pub proof fn alike_are_written_alike(
   one: [Piece],
@@ -110,7 +169,7 @@ pub proof fn alike_are_written_alike(
   claim are_written_alike(one, other, place, phrases)
 
   fill_alike(one, other, place)
-  (closed, twin) = (close_up(one, place, phrases), close_up(other, place, phrases))
+  (closed, twin) = (gaps.close_up(one, place, phrases), gaps.close_up(other, place, phrases))
   if has_gap(one, place) {
     spec spared = spared_mask_in(one, place, phrases)
     stay_alike(one, other, closed.pieces, twin.pieces, place, spared, one.size)
@@ -142,7 +201,7 @@ proof fn stay_alike(
   fill_alike(one[..count], other[..count], place)
   if at > 0 { start_alike(one[at - 1..], other[at - 1..], place) }
   if closed[at] is :words(text) and other_closed[at] is :words(twin) {
-    same_chars_are_same_text(text, twin)
+    cuts.same_chars_are_same_text(text, twin)
   }
 }
 
@@ -169,95 +228,4 @@ proof fn fill_alike(one: [Piece], other: [Piece], place: Neighborhood) {
   if one.size > 0 {
     fill_alike(one[..one.size - 1], other[..one.size - 1], place)
   }
-}
-
-proof fn same_chars_are_same_text(one: Str, other: Str) {
-  require one.chars.remaining() == other.chars.remaining()
-  claim one == other
-
-  prove one.char_list() == other.char_list()
-
-  unicode.utf8_round_trips_text(one)
-  unicode.utf8_round_trips_text(other)
-}
-
-// A text that has the first or the last characters of another is its start or its end.
-proof fn cut_chars_are_cut_text(text: Str, part: Str, at: Int) {
-  spec chars = text.chars.remaining()
-
-  require 0 <= at <= chars.size
-
-  claim if part.chars.remaining() == chars[..at] { text.starts_with(part) }
-  claim if part.chars.remaining() == chars[at..] { text.ends_with(part) }
-
-  spec cut = boundary_after(text, at)
-  cut_has_its_chars(text, cut)
-  if part.chars.remaining() == chars[..at] { same_chars_are_same_text(part, text[..cut]) }
-  if part.chars.remaining() == chars[at..] { same_chars_are_same_text(part, text[cut..]) }
-}
-
-spec fn boundary_after(text: Str, count: Int) -> Int {
-  require 0 <= count <= text.chars.remaining().size
-  claim 0 <= result <= text.size and text.is_boundary(result)
-  claim text[..result].chars.remaining().size == count
-
-  text.first_chars(count).size
-}
-
-proof fn middle_has_its_chars(text: Str, head: Str, tail: Str) {
-  require text.starts_with(head) and text.ends_with(tail)
-
-  spec end = max(head.size, text.size - tail.size)
-  spec chars = text.chars.remaining()
-  spec first = head.chars.remaining().size
-  claim text.is_boundary(head.size) and text.is_boundary(end)
-  claim first <= chars.size
-    and text[head.size..end].chars.remaining()
-      == chars[first..max(first, chars.size - tail.chars.remaining().size)]
-
-  cut_has_its_chars(text, text.size - tail.size)
-  if head.size <= text.size - tail.size {
-    cut_has_its_chars(text[..end], head.size)
-  } else {
-    cut_has_its_chars(head, text.size - tail.size)
-  }
-}
-
-proof fn cut_has_its_chars(text: Str, at: Int) {
-  require 0 <= at <= text.size and text.is_boundary(at)
-  claim text.chars.remaining() == text[..at].chars.remaining() + text[at..].chars.remaining()
-
-  utf8_chars_cut(text, at)
-  spec chars = text.char_list()
-  spec before = text[..at].char_list()
-  spec after = text[at..].char_list()
-  prove chars.map(c => Int(u32(c))) == before.map(c => Int(u32(c))) + after.map(c => Int(u32(c)))
-  prove chars.size == before.size + after.size
-  prove every i in 0..before.size { Int(chars[i]) == Int(before[i]) }
-  prove every i in 0..after.size { Int(chars[before.size + i]) == Int(after[i]) }
-}
-
-// Links and protected words are still in one piece, and masked, once the gaps are closed up.
-pub proof fn spared_are_carried(
-  closed: ClosedUp,
-  pieces: [Piece],
-  place: Neighborhood,
-  phrases: [Phrase],
-  found: [Token],
-  start: Int,
-  end: Int,
-) {
-  require spelled(found) == joined(pieces, place)
-  require carries_over(closed, pieces, place, protection.spared_mask_of(found, phrases))
-  require 0 <= start <= end <= found.size and spelled(found).size <= Size.max_items()
-  require every i in start..end { protection.is_spared(found, i, phrases) }
-  claim has_masked(joined(closed.pieces, place), closed.spared, spelled(found[start..end]))
-
-  protection.spared_are_masked(found, start, end, phrases)
-  prove is_masked_at(
-    spelled(found),
-    protection.spared_mask_of(found, phrases),
-    spelled(found[start..end]),
-    spelled(found[..start]).size,
-  )
 }
