@@ -5,11 +5,38 @@ import ./gap_rule
 import ./gaps { ClosedUp }
 import ./masks { Masks }
 import ./neighborhood { Neighborhood }
-import ./template
+import ./template { Piece }
+import ./tokens { Phrase }
 import ./version { Choice, Version }
 
 // One version, who gets it, and the closed-up pieces that it's made from.
 pub data Mailing { place: Neighborhood, closed: ClosedUp, version: Version }
+
+fn Mailing.new(
+  pieces: [Piece],
+  place: Neighborhood,
+  finder: Finder,
+  edit numbering: Numbering,
+) -> Mailing {
+  claim identical(result.place, place) and result.is_of(pieces, finder.phrases)
+  claim result.version.follows(finder.policy, numbering.changes)
+  claim (old numbering.changes).is_prefix_of(numbering.changes)
+
+  closed = gaps.close_up(pieces, place, finder.phrases)
+  masks = Masks { in_field: template.field_mask(closed.pieces, place), spared: closed.spared }
+  filled = Version(template.fill(closed.pieces, place), masks, finder, edit numbering)
+  Mailing { place, closed, version: filled }
+}
+
+// Whether this is the writer's message, with the neighborhood's own values and its gaps closed up.
+// The protected fields' values are locked, and nothing else is on their account. What was a link
+// or a protected word before a gap was closed stays locked.
+pub spec fn Mailing.is_of(self, pieces: [Piece], phrases: [Phrase]) -> Bool {
+  @closed == gaps.close_up(pieces, @place, phrases)
+    and @version.written == gap_rule.closed_text(pieces, @place, phrases)
+    and @version.locks_fields(gap_rule.closed_field_mask(pieces, @place, phrases))
+    and @version.locks_spared(@closed.spared)
+}
 
 pub fn Mailing.billed(self, choice: [Bool]) -> Int {
   @version.segment_count(choice) * @place.audience
@@ -28,27 +55,11 @@ pub fn Campaign.new(
   // Nobody is left off the bill, or put on it twice.
   claim identical(result.mailings.map(mailing => mailing.place), places)
 
-  // Each neighborhood gets the writer's message with its own values and its gaps closed up, under
-  // the city's own rules.
+  // Each neighborhood gets its own version of the message, under the city's own rules.
   spec typed = template.parse(message, fields.all)
   spec phrases = Finder(policy).phrases
   claim every mailing in result.mailings {
-    mailing.version.is_of(
-      gap_rule.closed_text(typed, mailing.place, phrases),
-      policy,
-      result.changes,
-    )
-  }
-
-  // In each, the protected fields' values are locked, and nothing else is on their account.
-  claim every mailing in result.mailings {
-    mailing.version.locks_fields(gap_rule.closed_field_mask(typed, mailing.place, phrases))
-  }
-
-  // What was a link or a protected word before a gap was closed stays locked.
-  claim every mailing in result.mailings {
-    mailing.closed == gaps.close_up(typed, mailing.place, phrases)
-      and mailing.version.locks_spared(mailing.closed.spared)
+    mailing.is_of(typed, phrases) and mailing.version.follows(policy, result.changes)
   }
 
   // With no change on, that message is sent exactly.
@@ -61,45 +72,16 @@ pub fn Campaign.new(
   var numbering = Numbering(), mailings = List<Mailing>()
   for place in places {
     invariant every mailing in mailings {
-      mailing.version.is_of(
-        gap_rule.closed_text(pieces, mailing.place, finder.phrases),
-        policy,
-        numbering.changes,
-      )
-    }
-
-    // Adding a version leaves what the earlier ones protect.
-    invariant every mailing in mailings {
-      mailing.version.locks_fields(
-        gap_rule.closed_field_mask(pieces, mailing.place, finder.phrases)
-      )
+      mailing.is_of(pieces, finder.phrases) and mailing.version.follows(policy, numbering.changes)
     }
 
     spec earlier = numbering.changes
-    closed = gaps.close_up(pieces, place, finder.phrases)
-    filled = Version(
-      template.fill(closed.pieces, place),
-      Masks { in_field: template.field_mask(closed.pieces, place), spared: closed.spared },
-      finder,
-      edit numbering,
-    )
-    prove every mailing in mailings {
-      mailing.version.is_of(
-        gap_rule.closed_text(pieces, mailing.place, finder.phrases),
-        policy,
-        numbering.changes,
-      )
-    } by {
-      version.keeps_its_numbers(
-        mailing.version,
-        gap_rule.closed_text(pieces, mailing.place, finder.phrases),
-        policy,
-        earlier,
-        numbering.changes,
-      )
+    added = Mailing(pieces, place, finder, edit numbering)
+    prove every mailing in mailings { mailing.version.follows(policy, numbering.changes) } by {
+      version.keeps_its_numbers(mailing.version, policy, earlier, numbering.changes)
     }
 
-    mailings.push(Mailing { place, closed, version: filled })
+    mailings.push(added)
   }
 
   Campaign { mailings, changes: numbering.changes }

@@ -48,13 +48,10 @@ fn is_free(locks: [Lock], start: Size, end: Size) -> Bool {
   start < end <= locks.size and locks[start..end].all(lock => lock == :free)
 }
 
-// Whether this is the version of `text` under the city's policy. `changes` names each edit's
-// number.
-pub spec fn Version.is_of(self, text: [u8], policy: Policy, changes: [Change]) -> Bool {
-  spelled(@tokens) == text
-    and text.size <= Size.max_items()
-    and is_utf8(text)
-    and @tokens == tokenize(text)
+// Whether the text as written is cut, locked and edited as the city's policy says. `changes` names
+// each edit's number.
+pub spec fn Version.follows(self, policy: Policy, changes: [Change]) -> Bool {
+  @tokens == tokenize(@written)
     and protection.are_locks_for(@locks, @tokens, policy.protected)
     and are_approved(@edits, @tokens, policy, changes)
     and has_every_change(self, policy, changes)
@@ -103,7 +100,7 @@ spec fn has_edit(edits: [Edit], changes: [Change], change: Change, start: Size, 
 
 // `numbering` is shared by a campaign's versions, and gains each change that's first seen here.
 pub fn Version.new(text: Str, masks: Masks, finder: Finder, edit numbering: Numbering) -> Version {
-  claim result.is_of(text, finder.policy, numbering.changes)
+  claim result.written == text and result.follows(finder.policy, numbering.changes)
   claim result.locks_fields(masks.in_field) and result.locks_spared(masks.spared)
   claim (old numbering.changes).is_prefix_of(numbering.changes)
 

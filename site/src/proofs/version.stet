@@ -50,13 +50,12 @@ proof fn joins_end_to_end(words: [Text]) {
 // Later versions add to the list of changes, and that leaves this one's numbers as they were.
 pub proof fn keeps_its_numbers(
   version: Version,
-  text: [u8],
   policy: Policy,
   changes: [Change],
   later: [Change],
 ) {
-  require version.is_of(text, policy, changes) and changes.is_prefix_of(later)
-  claim version.is_of(text, policy, later)
+  require version.follows(policy, changes) and changes.is_prefix_of(later)
+  claim version.follows(policy, later)
 }
 
 // A stretch of masked bytes lies in tokens that are all locked, so it's sent whole.
