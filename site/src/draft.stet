@@ -1,11 +1,12 @@
 // All that the writer has entered. It's saved as one value, and the rest is worked out from it.
 import json { Json }
 import ./changes { Change, Finder, Policy, are_distinct }
-import ./field { Field, Fields, Refusal, Source }
+import ./field { Field, Fields, Source }
 import ./gap_rule
+import ./importing { Imported }
 import ./money { Price }
 import ./neighborhood { Neighborhood }
-import ./sheets { Imported }
+import ./refusal { Refusal }
 import ./template { filled_in, field_mask_in }
 
 // `accepted` has the changes that are on. One stays there while its word is missing, so that
@@ -161,7 +162,7 @@ pub fn Draft.import_list(edit self, text: Str) -> Imported {
     identical(self, Draft { ..old self, places: result.places, fields: result.fields })
   }
 
-  imported = sheets.read_list(text, @unused_id(), @fields)
+  imported = importing.read_list(text, @unused_id(), @fields)
   (@places, @fields) = (imported.places, imported.fields)
   imported
 }

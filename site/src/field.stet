@@ -3,6 +3,7 @@ import json { Json }
 import unicode
 import ./headings { key_of, known_headings, message_headings }
 import ./neighborhood { Neighborhood }
+import ./refusal { Refusal }
 
 pub const max_own_fields = 20
 const max_name_length = 40
@@ -74,8 +75,6 @@ pub fn Fields.own(self) -> [Field] { @all[standard.size..] }
 pub fn Fields.named(self, name: Str) -> Field? {
   @all.first_where(each => key_of(each.name) == key_of(name))
 }
-
-pub data Refusal { reason: Text }
 
 // Returns the name without the spaces round it, unless no field could have it.
 pub fn read_name(typed: Str) -> Name {

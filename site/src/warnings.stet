@@ -3,9 +3,9 @@ import unicode
 import ./campaign { Mailing }
 import ./field { Field }
 import ./gaps { has_gap, has_space }
+import ./importing { Imported }
 import ./neighborhood { Neighborhood }
 import ./protection
-import ./sheets { Imported }
 import ./template { Piece }
 import ./tokens { tokenize }
 

@@ -1,12 +1,12 @@
 import browser
 import icons { Icon }
 import ../drafts
+import ../exporting
 import ../session
-import ../sheets
 
 fn export_messages() {
   sheet =
-    sheets.write_messages(session.campaign.mailings, session.fields, session.choice, session.price)
+    exporting.write_messages(session.campaign.mailings, session.fields, session.choice, session.price)
   Files.download(File([sheet], "messages.csv"))
 }
 

@@ -1,19 +1,13 @@
-// Reads neighborhoods from a spreadsheet, and writes the finished messages to one.
+// Reads neighborhoods from a spreadsheet.
 import csv
 import unicode
-import ./campaign { Mailing }
-import ./field { Field, Fields, max_own_fields, read_name }
+import ./field { Fields, max_own_fields, read_name }
 import ./headings {
-  address_headings, audience_headings, clinic_headings, key_of, known_headings, message_headings,
-  name_headings,
+  address_headings, audience_headings, clinic_headings, key_of, known_headings, name_headings,
 }
-import ./money { Price }
 import ./neighborhood { Audience, Neighborhood }
-import ./report { Row }
-import ./template
+import ./refusal { Refusal }
 import ./tokens { Phrase }
-
-pub data Unreadable { reason: Text }
 
 // `fields` has those that there were, and then the new ones. `absent` names the writer's fields
 // that had no column, and `left_out` has the number and heading of each column whose values were
@@ -35,7 +29,7 @@ pub fn read_list(text: Str, first_id: Int, had: Fields) -> Imported {
   refuse_ditto_marks(text, separator)
   rows = read_rows(text, separator)
   if rows.size < 2 {
-    fail Unreadable { reason: "There has to be a row of headings, and a neighborhood below it." }
+    fail Refusal { reason: "There has to be a row of headings, and a neighborhood below it." }
   }
 
   (headings_number, headings) = rows[0]
@@ -113,7 +107,7 @@ fn find_own_columns(headings: [Text], edit fields: Fields) -> Map<Int, Size> {
     field = fields.named(heading) else {
       name = read_name(heading) catch _ { continue }
       fields.add(name) catch _ {
-        fail Unreadable {
+        fail Refusal {
           reason: "With “{name}”, you'd have more than {max_own_fields} fields. Remove a column, or a field.",
         }
       }
@@ -133,7 +127,7 @@ fn read_rows(text: Str, separator: csv.Separator) -> List<(Int, List<Text>)> {
   var reader = csv.reader(repaired, separator), rows = List<(Int, List<Text>)>()
   loop {
     has_row = reader.next() catch e {
-      fail Unreadable { reason: "Line {e.line} can't be read. Check its quotation marks." }
+      fail Refusal { reason: "Line {e.line} can't be read. Check its quotation marks." }
     }
 
     if not has_row { return rows }
@@ -202,86 +196,14 @@ fn read_audience(text: Str) -> Audience? {
   Audience.of(try groups.join("").parse_digits(10))
 }
 
-fn missing(heading: Str) -> Unreadable {
-  Unreadable { reason: "The first row needs a “{heading}” heading." }
+fn missing(heading: Str) -> Refusal {
+  Refusal { reason: "The first row needs a “{heading}” heading." }
 }
 
-fn both(first: Str, second: Str, column: Str) -> Unreadable {
-  Unreadable {
+fn both(first: Str, second: Str, column: Str) -> Refusal {
+  Refusal {
     reason: "“{first}” and “{second}” could both be the “{column}” column. Rename one of them.",
   }
 }
 
-fn in_row(number: Int, problem: Str) -> Unreadable {
-  Unreadable { reason: "Row {number} {problem}." }
-}
-
-// This is for a sending service, so a message isn't escaped as it would be for a spreadsheet. That
-// would change both its text and its length.
-pub fn write_messages(mailings: [Mailing], fields: Fields, choice: [Bool], price: Price) -> Text {
-  // Read as CSV, the file has the headings and then just the report's rows, which add up to the
-  // total.
-  spec rows = report.rows(mailings, choice, price)
-  claim csv.rows(result, ',') returns read
-    and read.size == rows.size + 1
-    and read[0] == message_headings + fields.own().map(field => field.name)
-    and every i, row in rows {
-      are_cells_of(read[i + 1], row, mailings[i].place, fields.own())
-    }
-
-  var table: List<List<Text>> = [message_headings + fields.own().map(field => field.name)]
-  for row in report.rows(mailings, choice, price) {
-    table.push(cells_of(row, mailings[row.position].place, fields.own()))
-  }
-
-  write_table(table)
-}
-
-fn cells_of(row: Row, place: Neighborhood, own: [Field]) -> List<Text> {
-  claim are_cells_of(result, row, place, own)
-
-  encoding = if row.encoding == :basic { "GSM-7" } else { "UCS-2" }
-  cells: List<Text> = [
-    place.name,
-    place.clinic,
-    place.address,
-    "{place.audience}",
-    row.text,
-    encoding,
-    "{row.segments}",
-    "{row.cost}",
-  ]
-  cells + own.map(field => field.value(place))
-}
-
-spec fn are_cells_of(cells: [Text], row: Row, place: Neighborhood, own: [Field]) -> Bool {
-  cells.size == 8 + own.size
-    and cells[0] == place.name
-    and cells[1] == place.clinic
-    and cells[2] == place.address
-    and parsed_int(cells[3]) == place.audience
-    and cells[4] == row.text
-    and cells[5] == (if row.encoding == :unicode { "UCS-2" } else { "GSM-7" })
-    and parsed_int(cells[6]) == row.segments
-    and cells[7] == "{row.cost}"
-    and every at, field in own { cells[8 + at] == template.value_for(field, place) }
-}
-
-fn write_table(table: [List<Text>]) -> Text {
-  proved require every row in table { 8 <= row.size <= 8 + max_own_fields }
-  claim csv.rows(result, ',') == table
-
-  var out = csv.Writer.for_programs(',')
-  for at, row in table {
-    invariant csv.is_written_table(out.pending_text(), table[..at], ',', false)
-
-    spec before = out.pending_text()
-    out.write_row(row)
-    proof csv.written_table_grows(out.pending_text(), before, table, at, out)
-  }
-
-  proof csv.written_table_reads_back(out.pending_text(), table, ',', false)
-
-  // Without the byte order mark, Excel would garble the accents.
-  "\u{feff}{out.take_text()}"
-}
+fn in_row(number: Int, problem: Str) -> Refusal { Refusal { reason: "Row {number} {problem}." } }

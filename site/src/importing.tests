@@ -1,15 +1,5 @@
-import ./campaign { Campaign }
 import ./fixtures { dated }
-import ./sample
-
-fn read_places(text: Str, first_id: Int) -> List<Neighborhood> {
-  read_list(text, first_id, Fields()).places
-}
-
-fn refusal(text: Str) -> Text {
-  _ = read_places(text, 0) catch e { return e.reason }
-  ""
-}
+import ./lists { awkward_cells, own_values, read_places, refusal_of }
 
 test "a Brazilian spreadsheet is read, with its columns in any order" {
   text = "Público;Bairro;Endereço;Posto\r\n12.400; São João ;\"Rua 1,\r\nfundos\";UBS\r\n;;;\r\n"
@@ -32,34 +22,28 @@ test "an audience is a whole number" {
 }
 
 test "a list with a mistake is refused, with the reason" {
-  expect refusal("Centro,10\nLago,20") == "The first row needs a “neighborhood” heading."
-  expect refusal("bairro,posto\nCentro,UBS") == "The first row needs a “phones” heading."
-  expect refusal("bairro,phones\nCentro,1\n,2") == "Row 3 has no neighborhood."
-  expect refusal("bairro,phones\nCentro") == "Row 2 needs a whole number of phones for Centro."
-  expect refusal("bairro,phones\n\"Centro,1").starts_with("Line 2 can't be read.")
+  expect refusal_of("Centro,10\nLago,20") == "The first row needs a “neighborhood” heading."
+  expect refusal_of("bairro,posto\nCentro,UBS") == "The first row needs a “phones” heading."
+  expect refusal_of("bairro,phones\nCentro,1\n,2") == "Row 3 has no neighborhood."
+  expect refusal_of("bairro,phones\nCentro") == "Row 2 needs a whole number of phones for Centro."
+  expect refusal_of("bairro,phones\n\"Centro,1").starts_with("Line 2 can't be read.")
 }
 
 test "a refusal gives the row's number in the spreadsheet, which counts blank rows" {
-  expect refusal("bairro;phones\n\nSé;1\n;\nLuz;x")
+  expect refusal_of("bairro;phones\n\nSé;1\n;\nLuz;x")
     == "Row 5 needs a whole number of phones for Luz."
-  expect refusal("\nbairro;posto;phones\nSé;\"A\nB\";1\n;UBS;2") == "Row 4 has no neighborhood."
+  expect refusal_of("\nbairro;posto;phones\nSé;\"A\nB\";1\n;UBS;2") == "Row 4 has no neighborhood."
 }
 
 test "a house number after a bare comma isn't taken for the audience" {
-  expect refusal("bairro,address,phones\nCentro,Rua Sete,18,5000")
+  expect refusal_of("bairro,address,phones\nCentro,Rua Sete,18,5000")
     .starts_with("Row 2 has more cells")
-}
-
-test "an export can be imported again" {
-  draft = sample.vaccination_day()
-  mailings = Campaign(draft.message, draft.fields, draft.places, draft.policy).mailings
-  expect read_places(write_messages(mailings, draft.fields, [], draft.price), 0) == draft.places
 }
 
 // A spreadsheet doesn't escape a quotation mark in the cells that it copies.
 test "ditto marks in pasted cells don't swallow a neighborhood" {
   pasted = "bairro\tposto\tpúblico\nPari\tUBS\t5\nSé\t\"\t100\nLuz\t\"\t200"
-  expect refusal(pasted) == "Row 3 has a quotation mark that runs its cells together."
+  expect refusal_of(pasted) == "Row 3 has a quotation mark that runs its cells together."
 }
 
 test "ditto marks refuse the list, whatever the separator and whichever column they're in" {
@@ -67,24 +51,15 @@ test "ditto marks refuse the list, whatever the separator and whichever column t
     "Bairro;Referência;Público\nCentro;escola;1000\nLapa;\";2000\nSé;\";3000\nLuz;praça;4000",
     "Bairro;Público;Referência\nCentro;1000;escola\nLapa;2000;\"\nSé;3000;\"\nLuz;4000;praça",
   )
-  expect refusal(text.replace(";", each(";", ",", "|", "\t")))
+  expect refusal_of(text.replace(";", each(";", ",", "|", "\t")))
     == "Row 3 has a quotation mark that runs its cells together."
 }
 
 test "a ditto mark is named even where it hides which separator the list has" {
-  expect refusal(
+  expect refusal_of(
     "bairro;perto;público\nLapa;\";20\nSé;Rua 1, 2;30\nLuz;Rua 3, 4;40\nPari;Rua 5, 6;50"
   ) == "Row 2 has a quotation mark that runs its cells together."
 }
-
-test "an export can be imported again when its message has two lines and commas" {
-  draft = sample.vaccination_day()
-  message = "Vacina em \{neighborhood},\n\{address}, \"hoje\",\n"
-  mailings = Campaign(message, draft.fields, draft.places, draft.policy).mailings
-  expect read_places(write_messages(mailings, draft.fields, [], draft.price), 0) == draft.places
-}
-
-const awkward_cells = ["UBS", "", "Rua 1, 20", "A; B", `Sala 5"`, `"`, `"Seu Zé`, `"Lima"`, `"A" B`]
 
 test "pasted cells give every neighborhood its own audience, or else are refused" (
   picks: [(u8, u8); 3],
@@ -104,7 +79,7 @@ test "pasted cells give every neighborhood its own audience, or else are refused
 }
 
 test "a clinic's phone number isn't taken for the audience" {
-  expect refusal("Bairro;Telefones;Público\nSé;33334444;1200")
+  expect refusal_of("Bairro;Telefones;Público\nSé;33334444;1200")
     == "“Telefones” and “Público” could both be the “phones” column. Rename one of them."
 }
 
@@ -125,7 +100,7 @@ test "the order of the columns never changes what's imported" (extras: [u8; 2]) 
 const obs_headings = "bairro,posto,endereço,público,obs"
 
 test "a house number after a bare comma isn't taken for the audience, even in a short row" {
-  expect refusal("{obs_headings}\nCentro,UBS A,Avenida Brasil, 120,48200\nLapa,UBS B,Rua 2,2000")
+  expect refusal_of("{obs_headings}\nCentro,UBS A,Avenida Brasil, 120,48200\nLapa,UBS B,Rua 2,2000")
     == "Row 2 has a comma and then a space. Put quotes round the cell that has the comma."
 }
 
@@ -179,7 +154,8 @@ test "a comma-separated list is read as it was meant, or refused at its first ba
   }
 
   if bare_rows.first() is some(number) {
-    expect refusal(text).starts_with("Row {number} has") and refusal(text).contains("Put quotes")
+    expect refusal_of(text).starts_with("Row {number} has")
+      and refusal_of(text).contains("Put quotes")
   } else {
     expect read_places(text, 0) == meant
   }
@@ -197,20 +173,13 @@ test "a row of totals is refused, wherever it is and however it's written" (capi
   at = each(0..=2)
   var lines: List<Text> = ["Centro;UBS A;1.000", "Lapa;UBS B;2.000"]
   lines.insert(at, " {name} ;;3.000")
-  expect refusal("bairro;posto;público\n{lines.join("\n")}")
+  expect refusal_of("bairro;posto;público\n{lines.join("\n")}")
     == "Row {at + 2} is “{name}”, which would bill the same phones twice. Remove it."
 }
 
 test "a neighborhood or a clinic that only has Total in its name is taken" {
   name = each("Vila Total", "Total Ville", "Totalina", "Geral")
   expect read_places("bairro;posto;público\n{name};Total;10", 0).map(place => place.name) == [name]
-}
-
-// Returns what's filled in for the writer's fields, a line for each neighborhood.
-fn own_values(imported: Imported) -> List<Text> {
-  imported.places.map(place => {
-    imported.fields.own().map(field => "{field.name}={field.value(place)}").join("|")
-  })
 }
 
 test "a heading fills the field that it matches, which keeps its name and settings" {
@@ -242,7 +211,7 @@ test "two headings for one field refuse the list, whether or not the field is ne
     "bairro;Data;data;público\nSé;;;1",
     0,
     each(Fields(), dated().fields),
-  ) fails Unreadable {
+  ) fails Refusal {
     reason: "“Data” and “data” could both be the “Data” column. Rename one of them.",
   }
 }
@@ -250,21 +219,9 @@ test "two headings for one field refuse the list, whether or not the field is ne
 test "more than 20 fields refuse the list, counting those that have no column" {
   headings = "bairro;público;cost;{List.filled_by(18, i => "C{i}").join(";")}"
   expect read_list("{headings};data\nSé;1", 0, dated().fields).fields.own().size == 20
-  expect read_list("{headings};Sala\nSé;1", 0, dated().fields) fails Unreadable {
+  expect read_list("{headings};Sala\nSé;1", 0, dated().fields) fails Refusal {
     reason: "With “Sala”, you'd have more than 20 fields. Remove a column, or a field.",
   }
-}
-
-test "an export's fields are imported again, whatever their names and values" (picks: [u8; 4]) {
-  texts = picks.map(pick => awkward_cells[Int(pick) % awkward_cells.size])
-  var draft = dated()
-  _ = draft.fields.add("{texts[0]}|1", usual: texts[1])
-  _ = draft.fields.add("2\t{texts[2]}")
-  draft.places[0].values[3] = texts[3]
-  mailings = Campaign(draft.message, draft.fields, draft.places, draft.policy).mailings
-  imported = read_list(write_messages(mailings, draft.fields, [], draft.price), 0, Fields())
-  expect own_values(imported)
-    == own_values(Imported { ..imported, places: draft.places, fields: draft.fields })
 }
 
 const ditto_marks: List<Text> = [`"`, `" `, ` "`, "\"\u{a0}"]
@@ -302,7 +259,7 @@ test "a list gives each neighborhood its own cells, or is refused at its first d
 
   list = text.replace("#", separator) + if has_last_break { ending } else { "" }
   if dittos.first() is some(number) {
-    expect refusal(list) == "Row {number} has a quotation mark that runs its cells together."
+    expect refusal_of(list) == "Row {number} has a quotation mark that runs its cells together."
     return
   }
 
