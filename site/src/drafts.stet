@@ -4,7 +4,6 @@ import storage
 import extra/undo { History }
 import ./draft { Draft }
 import ./sample
-import ./warnings
 
 const typing_pause = 600ms
 
@@ -60,7 +59,7 @@ pub fn change<R: Owned, E>(make_change: pure fn(edit Draft) -> R fails E) -> R f
 // Returns how many neighborhoods there now are.
 pub fn import_list(text: Str) -> Int {
   imported = change(it => it.import_list(text))
-  @notice.set(Notice { lines: warnings.about_import(imported) })
+  @notice.set(Notice { lines: imported.summary.lines() })
   imported.places.size
 }
 

@@ -3,8 +3,8 @@ import unicode
 import ./campaign { Mailing }
 import ./field { Field }
 import ./gaps { has_gap, has_space }
-import ./importing { Imported }
 import ./neighborhood { Neighborhood }
+import ./prose { listed }
 import ./protection
 import ./template { Piece }
 import ./tokens { tokenize }
@@ -133,33 +133,4 @@ pub fn about_repeats(places: [Neighborhood], used: [Field]) -> Text? {
   names = groups.values().filter(group => group.size > 1).map(group => group[0])
   subject = "{try listed(names)} {if names.size == 1 { "is" } else { "are" }}"
   "{subject} repeated, with the same clinic and address. Every row is billed."
-}
-
-// Says what an import did to the fields, and which values it dropped.
-pub fn about_import(imported: Imported) -> List<Text> {
-  var found = List<Text>()
-  if listed(imported.added.map(quoted)) is some(names) {
-    found.push("Added {names} to your fields.")
-  }
-
-  if listed(imported.absent.map(quoted)) is some(names) { found.push("{names} had no column.") }
-  columns = imported.left_out.map(((number, heading)) => if heading.is_blank() {
-    "column {number}"
-  } else {
-    quoted(heading)
-  })
-
-  if listed(columns) is some(names) {
-    found.push("Left out {names}, since a field can't be named that way.")
-  }
-
-  found
-}
-
-fn quoted(name: Text) -> Text { "“{name}”" }
-
-// As in "a, b and c".
-fn listed(names: [Text]) -> Text? {
-  last = try names.last()
-  if names.size == 1 { last } else { "{names[..names.size - 1].join(", ")} and {last}" }
 }
