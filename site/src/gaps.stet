@@ -9,7 +9,7 @@ import ./neighborhood { Neighborhood }
 import ./proofs/cuts
 import ./protection
 import ./template { Piece, is_blank_and_optional, joined }
-import ./tokens { Phrase }
+import ./tokens { Phrase, has_space }
 
 // What the writer types to set a field apart from its neighbors on a line.
 pub fn is_separator(char: Char) -> Bool {
@@ -194,8 +194,6 @@ fn droppable_end(text: Str, spared: [Bool]) -> Text {
   proof cuts.cut_chars_are_cut_text(free, separators, start)
   separators
 }
-
-pub fn has_space(text: Str) -> Bool { text.char_list().any(char => char.is_space()) }
 
 fn text_of(chars: [Char]) -> Text {
   claim result.chars.remaining() == chars

@@ -34,6 +34,8 @@ fn kind_of(char: Char) -> Kind {
   if char.is_space() { :space } else if unicode.is_word_char(char) { :word } else { :symbol }
 }
 
+pub fn has_space(text: Str) -> Bool { text.char_list().any(char => char.is_space()) }
+
 // A mark stays with what it follows, so that the one after an emoji doesn't begin the next word. So
 // does an invisible character, which a reader wouldn't take for the end of a word.
 fn continues(kind: Kind, char: Char) -> Bool {

@@ -2,92 +2,96 @@
 import unicode
 import ./campaign { Mailing }
 import ./field { Field }
-import ./gaps { has_gap, has_space }
+import ./gaps
 import ./neighborhood { Neighborhood }
 import ./prose { listed }
 import ./protection
 import ./template { Piece }
-import ./tokens { tokenize }
+import ./tokens { has_space, tokenize }
 
+// The warnings come in the order of the message's placeholders.
 pub fn find(pieces: [Piece], mailings: [Mailing]) -> List<Text> {
-  // Closing a gap can join a field to a link.
-  closed_runs = mailings.map(mailing => if has_gap(pieces, mailing.place) {
-    some(between_spaces(mailing.closed.pieces))
-  } else {
-    none
-  })
-
-  places = mailings.map(mailing => mailing.place)
   var found = List<Text>()
   for piece in Set.of(pieces) {
     match piece {
       :unknown(text) => found.push("{text} isn't a field, so it would be sent unfilled.")
-      :field(field) => found.append(about_field(field, pieces, places, closed_runs))
+      :field(field) => found.append(about_field(field, mailings))
       :words(_) => {}
     }
   }
 
-  untold = mailings
-    .filter(mailing => mailing.version.written.is_blank() and has_gap(pieces, mailing.place))
-    .map(mailing => mailing.place)
-  if not untold.is_empty() { found.push("{name_some(untold)} would get no text.") }
+  if name_those(mailings, closes_up_to_nothing) is some(names) {
+    found.push("{names} would get no text.")
+  }
+
   found
 }
 
-// `closed_runs` has the runs between spaces for each neighborhood that has a gap.
-fn about_field(
-  field: Field,
-  pieces: [Piece],
-  places: [Neighborhood],
-  closed_runs: [List<List<Piece>>?],
-) -> List<Text> {
+fn about_field(field: Field, mailings: [Mailing]) -> List<Text> {
   var found = List<Text>()
-  blank = places.filter(place => field.value(place).is_blank())
-  if not blank.is_empty() and not field.is_optional {
-    found.push("{field.placeholder()} is blank for {name_some(blank)}.")
+  if not field.is_optional
+      and name_those(mailings, mailing => field.value(mailing.place).is_blank()) is some(names) {
+    found.push("{field.placeholder()} is blank for {names}.")
   }
 
-  // A link ends at a space, so the rest of the message needn't be filled in for each neighborhood.
-  typed_runs = between_spaces(pieces).filter(run => run.has(:field(field)))
-  var broken = List<Neighborhood>()
-  for at, place in places {
-    if not has_space(field.value(place)) { continue }
-    runs = closed_runs[at] else typed_runs
-    if runs.any(run => run.has(:field(field)) and is_in_link(field, run, place)) {
-      broken.push(place)
-    }
-  }
-
-  if not broken.is_empty() {
-    found.push("A space in {field.placeholder()} breaks the link for {name_some(broken)}.")
+  if name_those(mailings, mailing => breaks_link(field, mailing)) is some(names) {
+    found.push("A space in {field.placeholder()} breaks the link for {names}.")
   }
 
   found
+}
+
+// As in "Centro and 2 more". Returns none if no mailing has the mistake.
+fn name_those(mailings: [Mailing], has_mistake: fn(Mailing) -> Bool) -> Text? {
+  at = try mailings.find_where(has_mistake)
+  (name, more) = (mailings[at].place.name, mailings[at + 1..].count(has_mistake))
+  if more == 0 { name } else { "{name} and {more} more" }
+}
+
+fn closes_up_to_nothing(mailing: Mailing) -> Bool {
+  mailing.version.written.is_blank() and gaps.has_gap(mailing.closed.pieces, mailing.place)
+}
+
+// This goes by the closed-up pieces, since closing a gap can join a field to a link. A link ends at
+// a space, so the rest of the message needn't be filled in.
+fn breaks_link(field: Field, mailing: Mailing) -> Bool {
+  has_space(field.value(mailing.place))
+    and runs_with(field, mailing.closed.pieces).any(run => lands_in_link(field, run, mailing.place))
 }
 
 const spaces = ascii_set(" \t\n\r\u{c}")
 
-// Cuts the message at each space that's typed. One in a field's name isn't sent, so it doesn't
-// count.
-fn between_spaces(pieces: [Piece]) -> List<List<Piece>> {
-  var runs: List<List<Piece>> = [[]]
-  for piece in pieces {
-    if piece is :field(_) {
-      runs[runs.size - 1].push(piece)
-      continue
-    }
-
-    for at, word in piece.written().split_in(spaces) {
-      if at > 0 { runs.push([]) }
-      runs[runs.size - 1].push(:words(word))
-    }
+// Returns each stretch of the message that has the field, from one typed space to the next.
+fn runs_with(field: Field, pieces: [Piece]) -> List<List<Piece>> {
+  var runs = List<List<Piece>>(), end = 0
+  for at, piece in pieces {
+    if at < end or piece != :field(field) { continue }
+    start = (pieces[..at].find_last_where(has_typed_space) else -1) + 1
+    end = at + (pieces[at..].find_where(has_typed_space) else pieces.size - at)
+    var run = List<Piece>()
+    if start > 0 { run.push(last_word(pieces[start - 1].written())) }
+    run.extend(pieces[start..end])
+    if end < pieces.size { run.push(first_word(pieces[end].written())) }
+    runs.push(run)
   }
 
   runs
 }
 
+// A space in a field's name isn't sent, so it doesn't count.
+fn has_typed_space(piece: Piece) -> Bool {
+  piece is not :field(_) and piece.written().find_in(spaces) is not none
+}
+
+fn first_word(text: Str) -> Piece { :words(text.cut_in(spaces).0) }
+
+fn last_word(text: Str) -> Piece {
+  words = text.split_in(spaces)
+  :words(words[words.size - 1])
+}
+
 // Fills the field with a word that no message has, to see where that lands.
-fn is_in_link(field: Field, pieces: [Piece], place: Neighborhood) -> Bool {
+fn lands_in_link(field: Field, pieces: [Piece], place: Neighborhood) -> Bool {
   probe: Text = "zqfieldzq"
   filled =
     pieces.map(piece => if piece == :field(field) { probe } else { as_neighbor(piece, place) })
@@ -114,10 +118,6 @@ fn link_words(text: Str) -> List<Text> {
   }
 
   words
-}
-
-fn name_some(places: [Neighborhood]) -> Text {
-  if places.size == 1 { places[0].name } else { "{places[0].name} and {places.size - 1} more" }
 }
 
 // Names every neighborhood that has more than one row with the same clinic and address, and the
