@@ -2,8 +2,9 @@ import site
 import widgets/dialog
 import widgets/toasts
 import widgets/tooltips
-import ./drafts
 import ./sample
+import ./state/edits
+import ./state/saving
 import ./views/bill { Bill }
 import ./views/composer { Composer }
 import ./views/details { Details }
@@ -17,14 +18,14 @@ action start_over() {
 
   detail = "The sample will replace your message, neighborhoods, fields and rules."
   if await dialog.confirm("Start over?", detail, accept: "Start over", is_destructive: true) {
-    drafts.change(it => it = sample.vaccination_day())
+    edits.change(it => it = sample.vaccination_day())
   }
 }
 
 view Page() {
   <div class="app">
     <Masthead/>
-    if drafts.is_unreadable {
+    if saving.is_unreadable {
       <div class="notice">
         <p class="alert danger" role="alert">
           "Your saved work couldn't be read, so this is the sample."

@@ -2,16 +2,14 @@
 import ./prose { listed }
 
 pub data Summary {
-  added: List<Text>,  // The names of the new fields.
-  absent: List<Text>,  // The names of the writer's fields that had no column.
+  added: List<Text>,            // The names of the new fields.
+  absent: List<Text>,           // The names of the writer's fields that had no column.
   left_out: List<(Int, Text)>,  // The number and heading of each column whose values were dropped.
 }
 
 pub fn Summary.lines(self) -> List<Text> {
   var found = List<Text>()
-  if listed(@added.map(quoted)) is some(names) {
-    found.push("Added {names} to your fields.")
-  }
+  if listed(@added.map(quoted)) is some(names) { found.push("Added {names} to your fields.") }
 
   if listed(@absent.map(quoted)) is some(names) { found.push("{names} had no column.") }
   columns = @left_out.map(((number, heading)) => if heading.is_blank() {

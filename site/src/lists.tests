@@ -20,4 +20,14 @@ pub fn own_values(imported: Imported) -> List<Text> {
   })
 }
 
-pub const awkward_cells = ["UBS", "", "Rua 1, 20", "A; B", `Sala 5"`, `"`, `"Seu Zé`, `"Lima"`, `"A" B`]
+pub const awkward_cells = [
+  "UBS",
+  "",
+  "Rua 1, 20",
+  "A; B",
+  `Sala 5"`,
+  `"`,
+  `"Seu Zé`,
+  `"Lima"`,
+  `"A" B`,
+]

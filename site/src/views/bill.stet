@@ -1,4 +1,4 @@
-import ../session
+import ../state/session
 import ./skyline { Skyline }
 import ./suggestion { Suggestion }
 

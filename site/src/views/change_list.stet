@@ -3,7 +3,7 @@ import icons { Icon }
 import extra/data_table { DataTable, column }
 import widgets/toasts
 import ../changes { Change }
-import ../session
+import ../state/session
 import ../verdicts { Line, Verdict }
 
 table look(verdict: Verdict) -> (Str, Literal) {

@@ -2,11 +2,12 @@ import browser
 import icons { Icon }
 import widgets/shortcuts
 import ../campaign { Campaign }
-import ../drafts { Direction }
-import ../marks
 import ../field { Field }
+import ../histories { Direction }
+import ../marks
 import ../neighborhood { Neighborhood }
-import ../session
+import ../state/edits
+import ../state/session
 import ../warnings
 import ./marked { Legend, Marked }
 
@@ -25,7 +26,7 @@ fn insert(field: Field) {
   editor = document.get_element_by_id("message")?.as<HTMLTextAreaElement>()
     else panic("the message is always drawn")
   before = String.slice(editor.value, 0, editor.selection_start) + field.placeholder()
-  drafts.edit_message(
+  edits.edit_message(
     before + String.slice(editor.value, editor.selection_end, editor.value.utf16_size())
   )
   Window.focus("message")
@@ -48,14 +49,14 @@ fn enter(text: Str, input_type: Str) {
   match input_type {
     "historyUndo" => retrace(:back)
     "historyRedo" => retrace(:forward)
-    else => drafts.type_message(text)
+    else => edits.type_message(text)
   }
 }
 
 // Leaves the caret at the end of what changed.
 fn retrace(direction: Direction) {
   before = copy session.message
-  drafts.retrace_message(direction)
+  edits.retrace_message(direction)
   after = session.message
   if after == before { return }
   same = after.common_prefix(before).size

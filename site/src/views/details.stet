@@ -1,7 +1,7 @@
 import icons { Icon }
 import widgets/tabs
-import ../drafts
-import ../session
+import ../state/import_notice
+import ../state/session
 import ../template
 import ../warnings
 import ./change_list { ChangeList }
@@ -46,15 +46,15 @@ pub view Details() {
 }
 
 view ImportNotice() {
-  if drafts.import_notice.is_empty() { return }
+  if import_notice.lines.is_empty() { return }
   <div class="alert imported" role="status">
     <div>
-      for i, line in drafts.import_notice key i { <p>{line}</p> }
+      for i, line in import_notice.lines key i { <p>{line}</p> }
     </div>
     <button
       class="ghost icon small"
       aria-label="Dismiss the notice"
-      on.click={drafts.dismiss_notice()}
+      on.click={import_notice.dismiss()}
     >
       <Icon name={icons.x}/>
     </button>

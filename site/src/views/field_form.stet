@@ -1,7 +1,7 @@
 import widgets/dialog
 import widgets/toasts
-import ../drafts
 import ../field { Field }
+import ../state/edits
 
 // Edits one of the writer's own fields, or adds one if `field` is none.
 pub view FieldForm(field: Field?, on.close) {
@@ -12,7 +12,7 @@ pub view FieldForm(field: Field?, on.close) {
 
   fn save() {
     (edited, typed_name, typed_usual) = (copy field, copy @name, Text(@usual.trim()))
-    drafts.change(it => {
+    edits.change(it => {
       if edited is some(opened) {
         it.fields.check_unchanged(opened)
         it.rename_field(opened.source, typed_name)
@@ -29,7 +29,7 @@ pub view FieldForm(field: Field?, on.close) {
   }
 
   fn remove(removed: Field) {
-    drafts.change(it => {
+    edits.change(it => {
       it.fields.check_unchanged(removed)
       it.remove_field(removed.source)
     }) catch e {

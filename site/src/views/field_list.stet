@@ -3,7 +3,7 @@ import fields
 import icons { Icon }
 import extra/data_table { column }
 import ../field { Field }
-import ../session
+import ../state/session
 import ./field_form { FieldForm }
 
 type Form = closed | adding | editing(Field)

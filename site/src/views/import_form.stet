@@ -2,7 +2,7 @@ import browser
 import uploads
 import widgets/dialog
 import widgets/toasts
-import ../drafts
+import ../state/edits
 
 const example = "neighborhood;clinic;address;phones\nCentro;UBS Central;Avenida Brasil, 120;48.200"
 
@@ -28,7 +28,7 @@ pub view ImportForm(on.close) {
   }
 
   fn replace_places() {
-    count = drafts.import_list(@text) catch e {
+    count = edits.import_list(@text) catch e {
       @problem = e.reason
       return
     }

@@ -152,6 +152,13 @@ test "the notice stays until it's dismissed, or the draft is edited in any tab" 
   expect notice(tab) == [] and notice(other) == []
 }
 
+test "a notice that an earlier version of the page saved is still shown" {
+  tab = open_tab("/")
+  tab.store(:local, "import_notice", `{"lines":["“Sala” had no column."]}`)
+  tab.reload()
+  expect notice(tab) == ["“Sala” had no column."]
+}
+
 test "a neighborhood with two dates isn't a repeat while the message has the date" {
   tab = open_with(dated())
   import_list(tab, "bairro;DATA;público\nCentro;16/01;1.000\nCentro;23/01;1.000")

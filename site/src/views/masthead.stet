@@ -1,12 +1,13 @@
 import browser
 import icons { Icon }
-import ../drafts
 import ../exporting
-import ../session
+import ../state/edits
+import ../state/session
 
 fn export_messages() {
-  sheet =
-    exporting.write_messages(session.campaign.mailings, session.fields, session.choice, session.price)
+  sheet = exporting.write_messages(
+    session.campaign.mailings, session.fields, session.choice, session.price,
+  )
   Files.download(File([sheet], "messages.csv"))
 }
 
@@ -24,8 +25,8 @@ pub view Masthead() {
       class="ghost icon"
       aria-label="Undo"
       data-tip="Undo"
-      disabled={not drafts.can_undo}
-      on.click={drafts.undo()}
+      disabled={not edits.can_undo}
+      on.click={edits.retrace(:back)}
     >
       <Icon name={icons.undo_2}/>
     </button>
@@ -33,8 +34,8 @@ pub view Masthead() {
       class="ghost icon"
       aria-label="Redo"
       data-tip="Redo"
-      disabled={not drafts.can_redo}
-      on.click={drafts.redo()}
+      disabled={not edits.can_redo}
+      on.click={edits.retrace(:forward)}
     >
       <Icon name={icons.redo_2}/>
     </button>

@@ -1,8 +1,8 @@
 import widgets/dialog
 import widgets/toasts
-import ../drafts
 import ../neighborhood { Audience, Neighborhood }
-import ../session
+import ../state/edits
+import ../state/session
 
 // Edits a neighborhood, or adds one if `place` is none.
 pub view PlaceForm(place: Neighborhood?, on.close) {
@@ -39,18 +39,18 @@ pub view PlaceForm(place: Neighborhood?, on.close) {
     }
 
     opened = place else {
-      session.preview(drafts.change(it => it.add_place(entered)))
+      session.preview(edits.change(it => it.add_place(entered)))
       return on.close()
     }
 
-    drafts.change(it => it.replace_place(opened, entered)) catch e { return refuse(e.reason) }
+    edits.change(it => it.replace_place(opened, entered)) catch e { return refuse(e.reason) }
 
     session.preview(opened.id)
     on.close()
   }
 
   fn remove(removed: Neighborhood) {
-    drafts.change(it => it.remove_place(removed)) catch e { return refuse(e.reason) }
+    edits.change(it => it.remove_place(removed)) catch e { return refuse(e.reason) }
 
     toasts.show("{removed.name} was removed. Undo brings it back.")
     on.close()

@@ -5,7 +5,7 @@ import ../marks
 import ../money
 import ../neighborhood { Neighborhood }
 import ../report { Row }
-import ../session
+import ../state/session
 import ./import_form { ImportForm }
 import ./marked { Marked }
 import ./place_form { PlaceForm }

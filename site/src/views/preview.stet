@@ -4,7 +4,7 @@ import ../campaign { Mailing }
 import ../explanation
 import ../marks
 import ../segments { Split }
-import ../session
+import ../state/session
 import ./marked { Marked }
 
 pub view Preview() {

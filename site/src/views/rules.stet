@@ -3,8 +3,8 @@ import icons { Icon }
 import widgets/combobox { MultiSelect, Option }
 import ../accents { Accent }
 import ../changes { Abbreviation }
-import ../drafts
-import ../session
+import ../state/edits
+import ../state/session
 
 pub view Rules() {
   <div class="rules">
@@ -25,7 +25,7 @@ view ProtectedWords() {
       allows_custom={true}
       options={[]}
       chosen={session.policy.protected.map(words => Option { value: words, label: words })}
-      on.change={drafts.change(it => it.policy.protected = value.map(option => option.value))}
+      on.change={edits.change(it => it.policy.protected = value.map(option => option.value))}
     />
   </section>
 }
@@ -41,7 +41,7 @@ view Abbreviations() {
           <button
             class="ghost icon small"
             aria-label="Remove {approved.long}"
-            on.click={drafts.change(
+            on.click={edits.change(
               it => it.policy.abbreviations.retain(other => other != approved)
             )}
           >
@@ -63,7 +63,7 @@ view AbbreviationForm() {
     entered = Abbreviation { long: @long.trim(), short: @short.trim() }
     @problem = session.policy.objection_to(entered) else ""
     if not @problem.is_empty() { return }
-    drafts.change(it => it.policy.abbreviations.push(entered))
+    edits.change(it => it.policy.abbreviations.push(entered))
     (@long, @short) = ("", "")
     Window.focus("long-form")
   }
@@ -87,7 +87,7 @@ view Accents() {
             type="checkbox"
             aria-label={accent.label}
             checked={session.policy.accents.has(accent)}
-            on.change={drafts.change(it => it.policy.set_approved(accent, checked))}
+            on.change={edits.change(it => it.policy.set_approved(accent, checked))}
           />
           <span>"{accent.label} " <span class="muted sample">{accent.costly}</span></span>
         </label>

@@ -1,8 +1,8 @@
 // The bill drawn as a city. A neighborhood is a building that's as wide as its audience, with a
 // floor for each segment, so its area is its cost.
-import ../report { Row }
-import ../session
 import ../money
+import ../report { Row }
+import ../state/session
 
 live written = floors([])
 live planned = floors(session.advised?.plan else session.choice)

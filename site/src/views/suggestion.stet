@@ -2,7 +2,7 @@
 import icons { Icon }
 import ../advice { Advice }
 import ../changes { Change }
-import ../session
+import ../state/session
 
 pub view Suggestion() {
   <div

@@ -1,33 +1,34 @@
 // What follows from the draft, and which version is being previewed.
-import ./advice { Advice }
-import ./campaign { Campaign, Mailing }
-import ./changes { Change }
-import ./drafts
-import ./field { Source }
-import ./money { Price }
-import ./report
-import ./template
-import ./version { Choice }
+import ../advice { Advice }
+import ../campaign { Campaign, Mailing }
+import ../changes { Change }
+import ../field { Source }
+import ../money { Price }
+import ../report
+import ../template
+import ../version { Choice }
+import ./edits
+import ./saving
 
 // With more neighborhoods than this, the search for savings would slow the typing, so it waits for
 // a pause.
 const max_advised_at_each_key = 50
 
-pub live message = drafts.current.message
-pub live fields = drafts.current.fields
-pub live places = drafts.current.places
-pub live policy = drafts.current.policy
-pub live price = drafts.current.price
+pub live message = saving.draft.message
+pub live fields = saving.draft.fields
+pub live places = saving.draft.places
+pub live policy = saving.draft.policy
+pub live price = saving.draft.price
 
 pub live pieces = template.parse(@message, @fields.all)
 pub live campaign = Campaign(@message, @fields, @places, @policy)
-pub live choice = @campaign.choice_of(drafts.current.accepted)
+pub live choice = @campaign.choice_of(saving.draft.accepted)
 pub live rows = report.rows(@campaign.mailings, @choice, @price)
 pub live audience = @places.sum(place => place.audience)
 pub live total = @campaign.total(@choice)
 pub live written_total = @campaign.total([])
 
-live is_advice_put_off = @places.size > max_advised_at_each_key and drafts.is_typing
+live is_advice_put_off = @places.size > max_advised_at_each_key and edits.is_typing
 
 pub live advised: Advice? = if @is_advice_put_off {
   none
@@ -41,24 +42,24 @@ pub fn choose(wanted: Choice) {
   tested claim @choice == wanted
 
   changes = copy @campaign.changes
-  drafts.change(it => it.choose(changes, wanted))
+  edits.change(it => it.choose(changes, wanted))
 }
 
-pub fn switch(change: Change, is_on: Bool) { drafts.change(it => it.switch(change, is_on)) }
+pub fn switch(change: Change, is_on: Bool) { edits.change(it => it.switch(change, is_on)) }
 
-pub fn protect(words: Str) { drafts.change(it => it.policy.protected.push(words)) }
+pub fn protect(words: Str) { edits.change(it => it.policy.protected.push(words)) }
 
 pub fn protect_field(source: Source, is_protected: Bool) {
-  drafts.change(it => it.fields.set_protected(source, is_protected))
+  edits.change(it => it.fields.set_protected(source, is_protected))
 }
 
 pub fn make_optional(source: Source, is_optional: Bool) {
-  drafts.change(it => it.fields.set_optional(source, is_optional))
+  edits.change(it => it.fields.set_optional(source, is_optional))
 }
 
-pub fn turn_off_all() { drafts.change(it => it.accepted.clear()) }
+pub fn turn_off_all() { edits.change(it => it.accepted.clear()) }
 
-pub fn set_price(chosen: Price) { drafts.change(it => it.price = chosen) }
+pub fn set_price(chosen: Price) { edits.change(it => it.price = chosen) }
 
 var previewed_id = 0
 
