@@ -1,12 +1,10 @@
-// What follows from the draft, and which version is being previewed.
+// What follows from the draft, and which version is being previewed. To change the draft, a
+// view calls edits.stet.
 import ../advice { Advice }
 import ../campaign { Campaign, Mailing }
-import ../changes { Change }
-import ../field { Source }
-import ../money { Price }
+import ../money
 import ../report
 import ../template
-import ../version { Choice }
 import ./edits
 import ./saving
 
@@ -37,29 +35,6 @@ pub live advised: Advice? = if @is_advice_put_off {
 }
 
 pub fn cost_of(segments: Int) -> Text { money.show(money.cost(segments, @price)) }
-
-pub fn choose(wanted: Choice) {
-  tested claim @choice == wanted
-
-  changes = copy @campaign.changes
-  edits.change(it => it.choose(changes, wanted))
-}
-
-pub fn switch(change: Change, is_on: Bool) { edits.change(it => it.switch(change, is_on)) }
-
-pub fn protect(words: Str) { edits.change(it => it.policy.protected.push(words)) }
-
-pub fn protect_field(source: Source, is_protected: Bool) {
-  edits.change(it => it.fields.set_protected(source, is_protected))
-}
-
-pub fn make_optional(source: Source, is_optional: Bool) {
-  edits.change(it => it.fields.set_optional(source, is_optional))
-}
-
-pub fn turn_off_all() { edits.change(it => it.accepted.clear()) }
-
-pub fn set_price(chosen: Price) { edits.change(it => it.price = chosen) }
 
 var previewed_id = 0
 

@@ -1,3 +1,4 @@
+import ../state/edits
 import ../state/session
 import ./skyline { Skyline }
 import ./suggestion { Suggestion }
@@ -19,7 +20,7 @@ pub view Bill() {
             aria-label="Price of a segment"
             inputmode="decimal"
             value={session.price}
-            on.change={session.set_price(value)}
+            on.change={edits.change(it => it.price = value)}
           />
           "a segment"
         </label>
@@ -38,6 +39,8 @@ view Comparison() {
   }
 
   if session.choice.has(true) {
-    <button class="link" on.click={session.turn_off_all()}>"Turn off all changes"</button>
+    <button class="link" on.click={edits.change(it => it.accepted.clear())}>
+      "Turn off all changes"
+    </button>
   }
 }

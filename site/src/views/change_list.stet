@@ -3,6 +3,7 @@ import icons { Icon }
 import extra/data_table { DataTable, column }
 import widgets/toasts
 import ../changes { Change }
+import ../state/edits
 import ../state/session
 import ../verdicts { Line, Verdict }
 
@@ -57,7 +58,7 @@ view Switch(change: Change, is_on: Bool) {
       type="checkbox"
       role="switch"
       checked={is_on}
-      on.change={session.switch(change, checked)}
+      on.change={edits.change(it => it.switch(change, checked))}
     />
     if is_space(change.from) {
       <span>"No-break space → " <b>"space"</b></span>
@@ -75,7 +76,7 @@ view ProtectButton(words: Text) {
     data-tip="Never change this"
     on.click={
       toasts.show("“{words}” is now protected.")
-      session.protect(words)
+      edits.change(it => it.policy.protected.push(words))
     }
   >
     <Icon name={icons.lock}/>

@@ -3,6 +3,7 @@ import fields
 import icons { Icon }
 import extra/data_table { column }
 import ../field { Field }
+import ../state/edits
 import ../state/session
 import ./field_form { FieldForm }
 
@@ -53,14 +54,14 @@ pub view FieldList() {
           role="switch"
           aria-label="Protect {field.placeholder()}"
           checked={field.is_protected}
-          on.change={session.protect_field(field.source, checked)}
+          on.change={edits.change(it => it.fields.set_protected(field.source, checked))}
         />
         "is_optional" => <input
           type="checkbox"
           role="switch"
           aria-label="Make {field.placeholder()} optional"
           checked={field.is_optional}
-          on.change={session.make_optional(field.source, checked)}
+          on.change={edits.change(it => it.fields.set_optional(field.source, checked))}
         />
         else => if field.source is :own(_) {
           <button

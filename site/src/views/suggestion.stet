@@ -2,7 +2,16 @@
 import icons { Icon }
 import ../advice { Advice }
 import ../changes { Change }
+import ../state/edits
 import ../state/session
+import ../version { Choice }
+
+fn choose(wanted: Choice) {
+  tested claim session.choice == wanted
+
+  changes = copy session.campaign.changes
+  edits.change(it => it.choose(changes, wanted))
+}
 
 pub view Suggestion() {
   <div
@@ -28,7 +37,7 @@ view Saving(found: Advice) {
       "{steps(session.campaign.changes, session.choice, found.plan)}, for a total of {session.cost_of(@total)}."
     </span>
   </p>
-  <button class="primary" on.click={session.choose(found.plan)}>"Apply the suggestion"</button>
+  <button class="primary" on.click={choose(found.plan)}>"Apply the suggestion"</button>
 }
 
 view NoSaving(found: Advice) {
@@ -46,9 +55,7 @@ view NoSaving(found: Advice) {
     }
   </p>
   if found.has_idle_change() {
-    <button
-      on.click={session.choose(advice.without_idle_changes(session.campaign, session.choice))}
-    >
+    <button on.click={choose(advice.without_idle_changes(session.campaign, session.choice))}>
       "Turn off unneeded changes"
     </button>
   }
