@@ -1,4 +1,4 @@
-import ./fixtures { campaign_of, padded }
+import ./fixtures { campaign_of, padded, pick_by }
 import ./neighborhood { Audience }
 
 // Returns what the recommended changes write, starting with none turned on.
@@ -82,7 +82,7 @@ test "two abbreviations that only pay together are found among many costly ones"
   expect recommended(campaign_of([(others, 10), (long, 1000)], approved)) == ["UPA", "N. Sra."]
 }
 
-const vocabulary = [
+const vocabulary: List<Text> = [
   "número",
   "Posto de Saúde",
   "Saúde",
@@ -99,14 +99,14 @@ const awkward: List<(Text, Text)> = [
 ]
 
 // The lengths are just around the limits, where the choice matters.
-fn near_a_limit(picks: [u8], length: u8) -> Text {
-  words = picks.map(pick => vocabulary[pick % 8]).join(" ")
+fn near_a_limit(draws: [u8], length: u8) -> Text {
+  words = draws.map(draw => pick_by(draw, vocabulary)).join(" ")
   padded(words, [68, 132, 158][length % 3] + Int(length) / 3 % 16)
 }
 
 test "the plan costs the least of all combinations" (drawn: [([u8; 4], u8, u8); 3], start: u16) {
   versions =
-    drawn.map(((picks, length, audience)) => (near_a_limit(picks, length), Audience(audience)))
+    drawn.map(((draws, length, audience)) => (near_a_limit(draws, length), Audience(audience)))
   campaign = campaign_of(versions, awkward, protected: ["João"])
   count = campaign.changes.size
   choices = List.filled_by(1 << count, bits => List.filled_by(count, i => ((bits >> i) & 1) == 1))

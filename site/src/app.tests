@@ -3,10 +3,10 @@ import json
 import test_tabs { BrowserTab, css, open_tab, wait }
 import ./advice
 import ./campaign { Campaign }
-import ./fixtures { dated, padded }
+import ./fixtures { campaign_for, dated, padded, without_spaces }
 import ./model
 import ./money { Price, Reais }
-import ./visits { export_file, open_with, saved, total, town }
+import ./visits { export_file, exported, open_place_form, open_with, saved, total, town }
 
 with test_tabs
 
@@ -127,8 +127,7 @@ test "Undo and Redo keep a neighborhood that another tab has saved and this one 
 test "the export has each message as it was counted" {
   tab = open_with(town())
   tab.click("Apply the suggestion")
-  tab.click("Export messages")
-  lines = tab.downloads()[0].text().lines()
+  lines = export_file(tab).lines()
   expect lines.size == 4
   expect lines[2].ends_with(",200,{padded("Vacinacao: Av. Goias", 160)},GSM-7,1,20.0000")
   expect lines[3].ends_with(",30,{padded("Vacinação: São João Pará", 80)},UCS-2,2,6.0000")
@@ -146,11 +145,6 @@ test "the export ends with what's filled in for each field, used or not, before 
     `Lapa,UBS Lapa,,2000,"Vacina em Lapa: domingo, 17/01, das 9h às 13h. Leve documento com foto.",`
       + `GSM-7,1,160.0000,"domingo, 17/01",9h às 13h,não`,
   ]
-}
-
-// Returns the message, encoding and segments that are exported for each neighborhood.
-fn exported(tab: BrowserTab) -> List<List<Text>> {
-  csv.rows(export_file(tab), ',')[1..].map(cells => [cells[4], cells[5], cells[6]])
 }
 
 test "the sample's suggestion leaves alone the two neighborhoods where it saves nothing" {
@@ -175,8 +169,7 @@ const before_fields: Str = embed "before_fields.json"
 test "work that was saved before there were fields opens with the same bill and columns" {
   tab = open_with_saved(before_fields)
   expect total(tab) == "R$ 29,936.00" and tab.count(css(".alert")) == 0
-  tab.click("Export messages")
-  expect csv.rows(tab.downloads()[0].text(), ',').all(cells => cells.size == 8)
+  expect csv.rows(export_file(tab), ',').all(cells => cells.size == 8)
 }
 
 // The page wrote this before a field could be optional. Its {Obs} is blank for everyone.
@@ -250,8 +243,7 @@ test "20 fields with long names fit a phone, and leave the message and Save in v
   tab.click("Fields")
   expect tab.count(css("tbody tr")) == 23 and not tab.overflows_horizontally(css("html"))
   expect tab.bounding_box("Edit \{{"W".repeat(38)}19}").x < 330.0
-  tab.click("Neighborhoods")
-  tab.click("Edit Centro")
+  open_place_form(tab, "Centro")
   expect not tab.overflows_horizontally(css("dialog")) and tab.bounding_box("Save").y < 700.0
 }
 
@@ -268,7 +260,7 @@ test "random use never breaks the page, or the rules" {
 // the proved code, and the model counts them.
 fn check_against_saved_draft(tab: BrowserTab) {
   draft = saved(tab)
-  campaign = Campaign(draft.message, draft.fields, draft.places, draft.policy)
+  campaign = campaign_for(draft)
   choice = campaign.choice_of(draft.accepted)
   expect total(tab) == money.show(cost(campaign, choice, draft.price))
 
@@ -277,6 +269,7 @@ fn check_against_saved_draft(tab: BrowserTab) {
     expect text == written or model.count_segments(text) < model.count_segments(written)
   }
 
+  // A tab's text doesn't say how much space there is between two words.
   sent = campaign.mailings.map(mailing => without_spaces(mailing.version.text(choice)))
   for bubble in tab.texts(css(".bubble")) { expect sent.has(without_spaces(bubble)) }
 
@@ -291,6 +284,3 @@ fn cost(campaign: Campaign, choice: [Bool], price: Price) -> Reais {
     model.count_segments(mailing.version.text(choice)) * mailing.place.audience
   })
 }
-
-// A tab's text doesn't say how much space there is between two words.
-fn without_spaces(text: Str) -> List<Char> { text.char_list().filter(char => not char.is_space()) }

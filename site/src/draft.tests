@@ -1,16 +1,14 @@
-import ./campaign { Campaign }
-import ./fixtures { dated }
+import ./fixtures { campaign_for, dated, pick_by }
 
 fn texts(draft: Draft) -> List<Text> {
-  Campaign(draft.message, draft.fields, draft.places, draft.policy).mailings
-    .map(mailing => mailing.version.written)
+  campaign_for(draft).mailings.map(mailing => mailing.version.written)
 }
 
 const scraps: List<Text> = [`{Data}`, `{Horário}`, `{Dia}`, `{data}`, `{`, `}`, "Data", "Dia", " "]
 
-fn with_message(picks: [u8]) -> Draft {
+fn with_message(draws: [u8]) -> Draft {
   var draft = dated()
-  draft.message = picks.map(pick => scraps[Int(pick) % scraps.size]).join("")
+  draft.message = draws.map(draw => pick_by(draw, scraps)).join("")
 
   // One neighborhood has a gap.
   draft.fields.set_optional(:own(0), true)
@@ -19,9 +17,9 @@ fn with_message(picks: [u8]) -> Draft {
 }
 
 test "renaming changes no text, and is refused only if the message has the new placeholder" (
-  picks: List<u8>,
+  draws: List<u8>,
 ) {
-  before = with_message(picks)
+  before = with_message(draws)
   name = each("Dia", "data", "Data")
   clashes = name != "Data" and before.message.contains("\{{name}}")
   var draft = copy before
@@ -36,9 +34,9 @@ test "renaming changes no text, and is refused only if the message has the new p
 }
 
 test "removing changes no text, and is refused only if the message has the placeholder" (
-  picks: List<u8>,
+  draws: List<u8>,
 ) {
-  before = with_message(picks)
+  before = with_message(draws)
   var draft = copy before
   draft.remove_field(:own(0)) catch _ {
     expect before.message.contains(`{Data}`) and draft == before

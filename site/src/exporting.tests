@@ -1,12 +1,11 @@
-import ./campaign { Campaign }
 import ./draft { Draft }
-import ./fixtures { dated }
+import ./fixtures { campaign_for, dated, pick_by }
 import ./importing { Imported, read_list }
 import ./lists { awkward_cells, own_values, read_places }
 import ./sample
 
 fn export_of(draft: Draft) -> Text {
-  mailings = Campaign(draft.message, draft.fields, draft.places, draft.policy).mailings
+  mailings = campaign_for(draft).mailings
   write_messages(mailings, draft.fields, [], draft.price)
 }
 
@@ -21,8 +20,8 @@ test "an export can be imported again when its message has two lines and commas"
   expect read_places(export_of(draft), 0) == draft.places
 }
 
-test "an export's fields are imported again, whatever their names and values" (picks: [u8; 4]) {
-  texts = picks.map(pick => awkward_cells[Int(pick) % awkward_cells.size])
+test "an export's fields are imported again, whatever their names and values" (draws: [u8; 4]) {
+  texts = draws.map(draw => pick_by(draw, awkward_cells))
   var draft = dated()
   _ = draft.fields.add("{texts[0]}|1", usual: texts[1])
   _ = draft.fields.add("2\t{texts[2]}")

@@ -1,3 +1,5 @@
+// What the tests share, apart from the steps that they take on the page.
+import random { Rng }
 import ./accents { Accent }
 import ./campaign { Campaign }
 import ./changes { Abbreviation, Policy }
@@ -5,6 +7,15 @@ import ./draft { Draft }
 import ./field { Fields }
 import ./neighborhood { Audience, Neighborhood }
 import ./sample
+
+pub fn pick<T: Copy + Owned>(edit dice: Rng, items: [T]) -> T { items[dice.below(items.size)] }
+
+// Picks by a number that was generated for a test's parameter.
+pub fn pick_by<T: Copy + Owned>(draw: u8, items: [T]) -> T { items[Int(draw) % items.size] }
+
+pub fn without_spaces(text: Str) -> Text {
+  text.char_list().filter(char => not char.is_space()).map(char => "{char}").join("")
+}
 
 // Returns `words`, padded to `length` characters with letters that no change applies to.
 pub fn padded(words: Str, length: Int) -> Text {
@@ -33,6 +44,20 @@ pub fn campaign_of(
     accents: Accent.all,
     protected,
   })
+}
+
+pub fn campaign_for(draft: Draft) -> Campaign {
+  Campaign(draft.message, draft.fields, draft.places, draft.policy)
+}
+
+// The new fields are blank for every neighborhood.
+pub fn sample_with_optional(names: [Str]) -> Draft {
+  var draft = sample.vaccination_day()
+  for name in names {
+    draft.fields.set_optional(draft.fields.add(name).source, true)
+  }
+
+  draft
 }
 
 // The campaign that the cases for fields begin with, at the sample's rules and price.

@@ -2,6 +2,7 @@ import random { Rng }
 import ./campaign { Campaign }
 import ./draft { Draft }
 import ./field { Field }
+import ./fixtures { campaign_for, pick, sample_with_optional }
 import ./marks
 import ./model
 import ./sample
@@ -63,11 +64,7 @@ test "a value that can't be seen is a blank too" {
 
 // Returns Centro's text as written. {A} and {B} are optional and blank, and {Site} has a domain.
 fn written(message: Str, protected: List<Text> = []) -> Text {
-  var draft = sample.vaccination_day()
-  for name in ["A", "B"] {
-    draft.fields.set_optional(draft.fields.add(name).source, true)
-  }
-
+  var draft = sample_with_optional(["A", "B"])
   _ = draft.fields.add("Site", usual: "vacina.example")
   draft.policy.protected.append(protected)
   Campaign(message, draft.fields, draft.places[..1], draft.policy).mailings[0].version.written
@@ -106,8 +103,7 @@ test "a space is dropped only if just closing punctuation follows the blank" {
 }
 
 test "a protected word stays locked even if closing a gap joins it to another" {
-  var draft = sample.vaccination_day()
-  draft.fields.set_optional(draft.fields.add("A").source, true)
+  draft = sample_with_optional(["A"])
   message = "Vá a-\{A}\u{200b}São João {"x".repeat(70)}"
   campaign = Campaign(message, draft.fields, draft.places[..1], draft.policy)
   expect campaign.changes.map(change => change.from) == ["Vá"]
@@ -140,13 +136,13 @@ const some_values: List<Text> = ["", "", "", "RG", "- ã, ", "(2)"]
 
 fn some_draft(edit dice: Rng) -> Draft {
   var draft = sample.vaccination_day()
-  draft.message = List.filled_by(dice.below(12), _ => scraps[dice.below(scraps.size)]).join("")
+  draft.message = List.filled_by(dice.below(12), _ => pick(edit dice, scraps)).join("")
   draft.places.truncate(1)
   draft.policy.protected = ["O-", "-5", "é O", "RG,"]
-  draft.places[0].clinic = some_values[dice.below(some_values.size)]
+  draft.places[0].clinic = pick(edit dice, some_values)
   for id, name in ["A", "B"] {
     _ = draft.fields.add(name)
-    draft.places[0].values[id] = some_values[dice.below(some_values.size)]
+    draft.places[0].values[id] = pick(edit dice, some_values)
   }
 
   for field in copy draft.fields.all {
@@ -163,7 +159,7 @@ test "any message closes up as the plain model says, and the editor marks the ri
   var dice = random.new(seed)
   for _ in 0..20 {
     draft = some_draft(edit dice)
-    mailing = Campaign(draft.message, draft.fields, draft.places, draft.policy).mailings[0]
+    mailing = campaign_for(draft).mailings[0]
     expect mailing.version.written == model.as_written(draft, mailing.place)
 
     // No value has a long dash or a quotation mark, so those that are left were typed.
@@ -177,7 +173,7 @@ test "any message closes up as the plain model says, and the editor marks the ri
 const neighbors: List<Text> = [`{A}`, `{B}`, `{A}`, " ", " ", ", ", "-", ".", "(", "/", "+", "RG"]
 
 fn some_neighbors(edit dice: Rng) -> Text {
-  List.filled_by(dice.below(5), _ => neighbors[dice.below(neighbors.size)]).join("")
+  List.filled_by(dice.below(5), _ => pick(edit dice, neighbors)).join("")
 }
 
 // Puts blanks in at random, which leaves the filled-in text as it is.

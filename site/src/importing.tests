@@ -1,5 +1,5 @@
 import unicode
-import ./fixtures { dated }
+import ./fixtures { dated, pick_by }
 import ./lists { own_values, read_places, refusal_of }
 
 test "a Brazilian spreadsheet is read, with its columns in any order" {
@@ -37,7 +37,7 @@ fn imported(columns: [(Text, Text)]) -> List<Neighborhood>? {
 test "the order of the columns never changes what's imported" (extras: [u8; 2]) {
   known = name_headings + clinic_headings + address_headings + audience_headings + ["notes"]
   var columns: List<(Text, Text)> = [("bairro", "Sé"), ("phones", "10")]
-  for at, pick in extras { columns.push((known[Int(pick) % known.size], "{20 + at}")) }
+  for at, draw in extras { columns.push((pick_by(draw, known), "{20 + at}")) }
 
   expect imported(columns) == imported(columns.reversed())
 }

@@ -20,7 +20,7 @@ pub fn own_values(imported: Imported) -> List<Text> {
   })
 }
 
-pub const awkward_cells = [
+pub const awkward_cells: List<Text> = [
   "UBS",
   "",
   "Rua 1, 20",

@@ -1,9 +1,9 @@
 // Follows an optional field's gap to the phone, the rows, the export, the bill and the editor.
-import csv
 import test_tabs { BrowserTab, css, open_tab }
-import ./sample
+import ./fixtures { sample_with_optional }
 import ./visits {
-  add_field, export_file, import_list, open_with, sent_texts, switch_optional, table_rows, total,
+  add_field, exported, import_list, open_field_form, open_with, rename_field, sent_texts,
+  switch_optional, table_rows, total,
 }
 
 with test_tabs
@@ -25,10 +25,6 @@ fn open_with_optional_landmarks() -> BrowserTab {
   tab = open_with_landmarks()
   switch_optional(tab, "Referência")
   tab
-}
-
-fn exported(tab: BrowserTab) -> List<List<Text>> {
-  csv.rows(export_file(tab), ',')[1..].map(cells => [cells[4], cells[5], cells[6]])
 }
 
 // Returns Centro's text and Lapa's, and expects the phone, the rows and the export to agree.
@@ -86,14 +82,12 @@ test "a dash that's dropped costs nothing, and the suggestion starts from the cl
 
 test "a field stays optional through a renaming and an import, and a usual value fills its gap" {
   tab = open_with_optional_landmarks()
-  tab.click(`Edit {Referência}`)
-  tab.type("Name", "Perto")
-  tab.click("Save")
+  rename_field(tab, "Referência", "Perto")
   import_list(tab, list.replace("Referência", "Perto"))
   expect texts(tab) == [centro, lapa]
   tab.click("Fields")
   expect tab.is_checked(`Make {Perto} optional`)
-  tab.click(`Edit {Perto}`)
+  open_field_form(tab, "Perto")
   tab.type("Usual value", "na entrada")
   tab.click("Save")
   expect texts(tab) == [centro, "Vacina em Lapa: Rua da Ponte, 5, na entrada. Leve documento."]
@@ -120,9 +114,7 @@ test "a protected value that follows a gap is still the part that's kept" {
 }
 
 test "a protected word that closing a gap joins to another is still underlined, and still explained" {
-  tab = open_tab("/")
-  add_field(tab, "A")
-  switch_optional(tab, "A")
+  tab = open_with(sample_with_optional(["A"]))
   padding = "x".repeat(70)
   tab.type("Message", "Vá a-\{A}\u{200b}São João {padding}")
   row: List<Text> = ["Vá a\u{200b}São João {padding}", "UCS-2", "2"]
@@ -154,11 +146,7 @@ test "a message that closes up to nothing is still shown in the editor, and cost
 }
 
 test "the neighborhoods whose text closes up to nothing are warned of by name" {
-  var draft = sample.vaccination_day()
-  for name in ["A", "B"] {
-    draft.fields.set_optional(draft.fields.add(name).source, true)
-  }
-
+  var draft = sample_with_optional(["A", "B"])
   draft.places[0].values[0] = "gripe"
   draft.message = `{A}, {B}`
   tab = open_with(draft)

@@ -1,4 +1,5 @@
 import unicode
+import ./fixtures { without_spaces }
 import ./tokens { tokenize }
 
 // Returns the text with a "_" in place of each token that doesn't have the lock.
@@ -38,10 +39,6 @@ test "a link that a phone can open is locked whole, whatever it points to" (targ
   scheme = each("http://", "whatsapp://", "mailto:", "tel:", "sms:", "smsto:", "geo:")
   link = "{each(scheme, unicode.upper(scheme))}{each("1", "+", "?", "ã")}{without_spaces(target)}"
   expect only(:link, "veja ({link}) já") == "__({link})__"
-}
-
-fn without_spaces(text: Str) -> Text {
-  text.char_list().filter(char => not char.is_space()).map(char => "{char}").join("")
 }
 
 test "ordinary punctuation doesn't make a link" {

@@ -1,5 +1,6 @@
 // Separators, commas and quotation marks, followed from the text to the neighborhoods.
 import ./field { Fields }
+import ./fixtures { pick_by }
 import ./importing { read_list }
 import ./lists { awkward_cells, own_values, read_places, refusal_of }
 import ./neighborhood { Neighborhood }
@@ -32,10 +33,10 @@ test "a ditto mark is named even where it hides which separator the list has" {
 }
 
 test "pasted cells give every neighborhood its own audience, or else are refused" (
-  picks: [(u8, u8); 3],
+  draws: [(u8, u8); 3],
 ) {
-  lines = List.filled_by(picks.size, i => {
-    (clinic, address) = (awkward_cells[picks[i].0 % 9], awkward_cells[picks[i].1 % 9])
+  lines = List.filled_by(draws.size, i => {
+    (clinic, address) = (pick_by(draws[i].0, awkward_cells), pick_by(draws[i].1, awkward_cells))
     "Bairro {i}\t{clinic}\t{address}\t{100 + i}\t2027"
   })
 
@@ -63,18 +64,18 @@ const sound_cells: List<(Text, Text)> = [
 ]
 
 test "a list gives each neighborhood its own cells, or is refused at its first ditto mark" (
-  picks: [[u8; 2]; 3],
+  draws: [[u8; 2]; 3],
   has_last_break: Bool,
 ) {
   (separator, ending) = (each(";", ",", "|", "\t"), each("\n", "\r\n", "\r"))
   var text = "\u{feff}perto#bairro#público#obs{ending}", meant = List<Text>(), dittos = List<Int>()
-  for i, row in picks {
-    cells = row.map(pick => if pick % 8 == 7 {
+  for i, row in draws {
+    cells = row.map(draw => if draw % 8 == 7 {
       dittos.push(i + 3)
-      (ditto_marks[Int(pick / 8) % ditto_marks.size], Text(""))
+      (pick_by(draw / 8, ditto_marks), Text(""))
     } else {
       // Pasted cells can't have a tab.
-      sound_cells[Int(pick / 8) % if separator == "\t" { 5 } else { sound_cells.size }]
+      pick_by(draw / 8, sound_cells[..if separator == "\t" { 5 } else { sound_cells.size }])
     })
 
     text.add("{ending}{cells[0].0}#Bairro {i}#{100 + i}#{cells[1].0}")
@@ -134,13 +135,13 @@ const written_cells: List<Text> = [
 // Each row has a name, a clinic and an address, with or without quotes, and may leave off its
 // notes.
 test "a comma-separated list is read as it was meant, or refused at its first bare comma" (
-  picks: [[(u8, Bool); 3]; 2],
+  draws: [[(u8, Bool); 3]; 2],
   has_notes: Bool,
 ) {
   var text = "bairro,posto,endereço,público,\"obs, se houver\",ano,mês\r\n\r\n"
   var meant = List<Neighborhood>(), bare_rows = List<Int>()
-  for id, row in picks {
-    cells = row.map(pick => written_cells[Int(pick.0) % written_cells.size])
+  for id, row in draws {
+    cells = row.map(draw => pick_by(draw.0, written_cells))
     for at, each in cells {
       is_quoted = row[at].1
       text.add(if is_quoted { "\"{each.replace("\"", "\"\"")}\"," } else { "{each}," })

@@ -1,15 +1,17 @@
 // Takes random steps on the page and on a plain model, and compares them after each one.
-import csv
 import random { Rng }
 import test_tabs { BrowserTab, css, wait }
 import ./accents { Accent }
 import ./changes { Abbreviation, Change, Policy }
 import ./draft { Draft }
 import ./field { Field, Fields }
-import ./fixtures { padded }
+import ./fixtures { padded, pick }
 import ./model
 import ./neighborhood { Neighborhood }
-import ./visits { add_field, open_with, saved, switch_optional, total }
+import ./visits {
+  add_field, approve, exported_rows, import_list, open_field_form, open_place_form, open_with,
+  saved, switch_optional, switch_protection, total,
+}
 
 with test_tabs
 
@@ -55,8 +57,6 @@ type Step =
 // Some steps come more often, so that changes are usually on, and Redo has something to do.
 const deck: List<Step> = Step.all
   + [:apply_suggestion, :apply_suggestion, :switch_change, :switch_field, :undo, :undo, :redo]
-
-fn pick<T: Copy + Owned>(edit dice: Rng, items: [T]) -> T { items[dice.below(items.size)] }
 
 // A message and its values together come near 70, 134 or 160 characters.
 fn some_text(edit dice: Rng) -> Text {
@@ -141,17 +141,12 @@ fn reais(segments: Int) -> Text { "R$ {segments.with_commas()}.00" }
 fn check_bill(tab: BrowserTab, draft: Draft) {
   expect total(tab) == reais(model.total(draft))
   if draft.places.is_empty() { return }
-
-  // A browser begins only ten downloads in 1.2 s, and the rest wait.
-  wait(200ms)
-  earlier = tab.downloads().size
-  tab.click("Export messages")
-  exported = csv.rows(tab.downloads()[earlier].text(), ',')
-  expect exported.size == draft.places.size + 1
+  rows = exported_rows(tab)
+  expect rows.size == draft.places.size
   for at, place in draft.places {
     text = model.as_sent(draft, place)
     count = model.count_segments(text)
-    cells = exported[at + 1]
+    cells = rows[at]
     expect [cells[0], cells[3], cells[4], cells[6], cells[7]]
       == [place.name, "{place.audience}", text, "{count}", "{count * place.audience}.0000"]
     expect cells[8..] == draft.fields.all[3..].map(field => model.value(field, place))
@@ -227,7 +222,8 @@ fn take_step(tab: BrowserTab, step: Step, edit draft: Draft, edit dice: Rng) {
       draft.places.push(added)
     }
     :edit_place => {
-      at = open_place(tab, draft, edit dice) else return
+      at = some_position(draft, edit dice) else return
+      open_place_form(tab, draft.places[at].name)
       draft.places[at].clinic = pick(edit dice, phrases)
       tab.type("Clinic", draft.places[at].clinic)
       if some_own_field(draft, edit dice) is some(field) and field.source is :own(id) {
@@ -238,7 +234,8 @@ fn take_step(tab: BrowserTab, step: Step, edit draft: Draft, edit dice: Rng) {
       tab.click("Save")
     }
     :remove_place => {
-      at = open_place(tab, draft, edit dice) else return
+      at = some_position(draft, edit dice) else return
+      open_place_form(tab, draft.places[at].name)
       tab.click("Remove")
       draft.places.remove(at)
     }
@@ -251,10 +248,7 @@ fn take_step(tab: BrowserTab, step: Step, edit draft: Draft, edit dice: Rng) {
       lines = draft.places.map(
         each => "{each.name};{each.address};{each.audience};{each.values.get(id) else ""}"
       )
-      tab.click("Neighborhoods")
-      tab.click("Import")
-      tab.type("Rows to import", "bairro;endereço;público;{heading}\n{lines.join("\n")}")
-      tab.click("Replace the list")
+      import_list(tab, "bairro;endereço;público;{heading}\n{lines.join("\n")}")
     }
     :add_field => {
       (name, usual) = (pick(edit dice, field_names), pick(edit dice, phrases))
@@ -263,7 +257,8 @@ fn take_step(tab: BrowserTab, step: Step, edit draft: Draft, edit dice: Rng) {
       _ = draft.fields.add(name, usual: usual)
     }
     :edit_field => {
-      field = open_field(tab, draft, edit dice) else return
+      field = some_own_field(draft, edit dice) else return
+      open_field_form(tab, field.name)
       (name, usual) = (pick(edit dice, field_names), pick(edit dice, phrases + [""]))
       tab.type("Name", name)
       tab.type("Usual value", usual)
@@ -278,7 +273,8 @@ fn take_step(tab: BrowserTab, step: Step, edit draft: Draft, edit dice: Rng) {
       draft.fields.set_usual(field.source, usual)
     }
     :remove_field => {
-      field = open_field(tab, draft, edit dice) else return
+      field = some_own_field(draft, edit dice) else return
+      open_field_form(tab, field.name)
       tab.click("Remove")
       if draft.message.contains("\{{field.name}}") { return tab.click("Cancel") }
       draft.fields.remove(field.source)
@@ -287,8 +283,7 @@ fn take_step(tab: BrowserTab, step: Step, edit draft: Draft, edit dice: Rng) {
     }
     :switch_field => {
       field = pick(edit dice, draft.fields.all)
-      tab.click("Fields")
-      tab.click("Protect \{{field.name}}")
+      switch_protection(tab, field.name)
       draft.fields.set_protected(field.source, not field.is_protected)
     }
     :switch_optional => {
@@ -310,9 +305,7 @@ fn take_step(tab: BrowserTab, step: Step, edit draft: Draft, edit dice: Rng) {
       chosen = pick(edit dice, abbreviations)
       tab.click("Rules")
       if toggle(edit draft.policy.abbreviations, chosen) {
-        tab.type("Full form", chosen.long)
-        tab.type("Short form", chosen.short)
-        tab.click("Approve")
+        approve(tab, chosen.long, chosen.short)
       } else {
         tab.click("Remove {chosen.long}")
       }
@@ -344,12 +337,8 @@ fn take_step(tab: BrowserTab, step: Step, edit draft: Draft, edit dice: Rng) {
   }
 }
 
-fn open_place(tab: BrowserTab, draft: Draft, edit dice: Rng) -> Int? {
-  if draft.places.is_empty() { return none }
-  at = dice.below(draft.places.size)
-  tab.click("Neighborhoods")
-  tab.click("Edit {draft.places[at].name}")
-  at
+fn some_position(draft: Draft, edit dice: Rng) -> Int? {
+  if draft.places.is_empty() { none } else { dice.below(draft.places.size) }
 }
 
 fn namesake(draft: Draft, name: Str) -> Field? {
@@ -358,11 +347,4 @@ fn namesake(draft: Draft, name: Str) -> Field? {
 
 fn some_own_field(draft: Draft, edit dice: Rng) -> Field? {
   if draft.fields.all.size == 3 { none } else { pick(edit dice, draft.fields.all[3..]) }
-}
-
-fn open_field(tab: BrowserTab, draft: Draft, edit dice: Rng) -> Field? {
-  field = try some_own_field(draft, edit dice)
-  tab.click("Fields")
-  tab.click("Edit \{{field.name}}")
-  field
 }

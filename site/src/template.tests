@@ -1,4 +1,5 @@
 import ./field { Fields }
+import ./fixtures { pick_by }
 
 const centro = Neighborhood {
   id: 1,
@@ -36,8 +37,8 @@ test "other braces are sent as they're written" {
   expect filled(`{obs} {Dia util} { Obs}`, centro) == `{obs} {Dia util} { Obs}`
 }
 
-test "the pieces join to make the message again" (picks: List<u8>) {
-  parts = [`{`, `}`, "clinic", `{address}`, " ã", "Dia útil"]
-  message = picks.map(pick => parts[pick % 6]).join("")
+test "the pieces join to make the message again" (draws: List<u8>) {
+  parts: List<Text> = [`{`, `}`, "clinic", `{address}`, " ã", "Dia útil"]
+  message = draws.map(draw => pick_by(draw, parts)).join("")
   expect parse(message, fields).map(piece => piece.written()).join("") == message
 }

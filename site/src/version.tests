@@ -2,6 +2,7 @@ import random
 import unicode
 import ./accents { Accent }
 import ./changes { Abbreviation }
+import ./fixtures { pick, pick_by }
 
 const abbreviations: List<Abbreviation> = [
   Abbreviation { long: "Unidade", short: "Unid." },
@@ -94,7 +95,7 @@ test "a protected name is kept when it has another style of dash, apostrophe or 
 }
 
 // Letters, marks, spaces and symbols that cutting into words could get wrong.
-const scraps = [
+const scraps: List<Text> = [
   "São",
   "sábado",
   "Unidade",
@@ -117,7 +118,7 @@ const scraps = [
   "💉",
 ]
 
-fn scrap_text(picks: [u8]) -> Text { picks.map(pick => scraps[Int(pick) % scraps.size]).join("") }
+fn scrap_text(draws: [u8]) -> Text { draws.map(draw => pick_by(draw, scraps)).join("") }
 
 // The proofs begin once text is in tokens, so this goes from the text that was typed.
 test "whatever is protected is sent as it was typed" (
@@ -162,8 +163,8 @@ fn retyped(text: Str, seed: u16) -> Text {
   var dice = random.new(Int(seed)), typed = ""
   for char in text.chars {
     ways = lookalikes.first_where(alike => alike[0] == "{char}") else ["{char}"]
-    typed.add(ways[dice.below(ways.size)])
-    if dice.below(8) == 0 { typed.add(invisibles[dice.below(invisibles.size)]) }
+    typed.add(pick(edit dice, ways))
+    if dice.below(8) == 0 { typed.add(pick(edit dice, invisibles)) }
   }
 
   typed

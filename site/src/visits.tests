@@ -1,4 +1,5 @@
 // What the page tests share.
+import csv
 import json
 import test_tabs { BrowserTab, css, open_tab, wait }
 import ./accents { Accent }
@@ -75,16 +76,52 @@ pub fn add_field(tab: BrowserTab, name: Str, usual: Str = "") {
   tab.click("Save")
 }
 
+pub fn open_field_form(tab: BrowserTab, name: Str) {
+  tab.click("Fields")
+  tab.click("Edit \{{name}}")
+}
+
+pub fn rename_field(tab: BrowserTab, name: Str, new_name: Str) {
+  open_field_form(tab, name)
+  tab.type("Name", new_name)
+  tab.click("Save")
+}
+
+pub fn switch_protection(tab: BrowserTab, name: Str) {
+  tab.click("Fields")
+  tab.click("Protect \{{name}}")
+}
+
 pub fn switch_optional(tab: BrowserTab, name: Str) {
   tab.click("Fields")
   tab.click("Make \{{name}} optional")
 }
 
-pub fn import_list(tab: BrowserTab, text: Str) {
+// The Rules tab has to be open.
+pub fn approve(tab: BrowserTab, long: Str, short: Str) {
+  tab.type("Full form", long)
+  tab.type("Short form", short)
+  tab.click("Approve")
+}
+
+pub fn open_place_form(tab: BrowserTab, name: Str) {
+  tab.click("Neighborhoods")
+  tab.click("Edit {name}")
+}
+
+pub fn open_import_form(tab: BrowserTab) {
   tab.click("Neighborhoods")
   tab.click("Import")
+}
+
+pub fn submit_list(tab: BrowserTab, text: Str) {
   tab.type("Rows to import", text)
   tab.click("Replace the list")
+}
+
+pub fn import_list(tab: BrowserTab, text: Str) {
+  open_import_form(tab)
+  submit_list(tab, text)
 }
 
 pub fn sent_texts(tab: BrowserTab) -> List<Text> {
@@ -93,8 +130,17 @@ pub fn sent_texts(tab: BrowserTab) -> List<Text> {
 }
 
 pub fn export_file(tab: BrowserTab) -> Text {
+  // A browser begins only ten downloads in 1.2 s, and the rest wait.
   wait(200ms)
   earlier = tab.downloads().size
   tab.click("Export messages")
   tab.downloads()[earlier].text()
+}
+
+// Returns the export's cells, less its headings.
+pub fn exported_rows(tab: BrowserTab) -> List<List<Text>> { csv.rows(export_file(tab), ',')[1..] }
+
+// Returns the message, encoding and segments that are exported for each neighborhood.
+pub fn exported(tab: BrowserTab) -> List<List<Text>> {
+  exported_rows(tab).map(cells => [cells[4], cells[5], cells[6]])
 }

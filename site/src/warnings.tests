@@ -1,6 +1,7 @@
 import ./campaign { Campaign }
 import ./changes { Policy }
 import ./field { Fields }
+import ./fixtures { pick_by }
 
 // `own` has the writer's fields, in the order of their ids.
 fn fields_with(own: [Field]) -> Fields {
@@ -167,9 +168,9 @@ test "a link is looked for in each neighborhood's closed-up text" {
 const parts: List<Text> = [`{A}`, `{B}`, `{A}`, ", ", " - ", "\n", "."]
 
 test "a neighborhood is warned of just if it has a gap, and is left with nothing to read" (
-  picks: [u8; 4],
+  draws: [u8; 4],
 ) {
-  message = picks[..each(0..=4)].map(pick => parts[Int(pick) % parts.size]).join("")
+  message = draws[..each(0..=4)].map(draw => pick_by(draw, parts)).join("")
   a = Field { source: :own(0), name: "A", is_optional: true }
   fields = [a, Field { ..a, source: :own(1), name: "B", usual: each("", "hoje") }]
   place = Neighborhood { id: 0, name: "Sé", clinic: "", address: "", audience: 1 }

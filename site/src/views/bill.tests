@@ -1,6 +1,5 @@
-import csv
 import test_tabs { css, open_tab }
-import ../visits { export_file, import_list, open_with, table_rows, total, town }
+import ../visits { exported_rows, import_list, open_with, table_rows, total, town }
 
 with test_tabs
 
@@ -29,5 +28,5 @@ test "each row and the total are rounded by themselves, and the export isn't rou
   expect table_rows(tab)
     == ["Sé Perto: Lima | 11 | 1 Basic | 1 | R$ 0.01", "Luz Perto: ” | 8 | 1 Unicode | 1 | R$ 0.01"]
   expect total(tab) == "R$ 0.01"
-  expect csv.rows(export_file(tab), ',')[1..].map(cells => cells[7]) == ["0.0050", "0.0050"]
+  expect exported_rows(tab).map(cells => cells[7]) == ["0.0050", "0.0050"]
 }

@@ -1,8 +1,9 @@
 import random
 import test_tabs { BrowserTab, css, open_tab, wait }
 import ../draft { Draft }
+import ../fixtures { pick }
 import ../sample
-import ../visits { add_field, open_with, saved, total, town }
+import ../visits { add_field, open_with, rename_field, saved, switch_protection, total, town }
 
 with test_tabs
 
@@ -116,8 +117,10 @@ test "Ctrl+Z takes out a field that was inserted, and then takes back the typing
 
 type Step = key | backspace | clear | insert | pause | page_undo | page_redo | switch | go_back
 
+const editing_keys: List<Text> = ["a", "b", "home", "left"]
+
 // The browser's own Undo reaches the message from another field too.
-const history_keys = [
+const history_keys: List<(Text, Text)> = [
   ("Message", "ctrl+z"),
   ("Message", "ctrl+z"),
   ("Message", "ctrl+shift+z"),
@@ -136,8 +139,8 @@ test "undoing and redoing give only a text that the message has been, and change
   deck: List<Step> = Step.all + [:go_back, :go_back, :go_back]
   for _ in 0..40 {
     before = saved(tab)
-    match deck[dice.below(deck.size)] {
-      :key => tab.press_in("Message", ["a", "b", "home", "left"][dice.below(4)])
+    match pick(edit dice, deck) {
+      :key => tab.press_in("Message", pick(edit dice, editing_keys))
       :backspace => tab.press_in("Message", "backspace")
       :clear => clear_message(tab)
       :insert => {
@@ -153,7 +156,7 @@ test "undoing and redoing give only a text that the message has been, and change
       :page_redo => if tab.is_enabled("Redo") { tab.click("Redo") }
       :switch => tab.click(`Protect {clinic}`)
       :go_back => {
-        (target, keys) = history_keys[dice.below(history_keys.size)]
+        (target, keys) = pick(edit dice, history_keys)
         tab.press_in(target, keys)
         expect seen.has(tab.value("Message"))
         expect Draft { ..saved(tab), message: before.message } == before
@@ -182,8 +185,7 @@ test "Ctrl+Z doesn't take back another tab's message, but outlasts its other edi
   first = open_with(town())
   second = open_tab("/")
   first.type("Message", "Oi")
-  second.click("Fields")
-  second.click(`Protect {clinic}`)
+  switch_protection(second, "clinic")
   first.press("ctrl+z")
   expect_message(first, town().message)
   first.press("ctrl+shift+z")
@@ -196,9 +198,7 @@ test "Ctrl+Z doesn't go back past a renaming, but the page's Undo does" {
   tab = open_tab("/")
   add_field(tab, "Data", usual: "hoje")
   tab.type("Message", `Vacina {Data}`)
-  tab.click(`Edit {Data}`)
-  tab.type("Name", "Dia")
-  tab.click("Save")
+  rename_field(tab, "Data", "Dia")
   tab.press_in("Message", "ctrl+z")
   expect_message(tab, `Vacina {Dia}`)
   expect total(tab) == "R$ 24,960.00"

@@ -1,6 +1,9 @@
 import test_tabs { BrowserTab, css, open_tab, role }
 import ../fixtures { dated, dated_texts }
-import ../visits { add_field, open_with, saved, sent_texts, table_rows, total, town }
+import ../visits {
+  add_field, open_field_form, open_place_form, open_with, saved, sent_texts, table_rows, total,
+  town,
+}
 
 with test_tabs
 
@@ -13,15 +16,14 @@ test "a new field has a button, and is filled in from each neighborhood's form o
   tab.click("Insert Dia útil")
   expect tab.value("Message") == `Dia: {Dia útil}`
   expect tab.count(css(".highlights .tone-costly")) == 0
-  tab.click("Neighborhoods")
-  tab.click("Edit Lago")
+  open_place_form(tab, "Lago")
   expect tab.value("Dia útil") == "" and tab.attribute("Dia útil", "placeholder") == "sexta"
   tab.type("Dia útil", " {"x".repeat(156)} ")
   tab.click("Save")
   tab.reload()
   expect sent_texts(tab) == ["Dia: sexta", "Dia: {"x".repeat(156)}", "Dia: sexta"]
   expect total(tab) == "R$ 143.00"
-  tab.click("Edit Lago")
+  open_place_form(tab, "Lago")
   expect tab.value("Dia útil") == "x".repeat(156)
   tab.type("Dia útil", " ")
   tab.click("Save")
@@ -33,7 +35,7 @@ test "a blank field is warned of until it has a usual value, and each edit is on
   tab.type("Message", `Dia {Data}`)
   add_field(tab, "Data")
   expect tab.texts(css(".alert")) == [`{Data} is blank for Centro and 2 more.`]
-  tab.click(`Edit {Data}`)
+  open_field_form(tab, "Data")
   tab.type("Usual value", "16/01")
   tab.click("Save")
   expect tab.count(css(".alert")) == 0 and tab.texts(css(".bubble")) == ["Dia 16/01"]
@@ -50,14 +52,9 @@ test "a new field's name is refused with the reason, and nothing changes" {
   expect saved(tab) == town() and tab.is_disabled("Undo")
 }
 
-fn open_field(tab: BrowserTab, name: Str) {
-  tab.click("Fields")
-  tab.click("Edit \{{name}}")
-}
-
 test "renaming rewrites the message, changes no text, and is one step of Undo" {
   tab = open_with(dated())
-  open_field(tab, "Data")
+  open_field_form(tab, "Data")
   tab.type("Name", "Dia da vacina")
   tab.type("Usual value", "hoje")
   tab.click("Save")
@@ -72,7 +69,7 @@ test "a refused renaming or removal says why, and changes nothing" {
   var draft = dated()
   draft.message += ` {Dia}`
   tab = open_with(draft)
-  open_field(tab, "Data")
+  open_field_form(tab, "Data")
   tab.type("Usual value", "hoje")
   refusals = [
     ("horario", "There's already a field called “Horário”."),
@@ -100,7 +97,7 @@ test "a field that's not in the message is removed with its values, and Undo bri
   tab = open_with(dated())
   tab.type("Message", `das {Horário}`)
   before = saved(tab)
-  open_field(tab, "Data")
+  open_field_form(tab, "Data")
   tab.click("Remove")
   expect not tab.is_visible("Insert Data") and tab.is_visible("Insert Horário")
   expect sent_texts(tab) == ["das 8h às 17h", "das 9h às 13h"]
@@ -113,10 +110,9 @@ test "forms that are open while another tab replaces a field don't reach the new
   first = open_with(dated())
   first.type("Message", `({Sala})`)
   (second, third) = (open_tab("/"), open_tab("/"))
-  open_field(second, "Horário")
-  third.click("Neighborhoods")
-  third.click("Edit Lapa")
-  open_field(first, "Horário")
+  open_field_form(second, "Horário")
+  open_place_form(third, "Lapa")
+  open_field_form(first, "Horário")
   first.click("Remove")
   add_field(first, "Sala")
   second.click("Save")
@@ -129,8 +125,7 @@ test "a value typed for a field that another tab undoes isn't kept for the next 
   first = open_with(town())
   add_field(first, "Sala")
   second = open_tab("/")
-  second.click("Neighborhoods")
-  second.click("Edit Lago")
+  open_place_form(second, "Lago")
   second.type("Sala", "12")
   first.click("Undo")
   second.click("Save")
@@ -143,8 +138,8 @@ test "a field's open form doesn't undo what another tab has done to that field" 
   first = open_with(dated())
   first.type("Message", "Oi")
   second = open_tab("/")
-  open_field(first, "Horário")
-  open_field(second, "Horário")
+  open_field_form(first, "Horário")
+  open_field_form(second, "Horário")
   second.type(each("Name", "Usual value"), "Hora")
   second.click("Save")
   before = saved(second)

@@ -1,13 +1,10 @@
 import test_tabs { BrowserTab, css, open_tab }
 import ../fixtures { dated, dated_texts }
-import ../visits { open_with, saved, sent_texts, switch_optional, total }
+import ../visits {
+  open_with, rename_field, saved, sent_texts, switch_optional, switch_protection, total,
+}
 
 with test_tabs
-
-fn switch_protection(tab: BrowserTab, name: Str) {
-  tab.click("Fields")
-  tab.click("Protect \{{name}}")
-}
 
 test "a protected field keeps its accent, and the preview says so, even after a reload" {
   tab = open_with(dated())
@@ -73,9 +70,7 @@ test "a usual value is protected too, and stays so when its field is renamed" {
   tab = open_with(draft)
   tab.click("Apply the suggestion")
   switch_protection(tab, "Data")
-  tab.click(`Edit {Data}`)
-  tab.type("Name", "Dia")
-  tab.click("Save")
+  rename_field(tab, "Data", "Dia")
   expect tab.is_checked(`Protect {Dia}`) and saved(tab).fields.own()[0].usual == "sábado, 16/01"
   expect sent_texts(tab) == dated_texts
 }

@@ -1,25 +1,24 @@
-import csv
 import test_tabs { BrowserTab, css, open_tab, role }
 import ../fixtures { dated, dated_texts }
-import ../visits { export_file, import_list, open_with, saved, sent_texts, table_rows, total, town }
+import ../visits {
+  export_file, exported, import_list, open_field_form, open_import_form, open_with, saved,
+  sent_texts, submit_list, table_rows, total, town,
+}
 
 with test_tabs
 
 fn open_import() -> BrowserTab {
   tab = open_with(town())
-  tab.click("Neighborhoods")
-  tab.click("Import")
+  open_import_form(tab)
   tab
 }
 
 test "pasted cells replace the list once they're right, and Undo brings the old one back" {
   tab = open_import()
-  tab.type("Rows to import", "bairro\tendereço\tpúblico\nSé\tRua 1, 20\tmil")
-  tab.click("Replace the list")
+  submit_list(tab, "bairro\tendereço\tpúblico\nSé\tRua 1, 20\tmil")
   expect tab.is_visible("Row 2 needs a whole number of phones for Sé.")
     and total(tab) == "R$ 266.00"
-  tab.type("Rows to import", "bairro\tendereço\tpúblico\nSé\tRua 1, 20\t1.500")
-  tab.click("Replace the list")
+  submit_list(tab, "bairro\tendereço\tpúblico\nSé\tRua 1, 20\t1.500")
   expect table_rows(tab) == ["Sé Vacinação: Rua 1, 20 | 20 | 1 Unicode | 1,500 | R$ 150.00"]
   tab.click("Undo")
   expect total(tab) == "R$ 266.00"
@@ -45,13 +44,11 @@ test "a workbook is refused, and what was pasted stays" {
 test "a list with a bare comma in an address changes nothing, and is taken once that's in quotes" {
   tab = open_import()
   list = "bairro,posto,endereço,público,obs\nCentro,UBS A,Avenida Brasil, 120,48200\nLapa,UBS B,Rua 2,2000"
-  tab.type("Rows to import", list)
-  tab.click("Replace the list")
+  submit_list(tab, list)
   expect tab.texts(role(:alert))
     == ["Row 2 has a comma and then a space. Put quotes round the cell that has the comma."]
   expect saved(tab) == town() and total(tab) == "R$ 266.00"
-  tab.type("Rows to import", list.replace("Avenida Brasil, 120", `"Avenida Brasil, 120"`))
-  tab.click("Replace the list")
+  submit_list(tab, list.replace("Avenida Brasil, 120", `"Avenida Brasil, 120"`))
   expect table_rows(tab) == [
     "Centro Vacinação: Avenida Brasil, 120 | 30 | 1 Unicode | 48,200 | R$ 4,820.00",
     "Lapa Vacinação: Rua 2 | 16 | 1 Unicode | 2,000 | R$ 200.00",
@@ -62,8 +59,7 @@ const two_places = "bairro;posto;público\nCentro;UBS A;1.000\nLapa;UBS B;2.000"
 
 test "a list with a row of totals changes nothing" {
   tab = open_import()
-  tab.type("Rows to import", "{two_places}\nTOTAL:;;3.000")
-  tab.click("Replace the list")
+  submit_list(tab, "{two_places}\nTOTAL:;;3.000")
   expect tab.texts(role(:alert))
     == ["Row 4 is “TOTAL:”, which would bill the same phones twice. Remove it."]
   expect saved(tab) == town() and total(tab) == "R$ 266.00" and tab.is_disabled("Undo")
@@ -71,14 +67,11 @@ test "a list with a row of totals changes nothing" {
 
 test "a repeated row is imported and billed, with a warning unless its clinic is another" {
   tab = open_import()
-  tab.type("Rows to import", "{two_places}\ncentro;UBS A;1.000")
-  tab.click("Replace the list")
+  submit_list(tab, "{two_places}\ncentro;UBS A;1.000")
   expect tab.is_visible("4,000 segments to 4,000 phones")
   expect tab.texts(css(".alert"))
     .has("Centro is repeated, with the same clinic and address. Every row is billed.")
-  tab.click("Import")
-  tab.type("Rows to import", "{two_places}\nCentro;UBS C;1.000")
-  tab.click("Replace the list")
+  import_list(tab, "{two_places}\nCentro;UBS C;1.000")
   expect tab.is_visible("4,000 segments to 4,000 phones")
   expect not tab.has_text(css("main"), "repeated")
 }
@@ -94,8 +87,7 @@ test "other columns become fields, which are filled in and billed" {
   import_list(tab, dated_list)
   expect notice(tab) == ["Added “Data” and “Horário” to your fields."]
   expect tab.texts(css(".alert.warning")) == [`{Horário} is blank for Centro.`]
-  tab.click("Fields")
-  tab.click(`Edit {Horário}`)
+  open_field_form(tab, "Horário")
   tab.type("Usual value", "8h às 17h")
   tab.click("Save")
   expect tab.count(css(".alert")) == 0 and saved(tab) == dated()
@@ -108,8 +100,7 @@ test "a refused list leaves the fields alone too, and Undo takes back a list wit
   tab = open_with(dated())
   import_list(tab, each("bairro;Data;data;público\nSé;1;2;3", "bairro;Sala;público\nSé;1;mil"))
   expect tab.count(role(:alert)) == 1 and saved(tab) == dated() and tab.is_disabled("Undo")
-  tab.type("Rows to import", "bairro;Sala;público\nSé;1;1000")
-  tab.click("Replace the list")
+  submit_list(tab, "bairro;Sala;público\nSé;1;1000")
   expect tab.is_visible("Insert Sala")
   tab.click("Undo")
   expect saved(tab) == dated()
@@ -131,7 +122,7 @@ test "the notice stays until it's dismissed, or the draft is edited in any tab" 
   import_list(tab, "bairro;Data;Sala;;público\nSé;16/01;2;?;10")
   tab.click("Fields")
   tab.click("Next neighborhood")
-  tab.click(`Edit {Data}`)
+  open_field_form(tab, "Data")
   tab.click("Remove")
   tab.click("Cancel")
   other = open_tab("/")
@@ -226,8 +217,7 @@ test "a list with several mistakes is refused for one at a time" {
   ]
   for (wrong, right, reason) in mendings {
     list = list.replace(wrong, right)
-    tab.type("Rows to import", list)
-    tab.click("Replace the list")
+    submit_list(tab, list)
     expect tab.texts(role(:alert)) == [reason] and total(tab) == "R$ 70,072.00"
   }
 }
@@ -236,8 +226,7 @@ test "a cell loses the quotes round it, and a curly ditto mark is sent as it is"
   tab = open_tab("/")
   tab.type("Message", `Perto: {Obs}`)
   import_list(tab, "Bairro;Obs;Público\nSé;\"Lima\";1\nLuz;”;1")
-  expect csv.rows(export_file(tab), ',')[1..].map(cells => [cells[4], cells[5]])
-    == [["Perto: Lima", "GSM-7"], ["Perto: ”", "UCS-2"]]
+  expect exported(tab) == [["Perto: Lima", "GSM-7", "1"], ["Perto: ”", "UCS-2", "1"]]
   expect total(tab) == "R$ 0.16"
 }
 

@@ -2,7 +2,7 @@ import json
 import test_tabs { BrowserTab, css, open_tab }
 import ../fixtures { padded }
 import ../neighborhood { Neighborhood }
-import ../visits { import_list, open_with, saved, table_rows, total, town }
+import ../visits { import_list, open_place_form, open_with, saved, table_rows, total, town }
 
 with test_tabs
 
@@ -31,11 +31,11 @@ test "a neighborhood can be added, edited and removed" {
   tab.type("Phones to text", "40")
   tab.click("Save")
   expect total(tab) == "R$ 270.00"
-  tab.click("Edit Centro")
+  open_place_form(tab, "Centro")
   tab.type("Address", " Rua 1 ")
   tab.click("Save")
   expect total(tab) == "R$ 170.00" and tab.texts(css(".bubble")) == ["Vacinação: Rua 1"]
-  tab.click("Edit Lago")
+  open_place_form(tab, "Lago")
   tab.click("Remove")
   expect total(tab) == "R$ 110.00"
   expect tab.texts(css(".sent button")) == ["Centro", "Porto Sul", "Serra"]
@@ -43,7 +43,7 @@ test "a neighborhood can be added, edited and removed" {
 
 test "a form that's wrong or abandoned changes nothing" {
   tab = open_places()
-  tab.click("Edit Centro")
+  open_place_form(tab, "Centro")
   tab.type("Phones to text", each("", "-5", "muitos", "1.5"))
   tab.click("Save")
   tab.click("Cancel")
@@ -54,7 +54,7 @@ test "a form that's wrong or abandoned changes nothing" {
 
 test "a Brazilian 12.000 is never taken for 12" {
   tab = open_places()
-  tab.click("Edit Centro")
+  open_place_form(tab, "Centro")
   tab.type("Phones to text", "12.000")
   tab.click("Save")
   expect total(tab) == "R$ 266.00"
@@ -63,7 +63,7 @@ test "a Brazilian 12.000 is never taken for 12" {
 test "the page still makes sense when the last neighborhood has gone" {
   tab = open_places()
   for place in town().places {
-    tab.click("Edit {place.name}")
+    open_place_form(tab, place.name)
     tab.click("Remove")
   }
 
@@ -74,7 +74,7 @@ test "the page still makes sense when the last neighborhood has gone" {
 test "an edited clinic is filled in, and its length counts what takes two places" {
   tab = open_places()
   tab.type("Message", `{neighborhood}: {clinic}`)
-  tab.click("Edit Centro")
+  open_place_form(tab, "Centro")
   tab.type("Name", "Sé")
   tab.type("Clinic", "UBS [2]")
   tab.click("Save")
@@ -93,8 +93,7 @@ test "a repeat that's typed is billed, and warned of until it's changed" {
   expect total(tab) == "R$ 269.00"
   expect tab.texts(css(".alert"))
     == ["Lago is repeated, with the same clinic and address. Every row is billed."]
-  tab.click("Neighborhoods")
-  tab.click("Edit LAGO")
+  open_place_form(tab, "LAGO")
   tab.type("Address", "Rua 9")
   tab.click("Save")
   expect tab.count(css(".alert")) == 0
@@ -102,11 +101,6 @@ test "a repeat that's typed is billed, and warned of until it's changed" {
 
 const reason = "This neighborhood has been changed, removed or replaced in another tab. "
   + "Cancel to see the list as it is now."
-
-fn open_form(tab: BrowserTab, name: Str) {
-  tab.click("Neighborhoods")
-  tab.click("Edit {name}")
-}
 
 fn expect_refused(tab: BrowserTab) {
   before = saved(tab)
@@ -118,8 +112,8 @@ fn expect_refused(tab: BrowserTab) {
 
 test "the form of a neighborhood that another tab removed doesn't reach the one that it added" {
   (first, second) = (open_tab("/"), open_tab("/"))
-  open_form(first, "Beira-Rio")
-  open_form(second, "Beira-Rio")
+  open_place_form(first, "Beira-Rio")
+  open_place_form(second, "Beira-Rio")
   second.click("Remove")
   second.click("Add a neighborhood")
   second.type("Name", "Vila Sul")
@@ -131,8 +125,8 @@ test "the form of a neighborhood that another tab removed doesn't reach the one 
 
 test "an open form doesn't bring back an old address, or a row from before an import" {
   (first, second) = (open_tab("/"), open_tab("/"))
-  open_form(first, "Centro")
-  open_form(second, "Centro")
+  open_place_form(first, "Centro")
+  open_place_form(second, "Centro")
   second.type("Address", "Rua Nova, 1")
   second.click("Save")
   expect_refused(first)
@@ -142,8 +136,8 @@ test "an open form doesn't bring back an old address, or a row from before an im
 
 test "a form is saved if another tab has only edited another neighborhood" {
   (first, second) = (open_tab("/"), open_tab("/"))
-  open_form(first, "Centro")
-  open_form(second, "Cruzeiro")
+  open_place_form(first, "Centro")
+  open_place_form(second, "Cruzeiro")
   second.type("Address", "Rua Nova, 1")
   second.click("Save")
   first.type("Phones to text", "7")
@@ -154,8 +148,8 @@ test "a form is saved if another tab has only edited another neighborhood" {
 
 test "a form is saved if another tab has changed its neighborhood and undone that" {
   (first, second) = (open_tab("/"), open_tab("/"))
-  open_form(first, "Centro")
-  open_form(second, "Centro")
+  open_place_form(first, "Centro")
+  open_place_form(second, "Centro")
   second.type("Address", "Rua Nova, 1")
   second.click("Save")
   second.click("Undo")
@@ -169,7 +163,7 @@ test "a form is saved if another tab has changed its neighborhood and undone tha
 test "a form loses nothing that another tab has saved, even before this one has heard of it" {
   tab = open_places()
   is_adding = each(true, false)
-  tab.click(if is_adding { "Add a neighborhood" } else { "Edit Centro" })
+  if is_adding { tab.click("Add a neighborhood") } else { open_place_form(tab, "Centro") }
   tab.type("Name", "Sé")
   tab.type("Phones to text", "7")
   var other = town()
@@ -187,7 +181,7 @@ test "the reason for a refusal is in view, even in a form with 20 fields on a ph
   for i in 0..20 { _ = draft.fields.add("Campo {i}") }
   tab = open_with(draft)
   tab.resize(360, 740)
-  open_form(tab, "Centro")
+  open_place_form(tab, "Centro")
   draft.places.remove(0)
   tab.store(:local, "draft", json.encode(draft))
   tab.click("Save")

@@ -1,5 +1,5 @@
 import test_tabs { BrowserTab, css, open_tab }
-import ../visits { open_with, sent_texts, total, town }
+import ../visits { approve, open_with, sent_texts, total, town }
 
 with test_tabs
 
@@ -9,12 +9,6 @@ fn open_rules() -> BrowserTab {
   tab.click("Apply the suggestion")
   tab.click("Rules")
   tab
-}
-
-fn approve(tab: BrowserTab, long: Str, short: Str) {
-  tab.type("Full form", long)
-  tab.type("Short form", short)
-  tab.click("Approve")
 }
 
 test "protecting a word takes effect at once, and unprotecting one only offers a saving" {
