@@ -55,6 +55,13 @@ pub fn open_with(draft: Draft) -> BrowserTab {
   tab
 }
 
+// Opens the town at its list of neighborhoods.
+pub fn open_places() -> BrowserTab {
+  tab = open_with(town())
+  tab.click("Neighborhoods")
+  tab
+}
+
 pub fn saved(tab: BrowserTab) -> Draft { json.decode<Draft>(tab.stored(:local, "draft") else "") }
 
 pub fn total(tab: BrowserTab) -> Text { tab.texts(css(".total strong")).join("") }
@@ -123,6 +130,8 @@ pub fn import_list(tab: BrowserTab, text: Str) {
   open_import_form(tab)
   submit_list(tab, text)
 }
+
+pub fn notice_lines(tab: BrowserTab) -> List<Text> { tab.texts(css(".imported p")) }
 
 pub fn sent_texts(tab: BrowserTab) -> List<Text> {
   tab.click("Neighborhoods")

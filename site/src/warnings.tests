@@ -65,6 +65,64 @@ test "a space breaks a link that goes on after it, but not one that has ended" {
   expect link_breakers(`{clinic}` + gap + `{neighborhood}`, "Boa Vista", "vacina.example") == []
 }
 
+const code = Field { source: :own(0), name: "Código da UBS", usual: "sem código" }
+const room = Field { source: :own(1), name: "Sala 1.º andar" }
+
+fn about_own(message: Str, values: [(Int, Text)]) -> List<Text> {
+  place = Neighborhood {
+    id: 0,
+    name: "Sé",
+    clinic: "",
+    address: "",
+    audience: 1,
+    values: Map.of_pairs(values),
+  }
+
+  warned_of(message, [code, room], [place])
+}
+
+test "warnings go by what's filled in, and never by a field's name" {
+  link = `a.example/{Código da UBS}/{Sala 1.º andar}`
+  (code_breaks, room_breaks) = (
+    `A space in {Código da UBS} breaks the link for Sé.`,
+    `A space in {Sala 1.º andar} breaks the link for Sé.`,
+  )
+  expect about_own(link, [(0, "c1"), (1, "2")]) == []
+  expect about_own(link, [(0, "c1"), (1, "2 B")]) == [room_breaks]
+  expect about_own(link, [(1, "2 B")]) == [code_breaks, room_breaks]
+  expect about_own(link, []) == [code_breaks, `{Sala 1.º andar} is blank for Sé.`]
+  expect about_own(`{Sala 1.º andar}/{Código da UBS}`, [(1, "2 B")]) == []
+}
+
+test "a link is looked for in each neighborhood's closed-up text" {
+  fields = [Field { ..code, name: "Código" }, Field { ..room, name: "Sala", is_optional: true }]
+  without_room = Neighborhood { id: 0, name: "Sé", clinic: "", address: "", audience: 1 }
+  with_room = Neighborhood { ..without_room, id: 1, name: "Luz", values: Map.of_pairs([(1, "2")]) }
+  places = [with_room, without_room]
+  expect warned_of(`a.example {Sala}/{Código}`, fields, places) == []
+  expect warned_of(`a-{Sala}.example/{Código}`, fields, [without_room])
+    == [`A space in {Código} breaks the link for Sé.`]
+  expect warned_of(`a.example/{Sala}/{Código}`, fields, places)
+    == [`A space in {Código} breaks the link for Luz and 1 more.`]
+  expect warned_of(`a.example {Sala} {Código}`, fields, places) == []
+}
+
+const parts: List<Text> = [`{A}`, `{B}`, `{A}`, ", ", " - ", "\n", "."]
+
+test "a neighborhood is warned of just if it has a gap, and is left with nothing to read" (
+  draws: [u8; 4],
+) {
+  message = draws[..each(0..=4)].map(draw => pick_by(draw, parts)).join("")
+  a = Field { source: :own(0), name: "A", is_optional: true }
+  fields = [a, Field { ..a, source: :own(1), name: "B", usual: each("", "hoje") }]
+  place = Neighborhood { id: 0, name: "Sé", clinic: "", address: "", audience: 1 }
+  mailings = mailings_for(message, fields, [place])
+  has_blank = fields.any(field => field.usual == "" and message.contains(field.placeholder()))
+  is_empty = has_blank and mailings[0].version.text([]).trim() == ""
+  expect warned_of(message, fields, [place]).join("")
+    == if is_empty { "Sé would get no text." } else { "" }
+}
+
 fn repeats_in(rows: [(Text, Text, Text)]) -> Text? {
   about_repeats(
     List.filled_by(rows.size, id => {
@@ -100,35 +158,6 @@ test "rows are repeats just if their name, clinic and address all match" (
 
 expect repeats_in([]) is none
 
-const code = Field { source: :own(0), name: "Código da UBS", usual: "sem código" }
-const room = Field { source: :own(1), name: "Sala 1.º andar" }
-
-fn about_own(message: Str, values: [(Int, Text)]) -> List<Text> {
-  place = Neighborhood {
-    id: 0,
-    name: "Sé",
-    clinic: "",
-    address: "",
-    audience: 1,
-    values: Map.of_pairs(values),
-  }
-
-  warned_of(message, [code, room], [place])
-}
-
-test "warnings go by what's filled in, and never by a field's name" {
-  link = `a.example/{Código da UBS}/{Sala 1.º andar}`
-  (code_breaks, room_breaks) = (
-    `A space in {Código da UBS} breaks the link for Sé.`,
-    `A space in {Sala 1.º andar} breaks the link for Sé.`,
-  )
-  expect about_own(link, [(0, "c1"), (1, "2")]) == []
-  expect about_own(link, [(0, "c1"), (1, "2 B")]) == [room_breaks]
-  expect about_own(link, [(1, "2 B")]) == [code_breaks, room_breaks]
-  expect about_own(link, []) == [code_breaks, `{Sala 1.º andar} is blank for Sé.`]
-  expect about_own(`{Sala 1.º andar}/{Código da UBS}`, [(1, "2 B")]) == []
-}
-
 test "rows are repeats unless what's filled in for a field that's used differs, ignoring case" {
   (one, other, are_alike) = each(
     ("É 1", "é 1", true),
@@ -150,33 +179,4 @@ test "rows are repeats unless what's filled in for a field that's used differs, 
 
   expect (about_repeats(places, [room, code]) is not none) == are_alike
   expect about_repeats(places, [room]) is not none
-}
-
-test "a link is looked for in each neighborhood's closed-up text" {
-  fields = [Field { ..code, name: "Código" }, Field { ..room, name: "Sala", is_optional: true }]
-  without_room = Neighborhood { id: 0, name: "Sé", clinic: "", address: "", audience: 1 }
-  with_room = Neighborhood { ..without_room, id: 1, name: "Luz", values: Map.of_pairs([(1, "2")]) }
-  places = [with_room, without_room]
-  expect warned_of(`a.example {Sala}/{Código}`, fields, places) == []
-  expect warned_of(`a-{Sala}.example/{Código}`, fields, [without_room])
-    == [`A space in {Código} breaks the link for Sé.`]
-  expect warned_of(`a.example/{Sala}/{Código}`, fields, places)
-    == [`A space in {Código} breaks the link for Luz and 1 more.`]
-  expect warned_of(`a.example {Sala} {Código}`, fields, places) == []
-}
-
-const parts: List<Text> = [`{A}`, `{B}`, `{A}`, ", ", " - ", "\n", "."]
-
-test "a neighborhood is warned of just if it has a gap, and is left with nothing to read" (
-  draws: [u8; 4],
-) {
-  message = draws[..each(0..=4)].map(draw => pick_by(draw, parts)).join("")
-  a = Field { source: :own(0), name: "A", is_optional: true }
-  fields = [a, Field { ..a, source: :own(1), name: "B", usual: each("", "hoje") }]
-  place = Neighborhood { id: 0, name: "Sé", clinic: "", address: "", audience: 1 }
-  mailings = mailings_for(message, fields, [place])
-  has_blank = fields.any(field => field.usual == "" and message.contains(field.placeholder()))
-  is_empty = has_blank and mailings[0].version.text([]).trim() == ""
-  expect warned_of(message, fields, [place]).join("")
-    == if is_empty { "Sé would get no text." } else { "" }
 }

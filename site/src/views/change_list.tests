@@ -1,6 +1,6 @@
-import test_tabs { css }
+import test_tabs { css, open_tab }
 import ../fixtures { padded }
-import ../visits { open_with, table_rows, total, town }
+import ../visits { exported, open_with, table_rows, total, town }
 
 with test_tabs
 
@@ -35,6 +35,29 @@ test "a change that would raise the bill isn't made, and costs nothing" {
   tab.click("Rua → Rª")
   expect total(tab) == "R$ 163.00" and tab.texts(css(".bubble")) == [town().places[0].address]
   expect table_rows(tab).has("Rua → Rª | 1 | Not needed | R$ 0.00")
+}
+
+test "a change that's turned on by hand never adds a segment" {
+  tab = open_tab("/")
+  message = "Professora {"x".repeat(100)}"
+  tab.type("Message", message)
+  tab.click("Professora → Profª")
+  expect exported(tab)[0] == [message, "GSM-7", "1"] and total(tab) == "R$ 24,960.00"
+}
+
+test "a change stays on, and is made just while it saves a segment" {
+  tab = open_tab("/")
+  padding = "x".repeat(80)
+  tab.type("Message", "O país vacina {padding}")
+  tab.click("país → pais")
+  expect exported(tab)[0] == ["O pais vacina {padding}", "GSM-7", "1"]
+  tab.type("Message", "O país vacina")
+  expect exported(tab)[0] == ["O país vacina", "UCS-2", "1"] and tab.is_checked("país → pais")
+  expect tab.texts(css(".bubble")) == ["O país vacina"]
+  expect tab.count(css(".highlights .tone-changed")) == 0
+  tab.type("Message", "O país vacina {padding}")
+  expect exported(tab)[0] == ["O pais vacina {padding}", "GSM-7", "1"]
+  expect tab.texts(css(".highlights .tone-changed")) == ["país"]
 }
 
 test "a costly character is highlighted even if a change wrote it" {

@@ -1,7 +1,8 @@
-import test_tabs { css, wait }
+import test_tabs { css, open_tab, wait }
 import ../fixtures { padded }
+import ../model
 import ../neighborhood { Neighborhood }
-import ../visits { open_with, total, town }
+import ../visits { exported, open_with, saved, total, town }
 
 with test_tabs
 
@@ -20,6 +21,22 @@ test "applying the suggestion gives the total that it promised" {
   expect total(tab) == "R$ 126.00"
   tab.click("Turn off all changes")
   expect total(tab) == "R$ 266.00"
+}
+
+test "the sample's suggestion leaves alone the two neighborhoods where it saves nothing" {
+  tab = open_tab("/")
+  tab.click("Apply the suggestion")
+  expect total(tab) == "R$ 29,936.00"
+  (draft, rows) = (saved(tab), exported(tab))
+  expect rows.size == 16
+  expect rows[2][0]
+    == "Sábado é dia de vacinação no bairro São João! Vá à Policlínica São João, Rua do Porto, 310, "
+      + "das 8h às 17h, com o cartão do SUS. vacina.example"
+  for at, place in draft.places {
+    is_kept = place.name is "São João" | "Maracanã"
+    expect (rows[at][0] == model.as_written(draft, place)) == is_kept
+    expect rows[at][2] == if is_kept { "3" } else { "1" }
+  }
 }
 
 test "a change that a shorter message no longer needs can be turned off" {
