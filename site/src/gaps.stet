@@ -36,12 +36,15 @@ pub fn has_gap(pieces: [Piece], place: Neighborhood) -> Bool {
 
 // A message's pieces, less the separators that one neighborhood's gaps drop from the words.
 pub data ClosedUp {
+  had_gap: Bool,
   pieces: List<Piece> = [],
   skipped: List<Size> = [],  // How many bytes each piece lost from its start.
   spared: List<Bool> = [],   // Whether each byte that's left was one that no gap could drop.
 }
 
 pub fn close_up(pieces: [Piece], place: Neighborhood, phrases: [Phrase]) -> ClosedUp {
+  claim result.had_gap == has_gap(pieces, place)
+
   spec spared = gap_rule.spared_mask_in(pieces, place, phrases)
   claim if has_gap(pieces, place) {
     gap_rule.is_closed_up(result.pieces, pieces, place, spared)
@@ -53,6 +56,7 @@ pub fn close_up(pieces: [Piece], place: Neighborhood, phrases: [Phrase]) -> Clos
   filled = template.fill(pieces, place)
   if not has_gap(pieces, place) {
     return ClosedUp {
+      had_gap: false,
       pieces,
       skipped: List.filled(pieces.size, 0),
       spared: List.filled(filled.size, false),
@@ -65,10 +69,10 @@ pub fn close_up(pieces: [Piece], place: Neighborhood, phrases: [Phrase]) -> Clos
 // `spared` is a mask of the filled-in text.
 fn close_sparing(pieces: [Piece], place: Neighborhood, spared: [Bool]) -> ClosedUp {
   proved require spared.size == joined(pieces, place).size
-  claim gap_rule.is_closed_up(result.pieces, pieces, place, spared)
+  claim result.had_gap and gap_rule.is_closed_up(result.pieces, pieces, place, spared)
   claim gap_rule.carries_over(result, pieces, place, spared)
 
-  var closed = ClosedUp {}, offset = 0
+  var closed = ClosedUp { had_gap: true }, offset = 0
   for at, piece in pieces {
     invariant offset == joined(pieces[..at], place).size
     invariant gap_rule.is_closed_until(at, closed.pieces, pieces, place, spared)

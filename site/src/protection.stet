@@ -1,6 +1,6 @@
 // Finds the tokens that no change may touch: those of links, protected words and protected fields.
 //
-// `in_links`, `in_phrases` and `touching` each pick out some tokens, with a Bool for each. A
+// `in_links`, `choose_phrases` and `touching` each choose some tokens, with a Bool for each. A
 // *phrase* is one of the policy's protected words, cut into tokens and ready to look for.
 import ./masks { repeated }
 import ./tokens { Phrase, Token, spelled, tokenize }
@@ -29,9 +29,10 @@ pub fn find_locks(tokens: [Token], phrases: [Phrase]) -> List<Lock> {
     }
   }
 
-  var locks = List.filled(tokens.size, Lock.free)
-  add_lock(edit locks, :link, in_links(tokens))
-  add_lock(edit locks, :protected, in_phrases(tokens, phrases))
+  var chosen = in_links(tokens)
+  var locks = chosen.map(is_chosen => if is_chosen { Lock.link } else { :free })
+  choose_phrases(edit chosen, tokens, phrases)
+  add_lock(edit locks, :protected, chosen)
   locks
 }
 
@@ -120,9 +121,10 @@ pub fn spared_mask(text: Str, phrases: [Phrase]) -> List<Bool> {
   claim result == spared_mask_of(tokenize(text), phrases) and result.size == text.size
 
   found = tokenize(text)
-  (in_link, in_phrase) = (in_links_less_commas(found), in_phrases(found, phrases))
+  var chosen = in_links_less_commas(found)
+  choose_phrases(edit chosen, found, phrases)
   var mask = List<Bool>()
-  for i, token in found { mask.grow_by(token.text.size, in_link[i] or in_phrase[i]) }
+  for i, token in found { mask.grow_by(token.text.size, chosen[i]) }
 
   mask
 }
@@ -169,27 +171,26 @@ spec fn spared_mask_until(tokens: [Token], end: Int, phrases: [Phrase]) -> [Bool
     + repeated(is_spared(tokens, end - 1, phrases), tokens[end - 1].text.size)
 }
 
-// Returns whether each token is in an occurrence of one of the phrases.
-fn in_phrases(tokens: [Token], phrases: [Phrase]) -> List<Bool> {
-  claim result.size == tokens.size
+// Also chooses each token that's in an occurrence of one of the phrases.
+fn choose_phrases(edit chosen: List<Bool>, tokens: [Token], phrases: [Phrase]) {
+  require chosen.size == tokens.size
+  claim chosen.size == tokens.size
   claim every i in 0..tokens.size {
-    result[i] == any phrase in phrases { is_in_phrase(tokens, i, phrase) }
+    chosen[i] == ((old chosen)[i] or any phrase in phrases { is_in_phrase(tokens, i, phrase) })
   }
 
-  var found = List.filled(tokens.size, false)
-  for phrase in phrases { add_phrase(edit found, tokens, phrase) }
-  found
+  for phrase in phrases { choose_phrase(edit chosen, tokens, phrase) }
 }
 
-fn add_phrase(edit found: List<Bool>, tokens: [Token], phrase: Phrase) {
-  require found.size == tokens.size
-  claim found.size == tokens.size
+fn choose_phrase(edit chosen: List<Bool>, tokens: [Token], phrase: Phrase) {
+  require chosen.size == tokens.size
+  claim chosen.size == tokens.size
   claim every i in 0..tokens.size {
-    found[i] == ((old found)[i] or is_in_phrase(tokens, i, phrase))
+    chosen[i] == ((old chosen)[i] or is_in_phrase(tokens, i, phrase))
   }
 
   for at in 0..tokens.size {
-    if phrase.is_at(tokens, at) { found[at..at + phrase.keys.size].fill(true) }
+    if phrase.is_at(tokens, at) { chosen[at..at + phrase.keys.size].fill(true) }
   }
 }
 

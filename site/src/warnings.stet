@@ -2,7 +2,6 @@
 import unicode
 import ./campaign { Mailing }
 import ./field { Field }
-import ./gaps
 import ./neighborhood { Neighborhood }
 import ./prose { listed }
 import ./protection
@@ -15,57 +14,61 @@ pub fn find(pieces: [Piece], mailings: [Mailing]) -> List<Text> {
   for piece in Set.of(pieces) {
     match piece {
       :unknown(text) => found.push("{text} isn't a field, so it would be sent unfilled.")
-      :field(field) => found.append(about_field(field, mailings))
+      :field(field) => found.append(about_field(field, pieces, mailings))
       :words(_) => {}
     }
   }
 
-  if name_those(mailings, closes_up_to_nothing) is some(names) {
-    found.push("{names} would get no text.")
-  }
-
+  untold = mailings
+    .filter(mailing => mailing.closed.had_gap and mailing.version.written.is_blank())
+    .map(mailing => mailing.place.name)
+  if not untold.is_empty() { found.push("{name_some(untold)} would get no text.") }
   found
 }
 
-fn about_field(field: Field, mailings: [Mailing]) -> List<Text> {
+fn about_field(field: Field, pieces: [Piece], mailings: [Mailing]) -> List<Text> {
+  typed_runs = runs_with(field, pieces)
+  var blank = List<Text>(), broken = List<Text>()
+  for mailing in mailings {
+    value = field.value(mailing.place)
+    if value.is_blank() and not field.is_optional { blank.push(mailing.place.name) }
+    if not has_space(value) { continue }
+
+    // Closing a gap can join a field to a link. The other mailings all have the typed pieces.
+    is_broken = if mailing.closed.had_gap {
+      lands_in_link(field, runs_with(field, mailing.closed.pieces), mailing.place)
+    } else {
+      lands_in_link(field, typed_runs, mailing.place)
+    }
+
+    if is_broken { broken.push(mailing.place.name) }
+  }
+
   var found = List<Text>()
-  if not field.is_optional
-      and name_those(mailings, mailing => field.value(mailing.place).is_blank()) is some(names) {
-    found.push("{field.placeholder()} is blank for {names}.")
+  if not blank.is_empty() {
+    found.push("{field.placeholder()} is blank for {name_some(blank)}.")
   }
 
-  if name_those(mailings, mailing => breaks_link(field, mailing)) is some(names) {
-    found.push("A space in {field.placeholder()} breaks the link for {names}.")
+  if not broken.is_empty() {
+    found.push("A space in {field.placeholder()} breaks the link for {name_some(broken)}.")
   }
 
   found
 }
 
-// As in "Centro and 2 more". Returns none if no mailing has the mistake.
-fn name_those(mailings: [Mailing], has_mistake: fn(Mailing) -> Bool) -> Text? {
-  at = try mailings.find_where(has_mistake)
-  (name, more) = (mailings[at].place.name, mailings[at + 1..].count(has_mistake))
-  if more == 0 { name } else { "{name} and {more} more" }
-}
-
-fn closes_up_to_nothing(mailing: Mailing) -> Bool {
-  mailing.version.written.is_blank() and gaps.has_gap(mailing.closed.pieces, mailing.place)
-}
-
-// This goes by the closed-up pieces, since closing a gap can join a field to a link. A link ends at
-// a space, so the rest of the message needn't be filled in.
-fn breaks_link(field: Field, mailing: Mailing) -> Bool {
-  has_space(field.value(mailing.place))
-    and runs_with(field, mailing.closed.pieces).any(run => lands_in_link(field, run, mailing.place))
+fn name_some(names: [Text]) -> Text {
+  if names.size == 1 { names[0] } else { "{names[0]} and {names.size - 1} more" }
 }
 
 const spaces = ascii_set(" \t\n\r\u{c}")
 
-// Returns each stretch of the message that has the field, from one typed space to the next.
+// Returns each stretch of the message that has the field, from one typed space to the next. A link
+// ends at a space, so the rest needn't be filled in for each neighborhood.
 fn runs_with(field: Field, pieces: [Piece]) -> List<List<Piece>> {
   var runs = List<List<Piece>>(), end = 0
   for at, piece in pieces {
-    if at < end or piece != :field(field) { continue }
+    :field(filled) = piece else continue
+    if at < end or filled.source != field.source { continue }
     start = (pieces[..at].find_last_where(has_typed_space) else -1) + 1
     end = at + (pieces[at..].find_where(has_typed_space) else pieces.size - at)
     var run = List<Piece>()
@@ -90,12 +93,14 @@ fn last_word(text: Str) -> Piece {
   :words(words[words.size - 1])
 }
 
-// Fills the field with a word that no message has, to see where that lands.
-fn lands_in_link(field: Field, pieces: [Piece], place: Neighborhood) -> Bool {
+// Fills the field with a word that no message has, to see where that lands in each run.
+fn lands_in_link(field: Field, runs: [List<Piece>], place: Neighborhood) -> Bool {
   probe: Text = "zqfieldzq"
-  filled =
-    pieces.map(piece => if piece == :field(field) { probe } else { as_neighbor(piece, place) })
-  link_words(filled.join("")).any(word => word.contains(probe))
+  runs.any(run => {
+    filled =
+      run.map(piece => if piece == :field(field) { probe } else { as_neighbor(piece, place) })
+    link_words(filled.join("")).any(word => word.contains(probe))
+  })
 }
 
 // Another field may supply the link. One that would only break it stays unfilled, so that the
