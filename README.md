@@ -1,257 +1,281 @@
 # Text Message Cost Editor
 
-A composer for a city's bulk text messages. One character outside the basic messaging alphabet, such
-as ã, shrinks a message from 160 characters to 70. This page shows what that does to the bill once
-each neighborhood's clinic and address are filled in, and finds the changes that lower it.
+This page helps a city write a bulk text message and pay less for it. It fills in each neighborhood's
+clinic and address, shows what the whole campaign will cost, and suggests the approved abbreviations and
+accent removals that lower the bill.
 
-It's written in Stet, whose pages are experimental. It has no server, sends no texts, and saves your
-work in the browser. It has only been tried in Chromium.
+A provider charges by the *segment*, which is one text's worth of characters. A segment holds 160
+characters of the basic messaging alphabet. One *costly* character from outside that alphabet, such as
+ã, puts the whole message in Unicode, where a segment holds only 70. A longer message is split into
+segments of 153, or 67 in Unicode, and every phone is charged for each of them.
 
-## Using it
+The page has no server and sends no texts. It saves your work in the browser. It's written in Stet, whose
+pages are experimental, and it has only been tried in Chromium.
 
-Run `stet run --watch`, and open the address that it prints. It starts with a made-up city.
+## Getting started
 
-1. **Write** the message, with `{neighborhood}`, `{clinic}` and `{address}` where those go.
-2. **Read the bill.** Each building is a neighborhood, as wide as its audience, with a floor for each
-   segment. Click one to see its message on the phone, and why it costs what it does.
-3. **Apply the suggestion,** or switch changes one at a time under *Changes*. Your own text stays as
-   you typed it, and the changes are made to each filled-in version in which they save a segment.
-4. **Make it yours.** Edit or import the list under *Neighborhoods*. Under *Fields*, add your own, and
-   protect any or make it optional. Under *Rules*, protect words, and approve abbreviations and accent
-   removals.
-5. **Export messages** gives a CSV file of the finished versions.
+Run `stet run --watch` in this folder, and open the address that it prints. The page starts with a
+made-up city, whose total is **R$ 70,072.00**. If it shows other work, press *Start over from the sample*.
 
-*Undo* takes back any edit. Ctrl+Z in the message takes back only typing and inserted fields, and
-Ctrl+Shift+Z or Ctrl+Y redoes them.
+Each building in the bill is a neighborhood, as wide as its audience, with a floor for each segment. Click
+one to see its *version* of the message on the phone, and why that costs what it does. Then press *Apply the
+suggestion*. It turns on 14 accent removals and 4 abbreviations, and the total falls to **R$ 29,936.00**.
 
-## Fields
+Now make a campaign of your own.
 
-- **You can have up to 20 fields of your own,** beside `{neighborhood}`, `{clinic}` and `{address}`.
-  `{Data}` is filled in when it's spelled exactly as the field's name. A placeholder's own letters and
-  spaces cost nothing and break no link, and a value that has a placeholder in it is plain text.
-- **A name** is trimmed, and has 1 to 40 characters, on one line, with no braces. Ignoring case and
-  accents, it isn't another field's, a heading that import knows, or one of the export's.
-- **A usual value** is filled in wherever a neighborhood's own is blank.
-- **Renaming** rewrites the message's placeholders, and is refused if it would change anyone's text.
-  Removing a field that the message uses is refused. Each edit of a field is one step of Undo.
-- **Any field can be protected.** Its values, usual ones too, are then sent exactly as written. A change
-  that would touch any part of one isn't made or counted there, though the same words elsewhere can change.
-- **Any field can be optional.** None is at first, and the switch outlasts a renaming or an import. An
-  optional field isn't warned of as blank. Where it's blank and has no usual value, its gap is closed up:
-  - The spaces, commas and dashes (`-`, `–` and `—`) that you typed straight before it are dropped.
-  - If nothing is then left before it on its line, so are those that you typed straight after it.
-  - Nothing is dropped if the filled-in text has a letter or a digit straight after the blank.
-  - Dropping stops at any character of a link or a protected word, as found in the filled-in text before
-    any gap is closed. A comma at a link's end isn't part of it here.
-  - Where there's a space to drop before the blank, the gap is closed only if nothing but quotation marks
-    and `.,;:!?…)]` follows the blank, up to the next space or the line's end.
+1. Open *Neighborhoods*, press *Import*, paste this list, and press *Replace the list*. The page says that
+   it added Referência to your fields.
 
-  Several blanks are closed up from left to right. Line breaks, brackets, other punctuation and the
-  fields' values stay, and so does your message in the editor. This is part of filling in, whether or not
-  it saves a segment, so the closed-up text is what the rest of this page calls *as written*.
-- **Import keeps every other column as a field.** A heading that matches a field, ignoring case and
-  accents, fills it, and a field with no column stays, with blank values. Two headings for one field, or
-  more than 20 fields in all, refuse the list. A column whose heading can't be a name is left out. The
-  page then names the fields added, those that had no column, and any column left out that had values,
-  until you dismiss that or edit.
-- **The export** has its eight columns, then one for each of your fields, oldest first, with the value
-  that's filled in, before any changes.
-- **Warnings** of a blank value or a broken link go by what's filled in. The page also warns, by name,
-  of a version that closes up to nothing.
+   ```
+   Bairro;Posto;Referência;Público
+   Centro;UBS Central;ao lado da escola;1.000
+   Lapa;UBS Lapa;;2.000
+   ```
 
-## The rules that it keeps
+2. Replace the message with this one. Its ã makes each version two segments, so 3,000 phones at R$ 0.08 a
+   segment cost **R$ 480.00**.
 
-**Segment counts are exact.**
-- Proved: each row under *Neighborhoods* is billed once. Its text as written is your message, filled in
-  with that neighborhood's values or else the usual ones, and with its gaps closed up. With no change on,
-  that's exactly what's sent.
-- Proved: a message is in Unicode just when it has a costly character. It goes whole if it fits in
-  160 places, or 70 in Unicode, and otherwise in parts of 153 or 67. Each character is in exactly one
-  part, even if it takes two places, and no other split has fewer parts.
-- Proved: each neighborhood is billed for the segments of the text that it's sent, times its audience,
-  and the rows add up to the total before rounding. The phone is given the same text. The export has the
-  same rows, and the values of your fields.
-- Only tested: which characters are in the basic alphabet and its extension. That's compared with
-  Perl's Encode::GSM0338 for every Unicode character.
+   ```
+   Amanhã tem vacina no bairro {neighborhood}, na {clinic}, {Referência}. Leve documento com foto.
+   ```
 
-**An optional field leaves no gap, and changes nothing else.**
-- Proved: each gap is closed up by the five rules under *Fields*, and the phone, the rows, the export
-  and the bill all start from that text.
-- Proved: only spaces, commas and dashes that you typed are ever dropped. Values and line breaks stay.
-- Proved: a letter or a digit never loses the space before it, unless it then begins its line. Where a
-  space is dropped after something on its line, only closing punctuation is left before the next one.
-- Proved: if a neighborhood has a value for a field, making that field optional changes neither its text
-  as written nor its protected values. If it has no optional blank, nothing is dropped from its text.
-- Only tested: which characters count as spaces, dashes and closing punctuation, and where the editor's
-  marks go.
+3. The page warns that `{Referência}` is blank for Lapa. Open *Fields*, and turn on *Optional* beside it.
+   That closes the gap in Lapa's text.
+4. Press *Apply the suggestion*. Amanhã is now sent as Amanha, and the total is **R$ 240.00**.
+5. Press *Export messages*, which gives you messages.csv for your sending service.
 
-**No phone gets an altered text unless it has fewer segments than the text as written.**
-- Proved: a version is sent with the changes that are on just when that saves it a segment, and otherwise
-  exactly as written. So having changes on never costs more than having them all off. The bill, the
-  phone, the rows, the export, each change's saving and the suggestion all go by the text that's sent.
-- Proved: the preview gives a reason just when a version is sent as written though a change that's on
-  fits it. The reason's words are only tested.
+   ```
+   neighborhood,clinic,address,phones,message,encoding,segments,cost,Referência
+   Centro,UBS Central,,1000,"Amanha tem vacina no bairro Centro, na UBS Central, ao lado da escola. Leve documento com foto.",GSM-7,1,80.0000,ao lado da escola
+   Lapa,UBS Lapa,,2000,"Amanha tem vacina no bairro Lapa, na UBS Lapa. Leve documento com foto.",GSM-7,1,160.0000,
+   ```
 
-**Links, protected words and protected fields are never altered.**
-- Proved: each link and protected word of the filled-in text is in the text that's sent, exactly and in
-  one piece, whichever gaps are closed and whichever changes are on. Only commas at a link's end may go.
+You can also switch changes one at a time under *Changes*, and edit the list under *Neighborhoods*. Under
+*Rules*, you protect words and approve abbreviations and accent removals.
 
-Once its gaps are closed, a text is cut into words, spaces and symbols, and those that must stay are
-*locked*.
-- Proved: the cutting loses nothing. Every link is locked from one space to the next, and so is every
-  occurrence of each phrase that you protected, and every word, space or symbol that has any part of a
-  protected field's value, or of what was a link or a protected word before a gap was closed. Nothing
-  else is locked.
-- Proved: whatever is locked is sent as it was written, and in one piece, whichever changes are on.
-- Proved: if the message has a protected field, each row's text has that neighborhood's value exactly as
-  written, whichever changes are on. This doesn't depend on how the text is cut into words.
-- Proved: other words change only where an approved change that's on fits them. An abbreviation writes
-  its short form, which may share the period that follows. An accent removal replaces only costly
-  characters, each as an approved removal says. It also puts the word in Unicode's standard form, which
-  needs no approval: an e with a separate ´ becomes é.
-- Proved: a short form gains capitals only if the words that it replaces have some, and never if it has a
-  link or a protected word.
-- Proved: every approved change is offered wherever it fits and nothing is locked. If it's on, it's
-  made whole in each version that's sent with changes, unless one that overlaps it is made instead.
-- Only tested: where text is cut, and that words match as they read, which is described below. A
-  slip there could hide a link or a protected phrase from the proofs.
-- Only tested: that the definition of a link, below, covers real addresses, which plain letter each
-  accented one becomes, which capitals a short form gains, and that the longest one wins.
+## What is proved, and what is only tested
 
-**A change is recommended only if it lowers the campaign's total.**
-- Proved: the suggestion has fewer segments than you have now. Each switch that it asks for is needed,
-  and no single further switch would save any. A change that's already on may stay on though it saves
-  nothing.
-- Proved: it's never worse than turning on every change, or every one that writes no costly character.
-  The search always ends.
-- Proved: applying it to the draft gives the total that it promised, which costs less, and leaves your
-  message, neighborhoods and rules alone. Switching one change leaves the others as they were.
-- Proved: a change is marked *Suggested* or *Turn off* just when the suggestion switches it.
-- Only tested: that it's the cheapest of all combinations, by trying them all on small campaigns. With
-  many abbreviations it may not be, as the choices below say.
+A version's text *as written* is your message, filled in and with its gaps closed, before any change. What
+is proved holds for every message and every list, starting from the list as the page holds it. The proofs
+say what an answer is, and don't rule out a crash or a hang on the way to it.
 
-**Renaming a field changes no one's text, and a refusal changes nothing.**
-- Checked on every call: a renaming is refused unless the rewritten message has the same words and
-  fields. It's proved that one which passes leaves every text as written, value and setting as it was,
-  and the same values protected.
-- Proved: a refused new field, renaming, removal or import leaves the draft as it was. No two fields have
-  exactly the same name, and there are never more than 20 of yours.
-- Only tested: the other rules for names, which edits and lists are refused, and that removing a field
-  changes no text.
+These things are proved:
+- **Segment counts are exact.** A message is in Unicode just when it has a costly character, and is split
+  at the sizes above. Each character is in exactly one segment, even if it takes two places, and no other
+  split has fewer segments.
+- **The bill adds up.** Each row is billed once, for the segments of the text that it's sent times its
+  audience, and the rows add up to the total before rounding. The phone, the export, each change's saving
+  and the suggestion go by that same text. The export has the same rows, and your fields' values.
+- **Each neighborhood gets its own text.** It has that neighborhood's values or else the usual ones, and
+  each gap is closed by the five rules below.
+- **Closing a gap changes nothing else.** Only spaces, commas and dashes that you typed are dropped. A
+  letter or a digit never loses the space before it, unless it then begins its line. Where a space is
+  dropped after something on its line, only closing punctuation is left before the next one. A text with
+  no optional blank loses nothing, and making a field optional changes neither the text as written nor the
+  protected values of a neighborhood that has a value for it.
+- **No phone gets an altered text unless that saves a segment.** A version is sent with the changes that
+  are on just when it then has fewer segments, and otherwise exactly as written. So changes never raise the
+  bill. The preview gives a reason just when a change that's on fits a version but is held back.
+- **Links, protected words and protected fields are never altered.** Each is sent exactly and in one
+  piece, whichever gaps are closed and whichever changes are on. Only commas at a link's end may go. Every
+  word, space or symbol with any part of one is *locked*, and nothing else is.
+- **Only approved changes are made.** Each is offered wherever it fits and nothing is locked. In a version
+  that's sent with changes, each one that's on is made whole, unless one that overlaps it is made instead.
+  A removal replaces only costly characters, as approved, and a short form gains capitals only where the
+  rule below allows.
+- **A change is recommended only if it lowers the total.** Each switch that the suggestion asks for is
+  needed, and no single further one would save anything. It's never worse than turning on every change, or
+  every one that writes no costly character, and the search always ends. Applying it gives the total that
+  it promised, and leaves your message, neighborhoods and rules alone. A change is marked *Suggested* or
+  *Turn off* just when the suggestion switches it, and switching one leaves the others as they were.
+- **Edits lose nothing else.** A refused form, new field, renaming, removal or import leaves your work as
+  it was. No two fields have exactly the same name, and there are never more than 20 of yours. A
+  neighborhood's form is refused just when the list no longer has it as the form opened it. Saving, adding
+  or removing one keeps all the others.
 
-**No neighborhood is lost or overwritten unless you removed it, edited it or replaced the list.**
-- Proved: a form's Save and Remove are refused just when the list no longer has the neighborhood exactly
-  as the form opened it. A refusal changes nothing, and otherwise every other neighborhood is kept. Adding
-  one keeps them all.
-- Only tested: that an imported list gives every neighborhood in it, that Undo leaves another tab's work
-  alone, and that a field's form is refused once another tab has changed its name or usual value.
+Two rules are checked on every call. An audience and a price are checked as they're entered or loaded. A
+renaming is refused unless the rewritten message has the same words and fields, and it's proved that one
+which passes leaves every text as written, value and setting as it was, with the same values protected.
 
-**Where the proofs stop.**
-- They start from the list as the page holds it.
-- They cover the sums and the texts, and not the screen. That each button and figure uses the right proved
-  function is only tested. So are all that's drawn, rounding to centavos, the warnings, the notice of an
-  import, saving, working in two tabs, Undo and Ctrl+Z.
-- They say what an answer is, and don't rule out a crash or a hang on the way to it.
-- An audience and a price are checked as they're entered or loaded.
+These things are only tested:
+- The list of characters in the basic alphabet is compared with Perl's Encode::GSM0338, for every Unicode
+  character. Tests also cover which characters count as spaces, dashes and closing punctuation.
+- Cutting a text into words is proved to lose nothing, but where it's cut and how words match are tested,
+  as is whether the definition of a link covers real addresses. A slip there could hide a link or a
+  protected word from the proofs, though not a protected field's value.
+- Tests check which plain letter each accented one becomes, which capitals a short form gains, and that
+  the longest abbreviation wins.
+- Trying every combination on small campaigns tests that the suggestion is the cheapest of all.
+- Tests check the other rules for names, which edits and lists are refused, that an imported list gives
+  every neighborhood in it, and that removing a field changes no text.
+- The screen is outside the proofs. That includes whether each button and figure uses the right proved
+  function, the editor's marks, the words of each reason, rounding to centavos, the warnings, the notice of
+  an import, saving, working in two tabs, Undo and Ctrl+Z.
 
-Two tests take random steps on the page. After each edit, import, Undo or change of the rules or fields,
-one compares the bill, the export and the suggestion with a plain model, which fills in, changes and
-counts texts by its own logic. The other clicks and types anything, and checks the bill, the phone and
-the suggestion against the saved draft. To check everything, run `stet prove --thorough` and `stet test
---thorough --scripts`.
+## Rules and limits
 
-## Choices that the brief left open
-
-The owner has settled these:
-- **A change is never made for nothing.** A version is sent with the changes that are on only if it then
-  has fewer segments than as written. Otherwise it's sent exactly as written, and if any of them would
-  fit it, the preview says why. It gets all that are on, or none.
-- **A change stays on** if its word or its approval goes away and comes back, so retyping loses nothing.
-- **Import refuses a row of totals:** one whose neighborhood is Total, Subtotal or Total geral, in any
-  case, with or without a colon after it.
-- **A repeated row is kept and billed,** and the page warns of it by name, whether it was imported or
-  typed. That's a row with another's name, clinic and address, and with the same filled in for each
-  field of yours that the message uses, ignoring case.
-- **Protection covers the spelling that you give.** São João doesn't cover Sao João, São-João or
-  #SãoJoão, and hashtags and @names aren't links. Protect each one that has to stay.
-- **The export is for a sending service,** so its cells are exact. A spreadsheet would run one that
-  starts with `=` as a formula.
-- **The suggestion may miss the cheapest** if more than eight abbreviations in use overlap or could add a
-  segment. That number is the limit, and no percentage is. In 1,500 made-up towns with about ten of
-  those, it missed 9 times, by 3% to 11%. Trying every combination would double the wait for each
-  further abbreviation.
-- **Joining a separately typed accent to its letter needs no approval.** Such an accent is costly even
-  on é, and joining it is offered as an accent removal.
-- In a comma-separated list whose headings have no space after their commas, a row is refused if it has a
-  comma and then a space, or a no-break space, outside quotes. **A stray comma still goes unseen** if no
-  space follows it (`Avenida Brasil,120`), or if any comma of the headings has a space after it. That row
-  is taken with its cells shifted, unless it ends up with too many cells, no name or no number of phones.
-  The rule also refuses one of this page's own exports, if a message in it begins with a space.
-- The 20 fields don't count the three standard ones, which can't be renamed or removed, and have no usual
-  value. A field may be renamed to another spelling of its own name, such as DATA.
-- Renaming is refused whenever the message already has the new placeholder, even with no neighborhoods.
-  Adding or importing a field isn't, and fills that placeholder in.
-- A word that's only partly from a protected field, as in `{Sala}ção`, is kept and underlined whole.
-- The notice of an import outlasts a reload, and Undo counts as an edit. It names only your own fields as
-  having no column, and a column with no heading by its number.
-- The warning of a broken link can't tell if the domain and the space are in the same field, since
-  `vacina.example ou 156` may be just what's meant.
-- `Rua` → `R.` also fits `situação de rua`, so read the preview.
-- `°`, `…` and `´` have no removals.
-- Import doesn't notice garbled accents or stray semicolons, nor name a missing clinic or address column.
-- The definition of a link, below, stays as it is. The price follows the browser's notation.
-- **Import refuses a ditto mark:** a cell that opens with `"` and has the separator or the line's end
-  next, ignoring spaces. That also refuses one of this page's own exports, if a message or a value in it
-  begins with a comma or a line break.
-- **Some stray quotation marks still go unseen.** One that opens a cell and has text next, as in
-  `"Seu Zé`, is closed by a later one that ends a cell, as in `Sala 5"` or a ditto mark. All that's between
-  them becomes one cell, so the neighborhoods there are lost, unless the list has tabs or the joined row
-  is wrong in another way. A `""` is read as a blank, and `"Lima"` loses its marks. A curly ditto mark, or a
-  mark in the middle of a cell, is sent as it is.
-
-And these were made in building it:
+### The alphabet and the price
 - The basic alphabet is GSM 7-bit with its extension table. Ask your provider whether it uses the
   Portuguese shift table or removes accents itself, since its counts would then differ.
-- A change is on or off for the whole campaign. An accent removal is for one word, and is offered only
-  if it leaves no costly character in that word. Plain quotes, dashes and spaces count as accent removals.
+- The price follows the browser's notation. A browser that's set to English doesn't take `0,10`. The box
+  goes back to the old price, perhaps with no message, and an export uses that price.
+
+### Fields
+- You can have up to 20 fields of your own. `{neighborhood}`, `{clinic}` and `{address}` don't count
+  toward that, can't be renamed or removed, and have no usual value.
+- A placeholder is filled in when it's spelled exactly as the field's name. Its own letters and spaces
+  cost nothing and break no link. A value that has a placeholder in it is plain text.
+- A name is trimmed, and has 1 to 40 characters, on one line, with no braces. Ignoring case and accents,
+  it can't be another field's, a heading that import knows, or one of the export's.
+- A *usual value* is filled in wherever a neighborhood's own is blank. A value that's only spaces, of any
+  width, is blank.
+- Renaming rewrites the message's placeholders, and may give a field another spelling of its own name, such
+  as DATA. It's refused whenever the message already has the new placeholder, even with no neighborhoods.
+  Adding or importing a field isn't refused for that, and fills the placeholder in.
+- A field that the message uses can't be removed.
+
+### Optional fields and their gaps
+Any field can be optional. None is at first, and the switch outlasts a renaming or an import. Where an
+optional field is blank and has no usual value, nothing is filled in, and its gap is closed by five rules:
+1. The spaces, commas and dashes (`-`, `–` and `—`) that you typed straight before it are dropped. A tab or
+   a no-break space counts as a space.
+2. If nothing is then left before it on its line, so are those that you typed straight after it.
+3. Nothing is dropped if the filled-in text has a letter or a digit straight after the blank. That may be
+   of any script, and a separately typed accent counts as a letter.
+4. Dropping stops at any character of a link or a protected word, as found in the filled-in text before any
+   gap is closed. So `a.example/posto-{Sala}` keeps its dash, and with São João protected, `São {Sala} João`
+   keeps both spaces. All the commas at a link's end can be dropped, unless they're in a protected word.
+5. Where there's a space to drop before the blank, the gap is closed only if nothing but quotation marks
+   and `.,;:!?…)]` follows the blank, up to the next space or the line's end.
+
+Gaps are closed from left to right, whether or not that saves a segment. Line breaks, brackets, other
+punctuation and the fields' values stay. A blank field that isn't optional closes nothing, and another's gap
+doesn't reach past its placeholder. The editor's marks go by the previewed version, so a dash that's dropped
+there isn't marked as costly. A version that closes up to nothing takes no segments.
+
+### Links, protected words and protected fields
+- A link is all that's between two spaces, if it has `://`, a domain name or an IP address, or goes on after
+  `tel:`, `sms:`, `smsto:`, `mailto:` or `geo:`. So a doubtful case such as `Av.Brasil` is left alone.
+- Other addresses, such as `whatsapp:send?text=Olá` and `intranet:80/vacinação`, aren't links, and nor are
+  hashtags and @names. They can lose their accents, so protect each one that has to stay.
+- Protected words and abbreviations match whole words as they read: in any case, spacing or encoding, with
+  any style of dash, apostrophe or quotes, and whatever invisible characters they have. Otherwise the
+  spelling has to be the same, so país isn't pais, and São João doesn't cover Sao João, São-João or
+  #SãoJoão.
+- Any field can be protected, which covers its usual value too. A change that would touch any part of its
+  value isn't made or counted there, though the same words elsewhere can change. A word that's only partly
+  from a protected field, as in `{Sala}ção`, is kept and underlined whole.
+
+### Changes and the suggestion
+- Your message stays in the editor as you typed it. Changes are made, and gaps closed, in each version.
+- A change is on or off for the whole campaign, and a version gets all that are on, or none. A change stays
+  on if its word or its approval goes away and comes back, and the suggestion may leave one on that saves
+  nothing.
+- A short form has to be shorter than the full one, and may share the period that follows it. It gains
+  capitals only if the words that it replaces have some, and never if it has a link or a protected word.
+- An abbreviation also fits where you may not mean it. `Rua` → `R.` fits `situação de rua`, and the
+  suggestion only counts its changes, so read the preview.
+- An accent removal is for one word, and is offered only if it leaves no costly character there. Plain
+  quotes, dashes and spaces count as removals. `°`, `…` and `´` have none, and `°` → `o` or `…` → `...` can't
+  be approved, since they aren't shorter. So type `nº`, and not `n°`.
+- A separately typed accent is costly, even on é. Joining it to its letter is offered as a removal that
+  needs no approval, and every removal puts its word in that standard form.
 - Beside a switch, *Versions* counts those that the change fits, whether it's off, made or held back.
   *Saving* counts only what's really sent.
-- Abbreviations and protected words match whole words as they read: in any case, spacing or encoding,
-  with any style of dash, apostrophe or quotes, and whatever invisible characters they have. Accents
-  matter: país isn't pais.
-- A link is anything between two spaces that has `://`, a domain name or an IP address, or goes on
-  after `tel:`, `sms:`, `smsto:`, `mailto:` or `geo:`. So a doubtful case such as `Av.Brasil` is left
-  alone. A space from a field ends a link, and the page warns of that for the neighborhoods whose link
-  breaks, whether the domain is typed or comes from another field.
-- Import reads UTF-8 or Windows-1252, and refuses the whole list if one row is wrong, or if two headings
-  could be the same column.
-- In closing a gap, a tab or a no-break space counts as a space, and a letter or digit may be of any
-  script. A separately typed accent counts as a letter. A value that's only spaces, of any width, is a
-  blank, so an optional field fills in nothing for it.
-- A blank field that isn't optional closes nothing, and another's gap doesn't reach past its placeholder.
-- A link runs from one space to the next, so `a.example/posto-{Sala}` keeps its dash where Sala is
-  optional and blank. All the commas at its end can be dropped, unless they're part of a protected word.
-  With São João protected, `São {Sala} João` keeps both spaces.
-- The editor's marks go by the previewed version, so a dash that's dropped there isn't marked as costly.
-- A version that closes up to nothing takes no segments, and keeps its row in the export. One that's
-  left with only line breaks or spaces is warned of too.
-- Ctrl+Z in the message takes back a burst of typing, or an inserted field, at a time. It doesn't go back
-  past a message that came from elsewhere: Undo, a renaming, starting over or another tab.
-- A form isn't refused if its neighborhood is exactly as it was again, as after an Undo in the other tab.
-  It is if the other tab removed a field that the neighborhood had a value for.
-- If your saved work can't be read, the page opens the sample and says so, until you edit that. The
-  browser then keeps the damaged text under the key `draft.unread`.
-- With over 50 neighborhoods, the suggestion waits for a pause in the typing. With 500, a key takes
-  one or two tenths of a second, or four with 20 fields in the message, and the suggestion can take a
-  second or two.
+- The suggestion may miss the cheapest combination if more than eight abbreviations in use overlap or could
+  add a segment, since trying them all would double the wait for each further one. No percentage bounds the
+  miss. In 1,500 made-up towns with about ten of those, it missed 9 times, by 3% to 11%.
+
+### Warnings
+Warnings go by what's filled in. The page warns of these things:
+- A placeholder names no field, or a field that isn't optional is blank.
+- A space from a field breaks a link, whether the domain is typed or comes from another field. The page
+  can't tell if both are in the same field, since `vacina.example ou 156` may be just what's meant.
+- A version closes up to nothing, or to only line breaks and spaces. The warning names its neighborhood.
+- A row is repeated, whether it was imported or typed. That's a row with another's name, clinic and address,
+  and the same in each of your fields that the message uses, ignoring case. It's named, kept and billed.
+
+### Import
+- A list can be pasted, or be a file in UTF-8 or Windows-1252. It needs columns for the neighborhood and
+  the phones, and may have the clinic and the address. In Portuguese, those are *bairro*, *público*, *posto*
+  and *endereço*.
+- Every other column is kept as a field. A heading that matches a field, ignoring case and accents, fills
+  it, and a field with no column stays, with blank values. A column whose heading can't be a name is left
+  out.
+- A notice then names the fields that were added, those of your own that had no column, and each column
+  that was left out with values in it, by its number if it has no heading. The notice outlasts a reload, and
+  stays until you dismiss it, edit or press Undo.
+
+One mistake refuses the whole list, and the page names one at a time. A list is refused for these:
+- Two headings could be the same column or field, or you'd have more than 20 fields.
+- A row has no name, no whole number of phones, or more cells than there are headings.
+- A row's neighborhood is Total, Subtotal or Total geral, in any case, with or without a colon after it.
+- A cell is a ditto mark, which opens with `"` and has the separator or the line's end next, ignoring
+  spaces. In a list with tabs, any quotation marks that run cells together are refused too.
+- A row of a comma-separated list has a comma and then a space, or a no-break space, outside quotes, and the
+  headings don't.
+
+Some mistakes go unseen, so look over the rows:
+- A stray separator shifts the cells after it, and the row is taken unless that breaks a rule above. This
+  happens with a semicolon (`8h; 17h`), with a comma that has no space after it (`Avenida Brasil,120`), and
+  with any comma if one in the headings has a space. `Centro,48,200` can be billed as 48 phones.
+- A quotation mark that opens a cell and has text next, as in `"Seu Zé`, is closed by a later one that ends
+  a cell, as in `Sala 5"` or a ditto mark. All that's between them becomes one cell, so the neighborhoods
+  there are lost, unless the joined row breaks a rule above. A `""` is read as a blank, and `"Lima"` loses
+  its marks. A curly ditto mark, or a mark in the middle of a cell, is sent as it is.
+- Garbled accents are taken as they are. One bad byte has a whole UTF-8 file read as Windows-1252, which
+  gives `SÃ£o JoÃ£o`, and Mac Roman and MS-DOS files are garbled too.
+- The notice doesn't name a missing clinic or address column. If that field is optional, nothing warns of
+  it either, and `Vá ao {clinic}, hoje` is sent as `Vá ao, hoje`.
+
+### Export
+- The export has a row for every neighborhood, even one with no text. After its eight columns comes one for
+  each of your fields, oldest first, with the value that's filled in, before any changes.
+- It's for a sending service, so its cells are exact. A spreadsheet would run one that starts with `=` as a
+  formula.
+- Import refuses an export if a message in it begins with a space, or if a message or a value begins with a
+  comma or a line break. Those look like a stray comma and a ditto mark.
+
+### Undo, saving and other tabs
+- *Undo* takes back the last 100 edits, one at a time. A burst of typing is one edit, and so is each edit of
+  a field. A reload ends that history, and so does a save in another tab, whose work Undo leaves alone.
+- Ctrl+Z in the message takes back only a burst of typing or an inserted field, up to 100 times, and
+  Ctrl+Shift+Z or Ctrl+Y redoes it. It doesn't go back past a message that came from Undo, a renaming,
+  starting over or another tab.
+- Ctrl+Z in the price box after the page's Undo can show `0.08000.0800`, which is then refused.
+- A neighborhood's form can't save or remove it once another tab has changed it, even by removing a field
+  that it had a value for. The form works again if the neighborhood is back exactly as it was, as after an
+  Undo there. A field's form is refused once another tab has changed its name or usual value.
+- If your saved work can't be read, the page opens the sample and says so, until you edit that. The browser
+  then keeps the damaged text under the key `draft.unread`.
+
+### Speed
+With over 50 neighborhoods, the suggestion waits for a pause in the typing. With 500, a key takes one or two
+tenths of a second, or up to four with 20 fields in the message, and the suggestion can take a second or
+two. With a gap in every version, a key takes about a quarter longer. Typing keeps up at 1,000 neighborhoods
+and lags at 2,000. At 5,000, a key takes nearly a second, and the suggestion about half a minute.
 
 ## The code
 
-The rules are in site/src, in files that have no state. Read them in this order: `alphabet`, `segments`,
-`field`, `template`, `tokens`, `protection`, `gaps`, `changes`, `version`, `campaign`, `search` and
-`advice`. `promises` follows a draft to its rows and its next bill, and site/src/proofs has lemmas.
-`drafts` and `session` have the state, and site/src/views draws it. The plain model is model.tests, and
-steps.tests compares the page with it.
+To check everything, run `stet prove --thorough` and then `stet test --thorough --scripts`.
+
+- **The rules** are in site/src, in files that have no state. Read them in this order: `alphabet`,
+  `segments`, `field`, `template`, `tokens`, `masks`, `protection`, `gaps`, `changes`, `version`, `campaign`,
+  `search` and `advice`. A `draft` is all that the writer has entered. `sheet` cuts a list into cells,
+  `importing` makes neighborhoods of them, and `exporting` writes the messages.
+- **The state** is in site/src/state. `saving` keeps the draft, and every edit goes through `edits`, which
+  keeps the two `histories`. `import_notice` has the last import's notice, and `session` has what follows
+  from the draft. site/src/views draws it all.
+- **The proofs** are mostly claims beside the code. `gap_rule` states the rule that `gaps` is proved to
+  follow, `promises` follows a draft to its rows and its next bill, and site/src/proofs has the lemmas.
+- **The tests** are beside what they test, and share the helpers in fixtures.tests, lists.tests and
+  visits.tests. model.tests is a plain model, which fills in, changes and counts texts by its own logic.
+  steps.tests takes random steps on the page, and compares the bill, the export and the suggestion with that
+  model after each. app.tests clicks and types anything, and checks the bill, the phone and the suggestion
+  against the saved draft. It also follows the example above.
+
+Never merge a spec function or the plain model with the code that it checks, since one slip would then
+change both.
 
 The tables, tabs, dialogs, toasts, tooltips, chips, file drop, shortcuts and Undo are Stet's own parts. These
 weren't used:

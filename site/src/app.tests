@@ -4,7 +4,10 @@ import ./campaign { Campaign }
 import ./fixtures { campaign_for, without_spaces }
 import ./model
 import ./money { Price, Reais }
-import ./visits { open_place_form, open_with, saved, total, town }
+import ./visits {
+  export_file, import_list, notice_lines, open_place_form, open_with, saved, switch_optional, total,
+  town,
+}
 
 with test_tabs
 
@@ -12,6 +15,33 @@ test "a first visit shows the sample campaign" {
   tab = open_tab("/")
   expect total(tab) == "R$ 70,072.00"
   expect tab.count(css(".alert")) == 0
+}
+
+test "the example in README.md runs as it's shown" {
+  tab = open_tab("/")
+  expect tab.is_visible("14 accent removals and 4 abbreviations, for a total of R$ 29,936.00.")
+  tab.click("Apply the suggestion")
+  expect total(tab) == "R$ 29,936.00"
+  import_list(
+    tab,
+    "Bairro;Posto;Referência;Público\nCentro;UBS Central;ao lado da escola;1.000\nLapa;UBS Lapa;;2.000",
+  )
+  expect notice_lines(tab) == ["Added “Referência” to your fields."]
+  tab.type(
+    "Message",
+    `Amanhã tem vacina no bairro {neighborhood}, na {clinic}, {Referência}. Leve documento com foto.`,
+  )
+  expect total(tab) == "R$ 480.00" and tab.is_visible(`{Referência} is blank for Lapa.`)
+  switch_optional(tab, "Referência")
+  tab.click("Apply the suggestion")
+  expect total(tab) == "R$ 240.00"
+  expect export_file(tab).lines() == [
+    "neighborhood,clinic,address,phones,message,encoding,segments,cost,Referência",
+    `Centro,UBS Central,,1000,"Amanha tem vacina no bairro Centro, na UBS Central, ao lado da escola. `
+      + `Leve documento com foto.",GSM-7,1,80.0000,ao lado da escola`,
+    `Lapa,UBS Lapa,,2000,"Amanha tem vacina no bairro Lapa, na UBS Lapa. Leve documento com foto.",`
+      + "GSM-7,1,160.0000,",
+  ]
 }
 
 test "starting over asks first" {
