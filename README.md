@@ -26,29 +26,29 @@ Now make a campaign of your own.
 1. Open *Neighborhoods*, press *Import*, paste this list, and press *Replace the list*. The page says that
    it added Referência to your fields.
 
-   ```
-   Bairro;Posto;Referência;Público
-   Centro;UBS Central;ao lado da escola;1.000
-   Lapa;UBS Lapa;;2.000
-   ```
+```
+Bairro;Posto;Referência;Público
+Centro;UBS Central;ao lado da escola;1.000
+Lapa;UBS Lapa;;2.000
+```
 
 2. Replace the message with this one. Its ã makes each version two segments, so 3,000 phones at R$ 0.08 a
    segment cost **R$ 480.00**.
 
-   ```
-   Amanhã tem vacina no bairro {neighborhood}, na {clinic}, {Referência}. Leve documento com foto.
-   ```
+```
+Amanhã tem vacina no bairro {neighborhood}, na {clinic}, {Referência}. Leve documento com foto.
+```
 
 3. The page warns that `{Referência}` is blank for Lapa. Open *Fields*, and turn on *Optional* beside it.
    That closes the gap in Lapa's text.
 4. Press *Apply the suggestion*. Amanhã is now sent as Amanha, and the total is **R$ 240.00**.
 5. Press *Export messages*, which gives you messages.csv for your sending service.
 
-   ```
-   neighborhood,clinic,address,phones,message,encoding,segments,cost,Referência
-   Centro,UBS Central,,1000,"Amanha tem vacina no bairro Centro, na UBS Central, ao lado da escola. Leve documento com foto.",GSM-7,1,80.0000,ao lado da escola
-   Lapa,UBS Lapa,,2000,"Amanha tem vacina no bairro Lapa, na UBS Lapa. Leve documento com foto.",GSM-7,1,160.0000,
-   ```
+```
+neighborhood,clinic,address,phones,message,encoding,segments,cost,Referência
+Centro,UBS Central,,1000,"Amanha tem vacina no bairro Centro, na UBS Central, ao lado da escola. Leve documento com foto.",GSM-7,1,80.0000,ao lado da escola
+Lapa,UBS Lapa,,2000,"Amanha tem vacina no bairro Lapa, na UBS Lapa. Leve documento com foto.",GSM-7,1,160.0000,
+```
 
 You can also switch changes one at a time under *Changes*, and edit the list under *Neighborhoods*. Under
 *Rules*, you protect words and approve abbreviations and accent removals.
@@ -88,10 +88,10 @@ These things are proved:
   every one that writes no costly character, and the search always ends. Applying it gives the total that
   it promised, and leaves your message, neighborhoods and rules alone. A change is marked *Suggested* or
   *Turn off* just when the suggestion switches it, and switching one leaves the others as they were.
-- **Edits lose nothing else.** A refused form, new field, renaming, removal or import leaves your work as
-  it was. No two fields have exactly the same name, and there are never more than 20 of yours. A
-  neighborhood's form is refused just when the list no longer has it as the form opened it. Saving, adding
-  or removing one keeps all the others.
+- **Edits lose nothing else.** A refused new field, renaming, removal or import leaves your work as it
+  was. No two fields have exactly the same name, and there are never more than 20 of yours. A
+  neighborhood's form is refused just when the list no longer has it as the form opened it, and then changes
+  nothing. Saving, adding or removing a neighborhood keeps all the others.
 
 Two rules are checked on every call. An audience and a price are checked as they're entered or loaded. A
 renaming is refused unless the rewritten message has the same words and fields, and it's proved that one
